@@ -19,3 +19,19 @@
 .sign-in-again > .row { order: -1 }
 .sign-in-again::backdrop { background: var(--background) }
 fieldset[name=code] { display: contents }
+
+/* A size is drawn like the tag that's sewn into a collar. */
+.size-tag {
+  display: inline-block;
+  flex: none;
+  min-width: 2.75rem;
+  padding: 0.3rem 0.55rem;
+  border-radius: 0.4rem;
+  background: var(--accent);
+  outline: 1px dashed var(--primary);
+  outline-offset: -3px;
+  color: var(--foreground);
+  font-weight: 700;
+  text-align: center;
+  white-space: nowrap;
+}

@@ -1,10 +1,92 @@
-import server/scenarios { anonymous }
-import ./account { joined }
+import test_tabs { css }
+import server/scenarios { TestClient, anonymous }
+import ./account { joined, signed_in }
 import ./main { play }
+import ./people { invited }
+
+// Gives the list the sizes 3, 4, 5 and 6, and returns the admin.
+pub fn set_up_sizes() -> TestClient {
+  admin = signed_in("admin")
+  for label in ["3", "4", "5", "6"] { admin.send(Server.sizes.add(SizeDetails { label })) }
+  admin
+}
+
+pub fn size_named(client: TestClient, label: Str) -> ListedSize {
+  client.send(Server.sizes.list()).first_where(size => size.details.label == label)
+    else panic("no such size")
+}
+
+fn labels(client: TestClient) -> List<Text> {
+  client.send(Server.sizes.list()).map(size => size.details.label)
+}
 
 test "the size list starts empty, and a visitor can't read it" with scenarios {
   play(() => {
     expect joined("ann").send(Server.sizes.list()).is_empty()
     expect anonymous().send(Server.sizes.list()) fails e and e.kind is :signed_out
+  })
+}
+
+test "a coordinator starts with a usual list, but only once" with scenarios, test_tabs {
+  play(() => {
+    (cora, _) = invited("cora", :coordinator)
+    tab = cora.open_tab("/sizes")
+    tab.click("By height: 50 to 164 cm")
+    shown = tab.texts(css(".size-tag"))
+    expect shown.size == 20 and shown[0] == "50" and shown[9] == "104" and shown[19] == "164"
+    expect cora.send(Server.sizes.start_with(:by_age)) fails e
+      and e.message.contains("already started")
+  })
+}
+
+test "a coordinator adds, renames, moves and removes sizes" with scenarios, test_tabs {
+  play(() => {
+    tab = set_up_sizes().open_tab("/sizes")
+    tab.type("Size", "2t")
+    tab.click("Add size")
+    tab.click("Edit 2t")
+    tab.type("Name", "2T")
+    tab.click("Save")
+    tab.click("Remove 5")
+    tab.click("Remove")
+    expect tab.texts(css(".size-tag")) == ["3", "4", "6", "2T"]
+
+    handle = css("li:last-child button[aria-roledescription], li:last-child .sortable-handle")
+    tab.press_in(handle, "space")
+    for _ in 0..3 { tab.press("up") }
+    tab.press("space")
+    tab.reload()
+    expect tab.texts(css(".size-tag")) == ["2T", "3", "4", "6"]
+
+    tab.type("Size", " 2t ")
+    tab.click("Add size")
+    expect tab.is_visible("That size is already on the list.")
+  })
+}
+
+test "a size moves to the end, but not beside one that has gone" with scenarios {
+  play(() => {
+    admin = set_up_sizes()
+    (three, five) = (size_named(admin, "3"), size_named(admin, "5"))
+    admin.send(Server.sizes.move(three.id, none))
+    admin.send(Server.sizes.remove(Seen.of(five)))
+    expect admin.send(Server.sizes.move(three.id, five.id)) fails e and e.kind is :not_found
+    expect labels(admin) == ["4", "6", "3"]
+  })
+}
+
+test "a parent can't change the size list" with scenarios {
+  play(() => {
+    (ann, four) = (joined("ann"), size_named(set_up_sizes(), "4"))
+    other = SizeDetails { label: "9" }
+    replies = [
+      ann.post_call(Server.sizes.start_with(:by_age)),
+      ann.post_call(Server.sizes.add(other)),
+      ann.post_call(Server.sizes.update(four.id, Edit.of(four.details, other))),
+      ann.post_call(Server.sizes.move(four.id, none)),
+      ann.post_call(Server.sizes.remove(Seen.of(four))),
+    ]
+    expect replies.all(reply => reply.status() == 403)
+    expect labels(ann) == ["3", "4", "5", "6"]
   })
 }

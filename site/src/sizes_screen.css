@@ -1,0 +1,1 @@
+.size-row { display: flex; flex: 1; align-items: center; gap: 0.75rem; min-width: 0 }
