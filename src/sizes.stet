@@ -2,8 +2,9 @@
 import calls { Edit, Seen }
 import unicode
 import server/backend { Staff, Tx, User }
+import ./rows { ClothingSize, SizeHint, SizeLabel }
 import ./size_charts
-import ./state { ClothingSize, SizeHint, SizeLabel, State }
+import ./state { State }
 
 pub type Chart = size_charts.Chart
 pub data SizeDetails { label: SizeLabel, hint: SizeHint = "" }

@@ -1,26 +1,19 @@
 // What the server saves, and the rules that it follows. Rows are held in memory, and each change is
 // synced to a log on disk before the reply is sent.
 import server/members
+import server/private_rows { Private }
 import server/saved_state
 import server/store
 import ./roles { Role }
-
-// A form shows the message that follows each `where`.
-pub type UserName = Text
-  where not it.is_blank() and it.char_count() <= 100, "Enter a name of up to 100 characters."
-
-pub type SizeLabel = Text
-  where not it.is_blank() and it.char_count() <= 12, "Name the size in up to 12 characters."
-
-pub type SizeHint = Text where it.char_count() <= 60, "Keep the hint to 60 characters."
-
-// Smaller sizes have lower positions.
-pub data ClothingSize { label: SizeLabel, hint: SizeHint, position: Int }
+import ./rows { ClothingSize, Contact, Family, UserName }
+import ./rules
 
 pub type State {
   // By user id. Show these to others, and not email addresses.
   pub names: store.Table<Text, UserName> = store.Table(),
-  pub sizes: store.Table<Text, ClothingSize> = store.Table(),  // by id
+  pub sizes: store.Table<Text, ClothingSize> = store.Table(),         // by id
+  pub families: store.Table<Text, Family> = store.Table(),            // by id
+  pub contacts: store.Table<Text, Private<Contact>> = store.Table(),  // by family
 }
 
 pub State is store.Tables
@@ -47,7 +40,7 @@ pub State is saved_state.Stored {
   // nothing is saved. Each `proved require` has `stet prove` show that no change can break its
   // rule.
   fn rules(before: State, after: State, edit tx: saved_state.Tx) {
-    State { names, sizes } = after
+    State { names, sizes, families: _, contacts: _ } = after
     is_coordinator = tx.role >= Role.coordinator.rank()
 
     only_own_name = names.all_changes(before.names, (member_id, _, _) => member_id == tx.user_id)
@@ -57,5 +50,11 @@ pub State is saved_state.Stored {
     kept_sizes =
       tx.keeps_rule("only a coordinator changes the size list", same_sizes or is_coordinator)
     proved require kept_sizes
+
+    kept_families = tx.keeps_rule(
+      "only a family changes its details",
+      rules.only_own_family(before, after, tx.user_id),
+    )
+    proved require kept_families
   }
 }

@@ -27,3 +27,11 @@ test "only a coordinator changes the size list" {
   expect is_allowed("cora", :coordinator, db => db.sizes.put(id, size))
   expect not is_allowed("ann", db => db.sizes.put(id, size))
 }
+
+test "only a family changes its details" {
+  family = Family { name: "Ash", area: "" }
+  expect is_allowed("ann", db => db.families.put("ann", family))
+  expect not is_allowed("bo", each(:parent, :admin), db => db.families.put("ann", family))
+  expect is_allowed("ann", db => db.contacts.put("ann", Private("ann", "555 0100")))
+  expect not is_allowed("bo", db => db.contacts.put("ann", Private(each("ann", "bo"), "555 0100")))
+}

@@ -1,12 +1,23 @@
 // A user's own account.
 import ../../src/account
+import ../../src/families
+import ./family_form { FamilyEditor }
 import ./layout { Field, Shell }
 
 view AccountScreen() at "/account" in Shell {
-  var is_changed = false
+  live family = await Server.families.mine()
 
   <title>"Your account"</title>
   <h1>"Your account"</h1>
+  <div class="columns">
+    if @family is some(details) { <div class="wide"><FamilyEditor details={details}/></div> }
+    <div><PasswordForm/></div>
+  </div>
+}
+
+view PasswordForm() {
+  var is_changed = false
+
   <form
     class="card"
     on.submit={
@@ -16,6 +27,7 @@ view AccountScreen() at "/account" in Shell {
       @is_changed = true
     }
   >
+    <h2>"Password"</h2>
     <Field
       label="Current password"
       name="old_password"
@@ -30,7 +42,7 @@ view AccountScreen() at "/account" in Shell {
       required
       autocomplete="new-password"
     />
-    <button class="primary">"Change password"</button>
+    <button>"Change password"</button>
     <p role="status">
       if @is_changed { "Your password has been changed." }
     </p>

@@ -1,0 +1,1 @@
+.introduction { width: 100%; max-width: 34rem; margin-inline: auto }

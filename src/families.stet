@@ -1,0 +1,34 @@
+// A family's own details.
+import calls { Edit }
+import server/backend { User }
+import server/private_rows { Private }
+import ./access
+import ./rows { Area, Contact, Family, Name }
+import ./state { State }
+
+pub data FamilyDetails { name: Name, area: Area = "", contact: Contact }
+
+// This is none until the user has introduced their family.
+export query mine(user: User, db: State) -> FamilyDetails? { own_details(db, user) }
+
+export mutation introduce(user: User, edit db: State, details: FamilyDetails) {
+  if db.families.has(user.id) { fail calls.invalid("You've already introduced your family.") }
+  save(edit db, user, details)
+}
+
+export mutation update(user: User, edit db: State, change: Edit<FamilyDetails>) -> FamilyDetails {
+  details = change.over(own_details(db, user) else fail calls.not_found())
+  save(edit db, user, details)
+  details
+}
+
+fn own_details(db: State, user: User) -> FamilyDetails? {
+  family = try db.families.get(user.id)
+  contact = try access.contact(user, try db.contacts.get(user.id))
+  FamilyDetails { name: family.name, area: family.area, contact }
+}
+
+fn save(edit db: State, user: User, details: FamilyDetails) {
+  db.families.put(user.id, Family { name: details.name, area: details.area })
+  db.contacts.put(user.id, Private(user.id, details.contact))
+}
