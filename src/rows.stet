@@ -1,4 +1,6 @@
 // The rows that the server saves. A form shows the message that follows each `where`.
+import server/store
+import ../share/plans { Wear, Wears }
 
 pub type UserName = Text
   where not it.is_blank() and it.char_count() <= 100, "Enter a name of up to 100 characters."
@@ -26,3 +28,23 @@ pub type Contact = Text
 
 // A family has the same id as its account.
 pub data Family { name: Name, area: Area }
+
+// ## Children
+
+pub type Taste = Text where it.char_count() <= 140, "Keep this to 140 characters."
+
+// This is what matching needs. A child's name is in a private table of its own.
+pub data Child { family_id: Text, taste: Taste, wears: Wears }
+
+pub fn Child.wear_of(self, size_id: Str) -> Wear? {
+  @wears.first_where(wear => wear.size_id == size_id)
+}
+
+pub data ChildIndexes { family: store.Index<Text>, size: store.Index<Text> }
+
+pub ChildIndexes is store.Indexes<Text, Child> {
+  fn add_keys(edit self, _id: Text, child: Child) {
+    @family.add(child.family_id)
+    for wear in child.wears { @size.add(wear.size_id) }
+  }
+}

@@ -8,3 +8,28 @@ pub fn only_own_family(before: State, after: State, user_id: Str) -> Bool {
       (id, _, contact) => id == user_id and contact?.owner == user_id,
     )
 }
+
+pub fn only_own_children(before: State, after: State, user_id: Str) -> Bool {
+  after.children.all_old_rows(before.children, child => child.family_id == user_id)
+    and after.children.all_new_values(
+      before.children,
+      child => child.family_id,
+      id => id == user_id,
+    )
+    and after.child_names.all_changes(before.child_names, (id, _, name) => {
+      child = after.children.get(id) else before.children.get(id)
+      child?.family_id == user_id and (name is none or name?.owner == user_id)
+    })
+}
+
+pub fn sizes_exist(before: State, after: State) -> Bool {
+  after.sizes.all_changes(
+    before.sizes,
+    (id, _, size) => size is not none or not after.is_size_used(id),
+  )
+    and after.children.all_new_values(
+      before.children,
+      child => child.wears,
+      wears => wears.all(wear => after.sizes.has(wear.size_id)),
+    )
+}

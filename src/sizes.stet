@@ -64,6 +64,10 @@ export mutation move(_: Staff, edit db: State, id: Text, before: Text?) {
 export mutation remove(_: Staff, edit db: State, seen: Seen<ListedSize>) {
   id = seen.value.id
   seen.check_unchanged(ListedSize { id, details: details_of(find(db, id)) })
+  if db.is_size_used(id) {
+    fail calls.invalid("Families are using that size, so it has to stay on the list.")
+  }
+
   db.sizes.remove(id)
 }
 

@@ -4,11 +4,13 @@ import ./account { joined, signed_in }
 import ./main { play }
 import ./people { invited }
 
-// Gives the list the sizes 3, 4, 5 and 6, and returns the admin.
-pub fn set_up_sizes() -> TestClient {
-  admin = signed_in("admin")
-  for label in ["3", "4", "5", "6"] { admin.send(Server.sizes.add(SizeDetails { label })) }
-  admin
+// Runs a scene on a server whose list has the sizes 3, 4, 5 and 6.
+pub fn play_with_sizes(scene: fn()) {
+  play(() => {
+    admin = signed_in("admin")
+    for label in ["3", "4", "5", "6"] { admin.send(Server.sizes.add(SizeDetails { label })) }
+    scene()
+  })
 }
 
 pub fn size_named(client: TestClient, label: Str) -> ListedSize {
@@ -40,8 +42,8 @@ test "a coordinator starts with a usual list, but only once" with scenarios, tes
 }
 
 test "a coordinator adds, renames, moves and removes sizes" with scenarios, test_tabs {
-  play(() => {
-    tab = set_up_sizes().open_tab("/sizes")
+  play_with_sizes(() => {
+    tab = signed_in("admin").open_tab("/sizes")
     tab.type("Size", "2t")
     tab.click("Add size")
     tab.click("Edit 2t")
@@ -65,8 +67,8 @@ test "a coordinator adds, renames, moves and removes sizes" with scenarios, test
 }
 
 test "a size moves to the end, but not beside one that has gone" with scenarios {
-  play(() => {
-    admin = set_up_sizes()
+  play_with_sizes(() => {
+    admin = signed_in("admin")
     (three, five) = (size_named(admin, "3"), size_named(admin, "5"))
     admin.send(Server.sizes.move(three.id, none))
     admin.send(Server.sizes.remove(Seen.of(five)))
@@ -76,8 +78,8 @@ test "a size moves to the end, but not beside one that has gone" with scenarios 
 }
 
 test "a parent can't change the size list" with scenarios {
-  play(() => {
-    (ann, four) = (joined("ann"), size_named(set_up_sizes(), "4"))
+  play_with_sizes(() => {
+    (ann, four) = (joined("ann"), size_named(signed_in("admin"), "4"))
     other = SizeDetails { label: "9" }
     replies = [
       ann.post_call(Server.sizes.start_with(:by_age)),

@@ -5,15 +5,17 @@ import server/private_rows { Private }
 import server/saved_state
 import server/store
 import ./roles { Role }
-import ./rows { ClothingSize, Contact, Family, UserName }
+import ./rows { Child, ChildIndexes, ClothingSize, Contact, Family, Name, UserName }
 import ./rules
 
 pub type State {
   // By user id. Show these to others, and not email addresses.
   pub names: store.Table<Text, UserName> = store.Table(),
-  pub sizes: store.Table<Text, ClothingSize> = store.Table(),         // by id
-  pub families: store.Table<Text, Family> = store.Table(),            // by id
+  pub sizes: store.Table<Text, ClothingSize> = store.Table(),  // by id
+  pub families: store.Table<Text, Family> = store.Table(),  // by id
   pub contacts: store.Table<Text, Private<Contact>> = store.Table(),  // by family
+  pub children: store.Table<Text, Child, store.InMemory, ChildIndexes> = store.Table(),  // by id
+  pub child_names: store.Table<Text, Private<Name>> = store.Table(),  // by child
 }
 
 pub State is store.Tables
@@ -40,7 +42,7 @@ pub State is saved_state.Stored {
   // nothing is saved. Each `proved require` has `stet prove` show that no change can break its
   // rule.
   fn rules(before: State, after: State, edit tx: saved_state.Tx) {
-    State { names, sizes, families: _, contacts: _ } = after
+    State { names, sizes, families: _, contacts: _, children: _, child_names: _ } = after
     is_coordinator = tx.role >= Role.coordinator.rank()
 
     only_own_name = names.all_changes(before.names, (member_id, _, _) => member_id == tx.user_id)
@@ -56,5 +58,25 @@ pub State is saved_state.Stored {
       rules.only_own_family(before, after, tx.user_id),
     )
     proved require kept_families
+
+    kept_children = tx.keeps_rule(
+      "only a family changes its children",
+      rules.only_own_children(before, after, tx.user_id),
+    )
+    proved require kept_children
   }
+
+  // These are true of all the rows. A new release tests them on the rows that it starts with too.
+  fn invariants(before: State, after: State, edit checks: saved_state.Checks) {
+    checks.guard_rule("a size that's in use is on the list", rules.sizes_exist(before, after))
+  }
+}
+
+// In the order that they were added.
+pub fn State.children_of(self, family_id: Str) -> List<(Text, Child)> {
+  @children.all_with_key(it => it.family, family_id).to_list()
+}
+
+pub fn State.is_size_used(self, size_id: Str) -> Bool {
+  @children.count_by(it => it.size, size_id) > 0
 }

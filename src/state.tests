@@ -1,9 +1,20 @@
 // These tests break each rule on purpose. The mutations never do, so nothing else would notice if a
 // rule were weakened or removed.
+import ../share/calendar { month }
+import ../share/plans { Wear }
 
+// A child who wears size 4 for six months.
+fn child(family_id: Str, from: Int, size_id: Str = "4") -> Child {
+  Child { family_id, taste: "", wears: [Wear { size_id, from, until: from + 6 }] }
+}
+
+// Ann's child wore size 4 last autumn and winter. Bo's and Cy's will wear it next.
 fn sample_state() -> State {
   var sample = State {}
   sample.sizes.put("4", ClothingSize { label: "4", hint: "", position: 0 })
+  sample.children.put("ann's", child("ann", month(2026, 9)))
+  sample.children.put("bo's", child("bo", month(2027, 9)))
+  sample.children.put("cy's", child("cy", month(2027, 10)))
   sample
 }
 
@@ -34,4 +45,18 @@ test "only a family changes its details" {
   expect not is_allowed("bo", each(:parent, :admin), db => db.families.put("ann", family))
   expect is_allowed("ann", db => db.contacts.put("ann", Private("ann", "555 0100")))
   expect not is_allowed("bo", db => db.contacts.put("ann", Private(each("ann", "bo"), "555 0100")))
+}
+
+test "only a family changes its children" {
+  expect is_allowed("ann", db => db.children.put("new", child("ann", 0)))
+  expect not is_allowed("bo", db => db.children.put("new", child("ann", 0)))
+  expect not is_allowed("bo", db => db.children.put("ann's", child("bo", 0)))
+  expect not is_allowed("bo", :admin, db => db.children.remove("ann's"))
+  expect is_allowed("ann", db => db.child_names.put("ann's", Private("ann", "Ada")))
+  expect not is_allowed("bo", db => db.child_names.put("ann's", Private(each("ann", "bo"), "Ada")))
+}
+
+test "a size that's in use is on the list" {
+  expect not is_allowed("cora", :coordinator, db => db.sizes.remove("4"))
+  expect not is_allowed("ann", db => db.children.put("new", child("ann", 0, "99")))
 }

@@ -1,0 +1,61 @@
+// A family's own children.
+import calls { Edit, Seen }
+import server/backend { Tx, User }
+import server/private_rows { Private }
+import ../share/calendar
+import ../share/plans { Plan }
+import ./access
+import ./plan_checks
+import ./rows { Child, Name, Taste }
+import ./state { State }
+
+pub data ChildDetails { name: Name, taste: Taste = "", plan: Plan }
+pub data OwnChild { key id: Text, details: ChildDetails }
+
+const most_children = 12
+
+export query mine(user: User, db: State) -> List<OwnChild> {
+  db.children_of(user.id).map(((id, _)) => own(db, user, id))
+}
+
+export query one(user: User, db: State, id: Text) -> OwnChild { own(db, user, id) }
+
+export mutation add(user: User, edit db: State, edit tx: Tx, details: ChildDetails) -> Text {
+  _ = access.own_family(db, user)
+  if db.children_of(user.id).size >= most_children {
+    fail calls.invalid("A family can list up to {most_children} children.")
+  }
+
+  id = tx.new_id()
+  wears = plan_checks.checked(db, details.plan, calendar.month_at(tx.now))
+  db.children.insert(id, Child { family_id: user.id, taste: details.taste, wears })
+  db.child_names.insert(id, Private(user.id, details.name))
+  id
+}
+
+export mutation update(
+  user: User,
+  edit db: State,
+  edit tx: Tx,
+  id: Text,
+  change: Edit<ChildDetails>,
+) -> ChildDetails {
+  details = change.over(own(db, user, id).details)
+  wears = plan_checks.checked(db, details.plan, calendar.month_at(tx.now))
+  db.children.put(id, Child { family_id: user.id, taste: details.taste, wears })
+  db.child_names.put(id, Private(user.id, details.name))
+  details
+}
+
+export mutation remove(user: User, edit db: State, seen: Seen<OwnChild>) {
+  id = seen.value.id
+  seen.check_unchanged(own(db, user, id))
+  db.children.remove(id)
+  db.child_names.remove(id)
+}
+
+fn own(db: State, user: User, id: Str) -> OwnChild {
+  child = access.own_child(db, user, id)
+  name = access.child_name(db, user, id) else fail calls.not_found()
+  OwnChild { id, details: ChildDetails { name, taste: child.taste, plan: Plan(child.wears) } }
+}

@@ -1,0 +1,100 @@
+import time
+import server/scenarios { TestClient }
+import ../share/plans { Step }
+import ./account { joined, signed_in }
+import ./families { family }
+import ./sizes { play_with_sizes, size_named }
+
+// A plan is written as its months and sizes in turn. "2026-09 4 2027-03 5 2027-12" is size 4 from
+// September 2026, and size 5 from March 2027 until December.
+pub fn details_for(parent: TestClient, name: Str, written: Str) -> ChildDetails {
+  words = written.words().list()
+  steps = List.filled_by(words.size / 2, i => {
+    Step { size_id: size_named(parent, words[2 * i + 1]).id, from: month_in(words[2 * i]) }
+  })
+
+  ChildDetails { name, plan: Plan { steps, until: month_in(words[words.size - 1]) } }
+}
+
+fn month_in(word: Str) -> calendar.Month {
+  parsed = time.YearMonth.parse(word) else panic("not a month")
+  calendar.month(parsed.year, parsed.month)
+}
+
+pub fn add_child(parent: TestClient, name: Str, written: Str) -> Text {
+  parent.send(Server.children.add(details_for(parent, name, written)))
+}
+
+pub fn change_plan(parent: TestClient, id: Str, written: Str) {
+  saved = parent.send(Server.children.one(id)).details
+  _ = parent.send(
+    Server.children.update(id, Edit.of(saved, details_for(parent, saved.name, written)))
+  )
+}
+
+test "a parent adds a child, corrects the plan and removes them" with scenarios {
+  play_with_sizes(() => {
+    ash = family("Ash")
+    id = add_child(ash, "Ada", "2026-09 4 2027-03 5 2027-12")
+    change_plan(ash, id, "2026-09 4 2027-05 6 2028-01")
+    ada = OwnChild { id, details: details_for(ash, "Ada", "2026-09 4 2027-05 6 2028-01") }
+    expect ash.send(Server.children.mine()) == [ada]
+    ash.send(Server.children.remove(Seen.of(ada)))
+    expect ash.send(Server.children.mine()).is_empty()
+  })
+}
+
+test "each mistake in a plan is explained" with scenarios {
+  play_with_sizes(() => {
+    ash = family("Ash")
+    mistakes: [(Str, Str)] = [
+      ("2027-03", "List from 1 to 12 sizes."),
+      ("2026-09 5 2027-03 4 2027-12", "Choose a larger size than the one before."),
+      ("2026-09 4 2027-03 4 2027-12", "Choose a larger size than the one before."),
+      ("2026-09 4 2026-09 5 2027-12", "Choose a month after Sep 2026."),
+      ("2026-09 4 2027-03 5 2027-02", "Choose a month after Mar 2027."),
+      ("2026-09 4 9999-12", "Keep the months within 18 years of today."),
+      ("0026-09 4 2027-03", "Keep the months within 18 years of today."),
+    ]
+
+    for (plan, message) in mistakes {
+      expect add_child(ash, "Ada", plan) fails e and e.message == message
+    }
+  })
+}
+
+test "a child needs a family, which has room for twelve" with scenarios {
+  play_with_sizes(() => {
+    ash = family("Ash")
+    expect add_child(joined("bo"), "Ben", "2026-09 4 2027-03") fails e and e.kind is :forbidden
+    for _ in 0..12 { _ = add_child(ash, "Ada", "2026-09 4 2027-03") }
+    expect add_child(ash, "Ada", "2026-09 4 2027-03") fails e and e.message.contains("up to 12")
+  })
+}
+
+test "nobody else opens, edits or removes a child, even an admin" with scenarios {
+  play_with_sizes(() => {
+    (admin, ash) = (signed_in("admin"), family("Ash"))
+    ada = ash.send(Server.children.one(add_child(ash, "Ada", "2026-09 4 2027-03")))
+    for other in [admin, family("Birch")] {
+      expect other.send(Server.children.one(ada.id)) fails e and e.kind is :not_found
+      expect other.send(Server.children.update(ada.id, Edit.of(ada.details, ada.details))) fails e
+        and e.kind is :not_found
+      expect other.send(Server.children.remove(Seen.of(ada))) fails e and e.kind is :not_found
+    }
+  })
+}
+
+test "a size that's in a plan stays, and one that has gone can't be chosen" with scenarios {
+  play_with_sizes(() => {
+    (admin, ash) = (signed_in("admin"), family("Ash"))
+    _ = add_child(ash, "Ada", "2026-09 3 2027-03 4 2027-09")
+    expect admin.send(Server.sizes.remove(Seen.of(size_named(admin, "4")))) fails e
+      and e.message.contains("has to stay")
+
+    ben = details_for(ash, "Ben", "2026-09 5 2027-03")
+    admin.send(Server.sizes.remove(Seen.of(size_named(admin, "5"))))
+    expect ash.send(Server.children.add(ben)) fails e
+      and e.message.contains("no longer on the list")
+  })
+}
