@@ -1,6 +1,6 @@
 // A family's own children.
 import calls { Edit, Seen }
-import server/backend { Tx, User }
+import server/backend { Now, Tx, User }
 import server/private_rows { Private }
 import ../share/calendar
 import ../share/plans { Plan }
@@ -13,6 +13,9 @@ pub data ChildDetails { name: Name, taste: Taste = "", plan: Plan }
 pub data OwnChild { key id: Text, details: ChildDetails }
 
 const most_children = 12
+
+// The page asks for this, so that it agrees with the server whatever the device's clock says.
+export query this_month(_user: User, now: Now) -> calendar.Month { calendar.month_at(now) }
 
 export query mine(user: User, db: State) -> List<OwnChild> {
   db.children_of(user.id).map(((id, _)) => own(db, user, id))

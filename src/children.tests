@@ -1,3 +1,4 @@
+import test_tabs { css, wait }
 import time
 import server/scenarios { TestClient }
 import ../share/plans { Step }
@@ -96,5 +97,75 @@ test "a size that's in a plan stays, and one that has gone can't be chosen" with
     admin.send(Server.sizes.remove(Seen.of(size_named(admin, "5"))))
     expect ash.send(Server.children.add(ben)) fails e
       and e.message.contains("no longer on the list")
+  })
+}
+
+// ## Through the page
+
+test "a parent enters a plan, with each next size suggested" with scenarios, test_tabs {
+  play_with_sizes(() => {
+    ash = family("Ash")
+    tab = ash.open_tab("/")
+    tab.click("Add a child")
+    tab.type("First name or nickname", "Ada")
+    expect tab.is_disabled("Add the next size")
+    tab.type("Size 1", "4")
+    tab.type("Month for size 1", "Oct 2026")
+    tab.click("Add the next size")
+    tab.click("Add the next size")
+    expect tab.is_disabled("Add the next size")
+
+    tab.type("Month for size 3", "May 2027")
+    tab.click("Save")
+    expect tab.texts(css(".field-error")) == ["Choose a month after Jun 2027."]
+    tab.type("Month for size 3", "Mar 2028")
+    tab.click("Save")
+    expected = details_for(ash, "Ada", "2026-10 4 2027-06 5 2028-03 6 2028-10")
+    expect ash.send(Server.children.mine()).map(child => child.details) == [expected]
+    expect tab.is_visible("In size 4 until Jun 2027")
+  })
+}
+
+test "the timeline draws each size over the right seasons" with scenarios, test_tabs {
+  play_with_sizes(() => {
+    ash = family("Ash")
+    _ = add_child(ash, "Ada", "2025-09 3 2026-06 4 2027-03 5 2028-03 6 2029-06")
+    tab = ash.open_tab("/")
+
+    // It shows 24 months from September 2026, so size 3 is off its left edge and 6 runs off its
+    // right.
+    expect tab.texts(css(".autumn")) == ["Sep ’26", "Sep ’27"]
+    expect tab.texts(css(".bar")) == ["4", "5", "6"]
+    places = ["4", "5", "6"].map(size => tab.attribute(css(".bar", text: size), "style") else "")
+    expect places == ["left: 0%; width: 25%;", "left: 25%; width: 50%;", "left: 75%; width: 25%;"]
+    expect tab.is_visible("In size 5 until Mar 2028")
+  })
+}
+
+test "a plan that has run out asks to be brought up to date" with scenarios, test_tabs {
+  play_with_sizes(() => {
+    ash = family("Ash")
+    _ = add_child(ash, "Ada", "2026-06 4 2027-03")
+    tab = ash.open_tab("/")
+    expect tab.is_visible("Has outgrown every size listed")
+    expect tab.has_text(css(".alert"), "Add Ada’s next size")
+    tab.click("Edit Ada")
+    tab.click("Remove Ada")
+    tab.click("Remove")
+    expect tab.address() == "/" and tab.has_text(css(".empty"), "Add a child")
+  })
+}
+
+test "a plan that was changed on another device isn't overwritten unseen"
+    with scenarios, test_tabs {
+  play_with_sizes(() => {
+    ash = family("Ash")
+    id = add_child(ash, "Ada", "2026-09 4 2027-06")
+    tab = ash.open_tab("/children/{id}")
+    tab.type("Last size outgrown in", "Jul 2027")
+    change_plan(ash, id, "2026-09 4 2027-08")
+    tab.click("Save")
+    expect tab.is_visible("Keep mine")
+    expect ash.send(Server.children.one(id)).details.plan.until == calendar.month(2027, 8)
   })
 }

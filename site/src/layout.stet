@@ -38,7 +38,9 @@ pub view Shell(children: view()) in Layout {
     <header>
       <a class="brand" href="/"><Icon name={icons.shirt}/>"Hand-Me-Down Partners"</a>
       <nav aria-label="Main">
-        <a href="/" aria-current={current(["", "children"])}><Icon name={icons.house}/>"Home"</a>
+        <a href="/" aria-current={current(["", "children", "new-child"])}>
+          <Icon name={icons.house}/>"Home"
+        </a>
         if @is_coordinator {
           <a href="/sizes" aria-current={current(["sizes", "people"])}>
             <Icon name={icons.clipboard_list}/>
