@@ -4,6 +4,7 @@
 @palette { color: #b4492d; gray: warm }
 
 :root {
+  --font-size: 0.9375rem;
   --radius: 0.75rem;
   --font-heading: "Iowan Old Style", Georgia, serif;
 }

@@ -5,6 +5,7 @@ import ./account
 import ./account_mail
 import ./children
 import ./families
+import ./matches
 import ./people
 import ./reset
 import ./sizes
@@ -22,6 +23,7 @@ pub fn add(edit router: backend.Router) {
   account.add_routes(edit router)
   children.add_routes(edit router)
   families.add_routes(edit router)
+  matches.add_routes(edit router)
   people.add_routes(edit router)
   reset.add_routes(edit router)
   sizes.add_routes(edit router)

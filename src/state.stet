@@ -80,3 +80,7 @@ pub fn State.children_of(self, family_id: Str) -> List<(Text, Child)> {
 pub fn State.is_size_used(self, size_id: Str) -> Bool {
   @children.count_by(it => it.size, size_id) > 0
 }
+
+pub fn State.size_label(self, size_id: Str) -> Text {
+  @sizes.get(size_id)?.label else panic("a size that's in use is on the list")
+}

@@ -6,6 +6,7 @@ import ./layout { Layout }
 import ./account_screen
 import ./child_screens
 import ./home_screen
+import ./matches_screen
 import ./people_screen
 import ./reset_screens
 import ./sizes_screen

@@ -11,7 +11,7 @@ import ./timeline { Span }
 pub view ChildCard(child: OwnChild, all_sizes: [ListedSize], today: Month) {
   live wears: List<Wear> = child.details.plan.wears() else []
 
-  <article class="card stack child">
+  <div class="card stack child">
     <header class="row">
       <hgroup>
         <h2>{child.details.name}</h2>
@@ -37,7 +37,7 @@ pub view ChildCard(child: OwnChild, all_sizes: [ListedSize], today: Month) {
         "Add {child.details.name}’s next size, so that we can look for clothes to grow into."
       </p>
     }
-  </article>
+  </div>
 }
 
 fn progress(wears: [Wear], all_sizes: [ListedSize], today: Month) -> Text {

@@ -41,6 +41,9 @@ pub view Shell(children: view()) in Layout {
         <a href="/" aria-current={current(["", "children", "new-child"])}>
           <Icon name={icons.house}/>"Home"
         </a>
+        <a href="/matches" aria-current={current(["matches"])}>
+          <Icon name={icons.sparkles}/>"Matches"
+        </a>
         if @is_coordinator {
           <a href="/sizes" aria-current={current(["sizes", "people"])}>
             <Icon name={icons.clipboard_list}/>

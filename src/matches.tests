@@ -1,0 +1,71 @@
+import test_tabs { css }
+import server/scenarios { TestClient }
+import ./children { add_child }
+import ./families { family }
+import ./sizes { play_with_sizes }
+
+// Scenes begin in March 2027. Ada Ash has just outgrown size 4, after an autumn and a winter.
+pub fn ash_family() -> TestClient {
+  ash = family("Ash")
+  _ = add_child(ash, "Ada", "2026-09 4 2027-03 5 2027-12")
+  ash
+}
+
+// This family's child needs size 4 for the coming autumn and winter.
+pub fn younger_family(name: Str, child: Str) -> TestClient {
+  parent = family(name)
+  _ = add_child(parent, child, "2027-01 3 2027-09 4 2028-03")
+  parent
+}
+
+pub fn suggested(parent: TestClient) -> List<OtherFamily> {
+  parent.send(Server.matches.suggestions(100)).families
+}
+
+fn with_child(name: Str, plan: Str) { _ = add_child(family(name), "Kim", plan) }
+
+test "a match shows both families the size, the months and the seasons" with scenarios, test_tabs {
+  play_with_sizes(() => {
+    (ash, birch) = (ash_family(), family("Birch"))
+    _ = add_child(birch, "Ben", "2027-12 4 2028-09")
+    (giver, receiver) = (ash.open_tab("/matches"), birch.open_tab("/matches"))
+    expect giver.texts(css(".family h2")) == ["The Birch family"]
+    expect giver.texts(css(".match h3")) == ["From Ada to their child"]
+    expect receiver.texts(css(".match h3")) == ["From their child to Ben"]
+    for tab in [giver, receiver] {
+      expect tab.texts(css(".size-tag")) == ["4"]
+      expect tab.is_visible("Outgrown in Mar 2027, 9 months before it's needed.")
+      expect tab.is_visible("Right for winter.")
+      expect tab.texts(css(".season:not(.unlit)")) == ["Dec ’26", "Dec ’27"]
+    }
+
+    expect giver.attribute(css(".bar.ours"), "style") == "left: 0%; width: 25%;"
+    expect giver.attribute(css(".bar.theirs"), "style") == "left: 62.5%; width: 37.5%;"
+    expect not giver.received_text().contains("Ben")
+  })
+}
+
+test "only the families who fit are listed, with the best first" with scenarios, test_tabs {
+  play_with_sizes(() => {
+    ash = ash_family()
+    _ = add_child(ash, "Sibling", "2027-09 4 2028-03")
+    with_child("WrongSeason", "2027-04 4 2027-09")
+    with_child("SameMonth", "2027-03 4 2028-03")
+    with_child("TooLate", "2029-04 4 2030-04")
+    with_child("WrongSize", "2027-09 6 2028-03")
+    with_child("Later", "2027-11 4 2028-03")
+    with_child("Sooner", "2027-08 4 2028-03")
+    with_child("Twice", "2027-12 4 2028-03 5 2028-09")
+    tab = ash.open_tab("/matches?shown=2")
+    expect tab.texts(css(".family h2")) == ["The Twice family", "The Sooner family"]
+    tab.click("Show more families (1 left)")
+    expect tab.texts(css(".family h2")).last() == "The Later family"
+    expect tab.texts(css(".size-tag")) == ["4", "5", "4", "4"]
+  })
+}
+
+test "a family with no matches is told what to do" with scenarios, test_tabs {
+  play_with_sizes(() => {
+    expect ash_family().open_tab("/matches").has_text(css(".empty"), "no new matches yet")
+  })
+}

@@ -1,0 +1,59 @@
+// Finds the children who match, by the rule in match_rule.stet.
+import ../share/calendar { Month }
+import ../share/plans { Wear }
+import ./match_rule { is_match }
+import ./rows { Child }
+import ./state { State }
+
+// One child's time in a size.
+pub data Wearer { child_id: Text, family_id: Text, wear: Wear }
+
+pub data Match { giver: Wearer, receiver: Wearer }
+
+pub fn Match.months_between(self) -> Int { @receiver.wear.from - @giver.wear.until }
+
+// The family on the other side from this one.
+pub fn Match.other_family(self, family_id: Str) -> Str {
+  from self
+
+  if @giver.family_id == family_id { @receiver.family_id } else { @giver.family_id }
+}
+
+pub fn for_family(db: State, family_id: Str, today: Month) -> List<Match> {
+  var found = List<Match>()
+  for (id, child) in db.children_of(family_id) {
+    for one in as_wearers(id, child) {
+      found.append(among(one, wearers_of(db, one.wear.size_id), today))
+    }
+  }
+
+  found
+}
+
+pub fn as_wearers(child_id: Str, child: Child) -> List<Wearer> {
+  child.wears.map(wear => Wearer { child_id, family_id: child.family_id, wear })
+}
+
+pub fn wearers_of(db: State, size_id: Str) -> List<Wearer> {
+  db.children.all_with_key(it => it.size, size_id).to_list().filter_map(((child_id, child)) => {
+    Wearer { child_id, family_id: child.family_id, wear: try child.wear_of(size_id) }
+  })
+}
+
+// The matches in which this child gives to one of the others, or receives from one.
+pub fn among(one: Wearer, others: [Wearer], today: Month) -> List<Match> {
+  claim every pair in result { is_pair(pair.giver, pair.receiver, today) }
+
+  var found = List<Match>()
+  for other in others {
+    if is_pair(one, other, today) { found.push(Match { giver: one, receiver: other }) }
+    if is_pair(other, one, today) { found.push(Match { giver: other, receiver: one }) }
+  }
+
+  found
+}
+
+// Brothers and sisters don't need an app to share their clothes.
+fn is_pair(giver: Wearer, receiver: Wearer, today: Month) -> Bool {
+  is_match(giver.wear, receiver.wear, today) and giver.family_id != receiver.family_id
+}
