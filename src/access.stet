@@ -2,8 +2,8 @@
 // test the user themselves.
 import calls
 import server/backend { User }
-import server/private_rows { Private }
-import ./rows { Child, Contact, Family, Name }
+import server/private_rows
+import ./rows { Child, Contact, Family, Link, Name }
 import ./state { State }
 
 pub fn own_family(db: State, user: User) -> Family {
@@ -11,22 +11,41 @@ pub fn own_family(db: State, user: User) -> Family {
     else fail calls.forbidden("Introduce your family on the home page first.")
 }
 
-// How to reach a family, or none if that's not for this user to know.
-pub fn contact(user: User, stored: Private<Contact>) -> Contact? {
-  claim if result is not none { stored.owner == user.id }
-
-  stored.read(private_rows.read_as(user.id))
-}
-
 pub fn own_child(db: State, user: User, id: Str) -> Child {
   if db.children.get(id) is some(child) and child.family_id == user.id { return child }
   fail calls.not_found("That child isn't in your family's list.")
 }
 
+// The user's links, each with the other family's id.
+pub fn own_links(db: State, user: User) -> List<(Text, Link)> {
+  rows = db.links.all_with_key(it => it.family, user.id).to_list()
+  rows.map(((key, link)) => (if key.0 == user.id { key.1 } else { key.0 }, link))
+}
+
+// How to reach a family, or none if that's not for this user to know.
+pub fn contact(db: State, user: User, family_id: Str) -> Contact? {
+  claim if result is not none {
+    db.contacts.row(family_id) is some(row)
+      and (row.owner == user.id or db.are_partners(user.id, row.owner))
+  }
+
+  stored = try db.contacts.get(family_id)
+  if not is_close(db, user, stored.owner) { return none }
+  stored.read(private_rows.read_as(stored.owner))
+}
+
 // A child's name, or none if that's not for this user to know.
 pub fn child_name(db: State, user: User, id: Str) -> Name? {
-  claim if result is not none { db.child_names.row(id)?.owner == user.id }
+  claim if result is not none {
+    db.child_names.row(id) is some(row)
+      and (row.owner == user.id or db.are_partners(user.id, row.owner))
+  }
 
   stored = try db.child_names.get(id)
-  stored.read(private_rows.read_as(user.id))
+  if not is_close(db, user, stored.owner) { return none }
+  stored.read(private_rows.read_as(stored.owner))
+}
+
+fn is_close(db: State, user: User, family_id: Str) -> Bool {
+  family_id == user.id or db.are_partners(user.id, family_id)
 }

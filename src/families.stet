@@ -24,7 +24,7 @@ export mutation update(user: User, edit db: State, change: Edit<FamilyDetails>) 
 
 fn own_details(db: State, user: User) -> FamilyDetails? {
   family = try db.families.get(user.id)
-  contact = try access.contact(user, try db.contacts.get(user.id))
+  contact = try access.contact(db, user, user.id)
   FamilyDetails { name: family.name, area: family.area, contact }
 }
 

@@ -5,6 +5,7 @@ import ../share/calendar { Month, Season }
 import ./access
 import ./match_rule
 import ./matching { Match, Wearer }
+import ./partners
 import ./state { State }
 
 // `name` is none unless the child is the user's or a partner's.
@@ -24,11 +25,13 @@ pub data OtherFamily { key id: Text, name: Text, area: Text, matches: List<Shown
 // `total` counts the families beyond the limit too.
 pub data Suggestions { families: List<OtherFamily>, total: Int }
 
-// The families with the most matches come first, and then those whose clothes would wait least.
+// The families that the user could ask. Those with the most matches come first, and then those
+// whose clothes would wait least.
 export query suggestions(user: User, db: State, now: Now, limit: u16) -> Suggestions {
   today = calendar.month_at(now)
   found = by_family(db, user, today)
-  ranked = found.keys().sorted_by(id => {
+  strangers = found.keys().filter(id => partners.standing(db, user.id, id) is :strangers)
+  ranked = strangers.sorted_by(id => {
     pairs = found.get(id) else panic("it's one of the keys")
     (-pairs.size, pairs.sum(pair => pair.months_between()))
   })

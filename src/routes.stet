@@ -6,6 +6,7 @@ import ./account_mail
 import ./children
 import ./families
 import ./matches
+import ./partners
 import ./people
 import ./reset
 import ./sizes
@@ -24,6 +25,7 @@ pub fn add(edit router: backend.Router) {
   children.add_routes(edit router)
   families.add_routes(edit router)
   matches.add_routes(edit router)
+  partners.add_routes(edit router)
   people.add_routes(edit router)
   reset.add_routes(edit router)
   sizes.add_routes(edit router)

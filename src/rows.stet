@@ -48,3 +48,27 @@ pub ChildIndexes is store.Indexes<Text, Child> {
     for wear in child.wears { @size.add(wear.size_id) }
   }
 }
+
+// ## Partners
+
+pub type Message = Text where it.char_count() <= 500, "Keep this to 500 characters."
+
+// A request that's turned down is closed, and so is a partnership that has ended.
+pub type LinkStage = asked | partners | closed
+
+// What stands between two families. `by` is the one that brought it to this stage.
+pub data Link { stage: LinkStage, by: Text, since: Moment, message: Message = "" }
+
+// Two families have one key, whichever of them asks.
+pub fn link_key(a: Str, b: Str) -> (Text, Text) {
+  if a < b { (a, b) } else { (b, a) }
+}
+
+pub data LinkIndexes { family: store.Index<Text> }
+
+pub LinkIndexes is store.Indexes<(Text, Text), Link> {
+  fn add_keys(edit self, key: (Text, Text), _link: Link) {
+    @family.add(key.0)
+    @family.add(key.1)
+  }
+}

@@ -1,4 +1,5 @@
 // What every change to the saved data has to obey. state.stet enforces these.
+import ./rows { Link, LinkStage }
 import ./state { State }
 
 pub fn only_own_family(before: State, after: State, user_id: Str) -> Bool {
@@ -32,4 +33,22 @@ pub fn sizes_exist(before: State, after: State) -> Bool {
       child => child.wears,
       wears => wears.all(wear => after.sizes.has(wear.size_id)),
     )
+}
+
+pub fn links_need_consent(before: State, after: State, user_id: Str) -> Bool {
+  after.links.all_changes(before.links, (key, old_link, new_link) => {
+    (key.0 == user_id or key.1 == user_id)
+      and (new_link is none or new_link?.by == user_id)
+      and may_move(old_link?.stage, old_link?.by == user_id, new_link?.stage)
+  })
+}
+
+// Whether a family may take a link from one stage to another. None is no link at all.
+table may_move(from: LinkStage?, was_ours: Bool, to: LinkStage?) -> Bool {
+  none            | _     | some(:asked)                     => true
+  some(:asked)    | true  | none                             => true
+  some(:asked)    | false | some(:partners) or some(:closed) => true
+  some(:partners) | _     | some(:closed)                    => true
+  some(:closed)   | true  | some(:asked)                     => true
+  _               | _     | _                                => false
 }

@@ -5,7 +5,9 @@ import server/private_rows { Private }
 import server/saved_state
 import server/store
 import ./roles { Role }
-import ./rows { Child, ChildIndexes, ClothingSize, Contact, Family, Name, UserName }
+import ./rows {
+  Child, ChildIndexes, ClothingSize, Contact, Family, Link, LinkIndexes, Name, link_key, UserName,
+}
 import ./rules
 
 pub type State {
@@ -16,6 +18,7 @@ pub type State {
   pub contacts: store.Table<Text, Private<Contact>> = store.Table(),  // by family
   pub children: store.Table<Text, Child, store.InMemory, ChildIndexes> = store.Table(),  // by id
   pub child_names: store.Table<Text, Private<Name>> = store.Table(),  // by child
+  pub links: store.Table<(Text, Text), Link, store.InMemory, LinkIndexes> = store.Table(),
 }
 
 pub State is store.Tables
@@ -42,7 +45,7 @@ pub State is saved_state.Stored {
   // nothing is saved. Each `proved require` has `stet prove` show that no change can break its
   // rule.
   fn rules(before: State, after: State, edit tx: saved_state.Tx) {
-    State { names, sizes, families: _, contacts: _, children: _, child_names: _ } = after
+    State { names, sizes, families: _, contacts: _, children: _, child_names: _, links: _ } = after
     is_coordinator = tx.role >= Role.coordinator.rank()
 
     only_own_name = names.all_changes(before.names, (member_id, _, _) => member_id == tx.user_id)
@@ -64,6 +67,12 @@ pub State is saved_state.Stored {
       rules.only_own_children(before, after, tx.user_id),
     )
     proved require kept_children
+
+    kept_consent = tx.keeps_rule(
+      "families are partners only if both agree",
+      rules.links_need_consent(before, after, tx.user_id),
+    )
+    proved require kept_consent
   }
 
   // These are true of all the rows. A new release tests them on the rows that it starts with too.
@@ -83,4 +92,11 @@ pub fn State.is_size_used(self, size_id: Str) -> Bool {
 
 pub fn State.size_label(self, size_id: Str) -> Text {
   @sizes.get(size_id)?.label else panic("a size that's in use is on the list")
+}
+
+pub fn State.are_partners(self, a: Str, b: Str) -> Bool {
+  // The rules and the code both call this, so only this claim would notice a mistake in it.
+  claim result == (@links.row(if a < b { (a, b) } else { (b, a) })?.stage == :partners)
+
+  @links.get(link_key(a, b))?.stage == :partners
 }

@@ -2,20 +2,29 @@
 // rule were weakened or removed.
 import ../share/calendar { month }
 import ../share/plans { Wear }
+import ./rows { LinkStage }
 
 // A child who wears size 4 for six months.
 fn child(family_id: Str, from: Int, size_id: Str = "4") -> Child {
   Child { family_id, taste: "", wears: [Wear { size_id, from, until: from + 6 }] }
 }
 
-// Ann's child wore size 4 last autumn and winter. Bo's and Cy's will wear it next.
+// Ann's child wore size 4 last autumn and winter. Bo's and Cy's will wear it next. Ann and Bo are
+// partners, Cy has asked Ann, and Bo has turned Cy down.
 fn sample_state() -> State {
   var sample = State {}
   sample.sizes.put("4", ClothingSize { label: "4", hint: "", position: 0 })
   sample.children.put("ann's", child("ann", month(2026, 9)))
   sample.children.put("bo's", child("bo", month(2027, 9)))
   sample.children.put("cy's", child("cy", month(2027, 10)))
+  set_link(edit sample, "ann", "bo", :partners)
+  set_link(edit sample, "cy", "ann", :asked)
+  set_link(edit sample, "bo", "cy", :closed)
   sample
+}
+
+fn set_link(edit db: State, by: Str, other: Str, stage: LinkStage) {
+  db.links.put(link_key(by, other), Link { stage, by, since: Moment.epoch() })
 }
 
 fn is_allowed(user_id: Str, role: Role = :parent, make_edit: fn(edit State)) -> Bool {
@@ -59,4 +68,22 @@ test "only a family changes its children" {
 test "a size that's in use is on the list" {
   expect not is_allowed("cora", :coordinator, db => db.sizes.remove("4"))
   expect not is_allowed("ann", db => db.children.put("new", child("ann", 0, "99")))
+}
+
+test "families are partners only if both agree" {
+  expect is_allowed("ann", db => set_link(edit db, "ann", "cy", :partners))
+  expect not is_allowed("cy", db => set_link(edit db, "cy", "ann", :partners))
+  expect not is_allowed("di", db => set_link(edit db, "di", "ann", :partners))
+  expect not is_allowed("di", db => set_link(edit db, "ann", "di", :asked))
+  expect not is_allowed("di", :admin, db => db.links.put(link_key("ann", "cy"), Link {
+    stage: :partners,
+    by: "di",
+    since: Moment.epoch(),
+  }))
+}
+
+test "only the family that closed a link can open it again" {
+  expect is_allowed("bo", db => set_link(edit db, "bo", "cy", :asked))
+  expect not is_allowed("cy", db => set_link(edit db, "cy", "bo", :asked))
+  expect not is_allowed("cy", db => db.links.remove(link_key("cy", "bo")))
 }

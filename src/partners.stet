@@ -1,0 +1,96 @@
+// Asking to be partners, answering, and ending it.
+import calls { Seen }
+import server/backend { Now, Tx, User }
+import ../share/calendar
+import ./access
+import ./matches
+import ./matches { OtherFamily }
+import ./matching
+import ./rows { Link, LinkStage, Message, link_key }
+import ./state { State }
+
+// A link, from one family's side.
+pub type Standing = strangers | we_asked | they_asked | partners | we_closed | they_closed
+
+// What a decision about another family depends on. `since` tells one request from a later one.
+pub data Tie { family_id: Text, standing: Standing, since: Moment? }
+
+// `contact` is none unless they're partners.
+pub data Connection { family: OtherFamily, tie: Tie, message: Text, contact: Text? }
+
+pub fn standing(db: State, ours: Str, theirs: Str) -> Standing {
+  link = db.links.get(link_key(ours, theirs)) else return :strangers
+  match link.stage {
+    :asked => if link.by == ours { :we_asked } else { :they_asked }
+    :partners => :partners
+    :closed => if link.by == ours { :we_closed } else { :they_closed }
+  }
+}
+
+fn tie_to(db: State, user: User, family_id: Str) -> Tie {
+  since = db.links.get(link_key(user.id, family_id))?.since
+  Tie { family_id, standing: standing(db, user.id, family_id), since }
+}
+
+// The user's partners and requests, newest first, and the families that the user has closed a link
+// with.
+export query list(user: User, db: State, now: Now) -> List<Connection> {
+  today = calendar.month_at(now)
+  found = matches.by_family(db, user, today)
+  links = access.own_links(db, user).sorted_by(((_, link)) => link.since).reversed()
+  links.filter_map(((id, link)) => {
+    tie = tie_to(db, user, id)
+    if tie.standing is :they_closed { return none }
+    family = matches.other_family(db, user, id, found, today)
+    Connection { family, tie, message: link.message, contact: access.contact(db, user, id) }
+  })
+}
+
+export mutation ask(user: User, edit db: State, edit tx: Tx, family_id: Text, message: Message) {
+  match standing(db, user.id, family_id) {
+    :we_asked => fail calls.invalid("You've already asked them.")
+    :partners => fail calls.invalid("You're already partners.")
+    :they_closed => fail calls.invalid("They aren't looking to be partners with you just now.")
+
+    // Each has asked the other, so both have said yes.
+    :they_asked => set_stage(edit db, tx, family_id, :partners)
+    :strangers | :we_closed => {
+      pairs = matching.for_family(db, user.id, calendar.month_at(tx.now))
+      if not pairs.any(pair => pair.other_family(user.id) == family_id) {
+        fail calls.invalid("None of your children match theirs just now.")
+      }
+
+      set_stage(edit db, tx, family_id, :asked, message: message)
+    }
+  }
+}
+
+export mutation take_back(user: User, edit db: State, seen: Seen<Tie>) {
+  check_standing(db, user, seen, :we_asked, "That request is no longer waiting for an answer.")
+  db.links.remove(link_key(user.id, seen.value.family_id))
+}
+
+export mutation answer(user: User, edit db: State, edit tx: Tx, seen: Seen<Tie>, is_yes: Bool) {
+  check_standing(db, user, seen, :they_asked, "That request is no longer waiting for your answer.")
+  set_stage(edit db, tx, seen.value.family_id, if is_yes { :partners } else { :closed })
+}
+
+export mutation end(user: User, edit db: State, edit tx: Tx, seen: Seen<Tie>) {
+  check_standing(db, user, seen, :partners, "You aren't partners with them now.")
+  set_stage(edit db, tx, seen.value.family_id, :closed)
+}
+
+fn check_standing(db: State, user: User, seen: Seen<Tie>, needed: Standing, refusal: Str) {
+  tie = tie_to(db, user, seen.value.family_id)
+  if tie.standing != needed { fail calls.invalid(refusal) }
+  seen.check_unchanged(tie)
+}
+
+fn set_stage(edit db: State, tx: Tx, family_id: Str, stage: LinkStage, message: Message = "") {
+  db.links.put(link_key(tx.user_id, family_id), Link {
+    stage,
+    by: tx.user_id,
+    since: tx.now,
+    message,
+  })
+}

@@ -1,0 +1,120 @@
+import tasks
+import server/scenarios { TestClient, wait }
+import ./account { signed_in }
+import ./families { family }
+import ./matches { ash_family, suggested, younger_family }
+import ./sizes { play_with_sizes }
+
+pub fn suggested_id(parent: TestClient, name: Str) -> Text {
+  suggested(parent).first_where(other => other.name == name)?.id else panic("not suggested")
+}
+
+pub fn connection(parent: TestClient, name: Str) -> Connection {
+  parent.send(Server.partners.list()).first_where(it => it.family.name == name)
+    else panic("not listed")
+}
+
+pub fn seen_tie(parent: TestClient, name: Str) -> Seen<Tie> {
+  Seen.of(connection(parent, name).tie)
+}
+
+pub fn become_partners(asker: TestClient, asked: TestClient) {
+  (asker_name, asked_name) = (family_name(asker), family_name(asked))
+  asker.send(Server.partners.ask(suggested_id(asker, asked_name), ""))
+  asked.send(Server.partners.answer(seen_tie(asked, asker_name), true))
+}
+
+fn family_name(parent: TestClient) -> Text {
+  parent.send(Server.families.mine())?.name else panic("no family")
+}
+
+// What the Ashes can see of the Birches' private details.
+fn details_seen(ash: TestClient) -> (Text?, Text?) {
+  birches = connection(ash, "Birch")
+  (birches.contact, birches.family.matches[0].receiver.name)
+}
+
+test "names and contacts are shown only while two families are partners" with scenarios {
+  play_with_sizes(() => {
+    (ash, birch) = (ash_family(), younger_family("Birch", "Ben"))
+    ash.send(Server.partners.ask(suggested_id(ash, "Birch"), "Hello!"))
+    expect details_seen(ash) == (none, none)
+    expect connection(birch, "Ash").message == "Hello!" and connection(birch, "Ash").contact is none
+    expect suggested(ash).is_empty() and suggested(birch).is_empty()
+
+    birch.send(Server.partners.answer(seen_tie(birch, "Ash"), true))
+    expect details_seen(ash) == (some("Ring Birch's bell"), some("Ben"))
+    ash.send(Server.partners.end(seen_tie(ash, "Birch")))
+    expect details_seen(ash) == (none, none)
+  })
+}
+
+test "only the family that was asked can answer" with scenarios {
+  play_with_sizes(() => {
+    (ash, birch, cedar) = (ash_family(), younger_family("Birch", "Ben"), family("Cedar"))
+    ash.send(Server.partners.ask(suggested_id(ash, "Birch"), ""))
+    (ours, theirs) = (seen_tie(ash, "Birch"), seen_tie(birch, "Ash"))
+    expect ash.send(Server.partners.answer(ours, true)) fails e and e.kind is :invalid
+    expect ash.send(Server.partners.ask(ours.value.family_id, "")) fails e
+      and e.message == "You've already asked them."
+    expect birch.send(Server.partners.take_back(theirs)) fails e and e.kind is :invalid
+    for other in [cedar, signed_in("admin")] {
+      expect other.send(Server.partners.answer(theirs, true)) fails e and e.kind is :invalid
+    }
+
+    expect connection(ash, "Birch").tie.standing is :we_asked
+  })
+}
+
+test "a family can't ask itself, or one that it doesn't match" with scenarios {
+  play_with_sizes(() => {
+    (ash, birch, cedar) =
+      (ash_family(), younger_family("Birch", "Ben"), younger_family("Cedar", "Cal"))
+    for id in [suggested_id(ash, "Cedar"), suggested_id(ash, "Birch"), "nobody"] {
+      expect birch.send(Server.partners.ask(id, "")) fails e
+        and e.message == "None of your children match theirs just now."
+    }
+
+    expect cedar.send(Server.partners.list()).is_empty()
+  })
+}
+
+test "a family that was turned down can't ask again, but the other one can" with scenarios {
+  play_with_sizes(() => {
+    (ash, birch) = (ash_family(), younger_family("Birch", "Ben"))
+    (birch_id, ash_id) = (suggested_id(ash, "Birch"), suggested_id(birch, "Ash"))
+    ash.send(Server.partners.ask(birch_id, ""))
+    birch.send(Server.partners.answer(seen_tie(birch, "Ash"), false))
+    expect ash.send(Server.partners.ask(birch_id, "")) fails e
+      and e.message.contains("aren't looking")
+    expect ash.send(Server.partners.list()).is_empty() and suggested(ash).is_empty()
+    birch.send(Server.partners.ask(ash_id, "We've changed our minds."))
+    expect connection(ash, "Birch").tie.standing is :they_asked
+  })
+}
+
+test "an answer doesn't apply to a request that has been taken back or replaced" with scenarios {
+  play_with_sizes(() => {
+    (ash, birch) = (ash_family(), younger_family("Birch", "Ben"))
+    ash.send(Server.partners.ask(suggested_id(ash, "Birch"), "First"))
+    late_answer = Server.partners.answer(seen_tie(birch, "Ash"), true)
+    ash.send(Server.partners.take_back(seen_tie(ash, "Birch")))
+    expect birch.send(late_answer) fails e and e.message.contains("no longer waiting")
+    wait(1m)
+    ash.send(Server.partners.ask(suggested_id(ash, "Birch"), "Second"))
+    expect birch.send(late_answer) fails e and e.code == "changed_elsewhere"
+  })
+}
+
+test "two families who ask each other at once become partners" with scenarios {
+  play_with_sizes(() => {
+    both = [ash_family(), younger_family("Birch", "Ben")]
+    ids = [suggested_id(both[0], "Birch"), suggested_id(both[1], "Ash")]
+    simulate(only: [], () => {
+      replies = tasks.map_index(2, i => both[i].post_call(Server.partners.ask(ids[i], "")))
+      expect replies.all(reply => reply.status() == 200)
+    })
+
+    expect connection(both[0], "Birch").tie.standing is :partners
+  })
+}
