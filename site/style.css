@@ -36,3 +36,14 @@ fieldset[name=code] { display: contents }
   text-align: center;
   white-space: nowrap;
 }
+
+.group-heading { margin-top: 1rem }
+
+/* Something that another parent wrote. */
+.quote {
+  padding-inline-start: 0.75rem;
+  border-inline-start: 3px solid var(--border);
+  font-style: italic;
+  white-space: pre-line;
+  overflow-wrap: anywhere;
+}

@@ -46,6 +46,11 @@ export query list(user: User, db: State, now: Now) -> List<Connection> {
   })
 }
 
+// How many families are waiting for the user's answer.
+export query request_count(user: User, db: State) -> Int {
+  access.own_links(db, user).count(((id, _)) => standing(db, user.id, id) is :they_asked)
+}
+
 export mutation ask(user: User, edit db: State, edit tx: Tx, family_id: Text, message: Message) {
   match standing(db, user.id, family_id) {
     :we_asked => fail calls.invalid("You've already asked them.")

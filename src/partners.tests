@@ -1,5 +1,6 @@
 import tasks
-import server/scenarios { TestClient, wait }
+import test_tabs { css }
+import server/scenarios { TestClient, becomes_true, wait }
 import ./account { signed_in }
 import ./families { family }
 import ./matches { ash_family, suggested, younger_family }
@@ -116,5 +117,48 @@ test "two families who ask each other at once become partners" with scenarios {
     })
 
     expect connection(both[0], "Birch").tie.standing is :partners
+  })
+}
+
+// ## Through the page
+
+test "one family asks, the other accepts, and the first ends it" with scenarios, test_tabs {
+  play_with_sizes(() => {
+    (ash, birch) =
+      (ash_family().open_tab("/partners"), younger_family("Birch", "Ben").open_tab("/matches"))
+    expect ash.has_text(css(".empty"), "You have no partners yet.")
+    birch.click("Ask the Ash family")
+    birch.type("Say hello (optional)", "We live by the park.")
+    birch.click("Send request")
+    expect birch.is_visible("You've asked the Ash family.")
+    birch.click("Partners")
+    expect birch.texts(css(".group-heading")) == ["Waiting for their answer"]
+
+    expect becomes_true(15s, () => ash.is_visible("“We live by the park.”"))
+    expect ash.texts(css("nav .badge")) == ["1"] and birch.count(css("nav .badge")) == 0
+    ash.click("Accept the Birch family")
+    expect ash.texts(css(".group-heading")) == ["Your partners"]
+      and ash.count(css("nav .badge")) == 0
+    expect ash.is_visible("Ring Birch's bell") and ash.is_visible("From Ada to Ben")
+
+    ash.click("End with the Birch family")
+    ash.click("End it")
+    expect ash.texts(css(".group-heading")) == ["Turned down or ended by you"]
+    expect ash.is_enabled("Ask the Birch family")
+    expect becomes_true(15s, () => birch.count(css(".family")) == 0)
+  })
+}
+
+test "a request can be taken back, or turned down" with scenarios, test_tabs {
+  play_with_sizes(() => {
+    (ash, birch, _) = (ash_family(), younger_family("Birch", "Ben"), younger_family("Cedar", "Cal"))
+    birch.send(Server.partners.ask(suggested_id(birch, "Ash"), ""))
+    ash.send(Server.partners.ask(suggested_id(ash, "Cedar"), ""))
+    tab = ash.open_tab("/partners")
+    tab.click("Stop asking the Cedar family")
+    tab.click("Turn down the Birch family")
+    tab.click("Turn down")
+    expect connection(ash, "Birch").tie.standing is :we_closed
+    expect suggested(ash).map(other => other.name) == ["Cedar"]
   })
 }

@@ -7,6 +7,7 @@ import ./account_screen
 import ./child_screens
 import ./home_screen
 import ./matches_screen
+import ./partners_screen
 import ./people_screen
 import ./reset_screens
 import ./sizes_screen

@@ -5,6 +5,7 @@ import router
 import widgets/dialog
 import widgets/toasts
 import ../../src/account
+import ../../src/partners
 import ./sign_in { SignInAgain }
 
 // Goes around every screen.
@@ -30,6 +31,7 @@ pub view Narrow(children: view()) in Layout { <main class="flow narrow">children
 pub view Shell(children: view()) in Layout {
   live name = await Server.account.my_name()
   live is_coordinator = await Server.account.is_coordinator()
+  live requests = await Server.partners.request_count()
 
   // Shows what other families have done meanwhile.
   task live { await Server.follow_changes() }
@@ -43,6 +45,13 @@ pub view Shell(children: view()) in Layout {
         </a>
         <a href="/matches" aria-current={current(["matches"])}>
           <Icon name={icons.sparkles}/>"Matches"
+        </a>
+        <a href="/partners" aria-current={current(["partners"])}>
+          <Icon name={icons.heart_handshake}/>
+          "Partners"
+          if @requests > 0 {
+            <span class="badge primary" title="Waiting for your answer">"{@requests}"</span>
+          }
         </a>
         if @is_coordinator {
           <a href="/sizes" aria-current={current(["sizes", "people"])}>

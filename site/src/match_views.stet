@@ -5,8 +5,13 @@ import ../../share/calendar { Month, Season }
 import ../../src/matches { OtherFamily, ShownMatch }
 import ./timeline { Bar, Span, Timeline, Track }
 
-// The children are the card's buttons.
-pub view FamilyCard(family: OtherFamily, today: Month, children: view()) {
+// The buttons go beside the family's name, and the children above its matches.
+pub view FamilyCard(
+  family: OtherFamily,
+  today: Month,
+  buttons: view(),
+  children: view() = view() {},
+) {
   <div class="card stack family" role="group" aria-label="The {family.name} family">
     <header class="row">
       <Avatar name={family.name}/>
@@ -14,8 +19,9 @@ pub view FamilyCard(family: OtherFamily, today: Month, children: view()) {
         <h2>"The {family.name} family"</h2>
         <p>{family.area}</p>
       </hgroup>
-      <div class="row end">children()</div>
+      <div class="row end">buttons()</div>
     </header>
+    children()
     for pair in family.matches key (pair.giver.id, pair.receiver.id, pair.size_id) {
       <MatchRow pair={pair} today={today}/>
     }

@@ -1,6 +1,7 @@
 // The families that a parent could ask to be partners.
 import ../../src/children
 import ../../src/matches
+import ./ask_button { AskButton }
 import ./layout { Shell }
 import ./match_views { FamilyCard }
 
@@ -25,7 +26,11 @@ view MatchesScreen(edit shown: u16 = page_size) at "/matches" in Shell {
       <a class="button" href="/">"Go to your children"</a>
     </div>
   }
-  for family in @found.families { <FamilyCard family={family} today={@today}></FamilyCard> }
+  for family in @found.families {
+    <FamilyCard family={family} today={@today}>
+      view buttons() { <AskButton family={family}/> }
+    </FamilyCard>
+  }
   if @found.families.size < @found.total {
     <button on.click={@shown = u16.of(@found.families.size + page_size) else @shown}>
       "Show more families ({@found.total - @found.families.size} left)"
