@@ -6,6 +6,7 @@ import ../share/calendar
 import ../share/plans { Plan }
 import ./access
 import ./plan_checks
+import ./promises
 import ./rows { Child, Name, Taste }
 import ./state { State }
 
@@ -50,9 +51,10 @@ export mutation update(
   details
 }
 
-export mutation remove(user: User, edit db: State, seen: Seen<OwnChild>) {
+export mutation remove(user: User, edit db: State, edit tx: Tx, seen: Seen<OwnChild>) {
   id = seen.value.id
   seen.check_unchanged(own(db, user, id))
+  promises.call_off_all(edit db, tx, db.bundles.all_with_key(it => it.open_child, id).keys())
   db.children.remove(id)
   db.child_names.remove(id)
 }

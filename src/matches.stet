@@ -6,6 +6,7 @@ import ./access
 import ./match_rule
 import ./matching { Match, Wearer }
 import ./partners
+import ./rows { BundleStage }
 import ./state { State }
 
 // `name` is none unless the child is the user's or a partner's.
@@ -18,6 +19,7 @@ pub data ShownMatch {
   giver: ShownChild,
   receiver: ShownChild,
   seasons: List<Season>,
+  stage: BundleStage?,  // This is none until the size is promised.
 }
 
 pub data OtherFamily { key id: Text, name: Text, area: Text, matches: List<ShownMatch> }
@@ -74,6 +76,7 @@ fn shown_match(db: State, user: User, pair: Match, today: Month) -> ShownMatch {
     giver: shown_child(db, user, pair.giver),
     receiver: shown_child(db, user, pair.receiver),
     seasons: match_rule.shared_seasons(pair.giver.wear, pair.receiver.wear, today),
+    stage: db.bundles.get(pair.bundle_key())?.stage,
   }
 }
 

@@ -2,7 +2,7 @@
 import ../share/calendar { Month }
 import ../share/plans { Wear }
 import ./match_rule { is_match }
-import ./rows { Child }
+import ./rows { BundleKey, Child }
 import ./state { State }
 
 // One child's time in a size.
@@ -11,6 +11,8 @@ pub data Wearer { child_id: Text, family_id: Text, wear: Wear }
 pub data Match { giver: Wearer, receiver: Wearer }
 
 pub fn Match.months_between(self) -> Int { @receiver.wear.from - @giver.wear.until }
+
+pub fn Match.bundle_key(self) -> BundleKey { (@giver.child_id, @giver.wear.size_id) }
 
 // The family on the other side from this one.
 pub fn Match.other_family(self, family_id: Str) -> Str {
@@ -27,7 +29,13 @@ pub fn for_family(db: State, family_id: Str, today: Month) -> List<Match> {
     }
   }
 
-  found
+  found.filter(pair => is_available(db, pair))
+}
+
+// A size that has been promised is a match only for the child that it's going to.
+pub fn is_available(db: State, pair: Match) -> Bool {
+  bundle = db.bundles.get(pair.bundle_key()) else return true
+  bundle.receiver_child_id == pair.receiver.child_id
 }
 
 pub fn as_wearers(child_id: Str, child: Child) -> List<Wearer> {

@@ -6,6 +6,7 @@ import ./access
 import ./matches
 import ./matches { OtherFamily }
 import ./matching
+import ./promises
 import ./rows { Link, LinkStage, Message, link_key }
 import ./state { State }
 
@@ -13,7 +14,7 @@ import ./state { State }
 pub type Standing = strangers | we_asked | they_asked | partners | we_closed | they_closed
 
 // What a decision about another family depends on. `since` tells one request from a later one.
-pub data Tie { family_id: Text, standing: Standing, since: Moment? }
+pub data Tie { family_id: Text, standing: Standing, since: Moment?, open_promises: Int }
 
 // `contact` is none unless they're partners.
 pub data Connection { family: OtherFamily, tie: Tie, message: Text, contact: Text? }
@@ -28,8 +29,13 @@ pub fn standing(db: State, ours: Str, theirs: Str) -> Standing {
 }
 
 fn tie_to(db: State, user: User, family_id: Str) -> Tie {
-  since = db.links.get(link_key(user.id, family_id))?.since
-  Tie { family_id, standing: standing(db, user.id, family_id), since }
+  key = link_key(user.id, family_id)
+  Tie {
+    family_id,
+    standing: standing(db, user.id, family_id),
+    since: db.links.get(key)?.since,
+    open_promises: db.bundles.count_by(it => it.open_link, key),
+  }
 }
 
 // The user's partners and requests, newest first, and the families that the user has closed a link
@@ -82,6 +88,8 @@ export mutation answer(user: User, edit db: State, edit tx: Tx, seen: Seen<Tie>,
 
 export mutation end(user: User, edit db: State, edit tx: Tx, seen: Seen<Tie>) {
   check_standing(db, user, seen, :partners, "You aren't partners with them now.")
+  key = link_key(user.id, seen.value.family_id)
+  promises.call_off_all(edit db, tx, db.bundles.all_with_key(it => it.open_link, key).keys())
   set_stage(edit db, tx, seen.value.family_id, :closed)
 }
 

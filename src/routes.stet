@@ -8,6 +8,7 @@ import ./families
 import ./matches
 import ./partners
 import ./people
+import ./promises
 import ./reset
 import ./sizes
 import ./state { database }
@@ -27,6 +28,7 @@ pub fn add(edit router: backend.Router) {
   matches.add_routes(edit router)
   partners.add_routes(edit router)
   people.add_routes(edit router)
+  promises.add_routes(edit router)
   reset.add_routes(edit router)
   sizes.add_routes(edit router)
   backend.add_sign_out(edit router, database)

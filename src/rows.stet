@@ -72,3 +72,44 @@ pub LinkIndexes is store.Indexes<(Text, Text), Link> {
     @family.add(key.1)
   }
 }
+
+// ## Bundles
+
+pub type BundleStage = promised | passed_on | arrived
+
+// A bundle's key is the giving child and the size, so there's no room for a second promise of it.
+pub type BundleKey = (Text, Text)
+
+pub data Bundle {
+  giver_id: Text,
+  receiver_id: Text,
+  receiver_child_id: Text,
+  stage: BundleStage = :promised,
+  since: Moment,
+  note: Message = "",
+  thanks: Message = "",
+}
+
+pub fn Bundle.involves(self, family_id: Str) -> Bool {
+  @giver_id == family_id or @receiver_id == family_id
+}
+
+// The two that begin with `open` have only the bundles that are still to be passed on.
+pub data BundleIndexes {
+  family: store.Index<Text>,
+  size: store.Index<Text>,
+  open_child: store.Index<Text>,
+  open_link: store.Index<(Text, Text)>,
+}
+
+pub BundleIndexes is store.Indexes<BundleKey, Bundle> {
+  fn add_keys(edit self, key: BundleKey, bundle: Bundle) {
+    @family.add(bundle.giver_id)
+    @family.add(bundle.receiver_id)
+    @size.add(key.1)
+    if bundle.stage is not :promised { return }
+    @open_child.add(key.0)
+    @open_child.add(bundle.receiver_child_id)
+    @open_link.add(link_key(bundle.giver_id, bundle.receiver_id))
+  }
+}

@@ -1,5 +1,7 @@
 // What every change to the saved data has to obey. state.stet enforces these.
-import ./rows { Link, LinkStage }
+import ../share/calendar { Month }
+import ./match_rule { is_match }
+import ./rows { LinkStage }
 import ./state { State }
 
 pub fn only_own_family(before: State, after: State, user_id: Str) -> Bool {
@@ -51,4 +53,55 @@ table may_move(from: LinkStage?, was_ours: Bool, to: LinkStage?) -> Bool {
   some(:partners) | _     | some(:closed)                    => true
   some(:closed)   | true  | some(:asked)                     => true
   _               | _     | _                                => false
+}
+
+pub fn only_giver_promises(before: State, after: State, user_id: Str) -> Bool {
+  after.bundles.all_changes(before.bundles, (key, old_bundle, new_bundle) => {
+    if old_bundle is not none { return true }
+    new_bundle?.giver_id == user_id and after.children.get(key.0)?.family_id == user_id
+  })
+}
+
+pub fn promises_match(before: State, after: State, today: Month) -> Bool {
+  after.bundles.all_changes(before.bundles, (key, old_bundle, new_bundle) => {
+    if old_bundle is not none { return true }
+    new_bundle is some(bundle)
+      and bundle.giver_id != bundle.receiver_id
+      and after.are_partners(bundle.giver_id, bundle.receiver_id)
+      and after.children.get(key.0) is some(giver)
+      and after.children.get(bundle.receiver_child_id) is some(receiver)
+      and receiver.family_id == bundle.receiver_id
+      and giver.wear_of(key.1) is some(given)
+      and receiver.wear_of(key.1) is some(needed)
+      and is_match(given, needed, today)
+  })
+}
+
+// A bundle never changes hands. It can only go if one of its families calls it off in time.
+pub fn promises_are_kept(before: State, after: State, user_id: Str) -> Bool {
+  after.bundles.all_changes(before.bundles, (_, old_bundle, new_bundle) => {
+    earlier = old_bundle else return true
+    later = new_bundle
+      else return earlier.stage is :promised
+        and (earlier.giver_id == user_id or earlier.receiver_id == user_id)
+    later.giver_id == earlier.giver_id
+      and later.receiver_id == earlier.receiver_id
+      and later.receiver_child_id == earlier.receiver_child_id
+  })
+}
+
+pub fn open_promises_stand(before: State, after: State) -> Bool {
+  after.bundles.all_changes(before.bundles, (key, _, new_bundle) => {
+    bundle = new_bundle else return true
+    bundle.stage is not :promised
+      or (after.are_partners(bundle.giver_id, bundle.receiver_id)
+        and after.children.has(key.0)
+        and after.children.has(bundle.receiver_child_id))
+  })
+    and after.links.all_changes(before.links, (key, _, link) => {
+      link?.stage == :partners or after.bundles.count_by(it => it.open_link, key) == 0
+    })
+    and after.children.all_changes(before.children, (id, _, child) => {
+      child is not none or after.bundles.count_by(it => it.open_child, id) == 0
+    })
 }

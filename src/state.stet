@@ -4,9 +4,11 @@ import server/members
 import server/private_rows { Private }
 import server/saved_state
 import server/store
+import ../share/calendar
 import ./roles { Role }
 import ./rows {
-  Child, ChildIndexes, ClothingSize, Contact, Family, Link, LinkIndexes, Name, link_key, UserName,
+  Bundle, BundleIndexes, BundleKey, Child, ChildIndexes, ClothingSize, Contact, Family, Link,
+  LinkIndexes, Name, link_key, UserName,
 }
 import ./rules
 
@@ -19,6 +21,7 @@ pub type State {
   pub children: store.Table<Text, Child, store.InMemory, ChildIndexes> = store.Table(),  // by id
   pub child_names: store.Table<Text, Private<Name>> = store.Table(),  // by child
   pub links: store.Table<(Text, Text), Link, store.InMemory, LinkIndexes> = store.Table(),
+  pub bundles: store.Table<BundleKey, Bundle, store.InMemory, BundleIndexes> = store.Table(),
 }
 
 pub State is store.Tables
@@ -45,7 +48,17 @@ pub State is saved_state.Stored {
   // nothing is saved. Each `proved require` has `stet prove` show that no change can break its
   // rule.
   fn rules(before: State, after: State, edit tx: saved_state.Tx) {
-    State { names, sizes, families: _, contacts: _, children: _, child_names: _, links: _ } = after
+    State {
+      names,
+      sizes,
+      families: _,
+      contacts: _,
+      children: _,
+      child_names: _,
+      links: _,
+      bundles: _,
+    } = after
+
     is_coordinator = tx.role >= Role.coordinator.rank()
 
     only_own_name = names.all_changes(before.names, (member_id, _, _) => member_id == tx.user_id)
@@ -73,11 +86,33 @@ pub State is saved_state.Stored {
       rules.links_need_consent(before, after, tx.user_id),
     )
     proved require kept_consent
+
+    kept_givers = tx.keeps_rule(
+      "only the giver promises a size",
+      rules.only_giver_promises(before, after, tx.user_id),
+    )
+    proved require kept_givers
+
+    kept_matches = tx.keeps_rule(
+      "a promise is between partners whose children match",
+      rules.promises_match(before, after, calendar.month_at(tx.now)),
+    )
+    proved require kept_matches
+
+    kept_one_family = tx.keeps_rule(
+      "a promised size doesn't go to a second family",
+      rules.promises_are_kept(before, after, tx.user_id),
+    )
+    proved require kept_one_family
   }
 
   // These are true of all the rows. A new release tests them on the rows that it starts with too.
   fn invariants(before: State, after: State, edit checks: saved_state.Checks) {
     checks.guard_rule("a size that's in use is on the list", rules.sizes_exist(before, after))
+    checks.guard_rule(
+      "an open promise has its partners and children",
+      rules.open_promises_stand(before, after),
+    )
   }
 }
 
@@ -87,7 +122,7 @@ pub fn State.children_of(self, family_id: Str) -> List<(Text, Child)> {
 }
 
 pub fn State.is_size_used(self, size_id: Str) -> Bool {
-  @children.count_by(it => it.size, size_id) > 0
+  @children.count_by(it => it.size, size_id) > 0 or @bundles.count_by(it => it.size, size_id) > 0
 }
 
 pub fn State.size_label(self, size_id: Str) -> Text {

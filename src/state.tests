@@ -2,7 +2,7 @@
 // rule were weakened or removed.
 import ../share/calendar { month }
 import ../share/plans { Wear }
-import ./rows { LinkStage }
+import ./rows { BundleStage, LinkStage }
 
 // A child who wears size 4 for six months.
 fn child(family_id: Str, from: Int, size_id: Str = "4") -> Child {
@@ -27,11 +27,34 @@ fn set_link(edit db: State, by: Str, other: Str, stage: LinkStage) {
   db.links.put(link_key(by, other), Link { stage, by, since: Moment.epoch() })
 }
 
-fn is_allowed(user_id: Str, role: Role = :parent, make_edit: fn(edit State)) -> Bool {
-  before = sample_state()
-  var after = copy before, tx = saved_state.fake_tx(user_id, Moment.epoch(), role.rank())
+// Ann's size 4 is in a bundle for Bo's child.
+fn with_bundle(stage: BundleStage) -> State {
+  var sample = sample_state()
+  sample.bundles.put(ann_4, bundle("ann", "bo", stage))
+  sample
+}
+
+const ann_4: BundleKey = ("ann's", "4")
+
+fn bundle(giver_id: Str, receiver_id: Str, stage: BundleStage = :promised) -> Bundle {
+  Bundle {
+    giver_id,
+    receiver_id,
+    receiver_child_id: "{receiver_id}'s",
+    stage,
+    since: Moment.epoch(),
+  }
+}
+
+fn is_allowed(
+  user_id: Str,
+  role: Role = :parent,
+  from: State = sample_state(),
+  make_edit: fn(edit State),
+) -> Bool {
+  var after = copy from, tx = saved_state.fake_tx(user_id, Moment.epoch(), role.rank())
   make_edit(edit after)
-  saved_state.run_rules(before, after, edit tx)
+  saved_state.run_rules(from, after, edit tx)
   tx.broken_rule is none
 }
 
@@ -86,4 +109,44 @@ test "only the family that closed a link can open it again" {
   expect is_allowed("bo", db => set_link(edit db, "bo", "cy", :asked))
   expect not is_allowed("cy", db => set_link(edit db, "cy", "bo", :asked))
   expect not is_allowed("cy", db => db.links.remove(link_key("cy", "bo")))
+}
+
+test "only the giver promises a size" {
+  expect is_allowed("ann", db => db.bundles.put(ann_4, bundle("ann", "bo")))
+  expect not is_allowed(each("bo", "di"), :admin, db => db.bundles.put(ann_4, bundle("ann", "bo")))
+
+  // Cy is Bo's partner here, so all that's wrong is that the child isn't Cy's.
+  var sample = sample_state()
+  set_link(edit sample, "bo", "cy", :partners)
+  expect not is_allowed("cy", from: sample, db => db.bundles.put(ann_4, bundle("cy", "bo")))
+}
+
+test "a promise is between partners whose children match" {
+  expect not is_allowed("ann", db => db.bundles.put(ann_4, bundle("ann", "cy")))
+  expect not is_allowed("bo", db => db.bundles.put(("bo's", "4"), bundle("bo", "ann")))
+  expect not is_allowed("ann", db => db.bundles.put(ann_4, Bundle {
+    ..bundle("ann", "bo"),
+    receiver_child_id: "cy's",
+  }))
+}
+
+test "a promised size doesn't go to a second family" {
+  var promised = with_bundle(:promised)
+  set_link(edit promised, "ann", "cy", :partners)
+  expect not is_allowed("ann", from: promised, db => db.bundles.put(ann_4, bundle("ann", "cy")))
+  expect is_allowed(each("ann", "bo"), from: promised, db => db.bundles.remove(ann_4))
+  expect not is_allowed("cy", :admin, from: promised, db => db.bundles.remove(ann_4))
+  expect not is_allowed(
+    "ann",
+    from: with_bundle(each(:passed_on, :arrived)),
+    db => db.bundles.remove(ann_4),
+  )
+}
+
+test "an open promise has its partners and children" {
+  (promised, passed_on) = (with_bundle(:promised), with_bundle(:passed_on))
+  expect not is_allowed("bo", from: promised, db => set_link(edit db, "bo", "ann", :closed))
+  expect not is_allowed("bo", from: promised, db => db.children.remove("bo's"))
+  expect not is_allowed("ann", from: promised, db => db.children.remove("ann's"))
+  expect is_allowed("bo", from: passed_on, db => set_link(edit db, "bo", "ann", :closed))
 }
