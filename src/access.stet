@@ -3,7 +3,7 @@
 import calls
 import server/backend { User }
 import server/private_rows
-import ./rows { Child, Contact, Family, Link, Name }
+import ./rows { Bundle, BundleKey, BundleStage, Child, Contact, Family, Link, Name }
 import ./state { State }
 
 pub fn own_family(db: State, user: User) -> Family {
@@ -20,6 +20,34 @@ pub fn own_child(db: State, user: User, id: Str) -> Child {
 pub fn own_links(db: State, user: User) -> List<(Text, Link)> {
   rows = db.links.all_with_key(it => it.family, user.id).to_list()
   rows.map(((key, link)) => (if key.0 == user.id { key.1 } else { key.0 }, link))
+}
+
+pub fn own_bundles(db: State, user: User) -> List<(BundleKey, Bundle)> {
+  db.bundles.all_with_key(it => it.family, user.id).to_list()
+}
+
+pub type BundleAction = pass_on | receive | call_off
+
+// Returns the bundle if the user may do this to it now. Otherwise the page shows why they may not.
+pub fn bundle(db: State, user: User, key: BundleKey, action: BundleAction) -> Bundle {
+  if db.bundles.get(key) is some(saved) and saved.involves(user.id) {
+    refusal = bundle_refusal(action, saved.stage, is_giver: saved.giver_id == user.id)
+    if refusal is some(reason) { fail calls.forbidden(reason) }
+    return saved
+  }
+
+  fail calls.not_found("That promise has been called off.")
+}
+
+// The first row that matches wins.
+table bundle_refusal(action: BundleAction, stage: BundleStage, is_giver: Bool) -> Str? {
+  :pass_on              | _          | false => "Only the giver can mark a bundle as passed on."
+  :pass_on or :call_off | :promised  | _     => none
+  :pass_on or :call_off | _          | _     => "It has already been passed on."
+  :receive              | _          | true  => "Only the receiver can say that a bundle has arrived."
+  :receive              | :promised  | _     => "It hasn't been marked as passed on yet."
+  :receive              | :passed_on | _     => none
+  :receive              | :arrived   | _     => "It has already arrived."
 }
 
 // How to reach a family, or none if that's not for this user to know.

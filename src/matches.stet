@@ -62,7 +62,7 @@ pub fn other_family(
   found: Map<Text, List<Match>>,
   today: Month,
 ) -> OtherFamily {
-  family = db.families.get(id) else panic("a family is never removed")
+  family = db.family(id)
   matches = found.get(id)?.map(pair => shown_match(db, user, pair, today)) else []
   OtherFamily { id, name: family.name, area: family.area, matches }
 }

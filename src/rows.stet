@@ -94,6 +94,10 @@ pub fn Bundle.involves(self, family_id: Str) -> Bool {
   @giver_id == family_id or @receiver_id == family_id
 }
 
+pub fn Bundle.other_family(self, family_id: Str) -> Str {
+  if @giver_id == family_id { @receiver_id } else { @giver_id }
+}
+
 // The two that begin with `open` have only the bundles that are still to be passed on.
 pub data BundleIndexes {
   family: store.Index<Text>,

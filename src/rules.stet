@@ -90,6 +90,17 @@ pub fn promises_are_kept(before: State, after: State, user_id: Str) -> Bool {
   })
 }
 
+pub fn bundles_move_in_order(before: State, after: State, user_id: Str) -> Bool {
+  after.bundles.all_changes(before.bundles, (_, old_bundle, new_bundle) => {
+    bundle = new_bundle else return true
+    match bundle.stage {
+      :promised => old_bundle is none
+      :passed_on => old_bundle?.stage == :promised and bundle.giver_id == user_id
+      :arrived => old_bundle?.stage == :passed_on and bundle.receiver_id == user_id
+    }
+  })
+}
+
 pub fn open_promises_stand(before: State, after: State) -> Bool {
   after.bundles.all_changes(before.bundles, (key, _, new_bundle) => {
     bundle = new_bundle else return true

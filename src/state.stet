@@ -104,6 +104,12 @@ pub State is saved_state.Stored {
       rules.promises_are_kept(before, after, tx.user_id),
     )
     proved require kept_one_family
+
+    kept_steps = tx.keeps_rule(
+      "the giver passes a bundle on, and then the receiver says that it arrived",
+      rules.bundles_move_in_order(before, after, tx.user_id),
+    )
+    proved require kept_steps
   }
 
   // These are true of all the rows. A new release tests them on the rows that it starts with too.
@@ -134,4 +140,8 @@ pub fn State.are_partners(self, a: Str, b: Str) -> Bool {
   claim result == (@links.row(if a < b { (a, b) } else { (b, a) })?.stage == :partners)
 
   @links.get(link_key(a, b))?.stage == :partners
+}
+
+pub fn State.family(self, id: Str) -> Family {
+  @families.get(id) else panic("a family is never removed")
 }

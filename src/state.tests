@@ -150,3 +150,17 @@ test "an open promise has its partners and children" {
   expect not is_allowed("ann", from: promised, db => db.children.remove("ann's"))
   expect is_allowed("bo", from: passed_on, db => set_link(edit db, "bo", "ann", :closed))
 }
+
+test "the giver passes a bundle on, and then the receiver says that it arrived" {
+  (promised, passed_on) = (with_bundle(:promised), with_bundle(:passed_on))
+  user = each("ann", "bo", "cy")
+  expect is_allowed(user, from: promised, db => set_stage(edit db, :passed_on)) == (user == "ann")
+  expect is_allowed(user, from: passed_on, db => set_stage(edit db, :arrived)) == (user == "bo")
+  expect not is_allowed(user, from: promised, db => set_stage(edit db, :arrived))
+  expect not is_allowed(user, from: passed_on, db => set_stage(edit db, :promised))
+  expect not is_allowed(user, db => set_stage(edit db, :passed_on))
+}
+
+fn set_stage(edit db: State, stage: BundleStage) {
+  db.bundles.put(ann_4, bundle("ann", "bo", stage))
+}

@@ -1,0 +1,118 @@
+// What happens to a bundle after it's promised.
+import calls { Seen }
+import server/backend { Now, Tx, User }
+import ../share/calendar
+import ../share/calendar { Month }
+import ../share/plans { Wear }
+import ./access
+import ./match_rule
+import ./promises
+import ./rows { Bundle, BundleKey, BundleStage, Message }
+import ./state { State }
+
+// What a decision about a bundle depends on. `since` tells one promise from a later one.
+pub data Handover {
+  child_id: Text,
+  size_id: Text,
+  receiver_child_id: Text,
+  stage: BundleStage,
+  since: Moment,
+}
+
+// Why a promise no longer lines up, now that a plan has changed or time has passed.
+pub type Trouble = not_in_plan | misfit(match_rule.Misfit)
+
+// A child's name is none if they've been removed, or their family is no longer a partner.
+pub data ShownBundle {
+  handover: Handover,
+  size: Text,
+  is_ours_to_give: Bool,
+  other_family: Text,
+  contact: Text?,
+  giver: Text?,
+  receiver: Text?,
+  outgrown: Month?,
+  needed: Month?,
+  trouble: Trouble?,
+  note: Text,
+  thanks: Text,
+}
+
+// The bundles that the user gives or gets, with the one that was last moved along first.
+export query list(user: User, db: State, now: Now) -> List<ShownBundle> {
+  rows = access.own_bundles(db, user).sorted_by(((_, bundle)) => bundle.since).reversed()
+  rows.map(((key, bundle)) => shown(db, user, key, bundle, calendar.month_at(now)))
+}
+
+export mutation pass_on(
+  user: User,
+  edit db: State,
+  edit tx: Tx,
+  seen: Seen<Handover>,
+  note: Message,
+) {
+  (key, bundle) = decide_on(db, user, seen, :pass_on)
+  db.bundles.put(key, Bundle { ..bundle, stage: :passed_on, since: tx.now, note })
+}
+
+export mutation receive(
+  user: User,
+  edit db: State,
+  edit tx: Tx,
+  seen: Seen<Handover>,
+  thanks: Message,
+) {
+  (key, bundle) = decide_on(db, user, seen, :receive)
+  db.bundles.put(key, Bundle { ..bundle, stage: :arrived, since: tx.now, thanks })
+}
+
+export mutation call_off(user: User, edit db: State, edit tx: Tx, seen: Seen<Handover>) {
+  (key, _) = decide_on(db, user, seen, :call_off)
+  promises.call_off_all(edit db, tx, [key])
+}
+
+fn decide_on(
+  db: State,
+  user: User,
+  seen: Seen<Handover>,
+  action: access.BundleAction,
+) -> (BundleKey, Bundle) {
+  key = (seen.value.child_id, seen.value.size_id)
+  bundle = access.bundle(db, user, key, action)
+  seen.check_unchanged(handover_of(key, bundle))
+  (key, bundle)
+}
+
+fn handover_of(key: BundleKey, bundle: Bundle) -> Handover {
+  Bundle { receiver_child_id, stage, since, .. } = bundle
+  Handover { child_id: key.0, size_id: key.1, receiver_child_id, stage, since }
+}
+
+fn shown(db: State, user: User, key: BundleKey, bundle: Bundle, today: Month) -> ShownBundle {
+  (child_id, size_id) = key
+  other_id = bundle.other_family(user.id)
+
+  // The plans are left out once they don't matter, since the families may no longer be partners.
+  is_open = bundle.stage is :promised
+  given = if is_open { db.children.get(child_id)?.wear_of(size_id) } else { none }
+  needed = if is_open { db.children.get(bundle.receiver_child_id)?.wear_of(size_id) } else { none }
+  ShownBundle {
+    handover: handover_of(key, bundle),
+    size: db.size_label(size_id),
+    is_ours_to_give: bundle.giver_id == user.id,
+    other_family: db.family(other_id).name,
+    contact: access.contact(db, user, other_id),
+    giver: access.child_name(db, user, child_id),
+    receiver: access.child_name(db, user, bundle.receiver_child_id),
+    outgrown: given?.until,
+    needed: needed?.from,
+    trouble: if is_open { trouble_with(given, needed, today) } else { none },
+    note: bundle.note,
+    thanks: bundle.thanks,
+  }
+}
+
+fn trouble_with(given: Wear?, needed: Wear?, today: Month) -> Trouble? {
+  (some(worn), some(wanted)) = (given, needed) else return :not_in_plan
+  :misfit(try match_rule.misfit(worn, wanted, today))
+}
