@@ -1,7 +1,8 @@
 import tasks
-import server/scenarios { TestClient }
+import test_tabs { css }
+import server/scenarios { TestClient, becomes_true, wait }
 import ./account { signed_in }
-import ./children { change_plan }
+import ./children { add_child, change_plan }
 import ./partners { seen_tie }
 import ./promises { offer_to, promise_to, three_partners }
 import ./sizes { play_with_sizes }
@@ -118,5 +119,86 @@ test "a promise is kept when a plan changes, and both families see the trouble" 
       change_plan(ash, ada, plan)
       expect newest_bundle(ash).trouble == trouble and newest_bundle(birch).trouble == trouble
     }
+  })
+}
+
+// ## Through the page
+
+test "a bundle goes from a promise to a thank-you" with scenarios, test_tabs {
+  play_with_sizes(() => {
+    (ash, birch, _) = three_partners()
+    (giver, receiver) = (ash.open_tab("/partners"), birch.open_tab("/partners"))
+    expect receiver.is_visible("Theirs to promise") and not receiver.is_visible("Promise this size")
+    receiver.click("Bundles")
+    giver.click("Promise Ada’s size 4 to Ben Birch")
+    expect giver.texts(css(".match h3")) == ["From Ada to Ben"] and giver.is_visible("Promised")
+    giver.click("Bundles")
+    expect giver.texts(css(".to-give h3")) == ["From Ada to Ben, in the Birch family"]
+    expect giver.texts(css(".when")) == ["Ready now · needed from Sep 2027"]
+    expect becomes_true(
+      15s,
+      () => receiver.texts(css(".coming h3")) == ["For Ben, from the Ash family"],
+    )
+    expect not receiver.is_visible("Mark as passed on")
+
+    giver.click("Pass on size 4 for Birch")
+    giver.type("What's in it? (optional)", "Two coats")
+    giver.click("Yes, it's passed on")
+    expect giver.texts(css(".done .when")) == ["Passed on Mar 1, 2027"]
+    expect becomes_true(15s, () => receiver.is_visible("In the bundle: Two coats"))
+
+    receiver.click("Receive size 4 from Ash")
+    receiver.type("Say thank you (optional)", "He loves them")
+    receiver.click("Let them know")
+    expect receiver.count(css(".coming li")) == 0
+      and receiver.texts(css(".done .badge")) == ["Arrived"]
+    expect becomes_true(15s, () => giver.is_visible("“He loves them”"))
+  })
+}
+
+test "bundles are listed as they come ready, with a warning if that's too late"
+    with scenarios, test_tabs {
+  play_with_sizes(() => {
+    (ash, birch, cedar) = three_partners()
+    ada = offer_to(ash, "Birch").child_id
+    promise_to(ash, "Birch")
+    _ = add_child(cedar, "Cleo", "2028-02 5 2028-09")
+    promise_to(ash, "Cedar")
+    change_plan(ash, ada, "2026-09 4 2027-10 5 2028-01")
+    tab = ash.open_tab("/bundles")
+    expect tab.texts(css(".when"))
+      == ["Ready in Oct 2027 · needed from Sep 2027", "Ready in Jan 2028 · needed from Feb 2028"]
+    expect tab.texts(css(".alert"))[0]
+      == "This no longer lines up. It won't be outgrown before it's needed."
+
+    tab.click("Pass on size 4 for Birch")
+    expect tab.is_visible("By your plan, Ada doesn't outgrow it until Oct 2027.")
+    tab.click("Cancel")
+    tab.click("Call off size 4 for Birch")
+    tab.click("Call it off")
+    expect tab.texts(css(".size-tag")) == ["5"] and birch.send(Server.bundles.list()).is_empty()
+  })
+}
+
+test "a promise is made once, whatever the network does" with scenarios, test_tabs {
+  play_with_sizes(() => {
+    (ash, _, _) = three_partners()
+    tab = ash.open_tab("/partners")
+    tab.set_network(each(:lost_request(1), :lost_reply(1), :repeat(5s)))
+    tab.click("Promise Ada’s size 4 to Ben Birch")
+    wait(45s)
+    expect ash.send(Server.bundles.list()).size == 1
+    expect tab.is_visible("Promised") and not tab.has_text(css("body"), "only one family")
+  })
+}
+
+test "a parent whose other device promised the size first is told so" with scenarios, test_tabs {
+  play_with_sizes(() => {
+    (ash, _, _) = three_partners()
+    tab = ash.open_tab("/partners")
+    tab.set_network(:late_request(2s))
+    tab.click("Promise Ada’s size 4 to Cal Cedar")
+    promise_to(ash, "Birch")
+    expect becomes_true(10s, () => tab.has_text(css("body"), "it can go to only one family"))
   })
 }

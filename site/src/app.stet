@@ -4,6 +4,7 @@ import calls { CallError }
 import site
 import ./layout { Layout }
 import ./account_screen
+import ./bundles_screen
 import ./child_screens
 import ./home_screen
 import ./matches_screen

@@ -53,6 +53,9 @@ pub view Shell(children: view()) in Layout {
             <span class="badge primary" title="Waiting for your answer">"{@requests}"</span>
           }
         </a>
+        <a href="/bundles" aria-current={current(["bundles"])}>
+          <Icon name={icons.package}/>"Bundles"
+        </a>
         if @is_coordinator {
           <a href="/sizes" aria-current={current(["sizes", "people"])}>
             <Icon name={icons.clipboard_list}/>

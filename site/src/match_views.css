@@ -11,6 +11,7 @@
 }
 .words { display: grid; gap: 0.15rem; justify-items: start; overflow-wrap: anywhere }
 .words > h3, .words > p { margin: 0 }
+.promise { margin-top: 0.4rem }
 
 @media (width < 48rem) {
   .match { grid-template-columns: auto minmax(0, 1fr) }

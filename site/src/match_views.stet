@@ -3,12 +3,14 @@ import avatar { Avatar }
 import ../../share/calendar
 import ../../share/calendar { Month, Season }
 import ../../src/matches { OtherFamily, ShownMatch }
+import ./promise_button { PromiseState }
 import ./timeline { Bar, Span, Timeline, Track }
 
 // The buttons go beside the family's name, and the children above its matches.
 pub view FamilyCard(
   family: OtherFamily,
   today: Month,
+  is_partner: Bool = false,
   buttons: view(),
   children: view() = view() {},
 ) {
@@ -23,12 +25,16 @@ pub view FamilyCard(
     </header>
     children()
     for pair in family.matches key (pair.giver.id, pair.receiver.id, pair.size_id) {
-      <MatchRow pair={pair} today={today}/>
+      <MatchRow pair={pair} today={today}>
+        if is_partner {
+          <div class="promise"><PromiseState pair={pair} family_name={family.name}/></div>
+        }
+      </MatchRow>
     }
   </div>
 }
 
-view MatchRow(pair: ShownMatch, today: Month) {
+view MatchRow(pair: ShownMatch, today: Month, children: view()) {
   live (giver, receiver) = (pair.giver, pair.receiver)
   live giver_name = @giver.name else "Their child"
   live receiver_name = @receiver.name else "Their child"
@@ -46,6 +52,7 @@ view MatchRow(pair: ShownMatch, today: Month) {
       if not @their_taste.is_blank() {
         <p class="muted taste">"Their child likes: {@their_taste}"</p>
       }
+      children()
     </div>
     <div class="picture">
       <Timeline span={@span} today={today} lit={pair.seasons}>

@@ -44,7 +44,7 @@ view PartnersScreen() at "/partners" in Shell {
 view ConnectionCard(connection: Connection, today: Month) {
   live family = connection.family
 
-  <FamilyCard family={@family} today={today}>
+  <FamilyCard family={@family} today={today} is_partner={connection.tie.standing is :partners}>
     view buttons() { <Decisions connection={connection}/> }
     if not connection.message.is_blank() { <p class="quote">"“{connection.message}”"</p> }
     if connection.contact is some(contact) {
