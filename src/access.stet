@@ -3,7 +3,7 @@
 import calls
 import server/backend { User }
 import server/private_rows
-import ./rows { Bundle, BundleKey, BundleStage, Child, Contact, Family, Link, Name }
+import ./rows { Bundle, BundleKey, BundleStage, Child, Contact, Family, Link, Name, News }
 import ./state { State }
 
 pub fn own_family(db: State, user: User) -> Family {
@@ -24,6 +24,11 @@ pub fn own_links(db: State, user: User) -> List<(Text, Link)> {
 
 pub fn own_bundles(db: State, user: User) -> List<(BundleKey, Bundle)> {
   db.bundles.all_with_key(it => it.family, user.id).to_list()
+}
+
+// Oldest first.
+pub fn own_news(db: State, user: User) -> List<((Text, Text), News)> {
+  db.news.all().under(user.id).to_list()
 }
 
 pub type BundleAction = pass_on | receive | call_off

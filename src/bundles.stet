@@ -6,6 +6,7 @@ import ../share/calendar { Month }
 import ../share/plans { Wear }
 import ./access
 import ./match_rule
+import ./news
 import ./promises
 import ./rows { Bundle, BundleKey, BundleStage, Message }
 import ./state { State }
@@ -53,6 +54,7 @@ export mutation pass_on(
 ) {
   (key, bundle) = decide_on(db, user, seen, :pass_on)
   db.bundles.put(key, Bundle { ..bundle, stage: :passed_on, since: tx.now, note })
+  news.tell(edit db, edit tx, bundle.receiver_id, :passed_on(db.size_label(key.1)))
 }
 
 export mutation receive(
@@ -64,11 +66,12 @@ export mutation receive(
 ) {
   (key, bundle) = decide_on(db, user, seen, :receive)
   db.bundles.put(key, Bundle { ..bundle, stage: :arrived, since: tx.now, thanks })
+  news.tell(edit db, edit tx, bundle.giver_id, :arrived(db.size_label(key.1)))
 }
 
 export mutation call_off(user: User, edit db: State, edit tx: Tx, seen: Seen<Handover>) {
   (key, _) = decide_on(db, user, seen, :call_off)
-  promises.call_off_all(edit db, tx, [key])
+  promises.call_off_all(edit db, edit tx, [key])
 }
 
 fn decide_on(

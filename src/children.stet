@@ -45,16 +45,19 @@ export mutation update(
   change: Edit<ChildDetails>,
 ) -> ChildDetails {
   details = change.over(own(db, user, id).details)
-  wears = plan_checks.checked(db, details.plan, calendar.month_at(tx.now))
+  today = calendar.month_at(tx.now)
+  wears = plan_checks.checked(db, details.plan, today)
+  were_lined_up = promises.lined_up(db, id, today)
   db.children.put(id, Child { family_id: user.id, taste: details.taste, wears })
   db.child_names.put(id, Private(user.id, details.name))
+  promises.report_slips(edit db, edit tx, id, were_lined_up)
   details
 }
 
 export mutation remove(user: User, edit db: State, edit tx: Tx, seen: Seen<OwnChild>) {
   id = seen.value.id
   seen.check_unchanged(own(db, user, id))
-  promises.call_off_all(edit db, tx, db.bundles.all_with_key(it => it.open_child, id).keys())
+  promises.call_off_all(edit db, edit tx, db.bundles.all_with_key(it => it.open_child, id).keys())
   db.children.remove(id)
   db.child_names.remove(id)
 }

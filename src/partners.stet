@@ -6,8 +6,9 @@ import ./access
 import ./matches
 import ./matches { OtherFamily }
 import ./matching
+import ./news
 import ./promises
-import ./rows { Link, LinkStage, Message, link_key }
+import ./rows { Event, Link, LinkStage, Message, link_key }
 import ./state { State }
 
 // A link, from one family's side.
@@ -64,33 +65,34 @@ export mutation ask(user: User, edit db: State, edit tx: Tx, family_id: Text, me
     :they_closed => fail calls.invalid("They aren't looking to be partners with you just now.")
 
     // Each has asked the other, so both have said yes.
-    :they_asked => set_stage(edit db, tx, family_id, :partners)
+    :they_asked => set_stage(edit db, edit tx, family_id, :partners)
     :strangers | :we_closed => {
       pairs = matching.for_family(db, user.id, calendar.month_at(tx.now))
       if not pairs.any(pair => pair.other_family(user.id) == family_id) {
         fail calls.invalid("None of your children match theirs just now.")
       }
 
-      set_stage(edit db, tx, family_id, :asked, message: message)
+      set_stage(edit db, edit tx, family_id, :asked, message: message)
     }
   }
 }
 
-export mutation take_back(user: User, edit db: State, seen: Seen<Tie>) {
+export mutation take_back(user: User, edit db: State, edit tx: Tx, seen: Seen<Tie>) {
   check_standing(db, user, seen, :we_asked, "That request is no longer waiting for an answer.")
   db.links.remove(link_key(user.id, seen.value.family_id))
+  news.tell(edit db, edit tx, seen.value.family_id, :took_back)
 }
 
 export mutation answer(user: User, edit db: State, edit tx: Tx, seen: Seen<Tie>, is_yes: Bool) {
   check_standing(db, user, seen, :they_asked, "That request is no longer waiting for your answer.")
-  set_stage(edit db, tx, seen.value.family_id, if is_yes { :partners } else { :closed })
+  set_stage(edit db, edit tx, seen.value.family_id, if is_yes { :partners } else { :closed })
 }
 
 export mutation end(user: User, edit db: State, edit tx: Tx, seen: Seen<Tie>) {
   check_standing(db, user, seen, :partners, "You aren't partners with them now.")
   key = link_key(user.id, seen.value.family_id)
-  promises.call_off_all(edit db, tx, db.bundles.all_with_key(it => it.open_link, key).keys())
-  set_stage(edit db, tx, seen.value.family_id, :closed)
+  promises.call_off_all(edit db, edit tx, db.bundles.all_with_key(it => it.open_link, key).keys())
+  set_stage(edit db, edit tx, seen.value.family_id, :closed)
 }
 
 fn check_standing(db: State, user: User, seen: Seen<Tie>, needed: Standing, refusal: Str) {
@@ -99,11 +101,15 @@ fn check_standing(db: State, user: User, seen: Seen<Tie>, needed: Standing, refu
   seen.check_unchanged(tie)
 }
 
-fn set_stage(edit db: State, tx: Tx, family_id: Str, stage: LinkStage, message: Message = "") {
-  db.links.put(link_key(tx.user_id, family_id), Link {
-    stage,
-    by: tx.user_id,
-    since: tx.now,
-    message,
-  })
+// Moves the link on, and tells the other family.
+fn set_stage(edit db: State, edit tx: Tx, family_id: Str, stage: LinkStage, message: Message = "") {
+  event: Event = match stage {
+    :asked => :asked
+    :partners => :accepted
+    :closed => if db.are_partners(tx.user_id, family_id) { :ended } else { :declined }
+  }
+
+  link = Link { stage, by: tx.user_id, since: tx.now, message }
+  db.links.put(link_key(tx.user_id, family_id), link)
+  news.tell(edit db, edit tx, family_id, event)
 }

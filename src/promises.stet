@@ -4,6 +4,7 @@ import server/backend { Tx, User }
 import ../share/calendar
 import ../share/calendar { Month }
 import ./match_rule { is_match }
+import ./news
 import ./rows { Bundle, BundleKey }
 import ./state { State }
 
@@ -29,6 +30,7 @@ export mutation promise(user: User, edit db: State, edit tx: Tx, seen: Seen<Offe
   }
 
   db.bundles.insert((child_id, size_id), bundle)
+  news.tell(edit db, edit tx, agreed.receiver_id, :promised(db.size_label(size_id)))
 }
 
 data Terms { receiver_id: Text, outgrown: Month, needed: Month }
@@ -84,9 +86,36 @@ fn no_match() -> calls.CallError {
 }
 
 // Calls off those of these bundles that are the user's and haven't been passed on.
-pub fn call_off_all(edit db: State, tx: Tx, keys: [BundleKey]) {
+pub fn call_off_all(edit db: State, edit tx: Tx, keys: [BundleKey]) {
   for key in keys {
     bundle = db.bundles.get(key) else continue
-    if bundle.stage is :promised and bundle.involves(tx.user_id) { db.bundles.remove(key) }
+    if bundle.stage is not :promised or not bundle.involves(tx.user_id) { continue }
+    db.bundles.remove(key)
+    other_id = Text(bundle.other_family(tx.user_id))
+    news.tell(edit db, edit tx, other_id, :called_off(db.size_label(key.1)))
+  }
+}
+
+// The open promises from or for this child whose two plans still match.
+pub fn lined_up(db: State, child_id: Str, today: Month) -> List<(BundleKey, Bundle)> {
+  db.bundles.all_with_key(it => it.open_child, child_id).to_list().filter(((key, bundle)) => {
+    db.children.get(key.0)?.wear_of(key.1) is some(given)
+      and db.children.get(bundle.receiver_child_id)?.wear_of(key.1) is some(needed)
+      and is_match(given, needed, today)
+  })
+}
+
+// Tells the other family about each of these promises that a change of plan has spoiled.
+pub fn report_slips(
+  edit db: State,
+  edit tx: Tx,
+  child_id: Str,
+  were_lined_up: [(BundleKey, Bundle)],
+) {
+  still_lined_up = lined_up(db, child_id, calendar.month_at(tx.now)).map(row => row.0)
+  for (key, bundle) in were_lined_up {
+    if still_lined_up.has(key) { continue }
+    other_id = Text(bundle.other_family(tx.user_id))
+    news.tell(edit db, edit tx, other_id, :slipped(db.size_label(key.1)))
   }
 }

@@ -7,6 +7,7 @@ import ./bundles
 import ./children
 import ./families
 import ./matches
+import ./news
 import ./partners
 import ./people
 import ./promises
@@ -28,6 +29,7 @@ pub fn add(edit router: backend.Router) {
   children.add_routes(edit router)
   families.add_routes(edit router)
   matches.add_routes(edit router)
+  news.add_routes(edit router)
   partners.add_routes(edit router)
   people.add_routes(edit router)
   promises.add_routes(edit router)

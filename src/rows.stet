@@ -117,3 +117,21 @@ pub BundleIndexes is store.Indexes<BundleKey, Bundle> {
     @open_link.add(link_key(bundle.giver_id, bundle.receiver_id))
   }
 }
+
+// ## News
+
+// Those that are about a bundle hold its size's label.
+pub type Event =
+  | asked
+  | took_back
+  | accepted
+  | declined
+  | ended
+  | promised(Text)
+  | called_off(Text)
+  | slipped(Text)
+  | passed_on(Text)
+  | arrived(Text)
+
+// Something that another family has done.
+pub data News { from_id: Text, event: Event, at: Moment }

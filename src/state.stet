@@ -8,7 +8,7 @@ import ../share/calendar
 import ./roles { Role }
 import ./rows {
   Bundle, BundleIndexes, BundleKey, Child, ChildIndexes, ClothingSize, Contact, Family, Link,
-  LinkIndexes, Name, link_key, UserName,
+  LinkIndexes, Name, News, link_key, UserName,
 }
 import ./rules
 
@@ -22,6 +22,7 @@ pub type State {
   pub child_names: store.Table<Text, Private<Name>> = store.Table(),  // by child
   pub links: store.Table<(Text, Text), Link, store.InMemory, LinkIndexes> = store.Table(),
   pub bundles: store.Table<BundleKey, Bundle, store.InMemory, BundleIndexes> = store.Table(),
+  pub news: store.Table<(Text, Text), News> = store.Table(),  // by the family that it's for, and id
 }
 
 pub State is store.Tables
@@ -57,6 +58,7 @@ pub State is saved_state.Stored {
       child_names: _,
       links: _,
       bundles: _,
+      news,
     } = after
 
     is_coordinator = tx.role >= Role.coordinator.rank()
@@ -110,6 +112,9 @@ pub State is saved_state.Stored {
       rules.bundles_move_in_order(before, after, tx.user_id),
     )
     proved require kept_steps
+
+    is_own_news = news.all_new_values(before.news, it => it.from_id, id => id == tx.user_id)
+    tx.guard_rule("nobody sends news in another family's name", is_own_news)
   }
 
   // These are true of all the rows. A new release tests them on the rows that it starts with too.

@@ -164,3 +164,9 @@ test "the giver passes a bundle on, and then the receiver says that it arrived" 
 fn set_stage(edit db: State, stage: BundleStage) {
   db.bundles.put(ann_4, bundle("ann", "bo", stage))
 }
+
+test "nobody sends news in another family's name" {
+  from_ann = News { from_id: "ann", event: :asked, at: Moment.epoch() }
+  expect is_allowed("ann", db => db.news.put(("bo", "1"), from_ann))
+  expect not is_allowed("cy", db => db.news.put(("bo", "1"), from_ann))
+}

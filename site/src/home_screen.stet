@@ -2,15 +2,18 @@
 import icons { Icon }
 import ../../src/children
 import ../../src/families
+import ../../src/news
 import ../../src/sizes
 import ./child_card { ChildCard }
 import ./family_form { Introduction }
 import ./layout { Shell }
+import ./news_card { NewsCard }
 
 view HomeScreen() at "/" in Shell {
   live family = await Server.families.mine()
   live own_children = await Server.children.mine()
   live all_sizes = await Server.sizes.list()
+  live headlines = await Server.news.list()
   live today = await Server.children.this_month()
 
   if @family is none { <Introduction/> }
@@ -28,6 +31,7 @@ view HomeScreen() at "/" in Shell {
       </a>
     }
   </header>
+  <NewsCard headlines={@headlines}/>
   if @all_sizes.is_empty() {
     <p class="empty">"You can add your children once a coordinator has set up the size list."</p>
   } else if @own_children.is_empty() {

@@ -1,0 +1,53 @@
+// Tells a family what other families have done, so that nothing changes behind their back.
+import server/backend { Tx, User }
+import ./access
+import ./rows { Event, News }
+import ./state { State }
+
+pub type Topic = partners | bundles
+pub data Headline { key id: Text, text: Text, topic: Topic, at: Moment }
+
+const most_kept = 30
+
+// Newest first.
+export query list(user: User, db: State) -> List<Headline> {
+  access.own_news(db, user).reversed().map(((key, news)) => {
+    Headline { id: key.1, text: in_words(db, news), topic: topic_of(news.event), at: news.at }
+  })
+}
+
+// Clears the news up to the newest that the user was shown. Any that has come since then stays.
+export mutation clear(user: User, edit db: State, newest_id: Text) {
+  for (key, _) in access.own_news(db, user) {
+    if key.1 <= newest_id { db.news.remove(key) }
+  }
+}
+
+// Tells a family of something that the user has done in this change.
+pub fn tell(edit db: State, edit tx: Tx, family_id: Str, event: Event) {
+  earlier = db.news.all().under(family_id).keys()
+  if earlier.size >= most_kept { db.news.remove(earlier[0]) }
+  db.news.insert((family_id, tx.new_id()), News { from_id: tx.user_id, event, at: tx.now })
+}
+
+fn in_words(db: State, news: News) -> Text {
+  deed: Text = match news.event {
+    :asked => "asked to be your partners"
+    :took_back => "took back their request to be partners"
+    :accepted => "said yes, and you're now partners"
+    :declined => "can't be your partners just now"
+    :ended => "ended your partnership"
+    :promised(size) => "promised you size {size}"
+    :called_off(size) => "called off the promise of size {size}"
+    :slipped(size) => "changed a child's plan, and the promise of size {size} no longer lines up"
+    :passed_on(size) => "passed on size {size} to you"
+    :arrived(size) => "said that size {size} has arrived"
+  }
+
+  "The {db.family(news.from_id).name} family {deed}."
+}
+
+table topic_of(event: Event) -> Topic {
+  :asked or :took_back or :accepted or :declined or :ended => :partners
+  _ => :bundles
+}

@@ -1,0 +1,80 @@
+import test_tabs { css }
+import server/scenarios { TestClient }
+import ./bundles { seen_bundle }
+import ./children { change_plan }
+import ./matches { ash_family, younger_family }
+import ./partners { seen_tie, suggested_id }
+import ./promises { offer_to, promise_to, three_partners }
+import ./sizes { play_with_sizes }
+
+// Oldest first.
+fn told(parent: TestClient) -> List<Text> {
+  parent.send(Server.news.list()).reversed().map(it => it.text)
+}
+
+test "each family hears of the other's part in a bundle, and nobody else does" with scenarios {
+  play_with_sizes(() => {
+    (ash, birch, cedar) = three_partners()
+    promise_to(ash, "Birch")
+    birch.send(Server.bundles.call_off(seen_bundle(birch)))
+    promise_to(ash, "Birch")
+    ash.send(Server.bundles.pass_on(seen_bundle(ash), ""))
+    birch.send(Server.bundles.receive(seen_bundle(birch), ""))
+    expect told(ash) == [
+      "The Birch family asked to be your partners.",
+      "The Cedar family said yes, and you're now partners.",
+      "The Birch family called off the promise of size 4.",
+      "The Birch family said that size 4 has arrived.",
+    ]
+    expect told(birch)[2..]
+      == ["The Ash family promised you size 4.", "The Ash family passed on size 4 to you."]
+    expect told(cedar) == ["The Ash family asked to be your partners."]
+  })
+}
+
+test "a family hears once that a promise has slipped, and again when it goes" with scenarios {
+  play_with_sizes(() => {
+    (ash, birch, _) = three_partners()
+    ada = offer_to(ash, "Birch").child_id
+    promise_to(ash, "Birch")
+    for until in ["2027-04", "2027-10", "2027-11"] { change_plan(ash, ada, "2026-09 4 {until}") }
+    ash.send(Server.partners.end(seen_tie(ash, "Birch")))
+    expect told(birch)[2..] == [
+      "The Ash family changed a child's plan, and the promise of size 4 no longer lines up.",
+      "The Ash family called off the promise of size 4.",
+      "The Ash family ended your partnership.",
+    ]
+  })
+}
+
+test "only the newest 30 are kept" with scenarios {
+  play_with_sizes(() => {
+    (ash, birch) = (ash_family(), younger_family("Birch", "Ben"))
+    for _ in 0..15 {
+      ash.send(Server.partners.ask(suggested_id(ash, "Birch"), ""))
+      ash.send(Server.partners.take_back(seen_tie(ash, "Birch")))
+    }
+
+    birch.send(Server.partners.ask(suggested_id(birch, "Ash"), ""))
+    ash.send(Server.partners.answer(seen_tie(ash, "Birch"), false))
+    heard = told(birch)
+    expect heard.size == 30 and heard[0] == "The Ash family took back their request to be partners."
+    expect heard[29] == "The Ash family can't be your partners just now."
+  })
+}
+
+test "clearing the news leaves what came after it was shown" with scenarios, test_tabs {
+  play_with_sizes(() => {
+    (ash, birch, _) = three_partners()
+    tab = birch.open_tab("/")
+    expect tab.texts(css(".news a")) == ["The Ash family said yes, and you're now partners."]
+    tab.set_network(:late_request(2s))
+    tab.click("Clear the news")
+    promise_to(ash, "Birch")
+    test_tabs.wait(15s)
+    tab.set_network(:ok)
+    expect tab.texts(css(".news a")) == ["The Ash family promised you size 4."]
+    tab.click("The Ash family promised you size 4.")
+    expect tab.address() == "/bundles"
+  })
+}
