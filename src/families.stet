@@ -6,7 +6,7 @@ import ./access
 import ./rows { Area, Contact, Family, Name }
 import ./state { State }
 
-pub data FamilyDetails { name: Name, area: Area = "", contact: Contact }
+pub data FamilyDetails { name: Name, area: Area = "", contact: Contact, wants_mail: Bool = true }
 
 // This is none until the user has introduced their family.
 export query mine(user: User, db: State) -> FamilyDetails? { own_details(db, user) }
@@ -25,10 +25,15 @@ export mutation update(user: User, edit db: State, change: Edit<FamilyDetails>) 
 fn own_details(db: State, user: User) -> FamilyDetails? {
   family = try db.families.get(user.id)
   contact = try access.contact(db, user, user.id)
-  FamilyDetails { name: family.name, area: family.area, contact }
+  FamilyDetails { name: family.name, area: family.area, contact, wants_mail: family.wants_mail }
 }
 
 fn save(edit db: State, user: User, details: FamilyDetails) {
-  db.families.put(user.id, Family { name: details.name, area: details.area })
+  db.families.put(user.id, Family {
+    name: details.name,
+    area: details.area,
+    wants_mail: details.wants_mail,
+  })
+
   db.contacts.put(user.id, Private(user.id, details.contact))
 }

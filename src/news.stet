@@ -1,6 +1,7 @@
 // Tells a family what other families have done, so that nothing changes behind their back.
 import server/backend { Tx, User }
 import ./access
+import ./news_mail
 import ./rows { Event, News }
 import ./state { State }
 
@@ -25,9 +26,18 @@ export mutation clear(user: User, edit db: State, newest_id: Text) {
 
 // Tells a family of something that the user has done in this change.
 pub fn tell(edit db: State, edit tx: Tx, family_id: Str, event: Event) {
-  earlier = db.news.all().under(family_id).keys()
-  if earlier.size >= most_kept { db.news.remove(earlier[0]) }
-  db.news.insert((family_id, tx.new_id()), News { from_id: tx.user_id, event, at: tx.now })
+  news = News { from_id: tx.user_id, event, at: tx.now }
+  earlier = db.news.all().under(family_id).to_list()
+
+  // This keeps one family from filling another's inbox.
+  is_repeat =
+    earlier.any(((_, other)) => other.from_id == news.from_id and news.at - other.at < 24h)
+  if db.family(family_id).wants_mail and not is_repeat {
+    news_mail.queue(edit tx, family_id, in_words(db, news))
+  }
+
+  if earlier.size >= most_kept { db.news.remove(earlier[0].0) }
+  db.news.insert((family_id, tx.new_id()), news)
 }
 
 fn in_words(db: State, news: News) -> Text {

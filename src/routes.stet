@@ -8,6 +8,7 @@ import ./children
 import ./families
 import ./matches
 import ./news
+import ./news_mail
 import ./partners
 import ./people
 import ./promises
@@ -38,6 +39,7 @@ pub fn add(edit router: backend.Router) {
   backend.add_sign_out(edit router, database)
   router.background(() => account_mail.send_codes(database))
   router.background(() => account_mail.send_links(database))
+  router.background(() => news_mail.send_queued())
 }
 
 // Says who sent each request.

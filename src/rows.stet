@@ -27,7 +27,7 @@ pub type Contact = Text
     "Say how to reach you, in up to 300 characters."
 
 // A family has the same id as its account.
-pub data Family { name: Name, area: Area }
+pub data Family { name: Name, area: Area, wants_mail: Bool = true }
 
 // ## Children
 

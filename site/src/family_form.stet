@@ -74,4 +74,7 @@ view FamilyFields(edit family: Draft<FamilyDetails>) {
       </small>
     </label>
   </div>
+  <label>
+    <input type="checkbox" checked={edit @family.wants_mail}/> "Email me when there's news"
+  </label>
 }
