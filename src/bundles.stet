@@ -21,7 +21,7 @@ pub data Handover {
 }
 
 // Why a promise no longer lines up, now that a plan has changed or time has passed.
-pub type Trouble = not_in_plan | misfit(match_rule.Misfit)
+pub type Trouble = account_closed | not_in_plan | misfit(match_rule.Misfit)
 
 // A child's name is none if they've been removed, or their family is no longer a partner.
 pub data ShownBundle {
@@ -109,13 +109,14 @@ fn shown(db: State, user: User, key: BundleKey, bundle: Bundle, today: Month) ->
     receiver: access.child_name(db, user, bundle.receiver_child_id),
     outgrown: given?.until,
     needed: needed?.from,
-    trouble: if is_open { trouble_with(given, needed, today) } else { none },
+    trouble: if is_open { trouble_with(given, needed, db.away.has(other_id), today) } else { none },
     note: bundle.note,
     thanks: bundle.thanks,
   }
 }
 
-fn trouble_with(given: Wear?, needed: Wear?, today: Month) -> Trouble? {
+fn trouble_with(given: Wear?, needed: Wear?, is_away: Bool, today: Month) -> Trouble? {
+  if is_away { return :account_closed }
   (some(worn), some(wanted)) = (given, needed) else return :not_in_plan
   :misfit(try match_rule.misfit(worn, wanted, today))
 }

@@ -22,7 +22,13 @@ pub data ShownMatch {
   stage: BundleStage?,  // This is none until the size is promised.
 }
 
-pub data OtherFamily { key id: Text, name: Text, area: Text, matches: List<ShownMatch> }
+pub data OtherFamily {
+  key id: Text,
+  name: Text,
+  area: Text,
+  is_away: Bool,
+  matches: List<ShownMatch>,
+}
 
 // `total` counts the families beyond the limit too.
 pub data Suggestions { families: List<OtherFamily>, total: Int }
@@ -64,7 +70,7 @@ pub fn other_family(
 ) -> OtherFamily {
   family = db.family(id)
   matches = found.get(id)?.map(pair => shown_match(db, user, pair, today)) else []
-  OtherFamily { id, name: family.name, area: family.area, matches }
+  OtherFamily { id, name: family.name, area: family.area, is_away: db.away.has(id), matches }
 }
 
 fn shown_match(db: State, user: User, pair: Match, today: Month) -> ShownMatch {

@@ -42,8 +42,10 @@ pub fn as_wearers(child_id: Str, child: Child) -> List<Wearer> {
   child.wears.map(wear => Wearer { child_id, family_id: child.family_id, wear })
 }
 
+// This leaves out the families whose accounts are disabled.
 pub fn wearers_of(db: State, size_id: Str) -> List<Wearer> {
   db.children.all_with_key(it => it.size, size_id).to_list().filter_map(((child_id, child)) => {
+    if db.away.has(child.family_id) { return none }
     Wearer { child_id, family_id: child.family_id, wear: try child.wear_of(size_id) }
   })
 }

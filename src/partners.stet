@@ -59,6 +59,7 @@ export query request_count(user: User, db: State) -> Int {
 }
 
 export mutation ask(user: User, edit db: State, edit tx: Tx, family_id: Text, message: Message) {
+  check_is_here(db, family_id)
   match standing(db, user.id, family_id) {
     :we_asked => fail calls.invalid("You've already asked them.")
     :partners => fail calls.invalid("You're already partners.")
@@ -85,6 +86,7 @@ export mutation take_back(user: User, edit db: State, edit tx: Tx, seen: Seen<Ti
 
 export mutation answer(user: User, edit db: State, edit tx: Tx, seen: Seen<Tie>, is_yes: Bool) {
   check_standing(db, user, seen, :they_asked, "That request is no longer waiting for your answer.")
+  if is_yes { check_is_here(db, seen.value.family_id) }
   set_stage(edit db, edit tx, seen.value.family_id, if is_yes { :partners } else { :closed })
 }
 
@@ -93,6 +95,10 @@ export mutation end(user: User, edit db: State, edit tx: Tx, seen: Seen<Tie>) {
   key = link_key(user.id, seen.value.family_id)
   promises.call_off_all(edit db, edit tx, db.bundles.all_with_key(it => it.open_link, key).keys())
   set_stage(edit db, edit tx, seen.value.family_id, :closed)
+}
+
+pub fn check_is_here(db: State, family_id: Str) {
+  if db.away.has(family_id) { fail calls.invalid("That family's account has been closed.") }
 }
 
 fn check_standing(db: State, user: User, seen: Seen<Tie>, needed: Standing, refusal: Str) {

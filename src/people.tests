@@ -1,10 +1,15 @@
-import test_tabs { open_tab }
+import calls { Seen }
+import test_tabs { css }
 import server/scenarios { TestClient, anonymous, checkpoint }
 import ./account { mailed_code, signed_in }
 import ./main { play }
+import ./matches { ash_family, suggested, younger_family }
+import ./partners { seen_tie, suggested_id }
 import ./people
+import ./promises { offer_to, promise_to, three_partners }
 import ./reset
 import ./roles { Role }
+import ./sizes { play_with_sizes }
 
 // Returns someone whom the admin has invited, and their account's id.
 pub fn invited(name: Str, role: Role = :parent) -> (TestClient, Text) {
@@ -55,5 +60,43 @@ test "an admin can disable another, even the first, but not themselves" with sce
     ann.send(Server.people.set_disabled(id_of(ann, "admin"), true))
     expect first.send(Server.people.list()) fails e and e.kind is :signed_out
     expect ann.send(Server.people.set_disabled(ann_id, true)) fails e and e.kind is :forbidden
+  })
+}
+
+pub fn disable(name: Str, is_disabled: Bool = true) {
+  admin = signed_in("admin")
+  admin.send(Server.people.set_disabled(id_of(admin, name), is_disabled))
+}
+
+test "a disabled family isn't matched or accepted until it's enabled again" with scenarios {
+  play_with_sizes(() => {
+    (ash, birch, _) = (ash_family(), younger_family("Birch", "Ben"), younger_family("Cedar", "Cal"))
+    birch.send(Server.partners.ask(suggested_id(birch, "Ash"), ""))
+    cedar_id = suggested_id(ash, "Cedar")
+    for name in ["Birch", "Cedar"] { disable(name) }
+    expect suggested(ash).is_empty()
+    expect ash.send(Server.partners.ask(cedar_id, "")) fails e
+      and e.message.contains("has been closed")
+    expect ash.send(Server.partners.answer(seen_tie(ash, "Birch"), true)) fails e
+      and e.message.contains("has been closed")
+    disable("Cedar", is_disabled: false)
+    expect suggested(ash).map(other => other.name) == ["Cedar"]
+  })
+}
+
+test "a disabled family's partner is told, and can free the size" with scenarios, test_tabs {
+  play_with_sizes(() => {
+    (ash, _, _) = three_partners()
+    promising = Server.promises.promise(Seen.of(offer_to(ash, "Birch")))
+    ash.send(promising)
+    disable("Birch")
+    tab = ash.open_tab("/bundles")
+    expect tab.has_text(css(".alert"), "The other family's account has been closed.")
+    tab.click("Call off size 4 for Birch")
+    tab.click("Call it off")
+    tab.click("Partners")
+    expect tab.is_visible("This family's account has been closed.")
+    expect ash.send(promising) fails e and e.message.contains("has been closed")
+    promise_to(ash, "Cedar")
   })
 }

@@ -5,6 +5,7 @@ import ../share/calendar
 import ../share/calendar { Month }
 import ./match_rule { is_match }
 import ./news
+import ./partners
 import ./rows { Bundle, BundleKey }
 import ./state { State }
 
@@ -52,6 +53,7 @@ fn check_promise(
       and older.family_id == giver_id
       and younger.family_id != giver_id
       and db.are_partners(giver_id, younger.family_id)
+      and db.away.row(younger.family_id) is none
       and older.wear_of(size_id) is some(worn)
       and younger.wear_of(size_id) is some(wanted)
       and is_match(worn, wanted, today))
@@ -66,6 +68,8 @@ fn check_promise(
   if receiver.family_id == giver_id or not db.are_partners(giver_id, receiver.family_id) {
     fail not_a_partner()
   }
+
+  partners.check_is_here(db, receiver.family_id)
 
   given = giver.wear_of(size_id) else fail no_match()
   needed = receiver.wear_of(size_id) else fail no_match()

@@ -23,6 +23,8 @@ pub type State {
   pub links: store.Table<(Text, Text), Link, store.InMemory, LinkIndexes> = store.Table(),
   pub bundles: store.Table<BundleKey, Bundle, store.InMemory, BundleIndexes> = store.Table(),
   pub news: store.Table<(Text, Text), News> = store.Table(),  // by the family that it's for, and id
+  // When each disabled account was disabled. Matching reads this, since it can't see the members.
+  pub away: store.Table<Text, Moment> = store.Table(),
 }
 
 pub State is store.Tables
@@ -59,12 +61,16 @@ pub State is saved_state.Stored {
       links: _,
       bundles: _,
       news,
+      away,
     } = after
 
     is_coordinator = tx.role >= Role.coordinator.rank()
 
     only_own_name = names.all_changes(before.names, (member_id, _, _) => member_id == tx.user_id)
     tx.guard_rule("only a coordinator sets someone else's name", only_own_name or is_coordinator)
+
+    same_away = away.all_changes(before.away, (_, _, _) => false)
+    tx.guard_rule("only a coordinator takes a family out of matching", same_away or is_coordinator)
 
     same_sizes = sizes.all_changes(before.sizes, (_, _, _) => false)
     kept_sizes =

@@ -170,3 +170,8 @@ test "nobody sends news in another family's name" {
   expect is_allowed("ann", db => db.news.put(("bo", "1"), from_ann))
   expect not is_allowed("cy", db => db.news.put(("bo", "1"), from_ann))
 }
+
+test "only a coordinator takes a family out of matching" {
+  expect is_allowed("cora", :coordinator, db => db.away.put("ann", Moment.epoch()))
+  expect not is_allowed("bo", db => db.away.put("ann", Moment.epoch()))
+}

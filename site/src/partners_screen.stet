@@ -50,7 +50,9 @@ view ConnectionCard(connection: Connection, today: Month) {
     if connection.contact is some(contact) {
       <p class="contact"><Icon name={icons.phone}/>{contact}</p>
     }
-    if @family.matches.is_empty() {
+    if @family.is_away {
+      <p class="alert warning">"This family's account has been closed."</p>
+    } else if @family.matches.is_empty() {
       <p class="muted">
         "No sizes line up just now. New ones will show here as you both add sizes."
       </p>
