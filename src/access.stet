@@ -1,8 +1,9 @@
 // Who may see and do what. Queries and mutations get their rows from these functions, and don't
 // test the user themselves.
 import calls
-import server/backend { User }
+import server/backend { Staff, User }
 import server/private_rows
+import ./roles { Role }
 import ./rows { Bundle, BundleKey, BundleStage, Child, Contact, Family, Link, Name, News }
 import ./state { State }
 
@@ -76,6 +77,14 @@ pub fn child_name(db: State, user: User, id: Str) -> Name? {
 
   stored = try db.child_names.get(id)
   if not is_close(db, user, stored.owner) { return none }
+  stored.read(private_rows.read_as(stored.owner))
+}
+
+pub fn child_name_for_coordinator(db: State, staff: Staff, id: Str) -> Name? {
+  claim if result is not none { staff.role >= Role.coordinator.rank() }
+
+  stored = try db.child_names.get(id)
+  if staff.role < Role.coordinator.rank() { return none }
   stored.read(private_rows.read_as(stored.owner))
 }
 

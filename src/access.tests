@@ -51,7 +51,11 @@ fn set_up_users(name: Str) -> Customer {
   Customer {
     people: [user],
     staff: [copy admin, copy clerk],  // They may see every user's data.
-    staff_only: ["/_calls/people/*", "/_calls/sizes/* except /_calls/sizes/list"],
+    staff_only: [
+      "/_calls/people/*",
+      "/_calls/overview/*",
+      "/_calls/sizes/* except /_calls/sizes/list",
+    ],
     refused: [(signed_out, "/_calls/account/my_name"), (clerk, only_for_admins)],
     leavers: [(leaver, admin.new_call(Server.people.set_disabled(leaver_id, true)))],
   }

@@ -18,7 +18,11 @@ import ./routes
 import ./state { database }
 
 // Only these can look inside a private row, and each claims whom it does that for.
-claim never uses private_rows.read_as except [access.contact, access.child_name]
+claim never uses private_rows.read_as except [
+  access.contact,
+  access.child_name,
+  access.child_name_for_coordinator,
+]
 
 fn main() {
   system.private_file_modes()  // so that this machine's other users can't read what it saves

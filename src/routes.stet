@@ -9,6 +9,7 @@ import ./families
 import ./matches
 import ./news
 import ./news_mail
+import ./overview
 import ./partners
 import ./people
 import ./promises
@@ -31,6 +32,7 @@ pub fn add(edit router: backend.Router) {
   families.add_routes(edit router)
   matches.add_routes(edit router)
   news.add_routes(edit router)
+  overview.add_routes(edit router)
   partners.add_routes(edit router)
   people.add_routes(edit router)
   promises.add_routes(edit router)

@@ -57,7 +57,7 @@ pub view Shell(children: view()) in Layout {
           <Icon name={icons.package}/>"Bundles"
         </a>
         if @is_coordinator {
-          <a href="/sizes" aria-current={current(["sizes", "people"])}>
+          <a href="/coordinator" aria-current={current(["coordinator", "sizes", "people"])}>
             <Icon name={icons.clipboard_list}/>
             "Coordinate"
           </a>
@@ -83,6 +83,7 @@ pub view Shell(children: view()) in Layout {
 // Goes around the coordinators' screens.
 pub view CoordinatorDesk(children: view()) in Shell {
   <nav class="desk-links" aria-label="Coordinator">
+    <a href="/coordinator" aria-current={current(["coordinator"])}>"Children"</a>
     <a href="/sizes" aria-current={current(["sizes"])}>"Size list"</a>
     <a href="/people" aria-current={current(["people"])}>"People"</a>
   </nav>

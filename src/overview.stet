@@ -1,0 +1,109 @@
+// Shows a coordinator which children have no partner, and why.
+import fields
+import server/backend { Now, Staff }
+import ../share/calendar
+import ../share/calendar { Month }
+import ./access
+import ./matching
+import ./matching { Wearer }
+import ./partners
+import ./partners { Standing }
+import ./rows { Child }
+import ./state { State, database }
+
+pub type Reason = no_match | not_asked | awaiting_answer | no_next_size
+
+// `size` and `next_size` are empty if the plan doesn't cover them. `matches` counts the families
+// that could still become partners.
+pub data Unpartnered {
+  id: Text,
+  name: Text,
+  family: Text,
+  area: Text,
+  email: Text,
+  size: Text,
+  next_size: Text,
+  needed: Month?,
+  matches: Int,
+  reason: Reason,
+}
+
+pub Unpartnered is fields.Fields
+
+pub data Overview { child_count: Int, passed_on: Int, unpartnered: List<Unpartnered> }
+
+// This reads the accounts too, for their addresses, so it can't take the State as a parameter.
+export query children(staff: Staff, now: Now) -> Overview {
+  db = database.state()
+  today = calendar.month_at(now)
+  wearers = Map.of(db.sizes.all().keys(), id => (id, matching.wearers_of(db, id)))
+  listed = db.children.all().to_list().filter(((_, child)) => not db.away.has(child.family_id))
+  unpartnered = listed.filter_map(((id, child)) => {
+    standings = matched_families(db, id, child, wearers, today)
+    has_promise = db.bundles
+      .all_with_key(it => it.open_child, id)
+      .values()
+      .any(bundle => { not db.away.has(bundle.other_family(child.family_id)) })
+
+    if has_promise or standings.has(:partners) { return none }
+    describe(db, staff, id, child, standings, today)
+  })
+
+  passed_on = db.bundles.all().values().count(bundle => bundle.stage is not :promised)
+  Overview { child_count: listed.size, passed_on, unpartnered }
+}
+
+// How this child's family stands with each family that the child matches.
+fn matched_families(
+  db: State,
+  id: Str,
+  child: Child,
+  wearers: Map<Text, List<Wearer>>,
+  today: Month,
+) -> List<Standing> {
+  var families = Set<Text>()
+  for one in matching.as_wearers(id, child) {
+    others = wearers.get(one.wear.size_id) else panic("a size that's in use is on the list")
+    for pair in matching.among(one, others, today) {
+      if matching.is_available(db, pair) { _ = families.add(pair.other_family(child.family_id)) }
+    }
+  }
+
+  var standings = List<Standing>()
+  for other in families {
+    standings.push(partners.standing(db, child.family_id, other))
+  }
+
+  standings
+}
+
+fn describe(
+  db: State,
+  staff: Staff,
+  id: Str,
+  child: Child,
+  standings: [Standing],
+  today: Month,
+) -> Unpartnered {
+  family = db.family(child.family_id)
+  current = child.wears.first_where(wear => wear.from <= today < wear.until)
+  next = child.wears.first_where(wear => wear.from > today)
+  Unpartnered {
+    id,
+    name: access.child_name_for_coordinator(db, staff, id) else "",
+    family: family.name,
+    area: family.area,
+    email: database.members().get(child.family_id)?.name else "",
+    size: current.map(wear => db.size_label(wear.size_id)) else "",
+    next_size: next.map(wear => db.size_label(wear.size_id)) else "",
+    needed: next?.from,
+    matches: standings.count(it => it is :strangers | :we_asked | :they_asked),
+    reason: reason_for(standings, has_next_size: next is not none),
+  }
+}
+
+fn reason_for(standings: [Standing], has_next_size: Bool) -> Reason {
+  if standings.any(it => it is :we_asked | :they_asked) { return :awaiting_answer }
+  if standings.has(:strangers) { return :not_asked }
+  if has_next_size { :no_match } else { :no_next_size }
+}

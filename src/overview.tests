@@ -1,0 +1,90 @@
+import test_tabs { BrowserTab, css }
+import server/scenarios { anonymous }
+import ./account { signed_in }
+import ./bundles { seen_bundle }
+import ./children { add_child, change_plan }
+import ./families { family }
+import ./main { play }
+import ./matches { ash_family, younger_family }
+import ./partners { become_partners, seen_tie, suggested_id }
+import ./people { disable, invited }
+import ./promises { offer_to, promise_to, three_partners }
+import ./sizes { play_with_sizes }
+
+fn unpartnered() -> List<(Text, Reason)> {
+  signed_in("admin").send(Server.overview.children()).unpartnered.map(it => (it.name, it.reason))
+}
+
+fn column(tab: BrowserTab, number: Int) -> List<Text> {
+  tab.texts(css("tbody td:nth-child({number})"))
+}
+
+test "a coordinator sees who has no partner and why, with the most urgent first"
+    with scenarios, test_tabs {
+  play_with_sizes(() => {
+    (ash, birch, cedar) =
+      (ash_family(), younger_family("Birch", "Ben"), younger_family("Cedar", "Cal"))
+    become_partners(ash, birch)
+    cedar.send(Server.partners.ask(suggested_id(cedar, "Ash"), ""))
+    _ = add_child(birch, "Bea", "2026-09 5 2027-05 6 2028-05")
+    _ = add_child(family("Elm"), "Eve", "2027-12 4 2028-06")
+    _ = add_child(family("Fir"), "Fay", "2024-01 3 2024-09")
+
+    tab = invited("cora", :coordinator).0.open_tab("/")
+    tab.click("Coordinate")
+    expect tab.texts(css(".stats dd")) == ["6", "2", "4", "0"]
+    expect column(tab, 1) == ["Bea", "Cal", "Eve", "Fay"]
+    expect column(tab, 3) == ["5", "3", "", ""] and column(tab, 4) == ["6", "4", "4", ""]
+    expect column(tab, 5) == ["May 2027", "Sep 2027", "Dec 2027", ""]
+    expect column(tab, 6) == ["0", "1", "1", "0"]
+    expect column(tab, 7)
+      == ["No match yet", "Awaiting an answer", "Nobody has asked", "No next size listed"]
+    expect tab.attribute("Elm@example.com", "href") == "mailto:Elm@example.com"
+  })
+}
+
+test "a child has no partner once the only size on offer has gone to another" with scenarios {
+  play_with_sizes(() => {
+    (ash, _, _) = three_partners()
+    expect unpartnered().is_empty()
+    ada = offer_to(ash, "Birch").child_id
+    promise_to(ash, "Birch")
+    expect unpartnered() == [("Cal", :no_match)]
+
+    // A promise still counts while it doesn't line up, but not if the other family has gone.
+    change_plan(ash, ada, "2026-09 4 2027-10 5 2028-06")
+    expect unpartnered() == [("Cal", :no_match)]
+    disable("Birch")
+    expect unpartnered() == [("Ada", :no_match), ("Cal", :no_match)]
+  })
+}
+
+test "only the bundles that have been passed on are counted" with scenarios {
+  play_with_sizes(() => {
+    ((ash, _, _), admin) = (three_partners(), signed_in("admin"))
+    promise_to(ash, "Birch")
+    expect admin.send(Server.overview.children()).passed_on == 0
+    ash.send(Server.bundles.pass_on(seen_bundle(ash), ""))
+    expect admin.send(Server.overview.children()).passed_on == 1
+  })
+}
+
+test "a family that has said no isn't counted as a match" with scenarios {
+  play_with_sizes(() => {
+    (ash, birch) = (ash_family(), younger_family("Birch", "Ben"))
+    become_partners(ash, birch)
+    ash.send(Server.partners.end(seen_tie(ash, "Birch")))
+    expect unpartnered() == [("Ada", :no_next_size), ("Ben", :no_match)]
+  })
+}
+
+test "a new coordinator is sent to the size list, and a parent is turned away"
+    with scenarios, test_tabs {
+  play(() => {
+    expect signed_in("admin").open_tab("/coordinator").is_enabled("set up the size list")
+    ash = family("Ash")
+    expect not ash.open_tab("/").is_visible("Coordinate")
+    expect ash.send(Server.overview.children()) fails e and e.kind is :forbidden
+    expect anonymous().send(Server.overview.children()) fails e and e.kind is :signed_out
+  })
+}
