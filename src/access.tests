@@ -1,27 +1,86 @@
+import calls { Edit, Seen }
 import server/access_test { Customer }
-import server/scenarios { anonymous }
+import server/scenarios { TestClient, anonymous }
 import server/two_worlds
 import ./account { joined, signed_in }
-import ./children { details_for }
-import ./families { family }
-import ./people { invited }
+import ./bundles { seen_bundle }
+import ./children { add_child, details_for }
+import ./families { FamilyDetails, family }
+import ./matches { ash_family, younger_family }
+import ./partners { become_partners, seen_tie, suggested_id }
+import ./people { id_of, invited }
+import ./promises { promise_to, three_partners }
 import ./sizes { play_with_sizes }
 
-// This fails if a user can see or change what's another's, or use what's only for staff. It finds
-// each export by itself. What the app is meant to share is listed here.
+// This fails if a user can see or change what's another's, or use what's only for coordinators. It
+// finds each export by itself. What the app is meant to share is listed here.
 test "each route keeps users apart" with scenarios {
   set_time_limit(5m)
   access_test.run(play_with_sizes, set_up_users, [
     :shared("/_calls/account/join"),
     :shared("/_calls/reset/*"),
     :shared("/_calls/sizes/list"),
+
+    // Anyone whose child comes to match a family's sees that family's name, and may ask them. The
+    // tests of secrets, below, cover what these mustn't show.
+    :shared_reply("/_calls/matches/suggestions"),
+    :shared_reply("/_calls/partners/list"),
+    :shared_reply("/_calls/news/list"),
   ])
 }
 
-// The test above lets a `:shared` route send anything. This one plays a scene twice, changing only
-// a secret, and fails if any route then sends an outsider something different. Copy it for each
-// thing that your app hides, such as a private title or a bid.
-test "only staff can tell what a member's email address is" with scenarios {
+// List what a lower role may use after `except`, so that a route that's added later is refused too.
+const only_for_admins = """
+  /_calls/people/* except /_calls/people/list /_calls/people/invite /_calls/people/withdraw
+  /_calls/people/set_disabled
+  """
+
+// This is called twice on one server, and makes a circle of families each time.
+fn set_up_users(name: Str) -> Customer {
+  (signed_out, admin) = (joined("old-{name}"), signed_in("admin"))
+  expect signed_out.post("/_calls/sign_out", "").status() == 204
+  (clerk, _) = invited("clerk-{name}", :coordinator)
+  (leaver, leaver_id) = invited("left-{name}", :coordinator)
+  admin.send(Server.people.invite("new-{name}", "new-{name}@example.com", :parent))
+  admin.send(Server.people.withdraw(id_of(admin, "new-{name}")))
+  Customer {
+    people: circle_of_families(name),
+    staff: [copy admin, copy clerk],
+    staff_only: [
+      "/_calls/people/*",
+      "/_calls/overview/*",
+      "/_calls/sizes/* except /_calls/sizes/list",
+    ],
+    refused: [(signed_out, "/_calls/account/my_name"), (clerk, only_for_admins)],
+    leavers: [(leaver, admin.new_call(Server.people.set_disabled(leaver_id, true)))],
+  }
+}
+
+// Two families go through every step. The two circles' plans are years apart, so they don't match.
+fn circle_of_families(name: Str) -> List<TestClient> {
+  year = if name == access_test.names[0] { 2030 } else { 2040 }
+  younger_name = "{name}-younger"
+  (older, younger) = (family(name), family(younger_name))
+  _ = add_child(older, "{name} senior", "{year}-01 4 {year}-06 5 {year}-12")
+  _ = add_child(younger, "{name} junior", "{year + 1}-01 4 {year + 1}-06 5 {year + 1}-12")
+  _ = add_child(family("{name}-stranger"), "{name} minor", "{year + 1}-01 4 {year + 1}-06")
+
+  older.send(Server.partners.ask(suggested_id(older, younger_name), "Hello from {name}"))
+  older.send(Server.partners.take_back(seen_tie(older, younger_name)))
+  become_partners(younger, older)
+  promise_to(older, younger_name)
+  younger.send(Server.bundles.call_off(seen_bundle(younger)))
+  promise_to(older, younger_name)
+  older.send(Server.bundles.pass_on(seen_bundle(older), "Coats from {name}"))
+  younger.send(Server.bundles.receive(seen_bundle(younger), "Thanks, {name}"))
+  [older, younger]
+}
+
+// ## Secrets
+// Each of these plays a scene twice, changing only a secret, and fails if any route then sends an
+// outsider something different.
+
+test "only coordinators can tell what a parent's email address is" with scenarios {
   set_time_limit(5m)
   two_worlds.run(play_with_sizes, worlds => {
     (admin, (bo, _)) = (signed_in("admin"), invited("bo"))
@@ -34,29 +93,57 @@ test "only staff can tell what a member's email address is" with scenarios {
   })
 }
 
-// List what a lower role may use after `except`, so that a route that's added later is refused too.
-const only_for_admins = """
-  /_calls/people/* except /_calls/people/list /_calls/people/invite /_calls/people/withdraw
-  /_calls/people/set_disabled
-  """
+test "a family that matches, or has asked, can't tell a child's name" with scenarios {
+  set_time_limit(5m)
+  two_worlds.run(play_with_sizes, worlds => {
+    (ash, birch, cedar) =
+      (family("Ash"), younger_family("Birch", "Ben"), younger_family("Cedar", "Cal"))
+    plan = "2026-09 4 2027-03"
+    _ = worlds.secretly_either(
+      owner: ash,
+      outsiders: [birch, cedar, anonymous()],
+      () => ash.post_call(Server.children.add(details_for(ash, "Ada", plan))),
+      () => ash.post_call(Server.children.add(details_for(ash, "Amy", plan))),
+    )
+    birch.send(Server.partners.ask(suggested_id(birch, "Ash"), ""))
+  })
+}
 
-// This is called for each of two users, on one server. If the test can't make an export work, it
-// prints a line to add here, and a release waits for that.
-fn set_up_users(name: Str) -> Customer {
-  (user, signed_out, admin) = (family(name), joined("old-{name}"), signed_in("admin"))
-  _ = user.send(Server.children.add(details_for(user, "{name}'s child", "2026-09 4 2027-03")))
-  expect signed_out.post("/_calls/sign_out", "").status() == 204
-  ((clerk, _), (leaver, leaver_id)) =
-    (invited("clerk-{name}", :coordinator), invited("left-{name}", :coordinator))
-  Customer {
-    people: [user],
-    staff: [copy admin, copy clerk],  // They may see every user's data.
-    staff_only: [
-      "/_calls/people/*",
-      "/_calls/overview/*",
-      "/_calls/sizes/* except /_calls/sizes/list",
-    ],
-    refused: [(signed_out, "/_calls/account/my_name"), (clerk, only_for_admins)],
-    leavers: [(leaver, admin.new_call(Server.people.set_disabled(leaver_id, true)))],
-  }
+test "neither a former partner nor an admin can tell how to reach a family" with scenarios {
+  set_time_limit(5m)
+  two_worlds.run(play_with_sizes, worlds => {
+    (ash, birch) = (ash_family(), younger_family("Birch", "Ben"))
+    become_partners(ash, birch)
+    promise_to(ash, "Birch")
+    ash.send(Server.bundles.pass_on(seen_bundle(ash), ""))
+    ash.send(Server.partners.end(seen_tie(ash, "Birch")))
+    saved = ash.send(Server.families.mine()) else never
+    _ = worlds.secretly_either(
+      owner: ash,
+      outsiders: [birch, signed_in("admin")],
+      () => ash.post_call(Server.families.update(Edit.of(saved, FamilyDetails {
+        ..saved,
+        contact: "555 0101",
+      }))),
+      () => ash.post_call(Server.families.update(Edit.of(saved, FamilyDetails {
+        ..saved,
+        contact: "555 0202",
+      }))),
+    )
+  })
+}
+
+test "neither another partner nor an admin can tell what a bundle's note says" with scenarios {
+  set_time_limit(5m)
+  two_worlds.run(play_with_sizes, worlds => {
+    (ash, _, cedar) = three_partners()
+    promise_to(ash, "Birch")
+    seen = seen_bundle(ash)
+    _ = worlds.secretly_either(
+      owner: ash,
+      outsiders: [cedar, signed_in("admin")],
+      () => ash.post_call(Server.bundles.pass_on(seen, "Coats")),
+      () => ash.post_call(Server.bundles.pass_on(seen, "Boots")),
+    )
+  })
 }
