@@ -3,7 +3,8 @@ import test_tabs { css }
 import server/scenarios { TestClient, becomes_true, wait }
 import ./account { signed_in }
 import ./children { add_child, change_plan }
-import ./partners { seen_tie }
+import ./matches { younger_family }
+import ./partners { seen_tie, suggested_id }
 import ./promises { offer_to, promise_to, three_partners }
 import ./sizes { play_with_sizes }
 
@@ -200,5 +201,34 @@ test "a parent whose other device promised the size first is told so" with scena
     tab.click("Promise Ada’s size 4 to Cal Cedar")
     promise_to(ash, "Birch")
     expect becomes_true(10s, () => tab.has_text(css("body"), "it can go to only one family"))
+  })
+}
+
+test "the home screen counts what's waiting, and says where each size goes"
+    with scenarios, test_tabs {
+  play_with_sizes(() => {
+    (ash, birch, _) = three_partners()
+    (elm, _, _) =
+      (younger_family("Elm", "Eve"), younger_family("Fir", "Fay"), younger_family("Gum", "Gil"))
+    elm.send(Server.partners.ask(suggested_id(elm, "Ash"), ""))
+    tab = ash.open_tab("/")
+    expect tab.texts(css(".next-step"))
+      == ["1 request to answer", "1 size you could promise", "2 families you could ask"]
+
+    promise_to(ash, "Birch")
+    tab.reload()
+    expect tab.texts(css(".next-step")) == ["1 request to answer", "1 bundle ready to pass on"]
+    expect tab.texts(css(".moves li")) == ["Size 4 is promised to the Birch family"]
+    change_plan(ash, newest_bundle(ash).handover.child_id, "2026-09 4 2027-10")
+    tab.reload()
+    expect tab.texts(css(".next-step")) == ["1 request to answer"]
+    expect tab.texts(css(".moves li"))
+      == ["Size 4 is promised to the Birch family, but no longer lines up"]
+
+    ash.send(Server.bundles.pass_on(seen_bundle(ash), ""))
+    _ = add_child(birch, "Bea", "2030-01 4 2030-06")
+    receiver = birch.open_tab("/")
+    expect receiver.texts(css(".next-step")) == ["1 bundle on its way to you"]
+    expect receiver.texts(css(".moves li")) == ["Size 4 is coming from the Ash family"]
   })
 }
