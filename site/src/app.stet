@@ -1,5 +1,4 @@
-// The page. Each screen is a view with an address. To add one, write it in a file of its own and
-// import that file here.
+// The page. Each screen is a view with an address. Each is in one of the files imported here.
 import calls { CallError }
 import site
 import ./layout { Layout }
@@ -13,7 +12,7 @@ import ./partners_screen
 import ./people_screen
 import ./reset_screens
 import ./sizes_screen
-import ./sign_in { SignInForm }
+import ./welcome { Welcome }
 
 // The page's settings, which an ordinary app leaves as they are.
 const config = site.Config {}
@@ -21,13 +20,13 @@ const config = site.Config {}
 // This takes a screen's place if there's no such address, or if a query that the screen awaits is
 // refused.
 view ErrorPage(error: CallError) at else in Layout {
-  <main class="flow narrow">
-    // If a session has just ended, the layout is already offering a sign-in.
-    if error.kind is :signed_out and not Server.session_ended {
-      <SignInForm/>
-    } else {
+  // If a session has just ended, the layout is already offering a sign-in.
+  if error.kind is :signed_out and not Server.session_ended {
+    <Welcome/>
+  } else {
+    <main class="flow narrow">
       <h1>{error.message}</h1>
       <a href="/">"Go to the home page"</a>
-    }
-  </main>
+    </main>
+  }
 }

@@ -10,7 +10,12 @@ import ../../src/sizes { ListedSize }
 import ./plan_fields { PlanPicture, label_of }
 import ./timeline { Span }
 
-pub view ChildCard(child: OwnChild, all_sizes: [ListedSize], all_bundles: [ShownBundle], today: Month) {
+pub view ChildCard(
+  child: OwnChild,
+  all_sizes: [ListedSize],
+  all_bundles: [ShownBundle],
+  today: Month,
+) {
   live wears: List<Wear> = child.details.plan.wears() else []
 
   <div class="card stack child">
@@ -47,14 +52,17 @@ pub view ChildCard(child: OwnChild, all_sizes: [ListedSize], all_bundles: [Shown
 view Moves(child_id: Str, wears: [Wear], all_bundles: [ShownBundle]) {
   live moves = wears.flat_map(wear => {
     of_size = all_bundles.filter(it => it.handover.size_id == wear.size_id)
-    of_size.filter(it => it.handover.receiver_child_id == child_id) + of_size.filter(it => it.handover.child_id == child_id)
+    of_size.filter(it => it.handover.receiver_child_id == child_id)
+      + of_size.filter(it => it.handover.child_id == child_id)
   })
 
   if @moves.is_empty() { return }
   <ul class="moves">
     for bundle in @moves key (bundle.handover.child_id, bundle.handover.size_id) {
       <li>
-        <Icon name={if bundle.is_ours_to_give { icons.arrow_up_right } else { icons.arrow_down_left }}/>
+        <Icon
+          name={if bundle.is_ours_to_give { icons.arrow_up_right } else { icons.arrow_down_left }}
+        />
         <span>
           "Size {bundle.size} {move_words(bundle.is_ours_to_give, bundle.handover.stage)} the {bundle.other_family} family"
           if bundle.trouble is not none { ", but " <a href="/bundles">"no longer lines up"</a> }
@@ -65,10 +73,10 @@ view Moves(child_id: Str, wears: [Wear], all_bundles: [ShownBundle]) {
 }
 
 table move_words(is_ours_to_give: Bool, stage: BundleStage) -> Str {
-  true | :promised => "is promised to"
-  true | _ => "went to"
-  false | :arrived => "came from"
-  false | _ => "is coming from"
+  true  | :promised => "is promised to"
+  true  | _         => "went to"
+  false | :arrived  => "came from"
+  false | _         => "is coming from"
 }
 
 fn progress(wears: [Wear], all_sizes: [ListedSize], today: Month) -> Text {

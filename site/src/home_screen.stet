@@ -24,7 +24,9 @@ view HomeScreen() at "/" in Shell {
   live today = await Server.children.this_month()
 
   if @family is none { <Introduction/> }
+
   details = @family else return
+
   <header>
     <hgroup><h1>"The {details.name} family"</h1><p>{details.area}</p></hgroup>
     if not @all_sizes.is_empty() {
@@ -34,13 +36,22 @@ view HomeScreen() at "/" in Shell {
       </a>
     }
   </header>
-  <NextSteps connections={@connections} all_bundles={@all_bundles} new_matches={@found.total} today={@today}/>
+  <NextSteps
+    connections={@connections}
+    all_bundles={@all_bundles}
+    new_matches={@found.total}
+    today={@today}
+  />
   <div class="columns home">
     <div class="stack wide">
       if @all_sizes.is_empty() {
-        <p class="empty">"You can add your children once a coordinator has set up the size list."</p>
+        <p class="empty">
+          "You can add your children once a coordinator has set up the size list."
+        </p>
       } else if @own_children.is_empty() {
-        <p class="empty">"Add a child, with the size that they wear now and the next few that they'll need."</p>
+        <p class="empty">
+          "Add a child, with the size that they wear now and the next few that they'll need."
+        </p>
       }
       for child in @own_children {
         <ChildCard child={child} all_sizes={@all_sizes} all_bundles={@all_bundles} today={@today}/>

@@ -5,17 +5,45 @@ import ../../src/bundles { ShownBundle }
 import ../../src/partners { Connection }
 import ./bundle_card { is_ready }
 
-pub view NextSteps(connections: [Connection], all_bundles: [ShownBundle], new_matches: Int, today: Month) {
+pub view NextSteps(
+  connections: [Connection],
+  all_bundles: [ShownBundle],
+  new_matches: Int,
+  today: Month,
+) {
   live requests = connections.count(it => it.tie.standing is :they_asked)
-  live to_pass_on = all_bundles.count(it => it.is_ours_to_give and it.handover.stage is :promised and is_ready(it, today))
-  live on_the_way = all_bundles.count(it => not it.is_ours_to_give and it.handover.stage is :passed_on)
+  live to_pass_on = all_bundles.count(
+    it => it.is_ours_to_give and it.handover.stage is :promised and is_ready(it, today)
+  )
+  live on_the_way =
+    all_bundles.count(it => not it.is_ours_to_give and it.handover.stage is :passed_on)
 
   <div class="next-steps">
     <Step to="/partners" count={@requests} one="request to answer" many="requests to answer"/>
-    <Step to="/bundles" count={@to_pass_on} one="bundle ready to pass on" many="bundles ready to pass on"/>
-    <Step to="/bundles" count={@on_the_way} one="bundle on its way to you" many="bundles on their way to you"/>
-    <Step to="/partners" count={sizes_to_promise(connections)} one="size you could promise" many="sizes you could promise"/>
-    <Step to="/matches" count={new_matches} one="family you could ask" many="families you could ask"/>
+    <Step
+      to="/bundles"
+      count={@to_pass_on}
+      one="bundle ready to pass on"
+      many="bundles ready to pass on"
+    />
+    <Step
+      to="/bundles"
+      count={@on_the_way}
+      one="bundle on its way to you"
+      many="bundles on their way to you"
+    />
+    <Step
+      to="/partners"
+      count={sizes_to_promise(connections)}
+      one="size you could promise"
+      many="sizes you could promise"
+    />
+    <Step
+      to="/matches"
+      count={new_matches}
+      one="family you could ask"
+      many="families you could ask"
+    />
   </div>
 }
 
