@@ -9,6 +9,13 @@
   --font-heading: "Iowan Old Style", Georgia, serif;
 }
 
+main > hgroup { margin-bottom: 1.5rem }
+.card > header { margin-bottom: 0 }
+.shell nav .badge { padding-inline: 0.45rem; border-radius: 1rem; background: var(--primary); color: var(--primary-foreground); font-weight: 700 }
+
+/* On a tablet, the links leave no room for the name. */
+@media (40rem <= width < 62rem) { .brand > span { display: none } }
+
 .desk-links { display: flex; gap: 1.5rem; border-bottom: 1px solid var(--border) }
 .desk-links a { padding-block: 0.5rem; color: var(--muted-foreground); font-weight: 500; text-decoration: none }
 .desk-links a[aria-current] { color: var(--foreground); box-shadow: 0 2px 0 var(--primary) }
@@ -28,7 +35,7 @@ fieldset[name=code] { display: contents }
   min-width: 2.75rem;
   padding: 0.3rem 0.55rem;
   border-radius: 0.4rem;
-  background: var(--accent);
+  background: color-mix(in oklab, var(--primary) 9%, var(--card));
   outline: 1px dashed var(--primary);
   outline-offset: -3px;
   color: var(--foreground);
@@ -37,7 +44,7 @@ fieldset[name=code] { display: contents }
   white-space: nowrap;
 }
 
-.group-heading { margin-top: 1rem }
+.group-heading { margin-block: 1.75rem 0.75rem }
 
 /* Something that another parent wrote. */
 .quote {

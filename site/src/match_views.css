@@ -3,7 +3,7 @@
 
 .match {
   display: grid;
-  grid-template-columns: auto minmax(0, 2fr) minmax(0, 3fr);
+  grid-template-columns: minmax(4.75rem, auto) minmax(0, 2fr) minmax(0, 3fr);
   gap: 0.75rem 1rem;
   align-items: start;
   padding-block: 1rem 0.25rem;

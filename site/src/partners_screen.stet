@@ -47,6 +47,9 @@ view ConnectionCard(connection: Connection, today: Month) {
   <FamilyCard family={@family} today={today} is_partner={connection.tie.standing is :partners}>
     view buttons() { <Decisions connection={connection}/> }
     if not connection.message.is_blank() { <p class="quote">"“{connection.message}”"</p> }
+    if connection.tie.standing is :they_asked {
+      <p class="muted">"Partners see each other's contact details and children's names."</p>
+    }
     if connection.contact is some(contact) {
       <p class="contact"><Icon name={icons.phone}/>{contact}</p>
     }

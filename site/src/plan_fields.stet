@@ -65,7 +65,7 @@ pub view PlanFields(edit plan: Draft<Plan>, all_sizes: [ListedSize], today: Mont
         }
       </div>
     }
-    <div class="step">
+    <div class="step last">
       <button
         type="button"
         disabled={@next is none}
