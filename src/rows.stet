@@ -37,6 +37,13 @@ pub type Taste = Text where it.char_count() <= 140, "Keep this to 140 characters
 pub data Child { family_id: Text, taste: Taste, wears: Wears }
 
 pub fn Child.wear_of(self, size_id: Str) -> Wear? {
+  // The rules and the code both call this, so only this claim would notice a mistake in it.
+  claim if result is some(found) {
+    found.size_id == size_id and @wears.has(found)
+  } else {
+    every wear in @wears { wear.size_id != size_id }
+  }
+
   @wears.first_where(wear => wear.size_id == size_id)
 }
 

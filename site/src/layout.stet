@@ -38,7 +38,9 @@ pub view Shell(children: view()) in Layout {
 
   <div class="shell">
     <header>
-      <a class="brand" href="/" aria-label="Hand-Me-Down Partners"><Icon name={icons.shirt}/><span>"Hand-Me-Down Partners"</span></a>
+      <a class="brand" href="/" aria-label="Hand-Me-Down Partners">
+        <Icon name={icons.shirt}/><span>"Hand-Me-Down Partners"</span>
+      </a>
       <nav aria-label="Main">
         <a href="/" aria-current={current(["", "children", "new-child"])}>
           <Icon name={icons.house}/>"Home"
