@@ -3,10 +3,11 @@ import test_tabs { css }
 import server/scenarios { TestClient, becomes_true, wait }
 import ./account { signed_in }
 import ./children { add_child, change_plan }
+import ./families { family }
 import ./matches { younger_family }
-import ./partners { seen_tie, suggested_id }
+import ./partners { become_partners, seen_tie, suggested_id }
 import ./promises { offer_to, promise_to, three_partners }
-import ./sizes { play_with_sizes }
+import ./sizes { play_with_sizes, size_named }
 
 pub fn newest_bundle(parent: TestClient) -> ShownBundle {
   copy parent.send(Server.bundles.list())[0]
@@ -123,7 +124,38 @@ test "a promise is kept when a plan changes, and both families see the trouble" 
   })
 }
 
+test "a size stays on the list for a bundle, when no plan has it any more" with scenarios {
+  play_with_sizes(() => {
+    ((ash, birch, cedar), admin) = (three_partners(), signed_in("admin"))
+    promise_to(ash, "Birch")
+    ash.send(Server.bundles.pass_on(seen_bundle(ash), ""))
+    for parent in [copy ash, birch, cedar] {
+      parent.send(Server.children.remove(Seen.of(parent.send(Server.children.mine())[0])))
+    }
+
+    removing = Server.sizes.remove(Seen.of(size_named(admin, "4")))
+    expect admin.send(removing) fails e and e.message.contains("has to stay")
+    expect newest_bundle(ash).size == "4" and newest_bundle(ash).giver is none
+  })
+}
+
 // ## Through the page
+
+test "the bundles that are coming are listed as they're needed" with scenarios, test_tabs {
+  play_with_sizes(() => {
+    (ash, birch, _) = three_partners()
+    promise_to(ash, "Birch")
+    elm = family("Elm")
+    _ = add_child(elm, "Eve", "2026-01 3 2026-12")
+    become_partners(elm, birch)
+    promise_to(elm, "Birch")
+    tab = birch.open_tab("/bundles")
+    expect tab.texts(css(".coming h3"))
+      == ["For Ben, from the Elm family", "For Ben, from the Ash family"]
+    expect tab.texts(css(".when"))
+      == ["Ready now · needed since Jan 2027", "Ready now · needed from Sep 2027"]
+  })
+}
 
 test "a bundle goes from a promise to a thank-you" with scenarios, test_tabs {
   play_with_sizes(() => {

@@ -139,6 +139,9 @@ test "the timeline draws each size over the right seasons" with scenarios, test_
     places = ["4", "5", "6"].map(size => tab.attribute(css(".bar", text: size), "style") else "")
     expect places == ["left: 0%; width: 25%;", "left: 25%; width: 50%;", "left: 75%; width: 25%;"]
     expect tab.is_visible("In size 5 until Mar 2028")
+
+    // The mark for today is halfway through the seventh month.
+    expect (tab.attribute(css(".today"), "style") else "").starts_with("left: 27.08")
   })
 }
 

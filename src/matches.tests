@@ -1,6 +1,6 @@
 import test_tabs { css }
 import server/scenarios { TestClient }
-import ./children { add_child }
+import ./children { ChildDetails, add_child, details_for }
 import ./families { family }
 import ./sizes { play_with_sizes }
 
@@ -61,6 +61,16 @@ test "only the families who fit are listed, with the best first" with scenarios,
     tab.click("Show more families (1 left)")
     expect tab.texts(css(".family h2")).last() == "The Later family"
     expect tab.texts(css(".size-tag")) == ["4", "5", "4", "4"]
+  })
+}
+
+test "a match shows what the other family's child likes" with scenarios, test_tabs {
+  play_with_sizes(() => {
+    (ash, birch) = (ash_family(), family("Birch"))
+    ben = ChildDetails { ..details_for(birch, "Ben", "2027-09 4 2028-03"), taste: "Dinosaurs" }
+    _ = birch.send(Server.children.add(ben))
+    expect ash.open_tab("/matches").texts(css(".taste")) == ["Their child likes: Dinosaurs"]
+    expect birch.open_tab("/matches").count(css(".taste")) == 0
   })
 }
 

@@ -21,7 +21,7 @@
 .autumn { --hue: 50 }
 .winter { --hue: 240 }
 .unlit { --chroma: 0.003 }
-@container (width < 4.6rem) { .year { display: none } }
+@container (width < 4.2rem) { .year { display: none } }
 @container (width < 2.9rem) { .season > span { display: none } }
 
 .today { position: absolute; top: 1.6rem; bottom: 0; border-left: 2px dotted var(--foreground) }
