@@ -34,3 +34,17 @@
 - Only the two families see a request's message or a bundle's notes.
 - Only a coordinator changes the size list, and sees which children have no partner. A coordinator can have a family too, and has no say over anyone else's promises.
 - A size that's in a child's plan or in a bundle is never removed from the list.
+
+## Other rules that a user would notice
+- Spring is March to May, and so on. One month is enough to count as a season of wear. The month that a child moves up counts toward the new size.
+- A plan has 1 to 12 sizes, in the order of the size list, and says when the last one is outgrown. Its months are within 18 years of today. A family has up to 12 children.
+- If a coordinator reorders the sizes, saved plans stay as they are, but have to fit the new order when they're next edited.
+- Two sizes can't have the same name, whatever their capitals or outer spaces.
+- Matches list the families with the most matching sizes first, and then those whose clothes would wait least.
+- You can only ask a family that you match with. If two families ask each other, they're partners.
+- A size that has been promised shows as a match only for the child that it's going to. A child may get the same size from several families.
+- Ending a partnership, or removing a child, calls off its open promises. Bundles that were passed on stay, without the other family's contact or child's name once you aren't partners.
+- A giver may pass a bundle on before their plan says that it's outgrown, and is warned first.
+- A child has a partner if they match a child in a partner family, to give or to get, or have an open promise.
+- A disabled family matches nobody and is left out of the coordinator's table. Its partners are told on their screens, and its promises stay until they call them off.
+- A family sees its 30 newest pieces of news until it clears them. Each is mailed too, unless they've turned that off, or still have news from the same family that's under a day old.

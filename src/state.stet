@@ -8,12 +8,12 @@ import ../share/calendar
 import ./roles { Role }
 import ./rows {
   Bundle, BundleIndexes, BundleKey, Child, ChildIndexes, ClothingSize, Contact, Family, Link,
-  LinkIndexes, Name, News, link_key, UserName,
+  LinkIndexes, Name, News, UserName, link_key,
 }
 import ./rules
 
 pub type State {
-  // By user id. Show these to others, and not email addresses.
+  // The name on each account, by user id. Other families see the family's name instead.
   pub names: store.Table<Text, UserName> = store.Table(),
   pub sizes: store.Table<Text, ClothingSize> = store.Table(),  // by id
   pub families: store.Table<Text, Family> = store.Table(),  // by id
@@ -37,7 +37,7 @@ pub const store_options: saved_state.Options = saved_state.Options {
     token_transport: :cookie,
     names: :confirmed_emails,
     // So that an admin who leaves can be removed by another. Any admin can then demote or disable
-    // the rest, so say that in your README.
+    // the rest.
     top_role: Role.admin.rank(),
   },
 }
@@ -51,6 +51,7 @@ pub State is saved_state.Stored {
   // nothing is saved. Each `proved require` has `stet prove` show that no change can break its
   // rule.
   fn rules(before: State, after: State, edit tx: saved_state.Tx) {
+    // A new table won't compile until it's listed here. Those with `_` are tested in rules.stet.
     State {
       names,
       sizes,
