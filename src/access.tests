@@ -8,7 +8,7 @@ import ./children { add_child, details_for }
 import ./families { FamilyDetails, family }
 import ./matches { ash_family, younger_family }
 import ./partners { become_partners, seen_tie, suggested_id }
-import ./people { id_of, invited }
+import ./people { invited }
 import ./promises { promise_to, three_partners }
 import ./sizes { play_with_sizes }
 
@@ -42,7 +42,6 @@ fn set_up_users(name: Str) -> Customer {
   (clerk, _) = invited("clerk-{name}", :coordinator)
   (leaver, leaver_id) = invited("left-{name}", :coordinator)
   admin.send(Server.people.invite("new-{name}", "new-{name}@example.com", :parent))
-  admin.send(Server.people.withdraw(id_of(admin, "new-{name}")))
   Customer {
     people: circle_of_families(name),
     staff: [copy admin, copy clerk],
@@ -73,7 +72,8 @@ fn circle_of_families(name: Str) -> List<TestClient> {
   promise_to(older, younger_name)
   older.send(Server.bundles.pass_on(seen_bundle(older), "Coats from {name}"))
   younger.send(Server.bundles.receive(seen_bundle(younger), "Thanks, {name}"))
-  [older, younger]
+  changed = younger.post_call(Server.account.change_password("a-password", "another-password"))
+  [older, younger.with_login(changed)]
 }
 
 // ## Secrets
