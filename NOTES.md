@@ -4,6 +4,7 @@
 - **Is the same month "before"?** If one child moves out of a size in March and another needs it in March, nobody knows which comes first. We say that it's no match: the giver has to move on in an earlier month.
 - **How long is "shortly before"?** We say up to 12 months. Much less would rule out baby sizes, which are worn for one season and have to wait for it to come round again.
 - **What becomes of a promise when a child grows faster or slower than planned?** Parents can always correct a plan. We keep the promise, tell both families that it no longer lines up, and let either call it off.
+- **Who may ask when each family has said no?** Birch ends it, asks again, and Ash turns that down. We go by the latest no: Ash may now ask, and Birch may not.
 - **Where do these families live?** Seasons have their northern names, and the month changes at midnight UTC. In the south the matches would be the same, but the names would be wrong.
 - **Can two parents have an account each?** Not yet. One account is one family.
 
@@ -17,7 +18,7 @@
 ### Partners
 - Two families are partners only if one asked and the other said yes.
 - Either can end it at any time.
-- A family that has been turned down, or whose partner has ended it, can't ask again. The other family can.
+- A family that has been turned down, or whose partner has ended it, can't ask again. The other family can, and taking that request back leaves things as they were before it.
 
 ### Bundles
 - Each child's outgrown size is promised to only one family at a time.

@@ -23,7 +23,7 @@ pub data Connection { family: OtherFamily, tie: Tie, message: Text, contact: Tex
 pub fn standing(db: State, ours: Str, theirs: Str) -> Standing {
   link = db.links.get(link_key(ours, theirs)) else return :strangers
   match link.stage {
-    :asked => if link.by == ours { :we_asked } else { :they_asked }
+    :asked | :asked_again => if link.by == ours { :we_asked } else { :they_asked }
     :partners => :partners
     :closed => if link.by == ours { :we_closed } else { :they_closed }
   }
@@ -60,41 +60,54 @@ export query request_count(user: User, db: State) -> Int {
 
 export mutation ask(user: User, edit db: State, edit tx: Tx, family_id: Text, message: Message) {
   check_is_here(db, family_id)
-  match standing(db, user.id, family_id) {
+  current = standing(db, user.id, family_id)
+  match current {
     :we_asked => fail calls.invalid("You've already asked them.")
     :partners => fail calls.invalid("You're already partners.")
     :they_closed => fail calls.invalid("They aren't looking to be partners with you just now.")
 
     // Each has asked the other, so both have said yes.
-    :they_asked => set_stage(edit db, edit tx, family_id, :partners)
+    :they_asked => set_stage(edit db, edit tx, family_id, :partners, :accepted)
     :strangers | :we_closed => {
       pairs = matching.for_family(db, user.id, calendar.month_at(tx.now))
       if not pairs.any(pair => pair.other_family(user.id) == family_id) {
         fail calls.invalid("None of your children match theirs just now.")
       }
 
-      set_stage(edit db, edit tx, family_id, :asked, message: message)
+      stage: LinkStage = if current is :we_closed { :asked_again } else { :asked }
+      set_stage(edit db, edit tx, family_id, stage, :asked, message: message)
     }
   }
 }
 
 export mutation take_back(user: User, edit db: State, edit tx: Tx, seen: Seen<Tie>) {
   check_standing(db, user, seen, :we_asked, "That request is no longer waiting for an answer.")
-  db.links.remove(link_key(user.id, seen.value.family_id))
+  key = link_key(user.id, seen.value.family_id)
+
+  // Removing this link would forget that the other family may not ask.
+  if db.links.get(key)?.stage == :asked_again {
+    return set_stage(edit db, edit tx, seen.value.family_id, :closed, :took_back)
+  }
+
+  db.links.remove(key)
   news.tell(edit db, edit tx, seen.value.family_id, :took_back)
 }
 
 export mutation answer(user: User, edit db: State, edit tx: Tx, seen: Seen<Tie>, is_yes: Bool) {
   check_standing(db, user, seen, :they_asked, "That request is no longer waiting for your answer.")
-  if is_yes { check_is_here(db, seen.value.family_id) }
-  set_stage(edit db, edit tx, seen.value.family_id, if is_yes { :partners } else { :closed })
+  if not is_yes {
+    return set_stage(edit db, edit tx, seen.value.family_id, :closed, :declined)
+  }
+
+  check_is_here(db, seen.value.family_id)
+  set_stage(edit db, edit tx, seen.value.family_id, :partners, :accepted)
 }
 
 export mutation end(user: User, edit db: State, edit tx: Tx, seen: Seen<Tie>) {
   check_standing(db, user, seen, :partners, "You aren't partners with them now.")
   key = link_key(user.id, seen.value.family_id)
   promises.call_off_all(edit db, edit tx, db.bundles.all_with_key(it => it.open_link, key).keys())
-  set_stage(edit db, edit tx, seen.value.family_id, :closed)
+  set_stage(edit db, edit tx, seen.value.family_id, :closed, :ended)
 }
 
 pub fn check_is_here(db: State, family_id: Str) {
@@ -108,13 +121,14 @@ fn check_standing(db: State, user: User, seen: Seen<Tie>, needed: Standing, refu
 }
 
 // Moves the link on, and tells the other family.
-fn set_stage(edit db: State, edit tx: Tx, family_id: Str, stage: LinkStage, message: Message = "") {
-  event: Event = match stage {
-    :asked => :asked
-    :partners => :accepted
-    :closed => if db.are_partners(tx.user_id, family_id) { :ended } else { :declined }
-  }
-
+fn set_stage(
+  edit db: State,
+  edit tx: Tx,
+  family_id: Str,
+  stage: LinkStage,
+  event: Event,
+  message: Message = "",
+) {
   link = Link { stage, by: tx.user_id, since: tx.now, message }
   db.links.put(link_key(tx.user_id, family_id), link)
   news.tell(edit db, edit tx, family_id, event)

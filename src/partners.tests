@@ -94,6 +94,32 @@ test "a family that was turned down can't ask again, but the other one can" with
   })
 }
 
+test "asking again and taking it back doesn't let the other family ask" with scenarios {
+  play_with_sizes(() => {
+    (ash, birch) = (ash_family(), younger_family("Birch", "Ben"))
+    (birch_id, ash_id) = (suggested_id(ash, "Birch"), suggested_id(birch, "Ash"))
+    were_partners = each(true, false)
+    ash.send(Server.partners.ask(birch_id, ""))
+    birch.send(Server.partners.answer(seen_tie(birch, "Ash"), were_partners))
+    if were_partners { birch.send(Server.partners.end(seen_tie(birch, "Ash"))) }
+
+    for _ in 0..2 {
+      birch.send(Server.partners.ask(ash_id, "Shall we try again?"))
+      birch.send(Server.partners.take_back(seen_tie(birch, "Ash")))
+      expect ash.send(Server.partners.ask(birch_id, "")) fails e
+        and e.message.contains("aren't looking")
+      expect ash.send(Server.partners.list()).is_empty() and suggested(ash).is_empty()
+      expect ash.send(Server.news.list())[0].text.contains("took back their request")
+      closed = connection(birch, "Ash")
+      expect closed.tie.standing is :we_closed and closed.message == ""
+    }
+
+    birch.send(Server.partners.ask(ash_id, ""))
+    ash.send(Server.partners.answer(seen_tie(ash, "Birch"), true))
+    expect connection(birch, "Ash").tie.standing is :partners
+  })
+}
+
 test "an answer doesn't apply to a request that has been taken back or replaced" with scenarios {
   play_with_sizes(() => {
     (ash, birch) = (ash_family(), younger_family("Birch", "Ben"))

@@ -60,8 +60,9 @@ pub ChildIndexes is store.Indexes<Text, Child> {
 
 pub type Message = Text where it.char_count() <= 500, "Keep this to 500 characters."
 
-// A request that's turned down is closed, and so is a partnership that has ended.
-pub type LinkStage = asked | partners | closed
+// A request that's turned down is closed, and so is a partnership that has ended. `asked_again` is
+// a request from the family that closed the link, which is closed again if they take it back.
+pub type LinkStage = asked | partners | closed | asked_again
 
 // What stands between two families. `by` is the one that brought it to this stage.
 pub data Link { stage: LinkStage, by: Text, since: Moment, message: Message = "" }

@@ -1,7 +1,7 @@
 // What every change to the saved data has to obey. state.stet enforces these.
 import ../share/calendar { Month }
 import ./match_rule { is_match }
-import ./rows { LinkStage }
+import ./rows { Link, LinkStage }
 import ./state { State }
 
 pub fn only_own_family(before: State, after: State, user_id: Str) -> Bool {
@@ -39,20 +39,40 @@ pub fn sizes_exist(before: State, after: State) -> Bool {
 
 pub fn links_need_consent(before: State, after: State, user_id: Str) -> Bool {
   after.links.all_changes(before.links, (key, old_link, new_link) => {
-    (key.0 == user_id or key.1 == user_id)
-      and (new_link is none or new_link?.by == user_id)
-      and may_move(old_link?.stage, old_link?.by == user_id, new_link?.stage)
+    (key.0 == user_id or key.1 == user_id) and may_change_link(user_id, old_link, new_link)
   })
+}
+
+fn may_change_link(user_id: Str, old_link: Link?, new_link: Link?) -> Bool {
+  (new_link is none or new_link?.by == user_id)
+    and may_move(old_link?.stage, old_link?.by == user_id, new_link?.stage)
 }
 
 // Whether a family may take a link from one stage to another. None is no link at all.
 table may_move(from: LinkStage?, was_ours: Bool, to: LinkStage?) -> Bool {
-  none            | _     | some(:asked)                     => true
-  some(:asked)    | true  | none                             => true
-  some(:asked)    | false | some(:partners) or some(:closed) => true
-  some(:partners) | _     | some(:closed)                    => true
-  some(:closed)   | true  | some(:asked)                     => true
-  _               | _     | _                                => false
+  none | _ | some(:asked) => true
+  some(:asked) | true | none => true
+  some(:asked) or some(:asked_again) | false | some(:partners) or some(:closed) => true
+  some(:partners) | _ | some(:closed) => true
+  some(:closed) | true | some(:asked_again) => true
+  some(:asked_again) | true | some(:closed) => true
+  _ | _ | _ => false
+}
+
+// The table looks at one step at a time, so this claims that no run of steps gets round it. A
+// family closes a link, and then changes it any number of times. All that the other family can do
+// next is to answer a request that's still waiting.
+pub proof fn a_no_lasts(closer: Str, other: Str, history: [Link?], next: Link?) {
+  require closer != other and history.size > 0
+  require history[0]?.stage == :closed and history[0]?.by == closer
+  require every i in 1..history.size { may_change_link(closer, history[i - 1], history[i]) }
+  spec latest = history[history.size - 1]
+  claim latest?.by == closer and latest?.stage is some(:closed) | some(:asked_again)
+  claim if may_change_link(other, latest, next) {
+    latest?.stage == :asked_again and next?.stage is some(:partners) | some(:closed)
+  }
+
+  if history.size > 1 { a_no_lasts(closer, other, history[..history.size - 1], next) }
 }
 
 pub fn only_giver_promises(before: State, after: State, user_id: Str) -> Bool {

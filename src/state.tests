@@ -106,9 +106,19 @@ test "families are partners only if both agree" {
 }
 
 test "only the family that closed a link can open it again" {
-  expect is_allowed("bo", db => set_link(edit db, "bo", "cy", :asked))
-  expect not is_allowed("cy", db => set_link(edit db, "cy", "bo", :asked))
-  expect not is_allowed("cy", db => db.links.remove(link_key("cy", "bo")))
+  expect is_allowed("bo", db => set_link(edit db, "bo", "cy", :asked_again))
+  expect not is_allowed("cy", db => set_link(edit db, "cy", "bo", each(LinkStage.all)))
+  expect not is_allowed(each("bo", "cy"), db => db.links.remove(link_key("cy", "bo")))
+}
+
+test "a link that was closed isn't forgotten by asking again" {
+  expect not is_allowed("bo", db => set_link(edit db, "bo", "cy", :asked))
+  var reopened = sample_state()
+  set_link(edit reopened, "bo", "cy", :asked_again)
+  expect not is_allowed("bo", from: reopened, db => db.links.remove(link_key("bo", "cy")))
+  expect not is_allowed("bo", from: reopened, db => set_link(edit db, "bo", "cy", :partners))
+  expect is_allowed("bo", from: reopened, db => set_link(edit db, "bo", "cy", :closed))
+  expect is_allowed("cy", from: reopened, db => set_link(edit db, "cy", "bo", :partners))
 }
 
 test "only the giver promises a size" {
