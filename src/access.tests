@@ -1,15 +1,12 @@
-import calls { Edit, Seen }
 import server/access_test { Customer }
-import server/scenarios { TestClient, anonymous }
-import server/two_worlds
+import server/scenarios { TestClient }
 import ./account { joined, signed_in }
 import ./bundles { seen_bundle }
-import ./children { add_child, details_for }
-import ./families { FamilyDetails, family }
-import ./matches { ash_family, younger_family }
+import ./children { add_child }
+import ./families { family }
 import ./partners { become_partners, seen_tie, suggested_id }
 import ./people { invited }
-import ./promises { promise_to, three_partners }
+import ./promises { promise_to }
 import ./sizes { play_with_sizes }
 
 // This fails if a user can see or change what's another's, or use what's only for coordinators. It
@@ -21,8 +18,8 @@ test "each route keeps users apart" with scenarios {
     :shared("/_calls/reset/*"),
     :shared("/_calls/sizes/list"),
 
-    // Anyone whose child comes to match a family's sees that family's name, and may ask them. The
-    // tests of secrets, below, cover what these mustn't show.
+    // Anyone whose child comes to match a family's sees that family's name, and may ask them.
+    // secrets.tests covers what these mustn't show.
     :shared_reply("/_calls/matches/suggestions"),
     :shared_reply("/_calls/partners/list"),
     :shared_reply("/_calls/news/list"),
@@ -74,76 +71,4 @@ fn circle_of_families(name: Str) -> List<TestClient> {
   younger.send(Server.bundles.receive(seen_bundle(younger), "Thanks, {name}"))
   changed = younger.post_call(Server.account.change_password("a-password", "another-password"))
   [older, younger.with_login(changed)]
-}
-
-// ## Secrets
-// Each of these plays a scene twice, changing only a secret, and fails if any route then sends an
-// outsider something different.
-
-test "only coordinators can tell what a parent's email address is" with scenarios {
-  set_time_limit(5m)
-  two_worlds.run(play_with_sizes, worlds => {
-    (admin, (bo, _)) = (signed_in("admin"), invited("bo"))
-    _ = worlds.secretly_either(
-      owner: admin,
-      outsiders: [bo, anonymous()],
-      () => admin.post_call(Server.people.invite("Ann", "ann@example.com", :parent)),
-      () => admin.post_call(Server.people.invite("Ann", "amy@example.com", :parent)),
-    )
-  })
-}
-
-test "a family that matches, or has asked, can't tell a child's name" with scenarios {
-  set_time_limit(5m)
-  two_worlds.run(play_with_sizes, worlds => {
-    (ash, birch, cedar) =
-      (family("Ash"), younger_family("Birch", "Ben"), younger_family("Cedar", "Cal"))
-    plan = "2026-09 4 2027-03"
-    _ = worlds.secretly_either(
-      owner: ash,
-      outsiders: [birch, cedar, anonymous()],
-      () => ash.post_call(Server.children.add(details_for(ash, "Ada", plan))),
-      () => ash.post_call(Server.children.add(details_for(ash, "Amy", plan))),
-    )
-    birch.send(Server.partners.ask(suggested_id(birch, "Ash"), ""))
-  })
-}
-
-test "neither a former partner nor an admin can tell how to reach a family" with scenarios {
-  set_time_limit(5m)
-  two_worlds.run(play_with_sizes, worlds => {
-    (ash, birch) = (ash_family(), younger_family("Birch", "Ben"))
-    become_partners(ash, birch)
-    promise_to(ash, "Birch")
-    ash.send(Server.bundles.pass_on(seen_bundle(ash), ""))
-    ash.send(Server.partners.end(seen_tie(ash, "Birch")))
-    saved = ash.send(Server.families.mine()) else never
-    _ = worlds.secretly_either(
-      owner: ash,
-      outsiders: [birch, signed_in("admin")],
-      () => ash.post_call(Server.families.update(Edit.of(saved, FamilyDetails {
-        ..saved,
-        contact: "555 0101",
-      }))),
-      () => ash.post_call(Server.families.update(Edit.of(saved, FamilyDetails {
-        ..saved,
-        contact: "555 0202",
-      }))),
-    )
-  })
-}
-
-test "neither another partner nor an admin can tell what a bundle's note says" with scenarios {
-  set_time_limit(5m)
-  two_worlds.run(play_with_sizes, worlds => {
-    (ash, _, cedar) = three_partners()
-    promise_to(ash, "Birch")
-    seen = seen_bundle(ash)
-    _ = worlds.secretly_either(
-      owner: ash,
-      outsiders: [cedar, signed_in("admin")],
-      () => ash.post_call(Server.bundles.pass_on(seen, "Coats")),
-      () => ash.post_call(Server.bundles.pass_on(seen, "Boots")),
-    )
-  })
 }
