@@ -30,9 +30,9 @@
 ### Who sees and changes what
 - A visitor sees nothing but the welcome page.
 - Only a family changes its own details and children.
-- A family that you match with sees your family name, your neighborhood, the sizes and months that match, and what you wrote about that child's taste.
+- A family that you match with sees your family name, your neighborhood, the sizes and months that match, and what you wrote about that child's taste. It sees nothing else of your plans, except that a partner sees the two months of an open promise even if they no longer line up.
 - Only your partners see how to reach you. Only they and the coordinators see your children's names.
-- Only the two families see a request's message or a bundle's notes.
+- Only the two families see a request's message or a bundle's notes. A family sees only its own requests, partners and news.
 - Only a coordinator changes the size list, and sees which children have no partner. A coordinator can have a family too, and has no say over anyone else's promises.
 - A size that's in a child's plan or in a bundle is never removed from the list.
 

@@ -3,11 +3,13 @@
 import calls { Edit }
 import server/scenarios { Reply, anonymous }
 import server/two_worlds
+import ./account { joined }
 import ./bundles { seen_bundle }
-import ./children { ChildDetails }
+import ./children { ChildDetails, add_child, details_for }
 import ./families { FamilyDetails }
 import ./main { play }
 import ./outsiders { Town, new_town }
+import ./partners { seen_tie }
 import ./people
 
 test "only coordinators can tell what a parent's email address is" with scenarios {
@@ -87,6 +89,45 @@ fn change_contact(town: Town, contact: Text) -> Reply {
 
 // ## What only two families see
 
+// It's either a first request, or one from a family that has turned the other down.
+test "only the two families can tell what a request's message says" with scenarios {
+  set_time_limit(10m)
+  is_second_try = each(false, true)
+  two_worlds.run(play, worlds => {
+    town = new_town()
+    if is_second_try {
+      town.birch.ask(town.ash)
+      town.ash.answer(town.birch, false)
+    }
+
+    _ = worlds.secretly_either(
+      owner: town.birch.client,
+      outsiders: town.outsiders(),
+      () => town.ash.client.post_call(Server.partners.ask(town.birch.id, "We live by the park")),
+      () => town.ash.client.post_call(Server.partners.ask(town.birch.id, "")),
+    )
+    town.pry(town.outsiders())
+    town.trade_with_both()
+  })
+}
+
+// This changes the two families' link and their news. A coordinator may tell, by their table.
+test "no third family can tell whether a request was accepted or turned down" with scenarios {
+  set_time_limit(10m)
+  two_worlds.run(play, worlds => {
+    town = new_town()
+    town.ash.ask(town.birch)
+    seen = seen_tie(town.birch.client, "Ash")
+    _ = worlds.secretly_either(
+      owner: town.ash.client,
+      outsiders: [town.cedar.client, town.elm.client],
+      () => town.birch.client.post_call(Server.partners.answer(seen, true)),
+      () => town.birch.client.post_call(Server.partners.answer(seen, false)),
+    )
+    town.trade_with_both()
+  })
+}
+
 test "neither another partner nor an admin can tell what a bundle's note says" with scenarios {
   set_time_limit(10m)
   two_worlds.run(play, worlds => {
@@ -101,6 +142,87 @@ test "neither another partner nor an admin can tell what a bundle's note says" w
       () => town.ash.client.post_call(Server.bundles.pass_on(seen, "Boots")),
     )
     town.pry(town.outsiders())
+    town.trade_with_both()
+  })
+}
+
+test "neither another partner nor an admin can tell what a thank-you says" with scenarios {
+  set_time_limit(10m)
+  two_worlds.run(play, worlds => {
+    town = new_town()
+    town.ash.team_up(town.birch)
+    town.ash.promise(town.birch)
+    town.ash.pass_on()
+    seen = seen_bundle(town.birch.client)
+    _ = worlds.secretly_either(
+      owner: town.ash.client,
+      outsiders: town.outsiders(),
+      () => town.birch.client.post_call(Server.bundles.receive(seen, "He loves them")),
+      () => town.birch.client.post_call(Server.bundles.receive(seen, "")),
+    )
+    town.pry(town.outsiders())
+    town.trade_with_both()
+  })
+}
+
+// ## What doesn't match
+// Anyone may enter a child and see who matches them, and two_worlds has the outsiders copy each
+// child in the scene. So these secrets match none of those.
+
+// Ada's sizes 6 and 7 match, and are the same in both worlds. The outsiders' children wear 8 too,
+// but at the wrong time. None of them wears 4T or 10.
+test "not even a partner can tell the sizes and months of a plan that don't match" with scenarios {
+  set_time_limit(10m)
+  two_worlds.run(play, worlds => {
+    town = new_town()
+    longer = "2025-01 4T 2026-09 6 2027-03 7 2027-12 8 2028-10 10 2029-05"
+    with_more_sizes = details_for(town.ash.client, "Ada", longer)
+    _ = worlds.secretly_either(
+      owner: town.ash.client,
+      outsiders: [town.cedar.client, town.elm.client],
+      () => change_ada(town, town.ada.details),
+      () => change_ada(town, with_more_sizes),
+    )
+    town.trade_with_both()
+    town.pry([town.cedar.client, town.elm.client])
+  })
+}
+
+test "not even a partner can tell the taste or sizes of a child who doesn't match" with scenarios {
+  set_time_limit(10m)
+  two_worlds.run(play, worlds => {
+    town = new_town()
+    too_early = details_for(town.ash.client, "Al", "2021-01 7 2021-09")
+    too_late = details_for(town.ash.client, "Al", "2031-01 5 2031-09 6 2032-06")
+    _ = worlds.secretly_either(
+      owner: town.ash.client,
+      outsiders: [town.cedar.client, town.elm.client],
+      () => town.ash.client.post_call(Server.children.add(too_early)),
+      () => town.ash.client.post_call(Server.children.add(ChildDetails {
+        ..too_late,
+        taste: "Trains",
+      })),
+    )
+    town.trade_with_both()
+  })
+}
+
+test "a family that doesn't match can't tell another's name or neighborhood" with scenarios {
+  set_time_limit(10m)
+  two_worlds.run(play, worlds => {
+    (town, fir) = (new_town(), joined("fir"))
+    details = FamilyDetails { name: "Fir", area: "Hilltop", contact: "555 0100" }
+    _ = worlds.secretly_either(
+      owner: fir,
+      outsiders: [town.cedar.client, town.elm.client],
+      () => fir.post_call(Server.families.introduce(details)),
+      () => fir.post_call(Server.families.introduce(FamilyDetails {
+        ..details,
+        name: "Yew",
+        area: "",
+      })),
+    )
+    _ = add_child(fir, "Fay", "2031-01 7 2031-06")
     town.trade_with_both()
   })
 }
