@@ -19,6 +19,10 @@ pub fn own_child(db: State, user: User, id: Str) -> Child {
 
 // The user's links, each with the other family's id.
 pub fn own_links(db: State, user: User) -> List<(Text, Link)> {
+  claim every own in result {
+    db.links.row((user.id, own.0)) == own.1 or db.links.row((own.0, user.id)) == own.1
+  }
+
   rows = db.links.all_with_key(it => it.family, user.id).to_list()
   rows.map(((key, link)) => (if key.0 == user.id { key.1 } else { key.0 }, link))
 }

@@ -41,6 +41,16 @@ pub data ShownBundle {
 
 // The bundles that the user gives or gets, with the one that was last moved along first.
 export query list(user: User, db: State, now: Now) -> List<ShownBundle> {
+  // Each is a bundle that the user gives or gets, and its notes are that bundle's and no other's.
+  claim if succeeds {
+    every it in result {
+      db.bundles.row((it.handover.child_id, it.handover.size_id)) is some(saved)
+        and (saved.giver_id == user.id or saved.receiver_id == user.id)
+        and it.note == saved.note
+        and it.thanks == saved.thanks
+    }
+  }
+
   rows = access.own_bundles(db, user).sorted_by(((_, bundle)) => bundle.since).reversed()
   rows.map(((key, bundle)) => shown(db, user, key, bundle, calendar.month_at(now)))
 }

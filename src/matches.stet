@@ -33,9 +33,52 @@ pub data OtherFamily {
 // `total` counts the families beyond the limit too.
 pub data Suggestions { families: List<OtherFamily>, total: Int }
 
+// Each size and month that's shown of this family's is part of a match with one of the user's
+// children, and the taste is that child's.
+pub spec fn shows_only_matches(db: State, user_id: Str, family: OtherFamily, today: Month) -> Bool {
+  every shown in family.matches { is_true_match(db, user_id, family.id, shown, today) }
+}
+
+spec fn is_true_match(
+  db: State,
+  user_id: Str,
+  other_id: Str,
+  shown: ShownMatch,
+  today: Month,
+) -> Bool {
+  (giver_id, receiver_id) = if shown.is_ours_to_give {
+    (user_id, other_id)
+  } else {
+    (other_id, user_id)
+  }
+
+  giver_id != receiver_id
+    and db.children.row(shown.giver.id) is some(giver)
+    and db.children.row(shown.receiver.id) is some(receiver)
+    and giver.family_id == giver_id
+    and giver.taste == shown.giver.taste
+    and receiver.family_id == receiver_id
+    and receiver.taste == shown.receiver.taste
+    and any given in giver.wears {
+      any needed in receiver.wears {
+        given.size_id == shown.size_id
+          and (given.from, given.until) == (shown.giver.from, shown.giver.until)
+          and (needed.from, needed.until) == (shown.receiver.from, shown.receiver.until)
+          and match_rule.is_match(given, needed, today)
+      }
+    }
+}
+
 // The families that the user could ask. Those with the most matches come first, and then those
 // whose clothes would wait least.
 export query suggestions(user: User, db: State, now: Now, limit: u16) -> Suggestions {
+  claim if succeeds {
+    every family in result.families {
+      not family.matches.is_empty()
+        and shows_only_matches(db, user.id, family, calendar.month_at(now))
+    }
+  }
+
   today = calendar.month_at(now)
   found = by_family(db, user, today)
   strangers = found.keys().filter(id => partners.standing(db, user.id, id) is :strangers)
@@ -53,12 +96,29 @@ export query suggestions(user: User, db: State, now: Now, limit: u16) -> Suggest
 
 // The user's matches under each other family's id, with the size that's needed soonest first.
 pub fn by_family(db: State, user: User, today: Month) -> Map<Text, List<Match>> {
+  claim are_matches_by_family(db, user.id, result, today)
+
   var found = Map<Text, List<Match>>()
   for pair in matching.for_family(db, user.id, today).sorted_by(pair => pair.receiver.wear.from) {
+    invariant are_matches_by_family(db, user.id, found, today)
+
     found.get_or_insert(pair.other_family(user.id), []).push(pair)
   }
 
   found
+}
+
+pub spec fn are_matches_by_family(
+  db: State,
+  user_id: Str,
+  found: Map<Text, List<Match>>,
+  today: Month,
+) -> Bool {
+  every id, pairs in found {
+    not pairs.is_empty() and every pair in pairs {
+      matching.is_match_for(db, user_id, pair, today) and pair.other_family(user_id) == id
+    }
+  }
 }
 
 pub fn other_family(
@@ -68,6 +128,10 @@ pub fn other_family(
   found: Map<Text, List<Match>>,
   today: Month,
 ) -> OtherFamily {
+  proved require are_matches_by_family(db, user.id, found, today)
+  claim result.id == id and result.matches.is_empty() == not found.has(id)
+  claim shows_only_matches(db, user.id, result, today)
+
   family = db.family(id)
   matches = found.get(id)?.map(pair => shown_match(db, user, pair, today)) else []
   OtherFamily { id, name: family.name, area: family.area, is_away: db.away.has(id), matches }

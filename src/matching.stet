@@ -21,10 +21,31 @@ pub fn Match.other_family(self, family_id: Str) -> Str {
   if @giver.family_id == family_id { @receiver.family_id } else { @giver.family_id }
 }
 
+// The child is in that family, and this is in their saved plan.
+pub spec fn is_saved(db: State, wearer: Wearer) -> Bool {
+  db.children.row(wearer.child_id) is some(child)
+    and child.family_id == wearer.family_id
+    and child.wears.has(wearer.wear)
+}
+
+// Two saved children match, and just one of them is this family's.
+pub spec fn is_match_for(db: State, family_id: Str, pair: Match, today: Month) -> Bool {
+  is_saved(db, pair.giver)
+    and is_saved(db, pair.receiver)
+    and (pair.giver.family_id == family_id) != (pair.receiver.family_id == family_id)
+    and is_match(pair.giver.wear, pair.receiver.wear, today)
+}
+
 pub fn for_family(db: State, family_id: Str, today: Month) -> List<Match> {
+  claim every pair in result { is_match_for(db, family_id, pair, today) }
+
   var found = List<Match>()
   for (id, child) in db.children_of(family_id) {
+    invariant every pair in found { is_match_for(db, family_id, pair, today) }
+
     for one in as_wearers(id, child) {
+      invariant every pair in found { is_match_for(db, family_id, pair, today) }
+
       found.append(among(one, wearers_of(db, one.wear.size_id), today))
     }
   }
@@ -44,6 +65,8 @@ pub fn as_wearers(child_id: Str, child: Child) -> List<Wearer> {
 
 // This leaves out the families whose accounts are disabled.
 pub fn wearers_of(db: State, size_id: Str) -> List<Wearer> {
+  claim every wearer in result { is_saved(db, wearer) }
+
   db.children.all_with_key(it => it.size, size_id).to_list().filter_map(((child_id, child)) => {
     if db.away.has(child.family_id) { return none }
     Wearer { child_id, family_id: child.family_id, wear: try child.wear_of(size_id) }
@@ -53,6 +76,10 @@ pub fn wearers_of(db: State, size_id: Str) -> List<Wearer> {
 // The matches in which this child gives to one of the others, or receives from one.
 pub fn among(one: Wearer, others: [Wearer], today: Month) -> List<Match> {
   claim every pair in result { is_pair(pair.giver, pair.receiver, today) }
+  claim every pair in result {
+    (pair.giver == one and others.has(pair.receiver))
+      or (pair.receiver == one and others.has(pair.giver))
+  }
 
   var found = List<Match>()
   for other in others {

@@ -12,6 +12,13 @@ const most_kept = 30
 
 // Newest first.
 export query list(user: User, db: State) -> List<Headline> {
+  // Each headline puts into words a piece of news that was sent to the user.
+  claim if succeeds {
+    every it in result {
+      db.news.row((user.id, it.id)) is some(saved) and it.text == in_words(db, saved)
+    }
+  }
+
   access.own_news(db, user).reversed().map(((key, news)) => {
     Headline { id: key.1, text: in_words(db, news), topic: topic_of(news.event), at: news.at }
   })

@@ -6,7 +6,6 @@ import ./bundles { seen_bundle }
 import ./children { OwnChild, add_child }
 import ./families { family }
 import ./news
-import ./overview
 import ./partners { connection, seen_tie, suggested_id }
 import ./people { id_of, invited }
 import ./promises { Offer }

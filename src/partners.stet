@@ -42,6 +42,20 @@ fn tie_to(db: State, user: User, family_id: Str) -> Tie {
 // The user's partners and requests, newest first, and the families that the user has closed a link
 // with.
 export query list(user: User, db: State, now: Now) -> List<Connection> {
+  // Each is a link that the user is part of, and its message is that link's and no other's.
+  claim if succeeds {
+    every shown in result {
+      db.links.row((user.id, shown.family.id))?.message == shown.message
+        or db.links.row((shown.family.id, user.id))?.message == shown.message
+    }
+  }
+
+  claim if succeeds {
+    every shown in result {
+      matches.shows_only_matches(db, user.id, shown.family, calendar.month_at(now))
+    }
+  }
+
   today = calendar.month_at(now)
   found = matches.by_family(db, user, today)
   links = access.own_links(db, user).sorted_by(((_, link)) => link.since).reversed()

@@ -51,6 +51,15 @@ pub data ChildIndexes { family: store.Index<Text>, size: store.Index<Text> }
 
 pub ChildIndexes is store.Indexes<Text, Child> {
   fn add_keys(edit self, _id: Text, child: Child) {
+    // A proof can't follow the loop, so these say which keys it adds.
+    claim every id: Text {
+      @family.has(id) == ((old @family).has(id) or id == child.family_id)
+    }
+
+    claim every id: Text {
+      @size.has(id) == ((old @size).has(id) or any wear in child.wears { wear.size_id == id })
+    }
+
     @family.add(child.family_id)
     for wear in child.wears { @size.add(wear.size_id) }
   }

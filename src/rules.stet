@@ -50,13 +50,13 @@ fn may_change_link(user_id: Str, old_link: Link?, new_link: Link?) -> Bool {
 
 // Whether a family may take a link from one stage to another. None is no link at all.
 table may_move(from: LinkStage?, was_ours: Bool, to: LinkStage?) -> Bool {
-  none | _ | some(:asked) => true
-  some(:asked) | true | none => true
+  none                               | _     | some(:asked)                     => true
+  some(:asked)                       | true  | none                             => true
   some(:asked) or some(:asked_again) | false | some(:partners) or some(:closed) => true
-  some(:partners) | _ | some(:closed) => true
-  some(:closed) | true | some(:asked_again) => true
-  some(:asked_again) | true | some(:closed) => true
-  _ | _ | _ => false
+  some(:partners)                    | _     | some(:closed)                    => true
+  some(:closed)                      | true  | some(:asked_again)               => true
+  some(:asked_again)                 | true  | some(:closed)                    => true
+  _                                  | _     | _                                => false
 }
 
 // The table looks at one step at a time, so this claims that no run of steps gets round it. A
@@ -66,6 +66,7 @@ pub proof fn a_no_lasts(closer: Str, other: Str, history: [Link?], next: Link?) 
   require closer != other and history.size > 0
   require history[0]?.stage == :closed and history[0]?.by == closer
   require every i in 1..history.size { may_change_link(closer, history[i - 1], history[i]) }
+
   spec latest = history[history.size - 1]
   claim latest?.by == closer and latest?.stage is some(:closed) | some(:asked_again)
   claim if may_change_link(other, latest, next) {

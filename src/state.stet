@@ -136,6 +136,10 @@ pub State is saved_state.Stored {
 
 // In the order that they were added.
 pub fn State.children_of(self, family_id: Str) -> List<(Text, Child)> {
+  claim every own in result {
+    @children.row(own.0) == own.1 and own.1.family_id == family_id
+  }
+
   @children.all_with_key(it => it.family, family_id).to_list()
 }
 
