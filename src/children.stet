@@ -7,7 +7,7 @@ import ../share/plans { Plan }
 import ./access
 import ./plan_checks
 import ./promises
-import ./rows { Child, Name, Taste }
+import ./rows { BundleKey, Child, Name, Taste }
 import ./state { State }
 
 pub data ChildDetails { name: Name, taste: Taste = "", plan: Plan }
@@ -58,6 +58,16 @@ export mutation remove(user: User, edit db: State, edit tx: Tx, seen: Seen<OwnCh
   id = seen.value.id
   seen.check_unchanged(own(db, user, id))
   promises.call_off_all(edit db, edit tx, db.bundles.all_with_key(it => it.open_child, id).keys())
+
+  // The index has missed no promise of this child's, which `all_open_promises_stand` rests on.
+  prove every key: BundleKey {
+    if db.bundles.row(key) is some(bundle)
+        and bundle.stage is :promised
+        and bundle.involves(tx.user_id) {
+      key.0 != id and bundle.receiver_child_id != id
+    }
+  }
+
   db.children.remove(id)
   db.child_names.remove(id)
 }

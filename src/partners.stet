@@ -8,7 +8,7 @@ import ./matches { OtherFamily }
 import ./matching
 import ./news
 import ./promises
-import ./rows { Event, Link, LinkStage, Message, link_key }
+import ./rows { BundleKey, Event, Link, LinkStage, Message, link_key }
 import ./state { State }
 
 // A link, from one family's side.
@@ -121,6 +121,16 @@ export mutation end(user: User, edit db: State, edit tx: Tx, seen: Seen<Tie>) {
   check_standing(db, user, seen, :partners, "You aren't partners with them now.")
   key = link_key(user.id, seen.value.family_id)
   promises.call_off_all(edit db, edit tx, db.bundles.all_with_key(it => it.open_link, key).keys())
+
+  // The index has missed no promise between them, which `all_open_promises_stand` rests on.
+  prove every other: BundleKey {
+    if user.id == tx.user_id
+        and db.bundles.row(other) is some(bundle)
+        and bundle.stage is :promised {
+      link_key(bundle.giver_id, bundle.receiver_id) != key
+    }
+  }
+
   set_stage(edit db, edit tx, seen.value.family_id, :closed, :ended)
 }
 

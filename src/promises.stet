@@ -91,13 +91,33 @@ fn no_match() -> calls.CallError {
 
 // Calls off those of these bundles that are the user's and haven't been passed on.
 pub fn call_off_all(edit db: State, edit tx: Tx, keys: [BundleKey]) {
-  for key in keys {
+  claim if succeeds {
+    every key in keys { not is_open_for(db, tx.user_id, key) }
+  }
+
+  claim only_removes_bundles(old db, db)
+
+  spec start = db
+  for done, key in keys {
+    invariant only_removes_bundles(start, db)
+    invariant every earlier in keys[..done] { not is_open_for(db, tx.user_id, earlier) }
+
     bundle = db.bundles.get(key) else continue
     if bundle.stage is not :promised or not bundle.involves(tx.user_id) { continue }
     db.bundles.remove(key)
     other_id = Text(bundle.other_family(tx.user_id))
     news.tell(edit db, edit tx, other_id, :called_off(db.size_label(key.1)))
   }
+}
+
+spec fn only_removes_bundles(before: State, after: State) -> Bool {
+  every key: BundleKey {
+    after.bundles.row(key) is none or after.bundles.row(key) == before.bundles.row(key)
+  }
+}
+
+spec fn is_open_for(db: State, family_id: Str, key: BundleKey) -> Bool {
+  db.bundles.row(key) is some(bundle) and bundle.stage is :promised and bundle.involves(family_id)
 }
 
 // The open promises from or for this child whose two plans still match.

@@ -1,7 +1,7 @@
 // What every change to the saved data has to obey. state.stet enforces these.
 import ../share/calendar { Month }
 import ./match_rule { is_match }
-import ./rows { Link, LinkStage }
+import ./rows { BundleKey, Link, LinkStage }
 import ./state { State }
 
 pub fn only_own_family(before: State, after: State, user_id: Str) -> Bool {
@@ -34,6 +34,10 @@ pub fn sizes_exist(before: State, after: State) -> Bool {
       before.children,
       child => child.wears,
       wears => wears.all(wear => after.sizes.has(wear.size_id)),
+    )
+    and after.bundles.all_changes(
+      before.bundles,
+      (key, old_bundle, _) => old_bundle is not none or after.sizes.has(key.1),
     )
 }
 
@@ -127,13 +131,42 @@ pub fn open_promises_stand(before: State, after: State) -> Bool {
     bundle = new_bundle else return true
     bundle.stage is not :promised
       or (after.are_partners(bundle.giver_id, bundle.receiver_id)
-        and after.children.has(key.0)
-        and after.children.has(bundle.receiver_child_id))
+        and after.children.get(key.0)?.family_id == bundle.giver_id
+        and after.children.get(bundle.receiver_child_id)?.family_id == bundle.receiver_id)
   })
     and after.links.all_changes(before.links, (key, _, link) => {
       link?.stage == :partners or after.bundles.count_by(it => it.open_link, key) == 0
     })
-    and after.children.all_changes(before.children, (id, _, child) => {
-      child is not none or after.bundles.count_by(it => it.open_child, id) == 0
+    and after.children.all_changes(before.children, (id, old_child, child) => {
+      old_child is none or child?.family_id == old_child?.family_id
+        or after.bundles.count_by(it => it.open_child, id) == 0
     })
+}
+
+// ## What's true of all the rows
+// These read no index, since the code and the guards would share a mistake in one.
+
+pub spec fn all_sizes_exist(db: State) -> Bool {
+  (every id: Text {
+    if db.children.row(id) is some(child) {
+      every wear in child.wears { db.sizes.row(wear.size_id) is not none }
+    }
+  })
+    and (every key: BundleKey {
+      if db.bundles.row(key) is not none { db.sizes.row(key.1) is not none }
+    })
+}
+
+pub spec fn all_open_promises_stand(db: State) -> Bool {
+  every key: BundleKey {
+    if db.bundles.row(key) is some(bundle) and bundle.stage is :promised {
+      db.are_partners(bundle.giver_id, bundle.receiver_id)
+        and db.children.row(key.0)?.family_id == bundle.giver_id
+        and db.children.row(bundle.receiver_child_id)?.family_id == bundle.receiver_id
+    }
+  }
+}
+
+pub proof fn a_new_server_starts_well() {
+  claim all_sizes_exist(State {}) and all_open_promises_stand(State {})
 }

@@ -71,7 +71,11 @@ pub State is saved_state.Stored {
     tx.guard_rule("only a coordinator sets someone else's name", only_own_name or is_coordinator)
 
     same_away = away.all_changes(before.away, (_, _, _) => false)
-    tx.guard_rule("only a coordinator takes a family out of matching", same_away or is_coordinator)
+    kept_away = tx.keeps_rule(
+      "only a coordinator takes a family out of matching",
+      same_away or is_coordinator,
+    )
+    proved require kept_away
 
     same_sizes = sizes.all_changes(before.sizes, (_, _, _) => false)
     kept_sizes =
@@ -121,7 +125,16 @@ pub State is saved_state.Stored {
     proved require kept_steps
 
     is_own_news = news.all_new_values(before.news, it => it.from_id, id => id == tx.user_id)
-    tx.guard_rule("nobody sends news in another family's name", is_own_news)
+    kept_news = tx.keeps_rule("nobody sends news in another family's name", is_own_news)
+    proved require kept_news
+
+    // No change trips the guards in `invariants`, since each keeps these true by itself.
+    if not tx.skips_proof {
+      proved require if rules.all_sizes_exist(before) { rules.all_sizes_exist(after) }
+      proved require if rules.all_open_promises_stand(before) {
+        rules.all_open_promises_stand(after)
+      }
+    }
   }
 
   // These are true of all the rows. A new release tests them on the rows that it starts with too.
@@ -131,6 +144,15 @@ pub State is saved_state.Stored {
       "an open promise has its partners and children",
       rules.open_promises_stand(before, after),
     )
+
+    // The guards only look at the rows that changed, and at indexes. These say that that's enough.
+    proved require if rules.all_sizes_exist(before) and checks.have_passed() {
+      rules.all_sizes_exist(after)
+    }
+
+    proved require if rules.all_open_promises_stand(before) and checks.have_passed() {
+      rules.all_open_promises_stand(after)
+    }
   }
 }
 

@@ -91,6 +91,11 @@ test "only a family changes its children" {
 test "a size that's in use is on the list" {
   expect not is_allowed("cora", :coordinator, db => db.sizes.remove("4"))
   expect not is_allowed("ann", db => db.children.put("new", child("ann", 0, "99")))
+
+  // Only a bundle has the size here.
+  var childless = with_bundle(:passed_on)
+  for id in childless.children.all().keys() { childless.children.remove(id) }
+  expect not is_allowed("cora", :coordinator, from: childless, db => db.sizes.remove("4"))
 }
 
 test "families are partners only if both agree" {
@@ -119,6 +124,45 @@ test "a link that was closed isn't forgotten by asking again" {
   expect not is_allowed("bo", from: reopened, db => set_link(edit db, "bo", "cy", :partners))
   expect is_allowed("bo", from: reopened, db => set_link(edit db, "bo", "cy", :closed))
   expect is_allowed("cy", from: reopened, db => set_link(edit db, "cy", "bo", :partners))
+}
+
+// Every move that Di could try on a link with Ed, whoever brought it to its stage.
+test "a link moves in just these ways" {
+  stages: List<LinkStage?> = [none] + LinkStage.all.map(stage => some(stage))
+  var allowed = List<Text>()
+  for from in stages {
+    for (by, other) in [("di", "ed"), ("ed", "di")] {
+      if from is none and by == "ed" { continue }
+      var start = State {}
+      if from is some(stage) { set_link(edit start, by, other, stage) }
+      for to in stages {
+        if to == from and by == "di" { continue }
+        is_fine = is_allowed("di", from: start, db => {
+          if to is some(stage) {
+            set_link(edit db, "di", "ed", stage)
+          } else {
+            db.links.remove(("di", "ed"))
+          }
+        })
+
+        name: Text = if from is some(stage) { "{stage.name} by {by}" } else { "none" }
+        if is_fine { allowed.push("{name}: {to?.name else "none"}") }
+      }
+    }
+  }
+
+  expect allowed == [
+    "none: asked",
+    "asked by di: none",
+    "asked by ed: partners",
+    "asked by ed: closed",
+    "partners by di: closed",
+    "partners by ed: closed",
+    "closed by di: asked_again",
+    "asked_again by di: closed",
+    "asked_again by ed: partners",
+    "asked_again by ed: closed",
+  ]
 }
 
 test "only the giver promises a size" {
@@ -153,12 +197,35 @@ test "a promised size doesn't go to a second family" {
   )
 }
 
+test "a bundle isn't sent elsewhere as it's passed on" {
+  (promised, kept) = (with_bundle(:promised), bundle("ann", "bo", :passed_on))
+  expect is_allowed("ann", from: promised, db => db.bundles.put(ann_4, kept))
+  moved = each(Bundle { ..kept, receiver_id: "cy" }, Bundle { ..kept, receiver_child_id: "cy's" })
+  expect not is_allowed("ann", from: promised, db => db.bundles.put(ann_4, moved))
+  taken = bundle("cy", "bo", :passed_on)
+  expect not is_allowed("cy", from: promised, db => db.bundles.put(ann_4, taken))
+}
+
 test "an open promise has its partners and children" {
   (promised, passed_on) = (with_bundle(:promised), with_bundle(:passed_on))
   expect not is_allowed("bo", from: promised, db => set_link(edit db, "bo", "ann", :closed))
   expect not is_allowed("bo", from: promised, db => db.children.remove("bo's"))
   expect not is_allowed("ann", from: promised, db => db.children.remove("ann's"))
   expect is_allowed("bo", from: passed_on, db => set_link(edit db, "bo", "ann", :closed))
+}
+
+// A start tests the invariants as a change from no rows at all.
+test "a release starts on sound rows, and not on a bundle that has lost what it needs" {
+  sound = with_bundle(each(BundleStage.all))
+  expect rules.sizes_exist(State {}, sound) and rules.open_promises_stand(State {}, sound)
+
+  var sizeless = State {}
+  sizeless.bundles.put(ann_4, bundle("ann", "bo", :arrived))
+  expect not rules.sizes_exist(State {}, sizeless)
+
+  var mixed_up = with_bundle(:promised)
+  mixed_up.children.put(each("ann's", "bo's"), child("cy", 0))
+  expect not rules.open_promises_stand(State {}, mixed_up)
 }
 
 test "the giver passes a bundle on, and then the receiver says that it arrived" {
