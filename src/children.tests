@@ -17,7 +17,7 @@ pub fn details_for(parent: TestClient, name: Str, written: Str) -> ChildDetails 
   ChildDetails { name, plan: Plan { steps, until: month_in(words[words.size - 1]) } }
 }
 
-fn month_in(word: Str) -> calendar.Month {
+pub fn month_in(word: Str) -> calendar.Month {
   parsed = time.YearMonth.parse(word) else panic("not a month")
   calendar.month(parsed.year, parsed.month)
 }

@@ -23,7 +23,7 @@ fn town_of(drawn: [Drawn]) -> State {
 }
 
 // The brief's rule, worked out a month at a time with none of the app's code.
-fn fits_plainly(given: Wear, needed: Wear, today: Int) -> Bool {
+pub fn fits_plainly(given: Wear, needed: Wear, today: Int) -> Bool {
   seasons = "WWPPPSSSAAAW"
   var has_season = false
   for worn in given.from..given.until {

@@ -138,7 +138,8 @@ pub fn open_promises_stand(before: State, after: State) -> Bool {
       link?.stage == :partners or after.bundles.count_by(it => it.open_link, key) == 0
     })
     and after.children.all_changes(before.children, (id, old_child, child) => {
-      old_child is none or child?.family_id == old_child?.family_id
+      old_child is none
+        or child?.family_id == old_child?.family_id
         or after.bundles.count_by(it => it.open_child, id) == 0
     })
 }

@@ -1,0 +1,241 @@
+// A slow, plain model of three families, written from NOTES.md. It shares no code with the server,
+// and keeps requests, partners and refusals in lists of their own where the server has one link.
+import ../share/plans { Wear }
+import ./matching { fits_plainly }
+
+pub type Who = ash | birch | cedar
+
+// A bundle is known by its child's id and its size's label.
+pub type Parcel = (Text, Text)
+
+pub type Deed =
+  | ask(Who, Text)
+  | take_back(Who)
+  | answer(Who, Bool)
+  | end(Who)
+  | promise(Who, Text)
+  | pass_on(Parcel, Text)
+  | receive(Parcel, Text)
+  | call_off(Parcel)
+
+// Here a Wear's `size_id` is the size's label.
+pub data Kid { id: Text, wears: List<Wear> }
+
+pub data Gift {
+  parcel: Parcel,
+  giver: Who,
+  receiver: Who,
+  receiver_kid: Text,
+  stage: Text = "promised",
+  note: Text = "",
+  thanks: Text = "",
+}
+
+// A family has at most one child. `barred` has who may not ask whom, and `news` who told whom.
+pub data Model {
+  today: Int,
+  kids: Map<Who, Kid> = Map(),
+  requests: Map<(Who, Who), Text> = Map(),
+  partners: List<(Who, Who)> = [],
+  barred: List<(Who, Who)> = [],
+  gifts: List<Gift> = [],
+  news: List<(Who, Who)> = [],
+  away: List<Who> = [],
+}
+
+pub fn Model.wear(self, who: Who, size: Str) -> Wear? {
+  (try @kids.get(who)).wears.first_where(wear => wear.size_id == size)
+}
+
+pub fn Model.gift(self, parcel: Parcel) -> Gift? { @gifts.first_where(it => it.parcel == parcel) }
+
+fn Model.lines_up(self, giver: Who, receiver: Who, size: Str) -> Bool {
+  @wear(giver, size) is some(given)
+    and @wear(receiver, size) is some(needed)
+    and fits_plainly(given, needed, @today)
+}
+
+// The sizes in which one family's child is a match for another's.
+fn Model.sizes_for(self, giver: Who, receiver: Who) -> List<Text> {
+  (some(older), some(younger)) = (@kids.get(giver), @kids.get(receiver)) else return []
+  if giver == receiver or @away.has(giver) or @away.has(receiver) { return [] }
+  older.wears.map(wear => wear.size_id).filter(size => {
+    @lines_up(giver, receiver, size)
+      and (@gift((older.id, size))?.receiver_kid else younger.id) == younger.id
+  })
+}
+
+fn Model.matches(self, us: Who, them: Who) -> Bool {
+  not (@sizes_for(us, them) + @sizes_for(them, us)).is_empty()
+}
+
+// ## What a family may do
+
+pub fn Model.allows(self, us: Who, deed: Deed) -> Bool {
+  match deed {
+    :ask(them, _) if @requests.has((them, us)) => not @away.has(them)
+    :ask(them, _) => @matches(us, them) and @standing(us, them) is "strangers" | "we_closed"
+    :take_back(them) => @requests.has((us, them))
+    :answer(them, is_yes) => @requests.has((them, us)) and not (is_yes and @away.has(them))
+    :end(them) => @partners.has((us, them))
+    :promise(them, size) => @partners.has((us, them))
+      and @sizes_for(us, them).has(size)
+      and @gift((@kids[us].id, size)) is none
+    :pass_on(parcel, _) => @gift(parcel) is some(it) and it.stage == "promised" and it.giver == us
+    :receive(parcel, _) =>
+      @gift(parcel) is some(it) and it.stage == "passed_on" and it.receiver == us
+    :call_off(parcel) => @gift(parcel) is some(it) and it.stage == "promised" and it.has(us)
+  }
+}
+
+fn Gift.has(self, who: Who) -> Bool { @giver == who or @receiver == who }
+
+fn Gift.other(self, who: Who) -> Who {
+  if @giver == who { @receiver } else { @giver }
+}
+
+fn Gift.is_open_for(self, who: Who) -> Bool { @stage == "promised" and @has(who) }
+
+pub fn Model.apply(edit self, us: Who, deed: Deed) {
+  match deed {
+    :ask(them, _) if @requests.has((them, us)) => @settle(us, them, true)
+    :ask(them, message) => {
+      @requests[(us, them)] = message
+      @news.push((us, them))
+    }
+    :take_back(them) => {
+      _ = @requests.swap_remove((us, them))
+      @news.push((us, them))
+    }
+    :answer(them, is_yes) => @settle(us, them, is_yes)
+    :end(them) => {
+      @call_off(us, it => it.has(them))
+      @settle(us, them, false)
+    }
+    :promise(them, size) => {
+      parcel = (@kids[us].id, size)
+      @gifts.push(Gift { parcel, giver: us, receiver: them, receiver_kid: @kids[them].id })
+      @news.push((us, them))
+    }
+    :pass_on(parcel, note) => @move_along(us, parcel, it => Gift { ..it, stage: "passed_on", note })
+    :receive(parcel, thanks) =>
+      @move_along(us, parcel, it => Gift { ..it, stage: "arrived", thanks })
+    :call_off(parcel) => @call_off(us, it => it.parcel == parcel)
+  }
+}
+
+// A yes or a no replaces all that stood between the two.
+fn Model.settle(edit self, us: Who, them: Who, is_yes: Bool) {
+  both: List<(Who, Who)> = [(us, them), (them, us)]
+  @requests.retain((pair, _) => not both.has(pair))
+  @partners.retain(pair => not both.has(pair))
+  @barred.retain(pair => not both.has(pair))
+  if is_yes { @partners.append(both) } else { @barred.push((them, us)) }
+  @news.push((us, them))
+}
+
+fn Model.move_along(edit self, us: Who, parcel: Parcel, moved: fn(Gift) -> Gift) {
+  at = @gifts.find_where(it => it.parcel == parcel) else panic("it was allowed")
+  @gifts[at] = moved(@gifts[at])
+  @news.push((us, @gifts[at].other(us)))
+}
+
+fn Model.call_off(edit self, us: Who, is_chosen: fn(Gift) -> Bool) {
+  gone = @gifts.filter(it => it.is_open_for(us) and is_chosen(it))
+  @gifts.retain(it => not gone.has(it))
+  for gift in gone { @news.push((us, gift.other(us))) }
+}
+
+pub fn Model.remove_kid(edit self, us: Who) {
+  @call_off(us, _ => true)
+  _ = @kids.swap_remove(us)
+}
+
+pub fn Model.set_kid(edit self, us: Who, kid: Kid) {
+  sound = @gifts.filter(it => it.is_open_for(us) and @is_sound(it))
+  @kids[us] = kid
+  for gift in sound {
+    if not @is_sound(gift) { @news.push((us, gift.other(us))) }
+  }
+}
+
+fn Model.is_sound(self, gift: Gift) -> Bool { @lines_up(gift.giver, gift.receiver, gift.parcel.1) }
+
+// ## What a family sees
+
+fn Model.standing(self, us: Who, them: Who) -> Str {
+  if @partners.has((us, them)) { return "partners" }
+  if @requests.has((us, them)) { return "we_asked" }
+  if @requests.has((them, us)) { return "they_asked" }
+  if @barred.has((us, them)) { return "they_closed" }
+  if @barred.has((them, us)) { "we_closed" } else { "strangers" }
+}
+
+// A line for each fact, in no order. walks.tests puts the server's replies in the same words.
+pub fn Model.view(self, us: Who) -> List<Text> {
+  var lines = List<Text>()
+  for them in Who.all {
+    standing = @standing(us, them)
+    if standing == "they_closed" or (standing == "strangers" and not @matches(us, them)) {
+      continue
+    }
+
+    message = @requests.get((us, them)) else @requests.get((them, us)) else ""
+    open = @gifts.count(it => it.is_open_for(us) and it.has(them))
+    lines.push(
+      "{them.name} {standing} away={@away.has(them)} '{message}' {@contact(us, them)} {open}"
+    )
+    for (giver, receiver) in [(us, them), (them, us)] {
+      for size in @sizes_for(giver, receiver) {
+        stage = @gift((@kids[giver].id, size))?.stage else "free"
+        lines.push(
+          "{them.name} match {size} ours={giver == us} {stage} {@wearer(us, giver, size)} {@wearer(us, receiver, size)}"
+        )
+      }
+    }
+  }
+
+  for gift in @gifts {
+    if gift.has(us) { lines.push(@gift_line(us, gift)) }
+  }
+
+  lines.push("requests {@requests.count((pair, _) => pair.1 == us)}")
+  senders = @news.filter(pair => pair.1 == us).reversed().map(pair => pair.0.name)
+  lines.push("news {senders[..min(30, senders.size)].join(" ")}")
+  lines
+}
+
+fn Model.gift_line(self, us: Who, gift: Gift) -> Text {
+  (kid, size) = gift.parcel
+  (them, is_open) = (gift.other(us), gift.stage == "promised")
+  outgrown = if is_open { @wear(gift.giver, size)?.until else 0 } else { 0 }
+  needed = if is_open { @wear(gift.receiver, size)?.from else 0 } else { 0 }
+  has_trouble = is_open and (@away.has(them) or not @is_sound(gift))
+  names = "{@kid_name(us, gift.giver, kid)} {@kid_name(us, gift.receiver, gift.receiver_kid)}"
+  "{them.name} bundle {size} ours={gift.giver == us} {gift.stage} {names} {@contact(us, them)} {outgrown} {needed} trouble={has_trouble} '{gift.note}' '{gift.thanks}'"
+}
+
+fn Model.wearer(self, us: Who, whose: Who, size: Str) -> Text {
+  wear = @wear(whose, size) else panic("it matches")
+  "{@kid_name(us, whose, @kids[whose].id)} {wear.from}-{wear.until}"
+}
+
+fn Model.kid_name(self, us: Who, whose: Who, id: Str) -> Text {
+  is_shown = @kids.get(whose)?.id == id and (whose == us or @partners.has((us, whose)))
+  if is_shown { "{whose.name}-kid" } else { "hidden" }
+}
+
+fn Model.contact(self, us: Who, them: Who) -> Text {
+  if @partners.has((us, them)) { "Ring {them.name}'s bell" } else { "hidden" }
+}
+
+// The children in the coordinator's table.
+pub fn Model.unpartnered(self) -> List<Text> {
+  alone = @kids.keys().filter(us => {
+    not @away.has(us)
+      and not Who.all.any(them => @partners.has((us, them)) and @matches(us, them))
+      and not @gifts.any(it => it.is_open_for(us) and not @away.has(it.other(us)))
+  })
+
+  alone.map(us => "{us.name}-kid")
+}

@@ -1,0 +1,234 @@
+// Three families take random steps, allowed or not, on the real server and in model.tests. The
+// server has to accept just the steps that the model does, and show each family just what it does.
+import calls { Seen }
+import random
+import server/scenarios { TestClient, kill, start, wait }
+import ../share/calendar
+import ../share/plans { Wear }
+import ./account { signed_in }
+import ./bundles { Handover, ShownBundle }
+import ./children { add_child, change_plan, month_in }
+import ./families { family }
+import ./matches { OtherFamily, ShownChild }
+import ./model { Deed, Kid, Model, Parcel, Who }
+import ./news
+import ./overview
+import ./partners { Tie }
+import ./people { id_of }
+import ./promises { Offer }
+import ./sizes { play_with_sizes, size_named }
+
+// Each of the first three can give to those after it. The last two just miss, or soon lapse.
+const timetables: [Str] = [
+  "2026-03 4 2027-03 5 2028-03",
+  "2027-04 4 2027-10 5 2028-04",
+  "2027-11 4 2028-05 5 2029-01",
+  "2027-03 4 2028-04 5 2028-06",
+  "2025-09 4 2026-04",
+  "2026-05 4 2027-04",
+]
+
+data Walk {
+  model: Model,
+  clients: Map<Who, TestClient>,
+  admin: TestClient,
+  ids: Map<Who, Text>,
+  dice: random.Rng,
+}
+
+test "the server agrees with a plain model" (seed: u32) with scenarios {
+  set_time_limit(10m)
+  play_with_sizes(() => {
+    clients = Map.of(Who.all, who => (who, family(who.name)))
+    admin = signed_in("admin")
+    var walk = Walk {
+      model: Model { today: calendar.month_at(Clock.now()) },
+      clients,
+      admin,
+      ids: Map.of(Who.all, who => (who, id_of(admin, who.name))),
+      dice: random.new(seed),
+    }
+
+    for i, who in Who.all { walk.set_plan(who, timetables[i]) }
+    for step in 0..60 {
+      walk.take_a_step("text {step}")
+      walk.compare()
+    }
+  })
+}
+
+fn Walk.take_a_step(edit self, text: Text) {
+  us = Who.all[@dice.below(3)]
+  if @model.away.has(us) { return @set_away(us, false) }
+  match @dice.below(40) {
+    0 | 1 | 2 => @set_plan(us, timetables[@dice.below(timetables.size)])
+    3 => @remove_kid(us)
+    4 | 5 => @set_away(us, true)
+    6 => @skip_a_month()
+    7 => {
+      kill()
+      start([])
+    }
+    else => {
+      (allowed, refused) = (@deeds(us, text, true), @deeds(us, text, false))
+      for _ in 0..4 { @attempt(us, refused[@dice.below(refused.size)]) }
+      if not allowed.is_empty() { @attempt(us, allowed[@dice.below(allowed.size)]) }
+    }
+  }
+}
+
+// Some are listed several times, so that a partnership often lasts long enough to see a bundle.
+fn Walk.deeds(self, us: Who, text: Text, are_allowed: Bool) -> List<Deed> {
+  var all = List<Deed>()
+  for them in Who.all {
+    all.extend([:ask(them, text), :ask(them, ""), :take_back(them), :end(them)])
+    all.extend([:answer(them, true), :answer(them, true), :answer(them, false)])
+    for size in ["4", "4", "4", "5", "5", "5"] { all.push(:promise(them, size)) }
+  }
+
+  for gift in @model.gifts {
+    all.push(:call_off(gift.parcel))
+    for _ in 0..2 {
+      all.extend([:pass_on(gift.parcel, text), :receive(gift.parcel, text)])
+    }
+  }
+
+  all.filter(deed => @model.allows(us, deed) == are_allowed)
+}
+
+fn Walk.attempt(edit self, us: Who, deed: Deed) {
+  status = @clients[us].post_call(@call_for(us, deed)).status()
+  if not @model.allows(us, deed) {
+    expect 400 <= status < 500
+    return
+  }
+
+  expect status == 200
+  @model.apply(us, deed)
+}
+
+fn Walk.call_for(self, us: Who, deed: Deed) -> calls.ExportCall<()> {
+  match deed {
+    :ask(them, message) => Server.partners.ask(@ids[them], message)
+    :take_back(them) => Server.partners.take_back(@tie(us, them))
+    :answer(them, is_yes) => Server.partners.answer(@tie(us, them), is_yes)
+    :end(them) => Server.partners.end(@tie(us, them))
+    :pass_on(parcel, note) => Server.bundles.pass_on(@handover(parcel), note)
+    :receive(parcel, thanks) => Server.bundles.receive(@handover(parcel), thanks)
+    :call_off(parcel) => Server.bundles.call_off(@handover(parcel))
+    :promise(them, size) => Server.promises.promise(Seen.of(Offer {
+      child_id: @model.kids.get(us)?.id else "",
+      size_id: size_named(@admin, size).id,
+      receiver_child_id: @model.kids.get(them)?.id else "",
+      outgrown: @model.wear(us, size)?.until else 0,
+      needed: @model.wear(them, size)?.from else 0,
+    }))
+  }
+}
+
+// These two are up to date wherever they can be, so that it's the rule that refuses a step.
+fn Walk.tie(self, us: Who, them: Who) -> Seen<Tie> {
+  listed = @clients[us].send(Server.partners.list()).first_where(it => it.family.id == @ids[them])
+  Seen.of(listed?.tie
+    else Tie { family_id: @ids[them], standing: :strangers, since: none, open_promises: 0 })
+}
+
+fn Walk.handover(self, parcel: Parcel) -> Seen<Handover> {
+  for who in @present() {
+    for bundle in @clients[who].send(Server.bundles.list()) {
+      if (bundle.handover.child_id, bundle.size) == parcel { return Seen.of(bundle.handover) }
+    }
+  }
+
+  Seen.of(Handover {
+    child_id: parcel.0,
+    size_id: "",
+    receiver_child_id: "",
+    stage: :promised,
+    since: Clock.now(),
+  })
+}
+
+fn Walk.present(self) -> List<Who> { Who.all.filter(who => not @model.away.has(who)) }
+
+fn Walk.set_plan(edit self, us: Who, plan: Str) {
+  id = @model.kids.get(us)?.id else add_child(@clients[us], "{us.name}-kid", plan)
+  change_plan(@clients[us], id, plan)
+  words = plan.words().list()
+  wears = List.filled_by(words.size / 2, i => Wear {
+    size_id: words[2 * i + 1],
+    from: month_in(words[2 * i]),
+    until: month_in(words[2 * i + 2]),
+  })
+
+  @model.set_kid(us, Kid { id, wears })
+}
+
+fn Walk.remove_kid(edit self, us: Who) {
+  for child in @clients[us].send(Server.children.mine()) {
+    @clients[us].send(Server.children.remove(Seen.of(child)))
+  }
+
+  @model.remove_kid(us)
+}
+
+fn Walk.set_away(edit self, us: Who, is_away: Bool) {
+  @admin.send(Server.people.set_disabled(@ids[us], is_away))
+  @model.away.retain(who => who != us)
+  if is_away { @model.away.push(us) } else { @clients[us] = signed_in(us.name) }
+}
+
+// Sessions don't last that long.
+fn Walk.skip_a_month(edit self) {
+  wait(24h * 31)
+  @model.today = calendar.month_at(Clock.now())
+  @admin = signed_in("admin")
+  for who in @present() { @clients[who] = signed_in(who.name) }
+}
+
+// ## The replies, in the model's words
+
+fn Walk.compare(self) {
+  for who in @present() {
+    expect view_of(@clients[who]).sorted() == @model.view(who).sorted()
+  }
+
+  listed = @admin.send(Server.overview.children()).unpartnered.map(child => child.name)
+  expect listed.sorted() == @model.unpartnered().sorted()
+}
+
+fn view_of(client: TestClient) -> List<Text> {
+  var lines = List<Text>()
+  suggestions = client.send(Server.matches.suggestions(100))
+  expect suggestions.total == suggestions.families.size
+  for other in suggestions.families {
+    lines.push("{other.name} strangers away={other.is_away} '' hidden 0")
+    lines.append(match_lines(other))
+  }
+
+  for it in client.send(Server.partners.list()) {
+    lines.push(
+      "{it.family.name} {it.tie.standing.name} away={it.family.is_away} '{it.message}' {it.contact else "hidden"} {it.tie.open_promises}"
+    )
+    lines.append(match_lines(it.family))
+  }
+
+  lines.append(client.send(Server.bundles.list()).map(bundle_line))
+  lines.push("requests {client.send(Server.partners.request_count())}")
+  senders = client.send(Server.news.list()).map(it => Text(it.text.words().list()[1]))
+  lines.push("news {senders.join(" ")}")
+  lines
+}
+
+fn match_lines(other: OtherFamily) -> List<Text> {
+  other.matches.map(it => {
+    "{other.name} match {it.size} ours={it.is_ours_to_give} {it.stage?.name else "free"} {wearer(it.giver)} {wearer(it.receiver)}"
+  })
+}
+
+fn wearer(child: ShownChild) -> Text { "{child.name else "hidden"} {child.from}-{child.until}" }
+
+fn bundle_line(it: ShownBundle) -> Text {
+  names = "{it.giver else "hidden"} {it.receiver else "hidden"}"
+  "{it.other_family} bundle {it.size} ours={it.is_ours_to_give} {it.handover.stage.name} {names} {it.contact else "hidden"} {it.outgrown else 0} {it.needed else 0} trouble={it.trouble is not none} '{it.note}' '{it.thanks}'"
+}
