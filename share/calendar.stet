@@ -20,6 +20,10 @@ pub fn name(when: Month) -> Text { "{short_name(when)} {when / 12}" }
 pub type Season = spring | summer | autumn | winter
 
 pub fn season_of(when: Int) -> Season {
+  // The match rule and its claim both call this, so only this claim would notice a mistake in it.
+  // The year's seasons go in order from March, three months each.
+  claim Int(result) == (when - 2).floor_mod(12) / 3
+
   match when.floor_mod(12) + 1 {
     3..=5 => :spring
     6..=8 => :summer

@@ -39,6 +39,13 @@ pub spec fn is_match_for(db: State, family_id: Str, pair: Match, today: Month) -
 pub fn for_family(db: State, family_id: Str, today: Month) -> List<Match> {
   claim every pair in result { is_match_for(db, family_id, pair, today) }
 
+  // Nobody is offered a size that's promised to another child.
+  claim every pair in result {
+    (db.bundles.row((pair.giver.child_id, pair.giver.wear.size_id))?.receiver_child_id
+        else pair.receiver.child_id)
+      == pair.receiver.child_id
+  }
+
   var found = List<Match>()
   for (id, child) in db.children_of(family_id) {
     invariant every pair in found { is_match_for(db, family_id, pair, today) }
