@@ -146,6 +146,24 @@ test "two families who ask each other at once become partners" with scenarios {
   })
 }
 
+test "a family that was turned down can't slip a request in as the other takes theirs back"
+    with scenarios {
+  play_with_sizes(() => {
+    both = [ash_family(), younger_family("Birch", "Ben")]
+    (birch_id, ash_id) = (suggested_id(both[0], "Birch"), suggested_id(both[1], "Ash"))
+    both[0].send(Server.partners.ask(birch_id, ""))
+    both[1].send(Server.partners.answer(seen_tie(both[1], "Ash"), false))
+    both[1].send(Server.partners.ask(ash_id, ""))
+    steps = [Server.partners.ask(birch_id, ""), Server.partners.take_back(seen_tie(both[1], "Ash"))]
+    simulate(only: [], () => {
+      replies = tasks.map_index(2, i => both[i].post_call(steps[i]))
+      expect replies.count(reply => reply.status() == 200) == 1
+      expect connection(both[1], "Ash").tie.standing
+        == if replies[0].status() == 200 { :partners } else { :we_closed }
+    })
+  })
+}
+
 // ## Through the page
 
 test "one family asks, the other accepts, and the first ends it" with scenarios, test_tabs {

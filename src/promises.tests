@@ -59,6 +59,21 @@ test "of two promises made at once, exactly one stands" with scenarios {
   })
 }
 
+test "if one promises as the other ends it, just one of them succeeds" with scenarios {
+  play_with_sizes(() => {
+    both = [ash_family(), younger_family("Birch", "Ben")]
+    become_partners(both[0], both[1])
+    steps = [promising(offer_to(both[0], "Birch")), Server.partners.end(seen_tie(both[1], "Ash"))]
+    simulate(only: [], () => {
+      replies = tasks.map_index(2, i => both[i].post_call(steps[i]))
+      expect replies.count(reply => reply.status() == 200) == 1
+      tie = connection(both[1], "Ash").tie
+      expect (tie.standing, tie.open_promises)
+        == if replies[0].status() == 200 { (:partners, 1) } else { (:we_closed, 0) }
+    })
+  })
+}
+
 test "only the giver promises: not the receiver, another partner or an admin" with scenarios {
   play_with_sizes(() => {
     (ash, birch, cedar) = three_partners()

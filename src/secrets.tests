@@ -1,7 +1,7 @@
 // Each of these plays a scene twice, changing only a secret, and fails if any route then sends an
 // outsider something different. outsiders.tests has the town, and what its outsiders try.
 import calls { Edit }
-import server/scenarios { Reply, anonymous }
+import server/scenarios { Reply, anonymous, checkpoint, wait }
 import server/two_worlds
 import ./account { joined }
 import ./bundles { seen_bundle }
@@ -224,5 +224,35 @@ test "a family that doesn't match can't tell another's name or neighborhood" wit
     )
     _ = add_child(fir, "Fay", "2031-01 7 2031-06")
     town.trade_with_both()
+  })
+}
+
+// ## Mail and the log
+// two_worlds only compares replies.
+
+test "nothing private is logged or mailed" with scenarios {
+  play(() => {
+    (town, since) = (new_town(), checkpoint())
+    (ash, birch) = (town.ash.client, town.birch.client)
+    _ = change_contact(town, "555 0101")
+    _ = change_ada(town, ChildDetails { ..town.ada.details, name: "Adelaide", taste: "Dinosaurs" })
+
+    // A day apart, so that each step is mailed.
+    ash.send(Server.partners.ask(town.birch.id, "We live by the park"))
+    town.birch.answer(town.ash, true)
+    wait(25h)
+    town.ash.promise(town.birch)
+    wait(25h)
+    ash.send(Server.bundles.pass_on(seen_bundle(ash), "Two coats"))
+    birch.send(Server.bundles.receive(seen_bundle(birch), "He loves them"))
+    wait(1m)
+    expect since.outgoing_calls("MAIL ").size == 5
+
+    for private in ["555 0101", "Adelaide", "Dinosaurs", "by the park", "Two coats", "loves them"] {
+      expect since.places_reached(private).is_empty()
+    }
+
+    expect since.places_reached("The Ash family") == [:mail("Birch@example.com")]
+    expect since.places_reached("The Birch family") == [:mail("Ash@example.com")]
   })
 }
