@@ -3,11 +3,11 @@ import server/scenarios { TestClient }
 import ./account { joined, signed_in }
 import ./bundles { seen_bundle }
 import ./children { add_child }
-import ./families { family }
+import ./families { FamilyDetails, family }
 import ./partners { become_partners, seen_tie, suggested_id }
 import ./people { invited }
 import ./promises { promise_to }
-import ./sizes { play_with_sizes }
+import ./sizes { play_with_sizes, size_named }
 
 // This fails if a user can see or change what's another's, or use what's only for coordinators. It
 // finds each export by itself. What the app is meant to share is listed here.
@@ -38,6 +38,13 @@ fn set_up_users(name: Str) -> Customer {
   expect signed_out.post("/_calls/sign_out", "").status() == 204
   (clerk, _) = invited("clerk-{name}", :coordinator)
   (leaver, leaver_id) = invited("left-{name}", :coordinator)
+  leaver.send(Server.families.introduce(FamilyDetails {
+    name: "left-{name}",
+    contact: "Ring {name}",
+  }))
+
+  _ = add_child(leaver, "{name} cousin", "2020-01 4 2020-06")
+  admin.send(Server.sizes.move(size_named(admin, "3").id, size_named(admin, "4").id))
   admin.send(Server.people.invite("new-{name}", "new-{name}@example.com", :parent))
   Customer {
     people: circle_of_families(name),
@@ -60,6 +67,9 @@ fn circle_of_families(name: Str) -> List<TestClient> {
   _ = add_child(older, "{name} senior", "{year}-01 4 {year}-06 5 {year}-12")
   _ = add_child(younger, "{name} junior", "{year + 1}-01 4 {year + 1}-06 5 {year + 1}-12")
   _ = add_child(family("{name}-stranger"), "{name} minor", "{year + 1}-01 4 {year + 1}-06")
+  asker = family("{name}-asker")
+  _ = add_child(asker, "{name} minimus", "{year + 1}-06 5 {year + 1}-12")
+  asker.send(Server.partners.ask(suggested_id(asker, name), "May we, {name}?"))
 
   older.send(Server.partners.ask(suggested_id(older, younger_name), "Hello from {name}"))
   older.send(Server.partners.take_back(seen_tie(older, younger_name)))
