@@ -5,6 +5,7 @@
 - **How long is "shortly before"?** We say up to 12 months. Much less would rule out baby sizes, which are worn for one season and have to wait for it to come round again.
 - **What becomes of a promise when a child grows faster or slower than planned?** Parents can always correct a plan. We keep the promise, tell both families that it no longer lines up, and let either call it off.
 - **Who may ask when each family has said no?** Birch ends it, asks again, and Ash turns that down. We go by the latest no: Ash may now ask, and Birch may not.
+- **Should anyone be able to join?** Someone who does can enter made-up children, and so learn a family's name, neighborhood, sizes, months and tastes, one match at a time. We allow it. With `anyone_may_join` off, only invited people could.
 - **Where do these families live?** Seasons have their northern names, and the month changes at midnight UTC. In the south the matches would be the same, but the names would be wrong.
 - **Can two parents have an account each?** Not yet. One account is one family.
 

@@ -6,7 +6,7 @@ A web app that links families whose children are about a size apart, so that out
 It's written in Stet, and its tests and `stet run` need Node 22.15 or later.
 
     ADMIN_EMAIL=you@example.com ADMIN_PASSWORD=… stet run --watch    # http://127.0.0.1:8081
-    stet test     # checks the code and runs its tests
+    stet test     # checks the code and runs its tests, in a few minutes
     stet prove    # proves its claims
 
 Sign in as that admin, open Coordinate, and start the size list. Parents can then join, with a code that's mailed to them, which `stet run` prints. Admins make people coordinators, and can demote or disable each other. With no settings the server still starts, but there's nobody to make the size list.
@@ -16,23 +16,36 @@ For every change that the server can make:
 - Only a child's own family promises that child's size. They can only promise it to a partner, and only if the two children match at that moment.
 - A child's size has at most one bundle, which never moves to another family. Only its two families can call it off, and only before it's passed on.
 - Only the giver marks it as passed on, and only the receiver then says that it arrived.
-- Two families become partners only when the one that was asked says yes. Only the family that turned the other down, or ended it, can ask again.
-- Only a family changes its own details and children, and only a coordinator changes the size list.
+- No promise stays open once a partnership ends or a child is removed, and a size that's in a plan or a bundle stays on the list.
+- Two families become partners only when the one that was asked says yes.
+- Once a family has turned another down, or ended it, that other can't ask, however often the first asks and takes it back. All that it can do is answer a new request.
+- Only a family changes its own details and children. Only a coordinator changes the size list, or takes a family out of matching. News comes from the family that it names.
+
+For what the server replies:
+- The partners list has only the user's own links, and each one's message is that link's.
+- The bundles list has only the bundles that the user gives or gets, and each one's notes are that bundle's.
+- The news list has only the news that was sent to the user.
+- Each match among the suggestions or in the partners list is a true one, by the saved plans, between a child of the user's and a child of that other family's. Its months are that size's, and its tastes are those two children's. A family is only suggested if there's such a match.
+
+Those four stop at the fields that they name. That no secret gets out by another field, an order, a count, a refusal or another route is only tested, and so is that the lists leave nothing out.
 
 For the functions that decide:
-- Two children's sizes match exactly when the giver moves on 1 to 12 months before the receiver needs the size, and wore it in a season that the receiver still has ahead. Which months make each season is only tested.
+- Two children's sizes match exactly when the giver moves on 1 to 12 months before the receiver needs the size, and wore it in a season that the receiver still has ahead. The seasons are three months each, from March. Reading the month off the clock is only tested.
+- A size that has been promised is found as a match only for the child that it's going to.
 - A promise that meets the rules passes the check. That it's then saved is only tested.
 - A saved contact is only opened for its family and their partners, and a child's saved name only for those and coordinators. What a query then does with one is only tested.
 
-The proofs take Stet's store and accounts on trust.
+The proofs take Stet's store and accounts on trust. They're about this release's changes, and not the rows that an earlier one saved. Of those, a start checks only the open promises and the sizes in use.
 
 ## What's checked on every change, but not proved
-- A size that's in use stays on the list.
-- No promise stays open once a partnership ends or a child is removed.
-- Only a coordinator takes a family out of matching, and news comes from the family that it names.
+Only a coordinator changes the name on someone else's account.
 
 ## What's only tested
-Finding and ranking the matches, the coordinator's table, news and mail, keeping notes and email addresses from outsiders, and everything on the page. The tests include people acting at once, screens that are out of date, lost replies, crashes, and strangers who call the server directly.
+- **That what's allowed is accepted,** such as ending a partnership at any time. Three families take random steps, on the server and in a plain model, and have to get the same answers and lists. The coordinator's table has to list the same children.
+- **That secrets are kept.** A scene is played twice with one secret changed, and outsiders have to be sent the same bytes both times, while they ask, answer, take back, promise and end. That's done for an email address, a child's name, a contact, a request's message and its answer, a bundle's two notes, and the sizes, months, tastes and families that don't match. It doesn't compare how long a reply takes. Another test looks for private texts in the mail and the log.
+- That no match is missed, how matches are ranked, the rest of the coordinator's table, the wording of news, mail, and everything on the page.
+
+The tests include people acting at once, screens that are out of date, lost replies, crashes, and strangers who call the server directly.
 
 With 2,040 children, a family's matches took 0.06 s and the coordinator's table 0.5 s, measured by hand. The table's time grows with the square of that number.
 
