@@ -126,6 +126,17 @@ test "a parent enters a plan, with each next size suggested" with scenarios, tes
   })
 }
 
+test "removing the last size leaves the one before it ending when it did"
+    with scenarios, test_tabs {
+  play_with_sizes(() => {
+    ash = family("Ash")
+    tab = ash.open_tab("/children/{add_child(ash, "Ada", "2026-09 4 2027-06 5 2028-03")}")
+    tab.click("Remove size 2")
+    tab.click("Save")
+    expect tab.texts(css(".child hgroup p")) == ["In size 4 until Jun 2027"]
+  })
+}
+
 test "the timeline draws each size over the right seasons" with scenarios, test_tabs {
   play_with_sizes(() => {
     ash = family("Ash")
