@@ -137,6 +137,42 @@ test "removing the last size leaves the one before it ending when it did"
   })
 }
 
+// Sizes follow on from each other, so one in the middle has to leave its months to another.
+test "adding and removing sizes changes no other months, unless there's a gap to close" (
+  presses: [u8; 6],
+) with scenarios, test_tabs {
+  set_time_limit(5m)
+  play_with_sizes(() => {
+    ash = family("Ash")
+    id = add_child(ash, "Ada", "2026-02 3 2026-09 4 2027-06 5 2028-05")
+    labels = Map.of(ash.send(Server.sizes.list()), size => (size.id, Text(size.details.label)))
+    tab = ash.open_tab("/children/{id}")
+    var expected = sizes_worn(ash, id, labels)
+    for press in presses {
+      at = Int(press) % (expected.size + 1)
+      if at == expected.size {
+        (size, from, until) = expected[at - 1]
+        if size == 6 { continue }
+        tab.click("Add the next size")
+        expected.push((size + 1, until, 2 * until - from))
+      } else if expected.size > 1 {
+        tab.click("Remove size {at + 1}")
+        (_, _, until) = expected.remove(at)
+        if 0 < at < expected.size { expected[at - 1].2 = until }
+      }
+    }
+
+    tab.click("Save")
+    expect sizes_worn(ash, id, labels) == expected
+  })
+}
+
+// Each size in the saved plan, with its first month and the month that it's outgrown.
+fn sizes_worn(parent: TestClient, id: Str, labels: Map<Text, Text>) -> List<(Int, Int, Int)> {
+  wears = parent.send(Server.children.one(id)).details.plan.wears() else never
+  wears.map(wear => (labels[wear.size_id].to_int() else never, Int(wear.from), Int(wear.until)))
+}
+
 test "the timeline draws each size over the right seasons" with scenarios, test_tabs {
   play_with_sizes(() => {
     ash = family("Ash")
