@@ -29,6 +29,12 @@ pub view PlanPicture(wears: [Wear], all_sizes: [ListedSize], span: Span, today: 
 pub view PlanFields(edit plan: Draft<Plan>, all_sizes: [ListedSize], today: Month) {
   live next = next_step(@plan.value(), all_sizes)
 
+  // A size ends when the next one starts, so the last one's start becomes the end of the plan.
+  fn remove_step(position: Int) {
+    removed = @plan.steps.remove(position)
+    if position == @plan.steps.size and removed.from.value() is some(month) { @plan.until.set(month) }
+  }
+
   <div class="steps">
     for i, _ in @plan.steps key i {
       <div class="step">
@@ -58,7 +64,7 @@ pub view PlanFields(edit plan: Draft<Plan>, all_sizes: [ListedSize], today: Mont
             type="button"
             class="ghost icon"
             aria-label="Remove size {i + 1}"
-            on.click={_ = @plan.steps.remove(i)}
+            on.click={remove_step(i)}
           >
             <Icon name={icons.x}/>
           </button>
