@@ -2,6 +2,7 @@ import tasks
 import test_tabs { css }
 import server/scenarios { TestClient, becomes_true, wait }
 import ./account { signed_in }
+import ./children
 import ./families { family }
 import ./matches { ash_family, suggested, younger_family }
 import ./sizes { play_with_sizes }
@@ -47,6 +48,20 @@ test "names and contacts are shown only while two families are partners" with sc
     expect details_seen(ash) == (some("Ring Birch's bell"), some("Ben"))
     ash.send(Server.partners.end(seen_tie(ash, "Birch")))
     expect details_seen(ash) == (none, none)
+  })
+}
+
+test "a family that's neither a partner nor a match doesn't see the neighborhood" with scenarios {
+  play_with_sizes(() => {
+    (ash, birch) = (ash_family(), younger_family("Birch", "Ben"))
+    ash.send(Server.partners.ask(suggested_id(ash, "Birch"), ""))
+    expect connection(ash, "Birch").family.area == "Riverside"
+    birch.send(Server.children.remove(Seen.of(birch.send(Server.children.mine())[0])))
+    expect connection(ash, "Birch").family.area == ""
+    birch.send(Server.partners.answer(seen_tie(birch, "Ash"), true))
+    expect connection(ash, "Birch").family.area == "Riverside"
+    ash.send(Server.partners.end(seen_tie(ash, "Birch")))
+    expect connection(ash, "Birch").family.area == ""
   })
 }
 
