@@ -39,6 +39,16 @@ pub spec fn shows_only_matches(db: State, user_id: Str, family: OtherFamily, tod
   every shown in family.matches { is_true_match(db, user_id, family.id, shown, today) }
 }
 
+// A family's neighborhood is shown to its partners, and beside a match, and is otherwise left
+// empty.
+pub spec fn keeps_area_close(db: State, user_id: Str, family: OtherFamily) -> Bool {
+  if db.are_partners(user_id, family.id) or not family.matches.is_empty() {
+    db.families.row(family.id)?.area == family.area
+  } else {
+    family.area.is_empty()
+  }
+}
+
 spec fn is_true_match(
   db: State,
   user_id: Str,
@@ -76,6 +86,7 @@ export query suggestions(user: User, db: State, now: Now, limit: u16) -> Suggest
     every family in result.families {
       not family.matches.is_empty()
         and shows_only_matches(db, user.id, family, calendar.month_at(now))
+        and keeps_area_close(db, user.id, family)
     }
   }
 
@@ -131,6 +142,7 @@ pub fn other_family(
   proved require are_matches_by_family(db, user.id, found, today)
   claim result.id == id and result.matches.is_empty() == not found.has(id)
   claim shows_only_matches(db, user.id, result, today)
+  claim keeps_area_close(db, user.id, result)
 
   family = db.family(id)
   matches = found.get(id)?.map(pair => shown_match(db, user, pair, today)) else []

@@ -53,6 +53,7 @@ export query list(user: User, db: State, now: Now) -> List<Connection> {
   claim if succeeds {
     every shown in result {
       matches.shows_only_matches(db, user.id, shown.family, calendar.month_at(now))
+        and matches.keeps_area_close(db, user.id, shown.family)
     }
   }
 

@@ -32,7 +32,9 @@ pub view PlanFields(edit plan: Draft<Plan>, all_sizes: [ListedSize], today: Mont
   // A size ends when the next one starts, so the last one's start becomes the end of the plan.
   fn remove_step(position: Int) {
     removed = @plan.steps.remove(position)
-    if position == @plan.steps.size and removed.from.value() is some(month) { @plan.until.set(month) }
+    if position == @plan.steps.size and removed.from.value() is some(month) {
+      @plan.until.set(month)
+    }
   }
 
   <div class="steps">
