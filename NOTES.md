@@ -32,6 +32,7 @@
 - A visitor sees nothing but the welcome page.
 - Only a family changes its own details and children.
 - A family that you match with sees your family name, your neighborhood, the sizes and months that match, and what you wrote about that child's taste. It sees nothing else of your plans, except that a partner sees the two months of an open promise even if they no longer line up.
+- A family that's neither a partner nor a match sees no more than your family name, and that only on a request, a closed link, a bundle or a piece of news between you.
 - Only your partners see how to reach you. Only they and the coordinators see your children's names.
 - Only the two families see a request's message or a bundle's notes. A family sees only its own requests, partners and news.
 - Only a coordinator changes the size list, and sees which children have no partner. A coordinator can have a family too, and has no say over anyone else's promises.

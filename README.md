@@ -26,8 +26,9 @@ For what the server replies:
 - The bundles list has only the bundles that the user gives or gets, and each one's notes are that bundle's.
 - The news list has only the news that was sent to the user.
 - Each match among the suggestions or in the partners list is a true one, by the saved plans, between a child of the user's and a child of that other family's. Its months are that size's, and its tastes are those two children's. A family is only suggested if there's such a match.
+- Those two lists show a family's neighborhood only to its partners, or beside such a match.
 
-Those four stop at the fields that they name. That no secret gets out by another field, an order, a count, a refusal or another route is only tested, and so is that the lists leave nothing out.
+Those five stop at the fields that they name. That no secret gets out by another field, an order, a count, a refusal or another route is only tested, and so is that the lists leave nothing out.
 
 For the functions that decide:
 - Two children's sizes match exactly when the giver moves on 1 to 12 months before the receiver needs the size, and wore it in a season that the receiver still has ahead. The seasons are three months each, from March. Reading the month off the clock is only tested.

@@ -22,6 +22,7 @@ pub data ShownMatch {
   stage: BundleStage?,  // This is none until the size is promised.
 }
 
+// `area` is empty unless they're partners or have a match.
 pub data OtherFamily {
   key id: Text,
   name: Text,
@@ -146,7 +147,8 @@ pub fn other_family(
 
   family = db.family(id)
   matches = found.get(id)?.map(pair => shown_match(db, user, pair, today)) else []
-  OtherFamily { id, name: family.name, area: family.area, is_away: db.away.has(id), matches }
+  area: Text = if found.has(id) or db.are_partners(user.id, id) { family.area } else { "" }
+  OtherFamily { id, name: family.name, area, is_away: db.away.has(id), matches }
 }
 
 fn shown_match(db: State, user: User, pair: Match, today: Month) -> ShownMatch {
