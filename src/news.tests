@@ -63,6 +63,28 @@ test "only the newest 30 are kept" with scenarios {
   })
 }
 
+// This sends the other family 30 pieces of news.
+pub fn pester(pest: TestClient, name: Str) {
+  id = suggested_id(pest, name)
+  for _ in 0..15 {
+    pest.send(Server.partners.ask(id, ""))
+    pest.send(Server.partners.take_back(seen_tie(pest, name)))
+  }
+}
+
+test "a stranger can't push out the news that a promise was called off" with scenarios {
+  play_with_sizes(() => {
+    (ash, birch, _) = three_partners()
+    promise_to(ash, "Birch")
+    birch.send(Server.bundles.call_off(seen_bundle(birch)))
+    before = told(ash)
+    expect before.last() == "The Birch family called off the promise of size 4."
+    elm = younger_family("Elm", "Eve")
+    for _ in 0..2 { pester(elm, "Ash") }
+    expect told(ash)[..before.size] == before and told(ash).size == before.size + 30
+  })
+}
+
 test "clearing the news leaves what came after it was shown" with scenarios, test_tabs {
   play_with_sizes(() => {
     (ash, birch, _) = three_partners()

@@ -4,7 +4,7 @@ import server/scenarios { Checkpoint, checkpoint, last_as_reply, wait }
 import ./matches { ash_family, younger_family }
 import ./partners { seen_tie, suggested_id }
 import ./sizes { play_with_sizes }
-import ./news
+import ./news { pester }
 
 fn mail_count(name: Str, since: Checkpoint) -> Int {
   wait(1m)
@@ -25,6 +25,15 @@ test "news is mailed, but not for each of a flurry of changes" with scenarios {
     wait(24h)
     ash.send(Server.partners.take_back(seen_tie(ash, "Birch")))
     expect mail_count("Birch", since) == 2
+  })
+}
+
+test "two families that take turns can't fill another's inbox" with scenarios {
+  play_with_sizes(() => {
+    (_, pests) = (ash_family(), [younger_family("Birch", "Ben"), younger_family("Cedar", "Cal")])
+    since = checkpoint()
+    for turn in 0..4 { pester(pests[turn % 2], "Ash") }
+    expect mail_count("Ash", since) == 2
   })
 }
 
