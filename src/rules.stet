@@ -126,6 +126,13 @@ pub fn bundles_move_in_order(before: State, after: State, user_id: Str) -> Bool 
   })
 }
 
+pub fn news_is_kept(before: State, after: State, user_id: Str) -> Bool {
+  after.news.all_changes(before.news, (key, old_news, new_news) => {
+    earlier = old_news else return true
+    earlier.from_id == user_id or (key.0 == user_id and new_news is none)
+  })
+}
+
 pub fn open_promises_stand(before: State, after: State) -> Bool {
   after.bundles.all_changes(before.bundles, (key, _, new_bundle) => {
     bundle = new_bundle else return true

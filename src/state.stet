@@ -128,6 +128,12 @@ pub State is saved_state.Stored {
     kept_news = tx.keeps_rule("nobody sends news in another family's name", is_own_news)
     proved require kept_news
 
+    kept_history = tx.keeps_rule(
+      "only its sender changes a piece of news, and only its two families remove it",
+      rules.news_is_kept(before, after, tx.user_id),
+    )
+    proved require kept_history
+
     // No change trips the guards in `invariants`, since each keeps these true by itself.
     if not tx.skips_proof {
       proved require if rules.all_sizes_exist(before) { rules.all_sizes_exist(after) }

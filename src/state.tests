@@ -248,6 +248,17 @@ test "nobody sends news in another family's name" {
   expect not is_allowed("cy", db => db.news.put(("bo", "1"), from_ann))
 }
 
+test "only its sender changes a piece of news, and only its two families remove it" {
+  key: (Text, Text) = ("bo", "1")
+  from_ann = News { from_id: "ann", event: :asked, at: Moment.epoch() }
+  var told = sample_state()
+  told.news.put(key, from_ann)
+  user = each("ann", "bo", "cy")
+  expect is_allowed(user, :admin, from: told, db => db.news.remove(key)) == (user != "cy")
+  reworded = News { ..from_ann, event: :ended }
+  expect is_allowed(user, from: told, db => db.news.put(key, reworded)) == (user == "ann")
+}
+
 test "only a coordinator takes a family out of matching" {
   expect is_allowed("cora", :coordinator, db => db.away.put("ann", Moment.epoch()))
   expect not is_allowed("bo", db => db.away.put("ann", Moment.epoch()))
