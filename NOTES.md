@@ -50,4 +50,4 @@
 - A giver may pass a bundle on before their plan says that it's outgrown, and is warned first.
 - A child has a partner if they match a child in a partner family, to give or to get, or have an open promise.
 - A disabled family matches nobody and is left out of the coordinator's table. Its partners are told on their screens, and its promises stay until they call them off.
-- A family sees its 30 newest pieces of news until it clears them. Each is mailed too, unless they've turned that off, or still have news from the same family that's under a day old.
+- A family sees its 30 newest pieces of news from each other family, until it clears them. Each is mailed too, unless they've turned that off, or still have news from the same family that's under a day old.

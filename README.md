@@ -19,7 +19,7 @@ For every change that the server can make:
 - No promise stays open once a partnership ends or a child is removed, and a size that's in a plan or a bundle stays on the list.
 - Two families become partners only when the one that was asked says yes.
 - Once a family has turned another down, or ended it, that other can't ask, however often the first asks and takes it back. All that it can do is answer a new request.
-- Only a family changes its own details and children. Only a coordinator changes the size list, or takes a family out of matching. News comes from the family that it names.
+- Only a family changes its own details and children. Only a coordinator changes the size list, or takes a family out of matching. News comes from the family that it names, and no third family can change or remove it.
 
 For what the server replies:
 - The partners list has only the user's own links, and each one's message is that link's.

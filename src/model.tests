@@ -200,8 +200,12 @@ pub fn Model.view(self, us: Who) -> List<Text> {
   }
 
   lines.push("requests {@requests.count((pair, _) => pair.1 == us)}")
-  senders = @news.filter(pair => pair.1 == us).reversed().map(pair => pair.0.name)
-  lines.push("news {senders[..min(30, senders.size)].join(" ")}")
+  var senders = List<Text>()
+  for (sender, told) in reverse @news {
+    if told == us and senders.count(name => name == sender.name) < 30 { senders.push(sender.name) }
+  }
+
+  lines.push("news {senders.join(" ")}")
   lines
 }
 

@@ -8,6 +8,7 @@ import ./state { State }
 pub type Topic = partners | bundles
 pub data Headline { key id: Text, text: Text, topic: Topic, at: Moment }
 
+// This is for each sender, so that one family's news can't push out another's.
 const most_kept = 30
 
 // Newest first.
@@ -34,17 +35,25 @@ export mutation clear(user: User, edit db: State, newest_id: Text) {
 // Tells a family of something that the user has done in this change.
 pub fn tell(edit db: State, edit tx: Tx, family_id: Str, event: Event) {
   news = News { from_id: tx.user_id, event, at: tx.now }
-  earlier = db.news.all().under(family_id).to_list()
+  earlier = db.news.all().under(family_id).to_list().filter(((_, it)) => it.from_id == news.from_id)
 
   // This keeps one family from filling another's inbox.
-  is_repeat =
-    earlier.any(((_, other)) => other.from_id == news.from_id and news.at - other.at < 24h)
+  is_repeat = earlier.any(((_, other)) => news.at - other.at < 24h)
   if db.family(family_id).wants_mail and not is_repeat {
     news_mail.queue(edit tx, family_id, in_words(db, news))
   }
 
   if earlier.size >= most_kept { db.news.remove(earlier[0].0) }
   db.news.insert((family_id, tx.new_id()), news)
+}
+
+// The news that other families have sent is as it was.
+pub spec fn spares_other_senders(before: State, after: State, sender_id: Str) -> Bool {
+  every key: (Text, Text) {
+    if before.news.row(key) is some(news) and news.from_id != sender_id {
+      after.news.row(key) == news
+    }
+  }
 }
 
 fn in_words(db: State, news: News) -> Text {

@@ -47,7 +47,7 @@ test "a family hears once that a promise has slipped, and again when it goes" wi
   })
 }
 
-test "only the newest 30 are kept" with scenarios {
+test "only the newest 30 from a family are kept" with scenarios {
   play_with_sizes(() => {
     (ash, birch) = (ash_family(), younger_family("Birch", "Ben"))
     for _ in 0..15 {

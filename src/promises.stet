@@ -99,7 +99,7 @@ pub fn call_off_all(edit db: State, edit tx: Tx, keys: [BundleKey]) {
 
   spec start = db
   for done, key in keys {
-    invariant only_removes_bundles(start, db)
+    invariant only_removes_bundles(start, db) and news.spares_other_senders(start, db, tx.user_id)
     invariant every earlier in keys[..done] { not is_open_for(db, tx.user_id, earlier) }
 
     bundle = db.bundles.get(key) else continue
@@ -137,7 +137,10 @@ pub fn report_slips(
   were_lined_up: [(BundleKey, Bundle)],
 ) {
   still_lined_up = lined_up(db, child_id, calendar.month_at(tx.now)).map(row => row.0)
+  spec start = db
   for (key, bundle) in were_lined_up {
+    invariant news.spares_other_senders(start, db, tx.user_id)
+
     if still_lined_up.has(key) { continue }
     other_id = Text(bundle.other_family(tx.user_id))
     news.tell(edit db, edit tx, other_id, :slipped(db.size_label(key.1)))
