@@ -3,7 +3,7 @@
 A web app that links families whose children are about a size apart, so that outgrown clothes arrive in the right season. Parents list each child's next few sizes, see who matches, ask to be partners, promise each outgrown size to one family, and mark the bundle as passed on. A coordinator keeps the size list and sees which children have no partner. NOTES.md has the rules, and the questions that the brief left open.
 
 ## Starting it
-It's written in Stet, and its tests and `stet run` need Node 22.15 or later.
+It's written in Stet, and its tests and `stet run` need Node 22.15 or later. One script in test/ needs Python 3.9.
 
     ADMIN_EMAIL=you@example.com ADMIN_PASSWORD=… stet run --watch    # http://127.0.0.1:8081
     stet test     # checks the code and runs its tests, in a few minutes
@@ -48,7 +48,7 @@ Only a coordinator changes the name on someone else's account.
 
 The tests include people acting at once, screens that are out of date, lost replies, crashes, and strangers who call the server directly.
 
-With 2,040 children, a family's matches took 0.06 s and the coordinator's table 0.5 s, measured by hand. The table's time grows with the square of that number.
+Measured by hand, the coordinator's table took 0.5 s with 2,040 children and 5.5 s with 7,080, since its time grows with the square of that number. A family of twelve got its matches in 0.03 s and 0.1 s. test/busy_table.py checks that parents are still answered while the table is worked out.
 
 ## Where things are
 - src/ is the server. Start with rows.stet for the data, rules.stet for what every change obeys, match_rule.stet for what a match is, and access.stet for who sees what.

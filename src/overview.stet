@@ -1,6 +1,7 @@
 // Shows a coordinator which children have no partner, and why.
 import fields
-import server/backend { Now, Staff }
+import server/backend { Now, Request, Staff }
+import server/members { Members }
 import ../share/calendar
 import ../share/calendar { Month }
 import ./access
@@ -32,10 +33,13 @@ pub Unpartnered is fields.Fields
 
 pub data Overview { child_count: Int, passed_on: Int, unpartnered: List<Unpartnered> }
 
-// This reads the accounts too, for their addresses, so it can't take the State as a parameter.
-export query children(staff: Staff, now: Now) -> Overview {
-  db = database.state()
-  today = calendar.month_at(now)
+// This takes seconds in a large town, and `read` lets other requests be served meanwhile.
+export query children(staff: Staff, request: Request, now: Now) -> Overview {
+  accounts = database.members()
+  database.read(request, db => survey(db, accounts, staff, calendar.month_at(now)))
+}
+
+fn survey(db: State, accounts: Members, staff: Staff, today: Month) -> Overview {
   wearers = Map.of(db.sizes.all().keys(), id => (id, matching.wearers_of(db, id)))
   listed = db.children.all().to_list().filter(((_, child)) => not db.away.has(child.family_id))
   unpartnered = listed.filter_map(((id, child)) => {
@@ -46,7 +50,7 @@ export query children(staff: Staff, now: Now) -> Overview {
       .any(bundle => { not db.away.has(bundle.other_family(child.family_id)) })
 
     if has_promise or standings.has(:partners) { return none }
-    describe(db, staff, id, child, standings, today)
+    describe(db, accounts, staff, id, child, standings, today)
   })
 
   passed_on = db.bundles.all().values().count(bundle => bundle.stage is not :promised)
@@ -79,6 +83,7 @@ fn matched_families(
 
 fn describe(
   db: State,
+  accounts: Members,
   staff: Staff,
   id: Str,
   child: Child,
@@ -93,7 +98,7 @@ fn describe(
     name: access.child_name_for_coordinator(db, staff, id) else "",
     family: family.name,
     area: family.area,
-    email: database.members().get(child.family_id)?.name else "",
+    email: accounts.get(child.family_id)?.name else "",
     size: current.map(wear => db.size_label(wear.size_id)) else "",
     next_size: next.map(wear => db.size_label(wear.size_id)) else "",
     needed: next?.from,
