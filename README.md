@@ -15,11 +15,11 @@ Sign in as that admin, open Coordinate, and start the size list. Parents can the
 For every change that the server can make:
 - Only a child's own family promises that child's size. They can only promise it to a partner, and only if the two children match at that moment.
 - A child's size has at most one bundle, which never moves to another family. Only its two families can call it off, and only before it's passed on.
-- Only the giver marks it as passed on, and only the receiver then says that it arrived.
+- Only the giver marks it as passed on, and only the receiver then says that it arrived. Neither can write or change the other's note.
 - No promise stays open once a partnership ends or a child is removed, and a size that's in a plan or a bundle stays on the list.
 - Two families become partners only when the one that was asked says yes.
 - Once a family has turned another down, or ended it, that other can't ask, however often the first asks and takes it back. All that it can do is answer a new request.
-- Only a family changes its own details and children. Only a coordinator changes the size list, or takes a family out of matching. News comes from the family that it names, and no third family can change or remove it.
+- Only a family changes its own details and children, and a family is never removed. Only a coordinator, who outranks anyone who has just joined, changes the size list or takes a family out of matching. News comes from the family that it names, and no third family can change or remove it.
 
 For what the server replies:
 - The partners list has only the user's own links, and each one's message is that link's.

@@ -11,6 +11,10 @@ pub table Role.rank(self) -> Int {
   :admin       => 5
 }
 
+// The rules and the code both go by these ranks, so only this claim would notice a mistake in them.
+// Whoever joins is given rank 0.
+claim 0 == Role.parent.rank() < Role.coordinator.rank() < Role.admin.rank()
+
 pub fn with_rank(rank: Int) -> Role {
   Role.all.filter(role => role.rank() <= rank).max_by(role => role.rank()) else :parent
 }

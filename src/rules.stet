@@ -5,7 +5,10 @@ import ./rows { BundleKey, Link, LinkStage }
 import ./state { State }
 
 pub fn only_own_family(before: State, after: State, user_id: Str) -> Bool {
-  after.families.all_changes(before.families, (id, _, _) => id == user_id)
+  after.families.all_changes(
+    before.families,
+    (id, _, family) => id == user_id and family is not none,
+  )
     and after.contacts.all_changes(
       before.contacts,
       (id, _, contact) => id == user_id and contact?.owner == user_id,
@@ -41,9 +44,12 @@ pub fn sizes_exist(before: State, after: State) -> Bool {
     )
 }
 
+// A key has its two families in order, or they could have a second link beside a closed one.
 pub fn links_need_consent(before: State, after: State, user_id: Str) -> Bool {
   after.links.all_changes(before.links, (key, old_link, new_link) => {
-    (key.0 == user_id or key.1 == user_id) and may_change_link(user_id, old_link, new_link)
+    key.0 <= key.1
+      and (key.0 == user_id or key.1 == user_id)
+      and may_change_link(user_id, old_link, new_link)
   })
 }
 
@@ -119,9 +125,13 @@ pub fn bundles_move_in_order(before: State, after: State, user_id: Str) -> Bool 
   after.bundles.all_changes(before.bundles, (_, old_bundle, new_bundle) => {
     bundle = new_bundle else return true
     match bundle.stage {
-      :promised => old_bundle is none
-      :passed_on => old_bundle?.stage == :promised and bundle.giver_id == user_id
-      :arrived => old_bundle?.stage == :passed_on and bundle.receiver_id == user_id
+      :promised => old_bundle is none and bundle.thanks.is_empty()
+      :passed_on => old_bundle?.stage == :promised
+        and bundle.giver_id == user_id
+        and bundle.thanks == old_bundle?.thanks
+      :arrived => old_bundle?.stage == :passed_on
+        and bundle.receiver_id == user_id
+        and bundle.note == old_bundle?.note
     }
   })
 }

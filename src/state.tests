@@ -79,6 +79,12 @@ test "only a family changes its details" {
   expect not is_allowed("bo", db => db.contacts.put("ann", Private(each("ann", "bo"), "555 0100")))
 }
 
+test "a family is never removed, since other families' screens name it" {
+  var introduced = sample_state()
+  introduced.families.put("ann", Family { name: "Ash", area: "" })
+  expect not is_allowed("ann", from: introduced, db => db.families.remove("ann"))
+}
+
 test "only a family changes its children" {
   expect is_allowed("ann", db => db.children.put("new", child("ann", 0)))
   expect not is_allowed("bo", db => db.children.put("new", child("ann", 0)))
@@ -114,6 +120,11 @@ test "only the family that closed a link can open it again" {
   expect is_allowed("bo", db => set_link(edit db, "bo", "cy", :asked_again))
   expect not is_allowed("cy", db => set_link(edit db, "cy", "bo", each(LinkStage.all)))
   expect not is_allowed(each("bo", "cy"), db => db.links.remove(link_key("cy", "bo")))
+}
+
+test "a closed link isn't got round by a second one with its key reversed" {
+  request = Link { stage: :asked, by: "cy", since: Moment.epoch() }
+  expect not is_allowed("cy", db => db.links.put(("cy", "bo"), request))
 }
 
 test "a link that was closed isn't forgotten by asking again" {
@@ -236,6 +247,17 @@ test "the giver passes a bundle on, and then the receiver says that it arrived" 
   expect not is_allowed(user, from: promised, db => set_stage(edit db, :arrived))
   expect not is_allowed(user, from: passed_on, db => set_stage(edit db, :promised))
   expect not is_allowed(user, db => set_stage(edit db, :passed_on))
+}
+
+test "only the giver writes a bundle's note, and only the receiver its thank-you" {
+  (promised, passed_on) = (with_bundle(:promised), with_bundle(:passed_on))
+  (note, thanks) = each(("", ""), ("Coats", ""), ("", "Lovely"))
+  written = Bundle { ..bundle("ann", "bo"), note, thanks }
+  expect is_allowed("ann", db => db.bundles.put(ann_4, written)) == thanks.is_empty()
+  (sent, received) =
+    (Bundle { ..written, stage: :passed_on }, Bundle { ..written, stage: :arrived })
+  expect is_allowed("ann", from: promised, db => db.bundles.put(ann_4, sent)) == thanks.is_empty()
+  expect is_allowed("bo", from: passed_on, db => db.bundles.put(ann_4, received)) == note.is_empty()
 }
 
 fn set_stage(edit db: State, stage: BundleStage) {
