@@ -51,8 +51,6 @@ pub fn for_family(db: State, family_id: Str, today: Month) -> List<Match> {
     invariant every pair in found { is_match_for(db, family_id, pair, today) }
 
     for one in as_wearers(id, child) {
-      invariant every pair in found { is_match_for(db, family_id, pair, today) }
-
       found.append(among(one, wearers_of(db, one.wear.size_id), today))
     }
   }
