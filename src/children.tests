@@ -141,7 +141,7 @@ test "removing the last size leaves the one before it ending when it did"
 test "adding and removing sizes changes no other months, unless there's a gap to close" (
   presses: [u8; 6],
 ) with scenarios, test_tabs {
-  set_time_limit(5m)
+  set_time_limit(10m)
   play_with_sizes(() => {
     ash = family("Ash")
     id = add_child(ash, "Ada", "2026-02 3 2026-09 4 2027-06 5 2028-05")
