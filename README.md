@@ -1,6 +1,8 @@
 # Hand-Me-Down Partners
 
-A web app that links families whose children are about a size apart, so that outgrown clothes arrive in the right season. Parents list each child's next few sizes, see who matches, ask to be partners, promise each outgrown size to one family, and mark the bundle as passed on. A coordinator keeps the size list and sees which children have no partner. NOTES.md has the rules, and the questions that the brief left open.
+A web app that links families whose children are about a size apart, so that outgrown clothes arrive in the right season. Parents list each child's next few sizes, see who matches, ask to be partners, promise each outgrown size to one family, and mark the bundle as passed on. A coordinator keeps the size list and sees which children have no partner. NOTES.md has the rules, and any open questions.
+
+It's meant for a town of up to about 2,000 children. Anyone may join, and accounts have no quota. If made-up accounts become a problem, set `anyone_may_join` to false in share/joining.stet and release again. Only people whom a coordinator invites, under Coordinate and then People, can then join. Accounts that are already there stay, so disable the made-up ones on that screen.
 
 ## Starting it
 It's written in Stet, and its tests and `stet run` need Node 22.15 or later. One script in test/ needs Python 3.9.
