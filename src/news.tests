@@ -8,7 +8,7 @@ import ./promises { offer_to, promise_to, three_partners }
 import ./sizes { play_with_sizes }
 
 // Oldest first.
-fn told(parent: TestClient) -> List<Text> {
+pub fn told(parent: TestClient) -> List<Text> {
   parent.send(Server.news.list()).reversed().map(it => it.text)
 }
 
