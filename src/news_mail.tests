@@ -1,10 +1,14 @@
-import calls { Edit }
+import calls { Edit, Seen }
 import test_tabs
 import server/scenarios { Checkpoint, TestClient, checkpoint, last_as_reply, wait }
+import ./account { signed_in }
+import ./bundles { seen_bundle }
+import ./children
+import ./promises { offer_to }
 import ./families { FamilyDetails }
 import ./matches { ash_family, younger_family }
 import ./partners { become_partners, seen_tie, suggested_id }
-import ./sizes { play_with_sizes }
+import ./sizes { SizeDetails, play_with_sizes, size_named }
 import ./news { pester, told }
 
 fn mail_count(name: Str, since: Checkpoint) -> Int {
@@ -102,4 +106,87 @@ test "a line break in a family's name is mailed as a space" with scenarios {
     become_partners(birch, ash)
     expect mailed("Birch", since) == ["The Ash Lee family said yes, and you're now partners."]
   })
+}
+
+// What might be typed in a name or a size, and what a mail should have in its place.
+table Oddity          | typed: Str | in_mail: Str {
+  line_feed           | "\n"       | " "
+  carriage_return     | "\r"       | " "
+  both                | "\r\n"     | " "
+  blank_line          | "\n\n"     | "  "
+  tab                 | "\t"       | " "
+  null                | "\u{0}"    | " "
+  form_feed           | "\u{c}"    | " "
+  escape              | "\u{1b}"   | " "
+  delete              | "\u{7f}"   | " "
+  next_line           | "\u{85}"   | " "
+  line_separator      | "\u{2028}" | " "
+  paragraph_separator | "\u{2029}" | " "
+  right_to_left       | "\u{202e}" | " "
+  accent              | "é"        | "é"
+  non_joiner          | "\u{200c}" | "\u{200c}"
+}
+
+// Both families have the same odd name. Each kind of news is sent, a day after the one before.
+test "whatever is typed in a name or a size, each piece of news is one line of ours" (
+  in_name: [Oddity; 2],
+  in_size: Oddity,
+) with scenarios {
+  set_time_limit(5m)
+  play_with_sizes(() => {
+    (ash, birch) = (ash_family(), younger_family("Birch", "Ben"))
+    (ash_id, birch_id) = (suggested_id(birch, "Ash"), suggested_id(ash, "Birch"))
+    name: Text = "A{in_name[0].typed}s{in_name[1].typed}h"
+    for parent in [copy ash, copy birch] {
+      change_details(parent, it => FamilyDetails { ..it, name })
+    }
+
+    size = size_named(ash, "4")
+    relabeled = Edit.of(size.details, SizeDetails { label: "4{in_size.typed}T" })
+    _ = signed_in("admin").send(Server.sizes.update(size.id, relabeled))
+
+    since = checkpoint()
+    a_day_later(ash, Server.partners.ask(birch_id, ""))
+    a_day_later(ash, Server.partners.take_back(seen_tie(ash, name)))
+    a_day_later(birch, Server.partners.ask(ash_id, ""))
+    a_day_later(ash, Server.partners.answer(seen_tie(ash, name), false))
+    a_day_later(ash, Server.partners.ask(birch_id, ""))
+    a_day_later(birch, Server.partners.answer(seen_tie(birch, name), true))
+    a_day_later(ash, Server.promises.promise(Seen.of(offer_to(ash, name))))
+    a_day_later(ash, Server.bundles.call_off(seen_bundle(ash)))
+    a_day_later(ash, Server.promises.promise(Seen.of(offer_to(ash, name))))
+    ada = ash.send(Server.children.mine())[0]
+    var slower = copy ada.details
+    slower.plan.steps[1].from += 7
+    a_day_later(ash, Server.children.update(ada.id, Edit.of(ada.details, slower)))
+    a_day_later(ash, Server.bundles.pass_on(seen_bundle(ash), ""))
+    a_day_later(birch, Server.bundles.receive(seen_bundle(birch), ""))
+    a_day_later(ash, Server.partners.end(seen_tie(ash, name)))
+
+    they: Text = "The A{in_name[0].in_mail}s{in_name[1].in_mail}h family"
+    four: Text = "size 4{in_size.in_mail}T"
+    expect mailed("Birch", since) == [
+      "A family asked to be your partners.",
+      "A family took back their request to be partners.",
+      "{they} can't be your partners just now.",
+      "A family asked to be your partners.",
+      "{they} promised you {four}.",
+      "{they} called off the promise of {four}.",
+      "{they} promised you {four}.",
+      "{they} changed a child's plan, and the promise of {four} no longer lines up.",
+      "{they} passed on {four} to you.",
+      "{they} ended your partnership.",
+    ]
+    expect mailed("Ash", since) == [
+      "A family asked to be your partners.",
+      "{they} said yes, and you're now partners.",
+      "{they} said that {four} has arrived.",
+    ]
+  })
+}
+
+fn a_day_later<T: Owned>(parent: TestClient, call: calls.ExportCall<T>) {
+  wait(25h, jumps: 2)
+  _ = parent.send(call)
+  wait(1s)
 }
