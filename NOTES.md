@@ -61,3 +61,4 @@
 - A child has a partner if they match a child in a partner family, to give or to get, or have an open promise with a family that isn't disabled.
 - A disabled family matches nobody and is left out of the coordinator's table. Its partners are told on their screens, and its promises stay until they call them off.
 - A family sees its 30 newest pieces of news from each other family, until it clears them. Each is mailed too, unless they've turned that off, or still have news from the same family that's under a day old.
+- Mail about a request, or about taking one back, names nobody. In other mail, each line break or other control character in a name or a size becomes a space. A carriage return and a line feed together are one break, and marks that change the direction of text count as control characters.

@@ -40,7 +40,7 @@ pub fn tell(edit db: State, edit tx: Tx, family_id: Str, event: Event) {
   // This keeps one family from filling another's inbox.
   is_repeat = earlier.any(((_, other)) => news.at - other.at < 24h)
   if db.family(family_id).wants_mail and not is_repeat {
-    news_mail.queue(edit tx, family_id, in_words(db, news))
+    news_mail.queue(edit tx, family_id, news_mail.line_for(db, news))
   }
 
   if earlier.size >= most_kept { db.news.remove(earlier[0].0) }
@@ -56,7 +56,7 @@ pub spec fn spares_other_senders(before: State, after: State, sender_id: Str) ->
   }
 }
 
-fn in_words(db: State, news: News) -> Text {
+pub fn in_words(db: State, news: News) -> Text {
   deed: Text = match news.event {
     :asked => "asked to be your partners"
     :took_back => "took back their request to be partners"

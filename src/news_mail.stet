@@ -1,11 +1,14 @@
 // Sends news by email, since a parent may not open the app for months at a time.
 import json { Json }
 import smtp
+import unicode
 import server/backend { Tx }
 import server/jobs
 import server/mail
 import ./mail_settings { Mailer }
-import ./state { database }
+import ./news
+import ./rows { News }
+import ./state { State, database }
 
 data Letter { family_id: Text, text: Text }
 Letter is Json { is_saved = true }
@@ -20,6 +23,20 @@ Letters is jobs.Queue {
 // The letter is saved with the change that caused it, so a crash can't lose it.
 pub fn queue(edit tx: Tx, family_id: Str, text: Str) {
   Letters {}.add(edit tx, family_id, Letter { family_id, text })
+}
+
+// A stranger chooses their own name, so mail about a request leaves it out.
+pub fn line_for(db: State, piece: News) -> Text {
+  match piece.event {
+    :asked => "A family asked to be your partners."
+    :took_back => "A family took back their request to be partners."
+    else => on_one_line(news.in_words(db, piece))
+  }
+}
+
+// Each line break or other control character becomes a space.
+fn on_one_line(text: Str) -> Text {
+  unicode.split_where(text.replace("\r\n", "\n"), c => c.is_unsafe_to_print()).join(" ")
 }
 
 // Runs until the server stops. `account_mail.send_links` logs what's wrong with the settings.

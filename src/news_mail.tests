@@ -43,7 +43,7 @@ test "news is mailed, but not for each of a flurry of changes" with scenarios {
     ash.send(Server.partners.ask(birch_id, ""))
     expect mail_count("Birch", since) == 1 and mail_count("Ash", since) == 0
     letter = last_as_reply(since.outgoing_calls("MAIL Birch@example.com"))
-    expect letter.contains("The Ash family asked to be your partners.")
+    expect letter.contains("A family asked to be your partners.")
 
     wait(24h)
     ash.send(Server.partners.take_back(seen_tie(ash, "Birch")))
