@@ -1,10 +1,11 @@
 import calls { Edit, Seen }
 import test_tabs
-import server/scenarios { Checkpoint, TestClient, checkpoint, last_as_reply, wait }
+import server/scenarios { Checkpoint, TestClient, checkpoint, kill, last_as_reply, start, wait }
 import ./account { signed_in }
 import ./bundles { seen_bundle }
 import ./children
-import ./promises { offer_to }
+import ./promises { offer_to, promise_to }
+import ./people { disable }
 import ./families { FamilyDetails }
 import ./matches { ash_family, younger_family }
 import ./partners { become_partners, seen_tie, suggested_id }
@@ -70,6 +71,101 @@ test "a family can turn the mail off" with scenarios, test_tabs {
     since = checkpoint()
     ash.send(Server.partners.ask(suggested_id(ash, "Birch"), ""))
     expect mail_count("Birch", since) == 0 and birch.send(Server.news.list()).size == 1
+  })
+}
+
+// ## News that's held back
+
+const said_yes = "The Ash family said yes, and you're now partners."
+const promised = "The Ash family promised you size 4."
+const called_off = "The Ash family called off the promise of size 4."
+
+fn wait_until(time: Moment) { wait(time - Clock.now()) }
+
+pub fn clear_news(parent: TestClient) {
+  newest = parent.send(Server.news.list()).first() else return
+  parent.send(Server.news.clear(newest.id))
+}
+
+pub fn set_mail(parent: TestClient, wants_mail: Bool) {
+  change_details(parent, it => FamilyDetails { ..it, wants_mail })
+}
+
+// The Ashes say yes to the Birches at about 09:00 on Monday, and promise size 4 ten minutes later.
+// This also returns the time of the yes.
+fn yes_and_a_promise() -> (TestClient, TestClient, Checkpoint, Moment) {
+  (ash, birch) = (ash_family(), younger_family("Birch", "Ben"))
+  (since, nine) = (checkpoint(), Clock.now())
+  become_partners(birch, ash)
+  expect mailed("Birch", since) == [said_yes]
+  wait_until(nine + 10m)
+  promise_to(ash, "Birch")
+  (ash, birch, since, nine)
+}
+
+test "news that's held back is mailed when the 24 hours end, even after a restart" with scenarios {
+  restarts = each(false, true)
+  play_with_sizes(() => {
+    (ash, _, since, nine) = yes_and_a_promise()
+    wait_until(nine + 1h)
+    ash.send(Server.bundles.call_off(seen_bundle(ash)))
+    wait_until(nine + 3h)
+    if restarts {
+      kill()
+      start([])
+    }
+
+    wait_until(nine + 24h - 10s)
+    expect mailed("Birch", since) == [said_yes]
+    wait_until(nine + 24h + 9m)
+    expect mailed("Birch", since)[1..] == ["{promised}\n{called_off}"]
+
+    // That mail has started a new 24 hours.
+    wait_until(nine + 27h)
+    promise_to(ash, "Birch")
+    wait_until(nine + 48h - 10s)
+    expect mailed("Birch", since).size == 2
+    wait_until(nine + 48h + 9m)
+    expect mailed("Birch", since)[2..] == [promised]
+  })
+}
+
+test "news that's cleared isn't mailed, and clearing it doesn't end the 24 hours" with scenarios {
+  play_with_sizes(() => {
+    (ash, birch, since, nine) = yes_and_a_promise()
+    wait_until(nine + 30m)
+    clear_news(birch)
+    wait_until(nine + 1h)
+    ash.send(Server.bundles.call_off(seen_bundle(ash)))
+    wait_until(nine + 24h - 10s)
+    expect mailed("Birch", since) == [said_yes]
+    wait_until(nine + 24h + 9m)
+    expect mailed("Birch", since) == [said_yes, called_off]
+  })
+}
+
+test "there's no later mail once the news is cleared, mail is off or the family is disabled"
+    with scenarios {
+  reason = each("cleared", "off", "disabled")
+  play_with_sizes(() => {
+    (ash, birch, since, nine) = yes_and_a_promise()
+    wait_until(nine + 1h)
+    ash.send(Server.bundles.call_off(seen_bundle(ash)))
+    wait_until(nine + 2h)
+    match reason {
+      "cleared" => clear_news(birch)
+      "off" => set_mail(birch, false)
+      else => disable("Birch")
+    }
+
+    wait_until(nine + 25h)
+    expect mailed("Birch", since) == [said_yes]
+
+    // Since there was no mail, the next news is mailed at once, and by itself.
+    if reason == "off" { set_mail(birch, true) }
+    if reason == "disabled" { disable("Birch", false) }
+    promise_to(ash, "Birch")
+    expect mailed("Birch", since) == [said_yes, promised]
   })
 }
 
