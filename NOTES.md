@@ -2,7 +2,7 @@
 
 ## Open questions
 - **Should a block hide a family from a coordinator's table?** A coordinator can have a family, and that family can be blocked. The table still shows them the blocker's children who have no partner, with the neighborhood and two sizes. We say that a block is between families, and doesn't limit a coordinator's job. Hiding those rows would leave the children without help, and give the block away.
-- **Should news that's held back be mailed later?** If a promise is made and called off an hour later, only the promise is mailed, so a parent who goes by their mail still expects the clothes. We never send the rest. One more mail, a day later, could say what was missed.
+- **Is held news mailed if mail was turned off, and then on again, before the 24 hours ended?** We say yes, and the same for a family that was disabled and enabled again. What counts is how things stand when the mail is due.
 
 ## Rules that always hold
 
@@ -27,6 +27,10 @@
 - Only the giver marks a bundle as passed on, and only the receiver says that it has arrived. Each writes only their own note.
 - Either family can call a promise off until it has been passed on. After that it stays on record, and that size of that child's can't be promised again.
 - No promise stays open between families who aren't partners, or for a child who has been removed.
+
+### Mail
+- A family gets at most one mail in 24 hours about any one other family.
+- No news goes unmailed, except as listed below.
 
 ### Who sees and changes what
 - A visitor sees nothing but the welcome page.
@@ -60,5 +64,9 @@
 - A giver may pass a bundle on before their plan says that it's outgrown, and is warned first.
 - A child has a partner if they match a child in a partner family, to give or to get, or have an open promise with a family that isn't disabled.
 - A disabled family matches nobody and is left out of the coordinator's table. Its partners are told on their screens, and its promises stay until they call them off.
-- A family sees its 30 newest pieces of news from each other family, until it clears them. Each is mailed too, unless they've turned that off, or still have news from the same family that's under a day old.
+- A family sees its 30 newest pieces of news from each other family, until it clears them.
+- News is mailed at once if the family has had no mail about that sender in the last 24 hours, whether or not they've cleared their news. Otherwise it's held. Within ten minutes of those 24 hours ending, one mail gives all that's held from that sender, oldest first, a line each, and starts a new 24 hours.
+- A mail leaves out news that has been cleared, or has dropped out of the 30. There's no mail if nothing is left, or if by then the family has turned mail off or been disabled, and no new 24 hours start.
+- News that came while mail was off isn't mailed later. Nor is any from a release that didn't hold news, even if its mail was still waiting for the relay.
+- If the relay is down or refuses a mail, it's tried again until it goes or there's nothing left to say. The 24 hours start when it goes, and later news from that sender waits behind it.
 - Mail about a request, or about taking one back, names nobody. In other mail, each line break or other control character in a name or a size becomes a space. A carriage return and a line feed together are one break, and marks that change the direction of text count as control characters.

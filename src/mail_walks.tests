@@ -94,14 +94,18 @@ fn Walk.take_a_step(edit self, roll: Int, sender: Sender) {
 
 // No number of these in a walk adds up to whole days, so no step comes just as a mail is due.
 fn Walk.pass_time(edit self) {
-  earlier = Clock.now()
-  wait(11h + 30m, jumps: 4)
-  for sender in Sender.all {
+  (earlier, end) = (Clock.now(), Clock.now() + 11h + 30m)
+  for sender in Sender.all.sorted_by(it => @inboxes[it].may_mail_from()) {
     due = @inboxes[sender].may_mail_from()
-    if earlier < due <= Clock.now() {
-      @inboxes[sender].mail_all(due, @wants_mail and not @is_disabled)
-    }
+    if not (earlier < due <= end) { continue }
+    @inboxes[sender].mail_all(due, @wants_mail and not @is_disabled)
+
+    // A long wait moves the clock in jumps, which would make the mail late.
+    wait(max(0s, due - Clock.now()), jumps: 4)
+    wait(5s)
   }
+
+  wait(end - Clock.now(), jumps: 4)
 }
 
 fn Walk.send_news(edit self, sender: Sender) {

@@ -36,15 +36,10 @@ export mutation clear(user: User, edit db: State, newest_id: Text) {
 pub fn tell(edit db: State, edit tx: Tx, family_id: Str, event: Event) {
   news = News { from_id: tx.user_id, event, at: tx.now }
   earlier = db.news.all().under(family_id).to_list().filter(((_, it)) => it.from_id == news.from_id)
-
-  // This keeps one family from filling another's inbox.
-  is_repeat = earlier.any(((_, other)) => news.at - other.at < 24h)
-  if db.family(family_id).wants_mail and not is_repeat {
-    news_mail.queue(edit tx, family_id, news_mail.line_for(db, news))
-  }
-
   if earlier.size >= most_kept { db.news.remove(earlier[0].0) }
-  db.news.insert((family_id, tx.new_id()), news)
+  id = tx.new_id()
+  db.news.insert((family_id, id), news)
+  if db.family(family_id).wants_mail { news_mail.add(edit db, edit tx, family_id, id) }
 }
 
 // The news that other families have sent is as it was.

@@ -1,4 +1,5 @@
-// Sends news by email, since a parent may not open the app for months at a time.
+// Sends news by email, since a parent may not open the app for months at a time. A family gets at
+// most one mail in 24 hours about each sender, and what comes meanwhile waits for the next.
 import json { Json }
 import smtp
 import unicode
@@ -7,11 +8,12 @@ import server/jobs
 import server/mail
 import ./mail_settings { Mailer }
 import ./news
-import ./rows { News }
+import ./rows { Mailing, News }
 import ./state { State, database }
 
-data Letter { family_id: Text, text: Text }
-Letter is Json { is_saved = true }
+// One that was saved with a `text` has no news, so it isn't sent.
+data Letter { family_id: Text, sender_id: Text = "", news_ids: List<Text> = [] }
+Letter is Json { is_saved = true; removed = ["text"] }
 
 data Letters {}
 
@@ -20,13 +22,51 @@ Letters is jobs.Queue {
   Value = Letter
 }
 
-// The letter is saved with the change that caused it, so a crash can't lose it.
-pub fn queue(edit tx: Tx, family_id: Str, text: Str) {
-  Letters {}.add(edit tx, family_id, Letter { family_id, text })
+// ## When to mail
+
+// Mails a piece of the user's news, at once or when the 24 hours end.
+pub fn add(edit db: State, edit tx: Tx, family_id: Str, news_id: Str) {
+  key: (Text, Text) = (family_id, tx.user_id)
+  var mailing = db.mailings.get(key) else Mailing { quiet_until: Moment.epoch() }
+  mailing.unmailed.retain(id => db.news.has((family_id, id)))
+  mailing.unmailed.push(news_id)
+  db.mailings.put(key, mailing)
+  queue_if_due(edit db, edit tx, key)
+}
+
+// Runs until the server stops.
+pub fn queue_held() {
+  jobs.when_due(database, db => db.mailings.times(it => it.due), queue_if_due)
+}
+
+// There's one letter at a time, so that they can't pile up while the relay is down.
+fn queue_if_due(edit db: State, edit tx: Tx, key: (Text, Text)) {
+  mailing = db.mailings.get(key) else panic("a mailing is never removed")
+  if mailing.is_sending or tx.now < mailing.quiet_until { return }
+  letter = Letter { family_id: key.0, sender_id: key.1, news_ids: mailing.unmailed }
+  Letters {}.add(edit tx, key.0, letter)
+  db.mailings.put(key, Mailing { ..mailing, is_sending: true })
+}
+
+// The 24 hours start when the relay has taken the mail, which may be long after it was queued.
+fn finish(edit db: State, edit tx: Tx, letter: Letter, was_sent: Bool) {
+  _ = db.mailings.update((letter.family_id, letter.sender_id), mailing => {
+    mailing.unmailed.retain(id => not letter.news_ids.has(id))
+    mailing.is_sending = false
+    if was_sent { mailing.quiet_until = tx.now + 24h }
+  })
+}
+
+// ## What to say
+
+// This leaves out the news that has gone since the letter was queued.
+fn lines_of(db: State, letter: Letter) -> List<Text> {
+  if not db.family(letter.family_id).wants_mail { return [] }
+  letter.news_ids.filter_map(id => line_for(db, try db.news.get((letter.family_id, id))))
 }
 
 // A stranger chooses their own name, so mail about a request leaves it out.
-pub fn line_for(db: State, piece: News) -> Text {
+fn line_for(db: State, piece: News) -> Text {
   match piece.event {
     :asked => "A family asked to be your partners."
     :took_back => "A family took back their request to be partners."
@@ -39,24 +79,34 @@ fn on_one_line(text: Str) -> Text {
   unicode.split_where(text.replace("\r\n", "\n"), c => c.is_unsafe_to_print()).join(" ")
 }
 
+// ## Sending
+
 // Runs until the server stops. `account_mail.send_links` logs what's wrong with the settings.
 pub fn send_queued() {
   (mailer, site_url) = (mail_settings.mailer(), mail_settings.site_url()) catch _ { return }
-  Letters {}.run_calls(database, :one_peer, job => send(mailer, site_url, job))
+
+  // Giving a letter up would lose its news, and hold up all that's behind it.
+  options = jobs.Options { give_up: :not_ever }
+  Letters {}.run(database, :one_peer, job => send(mailer, site_url, job), finish, options: options)
 }
 
-fn send(mailer: Mailer, site_url: Href, job: jobs.Job<Letter>) {
-  member = database.members().get(job.value.family_id) else return
-  if member.disabled { return }
-  address = smtp.Address.parse_international(member.name) else return
+// Returns false if there's nothing to send, or nobody to send it to.
+fn send(mailer: Mailer, site_url: Href, job: jobs.Job<Letter>) -> Bool {
+  member = database.members().get(job.value.family_id) else return false
+  lines = lines_of(database.state(), job.value)
+  if member.disabled or lines.is_empty() { return false }
+  address = smtp.Address.parse_international(member.name) else return false
   message = smtp.Mail {
     sender: smtp.Mailbox { name: "Hand-Me-Down Partners", address: mailer.sender },
     to: [smtp.Mailbox { name: "", address }],
     subject: "News about your hand-me-downs",
-    text: "{job.value.text}\n\nSee it at {site_url}\n\nYou can turn these emails off under your account.\n",
+    text: "{lines.join("\n")}\n\nSee it at {site_url}\n\nYou can turn these emails off under your account.\n",
   }
 
+  // A later try may leave lines out but never adds one, so a mailbox may drop it as a repeat.
   with mail.Transport = mailer.relay {
     jobs.require_sent(mail.try_send(job.idempotency_key, message))
   }
+
+  true
 }

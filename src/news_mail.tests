@@ -1,6 +1,6 @@
 import calls { Edit, Seen }
 import test_tabs
-import server/scenarios { Checkpoint, TestClient, checkpoint, kill, last_as_reply, start, wait }
+import server/scenarios { Checkpoint, TestClient, checkpoint, kill, last_as_reply, set_peer, start, wait }
 import ./account { signed_in }
 import ./bundles { seen_bundle }
 import ./children
@@ -166,6 +166,52 @@ test "there's no later mail once the news is cleared, mail is off or the family 
     if reason == "disabled" { disable("Birch", false) }
     promise_to(ash, "Birch")
     expect mailed("Birch", since) == [said_yes, promised]
+  })
+}
+
+test "if the relay is down for days, no mail is lost, and they still come 24 hours apart"
+    with scenarios {
+  play_with_sizes(() => {
+    (ash, birch) = (ash_family(), younger_family("Birch", "Ben"))
+    set_peer("smtp", :down)
+    become_partners(birch, ash)
+    promise_to(ash, "Birch")
+    wait(25h)
+    ash.send(Server.bundles.call_off(seen_bundle(ash)))
+    wait(100h)
+    set_peer("smtp", :ok)
+    since = checkpoint()
+    wait(24h - 10s)
+    expect mailed("Birch", since) == [said_yes]
+    wait(20m)
+    expect mailed("Birch", since) == [said_yes, "{promised}\n{called_off}"]
+  })
+}
+
+test "news that comes just as the held news is mailed is neither lost nor mailed twice"
+    with scenarios {
+  play_with_sizes(() => {
+    (ash, _, since, nine) = yes_and_a_promise()
+    wait_until(nine + 24h - 1s)
+    set_peer("smtp", :slow(3s))
+    wait(each(0s, 2s))
+    ash.send(Server.bundles.call_off(seen_bundle(ash)))
+    wait(49h)
+    expect mailed("Birch", since).join("\n") == "{said_yes}\n{promised}\n{called_off}"
+  })
+}
+
+test "held news is mailed even if the server crashes as it's sent" with scenarios {
+  play_with_sizes(() => {
+    (_, _, since, nine) = yes_and_a_promise()
+    wait_until(nine + 24h - 1s)
+    simulate(() => wait(3s))
+    wait(1h, jumps: 10)
+
+    // The relay may take a mail just before a crash, and be sent it again under the same id.
+    letters = since.outgoing_calls("MAIL Birch@example.com")
+    expect Set.of(letters.map(it => it.header("message-id"))).size == 2
+    expect mailed("Birch", since)[1..].all(text => text == promised)
   })
 }
 

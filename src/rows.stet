@@ -152,3 +152,20 @@ pub type Event =
 
 // Something that another family has done.
 pub data News { from_id: Text, event: Event, at: Moment }
+
+// ## Mail
+
+// How a family's mail about one sender stands. The key is the family and then the sender.
+pub data Mailing {
+  unmailed: List<Text> = [],  // The news that's still to be mailed, by id and oldest first.
+  is_sending: Bool = false,  // A letter is in the queue.
+  quiet_until: Moment,  // This is 24 hours after the last mail.
+}
+
+pub data MailingIndexes { due: store.Due }
+
+pub MailingIndexes is store.Indexes<(Text, Text), Mailing> {
+  fn add_keys(edit self, _key: (Text, Text), mailing: Mailing) {
+    if not mailing.is_sending and not mailing.unmailed.is_empty() { @due.add(mailing.quiet_until) }
+  }
+}

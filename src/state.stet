@@ -8,7 +8,7 @@ import ../share/calendar
 import ./roles { Role }
 import ./rows {
   Bundle, BundleIndexes, BundleKey, Child, ChildIndexes, ClothingSize, Contact, Family, Link,
-  LinkIndexes, Name, News, UserName, link_key,
+  LinkIndexes, Mailing, MailingIndexes, Name, News, UserName, link_key,
 }
 import ./rules
 
@@ -23,6 +23,7 @@ pub type State {
   pub links: store.Table<(Text, Text), Link, store.InMemory, LinkIndexes> = store.Table(),
   pub bundles: store.Table<BundleKey, Bundle, store.InMemory, BundleIndexes> = store.Table(),
   pub news: store.Table<(Text, Text), News> = store.Table(),  // by the family that it's for, and id
+  pub mailings: store.Table<(Text, Text), Mailing, store.InMemory, MailingIndexes> = store.Table(),
   // When each disabled account was disabled. Matching reads this, since it can't see the members.
   pub away: store.Table<Text, Moment> = store.Table(),
 }
@@ -62,6 +63,7 @@ pub State is saved_state.Stored {
       links: _,
       bundles: _,
       news,
+      mailings: _,
       away,
     } = after
 
