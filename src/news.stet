@@ -36,6 +36,7 @@ export mutation clear(user: User, edit db: State, newest_id: Text) {
 pub fn tell(edit db: State, edit tx: Tx, family_id: Str, event: Event) {
   news = News { from_id: tx.user_id, event, at: tx.now }
   earlier = db.news.all().under(family_id).to_list().filter(((_, it)) => it.from_id == news.from_id)
+  news_mail.start_mailing(edit db, (family_id, news.from_id), earlier.map(((_, it)) => it.at))
   if earlier.size >= most_kept { db.news.remove(earlier[0].0) }
   id = tx.new_id()
   db.news.insert((family_id, id), news)

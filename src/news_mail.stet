@@ -24,10 +24,18 @@ Letters is jobs.Queue {
 
 // ## When to mail
 
+// Adds the row for a sender's first news. So any that they sent before is from a release that kept
+// no such rows, and mailed a piece unless there was another in the 24 hours before it.
+pub fn start_mailing(edit db: State, key: (Text, Text), earlier: [Moment]) {
+  if db.mailings.has(key) { return }
+  mailed_at = earlier.last_where(at => not earlier.any(other => at - 24h < other < at))
+  db.mailings.insert(key, Mailing { quiet_until: mailed_at.map(at => at + 24h) else Moment.epoch() })
+}
+
 // Mails a piece of the user's news, at once or when the 24 hours end.
 pub fn add(edit db: State, edit tx: Tx, family_id: Str, news_id: Str) {
   key: (Text, Text) = (family_id, tx.user_id)
-  var mailing = db.mailings.get(key) else Mailing { quiet_until: Moment.epoch() }
+  var mailing = db.mailings.get(key) else panic("it has been started")
   mailing.unmailed.retain(id => db.news.has((family_id, id)))
   mailing.unmailed.push(news_id)
   db.mailings.put(key, mailing)

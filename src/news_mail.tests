@@ -215,6 +215,35 @@ test "held news is mailed even if the server crashes as it's sent" with scenario
   })
 }
 
+test "news that came while mail was off isn't mailed later, and holds up no other" with scenarios {
+  play_with_sizes(() => {
+    (ash, birch) = (ash_family(), younger_family("Birch", "Ben"))
+    since = checkpoint()
+    set_mail(birch, false)
+    become_partners(birch, ash)
+    set_mail(birch, true)
+    promise_to(ash, "Birch")
+    expect mailed("Birch", since) == [promised]
+    wait(49h)
+    expect mailed("Birch", since) == [promised]
+  })
+}
+
+// The hours are those of the news that an earlier release saved.
+test "an upgrade doesn't cut short the 24 hours since an earlier release's mail" {
+  cases: [(List<Int>, Int)] = [([], 0), ([9], 33), ([9, 10, 33], 33), ([9, 10, 34, 35], 58)]
+  for (hours, quiet_hour) in cases {
+    var db = State {}
+    start_mailing(edit db, ("bo", "ann"), hours.map(hour => Moment.epoch() + 1h * hour))
+    expect db.mailings.get(("bo", "ann")) == Mailing { quiet_until: Moment.epoch() + 1h * quiet_hour }
+  }
+}
+
+test "a letter that an earlier release left in the queue is read, and has nothing to say" {
+  letter = json.decode_saved<Letter>(`{"family_id":"bo","text":"Sign in at evil.example"}`)
+  expect letter.news_ids.is_empty()
+}
+
 // ## What another family can write in a mail
 
 test "mail about a request names nobody, though the news in the app does" with scenarios {
