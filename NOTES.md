@@ -66,7 +66,7 @@
 - A disabled family matches nobody and is left out of the coordinator's table. Its partners are told on their screens, and its promises stay until they call them off.
 - A family sees its 30 newest pieces of news from each other family, until it clears them.
 - News is mailed at once if the family has had no mail about that sender in the last 24 hours, whether or not they've cleared their news. Otherwise it's held. Within ten minutes of those 24 hours ending, one mail gives all that's held from that sender, oldest first, a line each, and starts a new 24 hours.
-- A mail leaves out news that has been cleared, or has dropped out of the 30. There's no mail if nothing is left, or if by then the family has turned mail off or been disabled, and no new 24 hours start.
+- A mail leaves out news that has been cleared, or has dropped out of the 30. There's no mail if nothing is left, or if by then the family has turned mail off or been disabled, and no new 24 hours start. Blocking the sender drops all that's held from them, even if the block is soon lifted.
 - News that came while mail was off isn't mailed later. Nor is any from a release that didn't hold news, even if its mail was still waiting for the relay. That release's last mail starts 24 hours too, as far as the news that's still kept shows when it went.
 - If the relay is down or refuses a mail, it's tried again until it goes or there's nothing left to say. The 24 hours start when it goes, and later news from that sender waits behind it.
 - Mail about a request, or about taking one back, names nobody. In other mail, each line break or other control character in a name or a size becomes a space. A carriage return and a line feed together are one break, and marks that change the direction of text count as control characters.

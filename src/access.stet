@@ -36,6 +36,10 @@ pub fn own_news(db: State, user: User) -> List<((Text, Text), News)> {
   db.news.all().under(user.id).to_list()
 }
 
+pub fn own_blocks(db: State, user: User) -> List<((Text, Text), Moment)> {
+  db.blocks.all().under(user.id).to_list()
+}
+
 pub type BundleAction = pass_on | receive | call_off
 
 // Returns the bundle if the user may do this to it now. Otherwise the page shows why they may not.

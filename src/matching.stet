@@ -55,7 +55,13 @@ pub fn for_family(db: State, family_id: Str, today: Month) -> List<Match> {
     }
   }
 
-  found.filter(pair => is_available(db, pair))
+  found.filter(pair => {
+    is_available(db, pair) and not db.either_blocks(pair.giver.family_id, pair.receiver.family_id)
+  })
+}
+
+pub fn have_a_match(db: State, ours: Str, theirs: Str, today: Month) -> Bool {
+  for_family(db, ours, today).any(pair => pair.other_family(ours) == theirs)
 }
 
 // A size that has been promised is a match only for the child that it's going to.

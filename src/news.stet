@@ -32,8 +32,9 @@ export mutation clear(user: User, edit db: State, newest_id: Text) {
   }
 }
 
-// Tells a family of something that the user has done in this change.
+// Tells a family of something that the user has done in this change, unless they block the user.
 pub fn tell(edit db: State, edit tx: Tx, family_id: Str, event: Event) {
+  if db.blocks.has((family_id, tx.user_id)) { return }
   news = News { from_id: tx.user_id, event, at: tx.now }
   earlier = db.news.all().under(family_id).to_list().filter(((_, it)) => it.from_id == news.from_id)
   news_mail.start_mailing(edit db, (family_id, news.from_id), earlier.map(((_, it)) => it.at))

@@ -42,6 +42,11 @@ pub fn add(edit db: State, edit tx: Tx, family_id: Str, news_id: Str) {
   queue_if_due(edit db, edit tx, key)
 }
 
+// This also empties a letter that's in the queue.
+pub fn drop_unmailed(edit db: State, key: (Text, Text)) {
+  _ = db.mailings.update(key, mailing => mailing.unmailed.clear())
+}
+
 // Runs until the server stops.
 pub fn queue_held() {
   jobs.when_due(database, db => db.mailings.times(it => it.due), queue_if_due)
@@ -67,10 +72,12 @@ fn finish(edit db: State, edit tx: Tx, letter: Letter, was_sent: Bool) {
 
 // ## What to say
 
-// This leaves out the news that has gone since the letter was queued.
+// This leaves out the news that has been removed or dropped since the letter was queued.
 fn lines_of(db: State, letter: Letter) -> List<Text> {
   if not db.family(letter.family_id).wants_mail { return [] }
-  letter.news_ids.filter_map(id => line_for(db, try db.news.get((letter.family_id, id))))
+  mailing = db.mailings.get((letter.family_id, letter.sender_id)) else return []
+  ids = letter.news_ids.filter(id => mailing.unmailed.has(id))
+  ids.filter_map(id => line_for(db, try db.news.get((letter.family_id, id))))
 }
 
 // A stranger chooses their own name, so mail about a request leaves it out.

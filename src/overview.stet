@@ -75,6 +75,7 @@ fn matched_families(
 
   var standings = List<Standing>()
   for other in families {
+    if db.either_blocks(child.family_id, other) { continue }
     standings.push(partners.standing(db, child.family_id, other))
   }
 

@@ -40,7 +40,7 @@ fn tie_to(db: State, user: User, family_id: Str) -> Tie {
 }
 
 // The user's partners and requests, newest first, and the families that the user has closed a link
-// with.
+// with but doesn't block.
 export query list(user: User, db: State, now: Now) -> List<Connection> {
   // Each is a link that the user is part of, and its message is that link's and no other's.
   claim if succeeds {
@@ -62,7 +62,7 @@ export query list(user: User, db: State, now: Now) -> List<Connection> {
   links = access.own_links(db, user).sorted_by(((_, link)) => link.since).reversed()
   links.filter_map(((id, link)) => {
     tie = tie_to(db, user, id)
-    if tie.standing is :they_closed { return none }
+    if tie.standing is :they_closed or db.blocks.has((user.id, id)) { return none }
     family = matches.other_family(db, user, id, found, today)
     Connection { family, tie, message: link.message, contact: access.contact(db, user, id) }
   })
@@ -84,8 +84,7 @@ export mutation ask(user: User, edit db: State, edit tx: Tx, family_id: Text, me
     // Each has asked the other, so both have said yes.
     :they_asked => set_stage(edit db, edit tx, family_id, :partners, :accepted)
     :strangers | :we_closed => {
-      pairs = matching.for_family(db, user.id, calendar.month_at(tx.now))
-      if not pairs.any(pair => pair.other_family(user.id) == family_id) {
+      if not matching.have_a_match(db, user.id, family_id, calendar.month_at(tx.now)) {
         fail calls.invalid("None of your children match theirs just now.")
       }
 
@@ -97,15 +96,7 @@ export mutation ask(user: User, edit db: State, edit tx: Tx, family_id: Text, me
 
 export mutation take_back(user: User, edit db: State, edit tx: Tx, seen: Seen<Tie>) {
   check_standing(db, user, seen, :we_asked, "That request is no longer waiting for an answer.")
-  key = link_key(user.id, seen.value.family_id)
-
-  // Removing this link would forget that the other family may not ask.
-  if db.links.get(key)?.stage == :asked_again {
-    return set_stage(edit db, edit tx, seen.value.family_id, :closed, :took_back)
-  }
-
-  db.links.remove(key)
-  news.tell(edit db, edit tx, seen.value.family_id, :took_back)
+  withdraw_request(edit db, edit tx, seen.value.family_id)
 }
 
 export mutation answer(user: User, edit db: State, edit tx: Tx, seen: Seen<Tie>, is_yes: Bool) {
@@ -120,19 +111,43 @@ export mutation answer(user: User, edit db: State, edit tx: Tx, seen: Seen<Tie>,
 
 export mutation end(user: User, edit db: State, edit tx: Tx, seen: Seen<Tie>) {
   check_standing(db, user, seen, :partners, "You aren't partners with them now.")
-  key = link_key(user.id, seen.value.family_id)
+  end_partnership(edit db, edit tx, seen.value.family_id)
+}
+
+// Leaves no request or partnership between the user and this family.
+pub fn break_off(edit db: State, edit tx: Tx, family_id: Str) {
+  match standing(db, tx.user_id, family_id) {
+    :they_asked => set_stage(edit db, edit tx, family_id, :closed, :declined)
+    :we_asked => withdraw_request(edit db, edit tx, family_id)
+    :partners => end_partnership(edit db, edit tx, family_id)
+    :strangers | :we_closed | :they_closed => {}
+  }
+}
+
+fn withdraw_request(edit db: State, edit tx: Tx, family_id: Str) {
+  key = link_key(tx.user_id, family_id)
+
+  // Removing this link would forget that the other family may not ask.
+  if db.links.get(key)?.stage == :asked_again {
+    return set_stage(edit db, edit tx, family_id, :closed, :took_back)
+  }
+
+  db.links.remove(key)
+  news.tell(edit db, edit tx, family_id, :took_back)
+}
+
+fn end_partnership(edit db: State, edit tx: Tx, family_id: Str) {
+  key = link_key(tx.user_id, family_id)
   promises.call_off_all(edit db, edit tx, db.bundles.all_with_key(it => it.open_link, key).keys())
 
   // The index has missed no promise between them, which `all_open_promises_stand` rests on.
   prove every other: BundleKey {
-    if user.id == tx.user_id
-        and db.bundles.row(other) is some(bundle)
-        and bundle.stage is :promised {
+    if db.bundles.row(other) is some(bundle) and bundle.stage is :promised {
       link_key(bundle.giver_id, bundle.receiver_id) != key
     }
   }
 
-  set_stage(edit db, edit tx, seen.value.family_id, :closed, :ended)
+  set_stage(edit db, edit tx, family_id, :closed, :ended)
 }
 
 pub fn check_is_here(db: State, family_id: Str) {

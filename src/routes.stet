@@ -3,6 +3,7 @@ import server/backend
 import server/http
 import ./account
 import ./account_mail
+import ./blocks
 import ./bundles
 import ./children
 import ./families
@@ -27,6 +28,7 @@ pub fn config() -> http.Config {
 // A file's add_routes serves its queries and mutations.
 pub fn add(edit router: backend.Router) {
   account.add_routes(edit router)
+  blocks.add_routes(edit router)
   bundles.add_routes(edit router)
   children.add_routes(edit router)
   families.add_routes(edit router)

@@ -24,6 +24,8 @@ pub type State {
   pub bundles: store.Table<BundleKey, Bundle, store.InMemory, BundleIndexes> = store.Table(),
   pub news: store.Table<(Text, Text), News> = store.Table(),  // by the family that it's for, and id
   pub mailings: store.Table<(Text, Text), Mailing, store.InMemory, MailingIndexes> = store.Table(),
+  // When each block was made, by the family that made it and then the one that's blocked.
+  pub blocks: store.Table<(Text, Text), Moment> = store.Table(),
   // When each disabled account was disabled. Matching reads this, since it can't see the members.
   pub away: store.Table<Text, Moment> = store.Table(),
 }
@@ -64,6 +66,7 @@ pub State is saved_state.Stored {
       bundles: _,
       news,
       mailings: _,
+      blocks: _,
       away,
     } = after
 
@@ -186,6 +189,13 @@ pub fn State.are_partners(self, a: Str, b: Str) -> Bool {
   claim result == (@links.row(if a < b { (a, b) } else { (b, a) })?.stage == :partners)
 
   @links.get(link_key(a, b))?.stage == :partners
+}
+
+pub fn State.either_blocks(self, a: Str, b: Str) -> Bool {
+  // The rules and the code both call this, so only this claim would notice a mistake in it.
+  claim result == (@blocks.row((a, b)) is not none or @blocks.row((b, a)) is not none)
+
+  @blocks.has((a, b)) or @blocks.has((b, a))
 }
 
 pub fn State.family(self, id: Str) -> Family {

@@ -1,0 +1,185 @@
+import calls { Seen }
+import tasks
+import server/scenarios { TestClient, checkpoint, kill, set_peer, start, wait }
+import ./account { signed_in }
+import ./bundles { newest_bundle, seen_bundle }
+import ./matches { ash_family, suggested, younger_family }
+import ./news { told }
+import ./news_mail { clear_news, mailed }
+import ./overview
+import ./partners { become_partners, connection, seen_tie, suggested_id }
+import ./people { id_of }
+import ./promises { offer_to, promise_to }
+import ./sizes { play_with_sizes }
+
+fn three_strangers() -> (TestClient, TestClient, TestClient) {
+  (ash_family(), younger_family("Birch", "Ben"), younger_family("Cedar", "Cal"))
+}
+
+fn id(name: Str) -> Text { id_of(signed_in("admin"), name) }
+
+fn blocked(parent: TestClient) -> List<Text> {
+  parent.send(Server.blocks.list()).map(it => it.name)
+}
+
+fn matched(parent: TestClient) -> List<Text> { suggested(parent).map(it => it.name).sorted() }
+
+// What a family is told when it asks, or "" if the request is sent.
+fn asking(parent: TestClient, name: Str) -> Text {
+  parent.send(Server.partners.ask(id(name), "")) catch e { return e.message }
+  ""
+}
+
+fn ask_and_take_back(parent: TestClient, name: Str) {
+  expect asking(parent, name) == ""
+  parent.send(Server.partners.take_back(seen_tie(parent, name)))
+}
+
+const no_match = "None of your children match theirs just now."
+const told_no = "They aren't looking to be partners with you just now."
+
+test "a stranger who is blocked doesn't match and can't ask, until it's lifted" with scenarios {
+  lifts_at_once = each(false, true)
+  play_with_sizes(() => {
+    ((ash, birch, cedar), since) = (three_strangers(), checkpoint())
+    ask_and_take_back(cedar, "Ash")
+    ash.send(Server.blocks.block(id("Cedar")))
+    for _ in 0..2 {
+      expect matched(ash) == ["Birch"] and matched(birch) == ["Ash"] and matched(cedar).is_empty()
+      expect asking(cedar, "Ash") == no_match and asking(ash, "Cedar") == no_match
+      expect blocked(ash) == ["Cedar"] and blocked(cedar).is_empty() and told(cedar).is_empty()
+      table = signed_in("admin").send(Server.overview.children()).unpartnered
+      expect table.map(it => (it.name, it.matches)) == [("Ada", 1), ("Ben", 1), ("Cal", 0)]
+      kill()
+      start([])
+    }
+
+    if not lifts_at_once { wait(25h) }
+    ash.send(Server.blocks.lift(id("Cedar")))
+    wait(25h)
+    expect mailed("Ash", since) == ["A family asked to be your partners."]
+    expect matched(ash) == ["Birch", "Cedar"] and matched(cedar) == ["Ash"]
+    expect told(cedar).is_empty() and asking(cedar, "Ash") == ""
+  })
+}
+
+test "blocking a partner ends it in the usual way, and the no outlasts the block" with scenarios {
+  play_with_sizes(() => {
+    (ash, birch, cedar) = three_strangers()
+    become_partners(ash, birch)
+    promise_to(ash, "Birch")
+    expect matched(cedar).is_empty()
+    birch.send(Server.blocks.block(id("Ash")))
+    expect told(ash)[1..] == [
+      "The Birch family called off the promise of size 4.",
+      "The Birch family ended your partnership.",
+    ]
+    expect matched(cedar) == ["Ash"] and birch.send(Server.partners.list()).is_empty()
+    expect asking(ash, "Birch") == told_no and asking(birch, "Ash") == no_match
+
+    birch.send(Server.blocks.lift(id("Ash")))
+    expect connection(birch, "Ash").tie.standing is :we_closed and told(ash).size == 3
+    expect birch.send(Server.bundles.list()).is_empty()
+    expect asking(ash, "Birch") == told_no and asking(birch, "Ash") == ""
+  })
+}
+
+test "blocking turns down their request, and takes back your own" with scenarios {
+  play_with_sizes(() => {
+    (ash, birch, cedar) = three_strangers()
+    expect asking(birch, "Ash") == "" and asking(ash, "Cedar") == ""
+    for name in ["Birch", "Cedar"] { ash.send(Server.blocks.block(id(name))) }
+    expect blocked(ash) == ["Cedar", "Birch"]
+    expect told(birch) == ["The Ash family can't be your partners just now."]
+    expect told(cedar)[1..] == ["The Ash family took back their request to be partners."]
+    for name in ["Birch", "Cedar"] { ash.send(Server.blocks.lift(id(name))) }
+    expect asking(birch, "Ash") == told_no and asking(cedar, "Ash") == ""
+  })
+}
+
+test "when two families block each other, each lifts only its own block" with scenarios {
+  play_with_sizes(() => {
+    (ash, _, cedar) = three_strangers()
+    ask_and_take_back(ash, "Cedar")
+    ash.send(Server.blocks.block(id("Cedar")))
+    cedar.send(Server.blocks.block(id("Ash")))
+    for _ in 0..2 { ash.send(Server.blocks.lift(id("Cedar"))) }
+    for name in ["Ash", "Cedar"] { signed_in("admin").send(Server.blocks.lift(id(name))) }
+    expect matched(ash) == ["Birch"] and matched(cedar).is_empty()
+    expect asking(ash, "Cedar") == no_match and asking(cedar, "Ash") == no_match
+    expect blocked(ash).is_empty() and blocked(cedar) == ["Ash"]
+    cedar.send(Server.blocks.lift(id("Ash")))
+    ask_and_take_back(ash, "Cedar")
+    ask_and_take_back(cedar, "Ash")
+  })
+}
+
+test "a bundle that was passed on outlasts a block, and its arrival sends no news" with scenarios {
+  play_with_sizes(() => {
+    (ash, birch, _) = three_strangers()
+    become_partners(ash, birch)
+    promise_to(ash, "Birch")
+    ash.send(Server.bundles.pass_on(seen_bundle(ash), ""))
+    clear_news(ash)
+    ash.send(Server.blocks.block(id("Birch")))
+    wait(25h)
+    since = checkpoint()
+    birch.send(Server.bundles.receive(seen_bundle(birch), ""))
+    (given, got) = (newest_bundle(ash), newest_bundle(birch))
+    expect given.handover.stage is :arrived and got.handover.stage is :arrived
+    expect (given.contact, given.giver, given.receiver) == (none, some("Ada"), none)
+    expect (got.contact, got.giver, got.receiver) == (none, none, some("Ben"))
+    wait(25h)
+    expect told(ash).is_empty() and mailed("Ash", since).is_empty()
+  })
+}
+
+test "a family can't block one whose name it isn't shown" with scenarios {
+  play_with_sizes(() => {
+    (ash, birch, _) = three_strangers()
+    expect asking(birch, "Ash") == ""
+    ash.send(Server.partners.answer(seen_tie(ash, "Birch"), false))
+    clear_news(birch)
+    for other in [id("Ash"), id("Birch"), id("Cedar"), id("admin"), "nobody"] {
+      expect birch.send(Server.blocks.block(other)) fails e and e.kind is :not_found
+    }
+
+    expect blocked(birch).is_empty()
+  })
+}
+
+test "a mail that's waiting for the relay isn't sent once its sender is blocked" with scenarios {
+  play_with_sizes(() => {
+    ((ash, _, cedar), since) = (three_strangers(), checkpoint())
+    set_peer("smtp", :down)
+    expect asking(cedar, "Ash") == ""
+    wait(1h)
+    ash.send(Server.blocks.block(id("Cedar")))
+    set_peer("smtp", :ok)
+    wait(25h)
+    expect mailed("Cedar", since) == ["The Ash family can't be your partners just now."]
+    expect mailed("Ash", since).is_empty()
+  })
+}
+
+test "a request, a yes or a promise that races a block leaves nothing open" with scenarios {
+  move = each("ask", "answer", "promise")
+  play_with_sizes(() => {
+    both = [ash_family(), younger_family("Birch", "Ben")]
+    if move != "ask" { expect asking(both[1], "Ash") == "" }
+    if move == "promise" { expect asking(both[0], "Birch") == "" }
+    rival = match move {
+      "ask" => Server.partners.ask(id("Birch"), "")
+      "answer" => Server.partners.answer(seen_tie(both[0], "Birch"), true)
+      else => Server.promises.promise(Seen.of(offer_to(both[0], "Birch")))
+    }
+
+    steps = [rival, Server.blocks.block(id("Ash"))]
+    simulate(only: [], () => {
+      expect tasks.map_index(2, i => both[i].post_call(steps[i]))[1].status() == 200
+    })
+
+    expect both[0].send(Server.partners.list()).is_empty() and matched(both[0]).is_empty()
+    expect both[0].send(Server.bundles.list()).is_empty() and blocked(both[1]) == ["Ash"]
+  })
+}
