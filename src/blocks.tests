@@ -1,6 +1,7 @@
 import calls { Seen }
 import tasks
-import server/scenarios { TestClient, checkpoint, kill, set_peer, start, wait }
+import test_tabs { css }
+import server/scenarios { TestClient, becomes_true, checkpoint, kill, set_peer, start, wait }
 import ./account { signed_in }
 import ./bundles { newest_bundle, seen_bundle }
 import ./matches { ash_family, suggested, younger_family }
@@ -181,5 +182,64 @@ test "a request, a yes or a promise that races a block leaves nothing open" with
 
     expect both[0].send(Server.partners.list()).is_empty() and matched(both[0]).is_empty()
     expect both[0].send(Server.bundles.list()).is_empty() and blocked(both[1]) == ["Ash"]
+  })
+}
+
+// ## Through the page
+
+test "a family blocks from the news, after confirming, and lifts it under Partners"
+    with scenarios, test_tabs {
+  play_with_sizes(() => {
+    (ash, birch, cedar) = three_strangers()
+    ask_and_take_back(cedar, "Ash")
+    expect asking(birch, "Ash") == ""
+    (tab, beside_taking_back) = (ash.open_tab("/"), css(".news li:nth-child(2) button"))
+    tab.click(beside_taking_back)
+    expect tab.is_visible("Block the Cedar family?")
+    tab.click("Cancel")
+    expect blocked(ash).is_empty()
+
+    tab.click(beside_taking_back)
+    tab.click("Block them")
+    expect tab.is_visible("You've blocked the Cedar family.")
+    expect tab.count(css(".news a")) == 3 and tab.count(css(".news li button")) == 1
+    tab.visit("/partners")
+    expect tab.texts(css(".group-heading")) == ["Waiting for your answer", "Blocked by you"]
+    expect tab.texts(css(".blocked li div")) == ["The Cedar family"]
+    tab.click("Lift the block on the Cedar family")
+    expect tab.texts(css(".group-heading")) == ["Waiting for your answer"]
+    tab.click("Matches")
+    expect tab.texts(css(".family h2")) == ["The Cedar family"]
+  })
+}
+
+test "a family blocks from a match's card or a partner's" with scenarios, test_tabs {
+  play_with_sizes(() => {
+    (ash, birch, _) = three_strangers()
+    become_partners(ash, birch)
+    tab = ash.open_tab("/matches")
+    for name in ["Cedar", "Birch"] {
+      tab.click("Block the {name} family")
+      tab.click("Block them")
+      expect tab.count(css(".family")) == 0
+      tab.visit("/partners")
+    }
+
+    expect tab.texts(css(".blocked li div")) == ["The Birch family", "The Cedar family"]
+    expect not tab.screen().contains("Riverside")
+  })
+}
+
+test "taking a request back doesn't fend off a block that's being confirmed"
+    with scenarios, test_tabs {
+  play_with_sizes(() => {
+    (ash, _, cedar) = three_strangers()
+    expect asking(cedar, "Ash") == ""
+    tab = ash.open_tab("/partners")
+    tab.click("Block the Cedar family")
+    cedar.send(Server.partners.take_back(seen_tie(cedar, "Ash")))
+    expect becomes_true(15s, () => tab.count(css(".family")) == 0)
+    tab.click("Block them")
+    expect blocked(ash) == ["Cedar"]
   })
 }

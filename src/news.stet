@@ -6,7 +6,11 @@ import ./rows { Event, News }
 import ./state { State }
 
 pub type Topic = partners | bundles
-pub data Headline { key id: Text, text: Text, topic: Topic, at: Moment }
+
+// `is_blocked` says whether the user blocks them, and never the other way round.
+pub data Sender { id: Text, name: Text, is_blocked: Bool }
+
+pub data Headline { key id: Text, text: Text, topic: Topic, at: Moment, sender: Sender }
 
 // This is for each sender, so that one family's news can't push out another's.
 const most_kept = 30
@@ -21,7 +25,13 @@ export query list(user: User, db: State) -> List<Headline> {
   }
 
   access.own_news(db, user).reversed().map(((key, news)) => {
-    Headline { id: key.1, text: in_words(db, news), topic: topic_of(news.event), at: news.at }
+    sender = Sender {
+      id: news.from_id,
+      name: db.family(news.from_id).name,
+      is_blocked: db.blocks.has((user.id, news.from_id)),
+    }
+
+    Headline { id: key.1, text: in_words(db, news), topic: topic_of(news.event), at: news.at, sender }
   })
 }
 

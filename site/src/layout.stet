@@ -6,6 +6,7 @@ import widgets/dialog
 import widgets/toasts
 import ../../src/account
 import ../../src/partners
+import ./block_views { BlockDialog }
 import ./sign_in { SignInAgain }
 
 // Goes around every screen.
@@ -80,6 +81,7 @@ pub view Shell(children: view()) in Layout {
     </header>
     <main class="flow">children()</main>
   </div>
+  <BlockDialog/>
 }
 
 // Goes around the coordinators' screens.

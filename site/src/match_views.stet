@@ -3,6 +3,7 @@ import avatar { Avatar }
 import ../../share/calendar
 import ../../share/calendar { Month, Season }
 import ../../src/matches { OtherFamily, ShownMatch }
+import ./block_views { BlockButton }
 import ./promise_button { PromiseState }
 import ./timeline { Bar, Span, Timeline, Track }
 
@@ -21,7 +22,10 @@ pub view FamilyCard(
         <h2>"The {family.name} family"</h2>
         <p>{family.area}</p>
       </hgroup>
-      <div class="row end">buttons()</div>
+      <div class="row end">
+        <BlockButton family_id={family.id} name={family.name}/>
+        buttons()
+      </div>
     </header>
     children()
     for pair in family.matches key (pair.giver.id, pair.receiver.id, pair.size_id) {

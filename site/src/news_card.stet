@@ -1,6 +1,7 @@
 // What other families have done since the user last cleared this.
 import widgets/relative_time { RelativeTime }
 import ../../src/news { Headline }
+import ./block_views { BlockButton }
 
 pub view NewsCard(headlines: [Headline]) {
   newest = headlines.first() else return
@@ -23,6 +24,9 @@ pub view NewsCard(headlines: [Headline]) {
             <a href="/{headline.topic.name}">{headline.text}</a>
             <small><RelativeTime at={headline.at} is_past={true}/></small>
           </div>
+          if not headline.sender.is_blocked {
+            <BlockButton family_id={headline.sender.id} name={headline.sender.name} is_small={true}/>
+          }
         </li>
       }
     </ul>

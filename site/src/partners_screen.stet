@@ -1,11 +1,13 @@
-// A family's partners, and the requests that are waiting for an answer.
+// A family's partners, the requests that are waiting for an answer, and the families it blocks.
 import calls
 import icons { Icon }
 import widgets/dialog
 import ../../share/calendar { Month }
+import ../../src/blocks
 import ../../src/children
 import ../../src/partners { Connection, Standing }
 import ./ask_button { AskButton }
+import ./block_views { BlockedList }
 import ./layout { Shell }
 import ./match_views { FamilyCard }
 
@@ -18,6 +20,7 @@ const groups: [(Standing, Str)] = [
 
 view PartnersScreen() at "/partners" in Shell {
   live connections = await Server.partners.list()
+  live blocked = await Server.blocks.list()
   live today = await Server.children.this_month()
 
   <title>"Partners"</title>
@@ -39,6 +42,7 @@ view PartnersScreen() at "/partners" in Shell {
       <ConnectionCard connection={connection} today={@today}/>
     }
   }
+  <BlockedList families={@blocked}/>
 }
 
 view ConnectionCard(connection: Connection, today: Month) {

@@ -1,0 +1,1 @@
+.blocked div, h2 { overflow-wrap: anywhere }
