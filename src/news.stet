@@ -31,7 +31,13 @@ export query list(user: User, db: State) -> List<Headline> {
       is_blocked: db.blocks.has((user.id, news.from_id)),
     }
 
-    Headline { id: key.1, text: in_words(db, news), topic: topic_of(news.event), at: news.at, sender }
+    Headline {
+      id: key.1,
+      text: in_words(db, news),
+      topic: topic_of(news.event),
+      at: news.at,
+      sender,
+    }
   })
 }
 

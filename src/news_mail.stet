@@ -13,7 +13,11 @@ import ./state { State, database }
 
 // One that was saved with a `text` has no news, so it isn't sent.
 data Letter { family_id: Text, sender_id: Text = "", news_ids: List<Text> = [] }
-Letter is Json { is_saved = true; removed = ["text"] }
+
+Letter is Json {
+  is_saved = true
+  removed = ["text"]
+}
 
 data Letters {}
 
@@ -29,7 +33,9 @@ Letters is jobs.Queue {
 pub fn start_mailing(edit db: State, key: (Text, Text), earlier: [Moment]) {
   if db.mailings.has(key) { return }
   mailed_at = earlier.last_where(at => not earlier.any(other => at - 24h < other < at))
-  db.mailings.insert(key, Mailing { quiet_until: mailed_at.map(at => at + 24h) else Moment.epoch() })
+  db.mailings.insert(key, Mailing {
+    quiet_until: mailed_at.map(at => at + 24h) else Moment.epoch(),
+  })
 }
 
 // Mails a piece of the user's news, at once or when the 24 hours end.

@@ -1,6 +1,8 @@
 import calls { Edit, Seen }
 import test_tabs
-import server/scenarios { Checkpoint, TestClient, checkpoint, kill, last_as_reply, set_peer, start, wait }
+import server/scenarios {
+  Checkpoint, TestClient, checkpoint, kill, last_as_reply, set_peer, start, wait,
+}
 import ./account { signed_in }
 import ./bundles { seen_bundle }
 import ./children
@@ -235,7 +237,8 @@ test "an upgrade doesn't cut short the 24 hours since an earlier release's mail"
   for (hours, quiet_hour) in cases {
     var db = State {}
     start_mailing(edit db, ("bo", "ann"), hours.map(hour => Moment.epoch() + 1h * hour))
-    expect db.mailings.get(("bo", "ann")) == Mailing { quiet_until: Moment.epoch() + 1h * quiet_hour }
+    expect db.mailings.get(("bo", "ann"))
+      == Mailing { quiet_until: Moment.epoch() + 1h * quiet_hour }
   }
 }
 

@@ -158,8 +158,8 @@ pub data News { from_id: Text, event: Event, at: Moment }
 // How a family's mail about one sender stands. The key is the family and then the sender.
 pub data Mailing {
   unmailed: List<Text> = [],  // The news that's still to be mailed, by id and oldest first.
-  is_sending: Bool = false,  // A letter is in the queue.
-  quiet_until: Moment,  // This is 24 hours after the last mail.
+  is_sending: Bool = false,   // A letter is in the queue.
+  quiet_until: Moment,        // This is 24 hours after the last mail.
 }
 
 pub data MailingIndexes { due: store.Due }

@@ -25,7 +25,11 @@ pub view NewsCard(headlines: [Headline]) {
             <small><RelativeTime at={headline.at} is_past={true}/></small>
           </div>
           if not headline.sender.is_blocked {
-            <BlockButton family_id={headline.sender.id} name={headline.sender.name} is_small={true}/>
+            <BlockButton
+              family_id={headline.sender.id}
+              name={headline.sender.name}
+              is_small={true}
+            />
           }
         </li>
       }
