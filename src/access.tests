@@ -1,13 +1,15 @@
+import calls { Seen }
 import server/access_test { Customer }
 import server/scenarios { TestClient }
 import ./account { joined, signed_in }
+import ./blocks
 import ./bundles { seen_bundle }
 import ./children { add_child }
 import ./families { FamilyDetails, family }
 import ./partners { become_partners, seen_tie, suggested_id }
 import ./people { invited }
 import ./promises { promise_to }
-import ./sizes { play_with_sizes, size_named }
+import ./sizes { SizeDetails, play_with_sizes, size_named }
 
 // This fails if a user can see or change what's another's, or use what's only for coordinators. It
 // finds each export by itself. What the app is meant to share is listed here.
@@ -46,8 +48,11 @@ fn set_up_users(name: Str) -> Customer {
   _ = add_child(leaver, "{name} cousin", "2020-01 4 2020-06")
   admin.send(Server.sizes.move(size_named(admin, "3").id, size_named(admin, "4").id))
   admin.send(Server.people.invite("new-{name}", "new-{name}@example.com", :parent))
+  people = circle_of_families(name)
+  admin.send(Server.sizes.add(SizeDetails { label: "spare" }))
+  admin.send(Server.sizes.remove(Seen.of(size_named(admin, "spare"))))
   Customer {
-    people: circle_of_families(name),
+    people,
     staff: [copy admin, copy clerk],
     staff_only: [
       "/_calls/people/*",
@@ -70,6 +75,14 @@ fn circle_of_families(name: Str) -> List<TestClient> {
   asker = family("{name}-asker")
   _ = add_child(asker, "{name} minimus", "{year + 1}-06 5 {year + 1}-12")
   asker.send(Server.partners.ask(suggested_id(asker, name), "May we, {name}?"))
+  pest = family("{name}-pest")
+  _ = add_child(pest, "{name} pestling", "{year + 1}-01 4 {year + 1}-06")
+  pest_id = suggested_id(older, "{name}-pest")
+  become_partners(pest, older)
+  older.send(Server.partners.end(seen_tie(older, "{name}-pest")))
+  older.send(Server.blocks.block(pest_id))
+  older.send(Server.blocks.lift(pest_id))
+  older.send(Server.blocks.block(pest_id))
 
   older.send(Server.partners.ask(suggested_id(older, younger_name), "Hello from {name}"))
   older.send(Server.partners.take_back(seen_tie(older, younger_name)))

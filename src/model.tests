@@ -13,6 +13,8 @@ pub type Deed =
   | take_back(Who)
   | answer(Who, Bool)
   | end(Who)
+  | block(Who)
+  | lift(Who)
   | promise(Who, Text)
   | pass_on(Parcel, Text)
   | receive(Parcel, Text)
@@ -31,13 +33,15 @@ pub data Gift {
   thanks: Text = "",
 }
 
-// A family has at most one child. `barred` has who may not ask whom, and `news` who told whom.
+// A family has at most one child. `barred` has who may not ask whom, `blocks` who blocks whom, and
+// `news` who told whom.
 pub data Model {
   today: Int,
   kids: Map<Who, Kid> = Map(),
   requests: Map<(Who, Who), Text> = Map(),
   partners: List<(Who, Who)> = [],
   barred: List<(Who, Who)> = [],
+  blocks: List<(Who, Who)> = [],
   gifts: List<Gift> = [],
   news: List<(Who, Who)> = [],
   away: List<Who> = [],
@@ -59,6 +63,7 @@ fn Model.lines_up(self, giver: Who, receiver: Who, size: Str) -> Bool {
 fn Model.sizes_for(self, giver: Who, receiver: Who) -> List<Text> {
   (some(older), some(younger)) = (@kids.get(giver), @kids.get(receiver)) else return []
   if giver == receiver or @away.has(giver) or @away.has(receiver) { return [] }
+  if @blocks.has((giver, receiver)) or @blocks.has((receiver, giver)) { return [] }
   older.wears.map(wear => wear.size_id).filter(size => {
     @lines_up(giver, receiver, size)
       and (@gift((older.id, size))?.receiver_kid else younger.id) == younger.id
@@ -78,6 +83,11 @@ pub fn Model.allows(self, us: Who, deed: Deed) -> Bool {
     :take_back(them) => @requests.has((us, them))
     :answer(them, is_yes) => @requests.has((them, us)) and not (is_yes and @away.has(them))
     :end(them) => @partners.has((us, them))
+    :block(them) => @has_card(us, them)
+      or @blocks.has((us, them))
+      or @news.has((them, us))
+      or @gifts.any(it => it.has(us) and it.other(us) == them)
+    :lift(_) => true
     :promise(them, size) => @partners.has((us, them))
       and @sizes_for(us, them).has(size)
       and @gift((@kids[us].id, size)) is none
@@ -101,27 +111,39 @@ pub fn Model.apply(edit self, us: Who, deed: Deed) {
     :ask(them, _) if @requests.has((them, us)) => @settle(us, them, true)
     :ask(them, message) => {
       @requests[(us, them)] = message
-      @news.push((us, them))
+      @tell(us, them)
     }
     :take_back(them) => {
       _ = @requests.swap_remove((us, them))
-      @news.push((us, them))
+      @tell(us, them)
     }
     :answer(them, is_yes) => @settle(us, them, is_yes)
     :end(them) => {
       @call_off(us, it => it.has(them))
       @settle(us, them, false)
     }
+    :block(them) => {
+      for first in [Deed.answer(them, false), Deed.take_back(them), Deed.end(them)] {
+        if @allows(us, first) { @apply(us, first) }
+      }
+
+      if not @blocks.has((us, them)) { @blocks.push((us, them)) }
+    }
+    :lift(them) => @blocks.retain(pair => pair != (us, them))
     :promise(them, size) => {
       parcel = (@kids[us].id, size)
       @gifts.push(Gift { parcel, giver: us, receiver: them, receiver_kid: @kids[them].id })
-      @news.push((us, them))
+      @tell(us, them)
     }
     :pass_on(parcel, note) => @move_along(us, parcel, it => Gift { ..it, stage: "passed_on", note })
     :receive(parcel, thanks) =>
       @move_along(us, parcel, it => Gift { ..it, stage: "arrived", thanks })
     :call_off(parcel) => @call_off(us, it => it.parcel == parcel)
   }
+}
+
+fn Model.tell(edit self, us: Who, them: Who) {
+  if not @blocks.has((them, us)) { @news.push((us, them)) }
 }
 
 // A yes or a no replaces all that stood between the two.
@@ -131,19 +153,19 @@ fn Model.settle(edit self, us: Who, them: Who, is_yes: Bool) {
   @partners.retain(pair => not both.has(pair))
   @barred.retain(pair => not both.has(pair))
   if is_yes { @partners.append(both) } else { @barred.push((them, us)) }
-  @news.push((us, them))
+  @tell(us, them)
 }
 
 fn Model.move_along(edit self, us: Who, parcel: Parcel, moved: fn(Gift) -> Gift) {
   at = @gifts.find_where(it => it.parcel == parcel) else panic("it was allowed")
   @gifts[at] = moved(@gifts[at])
-  @news.push((us, @gifts[at].other(us)))
+  @tell(us, @gifts[at].other(us))
 }
 
 fn Model.call_off(edit self, us: Who, is_chosen: fn(Gift) -> Bool) {
   gone = @gifts.filter(it => it.is_open_for(us) and is_chosen(it))
   @gifts.retain(it => not gone.has(it))
-  for gift in gone { @news.push((us, gift.other(us))) }
+  for gift in gone { @tell(us, gift.other(us)) }
 }
 
 pub fn Model.remove_kid(edit self, us: Who) {
@@ -155,7 +177,7 @@ pub fn Model.set_kid(edit self, us: Who, kid: Kid) {
   sound = @gifts.filter(it => it.is_open_for(us) and @is_sound(it))
   @kids[us] = kid
   for gift in sound {
-    if not @is_sound(gift) { @news.push((us, gift.other(us))) }
+    if not @is_sound(gift) { @tell(us, gift.other(us)) }
   }
 }
 
@@ -171,15 +193,18 @@ fn Model.standing(self, us: Who, them: Who) -> Str {
   if @barred.has((them, us)) { "we_closed" } else { "strangers" }
 }
 
+fn Model.has_card(self, us: Who, them: Who) -> Bool {
+  if @blocks.has((us, them)) or @standing(us, them) == "they_closed" { return false }
+  @standing(us, them) != "strangers" or @matches(us, them)
+}
+
 // A line for each fact, in no order. walks.tests puts the server's replies in the same words.
 pub fn Model.view(self, us: Who) -> List<Text> {
   var lines = List<Text>()
   for them in Who.all {
+    if @blocks.has((us, them)) { lines.push("{them.name} blocked") }
+    if not @has_card(us, them) { continue }
     standing = @standing(us, them)
-    if standing == "they_closed" or (standing == "strangers" and not @matches(us, them)) {
-      continue
-    }
-
     message = @requests.get((us, them)) else @requests.get((them, us)) else ""
     open = @gifts.count(it => it.is_open_for(us) and it.has(them))
     lines.push(

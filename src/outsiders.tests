@@ -2,6 +2,7 @@
 // two_worlds can't make up most of these writes, since their arguments have to agree.
 import calls { Edit, Seen }
 import server/scenarios { TestClient }
+import ./blocks
 import ./bundles { seen_bundle }
 import ./children { OwnChild, add_child }
 import ./families { family }
@@ -67,6 +68,10 @@ pub fn Household.end(self, other: Household) {
   @client.send(Server.partners.end(seen_tie(@client, other.name)))
 }
 
+pub fn Household.block(self, other: Household) { @client.send(Server.blocks.block(other.id)) }
+
+pub fn Household.lift(self, other: Household) { @client.send(Server.blocks.lift(other.id)) }
+
 pub fn Household.team_up(self, other: Household) {
   @ask(other)
   other.answer(self, true)
@@ -96,15 +101,19 @@ fn look_around(outsider: TestClient) {
   _ = outsider.send(Server.partners.request_count())
   _ = outsider.send(Server.bundles.list())
   _ = outsider.send(Server.news.list())
+  _ = outsider.send(Server.blocks.list())
 }
 
-// The Cedars go through each kind of request with this family, and are left waiting for an answer.
-// They write no messages, so that there's room for somebody else's.
+// The Cedars go through a block and each kind of request with this family, and are left waiting for
+// an answer. They write no messages, so that there's room for somebody else's.
 pub fn Town.trade_requests(self, insider: Household) {
   look_around(@cedar.client)
   @cedar.ask(insider)
   look_around(@cedar.client)
   @cedar.take_back(insider)
+  @cedar.block(insider)
+  look_around(@cedar.client)
+  @cedar.lift(insider)
   insider.ask(@cedar)
   look_around(@cedar.client)
   @cedar.answer(insider, false)

@@ -1,9 +1,10 @@
 // Each of these plays a scene twice, changing only a secret, and fails if any route then sends an
 // outsider something different. outsiders.tests has the town, and what its outsiders try.
-import calls { Edit }
+import calls { Edit, Seen }
 import server/scenarios { Reply, anonymous, checkpoint, wait }
 import server/two_worlds
 import ./account { joined }
+import ./blocks
 import ./bundles { seen_bundle }
 import ./children { ChildDetails, add_child, details_for }
 import ./families { FamilyDetails }
@@ -225,6 +226,47 @@ test "a family that doesn't match can't tell another's name or neighborhood" wit
     _ = add_child(fir, "Fay", "2031-01 7 2031-06")
     town.trade_with_both()
   })
+}
+
+// ## Blocks
+
+// So they can't tell the Ashes' neighborhood or plans either, which differ between the two worlds.
+// The Ashes break it off first, since news that's sent in each world would have a random id.
+test "a blocked family can't tell it from the other having moved and removed their child"
+    with scenarios {
+  set_time_limit(10m)
+  were_partners = each(false, true)
+  two_worlds.run(play, worlds => {
+    town = new_town()
+    town.ash.ask(town.cedar)
+    if were_partners {
+      town.cedar.answer(town.ash, true)
+      town.ash.promise(town.cedar)
+      town.ash.pass_on()
+      town.ash.end(town.cedar)
+    } else {
+      town.ash.take_back(town.cedar)
+    }
+
+    _ = worlds.secretly_either(
+      owner: town.ash.client,
+      outsiders: [town.cedar.client],
+      () => town.ash.client.post_call(Server.blocks.block(town.cedar.id)),
+      () => move_and_remove_ada(town),
+    )
+    _ = town.cedar.client.post_call(Server.partners.ask(town.ash.id, ""))
+    town.cedar.lift(town.ash)
+    town.pry([town.cedar.client])
+    town.trade_requests(town.birch)
+    town.trade_bundles(town.birch)
+  })
+}
+
+fn move_and_remove_ada(town: Town) -> Reply {
+  town.ash.client.send(Server.children.remove(Seen.of(town.ada)))
+  saved = town.ash.client.send(Server.families.mine()) else never
+  moved = FamilyDetails { ..saved, area: "Hilltop" }
+  town.ash.client.post_call(Server.families.update(Edit.of(saved, moved)))
 }
 
 // ## Mail and the log

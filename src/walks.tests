@@ -6,6 +6,7 @@ import server/scenarios { TestClient, kill, start, wait }
 import ../share/calendar
 import ../share/plans { Wear }
 import ./account { signed_in }
+import ./blocks
 import ./bundles { Handover, ShownBundle }
 import ./children { add_child, change_plan, month_in }
 import ./families { family }
@@ -50,7 +51,7 @@ test "the server agrees with a plain model" (seed: u32) with scenarios {
     }
 
     for i, who in Who.all { walk.set_plan(who, timetables[i]) }
-    for step in 0..60 {
+    for step in 0..70 {
       walk.take_a_step("text {step}")
       walk.compare()
     }
@@ -60,7 +61,7 @@ test "the server agrees with a plain model" (seed: u32) with scenarios {
 fn Walk.take_a_step(edit self, text: Text) {
   us = Who.all[@dice.below(3)]
   if @model.away.has(us) { return @set_away(us, false) }
-  match @dice.below(40) {
+  match @dice.below(46) {
     0 | 1 | 2 => @set_plan(us, timetables[@dice.below(timetables.size)])
     3 => @remove_kid(us)
     4 | 5 => @set_away(us, true)
@@ -68,6 +69,10 @@ fn Walk.take_a_step(edit self, text: Text) {
     7 => {
       kill()
       start([])
+    }
+    8 | 9 => @attempt(us, :block(Who.all[@dice.below(3)]))
+    10..=13 => for them in Who.all {
+      if @dice.below(4) > 0 { @attempt(us, :lift(them)) }
     }
     else => {
       (allowed, refused) = (@deeds(us, text, true), @deeds(us, text, false))
@@ -113,6 +118,8 @@ fn Walk.call_for(self, us: Who, deed: Deed) -> calls.ExportCall<()> {
     :take_back(them) => Server.partners.take_back(@tie(us, them))
     :answer(them, is_yes) => Server.partners.answer(@tie(us, them), is_yes)
     :end(them) => Server.partners.end(@tie(us, them))
+    :block(them) => Server.blocks.block(@ids[them])
+    :lift(them) => Server.blocks.lift(@ids[them])
     :pass_on(parcel, note) => Server.bundles.pass_on(@handover(parcel), note)
     :receive(parcel, thanks) => Server.bundles.receive(@handover(parcel), thanks)
     :call_off(parcel) => Server.bundles.call_off(@handover(parcel))
@@ -213,6 +220,7 @@ fn view_of(client: TestClient) -> List<Text> {
     lines.append(match_lines(it.family))
   }
 
+  lines.append(client.send(Server.blocks.list()).map(it => "{it.name} blocked"))
   lines.append(client.send(Server.bundles.list()).map(bundle_line))
   lines.push("requests {client.send(Server.partners.request_count())}")
   senders = client.send(Server.news.list()).map(it => Text(it.text.words().list()[1]))
