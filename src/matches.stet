@@ -7,6 +7,7 @@ import ./match_rule
 import ./matching { Match, Wearer }
 import ./partners
 import ./rows { BundleStage }
+import ./rules
 import ./state { State }
 
 // `name` is none unless the child is the user's or a partner's.
@@ -50,6 +51,13 @@ pub spec fn keeps_area_close(db: State, user_id: Str, family: OtherFamily) -> Bo
   }
 }
 
+// Both lists claim those two, so neither shows a neighborhood or a plan across a block.
+pub proof fn a_block_hides_a_family(db: State, user_id: Str, family: OtherFamily, today: Month) {
+  require rules.all_blocks_stand(db) and db.blocks.row((family.id, user_id)) is not none
+  require shows_only_matches(db, user_id, family, today) and keeps_area_close(db, user_id, family)
+  claim family.matches.is_empty() and family.area.is_empty()
+}
+
 spec fn is_true_match(
   db: State,
   user_id: Str,
@@ -64,6 +72,7 @@ spec fn is_true_match(
   }
 
   giver_id != receiver_id
+    and not db.either_blocks(user_id, other_id)
     and db.children.row(shown.giver.id) is some(giver)
     and db.children.row(shown.receiver.id) is some(receiver)
     and giver.family_id == giver_id

@@ -28,12 +28,13 @@ pub spec fn is_saved(db: State, wearer: Wearer) -> Bool {
     and child.wears.has(wearer.wear)
 }
 
-// Two saved children match, and just one of them is this family's.
+// Two saved children match, just one of them is this family's, and neither family blocks the other.
 pub spec fn is_match_for(db: State, family_id: Str, pair: Match, today: Month) -> Bool {
   is_saved(db, pair.giver)
     and is_saved(db, pair.receiver)
     and (pair.giver.family_id == family_id) != (pair.receiver.family_id == family_id)
     and is_match(pair.giver.wear, pair.receiver.wear, today)
+    and not db.either_blocks(pair.giver.family_id, pair.receiver.family_id)
 }
 
 pub fn for_family(db: State, family_id: Str, today: Month) -> List<Match> {
@@ -48,7 +49,10 @@ pub fn for_family(db: State, family_id: Str, today: Month) -> List<Match> {
 
   var found = List<Match>()
   for (id, child) in db.children_of(family_id) {
-    invariant every pair in found { is_match_for(db, family_id, pair, today) }
+    invariant every pair in found {
+      is_match_for(db, family_id, pair, today)
+        or db.either_blocks(pair.giver.family_id, pair.receiver.family_id)
+    }
 
     for one in as_wearers(id, child) {
       found.append(among(one, wearers_of(db, one.wear.size_id), today))

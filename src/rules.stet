@@ -1,7 +1,7 @@
 // What every change to the saved data has to obey. state.stet enforces these.
 import ../share/calendar { Month }
 import ./match_rule { is_match }
-import ./rows { BundleKey, Link, LinkStage }
+import ./rows { BundleKey, Link, LinkStage, link_key }
 import ./state { State }
 
 pub fn only_own_family(before: State, after: State, user_id: Str) -> Bool {
@@ -143,6 +143,28 @@ pub fn news_is_kept(before: State, after: State, user_id: Str) -> Bool {
   })
 }
 
+pub fn only_own_blocks(before: State, after: State, user_id: Str) -> Bool {
+  after.blocks.all_changes(before.blocks, (key, _, _) => key.0 == user_id)
+}
+
+pub fn no_news_from_the_blocked(before: State, after: State) -> Bool {
+  after.news.all_changes(before.news, (key, _, new_news) => {
+    news = new_news else return true
+    not before.blocks.has((key.0, news.from_id))
+  })
+}
+
+pub fn blocks_stand(before: State, after: State) -> Bool {
+  after.blocks.all_changes(before.blocks, (key, _, block) => {
+    block is none or not is_open(after.links.get(link_key(key.0, key.1)))
+  })
+    and after.links.all_changes(before.links, (key, _, link) => {
+      not is_open(link) or not after.either_blocks(key.0, key.1)
+    })
+}
+
+fn is_open(link: Link?) -> Bool { link is some(it) and it.stage is not :closed }
+
 pub fn open_promises_stand(before: State, after: State) -> Bool {
   after.bundles.all_changes(before.bundles, (key, _, new_bundle) => {
     bundle = new_bundle else return true
@@ -185,6 +207,16 @@ pub spec fn all_open_promises_stand(db: State) -> Bool {
   }
 }
 
+// A family has no request or partnership with one that it blocks, in either direction.
+pub spec fn all_blocks_stand(db: State) -> Bool {
+  every key: (Text, Text) {
+    if db.blocks.row(key) is not none {
+      db.links.row(link_key(key.0, key.1))?.stage is none | some(:closed)
+    }
+  }
+}
+
 pub proof fn a_new_server_starts_well() {
+  claim all_blocks_stand(State {})
   claim all_sizes_exist(State {}) and all_open_promises_stand(State {})
 }

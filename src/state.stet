@@ -139,9 +139,22 @@ pub State is saved_state.Stored {
     )
     proved require kept_history
 
+    kept_blocks = tx.keeps_rule(
+      "only a family makes or lifts its own block",
+      rules.only_own_blocks(before, after, tx.user_id),
+    )
+    proved require kept_blocks
+
+    kept_peace = tx.keeps_rule(
+      "a family gets no news from one that it blocks",
+      rules.no_news_from_the_blocked(before, after),
+    )
+    proved require kept_peace
+
     // No change trips the guards in `invariants`, since each keeps these true by itself.
     if not tx.skips_proof {
       proved require if rules.all_sizes_exist(before) { rules.all_sizes_exist(after) }
+      proved require if rules.all_blocks_stand(before) { rules.all_blocks_stand(after) }
       proved require if rules.all_open_promises_stand(before) {
         rules.all_open_promises_stand(after)
       }
@@ -155,10 +168,15 @@ pub State is saved_state.Stored {
       "an open promise has its partners and children",
       rules.open_promises_stand(before, after),
     )
+    checks.guard_rule("a block leaves no request or partnership", rules.blocks_stand(before, after))
 
     // The guards only look at the rows that changed, and at indexes. These say that that's enough.
     proved require if rules.all_sizes_exist(before) and checks.have_passed() {
       rules.all_sizes_exist(after)
+    }
+
+    proved require if rules.all_blocks_stand(before) and checks.have_passed() {
+      rules.all_blocks_stand(after)
     }
 
     proved require if rules.all_open_promises_stand(before) and checks.have_passed() {

@@ -285,3 +285,44 @@ test "only a coordinator takes a family out of matching" {
   expect is_allowed("cora", :coordinator, db => db.away.put("ann", Moment.epoch()))
   expect not is_allowed("bo", db => db.away.put("ann", Moment.epoch()))
 }
+
+fn with_block(by: Str, other: Str) -> State {
+  var sample = sample_state()
+  sample.blocks.put((by, other), Moment.epoch())
+  sample
+}
+
+test "only a family makes or lifts its own block" {
+  (user, blocked) = (each("ann", "di", "cy"), with_block("ann", "di"))
+  expect is_allowed(user, :admin, db => db.blocks.put(("ann", "di"), Moment.epoch()))
+    == (user == "ann")
+  expect is_allowed(user, :admin, from: blocked, db => db.blocks.remove(("ann", "di")))
+    == (user == "ann")
+}
+
+test "a family gets no news from one that it blocks" {
+  from_di = News { from_id: "di", event: :arrived("4"), at: Moment.epoch() }
+  expect not is_allowed(
+    "di",
+    from: with_block("ann", "di"),
+    db => db.news.put(("ann", "1"), from_di),
+  )
+  expect is_allowed("di", from: with_block("di", "ann"), db => db.news.put(("ann", "1"), from_di))
+}
+
+test "a block leaves no request or partnership" {
+  for (by, other) in [("ann", "bo"), ("bo", "ann"), ("ann", "cy"), ("cy", "ann")] {
+    expect not is_allowed(by, db => db.blocks.put((by, other), Moment.epoch()))
+    expect not rules.blocks_stand(State {}, with_block(by, other))
+  }
+
+  expect is_allowed("cy", db => db.blocks.put(("cy", "bo"), Moment.epoch()))
+  expect rules.blocks_stand(State {}, with_block("cy", "bo"))
+  for (by, other) in [("ann", "di"), ("di", "ann")] {
+    expect not is_allowed(
+      by,
+      from: with_block("ann", "di"),
+      db => set_link(edit db, by, other, :asked),
+    )
+  }
+}
