@@ -69,6 +69,14 @@ fn queue_if_due(edit db: State, edit tx: Tx, key: (Text, Text)) {
 
 // The 24 hours start when the relay has taken the mail, which may be long after it was queued.
 fn finish(edit db: State, edit tx: Tx, letter: Letter, was_sent: Bool) {
+  // Only a mail starts the 24 hours, and the news that wasn't in this letter is still to go.
+  spec key = (letter.family_id, letter.sender_id)
+  claim if (old db).mailings.row(key) is some(earlier) {
+    db.mailings.row(key) is some(later)
+      and later.quiet_until == if was_sent { tx.now + 24h } else { earlier.quiet_until }
+      and every id in earlier.unmailed { later.unmailed.has(id) != letter.news_ids.has(id) }
+  }
+
   _ = db.mailings.update((letter.family_id, letter.sender_id), mailing => {
     mailing.unmailed.retain(id => not letter.news_ids.has(id))
     mailing.is_sending = false

@@ -143,6 +143,17 @@ pub fn news_is_kept(before: State, after: State, user_id: Str) -> Bool {
   })
 }
 
+// A letter is only queued once the 24 hours are over, and they can only be started afresh.
+pub fn letters_wait_a_day(before: State, after: State, now: Moment) -> Bool {
+  after.mailings.all_changes(before.mailings, (_, old_mailing, new_mailing) => {
+    later = new_mailing else return false
+    earlier = old_mailing else return true
+    is_queued = later.is_sending and not earlier.is_sending
+    (not is_queued or now >= earlier.quiet_until)
+      and (later.quiet_until == earlier.quiet_until or later.quiet_until == now + 24h)
+  })
+}
+
 pub fn only_own_blocks(before: State, after: State, user_id: Str) -> Bool {
   after.blocks.all_changes(before.blocks, (key, _, _) => key.0 == user_id)
 }

@@ -139,6 +139,12 @@ pub State is saved_state.Stored {
     )
     proved require kept_history
 
+    kept_pace = tx.keeps_rule(
+      "a letter waits until 24 hours after the last mail about its sender",
+      rules.letters_wait_a_day(before, after, tx.now),
+    )
+    proved require kept_pace
+
     kept_blocks = tx.keeps_rule(
       "only a family makes or lifts its own block",
       rules.only_own_blocks(before, after, tx.user_id),

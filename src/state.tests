@@ -286,6 +286,24 @@ test "only a coordinator takes a family out of matching" {
   expect not is_allowed("bo", db => db.away.put("ann", Moment.epoch()))
 }
 
+test "a letter waits until 24 hours after the last mail about its sender" {
+  key: (Text, Text) = ("bo", "ann")
+  now = Moment.epoch()
+  (was_sending, wait_left) = (each(false, true), each(0s, 1ms))
+  mailing = Mailing { is_sending: was_sending, quiet_until: now + wait_left }
+  var mailed = sample_state()
+  mailed.mailings.put(key, mailing)
+  expect not is_allowed("bo", from: mailed, db => db.mailings.remove(key))
+
+  queued = Mailing { ..mailing, is_sending: true }
+  expect is_allowed("ann", from: mailed, db => db.mailings.put(key, queued))
+    == (was_sending or wait_left == 0s)
+  for quiet_until in [now - 1h, now + 23h, now + 24h] {
+    expect is_allowed("", from: mailed, db => db.mailings.put(key, Mailing { quiet_until }))
+      == (quiet_until == now + 24h)
+  }
+}
+
 fn with_block(by: Str, other: Str) -> State {
   var sample = sample_state()
   sample.blocks.put((by, other), Moment.epoch())
