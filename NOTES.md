@@ -1,8 +1,7 @@
 # Notes
 
 ## Open questions
-- **Should a block hide a family from a coordinator's table?** A coordinator can have a family, and that family can be blocked. The table still shows them the blocker's children who have no partner, with the neighborhood and two sizes. We say that a block is between families, and doesn't limit a coordinator's job. Hiding those rows would leave the children without help, and give the block away.
-- **Is held news mailed if mail was turned off, and then on again, before the 24 hours ended?** We say yes, and the same for a family that was disabled and enabled again. What counts is how things stand when the mail is due.
+- **If the relay is down on the first, who gets that month's reminder mail?** We say a family that could have had one at 09:00 on the first, and still can when the relay is back, whatever happened in between. One whose first reminder came during the outage, or that turned mail on during it, waits for next month, as it would with no outage.
 
 ## Rules that always hold
 
@@ -17,7 +16,7 @@
 - A family that has been turned down, or whose partner has ended it, can't ask again. The other family can, and taking that request back leaves things as they were before it. If each has said no, the latest no is the one that counts.
 
 ### Blocks
-- While you block a family, it can't be your partner, ask you, send you news, or see your neighborhood or any of your children's plans.
+- While you block a family, it can't be your partner, ask you, send you news, or see your neighborhood or any of your children's plans. A block is between families, so it doesn't limit either of a coordinator's lists.
 - While either blocks the other, their children don't match, on their screens or in the coordinator's table.
 - Only you can make or lift your block, and the blocked family isn't told of it.
 
@@ -29,8 +28,12 @@
 - No promise stays open between families who aren't partners, or for a child who has been removed.
 
 ### Mail
-- A family gets at most one mail in 24 hours about any one other family.
+- A family gets at most one news mail in 24 hours about any one other family.
 - No news goes unmailed, except as listed below.
+- A family gets at most one reminder mail for each month, whatever restarts or fails, and misses none except as listed below. A repeat under one message id counts as one.
+
+### Reminders
+- A reminder is true when it's shown or sent, and tells a family nothing that its other screens don't.
 
 ### Who sees and changes what
 - A visitor sees nothing but the welcome page.
@@ -39,7 +42,7 @@
 - A family that's neither a partner nor a match sees no more than your family name, and that only on a request, a closed link, a bundle or a piece of news between you, or in its list of blocked families.
 - Only your partners see how to reach you. Only they and the coordinators see your children's names.
 - Only the two families see a request's message or a bundle's notes. A family sees only its own requests, partners and news, and no third family can remove a piece of that news.
-- Only a coordinator changes the size list, and sees which children have no partner. A coordinator can have a family too, and has no say over anyone else's promises.
+- Only a coordinator changes the size list, and sees which children have no partner or need clothes. The list of clothes needed never names a giver. A coordinator can have a family too, and has no say over anyone else's promises.
 - A size that's in a child's plan or in a bundle is never removed from the list.
 
 ## Other rules that a user would notice
@@ -66,7 +69,24 @@
 - A disabled family matches nobody and is left out of the coordinator's table. Its partners are told on their screens, and its promises stay until they call them off.
 - A family sees its 30 newest pieces of news from each other family, until it clears them.
 - News is mailed at once if the family has had no mail about that sender in the last 24 hours, whether or not they've cleared their news. Otherwise it's held. Within ten minutes of those 24 hours ending, one mail gives all that's held from that sender, oldest first, a line each, and starts a new 24 hours.
-- A mail leaves out news that has been cleared, or has dropped out of the 30. There's no mail if nothing is left, or if by then the family has turned mail off or been disabled, and no new 24 hours start. Blocking the sender drops all that's held from them, even if the block is soon lifted.
+- A mail leaves out news that has been cleared, or has dropped out of the 30. There's no mail if nothing is left, or if by then the family has turned mail off or been disabled, and no new 24 hours start. What counts is how things stand when the mail is due, so held news is mailed if mail was turned off and on again before then, or the family was disabled and enabled. Blocking the sender drops all that's held from them, even if the block is soon lifted.
 - News that came while mail was off isn't mailed later. Nor is any from a release that didn't hold news, even if its mail was still waiting for the relay. That release's last mail starts 24 hours too, as far as the news that's still kept shows when it went.
 - If the relay is down or refuses a mail, it's tried again until it goes or there's nothing left to say. The 24 hours start when it goes, and later news from that sender waits behind it.
 - Mail about a request, or about taking one back, names nobody. In other mail, each line break or other control character in a name or a size becomes a space. A carriage return and a line feed together are one break, and marks that change the direction of text count as control characters.
+
+### Reminders
+Reminders follow from how things stand. They can't be cleared, and go once they stop being true. "Soon" means this month or the next three. There's one for each promise, bundle, size or plan below, in this order, then by the size list, then by the month in its words.
+
+1. To both families, for an open promise that the Bundles screen says no longer lines up, in place of 2 and 3: "The promise of size 4 no longer lines up." That includes a promise whose other family is disabled.
+2. To the giver of an open promise, from the month it's outgrown: "Size 4 is ready to pass on, and is needed from Sep 2027."
+3. To its receiver, from the month it's needed: "Size 4 is needed now, and hasn't been passed on."
+4. To the receiver of a bundle that isn't marked as arrived, in the three months after the one it was passed on in, unless they block the giver: "Has size 4 arrived?"
+5. For a size that could be promised to a partner, in the month it's outgrown and the next two: "Size 4 is outgrown, and a partner could use it."
+6. For a size that a child moves into soon, with no bundle for them that's passed on, has arrived or lines up: "Nothing is coming in size 4, needed from Sep 2027." If the family's Matches or Partners screen shows a giver for it, "You have a match for it." is added.
+7. For a plan whose last size is outgrown soon, and isn't the list's largest: "A plan ends with size 2 in Jul 2027. Add the next size."
+
+- Home lists them, each with the family's own child's name, unless that child has been removed. 1 to 4 also have the other family's name, and link to Bundles. 5 links to Partners, and 7 to the child's plan. 6 links to Partners if that screen shows a giver for it, and otherwise to Matches.
+- On the first of each month, between 09:00 and 10:00 UTC, each family that has reminders gets one mail, "Your hand-me-downs this month", with a line each and the usual footer. It names no family or child, and neither waits for nor starts any 24 hours. There's none for the month in which a release with reminders first runs.
+- A family that then has no reminders, has mail off or is disabled gets none that month. The one mail setting covers news and reminders.
+- If the server or the relay is down, the mail goes within an hour of their return, with what's true then. One that the relay refuses is tried again too. A month that has ended isn't made up.
+- The coordinator's "Clothes needed" has a row for each reminder 3 ("Not passed on") or 6 ("Nothing coming"), and leaves out disabled families. It gives the child, family, email, size and month needed, by month and then child's name, whatever its capitals or accents.
