@@ -28,7 +28,7 @@ pub fn own_links(db: State, user: User) -> List<(Text, Link)> {
 }
 
 pub fn own_bundles(db: State, user: User) -> List<(BundleKey, Bundle)> {
-  db.bundles.all_with_key(it => it.family, user.id).to_list()
+  db.bundles_of(user.id)
 }
 
 // Oldest first.

@@ -125,7 +125,7 @@ fn shown(db: State, user: User, key: BundleKey, bundle: Bundle, today: Month) ->
   }
 }
 
-fn trouble_with(given: Wear?, needed: Wear?, is_away: Bool, today: Month) -> Trouble? {
+pub fn trouble_with(given: Wear?, needed: Wear?, is_away: Bool, today: Month) -> Trouble? {
   if is_away { return :account_closed }
   (some(worn), some(wanted)) = (given, needed) else return :not_in_plan
   :misfit(try match_rule.misfit(worn, wanted, today))

@@ -10,6 +10,7 @@ import ./news
 import ./partners { connection, seen_tie, suggested_id }
 import ./people { id_of, invited }
 import ./promises { Offer }
+import ./reminders
 import ./sizes
 import ./matches
 
@@ -102,6 +103,7 @@ fn look_around(outsider: TestClient) {
   _ = outsider.send(Server.bundles.list())
   _ = outsider.send(Server.news.list())
   _ = outsider.send(Server.blocks.list())
+  _ = outsider.send(Server.reminders.list())
 }
 
 // The Cedars go through a block and each kind of request with this family, and are left waiting for

@@ -14,6 +14,7 @@ import ./overview
 import ./partners
 import ./people
 import ./promises
+import ./reminders
 import ./reset
 import ./sizes
 import ./state { database }
@@ -38,6 +39,7 @@ pub fn add(edit router: backend.Router) {
   partners.add_routes(edit router)
   people.add_routes(edit router)
   promises.add_routes(edit router)
+  reminders.add_routes(edit router)
   reset.add_routes(edit router)
   sizes.add_routes(edit router)
   backend.add_sign_out(edit router, database)

@@ -200,6 +200,11 @@ pub fn State.children_of(self, family_id: Str) -> List<(Text, Child)> {
   @children.all_with_key(it => it.family, family_id).to_list()
 }
 
+// Those that it gives or gets.
+pub fn State.bundles_of(self, family_id: Str) -> List<(BundleKey, Bundle)> {
+  @bundles.all_with_key(it => it.family, family_id).to_list()
+}
+
 pub fn State.is_size_used(self, size_id: Str) -> Bool {
   @children.count_by(it => it.size, size_id) > 0 or @bundles.count_by(it => it.size, size_id) > 0
 }

@@ -1,0 +1,131 @@
+import calls { Seen }
+import time
+import server/scenarios { TestClient, wait }
+import ./account { signed_in }
+import ./blocks
+import ./bundles { seen_bundle }
+import ./children { add_child, change_plan }
+import ./families { family }
+import ./main { play }
+import ./partners { become_partners, connection }
+import ./people { disable }
+import ./promises { promise_to }
+import ./sizes { SizeDetails }
+
+pub const out_of_line = "The promise of size 4 no longer lines up."
+pub const ready = "Size 4 is ready to pass on, and is needed from Sep 2027."
+pub const needed_now = "Size 4 is needed now, and hasn't been passed on."
+pub const has_it_arrived = "Has size 4 arrived?"
+
+// Ada Ash outgrows size 4 in June, and Ben Birch and Cal Cedar need it from September. The Ashes
+// and the Birches are partners.
+pub fn play_in_town(is_promised: Bool = true, scene: fn()) {
+  play(() => {
+    admin = signed_in("admin")
+    for label in ["2", "3", "4"] { admin.send(Server.sizes.add(SizeDetails { label })) }
+    (ash, birch) = (family("Ash"), family("Birch"))
+    _ = add_child(ash, "Ada", "2026-09 4 2027-06")
+    _ = add_child(birch, "Ben", "2027-09 4 2028-09")
+    _ = add_child(family("Cedar"), "Cal", "2027-09 4 2028-09")
+    become_partners(birch, ash)
+    if is_promised { promise_to(ash, "Birch") }
+    scene()
+  })
+}
+
+// Takes a time in UTC, such as "2027-06-01 12:00". Sessions don't last for months, so the helpers
+// below sign in afresh.
+pub fn wait_for_date(written: Str) {
+  moment = time.parse("{written.replace(" ", "T")}:00Z") else panic("not a time")
+  wait(moment - Clock.now(), jumps: 4)
+}
+
+pub fn reminded(name: Str) -> List<Text> {
+  signed_in(name).send(Server.reminders.list()).map(it => it.text)
+}
+
+// Changes the plan of the family's first child.
+pub fn replan(name: Str, plan: Str) {
+  parent = signed_in(name)
+  change_plan(parent, parent.send(Server.children.mine())[0].id, plan)
+}
+
+pub fn pass_on(name: Str) {
+  parent = signed_in(name)
+  parent.send(Server.bundles.pass_on(seen_bundle(parent), ""))
+}
+
+pub fn receive(name: Str) {
+  parent = signed_in(name)
+  parent.send(Server.bundles.receive(seen_bundle(parent), ""))
+}
+
+pub fn block(name: Str, other: Str) {
+  parent = signed_in(name)
+  parent.send(Server.blocks.block(connection(parent, other).family.id))
+}
+
+fn remove_first_child(parent: TestClient) {
+  parent.send(Server.children.remove(Seen.of(parent.send(Server.children.mine())[0])))
+}
+
+// ## Promises and bundles
+
+test "a promise reminds its giver once it's outgrown, and its receiver once it's needed"
+    with scenarios {
+  play_in_town(() => {
+    months: [(Str, List<Text>, List<Text>)] = [
+      ("2027-05-31 23:59", [], []),
+      ("2027-06-01 00:00", [ready], []),
+      ("2027-08-31 23:59", [ready], []),
+      ("2027-09-01 00:00", [ready], [needed_now]),
+      ("2028-05-31 23:59", [ready], [needed_now]),
+      ("2028-06-01 00:00", [out_of_line], [out_of_line]),
+    ]
+
+    for (date, for_ash, for_birch) in months {
+      wait_for_date(date)
+      expect reminded("Ash") == for_ash and reminded("Birch") == for_birch
+    }
+  })
+}
+
+test "a promise to a disabled family no longer lines up, until they're back" with scenarios {
+  play_in_town(() => {
+    wait_for_date("2027-06-10 12:00")
+    disable("Birch")
+    expect reminded("Ash") == [out_of_line]
+    disable("Birch", false)
+    expect reminded("Ash") == [ready]
+  })
+}
+
+test "the receiver is asked whether it has arrived, in the three months after it was passed on"
+    with scenarios {
+  play_in_town(() => {
+    wait_for_date("2027-06-20 12:00")
+    pass_on("Ash")
+    months: [(Str, List<Text>)] = [
+      ("2027-06-30 23:59", []),
+      ("2027-07-01 00:00", [has_it_arrived]),
+      ("2027-09-30 23:59", [has_it_arrived]),
+      ("2027-10-01 00:00", []),
+    ]
+
+    for (date, for_birch) in months {
+      wait_for_date(date)
+      expect reminded("Ash").is_empty() and reminded("Birch") == for_birch
+    }
+  })
+}
+
+test "a bundle is still asked about once its child is removed, without their name" with scenarios {
+  play_in_town(() => {
+    pass_on("Ash")
+    wait_for_date("2027-04-05 12:00")
+    birch = signed_in("Birch")
+    remove_first_child(birch)
+    expect birch.send(Server.reminders.list()).map(it => (it.text, it.child, it.other_family))
+      == [(has_it_arrived, none, some("Ash"))]
+  })
+}
