@@ -49,17 +49,17 @@ pub fn for_family(db: State, family_id: Str, today: Month) -> List<Match> {
 
   var found = List<Match>()
   for (id, child) in db.children_of(family_id) {
-    invariant every pair in found {
-      is_match_for(db, family_id, pair, today)
-        or db.either_blocks(pair.giver.family_id, pair.receiver.family_id)
-    }
+    invariant every pair in found { is_match_for(db, family_id, pair, today) }
 
-    for one in as_wearers(id, child) {
-      found.append(among(one, wearers_of(db, one.wear.size_id), today))
-    }
+    for one in as_wearers(id, child) { found.append(for_wearer(db, one, today)) }
   }
 
-  found.filter(pair => {
+  found
+}
+
+// The matches of one child in one size.
+pub fn for_wearer(db: State, one: Wearer, today: Month) -> List<Match> {
+  among(one, wearers_of(db, one.wear.size_id), today).filter(pair => {
     is_available(db, pair) and not db.either_blocks(pair.giver.family_id, pair.receiver.family_id)
   })
 }

@@ -5,10 +5,19 @@ import ../share/calendar { Month }
 import ../share/plans { Wear }
 import ./access
 import ./bundles
+import ./matching { Wearer }
+import ./partners
 import ./rows { Bundle, BundleKey }
 import ./state { State }
 
-pub type Point = out_of_line | ready(needed: Month) | not_passed_on(needed: Month) | has_it_arrived
+pub type Point =
+  | out_of_line
+  | ready(needed: Month)
+  | not_passed_on(needed: Month)
+  | has_it_arrived
+  | could_promise
+  | nothing_coming(needed: Month)
+  | plan_ends(until: Month)
 
 // The child is the family's own. `other_id` is the other family, if this is about a bundle.
 pub data Reminder { point: Point, child_id: Text, size_id: Text, other_id: Text? = none }
@@ -17,6 +26,10 @@ pub data Reminder { point: Point, child_id: Text, size_id: Text, other_id: Text?
 
 pub fn for_family(db: State, family_id: Str, today: Month) -> List<Reminder> {
   found = about_bundles(db, family_id, today)
+    + about_outgrown(db, family_id, today)
+    + about_needs(db, family_id, today)
+    + about_plans(db, family_id, today)
+
   found.sorted_by(it => {
     (rank, month) = order_of(it.point)
     (rank, position_of(db, it.size_id), month)
@@ -30,6 +43,9 @@ fn order_of(point: Point) -> (Int, Int) {
     :ready(needed) => (2, needed)
     :not_passed_on(_) => (3, 0)
     :has_it_arrived => (4, 0)
+    :could_promise => (5, 0)
+    :nothing_coming(needed) => (6, needed)
+    :plan_ends(until) => (7, until)
   }
 }
 
@@ -80,10 +96,62 @@ fn lined_up(
   (try given, try needed)
 }
 
+fn about_outgrown(db: State, family_id: Str, today: Month) -> List<Reminder> {
+  wearers_in(db, family_id)
+    .filter(one => 0 <= today - one.wear.until <= 2 and could_promise(db, one, today))
+    .map(one => about(one, :could_promise))
+}
+
+fn could_promise(db: State, one: Wearer, today: Month) -> Bool {
+  not db.bundles.has((one.child_id, one.wear.size_id))
+    and matching.for_wearer(db, one, today).any(pair => {
+      pair.giver == one and db.are_partners(one.family_id, pair.receiver.family_id)
+    })
+}
+
+fn about_needs(db: State, family_id: Str, today: Month) -> List<Reminder> {
+  wearers_in(db, family_id)
+    .filter(one => is_soon(one.wear.from, today) and not is_provided_for(db, one, today))
+    .map(one => about(one, :nothing_coming(one.wear.from)))
+}
+
+fn is_provided_for(db: State, one: Wearer, today: Month) -> Bool {
+  db.bundles_of(one.family_id).any(((key, bundle)) => {
+    bundle.receiver_child_id == one.child_id
+      and key.1 == one.wear.size_id
+      and (bundle.stage is not :promised
+        or lined_up(db, one.family_id, key, bundle, today) is not none)
+  })
+}
+
+fn about_plans(db: State, family_id: Str, today: Month) -> List<Reminder> {
+  db.children_of(family_id).filter_map(((child_id, child)) => {
+    last = child.wears[child.wears.size - 1]
+    if not is_soon(last.until, today) or is_largest(db, last.size_id) { return none }
+    Reminder { point: :plan_ends(last.until), child_id, size_id: last.size_id }
+  })
+}
+
+fn is_largest(db: State, size_id: Str) -> Bool {
+  position = position_of(db, size_id)
+  db.sizes.all().values().all(size => size.position <= position)
+}
+
+fn is_soon(month: Month, today: Month) -> Bool { 0 <= month - today <= 3 }
+
+// Each size of each of the family's children.
+fn wearers_in(db: State, family_id: Str) -> List<Wearer> {
+  db.children_of(family_id).flat_map(((id, child)) => matching.as_wearers(id, child))
+}
+
+fn about(one: Wearer, point: Point) -> Reminder {
+  Reminder { point, child_id: one.child_id, size_id: one.wear.size_id }
+}
+
 // ## What they say
 
 // Where a reminder is dealt with.
-pub type Screen = bundles
+pub type Screen = bundles | partners | matches | plan
 
 // `child` is none if they've been removed.
 pub data ShownReminder {
@@ -95,8 +163,9 @@ pub data ShownReminder {
 }
 
 export query list(user: User, db: State, now: Now) -> List<ShownReminder> {
-  for_family(db, user.id, calendar.month_at(now)).map(reminder => {
-    (text, screen) = explain(db, reminder)
+  today = calendar.month_at(now)
+  for_family(db, user.id, today).map(reminder => {
+    (text, screen) = explain(db, reminder, today)
     ShownReminder {
       text,
       child_id: reminder.child_id,
@@ -108,7 +177,7 @@ export query list(user: User, db: State, now: Now) -> List<ShownReminder> {
 }
 
 // The words name no family or child, since they're mailed too.
-pub fn explain(db: State, reminder: Reminder) -> (Text, Screen) {
+pub fn explain(db: State, reminder: Reminder, today: Month) -> (Text, Screen) {
   size = db.size_label(reminder.size_id)
   match reminder.point {
     :out_of_line => ("The promise of size {size} no longer lines up.", :bundles)
@@ -116,5 +185,26 @@ pub fn explain(db: State, reminder: Reminder) -> (Text, Screen) {
       ("Size {size} is ready to pass on, and is needed from {calendar.name(needed)}.", :bundles)
     :not_passed_on(_) => ("Size {size} is needed now, and hasn't been passed on.", :bundles)
     :has_it_arrived => ("Has size {size} arrived?", :bundles)
+    :could_promise => ("Size {size} is outgrown, and a partner could use it.", :partners)
+    :nothing_coming(needed) => {
+      text: Text = "Nothing is coming in size {size}, needed from {calendar.name(needed)}."
+      screen = screen_with_giver(db, reminder, today) else return (text, :matches)
+      ("{text} You have a match for it.", screen)
+    }
+    :plan_ends(until) =>
+      ("A plan ends with size {size} in {calendar.name(until)}. Add the next size.", :plan)
   }
+}
+
+// Neither screen shows a family that has said no.
+fn screen_with_giver(db: State, reminder: Reminder, today: Month) -> Screen? {
+  child = try db.children.get(reminder.child_id)
+  wear = try child.wear_of(reminder.size_id)
+  one = Wearer { child_id: reminder.child_id, family_id: child.family_id, wear }
+  standings = matching.for_wearer(db, one, today)
+    .filter(pair => pair.receiver == one)
+    .map(pair => partners.standing(db, one.family_id, pair.giver.family_id))
+
+  if standings.any(it => it is not :strangers | :they_closed) { return :partners }
+  if standings.has(:strangers) { :matches } else { none }
 }

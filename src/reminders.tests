@@ -7,15 +7,22 @@ import ./bundles { seen_bundle }
 import ./children { add_child, change_plan }
 import ./families { family }
 import ./main { play }
-import ./partners { become_partners, connection }
+import ./partners { become_partners, connection, seen_tie, suggested_id }
 import ./people { disable }
 import ./promises { promise_to }
-import ./sizes { SizeDetails }
+import ./sizes { SizeDetails, size_named }
 
 pub const out_of_line = "The promise of size 4 no longer lines up."
 pub const ready = "Size 4 is ready to pass on, and is needed from Sep 2027."
 pub const needed_now = "Size 4 is needed now, and hasn't been passed on."
 pub const has_it_arrived = "Has size 4 arrived?"
+pub const could_use = "Size 4 is outgrown, and a partner could use it."
+pub const nothing_coming = "Nothing is coming in size 4, needed from Sep 2027."
+
+pub const with_a_match =
+  "Nothing is coming in size 4, needed from Sep 2027. You have a match for it."
+
+pub const plan_ends = "A plan ends with size 2 in Jul 2027. Add the next size."
 
 // Ada Ash outgrows size 4 in June, and Ben Birch and Cal Cedar need it from September. The Ashes
 // and the Birches are partners.
@@ -127,5 +134,115 @@ test "a bundle is still asked about once its child is removed, without their nam
     remove_first_child(birch)
     expect birch.send(Server.reminders.list()).map(it => (it.text, it.child, it.other_family))
       == [(has_it_arrived, none, some("Ash"))]
+  })
+}
+
+// ## Sizes and plans
+
+test "an outgrown size that two partners could use has one reminder, for three months"
+    with scenarios {
+  play_in_town(is_promised: false, () => {
+    become_partners(signed_in("Cedar"), signed_in("Ash"))
+    months: [(Str, List<Text>)] = [
+      ("2027-05-31 23:59", []),
+      ("2027-06-01 00:00", [could_use]),
+      ("2027-08-31 23:59", [could_use]),
+      ("2027-09-01 00:00", []),
+    ]
+
+    for (date, for_ash) in months {
+      wait_for_date(date)
+      expect reminded("Ash") == for_ash
+    }
+  })
+}
+
+test "a size isn't on offer to a stranger, or to a partner who is disabled" with scenarios {
+  play_in_town(is_promised: false, () => {
+    wait_for_date("2027-06-10 12:00")
+    disable("Birch")
+    expect reminded("Ash").is_empty()
+  })
+}
+
+test "a family is told of a match just while one of its screens shows the giver" with scenarios {
+  play_in_town(is_promised: false, () => {
+    wait_for_date("2027-06-10 12:00")
+    (ash, birch, cedar) = (signed_in("Ash"), signed_in("Birch"), signed_in("Cedar"))
+    expect places(cedar) == [(with_a_match, :matches)]
+    cedar.send(Server.partners.ask(suggested_id(cedar, "Ash"), ""))
+    expect places(cedar) == [(with_a_match, :partners)]
+    ash.send(Server.partners.answer(seen_tie(ash, "Cedar"), false))
+    expect places(cedar) == [(nothing_coming, :matches)]
+
+    // The family that ends it can still ask again.
+    birch.send(Server.partners.end(seen_tie(birch, "Ash")))
+    expect places(birch) == [(with_a_match, :partners)]
+    block("Birch", "Ash")
+    expect places(birch) == [(nothing_coming, :matches)]
+  })
+}
+
+fn places(parent: TestClient) -> List<(Text, Screen)> {
+  parent.send(Server.reminders.list()).map(it => (it.text, it.screen))
+}
+
+test "a bundle provides for its own child and size, and not for a sister or the next size"
+    with scenarios {
+  play_in_town(() => {
+    replan("Birch", "2027-07 3 2027-09 4 2028-09")
+    _ = add_child(signed_in("Birch"), "Bea", "2027-09 4 2028-09")
+    wait_for_date("2027-06-10 12:00")
+    expect signed_in("Birch").send(Server.reminders.list()).map(it => (it.text, it.child)) == [
+      ("Nothing is coming in size 3, needed from Jul 2027.", some("Ben")),
+      (nothing_coming, some("Bea")),
+    ]
+  })
+}
+
+test "a plan that ends soon has a reminder, unless its last size is the list's largest"
+    with scenarios {
+  play_in_town(() => {
+    _ = add_child(family("Dale"), "Dee", "2027-01 2 2027-07")
+    months: [(Str, List<Text>)] = [
+      ("2027-03-31 23:59", []),
+      ("2027-04-01 00:00", [plan_ends]),
+      ("2027-07-31 23:50", [plan_ends]),
+    ]
+
+    for (date, for_dale) in months {
+      wait_for_date(date)
+      expect reminded("Dale") == for_dale
+    }
+
+    admin = signed_in("admin")
+    admin.send(Server.sizes.move(size_named(admin, "2").id, none))
+    expect reminded("Dale").is_empty()
+    admin.send(Server.sizes.add(SizeDetails { label: "10" }))
+    expect reminded("Dale") == [plan_ends]
+    wait_for_date("2027-08-01 00:00")
+    expect reminded("Dale").is_empty()
+  })
+}
+
+// The children are added in another order, and size 10 comes first by the alphabet and by its
+// month.
+test "reminders go by their kind, then by the size list, then by the month" with scenarios {
+  play_in_town(() => {
+    signed_in("admin").send(Server.sizes.add(SizeDetails { label: "10" }))
+    ash = signed_in("Ash")
+    _ = add_child(ash, "Al", "2027-06 10 2028-06")
+    _ = add_child(ash, "Amy", "2027-08 2 2027-09")
+    _ = add_child(ash, "Art", "2027-07 2 2027-08")
+    wait_for_date("2027-06-10 12:00")
+    expect reminded("Ash") == [
+      ready,
+      "Nothing is coming in size 2, needed from Jul 2027.",
+      "Nothing is coming in size 2, needed from Aug 2027.",
+      "Nothing is coming in size 10, needed from Jun 2027.",
+      "A plan ends with size 2 in Aug 2027. Add the next size.",
+      "A plan ends with size 2 in Sep 2027. Add the next size.",
+      "A plan ends with size 4 in Jun 2027. Add the next size.",
+    ]
   })
 }
