@@ -1,6 +1,7 @@
 import calls { Seen }
+import test_tabs { BrowserTab, css }
 import time
-import server/scenarios { TestClient, wait }
+import server/scenarios { TestClient, becomes_true, wait }
 import ./account { signed_in }
 import ./blocks
 import ./bundles { seen_bundle }
@@ -244,5 +245,45 @@ test "reminders go by their kind, then by the size list, then by the month" with
       "A plan ends with size 2 in Sep 2027. Add the next size.",
       "A plan ends with size 4 in Jun 2027. Add the next size.",
     ]
+  })
+}
+
+// ## On Home
+
+fn on_home(tab: BrowserTab) -> List<Text> { tab.texts(css(".reminders span, .reminders small")) }
+
+test "Home follows a promise at once, with the child's name and the other family's"
+    with scenarios, test_tabs {
+  play_in_town(is_promised: false, () => {
+    wait_for_date("2027-06-01 12:00")
+    ash = signed_in("Ash")
+    (giver, birch, cedar) =
+      (ash.open_tab("/"), signed_in("Birch").open_tab("/"), signed_in("Cedar").open_tab("/"))
+    expect on_home(giver) == [could_use, "Ada"]
+    expect on_home(birch) == [with_a_match, "Ben"] and on_home(cedar) == [with_a_match, "Cal"]
+    expect [giver, birch, cedar].map(tab => tab.attribute(css(".reminders a"), "href") else "")
+      == ["/partners", "/partners", "/matches"]
+
+    promise_to(ash, "Birch")
+    expect becomes_true(5s, () => on_home(cedar) == [nothing_coming, "Cal"])
+    expect on_home(giver) == [ready, "Ada · The Birch family"]
+    expect not birch.is_visible("Reminders")
+    giver.click(css(".reminders a"))
+    expect giver.is_enabled("Pass on size 4 for Birch")
+  })
+}
+
+test "a plan's reminder leads to that plan, and goes once the next size is added"
+    with scenarios, test_tabs {
+  play_in_town(() => {
+    dee = add_child(family("Dale"), "Dee", "2027-01 2 2027-07")
+    wait_for_date("2027-04-02 12:00")
+    tab = signed_in("Dale").open_tab("/")
+    expect on_home(tab) == [plan_ends, "Dee"]
+    tab.click(css(".reminders a"))
+    expect tab.address() == "/children/{dee}"
+    replan("Dale", "2027-01 2 2027-07 3 2028-07")
+    tab.click("Home")
+    expect on_home(tab) == ["Nothing is coming in size 3, needed from Jul 2027.", "Dee"]
   })
 }

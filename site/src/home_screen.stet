@@ -6,12 +6,14 @@ import ../../src/families
 import ../../src/matches
 import ../../src/news
 import ../../src/partners
+import ../../src/reminders
 import ../../src/sizes
 import ./child_card { ChildCard }
 import ./family_form { Introduction }
 import ./layout { Shell }
 import ./news_card { NewsCard }
 import ./next_steps { NextSteps }
+import ./reminders_card { RemindersCard }
 
 view HomeScreen() at "/" in Shell {
   live family = await Server.families.mine()
@@ -21,6 +23,7 @@ view HomeScreen() at "/" in Shell {
   live all_bundles = await Server.bundles.list()
   live found = await Server.matches.suggestions(0)
   live headlines = await Server.news.list()
+  live all_reminders = await Server.reminders.list()
   live today = await Server.children.this_month()
 
   if @family is none { <Introduction/> }
@@ -44,6 +47,7 @@ view HomeScreen() at "/" in Shell {
   />
   <div class="columns home">
     <div class="stack wide">
+      <RemindersCard reminders={@all_reminders}/>
       if @all_sizes.is_empty() {
         <p class="empty">
           "You can add your children once a coordinator has set up the size list."
