@@ -1,11 +1,10 @@
 // Sends news by email, since a parent may not open the app for months at a time. A family gets at
 // most one mail in 24 hours about each sender, and what comes meanwhile waits for the next.
 import json { Json }
-import smtp
-import unicode
 import server/backend { Tx }
 import server/jobs
 import server/mail
+import ./family_mail
 import ./mail_settings { Mailer }
 import ./news
 import ./rows { Mailing, News }
@@ -99,13 +98,8 @@ fn line_for(db: State, piece: News) -> Text {
   match piece.event {
     :asked => "A family asked to be your partners."
     :took_back => "A family took back their request to be partners."
-    else => on_one_line(news.in_words(db, piece))
+    else => news.in_words(db, piece)
   }
-}
-
-// Each line break or other control character becomes a space.
-fn on_one_line(text: Str) -> Text {
-  unicode.split_where(text.replace("\r\n", "\n"), c => c.is_unsafe_to_print()).join(" ")
 }
 
 // ## Sending
@@ -124,13 +118,8 @@ fn send(mailer: Mailer, site_url: Href, job: jobs.Job<Letter>) -> Bool {
   member = database.members().get(job.value.family_id) else return false
   lines = lines_of(database.state(), job.value)
   if member.disabled or lines.is_empty() { return false }
-  address = smtp.Address.parse_international(member.name) else return false
-  message = smtp.Mail {
-    sender: smtp.Mailbox { name: "Hand-Me-Down Partners", address: mailer.sender },
-    to: [smtp.Mailbox { name: "", address }],
-    subject: "News about your hand-me-downs",
-    text: "{lines.join("\n")}\n\nSee it at {site_url}\n\nYou can turn these emails off under your account.\n",
-  }
+  subject = "News about your hand-me-downs"
+  message = family_mail.compose(mailer, site_url, member.name, subject, lines) else return false
 
   // A later try may leave lines out but never adds one, so a mailbox may drop it as a repeat.
   with mail.Transport = mailer.relay {
