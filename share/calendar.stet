@@ -11,6 +11,10 @@ pub fn month_at(moment: Moment) -> Month {
   month(date.year, date.month)
 }
 
+pub fn start_of(when: Month) -> Moment {
+  time.Date { year: when / 12, month: when % 12 + 1, day: 1 }.start_of_day()
+}
+
 // Such as "Mar".
 pub fn short_name(when: Month) -> Str { time.month_names[when % 12].first_bytes(3) }
 
@@ -45,6 +49,7 @@ pub fn touches(season: Season, from: Month, until: Month) -> Bool {
 
 expect name(month(2027, 1)) == "Jan 2027" and name(month(2026, 12)) == "Dec 2026"
 expect month(2027, 1) - month(2026, 12) == 1
+expect start_of(month(2027, 12)) == time.parse("2027-12-01T00:00:00Z")
 expect month_at(time.parse("2027-02-28T23:59:59Z") else never) == month(2027, 2)
 
 test "each season is three months, and winter runs over the new year" {

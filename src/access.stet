@@ -27,9 +27,7 @@ pub fn own_links(db: State, user: User) -> List<(Text, Link)> {
   rows.map(((key, link)) => (if key.0 == user.id { key.1 } else { key.0 }, link))
 }
 
-pub fn own_bundles(db: State, user: User) -> List<(BundleKey, Bundle)> {
-  db.bundles_of(user.id)
-}
+pub fn own_bundles(db: State, user: User) -> List<(BundleKey, Bundle)> { db.bundles_of(user.id) }
 
 // Oldest first.
 pub fn own_news(db: State, user: User) -> List<((Text, Text), News)> {

@@ -67,8 +67,8 @@ test "a family can turn the mail off" with scenarios, test_tabs {
   play_with_sizes(() => {
     (ash, birch) = (ash_family(), younger_family("Birch", "Ben"))
     tab = birch.open_tab("/account")
-    expect tab.is_checked("Email me when there's news")
-    tab.click("Email me when there's news")
+    expect tab.is_checked("Email me news and monthly reminders")
+    tab.click("Email me news and monthly reminders")
     tab.click("Save")
     since = checkpoint()
     ash.send(Server.partners.ask(suggested_id(ash, "Birch"), ""))

@@ -14,6 +14,7 @@ import ./overview
 import ./partners
 import ./people
 import ./promises
+import ./reminder_mail
 import ./reminders
 import ./reset
 import ./sizes
@@ -47,6 +48,8 @@ pub fn add(edit router: backend.Router) {
   router.background(() => account_mail.send_links(database))
   router.background(() => news_mail.queue_held())
   router.background(() => news_mail.send_queued())
+  router.background(() => reminder_mail.run_rounds())
+  router.background(() => reminder_mail.send_queued())
 }
 
 // Says who sent each request.

@@ -1,5 +1,6 @@
 // The rows that the server saves. A form shows the message that follows each `where`.
 import server/store
+import ../share/calendar { Month }
 import ../share/plans { Wear, Wears }
 
 pub type UserName = Text
@@ -168,4 +169,16 @@ pub MailingIndexes is store.Indexes<(Text, Text), Mailing> {
   fn add_keys(edit self, _key: (Text, Text), mailing: Mailing) {
     if not mailing.is_sending and not mailing.unmailed.is_empty() { @due.add(mailing.quiet_until) }
   }
+}
+
+// One month's pass through the families, in the order of their ids, to mail them their reminders.
+pub data Round {
+  last_id: Text = "",  // The last family that has had its turn.
+  due: Moment?,        // When the next has its turn, or none once the round is over.
+}
+
+pub data RoundIndexes { due: store.Due }
+
+pub RoundIndexes is store.Indexes<Month, Round> {
+  fn add_keys(edit self, _month: Month, round: Round) { @due.add(round.due) }
 }

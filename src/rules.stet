@@ -154,6 +154,14 @@ pub fn letters_wait_a_day(before: State, after: State, now: Moment) -> Bool {
   })
 }
 
+pub fn rounds_go_forward(before: State, after: State) -> Bool {
+  after.rounds.all_changes(before.rounds, (_, old_round, new_round) => {
+    earlier = old_round else return true
+    later = new_round else return false
+    earlier.due is not none and later.last_id >= earlier.last_id
+  })
+}
+
 pub fn only_own_blocks(before: State, after: State, user_id: Str) -> Bool {
   after.blocks.all_changes(before.blocks, (key, _, _) => key.0 == user_id)
 }

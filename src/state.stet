@@ -5,10 +5,11 @@ import server/private_rows { Private }
 import server/saved_state
 import server/store
 import ../share/calendar
+import ../share/calendar { Month }
 import ./roles { Role }
 import ./rows {
   Bundle, BundleIndexes, BundleKey, Child, ChildIndexes, ClothingSize, Contact, Family, Link,
-  LinkIndexes, Mailing, MailingIndexes, Name, News, UserName, link_key,
+  LinkIndexes, Mailing, MailingIndexes, Name, News, Round, RoundIndexes, UserName, link_key,
 }
 import ./rules
 
@@ -24,6 +25,7 @@ pub type State {
   pub bundles: store.Table<BundleKey, Bundle, store.InMemory, BundleIndexes> = store.Table(),
   pub news: store.Table<(Text, Text), News> = store.Table(),  // by the family that it's for, and id
   pub mailings: store.Table<(Text, Text), Mailing, store.InMemory, MailingIndexes> = store.Table(),
+  pub rounds: store.Table<Month, Round, store.InMemory, RoundIndexes> = store.Table(),
   // When each block was made, by the family that made it and then the one that's blocked.
   pub blocks: store.Table<(Text, Text), Moment> = store.Table(),
   // When each disabled account was disabled. Matching reads this, since it can't see the members.
@@ -66,6 +68,7 @@ pub State is saved_state.Stored {
       bundles: _,
       news,
       mailings: _,
+      rounds: _,
       blocks: _,
       away,
     } = after
@@ -144,6 +147,12 @@ pub State is saved_state.Stored {
       rules.letters_wait_a_day(before, after, tx.now),
     )
     proved require kept_pace
+
+    kept_rounds = tx.keeps_rule(
+      "a month's round of reminders never goes back to a family",
+      rules.rounds_go_forward(before, after),
+    )
+    proved require kept_rounds
 
     kept_blocks = tx.keeps_rule(
       "only a family makes or lifts its own block",

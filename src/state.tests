@@ -304,6 +304,18 @@ test "a letter waits until 24 hours after the last mail about its sender" {
   }
 }
 
+test "a month's round of reminders never goes back to a family" {
+  (june, due) = (month(2027, 6), each(none, some(Moment.epoch())))
+  var begun = sample_state()
+  begun.rounds.put(june, Round { last_id: "bo", due })
+  expect not is_allowed("", from: begun, db => db.rounds.remove(june))
+  for last_id in ["", "ann", "cy"] {
+    moved = Round { last_id, due: Moment.epoch() + 1ms }
+    expect is_allowed("", from: begun, db => db.rounds.put(june, moved))
+      == (last_id == "cy" and due is not none)
+  }
+}
+
 fn with_block(by: Str, other: Str) -> State {
   var sample = sample_state()
   sample.blocks.put((by, other), Moment.epoch())

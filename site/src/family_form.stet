@@ -75,6 +75,6 @@ view FamilyFields(edit family: Draft<FamilyDetails>) {
     </label>
   </div>
   <label>
-    <input type="checkbox" checked={edit @family.wants_mail}/> "Email me when there's news"
+    <input type="checkbox" checked={edit @family.wants_mail}/> "Email me news and monthly reminders"
   </label>
 }

@@ -1,0 +1,179 @@
+import calls { Edit }
+import server/scenarios { Checkpoint, checkpoint, kill, start, wait }
+import ./account { signed_in }
+import ./children { add_child }
+import ./families { family }
+import ./news_mail { mailed, set_mail }
+import ./people { disable }
+import ./promises { promise_to }
+import ./reminders {
+  block, could_use, has_it_arrived, needed_now, nothing_coming, out_of_line, pass_on, play_in_town,
+  ready, receive, reminded, replan, wait_for_date, with_a_match,
+}
+import ./sizes { SizeDetails, size_named }
+
+// What each reminder mail to this family has said, oldest first.
+pub fn mailed_reminders(name: Str, since: Checkpoint) -> List<Text> {
+  (texts, letters) = (mailed(name, since), since.outgoing_calls("MAIL {name}@example.com"))
+  var found = List<Text>()
+  for i, text in texts {
+    if letters[i].header("subject") == "Your hand-me-downs this month" { found.push(text) }
+  }
+
+  found
+}
+
+// The reminder mail of the Ashes, the Birches and the Cedars, with "" for none.
+fn town_mail(since: Checkpoint) -> List<Text> {
+  ["Ash", "Birch", "Cedar"].map(name => mailed_reminders(name, since).join("\nand again: "))
+}
+
+// Waits for a month's mail. There mustn't be any from now until 09:00 on the first.
+fn mail_in(month: Str) -> List<Text> {
+  since = checkpoint()
+  wait_for_date("{month}-01 08:59")
+  wait(40s)
+  expect town_mail(since) == ["", "", ""]
+  wait_for_date("{month}-01 09:59")
+  town_mail(since)
+}
+
+test "if nobody opens the app, each month's mail says how things stand" with scenarios {
+  play_in_town(() => {
+    for month in ["2027-04", "2027-05"] { expect mail_in(month) == ["", "", ""] }
+    for month in ["2027-06", "2027-07", "2027-08"] {
+      expect mail_in(month) == [ready, "", nothing_coming]
+    }
+
+    expect mail_in("2027-09") == [ready, needed_now, nothing_coming]
+    expect mail_in("2027-10") == [ready, needed_now, ""]
+    wait_for_date("2028-05-02 12:00")
+    wait(1m)
+    expect mail_in("2028-06") == [out_of_line, out_of_line, ""]
+  })
+}
+
+test "a size that isn't promised is mailed about for three months" with scenarios {
+  play_in_town(is_promised: false, () => {
+    for month in ["2027-06", "2027-07", "2027-08"] {
+      expect mail_in(month) == [could_use, with_a_match, with_a_match]
+    }
+
+    expect mail_in("2027-09") == ["", with_a_match, with_a_match]
+  })
+}
+
+test "reminder mail starts no 24 hours, and a change brings no second one" with scenarios {
+  play_in_town(is_promised: false, () => {
+    expect mail_in("2027-06") == [could_use, with_a_match, with_a_match]
+    wait_for_date("2027-06-01 12:00")
+    since = checkpoint()
+    promise_to(signed_in("Ash"), "Birch")
+    expect mailed("Birch", since) == ["The Ash family promised you size 4."]
+    expect mail_in("2027-07") == [ready, "", nothing_coming]
+  })
+}
+
+test "reminder mail doesn't wait for the 24 hours after news" with scenarios {
+  play_in_town(() => {
+    wait_for_date("2027-06-30 23:00")
+    pass_on("Ash")
+    expect mail_in("2027-07")[1] == has_it_arrived
+  })
+}
+
+test "a bundle is asked about until it arrives or its receiver blocks the giver" with scenarios {
+  deed = each("nothing", "arrives", "blocks", "is blocked")
+  play_in_town(() => {
+    wait_for_date("2027-06-20 12:00")
+    pass_on("Ash")
+    wait(1m)
+    expect mail_in("2027-07")[..2] == ["", has_it_arrived]
+    wait_for_date("2027-07-05 12:00")
+    if deed == "arrives" { receive("Birch") }
+    if deed == "blocks" { block("Birch", "Ash") }
+    if deed == "is blocked" { block("Ash", "Birch") }
+    line = if deed is "arrives" | "blocks" { "" } else { has_it_arrived }
+    expect reminded("Birch").join("\n") == line
+    for month in ["2027-08", "2027-09"] { expect mail_in(month)[..2] == ["", line] }
+    expect mail_in("2027-10")[..2] == ["", ""]
+  })
+}
+
+test "a promise that has slipped counts as nothing coming" with scenarios {
+  play_in_town(() => {
+    wait_for_date("2027-04-10 12:00")
+    replan("Birch", "2027-05 4 2028-09")
+    both: Text = "{out_of_line}\nNothing is coming in size 4, needed from May 2027."
+    expect mail_in("2027-05") == [out_of_line, both, ""]
+    expect mail_in("2027-06")[..2] == [out_of_line, out_of_line]
+  })
+}
+
+test "there's no mail in the month that this first runs, even before 09:00 on the first"
+    with scenarios {
+  play_in_town(() => {
+    since = checkpoint()
+    _ = add_child(family("Dale"), "Dee", "2027-01 2 2027-04")
+    expect reminded("Dale").size == 1
+    kill()
+    scenarios.move_clock(0s - 2h)
+    start([])
+    wait_for_date("2027-04-01 08:59")
+    expect mailed_reminders("Dale", since).is_empty()
+    wait_for_date("2027-04-01 09:59")
+    expect mailed_reminders("Dale", since)
+      == ["A plan ends with size 2 in Apr 2027. Add the next size."]
+  })
+}
+
+test "a family that has mail off or is disabled on the first gets none that month" with scenarios {
+  is_disabled = each(false, true)
+  play_in_town(() => {
+    wait_for_date("2027-05-31 12:00")
+    if is_disabled { disable("Ash") } else { set_mail(signed_in("Ash"), false) }
+    expect mail_in("2027-06")[0] == ""
+    if not is_disabled { expect reminded("Ash") == [ready] }
+    since = checkpoint()
+    wait_for_date("2027-06-02 12:00")
+    if is_disabled { disable("Ash", false) } else { set_mail(signed_in("Ash"), true) }
+    expect reminded("Ash") == [ready]
+    expect mail_in("2027-07")[0] == ready
+    expect mailed_reminders("Ash", since).size == 1
+  })
+}
+
+test "the mail names no family or child, and keeps a size on one line" with scenarios {
+  play_in_town(() => {
+    admin = signed_in("admin")
+    size = size_named(admin, "4")
+    relabeled = Edit.of(size.details, SizeDetails { label: "4\r\nT\u{2028}all" })
+    _ = admin.send(Server.sizes.update(size.id, relabeled))
+    wait_for_date("2027-08-02 12:00")
+    since = checkpoint()
+    expect mail_in("2027-09")[1] == "Size 4 T all is needed now, and hasn't been passed on."
+    for name in ["Ada", "Ben", "Ash family", "Birch family"] {
+      expect since.places_reached(name).is_empty()
+    }
+  })
+}
+
+test "a server that was off sends this month's mail once, and makes up no other" with scenarios {
+  play_in_town(() => {
+    wait_for_date("2027-05-31 12:00")
+    since = checkpoint()
+    kill()
+    wait_for_date("2027-07-03 12:00")
+    start([])
+    wait_for_date("2027-07-03 12:59")
+    expect town_mail(since) == [ready, "", nothing_coming]
+    for date in ["2027-07-03 13:30", "2027-07-20 09:00", "2027-08-01 08:00"] {
+      wait_for_date(date)
+      kill()
+      start([])
+    }
+
+    expect town_mail(since) == [ready, "", nothing_coming]
+    expect mail_in("2027-08") == [ready, "", nothing_coming]
+  })
+}
