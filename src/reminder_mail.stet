@@ -74,18 +74,30 @@ pub fn send_queued() {
 }
 
 fn send(mailer: Mailer, site_url: Href, letter: Letter) {
+  if calendar.month_at(Clock.now()) > letter.month { return }
   member = database.members().get(letter.family_id) else return
-  lines = lines_of(database.state(), letter, calendar.month_at(Clock.now()))
-  if lines.is_empty() { return }
+  lines = lines_now(letter)
   subject = "Your hand-me-downs this month"
   message = family_mail.compose(mailer, site_url, member.name, subject, lines) else return
 
   // A family's mail for a month has one message id, even if a restored backup queues it again.
   key = "reminders/{letter.month}/{letter.family_id}"
-  jobs.require_sent(mail.try_send_smtp(mailer.relay, key, message))
+
+  // What counts is how things stand when the relay is ready to take the mail. So even an empty
+  // letter is only dropped then, since the family may have reminders again before an outage ends.
+  // Unless this confirms it, the relay discards the mail.
+  var is_dropped = false
+  verdict = mail.try_send_smtp_if(mailer.relay, key, message, confirm: () => {
+    latest = lines_now(letter)
+    is_dropped = latest.is_empty()
+    not is_dropped and latest == lines
+  })
+
+  if not is_dropped { jobs.require_sent(verdict) }
 }
 
-fn lines_of(db: State, letter: Letter, today: Month) -> List<Text> {
+fn lines_now(letter: Letter) -> List<Text> {
+  (db, today) = (database.state(), calendar.month_at(Clock.now()))
   if today > letter.month or not is_wanted(db, letter.family_id) { return [] }
   reminders.for_family(db, letter.family_id, today).map(it => reminders.explain(db, it, today).0)
 }

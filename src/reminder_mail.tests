@@ -1,5 +1,6 @@
 import calls { Edit }
-import server/scenarios { Checkpoint, checkpoint, kill, start, wait }
+import tasks
+import server/scenarios { Checkpoint, checkpoint, kill, set_peer, start, wait }
 import ./account { signed_in }
 import ./children { add_child }
 import ./families { family }
@@ -175,5 +176,155 @@ test "a server that was off sends this month's mail once, and makes up no other"
 
     expect town_mail(since) == [ready, "", nothing_coming]
     expect mail_in("2027-08") == [ready, "", nothing_coming]
+  })
+}
+
+// ## When things fail
+
+// The relay is down from 31 May until noon on this day.
+fn with_relay_down(until: Str, meanwhile: fn()) -> List<Text> {
+  wait_for_date("2027-05-31 12:00")
+  set_peer("smtp", :down)
+  wait_for_date("2027-06-01 10:00")
+  wait(1m)
+  meanwhile()
+  wait_for_date("{until} 12:00")
+  set_peer("smtp", :ok)
+  since = checkpoint()
+  wait(59m)
+  town_mail(since)
+}
+
+test "mail that has waited for the relay says what's true when it goes" with scenarios {
+  play_in_town(() => {
+    sent = with_relay_down("2027-06-03", () => {
+      wait_for_date("2027-06-02 12:00")
+      pass_on("Ash")
+    })
+
+    expect sent == ["", "", nothing_coming]
+
+    // The Ashes' turn has gone, though they have a reminder again.
+    _ = add_child(signed_in("Ash"), "Al", "2027-09 4 2028-09")
+    expect mail_in("2027-07") == [nothing_coming, has_it_arrived, nothing_coming]
+  })
+}
+
+test "a family doesn't miss its mail by having nothing to be sent for part of an outage"
+    with scenarios {
+  reason = each("no reminders", "off", "disabled")
+  play_in_town(() => {
+    sent = with_relay_down(
+      "2027-06-03",
+      () => for is_over in [false, true] {
+        match reason {
+          "no reminders" =>
+            replan("Cedar", if is_over { "2027-08 4 2028-09" } else { "2028-09 4 2029-09" })
+          "off" => set_mail(signed_in("Cedar"), is_over)
+          else => disable("Cedar", not is_over)
+        }
+
+        wait(12h)
+      },
+    )
+
+    expect sent[2]
+      == nothing_coming.replace("Sep", if reason == "no reminders" { "Aug" } else { "Sep" })
+  })
+}
+
+test "an outage brings no mail to a family that had it off, on the first or when it's over"
+    with scenarios {
+  play_in_town(() => {
+    set_mail(signed_in("Ash"), false)
+    sent = with_relay_down("2027-06-03", () => {
+      set_mail(signed_in("Ash"), true)
+      set_mail(signed_in("Cedar"), false)
+    })
+
+    expect sent == ["", "", ""]
+    set_mail(signed_in("Cedar"), true)
+    expect mail_in("2027-07") == [ready, "", nothing_coming]
+  })
+}
+
+test "an outage of weeks loses no mail, and a month that has ended isn't made up" with scenarios {
+  until = each("2027-06-30", "2027-07-02")
+  play_in_town(() => {
+    expect with_relay_down(until, () => {}) == [ready, "", nothing_coming]
+  })
+}
+
+// The usual fake relay takes a mail at once, however slow it's set to be, so this plays one by
+// hand.
+test "a mail that stops being true while the relay dawdles is broken off and written again"
+    with scenarios {
+  stays_true = each(true, false)
+  play_in_town(is_promised: false, () => {
+    for name in ["Birch", "Cedar"] { set_mail(signed_in(name), false) }
+    wait_for_date("2027-06-01 08:59")
+    scenarios.listen_at("relay", 2525)
+    start(["SMTP=127.0.0.1:2525"])
+    wait(65s)
+    if not stays_true { promise_to(signed_in("Ash"), "Birch") }
+    for reply in ["220 hello", "250 hello", "250 sender", "250 recipient"] {
+      _ = scenarios.write_bytes("relay", "{reply}\r\n", 1s)
+    }
+
+    data = scenarios.write_bytes("relay", "354 go on\r\n", 1s).bytes()
+    expect data.ends_with("\r\n.\r\n") == stays_true
+    if stays_true { return }
+    since = checkpoint()
+    start(["SMTP={scenarios.mail_relay_address("smtp")}"])
+    wait(50m)
+    expect town_mail(since) == [ready, "", ""]
+  })
+}
+
+test "each family gets one mail, whatever fails as the round is made" with scenarios {
+  set_time_limit(10m)
+  play_in_town(is_promised: false, () => {
+    wait_for_date("2027-06-01 08:59")
+    since = checkpoint()
+    wait(59s)
+    simulate(() => wait(3s))
+    wait(59m, jumps: 10)
+
+    // The relay may take a mail just before a crash, and be sent it again under the same id.
+    for (name, line) in [("Ash", could_use), ("Birch", with_a_match), ("Cedar", with_a_match)] {
+      letters = since.outgoing_calls("MAIL {name}@example.com")
+      expect Set.of(letters.map(it => it.header("message-id"))).size == 1
+      expect mailed_reminders(name, since).all(text => text == line)
+    }
+  })
+}
+
+test "no two families or months share a message id" with scenarios {
+  play_in_town(() => {
+    wait_for_date("2027-05-01 12:00")  // The promise's own mail has gone by then.
+    since = checkpoint()
+    for month in ["2027-06", "2027-07"] { _ = mail_in(month) }
+    expect Set.of(since.outgoing_calls("MAIL").map(it => it.header("message-id"))).size == 4
+  })
+}
+
+test "families that act as the round is made each get one mail, from before or after"
+    with scenarios {
+  play_in_town(is_promised: false, () => {
+    wait_for_date("2027-06-01 08:59")
+    (ash, cedar, since) = (signed_in("Ash"), signed_in("Cedar"), checkpoint())
+    wait_for_date("2027-06-01 09:00")
+    simulate(only: [], () => {
+      _ = tasks.map_index(2, i => if i == 0 {
+        promise_to(ash, "Birch")
+      } else {
+        set_mail(cedar, true)
+      })
+    })
+
+    wait(59m, jumps: 10)
+    sent = town_mail(since)
+    expect [could_use, ready].has(sent[0]) and [with_a_match, ""].has(sent[1])
+    expect [with_a_match, nothing_coming].has(sent[2])
   })
 }
