@@ -16,7 +16,7 @@ main > hgroup { margin-bottom: 1.5rem }
 /* On a tablet, the links leave no room for the name. */
 @media (40rem <= width < 62rem) { .brand > span { display: none } }
 
-.desk-links { display: flex; gap: 1.5rem; border-bottom: 1px solid var(--border) }
+.desk-links { display: flex; flex-wrap: wrap; column-gap: clamp(0.75rem, 4vw, 1.5rem); border-bottom: 1px solid var(--border) }
 .desk-links a { padding-block: 0.5rem; color: var(--muted-foreground); font-weight: 500; text-decoration: none }
 .desk-links a[aria-current] { color: var(--foreground); box-shadow: 0 2px 0 var(--primary) }
 

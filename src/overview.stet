@@ -1,5 +1,6 @@
-// Shows a coordinator which children have no partner, and why.
+// Shows a coordinator which children have no partner, and why, and which need clothes.
 import fields
+import extra/text_order
 import server/backend { Now, Request, Staff }
 import server/members { Members }
 import ../share/calendar
@@ -9,6 +10,8 @@ import ./matching
 import ./matching { Wearer }
 import ./partners
 import ./partners { Standing }
+import ./reminders
+import ./reminders { Reminder }
 import ./rows { Child }
 import ./state { State, database }
 
@@ -112,4 +115,61 @@ fn reason_for(standings: [Standing], has_next_size: Bool) -> Reason {
   if standings.any(it => it is :we_asked | :they_asked) { return :awaiting_answer }
   if standings.has(:strangers) { return :not_asked }
   if has_next_size { :no_match } else { :no_next_size }
+}
+
+// ## Clothes needed
+
+pub type Lack = not_passed_on | nothing_coming
+
+// `id` is only the row's place in the list, since a bundle's key would tell whose child gives it.
+pub data Need {
+  id: Int = 0,
+  name: Text,
+  family: Text,
+  email: Text,
+  size: Text,
+  needed: Month,
+  lack: Lack,
+}
+
+pub Need is fields.Fields
+
+// By month, and then by the child's name.
+export query clothes_needed(staff: Staff, request: Request, now: Now) -> List<Need> {
+  accounts = database.members()
+  database.read(request, db => all_needs(db, accounts, staff, calendar.month_at(now)))
+}
+
+fn all_needs(db: State, accounts: Members, staff: Staff, today: Month) -> List<Need> {
+  family_ids = db.families.all().keys().filter(id => not db.away.has(id))
+  var needs = family_ids.flat_map(id => {
+    reminders.shortages(db, id, today).map(it => need_for(db, accounts, staff, id, it))
+  })
+
+  needs.sort_by(need => (need.needed, text_order.sort_key(need.name)))
+  for i, edit need in needs { need.id = i }
+  needs
+}
+
+fn need_for(
+  db: State,
+  accounts: Members,
+  staff: Staff,
+  family_id: Str,
+  reminder: Reminder,
+) -> Need {
+  (lack, needed) = match reminder.point {
+    :not_passed_on(month) => (Lack.not_passed_on, month)
+    :nothing_coming(month) => (Lack.nothing_coming, month)
+    else => panic("a shortage is one of those two")
+  }
+
+  Need {
+    name: access.child_name_for_coordinator(db, staff, reminder.child_id) else "",
+    family: db.family(family_id).name,
+    email: accounts.get(family_id)?.name else "",
+    size: db.size_label(reminder.size_id),
+    needed,
+    lack,
+  }
 }

@@ -7,8 +7,9 @@ import ./families { family }
 import ./main { play }
 import ./matches { ash_family, younger_family }
 import ./partners { become_partners, seen_tie, suggested_id }
-import ./people { disable, invited }
+import ./people { disable, id_of, invited }
 import ./promises { offer_to, promise_to, three_partners }
+import ./reminders { block, pass_on, play_in_town, wait_for_date }
 import ./sizes { play_with_sizes }
 
 fn unpartnered() -> List<(Text, Reason)> {
@@ -86,5 +87,72 @@ test "a new coordinator is sent to the size list, and a parent is turned away"
     expect not ash.open_tab("/").is_visible("Coordinate")
     expect ash.send(Server.overview.children()) fails e and e.kind is :forbidden
     expect anonymous().send(Server.overview.children()) fails e and e.kind is :signed_out
+  })
+}
+
+// ## Clothes needed
+
+fn open_needs() -> BrowserTab {
+  tab = signed_in("admin").open_tab("/coordinator")
+  tab.click("Clothes needed")
+  tab
+}
+
+fn needs() -> List<(Text, Lack)> {
+  signed_in("admin").send(Server.overview.clothes_needed()).map(it => (it.name, it.lack))
+}
+
+test "a coordinator sees who needs clothes, and not who owes them" with scenarios, test_tabs {
+  play_in_town(() => {
+    cal: List<Text> = ["Cal", "Cedar", "4", "Sep 2027", "Nothing coming", "Cedar@example.com"]
+    ben: List<Text> = ["Ben", "Birch", "4", "Sep 2027", "Not passed on", "Birch@example.com"]
+    months: [(Str, List<Text>)] = [("2027-05", []), ("2027-06", cal), ("2027-09", ben + cal)]
+    for (month, cells) in months {
+      wait_for_date("{month}-10 12:00")
+      tab = open_needs()
+      expect tab.texts(css("tbody td")) == cells
+      expect tab.is_visible("No child is waiting for clothes.") == cells.is_empty()
+      tab.close()
+    }
+
+    reply = signed_in("admin").post_call(Server.overview.clothes_needed())
+    ada = signed_in("Ash").send(Server.children.mine())[0].id
+    expect not ["Ash", "Ada", ada].any(secret => reply.body.contains(secret))
+
+    pass_on("Ash")
+    expect needs() == [("Cal", :nothing_coming)]
+    disable("Cedar")
+    expect needs().is_empty()
+    expect signed_in("Birch").send(Server.overview.clothes_needed()) fails e
+      and e.kind is :forbidden
+  })
+}
+
+test "clothes needed go by month and then by name, with a row for each promise"
+    with scenarios, test_tabs {
+  play_in_town(() => {
+    (elm, fir) = (family("Elm"), family("Fir"))
+    _ = add_child(elm, "Eve", "2026-09 4 2027-07")
+    become_partners(elm, signed_in("Birch"))
+    promise_to(elm, "Birch")
+    for (name, month) in [("Al", "10"), ("Zoe", "09"), ("bea", "09"), ("Émile", "09")] {
+      _ = add_child(fir, name, "2027-{month} 3 2028-09")
+    }
+
+    for name in ["Kit", "Jo", "Ivy", "Hal", "Gus"] { _ = add_child(elm, name, "2027-09 3 2028-09") }
+    wait_for_date("2027-09-10 12:00")
+    expect column(open_needs(), 1).join(" ") == "bea Ben Ben Cal Émile Gus Hal Ivy Jo Kit Zoe Al"
+  })
+}
+
+test "a block doesn't limit a coordinator's lists" with scenarios {
+  play_in_town(() => {
+    admin = signed_in("admin")
+    admin.send(Server.people.set_role(id_of(admin, "Ash"), :coordinator))
+    block("Birch", "Ash")
+    wait_for_date("2027-06-10 12:00")
+    ash = signed_in("Ash")
+    expect ash.send(Server.overview.clothes_needed()).map(it => it.name) == ["Ben", "Cal"]
+    expect ash.send(Server.overview.children()).unpartnered.any(it => it.name == "Ben")
   })
 }

@@ -36,6 +36,12 @@ pub fn for_family(db: State, family_id: Str, today: Month) -> List<Reminder> {
   })
 }
 
+// Those about clothes that a child is waiting for, in no order. This searches for no matches.
+pub fn shortages(db: State, family_id: Str, today: Month) -> List<Reminder> {
+  about_bundles(db, family_id, today).filter(it => it.point is :not_passed_on(_))
+    + about_needs(db, family_id, today)
+}
+
 // Its place among the kinds of reminder, and the month in its words, if there is one.
 fn order_of(point: Point) -> (Int, Int) {
   match point {

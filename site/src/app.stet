@@ -7,6 +7,7 @@ import ./bundles_screen
 import ./child_screens
 import ./home_screen
 import ./matches_screen
+import ./needs_screen
 import ./overview_screen
 import ./partners_screen
 import ./people_screen

@@ -60,7 +60,7 @@ pub view Shell(children: view()) in Layout {
           <Icon name={icons.package}/>"Bundles"
         </a>
         if @is_coordinator {
-          <a href="/coordinator" aria-current={current(["coordinator", "sizes", "people"])}>
+          <a href="/coordinator" aria-current={current(["coordinator", "clothes-needed", "sizes", "people"])}>
             <Icon name={icons.clipboard_list}/>
             "Coordinate"
           </a>
@@ -88,6 +88,7 @@ pub view Shell(children: view()) in Layout {
 pub view CoordinatorDesk(children: view()) in Shell {
   <nav class="desk-links" aria-label="Coordinator">
     <a href="/coordinator" aria-current={current(["coordinator"])}>"Children"</a>
+    <a href="/clothes-needed" aria-current={current(["clothes-needed"])}>"Clothes needed"</a>
     <a href="/sizes" aria-current={current(["sizes"])}>"Size list"</a>
     <a href="/people" aria-current={current(["people"])}>"People"</a>
   </nav>
