@@ -79,3 +79,20 @@ test "a family with no matches is told what to do" with scenarios, test_tabs {
     expect ash_family().open_tab("/matches").has_text(css(".empty"), "no new matches yet")
   })
 }
+
+// This is the longest that a match's timeline gets, with a sliver of a year at each end.
+test "a match's timeline shows its years, however long it is and however narrow the screen"
+    with scenarios, test_tabs {
+  play_with_sizes(() => {
+    ash = family("Ash")
+    _ = add_child(ash, "Ada", "2025-01 4 2027-07")
+    _ = add_child(family("Birch"), "Ben", "2028-07 4 2031-01")
+    tab = ash.open_tab("/matches")
+    for width in [1280, 800, 320] {
+      tab.resize(width, 800)
+      expect tab.texts(css(".years > div")) == ["’25", "2026", "2027", "2028", "2029", "’30"]
+    }
+
+    expect tab.attribute(css(".years > div:first-child"), "style") == "width: 1.96%;"
+  })
+}

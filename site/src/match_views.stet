@@ -5,7 +5,7 @@ import ../../share/calendar { Month, Season }
 import ../../src/matches { OtherFamily, ShownMatch }
 import ./block_views { BlockButton }
 import ./promise_button { PromiseState }
-import ./timeline { Bar, Span, Timeline, Track }
+import ./timeline { Bar, Span, Timeline, Track, Years }
 
 // The buttons go beside the family's name, and the children above its matches.
 pub view FamilyCard(
@@ -59,6 +59,7 @@ view MatchRow(pair: ShownMatch, today: Month, children: view()) {
       children()
     </div>
     <div class="picture">
+      <Years span={@span}/>
       <Timeline span={@span} today={today} lit={pair.seasons}>
         <Track>
           <Bar

@@ -24,6 +24,16 @@
 @container (width < 4.2rem) { .year { display: none } }
 @container (width < 2.9rem) { .season > span { display: none } }
 
+/* Each year but the first has a line at its January. A sliver of a year at either end sticks out. */
+.years { display: flex; color: var(--muted-foreground); font-size: 0.72rem; line-height: 1.2rem; white-space: nowrap; direction: ltr }
+.years > div { container-type: inline-size; display: flex }
+.years > div + div { box-shadow: -1px 0 0 var(--muted-foreground) }
+.years > div > span { padding-inline: 0.15rem }
+.years > div:first-child { justify-content: end }
+.years > div:first-child > span { margin-right: auto }
+.in-short { display: none }
+@container (width < 2rem) { .in-full { display: none } .in-short { display: inline } }
+
 .today { position: absolute; top: 1.6rem; bottom: 0; border-left: 2px dotted var(--foreground) }
 .today::after { content: "now"; position: absolute; top: 100%; translate: -50%; font-size: 0.68rem; line-height: 1.2 }
 

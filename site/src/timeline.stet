@@ -44,6 +44,21 @@ pub view Timeline(span: Span, today: Month, lit: [Season] = Season.all, children
   </div>
 }
 
+// The years, to go above a timeline. Its seasons only have room for theirs while they're wide.
+pub view Years(span: Span) {
+  <div class="years" aria-hidden="true">
+    for year in span.from / 12..=(span.until - 1) / 12 {
+      width = span.percent(12 * year + 12) - span.percent(12 * year)
+      <div style.width="{width.round_to(2)}%">
+        <span>
+          <span class="in-full">"{year}"</span>
+          <span class="in-short">"’{(year % 100).zero_pad(2)}"</span>
+        </span>
+      </div>
+    }
+  </div>
+}
+
 pub view Track(children: view()) { <div class="track">children()</div> }
 
 pub type Tone = ours | theirs
