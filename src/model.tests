@@ -31,6 +31,7 @@ pub data Gift {
   stage: Text = "promised",
   note: Text = "",
   thanks: Text = "",
+  passed_in: Int = 0,
 }
 
 // A family has at most one child. `barred` has who may not ask whom, `blocks` who blocks whom, and
@@ -107,6 +108,7 @@ fn Gift.other(self, who: Who) -> Who {
 fn Gift.is_open_for(self, who: Who) -> Bool { @stage == "promised" and @has(who) }
 
 pub fn Model.apply(edit self, us: Who, deed: Deed) {
+  today = copy @today
   match deed {
     :ask(them, _) if @requests.has((them, us)) => @settle(us, them, true)
     :ask(them, message) => {
@@ -135,7 +137,7 @@ pub fn Model.apply(edit self, us: Who, deed: Deed) {
       @gifts.push(Gift { parcel, giver: us, receiver: them, receiver_kid: @kids[them].id })
       @tell(us, them)
     }
-    :pass_on(parcel, note) => @move_along(us, parcel, it => Gift { ..it, stage: "passed_on", note })
+    :pass_on(parcel, note) => @move_along(us, parcel, it => Gift { ..it, stage: "passed_on", note, passed_in: today })
     :receive(parcel, thanks) =>
       @move_along(us, parcel, it => Gift { ..it, stage: "arrived", thanks })
     :call_off(parcel) => @call_off(us, it => it.parcel == parcel)
@@ -267,4 +269,108 @@ pub fn Model.unpartnered(self) -> List<Text> {
   })
 
   alone.map(us => "{us.name}-kid")
+}
+
+// ## Reminders
+
+// `names` is the child's and then the other family's. `need` is its row among the clothes needed.
+pub data Nudge { text: Text, names: Text, screen: Text, need: Text? = none }
+
+const size_list: [Str] = ["3", "4", "5", "6"]
+
+pub fn Model.reminders(self, us: Who) -> List<Nudge> {
+  var all = List<Nudge>()
+  for number in 1..=7 {
+    for size in size_list {
+      if number > 4 {
+        if @plan_nudge(number, us, size) is some(nudge) { all.push(nudge) }
+        continue
+      }
+
+      // Two bundles with the same words go by their giving child.
+      for gift in @gifts.filter(it => it.has(us) and it.parcel.1 == size).sorted_by(it => it.parcel) {
+        if @gift_nudge(number, us, gift) is some(nudge) { all.push(nudge) }
+      }
+    }
+  }
+
+  all
+}
+
+fn Model.looks_sound(self, us: Who, gift: Gift) -> Bool {
+  @is_sound(gift) and not @away.has(gift.other(us))
+}
+
+fn Model.gift_nudge(self, number: Int, us: Who, gift: Gift) -> Nudge? {
+  (size, is_open, is_giver) = (gift.parcel.1, gift.stage == "promised", gift.giver == us)
+  is_live = is_open and @looks_sound(us, gift)
+  outgrown = @wear(gift.giver, size)?.until else 0
+  needed = @wear(gift.receiver, size)?.from else 0
+  text: Text = match number {
+    1 if is_open and not is_live => "The promise of size {size} no longer lines up."
+    2 if is_live and is_giver and @today >= outgrown =>
+      "Size {size} is ready to pass on, and is needed from {in_words(needed)}."
+    3 if is_live and not is_giver and @today >= needed =>
+      "Size {size} is needed now, and hasn't been passed on."
+    4 if gift.stage == "passed_on"
+      and not is_giver
+      and @today - gift.passed_in is 1 | 2 | 3
+      and not @blocks.has((us, gift.giver)) => "Has size {size} arrived?"
+    else => return none
+  }
+
+  kid = @kid_name(us, us, if is_giver { gift.parcel.0 } else { gift.receiver_kid })
+  need: Text? = if number == 3 { "{needed} {kid} {size} not_passed_on" } else { none }
+  Nudge { text, names: "{kid} {gift.other(us).name}", screen: "bundles", need }
+}
+
+fn Model.plan_nudge(self, number: Int, us: Who, size: Str) -> Nudge? {
+  (kid, wear) = (try @kids.get(us), try @wear(us, size))
+  names: Text = "{us.name}-kid none"
+  is_coming = @gifts.any(it => {
+    it.receiver_kid == kid.id
+      and it.parcel.1 == size
+      and (it.stage != "promised" or @looks_sound(us, it))
+  })
+
+  match number {
+    5 if @today - wear.until is 0 | 1 | 2
+      and Who.all.any(them => @allows(us, :promise(them, size))) => Nudge {
+      text: "Size {size} is outgrown, and a partner could use it.",
+      names,
+      screen: "partners",
+    }
+    6 if wear.from - @today is 0 | 1 | 2 | 3 and not is_coming => {
+      givers = Who.all.filter(them => @has_card(us, them) and @sizes_for(them, us).has(size))
+      hint = if givers.is_empty() { "" } else { " You have a match for it." }
+      is_linked = givers.any(them => @standing(us, them) != "strangers")
+      Nudge {
+        text: "Nothing is coming in size {size}, needed from {in_words(wear.from)}.{hint}",
+        names,
+        screen: if is_linked { "partners" } else { "matches" },
+        need: "{wear.from} {us.name}-kid {size} nothing_coming",
+      }
+    }
+    7 if kid.wears.last() == wear and wear.until - @today is 0 | 1 | 2 | 3 and size != "6" => Nudge {
+      text: "A plan ends with size {size} in {in_words(wear.until)}. Add the next size.",
+      names,
+      screen: "plan",
+    }
+    else => none
+  }
+}
+
+fn in_words(month: Int) -> Text {
+  "{"Jan Feb Mar Apr May Jun Jul Aug Sep Oct Nov Dec".words().list()[month % 12]} {month / 12}"
+}
+
+// The rows of the coordinator's second list.
+pub fn Model.clothes_needed(self) -> List<Text> {
+  Who.all.filter(us => not @away.has(us)).flat_map(us => @reminders(us).filter_map(it => it.need))
+}
+
+// What a family is mailed on the first of the month.
+pub fn Model.monthly_mail(self, us: Who) -> List<Text> {
+  lines = @reminders(us).map(it => it.text)
+  if lines.is_empty() or @away.has(us) { [] } else { [lines.join("\n")] }
 }

@@ -238,6 +238,9 @@ test "a blocked family can't tell it from the other having moved and removed the
   were_partners = each(false, true)
   two_worlds.run(play, worlds => {
     town = new_town()
+
+    // Mo needs Ada's size 6 so soon that the Cedars have a reminder of it.
+    _ = add_child(town.cedar.client, "Mo", "2027-05 6 2027-12")
     town.ash.ask(town.cedar)
     if were_partners {
       town.cedar.answer(town.ash, true)

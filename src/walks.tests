@@ -2,7 +2,7 @@
 // server has to accept just the steps that the model does, and show each family just what it does.
 import calls { Seen }
 import random
-import server/scenarios { TestClient, kill, start, wait }
+import server/scenarios { TestClient, checkpoint, kill, start, wait }
 import ../share/calendar
 import ../share/plans { Wear }
 import ./account { signed_in }
@@ -17,9 +17,12 @@ import ./overview
 import ./partners { Tie }
 import ./people { id_of }
 import ./promises { Offer }
+import ./reminder_mail { mailed_reminders }
+import ./reminders
 import ./sizes { play_with_sizes, size_named }
 
-// Each of the first three can give to those after it. The last two just miss, or soon lapse.
+// Each of the first three can give to those after it. The next ones just miss, or soon lapse, and
+// the last ends with the largest size.
 const timetables: [Str] = [
   "2026-03 4 2027-03 5 2028-03",
   "2027-04 4 2027-10 5 2028-04",
@@ -27,6 +30,7 @@ const timetables: [Str] = [
   "2027-03 4 2028-04 5 2028-06",
   "2025-09 4 2026-04",
   "2026-05 4 2027-04",
+  "2027-05 4 2027-07 5 2027-08 6 2027-10",
 ]
 
 data Walk {
@@ -40,22 +44,45 @@ data Walk {
 test "the server agrees with a plain model" (seed: u32) with scenarios {
   set_time_limit(10m)
   play_with_sizes(() => {
-    clients = Map.of(Who.all, who => (who, family(who.name)))
-    admin = signed_in("admin")
-    var walk = Walk {
-      model: Model { today: calendar.month_at(Clock.now()) },
-      clients,
-      admin,
-      ids: Map.of(Who.all, who => (who, id_of(admin, who.name))),
-      dice: random.new(seed),
-    }
-
-    for i, who in Who.all { walk.set_plan(who, timetables[i]) }
+    var walk = new_walk(seed)
     for step in 0..70 {
       walk.take_a_step("text {step}")
       walk.compare()
     }
   })
+}
+
+// Most reminders need a partnership, and months for a promise to fall due.
+test "it agrees as well between partners, as a year goes by" (seed: u32) with scenarios {
+  set_time_limit(10m)
+  play_with_sizes(() => {
+    var walk = new_walk(seed)
+    for (us, them) in [(Who.ash, Who.birch), (Who.ash, Who.cedar), (Who.birch, Who.cedar)] {
+      walk.attempt(us, :ask(them, ""))
+      walk.attempt(them, :answer(us, true))
+      walk.attempt(us, :promise(them, ["4", "5"][walk.dice.below(2)]))
+    }
+
+    for step in 0..28 {
+      if step % 2 == 0 { walk.take_a_step("text {step}") } else { walk.skip_a_month() }
+      walk.compare()
+    }
+  })
+}
+
+fn new_walk(seed: u32) -> Walk {
+  clients = Map.of(Who.all, who => (who, family(who.name)))
+  admin = signed_in("admin")
+  var walk = Walk {
+    model: Model { today: calendar.month_at(Clock.now()) },
+    clients,
+    admin,
+    ids: Map.of(Who.all, who => (who, id_of(admin, who.name))),
+    dice: random.new(seed),
+  }
+
+  for i, who in Who.all { walk.set_plan(who, timetables[i]) }
+  walk
 }
 
 fn Walk.take_a_step(edit self, text: Text) {
@@ -187,8 +214,13 @@ fn Walk.set_away(edit self, us: Who, is_away: Bool) {
 
 // Sessions don't last that long.
 fn Walk.skip_a_month(edit self) {
+  since = checkpoint()
   wait(24h * 31)
   @model.today = calendar.month_at(Clock.now())
+  for who in Who.all {
+    expect mailed_reminders(who.name, since) == @model.monthly_mail(who)
+  }
+
   @admin = signed_in("admin")
   for who in @present() { @clients[who] = signed_in(who.name) }
 }
@@ -198,10 +230,22 @@ fn Walk.skip_a_month(edit self) {
 fn Walk.compare(self) {
   for who in @present() {
     expect view_of(@clients[who]).sorted() == @model.view(who).sorted()
+    expect reminder_lines(@clients[who])
+      == @model.reminders(who).map(it => "{it.text} {it.names} {it.screen}")
   }
 
   listed = @admin.send(Server.overview.children()).unpartnered.map(child => child.name)
   expect listed.sorted() == @model.unpartnered().sorted()
+
+  needs = @admin.send(Server.overview.clothes_needed())
+  expect needs.map(it => "{it.needed} {it.name} {it.size} {it.lack.name}").sorted()
+    == @model.clothes_needed().sorted()
+}
+
+fn reminder_lines(client: TestClient) -> List<Text> {
+  client.send(Server.reminders.list()).map(it => {
+    "{it.text} {it.child else "hidden"} {it.other_family else "none"} {it.screen.name}"
+  })
 }
 
 fn view_of(client: TestClient) -> List<Text> {
