@@ -137,7 +137,8 @@ pub fn Model.apply(edit self, us: Who, deed: Deed) {
       @gifts.push(Gift { parcel, giver: us, receiver: them, receiver_kid: @kids[them].id })
       @tell(us, them)
     }
-    :pass_on(parcel, note) => @move_along(us, parcel, it => Gift { ..it, stage: "passed_on", note, passed_in: today })
+    :pass_on(parcel, note) =>
+      @move_along(us, parcel, it => Gift { ..it, stage: "passed_on", note, passed_in: today })
     :receive(parcel, thanks) =>
       @move_along(us, parcel, it => Gift { ..it, stage: "arrived", thanks })
     :call_off(parcel) => @call_off(us, it => it.parcel == parcel)
@@ -288,7 +289,9 @@ pub fn Model.reminders(self, us: Who) -> List<Nudge> {
       }
 
       // Two bundles with the same words go by their giving child.
-      for gift in @gifts.filter(it => it.has(us) and it.parcel.1 == size).sorted_by(it => it.parcel) {
+      for gift in @gifts
+          .filter(it => it.has(us) and it.parcel.1 == size)
+          .sorted_by(it => it.parcel) {
         if @gift_nudge(number, us, gift) is some(nudge) { all.push(nudge) }
       }
     }
@@ -312,10 +315,11 @@ fn Model.gift_nudge(self, number: Int, us: Who, gift: Gift) -> Nudge? {
       "Size {size} is ready to pass on, and is needed from {in_words(needed)}."
     3 if is_live and not is_giver and @today >= needed =>
       "Size {size} is needed now, and hasn't been passed on."
-    4 if gift.stage == "passed_on"
-      and not is_giver
-      and @today - gift.passed_in is 1 | 2 | 3
-      and not @blocks.has((us, gift.giver)) => "Has size {size} arrived?"
+    4
+      if gift.stage == "passed_on"
+        and not is_giver
+        and @today - gift.passed_in is 1 | 2 | 3
+        and not @blocks.has((us, gift.giver)) => "Has size {size} arrived?"
     else => return none
   }
 
@@ -334,12 +338,13 @@ fn Model.plan_nudge(self, number: Int, us: Who, size: Str) -> Nudge? {
   })
 
   match number {
-    5 if @today - wear.until is 0 | 1 | 2
-      and Who.all.any(them => @allows(us, :promise(them, size))) => Nudge {
-      text: "Size {size} is outgrown, and a partner could use it.",
-      names,
-      screen: "partners",
-    }
+    5
+      if @today - wear.until is 0 | 1 | 2
+        and Who.all.any(them => @allows(us, :promise(them, size))) => Nudge {
+          text: "Size {size} is outgrown, and a partner could use it.",
+          names,
+          screen: "partners",
+        }
     6 if wear.from - @today is 0 | 1 | 2 | 3 and not is_coming => {
       givers = Who.all.filter(them => @has_card(us, them) and @sizes_for(them, us).has(size))
       hint = if givers.is_empty() { "" } else { " You have a match for it." }
@@ -351,11 +356,14 @@ fn Model.plan_nudge(self, number: Int, us: Who, size: Str) -> Nudge? {
         need: "{wear.from} {us.name}-kid {size} nothing_coming",
       }
     }
-    7 if kid.wears.last() == wear and wear.until - @today is 0 | 1 | 2 | 3 and size != "6" => Nudge {
-      text: "A plan ends with size {size} in {in_words(wear.until)}. Add the next size.",
-      names,
-      screen: "plan",
-    }
+    7
+      if kid.wears.last() == wear
+        and wear.until - @today is 0 | 1 | 2 | 3
+        and size != "6" => Nudge {
+          text: "A plan ends with size {size} in {in_words(wear.until)}. Add the next size.",
+          names,
+          screen: "plan",
+        }
     else => none
   }
 }

@@ -60,7 +60,10 @@ pub view Shell(children: view()) in Layout {
           <Icon name={icons.package}/>"Bundles"
         </a>
         if @is_coordinator {
-          <a href="/coordinator" aria-current={current(["coordinator", "clothes-needed", "sizes", "people"])}>
+          <a
+            href="/coordinator"
+            aria-current={current(["coordinator", "clothes-needed", "sizes", "people"])}
+          >
             <Icon name={icons.clipboard_list}/>
             "Coordinate"
           </a>
