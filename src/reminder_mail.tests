@@ -8,8 +8,8 @@ import ./news_mail { mailed, set_mail }
 import ./people { disable }
 import ./promises { promise_to }
 import ./reminders {
-  block, could_use, has_it_arrived, needed_now, nothing_coming, out_of_line, pass_on, play_in_town,
-  ready, receive, reminded, replan, wait_for_date, with_a_match,
+  block, could_use, has_it_arrived, needed_now, nothing_coming, out_of_line, pass_on, plan_ends,
+  play_in_town, ready, receive, reminded, replan, wait_for_date, with_a_match,
 }
 import ./sizes { SizeDetails, size_named }
 
@@ -255,6 +255,13 @@ test "an outage of weeks loses no mail, and a month that has ended isn't made up
   })
 }
 
+test "a mail that the relay refuses is tried again" with scenarios {
+  play_in_town(() => {
+    sent = with_relay_down("2027-06-10", () => set_peer("smtp", :status(550)))
+    expect sent == [ready, "", nothing_coming]
+  })
+}
+
 // The usual fake relay takes a mail at once, however slow it's set to be, so this plays one by
 // hand.
 test "a mail that stops being true while the relay dawdles is broken off and written again"
@@ -326,5 +333,30 @@ test "families that act as the round is made each get one mail, from before or a
     sent = town_mail(since)
     expect [could_use, ready].has(sent[0]) and [with_a_match, ""].has(sent[1])
     expect [with_a_match, nothing_coming].has(sent[2])
+  })
+}
+
+// slow/monthly_mail.py has the built server do this, while a parent uses it.
+test "each of 2,000 families has its one mail within the hour" with scenarios {
+  set_time_limit(10m)
+  has_outage = each(false, true)
+  play_in_town(() => {
+    for number in 0..2000 {
+      if number % 100 == 0 { wait(2h, jumps: 1) }  // Only so many may join at once.
+      _ = add_child(family("f{number}"), "Kim", "2027-01 2 2027-07")
+    }
+
+    wait_for_date("2027-04-01 08:59")
+    if has_outage {
+      set_peer("smtp", :down)
+      wait(6h)
+    }
+
+    since = checkpoint()
+    set_peer("smtp", :slow(2s))
+    wait(59m, jumps: 1000)
+    letters = since.outgoing_calls("MAIL")
+    expect letters.size == 2000 and Set.of(letters.map(it => it.header("to"))).size == 2000
+    expect letters.all(it => it.body.starts_with(plan_ends))
   })
 }
