@@ -39,19 +39,37 @@ fn schedule(edit db: State, month: Month) {
 
 // Each step takes one family, since every other change waits for it.
 fn take_next_family(edit db: State, edit tx: Tx, month: Month) {
+  // A letter moves the round past its family, and no round goes back, so none is queued twice.
+  spec last_id = (old db).rounds.row(month)?.last_id else ""
+  claim queue.calls.size <= 1
+  claim before queue(_, letter) { letter.month == month and letter.family_id > last_id }
+  claim after queue(_, letter) returned _ { db.rounds.row(month)?.last_id == letter.family_id }
+
+  // No family's turn is skipped, unless the month has ended.
+  claim if calendar.month_at(tx.now) <= month and db.rounds.row(month) is some(later) {
+    every id: Text {
+      if db.families.row(id) is not none and id > last_id {
+        id >= later.last_id and later.due is not none
+      }
+    }
+  }
+
   round = db.rounds.get(month) else panic("a round is never removed")
+  due = round.due else panic("a round that's over isn't due")
   next_id = db.families.all().after(round.last_id).limit(1).keys().pop()
   if next_id is some(family_id) and calendar.month_at(tx.now) <= month {
     if is_wanted(db, family_id) and not reminders.for_family(db, family_id, month).is_empty() {
-      Letters {}.add(edit tx, family_id, Letter { family_id, month })
+      queue(edit tx, Letter { family_id, month })
     }
 
-    db.rounds.put(month, Round { last_id: family_id, due: round.due.map(due => due + 1ms) })
+    db.rounds.put(month, Round { last_id: family_id, due: due + 1ms })
   } else {
     db.rounds.put(month, Round { ..round, due: none })
     schedule(edit db, month + 1)
   }
 }
+
+fn queue(edit tx: Tx, letter: Letter) { Letters {}.add(edit tx, letter.family_id, letter) }
 
 fn is_wanted(db: State, family_id: Str) -> Bool {
   db.family(family_id).wants_mail and not db.away.has(family_id)

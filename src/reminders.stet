@@ -5,8 +5,9 @@ import ../share/calendar { Month }
 import ../share/plans { Wear }
 import ./access
 import ./bundles
-import ./matching { Wearer }
+import ./matching { Match, Wearer }
 import ./partners
+import ./reminder_rule { has_a_larger, has_a_taker, is_true, is_unprovided }
 import ./rows { Bundle, BundleKey }
 import ./state { State }
 
@@ -25,6 +26,8 @@ pub data Reminder { point: Point, child_id: Text, size_id: Text, other_id: Text?
 // ## Which there are
 
 pub fn for_family(db: State, family_id: Str, today: Month) -> List<Reminder> {
+  claim every it in result { is_true(db, family_id, it, today) }
+
   found = about_bundles(db, family_id, today)
     + about_outgrown(db, family_id, today)
     + about_needs(db, family_id, today)
@@ -38,6 +41,8 @@ pub fn for_family(db: State, family_id: Str, today: Month) -> List<Reminder> {
 
 // Those about clothes that a child is waiting for, in no order. This searches for no matches.
 pub fn shortages(db: State, family_id: Str, today: Month) -> List<Reminder> {
+  claim every it in result { is_true(db, family_id, it, today) }
+
   about_bundles(db, family_id, today).filter(it => it.point is :not_passed_on(_))
     + about_needs(db, family_id, today)
 }
@@ -60,6 +65,8 @@ fn position_of(db: State, size_id: Str) -> Int {
 }
 
 fn about_bundles(db: State, family_id: Str, today: Month) -> List<Reminder> {
+  claim every it in result { is_true(db, family_id, it, today) }
+
   db.bundles_of(family_id).filter_map(((key, bundle)) => Reminder {
     point: try point_about(db, family_id, key, bundle, today),
     child_id: if bundle.giver_id == family_id { key.0 } else { bundle.receiver_child_id },
@@ -103,12 +110,18 @@ fn lined_up(
 }
 
 fn about_outgrown(db: State, family_id: Str, today: Month) -> List<Reminder> {
+  claim every it in result { is_true(db, family_id, it, today) }
+
   wearers_in(db, family_id)
     .filter(one => 0 <= today - one.wear.until <= 2 and could_promise(db, one, today))
     .map(one => about(one, :could_promise))
 }
 
 fn could_promise(db: State, one: Wearer, today: Month) -> Bool {
+  claim if result {
+    has_a_taker(db, one.family_id, one.child_id, one.wear, today)
+  }
+
   not db.bundles.has((one.child_id, one.wear.size_id))
     and matching.for_wearer(db, one, today).any(pair => {
       pair.giver == one and db.are_partners(one.family_id, pair.receiver.family_id)
@@ -116,12 +129,16 @@ fn could_promise(db: State, one: Wearer, today: Month) -> Bool {
 }
 
 fn about_needs(db: State, family_id: Str, today: Month) -> List<Reminder> {
+  claim every it in result { is_true(db, family_id, it, today) }
+
   wearers_in(db, family_id)
     .filter(one => is_soon(one.wear.from, today) and not is_provided_for(db, one, today))
     .map(one => about(one, :nothing_coming(one.wear.from)))
 }
 
 fn is_provided_for(db: State, one: Wearer, today: Month) -> Bool {
+  claim result or is_unprovided(db, one.family_id, one.child_id, one.wear.size_id, today)
+
   db.bundles_of(one.family_id).any(((key, bundle)) => {
     bundle.receiver_child_id == one.child_id
       and key.1 == one.wear.size_id
@@ -131,6 +148,8 @@ fn is_provided_for(db: State, one: Wearer, today: Month) -> Bool {
 }
 
 fn about_plans(db: State, family_id: Str, today: Month) -> List<Reminder> {
+  claim every it in result { is_true(db, family_id, it, today) }
+
   db.children_of(family_id).filter_map(((child_id, child)) => {
     last = child.wears[child.wears.size - 1]
     if not is_soon(last.until, today) or is_largest(db, last.size_id) { return none }
@@ -139,6 +158,8 @@ fn about_plans(db: State, family_id: Str, today: Month) -> List<Reminder> {
 }
 
 fn is_largest(db: State, size_id: Str) -> Bool {
+  claim result != has_a_larger(db, size_id)
+
   position = position_of(db, size_id)
   db.sizes.all().values().all(size => size.position <= position)
 }
@@ -147,6 +168,8 @@ fn is_soon(month: Month, today: Month) -> Bool { 0 <= month - today <= 3 }
 
 // Each size of each of the family's children.
 fn wearers_in(db: State, family_id: Str) -> List<Wearer> {
+  claim every one in result { one.family_id == family_id and matching.is_saved(db, one) }
+
   db.children_of(family_id).flat_map(((id, child)) => matching.as_wearers(id, child))
 }
 
@@ -169,6 +192,16 @@ pub data ShownReminder {
 }
 
 export query list(user: User, db: State, now: Now) -> List<ShownReminder> {
+  // Each puts into words a reminder that's true of the user's own family.
+  spec month = calendar.month_at(now)
+  claim if succeeds {
+    every shown in result {
+      any it: Reminder {
+        is_true(db, user.id, it, month) and shown.text == explain(db, it, month).0
+      }
+    }
+  }
+
   today = calendar.month_at(now)
   for_family(db, user.id, today).map(reminder => {
     (text, screen) = explain(db, reminder, today)
@@ -204,6 +237,14 @@ pub fn explain(db: State, reminder: Reminder, today: Month) -> (Text, Screen) {
 
 // Neither screen shows a family that has said no.
 fn screen_with_giver(db: State, reminder: Reminder, today: Month) -> Screen? {
+  // The giver is a true match, so this gives away no plan that's behind a block.
+  claim if result is not none {
+    any pair: Match {
+      (pair.receiver.child_id, pair.receiver.wear.size_id) == (reminder.child_id, reminder.size_id)
+        and matching.is_match_for(db, pair.receiver.family_id, pair, today)
+    }
+  }
+
   child = try db.children.get(reminder.child_id)
   wear = try child.wear_of(reminder.size_id)
   one = Wearer { child_id: reminder.child_id, family_id: child.family_id, wear }
