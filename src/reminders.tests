@@ -287,3 +287,14 @@ test "a plan's reminder leads to that plan, and goes once the next size is added
     expect on_home(tab) == ["Nothing is coming in size 3, needed from Jul 2027.", "Dee"]
   })
 }
+
+test "a Home that's left open loses a reminder when its month ends" with scenarios, test_tabs {
+  play_in_town(() => {
+    wait_for_date("2027-09-30 23:59")
+    tab = signed_in("Cedar").open_tab("/")
+    wait(50s)
+    expect on_home(tab) == [nothing_coming, "Cal"]
+    wait(20s)
+    expect on_home(tab).is_empty() and tab.is_visible("The Cedar family")
+  })
+}
