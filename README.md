@@ -1,11 +1,11 @@
 # Hand-Me-Down Partners
 
-A web app that links families whose children are about a size apart, so that outgrown clothes arrive in the right season. Parents list each child's next few sizes, see who matches, ask to be partners, promise each outgrown size to one family, and mark the bundle as passed on. A coordinator keeps the size list and sees which children have no partner. NOTES.md has the rules, and any open questions.
+A web app that links families whose children are about a size apart, so that outgrown clothes arrive in the right season. Parents list each child's next few sizes, see who matches, ask to be partners, promise each outgrown size to one family, and mark the bundle as passed on. Home reminds them of what's due, and so does a mail on the first of each month. A coordinator keeps the size list, and sees which children have no partner and which need clothes. NOTES.md has the rules, and any open questions.
 
 It's meant for a town of up to about 2,000 children. Anyone may join, and accounts have no quota. If made-up accounts become a problem, set `anyone_may_join` to false in share/joining.stet and release again. Only people whom a coordinator invites, under Coordinate and then People, can then join. Accounts that are already there stay, so disable the made-up ones on that screen.
 
 ## Starting it
-It's written in Stet, and its tests and `stet run` need Node 22.15 or later. One script in test/ needs Python 3.9.
+It's written in Stet, and its tests and `stet run` need Node 22.15 or later. The Python scripts in test/ and slow/ need Python 3.9, and the one in slow/ needs Linux.
 
     ADMIN_EMAIL=you@example.com ADMIN_PASSWORD=… stet run --watch    # http://127.0.0.1:8081
     stet test     # checks the code and runs its tests, in a few minutes
@@ -23,7 +23,8 @@ For every change that the server can make:
 - Once a family has turned another down, or ended it, that other can't ask, however often the first asks and takes it back. All that it can do is answer a new request.
 - Only a family changes its own details and children, and a family is never removed. Only a coordinator, who outranks anyone who has just joined, changes the size list or takes a family out of matching. News comes from the family that it names, and no third family can change or remove it.
 - Only a family makes or lifts its own block. While it stands, there's no request or partnership between the two, and the blocked family sends the blocker no news.
-- A letter is only queued once the 24 hours that are saved for that family and sender are over, and those can only be started afresh. Finishing a letter starts them if it was sent, and leaves any other news waiting. That every mail is such a letter, and that all the news gets into one, is only tested.
+- A letter of news is only queued once the 24 hours that are saved for that family and sender are over, and those can only be started afresh. Finishing a letter starts them if it was sent, and leaves any other news waiting. That all news mail is such a letter, and that all the news gets into one, is only tested.
+- A month's round of reminder mail never goes back to a family, or starts again. Each of its steps queues at most one letter, for a family that it hadn't reached, and skips nobody's turn while the month lasts. That a turn queues a letter when it should, and that this is then sent once and on time, is only tested.
 
 For what the server replies:
 - The partners list has only the user's own links, and each one's message is that link's.
@@ -32,8 +33,9 @@ For what the server replies:
 - Each match among the suggestions or in the partners list is a true one, by the saved plans, between a child of the user's and a child of that other family's. Its months are that size's, and its tastes are those two children's. A family is only suggested if there's such a match.
 - Those two lists show a family's neighborhood only to its partners, or beside such a match. Neither shows a match between two families if one blocks the other, so a blocked family finds no neighborhood or plan of the blocker's in them.
 - The list of blocked families has only those that the user blocks.
+- Each reminder is about the user's own family, and meets the condition in NOTES.md for its kind, by the saved rows. "You have a match" needs a true match, with no block between the two. Putting a reminder into words, the names beside it, and whether a screen shows that giver, are only tested.
 
-Those six stop at the fields that they name. That no secret gets out by another field, an order, a count, a refusal or another route is only tested, and so is that the lists leave nothing out.
+Those seven stop at the fields that they name. That no secret gets out by another field, an order, a count, a refusal or another route is only tested, and so is that the lists leave nothing out.
 
 For the functions that decide:
 - Two children's sizes match exactly when the giver moves on 1 to 12 months before the receiver needs the size, and wore it in a season that the receiver still has ahead. The seasons are three months each, from March. Reading the month off the clock is only tested.
@@ -47,20 +49,23 @@ The proofs take Stet's store and accounts on trust. They're about this release's
 Only a coordinator changes the name on someone else's account.
 
 ## What's only tested
-- **That what's allowed is accepted,** such as ending a partnership at any time. Three families take random steps, on the server and in a plain model, and have to get the same answers and lists. The coordinator's table has to list the same children. The steps include blocking, and so which families can be blocked.
-- **What's mailed, and when.** On random walks with clearing, mail turned off, disabling, floods and restarts, each mail has to have a plain model's words, at its time. Other tests take the relay down, and draw odd names and sizes for every kind of news. A mail can still arrive twice, under one message id, if the server stops just as the relay takes it.
+- **That what's allowed is accepted,** such as ending a partnership at any time. Three families take random steps, on the server and in a plain model, and have to get the same answers and lists. The coordinator's table has to list the same children. Their reminders, each month's mail and the clothes needed have to agree too, which is the check that none is missed. The steps include blocking, and so which families can be blocked.
+- **What news is mailed, and when.** On random walks with clearing, mail turned off, disabling, floods and restarts, each mail has to have a plain model's words, at its time. Other tests take the relay down, and draw odd names and sizes for every kind of news. A mail can still arrive twice, under one message id, if the server stops just as the relay takes it.
+- **That reminder mail goes once a month, and is true as it goes.** Tests stop the server, crash it during a round, and have the relay go down, refuse or dawdle. One mails 2,000 families. A mail is checked again just before the relay takes it, and broken off if it has changed, so the relay's log may show an unfinished one.
 - **That secrets are kept.** A scene is played twice with one secret changed, and outsiders have to be sent the same bytes both times, while they ask, answer, take back, promise and end. That's done for an email address, a child's name, a contact, a request's message and its answer, a bundle's two notes, and the sizes, months, tastes and families that don't match. A blocked family is sent the same as if the other had moved and removed their child. It doesn't compare how long a reply takes. Another test looks for private texts in the mail and the log.
 - That a family can only ask one that it matches.
-- That no match is missed, how matches are ranked, the rest of the coordinator's table, the wording of news, and everything on the page.
+- That no match is missed, how matches are ranked, the rest of the coordinator's two lists, the wording of news, the order of reminders, and everything on the page.
 
 The tests include people acting at once, screens that are out of date, lost replies, crashes, and strangers who call the server directly.
 
 Measured by hand, the coordinator's table took 0.5 s with 2,040 children and 5.5 s with 7,080, since its time grows with the square of that number. A family of twelve got its matches in 0.03 s and 0.1 s. At worst, with 2,040 children who each match half the town in 12 sizes, the table took 2.6 s, the matches 0.4 s and a block 0.2 s. test/busy_table.py checks that parents are still answered while the table is worked out.
 
+With 2,000 children on one core, a month's reminder mail took 39 s if each had a family of their own, and 29 s in families of twelve, and a parent waited at most 0.15 s meanwhile. A family's reminders took up to 0.07 s, and the clothes needed 0.03 s. slow/monthly_mail.py measures those. It takes over a minute, so `stet test --scripts` doesn't run it.
+
 ## Where things are
-- src/ is the server. Start with rows.stet for the data, rules.stet for what every change obeys, match_rule.stet for what a match is, and access.stet for who sees what.
+- src/ is the server. Start with rows.stet for the data, rules.stet for what every change obeys, match_rule.stet for what a match is, reminder_rule.stet for what a reminder means, and access.stet for who sees what.
 - site/ is the page, which starts in site/src/app.stet. share/ has the months and plans that both sides use.
-- The page uses Stet's look, data table, sortable list, dialogs, toasts, avatars, icons and relative times. It leaves out the tabs widget, since the coordinator's three screens each have an address and so are links. Blocking asks in a dialog of its own and not with `dialog.confirm`, which would close if the other family took their request back meanwhile. The timelines are drawn by hand, since there's no part for charts.
+- The page uses Stet's look, data table, sortable list, dialogs, toasts, avatars, icons and relative times. It leaves out the tabs widget, since the coordinator's four screens each have an address and so are links. Blocking asks in a dialog of its own and not with `dialog.confirm`, which would close if the other family took their request back meanwhile. The timelines are drawn by hand, since there's no part for charts.
 
 ## Putting it online
 Stet's pages are experimental, and `stet doc KNOWN.pages` lists their known bugs.
@@ -69,6 +74,6 @@ For a hosting service, run `stet release --verify --target x86_64-linux-gnu` and
 - HOST=0.0.0.0 serves other machines, and PORT is 8080 by default. HOSTS lists the names that people call it by, separated by commas, such as notes.example.com or a router's nas.lan or nas.fritz.box. The server refuses any other, apart from an address or a local name such as localhost.
 - STET_BEHIND_PROXY=https says that a proxy in front of it handles TLS. With no proxy, as on a local network, set it to `none`. Passwords and cookies then travel unencrypted.
 - DATA is the folder that it saves in, which has to be on a disk that lasts. After the first start, set DATA_THERE=1, so that it won't start empty if that disk is missing. Back it up with `out/backup --from FOLDER --to NEW_FOLDER`, and never with cp.
-- Back up before each upgrade too. A release that can't read what a later one has saved refuses to start. When upgrading from a release that had no blocks, do it while the mail relay is up, since news mail that's still waiting for it is dropped.
+- Back up before each upgrade too. A release that can't read what a later one has saved refuses to start, as one from before reminders does. When upgrading from a release that had no blocks, do it while the mail relay is up, since news mail that's still waiting for it is dropped.
 - ADMIN_EMAIL and ADMIN_PASSWORD add an admin. Use an address that's yours, since its mail can reset the password. If no admin can sign in, a new address adds another.
 - SMTP is the mail relay's HOST:PORT, and SMTP_LOGIN is user:password@HOST if it needs a login. MAIL_FROM is the sender's address, and SITE_URL is where a mail's links lead.
