@@ -92,6 +92,9 @@ fn circle_of_families(name: Str) -> List<TestClient> {
   promise_to(older, younger_name)
   older.send(Server.bundles.pass_on(seen_bundle(older), "Coats from {name}"))
   younger.send(Server.bundles.receive(seen_bundle(younger), "Thanks, {name}"))
+
+  // This child matches nobody, and gives the family reminders.
+  _ = add_child(older, "{name} infant", "2027-04 3 2027-06")
   changed = younger.post_call(Server.account.change_password("a-password", "another-password"))
   [older, younger.with_login(changed)]
 }
