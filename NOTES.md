@@ -1,7 +1,7 @@
 # Notes
 
 ## Open questions
-- **If the relay is down on the first, who gets that month's reminder mail?** We say a family that could have had one at 09:00 on the first, and still can when the relay is back, whatever happened in between. One whose first reminder came during the outage, or that turned mail on during it, waits for next month, as it would with no outage.
+- **Can a giver undo "passed on" once the partnership has ended, or either child has been removed?** We say no. The ticket makes no exception, but an undo reopens the promise, and no promise stays open in those cases. So that bundle stays passed on, and its size stays taken. The other choice is to have that undo call the promise off as well, which would free the size, but would let a blocked family take a bundle off the blocker's screen with no news.
 
 ## Rules that always hold
 
@@ -21,10 +21,11 @@
 - Only you can make or lift your block, and the blocked family isn't told of it.
 
 ### Bundles
-- Each child's outgrown size is promised to only one family at a time.
+- Each child's outgrown size is promised to only one family at a time, and is never on its way to two.
 - Only the giver can promise it, only to a partner, and only where the two children match.
 - Only the giver marks a bundle as passed on, and only the receiver says that it has arrived. Each writes only their own note.
-- Either family can call a promise off until it has been passed on. After that it stays on record, and that size of that child's can't be promised again.
+- Only the giver can undo passing a bundle on, which makes it an open promise again, for the same child. A bundle that has arrived never goes back.
+- Either family can call off an open promise. A bundle that's passed on or has arrived stays on record, and while it does, that size of that child's can't be promised again.
 - No promise stays open between families who aren't partners, or for a child who has been removed.
 
 ### Mail
@@ -65,6 +66,10 @@
 - Bundles that were passed on outlast a block, with their notes, and can still be marked as arrived. Earlier news stays until it's cleared.
 - The Partners screen lists the families that you've blocked by name alone, in place of their cards. Lifting a block sends no news and brings back no request, partnership or promise, and any no still stands.
 - A giver may pass a bundle on before their plan says that it's outgrown, and is warned first.
+- A giver can undo "passed on", after confirming, at any time until the bundle is marked as arrived, even if an earlier release saved it. The note is dropped, and earlier news stays. The receiver is told "The Ash family hasn't passed on size 4 after all." If it's passed on again, the later date counts.
+- An undone bundle is the same promise as before, even if the plans have drifted apart or the receiver is disabled. It then shows as no longer lining up, with no news of that.
+- There's no undo while the two aren't partners, or once either child has been removed. The giver is told so in the same words whatever the cause, so they learn of no block or removed child. It's back if the two become partners again.
+- A child's plan picture, on Home and the plan form, shows its years and the whole name of each size that it draws, on any screen.
 - A child has a partner if they match a child in a partner family, to give or to get, or have an open promise with a family that isn't disabled.
 - A disabled family matches nobody and is left out of the coordinator's table. Its partners are told on their screens, and its promises stay until they call them off.
 - A family sees its 30 newest pieces of news from each other family, until it clears them.
@@ -89,4 +94,5 @@ Reminders follow from how things stand. They can't be cleared, and go once they 
 - On the first of each month, between 09:00 and 10:00 UTC, each family that has reminders gets one mail, "Your hand-me-downs this month", with a line each and the usual footer. It names no family or child, and neither waits for nor starts any 24 hours. There's none for the month in which a release with reminders first runs.
 - A family that then has no reminders, has mail off or is disabled gets none that month. The one mail setting covers news and reminders.
 - If the server or the relay is down, the mail goes within an hour of their return, with what's true then. One that the relay refuses is tried again too. A month that has ended isn't made up.
+- If the relay is down on the first, a family is mailed if it could have been at 09:00 that day, and still can when the relay is back, whatever happened in between. One whose first reminder came during the outage, or that turned mail on during it, waits for next month.
 - The coordinator's "Clothes needed" has a row for each reminder 3 ("Not passed on") or 6 ("Nothing coming"), and leaves out disabled families. It gives the child, family, email, size and month needed, by month and then child's name, whatever its capitals or accents.
