@@ -38,7 +38,7 @@ pub fn own_blocks(db: State, user: User) -> List<((Text, Text), Moment)> {
   db.blocks.all().under(user.id).to_list()
 }
 
-pub type BundleAction = pass_on | receive | call_off
+pub type BundleAction = pass_on | undo | receive | call_off
 
 // Returns the bundle if the user may do this to it now. Otherwise the page shows why they may not.
 pub fn bundle(db: State, user: User, key: BundleKey, action: BundleAction) -> Bundle {
@@ -56,10 +56,13 @@ table bundle_refusal(action: BundleAction, stage: BundleStage, is_giver: Bool) -
   :pass_on              | _          | false => "Only the giver can mark a bundle as passed on."
   :pass_on or :call_off | :promised  | _     => none
   :pass_on or :call_off | _          | _     => "It has already been passed on."
+  :undo                 | _          | false => "Only the giver can undo passing a bundle on."
+  :undo                 | :promised  | _     => "It isn't marked as passed on."
+  :undo                 | :passed_on | _     => none
   :receive              | _          | true  => "Only the receiver can say that a bundle has arrived."
   :receive              | :promised  | _     => "It hasn't been marked as passed on yet."
   :receive              | :passed_on | _     => none
-  :receive              | :arrived   | _     => "It has already arrived."
+  :receive or :undo     | :arrived   | _     => "It has already arrived."
 }
 
 // How to reach a family, or none if that's not for this user to know.

@@ -11,7 +11,8 @@ import ./promises
 import ./rows { Bundle, BundleKey, BundleStage, Message }
 import ./state { State }
 
-// What a decision about a bundle depends on. `since` tells one promise from a later one.
+// What a decision about a bundle depends on. `since` tells one promise from a later one, and one
+// passing on from the next.
 pub data Handover {
   child_id: Text,
   size_id: Text,
@@ -65,6 +66,25 @@ export mutation pass_on(
   (key, bundle) = decide_on(db, user, seen, :pass_on)
   db.bundles.put(key, Bundle { ..bundle, stage: :passed_on, since: tx.now, note })
   news.tell(edit db, edit tx, bundle.receiver_id, :passed_on(db.size_label(key.1)))
+}
+
+// Makes a bundle that's passed on an open promise again, whether or not the plans still line up.
+export mutation undo(user: User, edit db: State, edit tx: Tx, seen: Seen<Handover>) {
+  (key, bundle) = decide_on(db, user, seen, :undo)
+  if not can_reopen(db, key, bundle) {
+    fail calls.invalid("This can only be undone while you're partners and both children are listed.")
+  }
+
+  db.bundles.put(key, Bundle { ..bundle, stage: :promised, since: tx.now, note: "" })
+  news.tell(edit db, edit tx, bundle.receiver_id, :not_passed_on(db.size_label(key.1)))
+}
+
+// An open promise needs its partners and its children. This doesn't say which is missing, since a
+// former partner mustn't learn that a child has been removed.
+fn can_reopen(db: State, key: BundleKey, bundle: Bundle) -> Bool {
+  db.are_partners(bundle.giver_id, bundle.receiver_id)
+    and db.children.get(key.0)?.family_id == bundle.giver_id
+    and db.children.get(bundle.receiver_child_id)?.family_id == bundle.receiver_id
 }
 
 export mutation receive(

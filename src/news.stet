@@ -80,6 +80,7 @@ pub fn in_words(db: State, news: News) -> Text {
     :called_off(size) => "called off the promise of size {size}"
     :slipped(size) => "changed a child's plan, and the promise of size {size} no longer lines up"
     :passed_on(size) => "passed on size {size} to you"
+    :not_passed_on(size) => "hasn't passed on size {size} after all"
     :arrived(size) => "said that size {size} has arrived"
   }
 

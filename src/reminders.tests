@@ -73,7 +73,7 @@ pub fn block(name: Str, other: Str) {
   parent.send(Server.blocks.block(connection(parent, other).family.id))
 }
 
-fn remove_first_child(parent: TestClient) {
+pub fn remove_first_child(parent: TestClient) {
   parent.send(Server.children.remove(Seen.of(parent.send(Server.children.mine())[0])))
 }
 

@@ -150,6 +150,7 @@ pub type Event =
   | slipped(Text)
   | passed_on(Text)
   | arrived(Text)
+  | not_passed_on(Text)
 
 // Something that another family has done.
 pub data News { from_id: Text, event: Event, at: Moment }

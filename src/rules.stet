@@ -108,7 +108,8 @@ pub fn promises_match(before: State, after: State, today: Month) -> Bool {
   })
 }
 
-// A bundle never changes hands. It can only go if one of its families calls it off in time.
+// A bundle never changes hands. It can only go if one of its families calls it off while it's
+// an open promise.
 pub fn promises_are_kept(before: State, after: State, user_id: Str) -> Bool {
   after.bundles.all_changes(before.bundles, (_, old_bundle, new_bundle) => {
     earlier = old_bundle else return true
@@ -125,7 +126,11 @@ pub fn bundles_move_in_order(before: State, after: State, user_id: Str) -> Bool 
   after.bundles.all_changes(before.bundles, (_, old_bundle, new_bundle) => {
     bundle = new_bundle else return true
     match bundle.stage {
-      :promised => old_bundle is none and bundle.thanks.is_empty()
+      :promised if old_bundle is none => bundle.thanks.is_empty()
+      :promised => old_bundle?.stage == :passed_on
+        and bundle.giver_id == user_id
+        and bundle.note.is_empty()
+        and bundle.thanks == old_bundle?.thanks
       :passed_on => old_bundle?.stage == :promised
         and bundle.giver_id == user_id
         and bundle.thanks == old_bundle?.thanks
@@ -134,6 +139,11 @@ pub fn bundles_move_in_order(before: State, after: State, user_id: Str) -> Bool 
         and bundle.note == old_bundle?.note
     }
   })
+}
+
+// Whatever steps the rule above comes to allow, a family keeps what it has been given.
+pub fn arrivals_are_final(before: State, after: State) -> Bool {
+  after.bundles.all_old_rows(before.bundles, bundle => bundle.stage is not :arrived)
 }
 
 pub fn news_is_kept(before: State, after: State, user_id: Str) -> Bool {

@@ -127,10 +127,16 @@ pub State is saved_state.Stored {
     proved require kept_one_family
 
     kept_steps = tx.keeps_rule(
-      "the giver passes a bundle on, and then the receiver says that it arrived",
+      "the giver passes a bundle on or undoes that, and the receiver says that it arrived",
       rules.bundles_move_in_order(before, after, tx.user_id),
     )
     proved require kept_steps
+
+    kept_arrivals = tx.keeps_rule(
+      "a bundle that has arrived never changes",
+      rules.arrivals_are_final(before, after),
+    )
+    proved require kept_arrivals
 
     is_own_news = news.all_new_values(before.news, it => it.from_id, id => id == tx.user_id)
     kept_news = tx.keeps_rule("nobody sends news in another family's name", is_own_news)

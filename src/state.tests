@@ -239,14 +239,47 @@ test "a release starts on sound rows, and not on a bundle that has lost what it 
   expect not rules.open_promises_stand(State {}, mixed_up)
 }
 
-test "the giver passes a bundle on, and then the receiver says that it arrived" {
+test "the giver passes a bundle on or undoes that, and the receiver says that it arrived" {
   (promised, passed_on) = (with_bundle(:promised), with_bundle(:passed_on))
   user = each("ann", "bo", "cy")
   expect is_allowed(user, from: promised, db => set_stage(edit db, :passed_on)) == (user == "ann")
   expect is_allowed(user, from: passed_on, db => set_stage(edit db, :arrived)) == (user == "bo")
   expect not is_allowed(user, from: promised, db => set_stage(edit db, :arrived))
-  expect not is_allowed(user, from: passed_on, db => set_stage(edit db, :promised))
+  expect is_allowed(user, from: passed_on, db => set_stage(edit db, :promised)) == (user == "ann")
   expect not is_allowed(user, db => set_stage(edit db, :passed_on))
+}
+
+test "an undo leaves no note, and is for the same child of a family that's still a partner" {
+  var passed_on = with_bundle(:passed_on)
+  set_link(edit passed_on, "ann", "cy", :partners)
+  open = bundle("ann", "bo")
+  for changed in [
+    Bundle { ..open, note: "Coats" },
+    Bundle { ..open, thanks: "Lovely" },
+    bundle("ann", "cy"),
+  ] {
+    expect not is_allowed("ann", from: passed_on, db => db.bundles.put(ann_4, changed))
+  }
+
+  match each("ended", "ann's", "bo's") {
+    "ended" => set_link(edit passed_on, "bo", "ann", :closed)
+    child_id => passed_on.children.remove(child_id)
+  }
+
+  expect not is_allowed("ann", from: passed_on, db => set_stage(edit db, :promised))
+}
+
+test "a bundle that has arrived never changes" {
+  arrived = with_bundle(:arrived)
+  var after = copy arrived
+  if each(none, some(BundleStage.promised), some(BundleStage.passed_on)) is some(stage) {
+    set_stage(edit after, stage)
+  } else {
+    after.bundles.remove(ann_4)
+  }
+
+  expect not rules.arrivals_are_final(arrived, after)
+  expect not is_allowed(each("ann", "bo"), :admin, from: arrived, db => { db = copy after })
 }
 
 test "only the giver writes a bundle's note, and only the receiver its thank-you" {
