@@ -90,6 +90,8 @@ fn circle_of_families(name: Str) -> List<TestClient> {
   promise_to(older, younger_name)
   younger.send(Server.bundles.call_off(seen_bundle(younger)))
   promise_to(older, younger_name)
+  older.send(Server.bundles.pass_on(seen_bundle(older), "Boots from {name}"))
+  older.send(Server.bundles.undo(seen_bundle(older)))
   older.send(Server.bundles.pass_on(seen_bundle(older), "Coats from {name}"))
   younger.send(Server.bundles.receive(seen_bundle(younger), "Thanks, {name}"))
 

@@ -17,6 +17,7 @@ pub type Deed =
   | lift(Who)
   | promise(Who, Text)
   | pass_on(Parcel, Text)
+  | undo(Parcel)
   | receive(Parcel, Text)
   | call_off(Parcel)
 
@@ -93,6 +94,12 @@ pub fn Model.allows(self, us: Who, deed: Deed) -> Bool {
       and @sizes_for(us, them).has(size)
       and @gift((@kids[us].id, size)) is none
     :pass_on(parcel, _) => @gift(parcel) is some(it) and it.stage == "promised" and it.giver == us
+    :undo(parcel) => @gift(parcel) is some(it)
+      and it.stage == "passed_on"
+      and it.giver == us
+      and @partners.has((us, it.receiver))
+      and @kids.get(us)?.id == parcel.0
+      and @kids.get(it.receiver)?.id == it.receiver_kid
     :receive(parcel, _) =>
       @gift(parcel) is some(it) and it.stage == "passed_on" and it.receiver == us
     :call_off(parcel) => @gift(parcel) is some(it) and it.stage == "promised" and it.has(us)
@@ -139,6 +146,7 @@ pub fn Model.apply(edit self, us: Who, deed: Deed) {
     }
     :pass_on(parcel, note) =>
       @move_along(us, parcel, it => Gift { ..it, stage: "passed_on", note, passed_in: today })
+    :undo(parcel) => @move_along(us, parcel, it => Gift { ..it, stage: "promised", note: "" })
     :receive(parcel, thanks) =>
       @move_along(us, parcel, it => Gift { ..it, stage: "arrived", thanks })
     :call_off(parcel) => @call_off(us, it => it.parcel == parcel)

@@ -334,6 +334,8 @@ test "whatever is typed in a name or a size, each piece of news is one line of o
     slower.plan.steps[1].from += 7
     a_day_later(ash, Server.children.update(ada.id, Edit.of(ada.details, slower)))
     a_day_later(ash, Server.bundles.pass_on(seen_bundle(ash), ""))
+    a_day_later(ash, Server.bundles.undo(seen_bundle(ash)))
+    a_day_later(ash, Server.bundles.pass_on(seen_bundle(ash), ""))
     a_day_later(birch, Server.bundles.receive(seen_bundle(birch), ""))
     a_day_later(ash, Server.partners.end(seen_tie(ash, name)))
 
@@ -348,6 +350,8 @@ test "whatever is typed in a name or a size, each piece of news is one line of o
       "{they} called off the promise of {four}.",
       "{they} promised you {four}.",
       "{they} changed a child's plan, and the promise of {four} no longer lines up.",
+      "{they} passed on {four} to you.",
+      "{they} hasn't passed on {four} after all.",
       "{they} passed on {four} to you.",
       "{they} ended your partnership.",
     ]

@@ -135,6 +135,9 @@ pub fn Town.trade_bundles(self, insider: Household) {
   giver.promise(receiver)
   giver.pass_on()
   look_around(@cedar.client)
+  giver.client.send(Server.bundles.undo(seen_bundle(giver.client)))
+  look_around(@cedar.client)
+  giver.pass_on()
   receiver.client.send(Server.bundles.receive(seen_bundle(receiver.client), ""))
   @cedar.end(insider)
   look_around(@cedar.client)
@@ -175,6 +178,7 @@ fn Town.pry_at_bundles(self, outsider: TestClient) {
   for bundle in @ash.client.send(Server.bundles.list()) {
     if bundle.other_family != "Birch" { continue }
     _ = outsider.post_call(Server.bundles.pass_on(Seen.of(bundle.handover), ""))
+    _ = outsider.post_call(Server.bundles.undo(Seen.of(bundle.handover)))
     _ = outsider.post_call(Server.bundles.receive(Seen.of(bundle.handover), ""))
     _ = outsider.post_call(Server.bundles.call_off(Seen.of(bundle.handover)))
   }

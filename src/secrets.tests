@@ -272,6 +272,31 @@ fn move_and_remove_ada(town: Town) -> Reply {
   town.ash.client.post_call(Server.families.update(Edit.of(saved, moved)))
 }
 
+// A refused undo mustn't say why. The Cedars are the givers here.
+test "a former partner who tries an undo can't tell a block from the child's removal"
+    with scenarios {
+  set_time_limit(10m)
+  two_worlds.run(play, worlds => {
+    town = new_town()
+    (birch, cedar) = (town.birch.client, town.cedar.client)
+    town.cedar.team_up(town.birch)
+    town.cedar.promise(town.birch)
+    town.cedar.pass_on()
+    town.birch.end(town.cedar)
+    ben = birch.send(Server.children.mine())[0]
+    _ = worlds.secretly_either(
+      owner: birch,
+      outsiders: [cedar],
+      () => birch.post_call(Server.blocks.block(town.cedar.id)),
+      () => birch.post_call(Server.children.remove(Seen.of(ben))),
+    )
+    _ = cedar.post_call(Server.bundles.undo(seen_bundle(cedar)))
+    town.pry([cedar])
+    town.trade_requests(town.ash)
+    town.trade_bundles(town.ash)
+  })
+}
+
 // ## Mail and the log
 // two_worlds only compares replies.
 

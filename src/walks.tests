@@ -57,17 +57,46 @@ test "it agrees as well between partners, as a year goes by" (seed: u32) with sc
   set_time_limit(10m)
   play_with_sizes(() => {
     var walk = new_walk(seed)
-    for (us, them) in [(Who.ash, Who.birch), (Who.ash, Who.cedar), (Who.birch, Who.cedar)] {
-      walk.attempt(us, :ask(them, ""))
-      walk.attempt(them, :answer(us, true))
-      walk.attempt(us, :promise(them, ["4", "5"][walk.dice.below(2)]))
-    }
-
+    walk.pair_up()
     for step in 0..28 {
       if step % 2 == 0 { walk.take_a_step("text {step}") } else { walk.skip_a_month() }
       walk.compare()
     }
   })
+}
+
+// An undo depends on all that has happened since the bundle was passed on.
+test "it agrees on which bundles can be undone, whatever has happened since" (seed: u32)
+    with scenarios {
+  set_time_limit(10m)
+  play_with_sizes(() => {
+    var walk = new_walk(seed)
+    walk.pair_up()
+    for round in 0..6 {
+      for gift in copy walk.model.gifts {
+        if not walk.model.away.has(gift.giver) {
+          walk.attempt(gift.giver, :pass_on(gift.parcel, "note {round}"))
+        }
+      }
+
+      for step in 0..3 { walk.take_a_step("text {step}") }
+      walk.compare()
+      for gift in copy walk.model.gifts {
+        for who in walk.present() { walk.attempt(who, :undo(gift.parcel)) }
+      }
+
+      walk.compare()
+    }
+  })
+}
+
+// All three become partners, and the older of each two tries a promise.
+fn Walk.pair_up(edit self) {
+  for (us, them) in [(Who.ash, Who.birch), (Who.ash, Who.cedar), (Who.birch, Who.cedar)] {
+    @attempt(us, :ask(them, ""))
+    @attempt(them, :answer(us, true))
+    @attempt(us, :promise(them, ["4", "5"][@dice.below(2)]))
+  }
 }
 
 fn new_walk(seed: u32) -> Walk {
@@ -121,7 +150,7 @@ fn Walk.deeds(self, us: Who, text: Text, are_allowed: Bool) -> List<Deed> {
   for gift in @model.gifts {
     all.push(:call_off(gift.parcel))
     for _ in 0..2 {
-      all.extend([:pass_on(gift.parcel, text), :receive(gift.parcel, text)])
+      all.extend([:pass_on(gift.parcel, text), :undo(gift.parcel), :receive(gift.parcel, text)])
     }
   }
 
@@ -148,6 +177,7 @@ fn Walk.call_for(self, us: Who, deed: Deed) -> calls.ExportCall<()> {
     :block(them) => Server.blocks.block(@ids[them])
     :lift(them) => Server.blocks.lift(@ids[them])
     :pass_on(parcel, note) => Server.bundles.pass_on(@handover(parcel), note)
+    :undo(parcel) => Server.bundles.undo(@handover(parcel))
     :receive(parcel, thanks) => Server.bundles.receive(@handover(parcel), thanks)
     :call_off(parcel) => Server.bundles.call_off(@handover(parcel))
     :promise(them, size) => Server.promises.promise(Seen.of(Offer {
