@@ -51,6 +51,11 @@ pub fn bundle(db: State, user: User, key: BundleKey, action: BundleAction) -> Bu
   fail calls.not_found("That promise has been called off.")
 }
 
+pub fn allows(user: User, saved: Bundle, action: BundleAction) -> Bool {
+  saved.involves(user.id)
+    and bundle_refusal(action, saved.stage, is_giver: saved.giver_id == user.id) is none
+}
+
 // The first row that matches wins.
 table bundle_refusal(action: BundleAction, stage: BundleStage, is_giver: Bool) -> Str? {
   :pass_on              | _          | false => "Only the giver can mark a bundle as passed on."

@@ -36,6 +36,7 @@ pub data ShownBundle {
   outgrown: Month?,
   needed: Month?,
   trouble: Trouble?,
+  can_undo: Bool,
   note: Text,
   thanks: Text,
 }
@@ -72,7 +73,9 @@ export mutation pass_on(
 export mutation undo(user: User, edit db: State, edit tx: Tx, seen: Seen<Handover>) {
   (key, bundle) = decide_on(db, user, seen, :undo)
   if not can_reopen(db, key, bundle) {
-    fail calls.invalid("This can only be undone while you're partners and both children are listed.")
+    fail calls.invalid(
+      "This can only be undone while you're partners and both children are listed."
+    )
   }
 
   db.bundles.put(key, Bundle { ..bundle, stage: :promised, since: tx.now, note: "" })
@@ -140,6 +143,7 @@ fn shown(db: State, user: User, key: BundleKey, bundle: Bundle, today: Month) ->
     outgrown: given?.until,
     needed: needed?.from,
     trouble: if is_open { trouble_with(given, needed, db.away.has(other_id), today) } else { none },
+    can_undo: access.allows(user, bundle, :undo) and can_reopen(db, key, bundle),
     note: bundle.note,
     thanks: bundle.thanks,
   }

@@ -252,7 +252,7 @@ fn Model.gift_line(self, us: Who, gift: Gift) -> Text {
   needed = if is_open { @wear(gift.receiver, size)?.from else 0 } else { 0 }
   has_trouble = is_open and (@away.has(them) or not @is_sound(gift))
   names = "{@kid_name(us, gift.giver, kid)} {@kid_name(us, gift.receiver, gift.receiver_kid)}"
-  "{them.name} bundle {size} ours={gift.giver == us} {gift.stage} {names} {@contact(us, them)} {outgrown} {needed} trouble={has_trouble} '{gift.note}' '{gift.thanks}'"
+  "{them.name} bundle {size} ours={gift.giver == us} {gift.stage} {names} {@contact(us, them)} {outgrown} {needed} trouble={has_trouble} undo={@allows(us, :undo(gift.parcel))} '{gift.note}' '{gift.thanks}'"
 }
 
 fn Model.wearer(self, us: Who, whose: Who, size: Str) -> Text {

@@ -1,7 +1,8 @@
 // Undoing "passed on", from the promise to the reminders and mail that follow.
 import calls { Seen }
 import tasks
-import server/scenarios { TestClient, checkpoint, kill, start, wait }
+import test_tabs { css }
+import server/scenarios { becomes_true, checkpoint, kill, start, wait }
 import ./account { signed_in }
 import ./blocks
 import ./bundles { newest_bundle, seen_bundle }
@@ -257,5 +258,127 @@ test "there's no undo without the partnership and both children, and the refusal
     signed_in(other).send(Server.partners.answer(seen_tie(signed_in(other), name), true))
     undo()
     expect stage_and_note("Birch") == "promised ''"
+  })
+}
+
+// ## Through the page
+
+const undo_button = "Undo passing on size 4 for Birch"
+
+test "the giver undoes it after confirming, and passes it on again" with scenarios, test_tabs {
+  play_passed_on(_ => {
+    wait_for_date("2027-06-22 12:00")
+    (giver, receiver) =
+      (signed_in("Ash").open_tab("/bundles"), signed_in("Birch").open_tab("/bundles"))
+    expect giver.texts(css(".done button")) == ["Undo"]
+    expect receiver.texts(css(".bundle button")) == ["It has arrived"]
+    for name in ["Cedar", "admin"] {
+      expect signed_in(name).open_tab("/bundles").count(css(".bundle")) == 0
+    }
+
+    giver.click(undo_button)
+    expect giver.is_visible(
+      "It will be an open promise again, without your note. We'll tell the Birch family."
+    )
+    giver.click("Keep it")
+    expect stage_and_note("Birch") == "passed_on 'On your porch'"
+    expect told(signed_in("Birch")).last() == passed_on
+
+    giver.click(undo_button)
+    giver.click("Yes, undo it")
+    expect giver.texts(css(".to-give .badge")) == ["Promised"] and giver.count(css(".done")) == 0
+    expect giver.texts(css(".bundle button")) == ["Mark as passed on", "Call off"]
+    expect becomes_true(15s, () => receiver.texts(css(".coming .badge")) == ["Promised"])
+    expect receiver.texts(css(".bundle button")) == ["Call off"]
+    expect giver.count(css(".quote")) == 0 and receiver.count(css(".quote")) == 0
+
+    giver.click("Pass on size 4 for Birch")
+    expect giver.value("What's in it? (optional)") == ""
+    giver.type("What's in it? (optional)", "Really this time")
+    giver.click("Yes, it's passed on")
+    expect giver.texts(css(".done .when")) == ["Passed on Jun 22, 2027"]
+    expect becomes_true(
+      15s,
+      () => receiver.texts(css(".quote")) == ["In the bundle: Really this time"],
+    )
+
+    // The giver's own changes don't stop them.
+    giver.click(undo_button)
+    giver.click("Yes, undo it")
+    giver.visit("/")
+    expect giver.is_visible(ready)
+    receiver.visit("/")
+    expect receiver.has_text(css("main"), after_all)
+  })
+}
+
+test "both screens say so if an undone promise no longer lines up" with scenarios, test_tabs {
+  play_passed_on(_ => {
+    replan("Birch", "2027-05 4 2028-09")
+    undo()
+    for name in ["Ash", "Birch"] {
+      expect signed_in(name).open_tab("/bundles").texts(css(".alert"))
+        == ["This no longer lines up. It won't be outgrown before it's needed."]
+    }
+  })
+}
+
+test "a screen from before it arrived can't undo it, and then has no Undo"
+    with scenarios, test_tabs {
+  play_passed_on(_ => {
+    tab = signed_in("Ash").open_tab("/bundles")
+    tab.click(undo_button)
+    tab.set_network(:late_request(2s))
+    tab.click("Yes, undo it")
+    receive("Birch")
+    expect becomes_true(15s, () => tab.texts(css(".done .badge")) == ["Arrived"])
+    wait(10s)
+    expect tab.count(css(".bundle button")) == 0 and not tab.is_visible(too_late)
+    expect stage_and_note("Birch") == "arrived 'On your porch'"
+  })
+}
+
+// The device may or may not have caught up by the time that it's used.
+test "another device can't undo a later passing on unseen" with scenarios, test_tabs {
+  pause = each(0s, 2m)
+  play_passed_on(_ => {
+    wait_for_date("2027-06-22 12:00")
+    tab = signed_in("Ash").open_tab("/bundles")
+    tab.set_network(:offline)
+    undo()
+    pass_on_with("Really this time")
+    expect tab.texts(css(".when")) == ["Passed on Jun 20, 2027"]
+    tab.click(undo_button)
+    tab.set_network(:ok)
+    wait(pause)
+    tab.click("Yes, undo it")
+    expect becomes_true(1m, () => tab.texts(css(".when")) == ["Passed on Jun 22, 2027"])
+    wait(1m)
+    expect stage_and_note("Birch") == "passed_on 'Really this time'"
+
+    tab.click(undo_button)
+    tab.click("Yes, undo it")
+    expect stage_and_note("Birch") == "promised ''"
+  })
+}
+
+test "an undo is made once, whatever the network does" with scenarios, test_tabs {
+  play_passed_on(_ => {
+    tab = signed_in("Ash").open_tab("/bundles")
+    tab.click(undo_button)
+    tab.set_network(each(:lost_request(1), :lost_reply(1), :repeat(5s)))
+    tab.click("Yes, undo it")
+    wait(45s)
+    expect told(signed_in("Birch"))[2..] == [passed_on, after_all]
+    expect tab.is_visible("Promised") and not tab.has_text(css("body"), "isn't marked")
+  })
+}
+
+test "a giver who can't undo it is told why, in place of the button" with scenarios, test_tabs {
+  play_passed_on(_ => {
+    block("Birch", "Ash")
+    tab = signed_in("Ash").open_tab("/bundles")
+    expect tab.is_visible(too_late) and tab.count(css(".bundle button")) == 0
+    expect not signed_in("Birch").open_tab("/bundles").is_visible(too_late)
   })
 }

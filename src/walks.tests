@@ -312,5 +312,5 @@ fn wearer(child: ShownChild) -> Text { "{child.name else "hidden"} {child.from}-
 
 fn bundle_line(it: ShownBundle) -> Text {
   names = "{it.giver else "hidden"} {it.receiver else "hidden"}"
-  "{it.other_family} bundle {it.size} ours={it.is_ours_to_give} {it.handover.stage.name} {names} {it.contact else "hidden"} {it.outgrown else 0} {it.needed else 0} trouble={it.trouble is not none} '{it.note}' '{it.thanks}'"
+  "{it.other_family} bundle {it.size} ours={it.is_ours_to_give} {it.handover.stage.name} {names} {it.contact else "hidden"} {it.outgrown else 0} {it.needed else 0} trouble={it.trouble is not none} undo={it.can_undo} '{it.note}' '{it.thanks}'"
 }

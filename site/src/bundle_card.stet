@@ -86,6 +86,28 @@ view Steps(bundle: ShownBundle, today: Month) {
         "It has arrived"
       </button>
     </div>
+  } else if bundle.can_undo {
+    <div class="row">
+      <button
+        aria-label="Undo passing on {@name}"
+        on.click={
+          dropped = if bundle.note.is_blank() { "" } else { ", without your note" }
+          detail = "It will be an open promise again{dropped}. We'll tell the {bundle.other_family} family."
+          if await dialog.confirm(
+            "Undo passing on size {bundle.size}?",
+            detail: detail,
+            accept: "Yes, undo it",
+            decline: "Keep it",
+          ) {
+            await Server.bundles.undo(@decision.seen)
+          }
+        }
+      >
+        "Undo"
+      </button>
+    </div>
+  } else if @stage is :passed_on {
+    <p class="muted">"This can only be undone while you're partners and both children are listed."</p>
   }
   if @is_writing and bundle.is_ours_to_give {
     <NoteDialog
@@ -103,7 +125,7 @@ view Steps(bundle: ShownBundle, today: Month) {
           "By your plan, {bundle.giver else "your child"} doesn't outgrow it until {calendar.name(month)}."
         </p>
       }
-      <p class="muted">"We'll tell the {bundle.other_family} family. This can't be undone."</p>
+      <p class="muted">"We'll tell the {bundle.other_family} family."</p>
     </NoteDialog>
   } else if @is_writing {
     <NoteDialog
