@@ -4,7 +4,6 @@ import tasks
 import test_tabs { css }
 import server/scenarios { becomes_true, checkpoint, kill, start, wait }
 import ./account { signed_in }
-import ./blocks
 import ./bundles { newest_bundle, seen_bundle }
 import ./news { told }
 import ./news_mail { mailed }

@@ -107,7 +107,9 @@ view Steps(bundle: ShownBundle, today: Month) {
       </button>
     </div>
   } else if @stage is :passed_on {
-    <p class="muted">"This can only be undone while you're partners and both children are listed."</p>
+    <p class="muted">
+      "This can only be undone while you're partners and both children are listed."
+    </p>
   }
   if @is_writing and bundle.is_ours_to_give {
     <NoteDialog
