@@ -1,10 +1,11 @@
-import test_tabs { css, wait }
+import test_tabs { BrowserTab, css, wait }
 import time
 import server/scenarios { TestClient }
 import ../share/plans { Step }
 import ./account { joined, signed_in }
 import ./families { family }
-import ./sizes { play_with_sizes, size_named }
+import ./main { play }
+import ./sizes { SizeDetails, play_with_sizes, size_named }
 
 // A plan is written as its months and sizes in turn. "2026-09 4 2027-03 5 2027-12" is size 4 from
 // September 2026, and size 5 from March 2027 until December.
@@ -189,6 +190,87 @@ test "the timeline draws each size over the right seasons" with scenarios, test_
 
     // The mark for today is halfway through the seventh month.
     expect (tab.attribute(css(".today"), "style") else "").starts_with("left: 27.08")
+  })
+}
+
+// Each name, in the order of the plan, is inside the picture, uncut and clear of the others. So are
+// the years, which may stick out at the ends.
+fn expect_legible(tab: BrowserTab, names: [Text]) {
+  is_in_lanes = not tab.texts(css(".lane")).is_empty()
+  target = css(if is_in_lanes { ".label > span" } else { ".bar" })
+  expect tab.texts(target) == names
+  expect not tab.overflows_horizontally(css("html"))
+  for place in 1..=names.size {
+    holder: Text = if is_in_lanes {
+      ".lane:nth-child({place + 1}) > .label"
+    } else {
+      ".bar:nth-child({place})"
+    }
+
+    expect not tab.overflows_horizontally(css(holder))
+  }
+
+  picture = tab.bounding_box(css(".timeline"))
+  for box in tab.bounding_boxes(target) {
+    expect box.x >= picture.x - 0.5 and box.x + box.width <= picture.x + picture.width + 0.5
+  }
+
+  years = tab.bounding_boxes(css(".years > div > span"))
+  expect years.size >= 2
+  for i in 1..years.size {
+    expect years[i - 1].x + years[i - 1].width <= years[i].x + 0.5
+  }
+}
+
+test "on a phone, a plan's picture has its years and each size's whole name"
+    with scenarios, test_tabs {
+  set_time_limit(120s)
+  play(() => {
+    signed_in("admin").send(Server.sizes.start_with(:by_age))
+    oak = family("Oak")
+    id = add_child(oak, "Obi", "2026-11 3–6M 2027-02 6–12M 2027-08 12–18M 2027-12")
+    tab = oak.open_tab("/")
+
+    // Both pictures begin in September 2026. Home's has 24 months, and the form's has 15.
+    for (path, months) in [("/", 24.0), ("/children/{id}", 15.0)] {
+      tab.resize(390, 800)
+      tab.visit(path)
+      expect_legible(tab, ["3–6M", "6–12M", "12–18M"])
+      picture = tab.bounding_box(css(".timeline"))
+      year = tab.bounding_box(css(".years > div", text: "2027"))
+      expect (year.x - picture.x - picture.width * 4.0 / months).abs() < 1.0
+
+      // A wide screen has room for them on one track.
+      tab.resize(1280, 800)
+      expect_legible(tab, ["3–6M", "6–12M", "12–18M"])
+      expect tab.texts(css(".lane")).is_empty()
+    }
+  })
+}
+
+// The names are as wide as they can be. The months run from all sizes being as short as they can
+// be, to a plan of nearly 36 years.
+test "the longest names can be read, however short or long each size lasts"
+    with scenarios, test_tabs {
+  set_time_limit(120s)
+  play(() => {
+    (admin, ash) = (signed_in("admin"), family("Ash"))
+    names = List.filled_by(12, i => "WWWWWWWWWW{i.zero_pad(2)}")
+    for label in names { admin.send(Server.sizes.add(SizeDetails { label })) }
+    tab = ash.open_tab("/")
+    for (first, last) in [("2026-12", "2027-12"), ("2009-12", "2027-12"), ("2009-12", "2045-02")] {
+      middle = List.filled_by(11, i => "2027-{(i + 1).zero_pad(2)} {names[i + 1]}").join(" ")
+      id = add_child(ash, "Ada", "{first} {names[0]} {middle} {last}")
+      for path in ["/", "/children/{id}"] {
+        tab.visit(path)
+        for width in [320, 390, 1280] {
+          tab.resize(width, 800)
+          expect_legible(tab, names)
+        }
+      }
+
+      ash.send(Server.children.remove(Seen.of(ash.send(Server.children.one(id)))))
+    }
   })
 }
 

@@ -5,25 +5,23 @@ import ../../share/calendar
 import ../../share/calendar { Month }
 import ../../share/plans { Plan, Step, Wear, most_sizes }
 import ../../src/sizes { ListedSize }
-import ./timeline { Bar, Span, Timeline, Track }
+import ./timeline { Sequence, Span, Stretch, Timeline, Years }
 
 pub fn label_of(all_sizes: [ListedSize], id: Str) -> Text {
   all_sizes.first_where(size => size.id == id)?.details.label else "?"
 }
 
 pub view PlanPicture(wears: [Wear], all_sizes: [ListedSize], span: Span, today: Month) {
-  <Timeline span={span} today={today}>
-    <Track>
-      for wear in wears key wear.size_id {
-        <Bar
-          span={span}
-          from={wear.from}
-          until={wear.until}
-          label={label_of(all_sizes, wear.size_id)}
-        />
-      }
-    </Track>
-  </Timeline>
+  live stretches = wears.map(wear => Stretch {
+    from: wear.from,
+    until: wear.until,
+    label: label_of(all_sizes, wear.size_id),
+  })
+
+  <div>
+    <Years span={span}/>
+    <Timeline span={span} today={today}><Sequence span={span} stretches={@stretches}/></Timeline>
+  </div>
 }
 
 pub view PlanFields(edit plan: Draft<Plan>, all_sizes: [ListedSize], today: Month) {

@@ -24,10 +24,10 @@
 @container (width < 4.2rem) { .year { display: none } }
 @container (width < 2.9rem) { .season > span { display: none } }
 
-/* Each year but the first has a line at its January. A sliver of a year at either end sticks out. */
+/* Each named year but the first has a line at its January. A sliver of a year at either end sticks out. */
 .years { display: flex; color: var(--muted-foreground); font-size: 0.72rem; line-height: 1.2rem; white-space: nowrap; direction: ltr }
 .years > div { container-type: inline-size; display: flex }
-.years > div + div { box-shadow: -1px 0 0 var(--muted-foreground) }
+.years > div + div:has(span) { box-shadow: -1px 0 0 var(--muted-foreground) }
 .years > div > span { padding-inline: 0.15rem }
 .years > div:first-child { justify-content: end }
 .years > div:first-child > span { margin-right: auto }
@@ -56,3 +56,17 @@
 .theirs { background: #2f5f73; color: white }
 .began-earlier { border-top-left-radius: 0; border-bottom-left-radius: 0 }
 .ends-later { border-top-right-radius: 0; border-bottom-right-radius: 0 }
+
+/* A sequence shows either its track or its lanes. timeline.stet has these two widths too. */
+.sequence { container-type: inline-size; display: grid; gap: 0.125rem }
+.sequence > .track { display: none }
+@container (width >= 15rem) { .fits-narrow > .track { display: block } .fits-narrow > .lane { display: none } }
+@container (width >= 30rem) { .fits-wide > .track { display: block } .fits-wide > .lane { display: none } }
+
+.lane { position: relative; min-width: 0 }
+.lane > .bar { min-width: 4px; padding: 0 }
+.label { position: relative; padding: 0.25rem 0.35rem; font-size: 0.8rem; font-weight: 600; line-height: 1.25; overflow-wrap: anywhere; pointer-events: none }
+.inside { color: var(--primary-foreground); text-align: center }
+.before { text-align: right }
+/* Otherwise the line for today would strike through the label. */
+.label:not(.inside) > span { padding: 0.15rem; border-radius: 0.25rem; background: var(--card) }

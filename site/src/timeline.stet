@@ -46,14 +46,19 @@ pub view Timeline(span: Span, today: Month, lit: [Season] = Season.all, children
 
 // The years, to go above a timeline. Its seasons only have room for theirs while they're wide.
 pub view Years(span: Span) {
+  // A phone has room to name about ten, so a longer timeline skips some.
+  stride = (span.until - span.from).ceil_div(120)
+
   <div class="years" aria-hidden="true">
     for year in span.from / 12..=(span.until - 1) / 12 {
       width = span.percent(12 * year + 12) - span.percent(12 * year)
       <div style.width="{width.round_to(2)}%">
-        <span>
-          <span class="in-full">"{year}"</span>
-          <span class="in-short">"’{(year % 100).zero_pad(2)}"</span>
-        </span>
+        if year % stride == 0 {
+          <span>
+            <span class="in-full">"{year}"</span>
+            <span class="in-short">"’{(year % 100).zero_pad(2)}"</span>
+          </span>
+        }
       </div>
     }
   </div>
@@ -63,7 +68,14 @@ pub view Track(children: view()) { <div class="track">children()</div> }
 
 pub type Tone = ours | theirs
 
-pub view Bar(span: Span, from: Month, until: Month, label: Str, tone: Tone = :ours) {
+pub view Bar(
+  span: Span,
+  from: Month,
+  until: Month,
+  label: Str,
+  tone: Tone = :ours,
+  shows_label: Bool = true,
+) {
   (left, right) = (span.percent(from), span.percent(until))
 
   if left < right {
@@ -75,9 +87,76 @@ pub view Bar(span: Span, from: Month, until: Month, label: Str, tone: Tone = :ou
       style.width="{(right - left).round_to(2)}%"
       title="{label}: {calendar.name(from)} until {calendar.name(until)}"
     >
-      {label}
+      if shows_label { {label} }
     </div>
   }
+}
+
+pub data Stretch { from: Month, until: Month, label: Text }
+
+fn Span.share(self, stretch: Stretch) -> F64 { @percent(stretch.until) - @percent(stretch.from) }
+
+// Bars that follow on from each other, with every label whole. They share a track where the
+// timeline is wide enough for that, and otherwise each has a lane of its own.
+pub view Sequence(span: Span, stretches: [Stretch]) {
+  live drawn = stretches.filter(it => span.share(it) > 0.0)
+
+  <div
+    class="sequence"
+    class.fits-narrow={@drawn.all(it => fits(span, it, narrow_rems))}
+    class.fits-wide={@drawn.all(it => fits(span, it, wide_rems))}
+  >
+    <Track>
+      for it in @drawn key it.from {
+        <Bar span={span} from={it.from} until={it.until} label={it.label}/>
+      }
+    </Track>
+    for it in @drawn key it.from { <Lane span={span} stretch={it}/> }
+  </div>
+}
+
+// The two widths of a timeline that timeline.css tests for.
+const narrow_rems = 15.0
+const wide_rems = 30.0
+
+// Whether the label is sure to fit in its bar. This allows for a wide font, and the bar's padding.
+fn fits(span: Span, stretch: Stretch, timeline_rems: F64) -> Bool {
+  var rems = 0.85
+  for c in stretch.label.chars {
+    rems += if c is '0'..='9' | '–' | '-' | ' ' { 0.6 } else { 1.0 }
+  }
+
+  rems <= timeline_rems * span.share(stretch) / 100.0
+}
+
+// A label that's too long for its bar goes where there's most room, and wraps if it has to.
+view Lane(span: Span, stretch: Stretch) {
+  (left, right) = (span.percent(stretch.from), span.percent(stretch.until))
+  (place, start, end): (Literal, F64, F64) = if fits(span, stretch, narrow_rems)
+      or right - left >= max(left, 100.0 - right) {
+    ("inside", left, right)
+  } else if left > 100.0 - right {
+    ("before", 0.0, left)
+  } else {
+    ("after", right, 100.0)
+  }
+
+  <div class="lane">
+    <Bar
+      span={span}
+      from={stretch.from}
+      until={stretch.until}
+      label={stretch.label}
+      shows_label={false}
+    />
+    <div
+      class="label {place}"
+      style.left="{start.round_to(2)}%"
+      style.width="{(end - start).round_to(2)}%"
+    >
+      <span>{stretch.label}</span>
+    </div>
+  </div>
 }
 
 view SeasonIcon(season: Season) {
