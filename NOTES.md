@@ -69,7 +69,7 @@
 - A giver can undo "passed on", after confirming, at any time until the bundle is marked as arrived, even if an earlier release saved it. The note is dropped, and earlier news stays. The receiver is told "The Ash family hasn't passed on size 4 after all." If it's passed on again, the later date counts.
 - An undone bundle is the same promise as before, even if the plans have drifted apart or the receiver is disabled. It then shows as no longer lining up, with no news of that.
 - There's no undo while the two aren't partners, or once either child has been removed. The giver is told so in the same words whatever the cause, so they learn of no block or removed child. It's back if the two become partners again.
-- A child's plan picture, on Home and the plan form, shows its years and the whole name of each size that it draws, on any screen.
+- A child's plan picture, on Home and the plan form, shows its years and the whole name of each size that it draws, on any screen. If a name might not fit in its bar, each size gets a row of its own. A picture of over ten years names only some of them.
 - A child has a partner if they match a child in a partner family, to give or to get, or have an open promise with a family that isn't disabled.
 - A disabled family matches nobody and is left out of the coordinator's table. Its partners are told on their screens, and its promises stay until they call them off.
 - A family sees its 30 newest pieces of news from each other family, until it clears them.

@@ -1,6 +1,6 @@
 # Hand-Me-Down Partners
 
-A web app that links families whose children are about a size apart, so that outgrown clothes arrive in the right season. Parents list each child's next few sizes, see who matches, ask to be partners, promise each outgrown size to one family, and mark the bundle as passed on. Home reminds them of what's due, and so does a mail on the first of each month. A coordinator keeps the size list, and sees which children have no partner and which need clothes. NOTES.md has the rules, and any open questions.
+A web app that links families whose children are about a size apart, so that outgrown clothes arrive in the right season. Parents list each child's next few sizes, see who matches, ask to be partners, promise each outgrown size to one family, and mark the bundle as passed on, which they can undo until it has arrived. Home reminds them of what's due, and so does a mail on the first of each month. A coordinator keeps the size list, and sees which children have no partner and which need clothes. NOTES.md has the rules, and any open questions.
 
 It's meant for a town of up to about 2,000 children. Anyone may join, and accounts have no quota. If made-up accounts become a problem, set `anyone_may_join` to false in share/joining.stet and release again. Only people whom a coordinator invites, under Coordinate and then People, can then join. Accounts that are already there stay, so disable the made-up ones on that screen.
 
@@ -16,9 +16,10 @@ Sign in as that admin, open Coordinate, and start the size list. Parents can the
 ## What's proved
 For every change that the server can make:
 - Only a child's own family promises that child's size. They can only promise it to a partner, and only if the two children match at that moment.
-- A child's size has at most one bundle, which never moves to another family. Only its two families can call it off, and only before it's passed on.
+- A child's size has at most one bundle, which never moves to another family. Only its two families can call it off, and only while it's an open promise.
 - Only the giver marks it as passed on, and only the receiver then says that it arrived. Neither can write or change the other's note.
-- No promise stays open once a partnership ends or a child is removed, and a size that's in a plan or a bundle stays on the list.
+- Only the giver undoes "passed on", which leaves an open promise for the same child, with no note. A bundle that has arrived never changes or goes. That an undo is accepted when it should be, and the news of it, are only tested.
+- No promise stays open, or is reopened, once a partnership ends or a child is removed, and a size that's in a plan or a bundle stays on the list.
 - Two families become partners only when the one that was asked says yes.
 - Once a family has turned another down, or ended it, that other can't ask, however often the first asks and takes it back. All that it can do is answer a new request.
 - Only a family changes its own details and children, and a family is never removed. Only a coordinator, who outranks anyone who has just joined, changes the size list or takes a family out of matching. News comes from the family that it names, and no third family can change or remove it.
@@ -49,10 +50,10 @@ The proofs take Stet's store and accounts on trust. They're about this release's
 Only a coordinator changes the name on someone else's account.
 
 ## What's only tested
-- **That what's allowed is accepted,** such as ending a partnership at any time. Three families take random steps, on the server and in a plain model, and have to get the same answers and lists. The coordinator's table has to list the same children. Their reminders, each month's mail and the clothes needed have to agree too, which is the check that none is missed. The steps include blocking, and so which families can be blocked.
+- **That what's allowed is accepted,** such as ending a partnership at any time. Three families take random steps, on the server and in a plain model, and have to get the same answers and lists. The coordinator's table has to list the same children. Their reminders, each month's mail and the clothes needed have to agree too, which is the check that none is missed. The steps include blocking and undoing, and so which families can be blocked and which bundles undone.
 - **What news is mailed, and when.** On random walks with clearing, mail turned off, disabling, floods and restarts, each mail has to have a plain model's words, at its time. Other tests take the relay down, and draw odd names and sizes for every kind of news. A mail can still arrive twice, under one message id, if the server stops just as the relay takes it.
 - **That reminder mail goes once a month, and is true as it goes.** Tests stop the server, crash it during a round, and have the relay go down, refuse or dawdle. One mails 2,000 families. A mail is checked again just before the relay takes it, and broken off if it has changed, so the relay's log may show an unfinished one.
-- **That secrets are kept.** A scene is played twice with one secret changed, and outsiders have to be sent the same bytes both times, while they ask, answer, take back, promise and end. That's done for an email address, a child's name, a contact, a request's message and its answer, a bundle's two notes, and the sizes, months, tastes and families that don't match. A blocked family is sent the same as if the other had moved and removed their child. It doesn't compare how long a reply takes. Another test looks for private texts in the mail and the log.
+- **That secrets are kept.** A scene is played twice with one secret changed, and outsiders have to be sent the same bytes both times, while they ask, answer, take back, promise and end. That's done for an email address, a child's name, a contact, a request's message and its answer, a bundle's two notes, and the sizes, months, tastes and families that don't match. A blocked family is sent the same as if the other had moved and removed their child, and a former partner's refused undo doesn't tell a block from a removed child. It doesn't compare how long a reply takes. Another test looks for private texts in the mail and the log.
 - That a family can only ask one that it matches.
 - That no match is missed, how matches are ranked, the rest of the coordinator's two lists, the wording of news, the order of reminders, and everything on the page.
 
@@ -74,6 +75,6 @@ For a hosting service, run `stet release --verify --target x86_64-linux-gnu` and
 - HOST=0.0.0.0 serves other machines, and PORT is 8080 by default. HOSTS lists the names that people call it by, separated by commas, such as notes.example.com or a router's nas.lan or nas.fritz.box. The server refuses any other, apart from an address or a local name such as localhost.
 - STET_BEHIND_PROXY=https says that a proxy in front of it handles TLS. With no proxy, as on a local network, set it to `none`. Passwords and cookies then travel unencrypted.
 - DATA is the folder that it saves in, which has to be on a disk that lasts. After the first start, set DATA_THERE=1, so that it won't start empty if that disk is missing. Back it up with `out/backup --from FOLDER --to NEW_FOLDER`, and never with cp.
-- Back up before each upgrade too. A release that can't read what a later one has saved refuses to start, as one from before reminders does. When upgrading from a release that had no blocks, do it while the mail relay is up, since news mail that's still waiting for it is dropped.
+- Back up before each upgrade too. A release that can't read what a later one has saved refuses to start, as one from before reminders does, or one from before "Undo" once that has been used. When upgrading from a release that had no blocks, do it while the mail relay is up, since news mail that's still waiting for it is dropped.
 - ADMIN_EMAIL and ADMIN_PASSWORD add an admin. Use an address that's yours, since its mail can reset the password. If no admin can sign in, a new address adds another.
 - SMTP is the mail relay's HOST:PORT, and SMTP_LOGIN is user:password@HOST if it needs a login. MAIL_FROM is the sender's address, and SITE_URL is where a mail's links lead.
