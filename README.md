@@ -16,35 +16,43 @@ Sign in as that admin, open Coordinate, and start the size list. Parents can the
 ## What's proved
 For every change that the server can make:
 - Only a child's own family promises that child's size. They can only promise it to a partner, and only if the two children match at that moment.
-- A child's size has at most one bundle, which never moves to another family. Only its two families can call it off, and only while it's an open promise.
+- A child's size has at most one bundle, which never moves to another family. Only its two families can call it off, and only while it's an open promise. A child who's listed twice, or removed and added again, counts as two children.
 - Only the giver marks it as passed on, and only the receiver then says that it arrived. Neither can write or change the other's note.
-- Only the giver undoes "passed on", which leaves an open promise for the same child, with no note. A bundle that has arrived never changes or goes. That an undo is accepted when it should be, and the news of it, are only tested.
-- No promise stays open, or is reopened, once a partnership ends or a child is removed, and a size that's in a plan or a bundle stays on the list.
-- Two families become partners only when the one that was asked says yes.
-- Once a family has turned another down, or ended it, that other can't ask, however often the first asks and takes it back. All that it can do is answer a new request.
-- Only a family changes its own details and children, and a family is never removed. Only a coordinator, who outranks anyone who has just joined, changes the size list or takes a family out of matching. News comes from the family that it names, and no third family can change or remove it.
-- Only a family makes or lifts its own block. While it stands, there's no request or partnership between the two, and the blocked family sends the blocker no news.
-- A letter of news is only queued once the 24 hours that are saved for that family and sender are over, and those can only be started afresh. Finishing a letter starts them if it was sent, and leaves any other news waiting. That all news mail is such a letter, and that all the news gets into one, is only tested.
-- A month's round of reminder mail never goes back to a family, or starts again. Each of its steps queues at most one letter, for a family that it hadn't reached, and skips nobody's turn while the month lasts. That a turn queues a letter when it should, and that this is then sent once and on time, is only tested.
+- Only the giver undoes "passed on". That leaves an open promise for the same child, with no note, even if the children no longer match. A bundle that has arrived never changes or goes.
+- No promise stays open, or is reopened, once a partnership ends or a child is removed.
+- A size that's in a plan or a bundle stays on the list.
+- Only the family that was asked can turn a request into a partnership.
+- Once a family has turned another down, or ended it, that other can't ask, however often the first asks and takes it back. It can only answer a new request. If it turns that down, it's then the first family that can't ask.
+- Only a family changes its own details and children, and a family is never removed.
+- Only a coordinator changes the size list or takes a family out of matching. Who can make someone a coordinator is only tested.
+- Nobody sends news as another family, and no third family can change or remove it.
+- Only a family makes or lifts its own block. While it stands, there's no request or partnership between the two, and the blocked family sends the blocker no news. It can still write a thank-you on a bundle that was passed on to it.
+- The server records when a family may next be mailed about each sender. It marks no mail as being sent before then, and a mail that has gone starts a new 24 hours. That the mail follows this record, and has all the news, is only tested.
+- A month's reminder mail gives each family one turn, which queues at most one mail. No turn is skipped while the month lasts. That the mail is queued when it should be, and sent once and on time, is only tested.
+
+Those say who may make a change. That an allowed change is accepted, does what was asked and sends its news is only tested. For example, it's only tested that answering "no" to a request doesn't make two families partners.
 
 For what the server replies:
-- The partners list has only the user's own links, and each one's message is that link's.
-- The bundles list has only the bundles that the user gives or gets, and each one's notes are that bundle's.
+- The partners list has only the user's own requests and partnerships, past or present, each with its own message.
+- The bundles list has only the bundles that the user gives or gets, each with its own notes.
 - The news list has only the news that was sent to the user.
-- Each match among the suggestions or in the partners list is a true one, by the saved plans, between a child of the user's and a child of that other family's. Its months are that size's, and its tastes are those two children's. A family is only suggested if there's such a match.
-- Those two lists show a family's neighborhood only to its partners, or beside such a match. Neither shows a match between two families if one blocks the other, so a blocked family finds no neighborhood or plan of the blocker's in them.
+- Each match on the Matches and Partners screens is a true one, by the saved plans, between a child of the user's and a child of that other family's. It has those two children's months and tastes. A family is only suggested if there's such a match.
+- Those two lists show a family's neighborhood only to its partners, or beside such a match. So a blocked family finds no neighborhood or plan of the blocker's in them, since neither shows a match across a block.
 - The list of blocked families has only those that the user blocks.
-- Each reminder is about the user's own family, and meets the condition in NOTES.md for its kind, by the saved rows. "You have a match" needs a true match, with no block between the two. Putting a reminder into words, the names beside it, and whether a screen shows that giver, are only tested.
+- Each reminder is about the user's own family, and meets the condition in NOTES.md for its kind. "You have a match" needs a true match, with no block between the two. A reminder's words, the names beside it, and whether a screen shows that giver, are only tested.
 
-Those seven stop at the fields that they name. That no secret gets out by another field, an order, a count, a refusal or another route is only tested, and so is that the lists leave nothing out.
+Those stop at the fields that they name. These are only tested:
+- That no secret gets out by another field, an order, a count, a refusal or another route.
+- That the lists leave nothing out.
+- That no match is with a disabled family, or for a size that's promised to another child. That goes for "You have a match" too, and "a partner could use it" is only tested to leave out a disabled partner.
 
 For the functions that decide:
-- Two children's sizes match exactly when the giver moves on 1 to 12 months before the receiver needs the size, and wore it in a season that the receiver still has ahead. The seasons are three months each, from March. Reading the month off the clock is only tested.
-- A size that has been promised is found as a match only for the child that it's going to.
+- Two children's sizes match exactly when the giver moves on 1 to 12 months before the receiver needs the size, and wore it in a season that the receiver still has ahead. The seasons are three months each, from March. Saving a plan's months as they were entered, and reading this month off the clock, are only tested.
+- The search for a family's matches finds a promised size only for the child that it's going to.
 - A promise that meets the rules passes the check. That it's then saved is only tested.
-- A saved contact is only opened for its family and their partners, and a child's saved name only for those and coordinators. What a query then does with one is only tested.
+- A saved contact is only opened for its family and their partners, and a child's saved name only for those and coordinators. Where it's then shown is only tested.
 
-The proofs take Stet's store and accounts on trust. They're about this release's changes, and not the rows that an earlier one saved. Of those, a start checks only the open promises, the blocks and the sizes in use.
+The proofs take Stet's store and accounts on trust. They're about this release's changes, and not the data that an earlier one saved. In that data, a start checks only the open promises, the blocks and the sizes in use.
 
 ## What's checked on every change, but not proved
 Only a coordinator changes the name on someone else's account.
