@@ -23,3 +23,28 @@ Each of these was seen, and is allowed by NOTES.md or left open by it.
 - **Accounts and sizes:** Inviting an address that's taken, disabled or of a higher rank, ADMIN_EMAIL set to someone else's address, odd addresses, and size names that look alike.
 - **The page:** Two devices editing one plan, dialogs left open while the promise changed hands or was undone, lost and repeated saves, and the order and search of "Clothes needed". Plan pictures of one to 35 years could be read at 320 or 390 pixels. At 320 the plan form's month boxes cut off the year, and at 390 a 40-letter name with no spaces makes its own family's Home scroll sideways.
 - **Not tried:** Upgrading an earlier release's data, and the monthly mail on the built server.
+
+## 2027-01-09, a second review, at 83c7e1b
+Two bugs: one stops an owner who follows README.md, and one is small. Nothing that was tried lost data or panicked. The code hasn't changed since the review above, so its bug and questions stand.
+
+### Bug 1: README.md's way to allow only invited people can't be released
+- **Input:** As README.md says to do if made-up accounts become a problem, set `anyone_may_join` to false in share/joining.stet, change nothing else, and run `stet release`.
+- **Right answer:** A release that only invited people can join. README.md gives no other step, and no other defense against made-up accounts. With the setting left at true, the release passes.
+- **What it did:** "The release wasn't built. release: FAILED at src/blocks.tests:42: 38 failed, 14 passed, 1 cut short, with 18 modules not tested." `stet test src/blocks.tests:42` fails by itself too. The server is sound: one from `stet release --no-tests` kept the data, refused a stranger and let an invited parent in. But README.md doesn't mention that flag, and every later release would need it.
+
+### Bug 2, small: a family that's neither a partner nor a match learns that an account was disabled
+- **Input:** Cedar asks Ash, and Ash turns them down, so they've never been partners. An admin disables Cedar. Ash opens Partners.
+- **Right answer:** Cedar's family name and no more. By NOTES.md, a disabled family matches nobody, it's "its partners" who are told, and a family that's neither a partner nor a match "sees no more than your family name".
+- **What it did:** Cedar's card, under "Turned down or ended by you", says "This family's account has been closed." If that's wanted, it's NOTES.md that has to change.
+
+### For the owner to decide
+6. **A blocked family can keep writing to the blocker, through its name.** Birch asks Ash, and Ash blocks Birch. Birch then changes its family name to "I know where you live, Ash". That shows in Ash's earlier news, and under "Blocked by you" on Partners, where Ash can only be rid of it by lifting the block. Unlike 3, it needs no bundle, and nothing limits how often. Should the blocker see the name as it was?
+7. **Home asks for a next size that can't be added.** A child in size 14, the list's largest, gets no reminder 7, but their card warns "Add Big’s next size…", and the coordinator's reason is "No next size listed". A plan that has all 12 sizes does get reminder 7. In both cases the form's "Add the next size" is disabled, and nothing says why, or that removing an old size would make room.
+
+### What was tried
+- **Upgrades:** Data from the three releases before this one (67c15f6, 75c3088 and 74bec1c), each killed with mail waiting. Every list that was compared was the same afterward, and a bundle that they had passed on could be undone. Going back was refused just where README.md says, and lost nothing.
+- **The monthly mail, on the built server:** 300 families, with the relay down at first, `kill -9` twice, plans changed and families disabled meanwhile, 70 addresses refused for a time, and a size with line breaks and lone dots. Each of the 280 that were due a mail got one, which agreed with its reminders, and the other 20 got none.
+- **The page, in Chromium against the built server:** The plan form with months outside its usual range, and with sizes moved or removed while it's open. Two accounts in one browser, a session that ends under a dialog, two devices editing a family, a server killed just before a save, and notes at and over their limit.
+- **A town of 1,000 families and 2,000 children:** The coordinator's three long screens each opened in under 3 s and fit a phone. "Children with no partner" could be searched, sorted by month and name, and paged, and held up no parent's save.
+- **Accounts:** Joining with a wrong code or capitals, a disabled parent resetting their password or joining again, a coordinator demoted with a screen open, and 250 invitations in a row.
+- **Not tried:** Backing up and restoring, since this copy of Stet lacks the tool that `stet deploy docker` needs to make out/backup. Nor a relay with TLS or a login.
