@@ -4,6 +4,7 @@ import test_tabs { css }
 import server/scenarios { TestClient, becomes_true, checkpoint, kill, set_peer, start, wait }
 import ./account { signed_in }
 import ./bundles { newest_bundle, seen_bundle }
+import ./families { rename }
 import ./matches { ash_family, suggested, younger_family }
 import ./news { told }
 import ./news_mail { clear_news, mailed }
@@ -11,6 +12,7 @@ import ./overview
 import ./partners { become_partners, connection, seen_tie, suggested_id }
 import ./people { id_of }
 import ./promises { offer_to, promise_to }
+import ./reminders { play_among_strangers }
 import ./sizes { play_with_sizes }
 
 fn three_strangers() -> (TestClient, TestClient, TestClient) {
@@ -182,6 +184,72 @@ test "a request, a yes or a promise that races a block leaves nothing open" with
 
     expect both[0].send(Server.partners.list()).is_empty() and matched(both[0]).is_empty()
     expect both[0].send(Server.bundles.list()).is_empty() and blocked(both[1]) == ["Ash"]
+  })
+}
+
+// ## What a blocked family writes
+
+// Each name that the Ashes are sent for the Birches, who have only asked them.
+fn names_seen(ash: TestClient) -> List<Text> {
+  headline = ash.send(Server.news.list())[0]
+  expect headline.text == "The {headline.sender.name} family asked to be your partners."
+  [headline.sender.name] + blocked(ash)
+}
+
+test "the blocker sees a family's name as it was at the block, until it's lifted" with scenarios {
+  play_among_strangers((ash, birch, _) => {
+    expect asking(birch, "Ash") == ""
+    ash.send(Server.blocks.block(id("Birch")))
+    for name in ["Look out", "Still here"] { rename(birch, name) }
+    for _ in 0..2 {
+      expect names_seen(ash) == ["Birch", "Birch"]
+      expect birch.send(Server.families.mine())?.name == "Still here"
+      table = signed_in("admin").send(Server.overview.children()).unpartnered
+      expect table.first_where(it => it.name == "Ben")?.family == "Still here"
+      kill()
+      start([])
+      ash.send(Server.blocks.block(id("Birch")))  // Repeating a block doesn't make a new one.
+    }
+
+    ash.send(Server.blocks.lift(id("Birch")))
+    expect names_seen(ash) == ["Still here"]
+    ash.send(Server.blocks.block(id("Birch")))
+    rename(birch, "Birch")
+    expect names_seen(ash) == ["Still here", "Still here"]
+  })
+}
+
+fn leave_on_porch(ash: TestClient, birch: TestClient) {
+  become_partners(ash, birch)
+  promise_to(ash, "Birch")
+  ash.send(Server.bundles.pass_on(seen_bundle(ash), "On your porch"))
+}
+
+fn words_on_bundle(parent: TestClient) -> List<Text> {
+  bundle = newest_bundle(parent)
+  [bundle.handover.stage.name, bundle.other_family, bundle.note, bundle.thanks]
+}
+
+test "the blocker sees a thank-you only if it came before the block, until it's lifted"
+    with scenarios {
+  thanks_first = each(false, true)
+  play_among_strangers((ash, birch, _) => {
+    leave_on_porch(ash, birch)
+    (blocking, thanking) =
+      (Server.blocks.block(id("Birch")), Server.bundles.receive(seen_bundle(birch), "See you soon"))
+    if thanks_first { birch.send(thanking) }
+    ash.send(blocking)
+    if not thanks_first { birch.send(thanking) }
+    rename(birch, "Look out")
+    expect words_on_bundle(ash)
+      == ["arrived", "Birch", "On your porch", if thanks_first { "See you soon" } else { "" }]
+    expect words_on_bundle(birch) == ["arrived", "Ash", "On your porch", "See you soon"]
+
+    // By the second block, it's an earlier note.
+    for step in [Server.blocks.lift(id("Birch")), blocking] {
+      ash.send(step)
+      expect words_on_bundle(ash) == ["arrived", "Look out", "On your porch", "See you soon"]
+    }
   })
 }
 

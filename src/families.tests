@@ -15,6 +15,11 @@ pub fn family(name: Str) -> TestClient {
   parent
 }
 
+pub fn rename(parent: TestClient, name: Str) {
+  saved = parent.send(Server.families.mine()) else panic("no family")
+  _ = parent.send(Server.families.update(Edit.of(saved, FamilyDetails { ..saved, name })))
+}
+
 test "a newcomer introduces their family, and corrects it later" with scenarios, test_tabs {
   play(() => {
     tab = open_tab("/")

@@ -25,16 +25,23 @@ pub const with_a_match =
 
 pub const plan_ends = "A plan ends with size 2 in Jul 2027. Add the next size."
 
-// Ada Ash outgrows size 4 in June, and Ben Birch and Cal Cedar need it from September. The Ashes
-// and the Birches are partners.
-pub fn play_in_town(is_promised: Bool = true, scene: fn()) {
+// Ada Ash outgrows size 4 in June, and Ben Birch and Cal Cedar need it from September. The scene
+// is given the three families, in that order.
+pub fn play_among_strangers(scene: fn(TestClient, TestClient, TestClient)) {
   play(() => {
     admin = signed_in("admin")
     for label in ["2", "3", "4"] { admin.send(Server.sizes.add(SizeDetails { label })) }
-    (ash, birch) = (family("Ash"), family("Birch"))
+    (ash, birch, cedar) = (family("Ash"), family("Birch"), family("Cedar"))
     _ = add_child(ash, "Ada", "2026-09 4 2027-06")
     _ = add_child(birch, "Ben", "2027-09 4 2028-09")
-    _ = add_child(family("Cedar"), "Cal", "2027-09 4 2028-09")
+    _ = add_child(cedar, "Cal", "2027-09 4 2028-09")
+    scene(ash, birch, cedar)
+  })
+}
+
+// The same town, once the Ashes and the Birches are partners.
+pub fn play_in_town(is_promised: Bool = true, scene: fn()) {
+  play_among_strangers((ash, birch, _) => {
     become_partners(birch, ash)
     if is_promised { promise_to(ash, "Birch") }
     scene()
