@@ -70,6 +70,12 @@ table bundle_refusal(action: BundleAction, stage: BundleStage, is_giver: Bool) -
   :receive or :undo     | :arrived   | _     => "It has already arrived."
 }
 
+// A family's name, as another family sees it.
+pub fn family_name(db: State, _viewer_id: Str, family_id: Str) -> Text { db.family(family_id).name }
+
+// A bundle's thank-you, as one of its two families sees it.
+pub fn thanks(_db: State, _viewer_id: Str, saved: Bundle) -> Text { saved.thanks }
+
 // How to reach a family, or none if that's not for this user to know.
 pub fn contact(db: State, user: User, family_id: Str) -> Contact? {
   claim if result is not none {

@@ -13,15 +13,18 @@ pub data BlockedFamily { key id: Text, name: Text }
 
 // The families that the user has blocked, newest first.
 export query list(user: User, db: State) -> List<BlockedFamily> {
-  // Nobody is shown a block that's another family's.
+  // Nobody is shown a block that's another family's, or a name that a block keeps from them.
   claim if succeeds {
-    every it in result { db.blocks.row((user.id, it.id)) is not none }
+    every it in result {
+      db.blocks.row((user.id, it.id)) is not none
+        and it.name == access.family_name(db, user.id, it.id)
+    }
   }
 
   access.own_blocks(db, user)
     .sorted_by(((_, since)) => since)
     .reversed()
-    .map(((key, _)) => { BlockedFamily { id: key.1, name: db.family(key.1).name } })
+    .map(((key, _)) => BlockedFamily { id: key.1, name: access.family_name(db, user.id, key.1) })
 }
 
 // This takes no `Seen`, or a family could fend off a block by asking and taking it back.

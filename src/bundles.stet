@@ -49,7 +49,8 @@ export query list(user: User, db: State, now: Now) -> List<ShownBundle> {
       db.bundles.row((it.handover.child_id, it.handover.size_id)) is some(saved)
         and (saved.giver_id == user.id or saved.receiver_id == user.id)
         and it.note == saved.note
-        and it.thanks == saved.thanks
+        and it.thanks == access.thanks(db, user.id, saved)
+        and it.other_family == access.family_name(db, user.id, saved.other_family(user.id))
     }
   }
 
@@ -136,7 +137,7 @@ fn shown(db: State, user: User, key: BundleKey, bundle: Bundle, today: Month) ->
     handover: handover_of(key, bundle),
     size: db.size_label(size_id),
     is_ours_to_give: bundle.giver_id == user.id,
-    other_family: db.family(other_id).name,
+    other_family: access.family_name(db, user.id, other_id),
     contact: access.contact(db, user, other_id),
     giver: access.child_name(db, user, child_id),
     receiver: access.child_name(db, user, bundle.receiver_child_id),
@@ -145,7 +146,7 @@ fn shown(db: State, user: User, key: BundleKey, bundle: Bundle, today: Month) ->
     trouble: if is_open { trouble_with(given, needed, db.away.has(other_id), today) } else { none },
     can_undo: access.allows(user, bundle, :undo) and can_reopen(db, key, bundle),
     note: bundle.note,
-    thanks: bundle.thanks,
+    thanks: access.thanks(db, user.id, bundle),
   }
 }
 

@@ -157,7 +157,8 @@ pub fn other_family(
   family = db.family(id)
   matches = found.get(id)?.map(pair => shown_match(db, user, pair, today)) else []
   area: Text = if found.has(id) or db.are_partners(user.id, id) { family.area } else { "" }
-  OtherFamily { id, name: family.name, area, is_away: db.away.has(id), matches }
+  name = access.family_name(db, user.id, id)
+  OtherFamily { id, name, area, is_away: db.away.has(id), matches }
 }
 
 fn shown_match(db: State, user: User, pair: Match, today: Month) -> ShownMatch {

@@ -20,20 +20,22 @@ export query list(user: User, db: State) -> List<Headline> {
   // Each headline puts into words a piece of news that was sent to the user.
   claim if succeeds {
     every it in result {
-      db.news.row((user.id, it.id)) is some(saved) and it.text == in_words(db, saved)
+      db.news.row((user.id, it.id)) is some(saved)
+        and it.text == in_words(db, user.id, saved)
+        and it.sender.name == access.family_name(db, user.id, saved.from_id)
     }
   }
 
   access.own_news(db, user).reversed().map(((key, news)) => {
     sender = Sender {
       id: news.from_id,
-      name: db.family(news.from_id).name,
+      name: access.family_name(db, user.id, news.from_id),
       is_blocked: db.blocks.has((user.id, news.from_id)),
     }
 
     Headline {
       id: key.1,
-      text: in_words(db, news),
+      text: in_words(db, user.id, news),
       topic: topic_of(news.event),
       at: news.at,
       sender,
@@ -69,7 +71,7 @@ pub spec fn spares_other_senders(before: State, after: State, sender_id: Str) ->
   }
 }
 
-pub fn in_words(db: State, news: News) -> Text {
+pub fn in_words(db: State, reader_id: Str, news: News) -> Text {
   deed: Text = match news.event {
     :asked => "asked to be your partners"
     :took_back => "took back their request to be partners"
@@ -84,7 +86,7 @@ pub fn in_words(db: State, news: News) -> Text {
     :arrived(size) => "said that size {size} has arrived"
   }
 
-  "The {db.family(news.from_id).name} family {deed}."
+  "The {access.family_name(db, reader_id, news.from_id)} family {deed}."
 }
 
 table topic_of(event: Event) -> Topic {

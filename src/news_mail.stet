@@ -90,15 +90,15 @@ fn lines_of(db: State, letter: Letter) -> List<Text> {
   if not db.family(letter.family_id).wants_mail { return [] }
   mailing = db.mailings.get((letter.family_id, letter.sender_id)) else return []
   ids = letter.news_ids.filter(id => mailing.unmailed.has(id))
-  ids.filter_map(id => line_for(db, try db.news.get((letter.family_id, id))))
+  ids.filter_map(id => line_for(db, letter.family_id, try db.news.get((letter.family_id, id))))
 }
 
 // A stranger chooses their own name, so mail about a request leaves it out.
-fn line_for(db: State, piece: News) -> Text {
+fn line_for(db: State, family_id: Str, piece: News) -> Text {
   match piece.event {
     :asked => "A family asked to be your partners."
     :took_back => "A family took back their request to be partners."
-    else => news.in_words(db, piece)
+    else => news.in_words(db, family_id, piece)
   }
 }
 

@@ -209,7 +209,7 @@ export query list(user: User, db: State, now: Now) -> List<ShownReminder> {
       text,
       child_id: reminder.child_id,
       child: access.child_name(db, user, reminder.child_id),
-      other_family: reminder.other_id.map(id => db.family(id).name),
+      other_family: reminder.other_id.map(id => access.family_name(db, user.id, id)),
       screen,
     }
   })

@@ -1,7 +1,8 @@
 // What every change to the saved data has to obey. state.stet enforces these.
 import ../share/calendar { Month }
+import ./access
 import ./match_rule { is_match }
-import ./rows { BundleKey, Link, LinkStage, link_key }
+import ./rows { Bundle, BundleKey, Link, LinkStage, link_key }
 import ./state { State }
 
 pub fn only_own_family(before: State, after: State, user_id: Str) -> Bool {
@@ -181,6 +182,34 @@ pub fn no_news_from_the_blocked(before: State, after: State) -> Bool {
     news = new_news else return true
     not before.blocks.has((key.0, news.from_id))
   })
+}
+
+// While a block stands, no change shows its maker a new name for the other family.
+pub spec fn no_new_name_from_the_blocked(before: State, after: State) -> Bool {
+  every key: (Text, Text) {
+    if still_blocks(before, after, key.0, key.1) and before.families.row(key.1) is not none {
+      access.family_name(after, key.0, key.1) == access.family_name(before, key.0, key.1)
+    }
+  }
+}
+
+// Nor does any show them a new note of that family's, whichever way the bundle goes.
+pub spec fn no_new_note_from_the_blocked(before: State, after: State) -> Bool {
+  every key: BundleKey {
+    if after.bundles.row(key) is some(bundle) {
+      earlier = before.bundles.row(key) else Bundle { ..bundle, note: "", thanks: "" }
+      (giver, receiver) = (bundle.giver_id, bundle.receiver_id)
+      (if still_blocks(before, after, receiver, giver) { bundle.note == earlier.note })
+        and if still_blocks(before, after, giver, receiver) {
+          thanks = access.thanks(after, giver, bundle)
+          thanks.is_empty() or thanks == access.thanks(before, giver, earlier)
+        }
+    }
+  }
+}
+
+spec fn still_blocks(before: State, after: State, by: Str, other: Str) -> Bool {
+  before.blocks.row((by, other)) is not none and after.blocks.row((by, other)) is not none
 }
 
 pub fn blocks_stand(before: State, after: State) -> Bool {

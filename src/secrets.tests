@@ -297,6 +297,43 @@ test "a former partner who tries an undo can't tell a block from the child's rem
   })
 }
 
+// The Cedars have a bundle on its way from the Ashes, and have passed one on to the Birches. Both
+// families block them, and may try anything but lifting that.
+test "a family can't tell anything that another writes while it blocks them" with scenarios {
+  set_time_limit(10m)
+  two_worlds.run(play, except: ["POST /_calls/blocks/lift"], worlds => {
+    town = new_town()
+    for (giver, receiver) in [(town.cedar, town.birch), (town.ash, town.cedar)] {
+      giver.team_up(receiver)
+      giver.promise(receiver)
+      giver.pass_on()
+    }
+
+    for blocker in [town.ash, town.birch] { blocker.block(town.cedar) }
+    _ = worlds.secretly_either(
+      owner: town.cedar.client,
+      outsiders: [town.ash.client, town.birch.client],
+      () => write_everywhere(town, "Look out"),
+      () => write_everywhere(town, "Still here"),
+    )
+  })
+}
+
+// The Cedars put these words in each text that they can write.
+fn write_everywhere(town: Town, words: Text) -> Reply {
+  cedar = town.cedar.client
+  saved = cedar.send(Server.families.mine()) else never
+  reworded = FamilyDetails { name: words, area: words, contact: words }
+  _ = cedar.send(Server.families.update(Edit.of(saved, reworded)))
+  for child in cedar.send(Server.children.mine()) {
+    renamed = ChildDetails { ..child.details, name: words, taste: words }
+    _ = cedar.send(Server.children.update(child.id, Edit.of(child.details, renamed)))
+  }
+
+  for id in [town.ash.id, town.birch.id] { _ = cedar.post_call(Server.partners.ask(id, words)) }
+  cedar.post_call(Server.bundles.receive(seen_bundle(cedar), words))
+}
+
 // ## Mail and the log
 // two_worlds only compares replies.
 

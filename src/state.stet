@@ -172,6 +172,14 @@ pub State is saved_state.Stored {
     )
     proved require kept_peace
 
+    // These two are about what a family is shown, and have no guard.
+    if not tx.skips_proof {
+      proved require rules.no_new_name_from_the_blocked(before, after)
+      proved require if rules.all_blocks_stand(before) and rules.all_open_promises_stand(before) {
+        rules.no_new_note_from_the_blocked(before, after)
+      }
+    }
+
     // No change trips the guards in `invariants`, since each keeps these true by itself.
     if not tx.skips_proof {
       proved require if rules.all_sizes_exist(before) { rules.all_sizes_exist(after) }
