@@ -18,6 +18,7 @@
 ### Blocks
 - While you block a family, it can't be your partner, ask you, send you news, or see your neighborhood or any of your children's plans. A block is between families, so it doesn't limit either of a coordinator's lists.
 - While either blocks the other, their children don't match, on their screens or in the coordinator's table.
+- Nothing that a family writes while you block it reaches you while that block stands. The coordinator's screens are the exception, and show today's names.
 - Only you can make or lift your block, and the blocked family isn't told of it.
 
 ### Bundles
@@ -63,7 +64,9 @@
 - A family blocks another, after confirming, from that family's card or a piece of its news. It can't block one whose name isn't among its matches, partners, requests, closed links, bundles or news.
 - Blocking first turns down their waiting request, takes back your own, or ends the partnership, with the usual results and news. It goes through whatever they've done since your screen was drawn.
 - Across a block, asking is refused as it is for any family that doesn't match. So one that has been told no is still told that.
-- Bundles that were passed on outlast a block, with their notes, and can still be marked as arrived. Earlier news stays until it's cleared.
+- Bundles that were passed on outlast a block, with their earlier notes, and can still be marked as arrived. Earlier news stays until it's cleared.
+- While you block a family, you see its name as it was when you blocked it, and no thank-you that it has written since. It sees both as usual. Lifting the block shows them as they now are, and a second block starts from there.
+- A block from a release that kept no such name keeps the one that the family had at the upgrade. It hides any thank-you written since the block, even one from before the upgrade.
 - The Partners screen lists the families that you've blocked by name alone, in place of their cards. Lifting a block sends no news and brings back no request, partnership or promise, and any no still stands.
 - A giver may pass a bundle on before their plan says that it's outgrown, and is warned first.
 - A giver can undo "passed on", after confirming, at any time until the bundle is marked as arrived, even if an earlier release saved it. The note is dropped, and earlier news stays. The receiver is told "The Ash family hasn't passed on size 4 after all." If it's passed on again, the later date counts.

@@ -70,11 +70,18 @@ table bundle_refusal(action: BundleAction, stage: BundleStage, is_giver: Bool) -
   :receive or :undo     | :arrived   | _     => "It has already arrived."
 }
 
-// A family's name, as another family sees it.
-pub fn family_name(db: State, _viewer_id: Str, family_id: Str) -> Text { db.family(family_id).name }
+// A family's name, as another family sees it. One that blocks it sees the name that it had then.
+pub fn family_name(db: State, viewer_id: Str, family_id: Str) -> Text {
+  db.blocked_names.get((viewer_id, family_id)) else db.family(family_id).name
+}
 
-// A bundle's thank-you, as one of its two families sees it.
-pub fn thanks(_db: State, _viewer_id: Str, saved: Bundle) -> Text { saved.thanks }
+// A bundle's thank-you, or "" if the viewer blocks its writer and it was written since.
+pub fn thanks(db: State, viewer_id: Str, saved: Bundle) -> Text {
+  blocked_at = db.blocks.get((viewer_id, saved.receiver_id)) else return saved.thanks
+
+  // The times alone can tie, or go backward. But they're all that an earlier release saved.
+  if saved.under_block == blocked_at or saved.since > blocked_at { "" } else { saved.thanks }
+}
 
 // How to reach a family, or none if that's not for this user to know.
 pub fn contact(db: State, user: User, family_id: Str) -> Contact? {

@@ -41,6 +41,7 @@ export mutation block(user: User, edit db: State, edit tx: Tx, family_id: Text) 
 
 export mutation lift(user: User, edit db: State, family_id: Text) {
   db.blocks.remove((user.id, family_id))
+  db.blocked_names.remove((user.id, family_id))
 }
 
 // Whether one of the user's screens has this family's name. Otherwise a block would give it away.

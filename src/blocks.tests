@@ -13,6 +13,7 @@ import ./partners { become_partners, connection, seen_tie, suggested_id }
 import ./people { id_of }
 import ./promises { offer_to, promise_to }
 import ./reminders { play_among_strangers }
+import ./rows { Bundle }
 import ./sizes { play_with_sizes }
 
 fn three_strangers() -> (TestClient, TestClient, TestClient) {
@@ -253,7 +254,70 @@ test "the blocker sees a thank-you only if it came before the block, until it's 
   })
 }
 
+test "a thank-you is kept from the blocker even if the clock was set back" with scenarios {
+  play_among_strangers((ash, birch, _) => {
+    leave_on_porch(ash, birch)
+    ash.send(Server.blocks.block(id("Birch")))
+    scenarios.move_clock(0s - each(30s, 1h))
+    birch.send(Server.bundles.receive(seen_bundle(birch), "See you soon"))
+    expect words_on_bundle(ash) == ["arrived", "Birch", "On your porch", ""]
+  })
+}
+
+test "a thank-you that an earlier release saved is kept back if it's later than the block" {
+  (blocked_at, is_later) = (Moment.epoch() + 1h, each(false, true))
+  var db = State {}
+  db.blocks.put(("ann", "bo"), blocked_at)
+  saved = Bundle {
+    giver_id: "ann",
+    receiver_id: "bo",
+    receiver_child_id: "bo's",
+    stage: :arrived,
+    since: if is_later { blocked_at + 1ms } else { blocked_at - 1ms },
+    thanks: "Lovely",
+  }
+
+  expect access.thanks(db, "ann", saved) == if is_later { "" } else { "Lovely" }
+  expect access.thanks(db, "bo", saved) == "Lovely"
+}
+
+test "a thank-you that races a block is shown just if its news got through" with scenarios {
+  play_among_strangers((ash, birch, _) => {
+    leave_on_porch(ash, birch)
+    both = [ash, birch]
+    steps = [Server.blocks.block(id("Birch")), Server.bundles.receive(seen_bundle(birch), "Lovely")]
+    simulate(only: [], () => {
+      replies = tasks.map_index(2, i => both[i].post_call(steps[i]))
+      expect replies.all(reply => reply.status() == 200)
+    })
+
+    came_first = told(ash).has("The Birch family said that size 4 has arrived.")
+    expect newest_bundle(ash).thanks == if came_first { "Lovely" } else { "" }
+  })
+}
+
 // ## Through the page
+
+test "a blocked family's new words show on its own screens, and not on the blocker's"
+    with scenarios, test_tabs {
+  play_among_strangers((ash, birch, _) => {
+    leave_on_porch(ash, birch)
+    ash.send(Server.blocks.block(id("Birch")))
+    rename(birch, "Look out")
+    birch.send(Server.bundles.receive(seen_bundle(birch), "See you soon"))
+    (blocker, writer) = (ash.open_tab("/"), birch.open_tab("/"))
+    expect blocker.texts(css(".news a")) == ["The Birch family said yes, and you're now partners."]
+    expect blocker.texts(css(".moves li")) == ["Size 4 went to the Birch family"]
+    expect writer.is_visible("The Look out family")
+    blocker.visit("/partners")
+    expect blocker.texts(css(".blocked li div")) == ["The Birch family"]
+    for tab in [blocker, writer] { tab.visit("/bundles") }
+    expect blocker.texts(css(".done h3")) == ["From Ada to the Birch family"]
+    expect blocker.texts(css(".done .badge")) == ["Arrived"]
+    expect blocker.texts(css(".quote")) == ["In the bundle: On your porch"]
+    expect writer.texts(css(".quote")) == ["In the bundle: On your porch", "“See you soon”"]
+  })
+}
 
 test "a family blocks from the news, after confirming, and lifts it under Partners"
     with scenarios, test_tabs {

@@ -99,7 +99,8 @@ export mutation receive(
   thanks: Message,
 ) {
   (key, bundle) = decide_on(db, user, seen, :receive)
-  db.bundles.put(key, Bundle { ..bundle, stage: :arrived, since: tx.now, thanks })
+  under_block = db.blocks.get((bundle.giver_id, user.id))
+  db.bundles.put(key, Bundle { ..bundle, stage: :arrived, since: tx.now, thanks, under_block })
   news.tell(edit db, edit tx, bundle.giver_id, :arrived(db.size_label(key.1)))
 }
 

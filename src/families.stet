@@ -17,9 +17,18 @@ export mutation introduce(user: User, edit db: State, details: FamilyDetails) {
 }
 
 export mutation update(user: User, edit db: State, change: Edit<FamilyDetails>) -> FamilyDetails {
-  details = change.over(own_details(db, user) else fail calls.not_found())
+  saved = own_details(db, user) else fail calls.not_found()
+  details = change.over(saved)
+  if details.name != saved.name { keep_name_for_blockers(edit db, user.id, saved.name) }
   save(edit db, user, details)
   details
+}
+
+// Only the first change during a block has the name that its maker knew.
+fn keep_name_for_blockers(edit db: State, family_id: Str, name: Name) {
+  for key in db.blocks.all_with_key(it => it.blocked, family_id).keys() {
+    if not db.blocked_names.has(key) { db.blocked_names.insert(key, name) }
+  }
 }
 
 fn own_details(db: State, user: User) -> FamilyDetails? {

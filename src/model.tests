@@ -32,11 +32,12 @@ pub data Gift {
   stage: Text = "promised",
   note: Text = "",
   thanks: Text = "",
+  is_thanks_held: Bool = false,
   passed_in: Int = 0,
 }
 
 // A family has at most one child. `barred` has who may not ask whom, `blocks` who blocks whom, and
-// `news` who told whom.
+// `news` who told whom. `names_at_block` has what the second was called when the first blocked it.
 pub data Model {
   today: Int,
   kids: Map<Who, Kid> = Map(),
@@ -44,6 +45,8 @@ pub data Model {
   partners: List<(Who, Who)> = [],
   barred: List<(Who, Who)> = [],
   blocks: List<(Who, Who)> = [],
+  new_names: Map<Who, Text> = Map(),
+  names_at_block: Map<(Who, Who), Text> = Map(),
   gifts: List<Gift> = [],
   news: List<(Who, Who)> = [],
   away: List<Who> = [],
@@ -136,9 +139,16 @@ pub fn Model.apply(edit self, us: Who, deed: Deed) {
         if @allows(us, first) { @apply(us, first) }
       }
 
-      if not @blocks.has((us, them)) { @blocks.push((us, them)) }
+      if @blocks.has((us, them)) { return }
+      @names_at_block[(us, them)] = @name(us, them)
+      @blocks.push((us, them))
     }
-    :lift(them) => @blocks.retain(pair => pair != (us, them))
+    :lift(them) => {
+      @blocks.retain(pair => pair != (us, them))
+      for edit gift in @gifts {
+        if (gift.giver, gift.receiver) == (us, them) { gift.is_thanks_held = false }
+      }
+    }
     :promise(them, size) => {
       parcel = (@kids[us].id, size)
       @gifts.push(Gift { parcel, giver: us, receiver: them, receiver_kid: @kids[them].id })
@@ -147,8 +157,10 @@ pub fn Model.apply(edit self, us: Who, deed: Deed) {
     :pass_on(parcel, note) =>
       @move_along(us, parcel, it => Gift { ..it, stage: "passed_on", note, passed_in: today })
     :undo(parcel) => @move_along(us, parcel, it => Gift { ..it, stage: "promised", note: "" })
-    :receive(parcel, thanks) =>
-      @move_along(us, parcel, it => Gift { ..it, stage: "arrived", thanks })
+    :receive(parcel, thanks) => {
+      is_thanks_held = @gift(parcel) is some(gift) and @blocks.has((gift.giver, us))
+      @move_along(us, parcel, it => Gift { ..it, stage: "arrived", thanks, is_thanks_held })
+    }
     :call_off(parcel) => @call_off(us, it => it.parcel == parcel)
   }
 }
@@ -204,6 +216,11 @@ fn Model.standing(self, us: Who, them: Who) -> Str {
   if @barred.has((them, us)) { "we_closed" } else { "strangers" }
 }
 
+fn Model.name(self, us: Who, them: Who) -> Text {
+  if @blocks.has((us, them)) { return @names_at_block[(us, them)] }
+  @new_names.get(them) else them.name
+}
+
 fn Model.has_card(self, us: Who, them: Who) -> Bool {
   if @blocks.has((us, them)) or @standing(us, them) == "they_closed" { return false }
   @standing(us, them) != "strangers" or @matches(us, them)
@@ -213,19 +230,19 @@ fn Model.has_card(self, us: Who, them: Who) -> Bool {
 pub fn Model.view(self, us: Who) -> List<Text> {
   var lines = List<Text>()
   for them in Who.all {
-    if @blocks.has((us, them)) { lines.push("{them.name} blocked") }
+    if @blocks.has((us, them)) { lines.push("{@name(us, them)} blocked") }
     if not @has_card(us, them) { continue }
     standing = @standing(us, them)
     message = @requests.get((us, them)) else @requests.get((them, us)) else ""
     open = @gifts.count(it => it.is_open_for(us) and it.has(them))
     lines.push(
-      "{them.name} {standing} away={@away.has(them)} '{message}' {@contact(us, them)} {open}"
+      "{@name(us, them)} {standing} away={@away.has(them)} '{message}' {@contact(us, them)} {open}"
     )
     for (giver, receiver) in [(us, them), (them, us)] {
       for size in @sizes_for(giver, receiver) {
         stage = @gift((@kids[giver].id, size))?.stage else "free"
         lines.push(
-          "{them.name} match {size} ours={giver == us} {stage} {@wearer(us, giver, size)} {@wearer(us, receiver, size)}"
+          "{@name(us, them)} match {size} ours={giver == us} {stage} {@wearer(us, giver, size)} {@wearer(us, receiver, size)}"
         )
       }
     }
@@ -236,12 +253,12 @@ pub fn Model.view(self, us: Who) -> List<Text> {
   }
 
   lines.push("requests {@requests.count((pair, _) => pair.1 == us)}")
-  var senders = List<Text>()
+  var senders = List<Who>()
   for (sender, told) in reverse @news {
-    if told == us and senders.count(name => name == sender.name) < 30 { senders.push(sender.name) }
+    if told == us and senders.count(who => who == sender) < 30 { senders.push(sender) }
   }
 
-  lines.push("news {senders.join(" ")}")
+  lines.push("news {senders.map(them => @name(us, them)).join(" ")}")
   lines
 }
 
@@ -250,9 +267,10 @@ fn Model.gift_line(self, us: Who, gift: Gift) -> Text {
   (them, is_open) = (gift.other(us), gift.stage == "promised")
   outgrown = if is_open { @wear(gift.giver, size)?.until else 0 } else { 0 }
   needed = if is_open { @wear(gift.receiver, size)?.from else 0 } else { 0 }
+  thanks: Text = if gift.is_thanks_held and gift.giver == us { "" } else { gift.thanks }
   has_trouble = is_open and (@away.has(them) or not @is_sound(gift))
   names = "{@kid_name(us, gift.giver, kid)} {@kid_name(us, gift.receiver, gift.receiver_kid)}"
-  "{them.name} bundle {size} ours={gift.giver == us} {gift.stage} {names} {@contact(us, them)} {outgrown} {needed} trouble={has_trouble} undo={@allows(us, :undo(gift.parcel))} '{gift.note}' '{gift.thanks}'"
+  "{@name(us, them)} bundle {size} ours={gift.giver == us} {gift.stage} {names} {@contact(us, them)} {outgrown} {needed} trouble={has_trouble} undo={@allows(us, :undo(gift.parcel))} '{gift.note}' '{thanks}'"
 }
 
 fn Model.wearer(self, us: Who, whose: Who, size: Str) -> Text {
@@ -333,7 +351,7 @@ fn Model.gift_nudge(self, number: Int, us: Who, gift: Gift) -> Nudge? {
 
   kid = @kid_name(us, us, if is_giver { gift.parcel.0 } else { gift.receiver_kid })
   need: Text? = if number == 3 { "{needed} {kid} {size} not_passed_on" } else { none }
-  Nudge { text, names: "{kid} {gift.other(us).name}", screen: "bundles", need }
+  Nudge { text, names: "{kid} {@name(us, gift.other(us))}", screen: "bundles", need }
 }
 
 fn Model.plan_nudge(self, number: Int, us: Who, size: Str) -> Nudge? {

@@ -91,6 +91,14 @@ pub LinkIndexes is store.Indexes<(Text, Text), Link> {
   }
 }
 
+// ## Blocks
+
+pub data BlockIndexes { blocked: store.Index<Text> }
+
+pub BlockIndexes is store.Indexes<(Text, Text), Moment> {
+  fn add_keys(edit self, key: (Text, Text), _since: Moment) { @blocked.add(key.1) }
+}
+
 // ## Bundles
 
 pub type BundleStage = promised | passed_on | arrived
@@ -106,6 +114,7 @@ pub data Bundle {
   since: Moment,
   note: Message = "",
   thanks: Message = "",
+  under_block: Moment? = none,  // If it arrived while the giver blocked them, when that block began.
 }
 
 pub fn Bundle.involves(self, family_id: Str) -> Bool {

@@ -316,6 +316,10 @@ test "a family can't tell anything that another writes while it blocks them" wit
       () => write_everywhere(town, "Look out"),
       () => write_everywhere(town, "Still here"),
     )
+    town.ash.ask(town.elm)
+    town.ash.take_back(town.elm)
+    town.birch.team_up(town.elm)
+    town.birch.end(town.elm)
   })
 }
 

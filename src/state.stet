@@ -8,8 +8,9 @@ import ../share/calendar
 import ../share/calendar { Month }
 import ./roles { Role }
 import ./rows {
-  Bundle, BundleIndexes, BundleKey, Child, ChildIndexes, ClothingSize, Contact, Family, Link,
-  LinkIndexes, Mailing, MailingIndexes, Name, News, Round, RoundIndexes, UserName, link_key,
+  BlockIndexes, Bundle, BundleIndexes, BundleKey, Child, ChildIndexes, ClothingSize, Contact,
+  Family, Link, LinkIndexes, Mailing, MailingIndexes, Name, News, Round, RoundIndexes, UserName,
+  link_key,
 }
 import ./rules
 
@@ -27,7 +28,9 @@ pub type State {
   pub mailings: store.Table<(Text, Text), Mailing, store.InMemory, MailingIndexes> = store.Table(),
   pub rounds: store.Table<Month, Round, store.InMemory, RoundIndexes> = store.Table(),
   // When each block was made, by the family that made it and then the one that's blocked.
-  pub blocks: store.Table<(Text, Text), Moment> = store.Table(),
+  pub blocks: store.Table<(Text, Text), Moment, store.InMemory, BlockIndexes> = store.Table(),
+  // The name that a family had when it was blocked, if it has changed it since, by the block's key.
+  pub blocked_names: store.Table<(Text, Text), Name> = store.Table(),
   // When each disabled account was disabled. Matching reads this, since it can't see the members.
   pub away: store.Table<Text, Moment> = store.Table(),
 }
@@ -70,6 +73,7 @@ pub State is saved_state.Stored {
       mailings: _,
       rounds: _,
       blocks: _,
+      blocked_names: _,
       away,
     } = after
 

@@ -9,7 +9,7 @@ import ./account { signed_in }
 import ./blocks
 import ./bundles { Handover, ShownBundle }
 import ./children { add_child, change_plan, month_in }
-import ./families { family }
+import ./families { family, rename }
 import ./matches { OtherFamily, ShownChild }
 import ./model { Deed, Kid, Model, Parcel, Who }
 import ./news
@@ -90,6 +90,30 @@ test "it agrees on which bundles can be undone, whatever has happened since" (se
   })
 }
 
+// The other walks seldom have a bundle on its way when a block is made.
+test "it agrees on the names and thank-yous that are shown, as blocks come and go" (seed: u32)
+    with scenarios {
+  set_time_limit(10m)
+  play_with_sizes(() => {
+    var walk = new_walk(seed)
+    walk.pair_up()
+    for gift in copy walk.model.gifts { walk.attempt(gift.giver, :pass_on(gift.parcel, "note")) }
+    for step in 0..20 {
+      gift = copy walk.model.gifts[walk.dice.below(walk.model.gifts.size)]
+      match walk.dice.below(8) {
+        0 | 1 => walk.attempt(gift.giver, :block(gift.receiver))
+        2 => walk.attempt(gift.receiver, :block(gift.giver))
+        3 => walk.attempt(gift.giver, :lift(gift.receiver))
+        4 => walk.attempt(gift.receiver, :lift(gift.giver))
+        5 => walk.attempt(gift.receiver, :receive(gift.parcel, "thanks {step}"))
+        else => walk.change_name(Who.all[walk.dice.below(3)])
+      }
+
+      walk.compare()
+    }
+  })
+}
+
 // All three become partners, and the older of each two tries a promise.
 fn Walk.pair_up(edit self) {
   for (us, them) in [(Who.ash, Who.birch), (Who.ash, Who.cedar), (Who.birch, Who.cedar)] {
@@ -117,7 +141,7 @@ fn new_walk(seed: u32) -> Walk {
 fn Walk.take_a_step(edit self, text: Text) {
   us = Who.all[@dice.below(3)]
   if @model.away.has(us) { return @set_away(us, false) }
-  match @dice.below(46) {
+  match @dice.below(49) {
     0 | 1 | 2 => @set_plan(us, timetables[@dice.below(timetables.size)])
     3 => @remove_kid(us)
     4 | 5 => @set_away(us, true)
@@ -130,6 +154,7 @@ fn Walk.take_a_step(edit self, text: Text) {
     10..=13 => for them in Who.all {
       if @dice.below(4) > 0 { @attempt(us, :lift(them)) }
     }
+    14..=16 => @change_name(us)
     else => {
       (allowed, refused) = (@deeds(us, text, true), @deeds(us, text, false))
       for _ in 0..4 { @attempt(us, refused[@dice.below(refused.size)]) }
@@ -226,6 +251,13 @@ fn Walk.set_plan(edit self, us: Who, plan: Str) {
   })
 
   @model.set_kid(us, Kid { id, wears })
+}
+
+// There are few to choose from, so a name often comes back.
+fn Walk.change_name(edit self, us: Who) {
+  name: Text = "{us.name}{["", "-hill", "-wood"][@dice.below(3)]}"
+  rename(@clients[us], name)
+  @model.new_names[us] = name
 }
 
 fn Walk.remove_kid(edit self, us: Who) {
