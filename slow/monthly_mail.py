@@ -23,9 +23,11 @@ SUBJECT = "Your hand-me-downs this month"
 
 # Everyone moves up each month, so each child needs four sizes soon and has just outgrown three.
 # Every other family is two months ahead, so a child matches half of the town in some of those.
-def add_family(number, size_ids):
+def add_family(admin, number, size_ids):
     parent = Client(number)
-    join(parent, f"family{number}")
+    if not join(parent, f"family{number}"):
+        invite(admin, parent, f"family{number}")
+
     details = {"name": f"family{number}", "area": "", "contact": "555 0100", "wants_mail": True}
     parent.call("families/introduce", details=details)
 
@@ -44,7 +46,7 @@ def fill_town():
     admin.call("sizes/start_with", chart="by_age")
     size_ids = [size["id"] for size in admin.call("sizes/list")]
     with ThreadPoolExecutor(2) as pool:
-        parents = list(pool.map(lambda number: add_family(number, size_ids), range(FAMILIES)))
+        parents = list(pool.map(lambda n: add_family(admin, n, size_ids), range(FAMILIES)))
     return admin, parents[0]
 
 

@@ -114,8 +114,8 @@ test "a promise that has slipped counts as nothing coming" with scenarios {
 test "there's no mail in the month that this first runs, even before 09:00 on the first"
     with scenarios {
   play_in_town(() => {
-    since = checkpoint()
-    _ = add_child(family("Dale"), "Dee", "2027-01 2 2027-04")
+    (dale, since) = (family("Dale"), checkpoint())
+    _ = add_child(dale, "Dee", "2027-01 2 2027-04")
     expect reminded("Dale").size == 1
     kill()
     scenarios.move_clock(0s - 2h)

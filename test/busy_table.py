@@ -16,6 +16,10 @@ FAMILIES, CHILDREN, SIZES = 150, 12, 12
 PASSWORD = "a-password"
 
 
+class Refused(Exception):
+    pass
+
+
 class Client:
     def __init__(self):
         self.cookie = ""
@@ -31,7 +35,8 @@ class Client:
         reply = connection.getresponse()
         body = reply.read()
         connection.close()
-        assert reply.status == 200, (name, reply.status, body)
+        if reply.status != 200:
+            raise Refused(name, reply.status, body)
         if cookies := reply.headers.get_all("set-cookie"):
             self.cookie = "; ".join(cookie.split(";")[0] for cookie in cookies)
         return json.loads(body)
@@ -46,21 +51,30 @@ def wait_for_log(log, pattern):
     return found
 
 
-def join(log, name):
-    parent = Client()
-    account = {"name": name, "email": f"{name}@example.com", "password": PASSWORD}
-    parent.call("account/join", **account, code=None)
-    code = wait_for_log(log, r"mail: +(\w{4}-\w{4}-\w{4})")[1]
-    parent.call("account/join", **account, code=code)
+def join(log, admin, name):
+    parent, address = Client(), f"{name}@example.com"
+    account = {"name": name, "email": address, "password": PASSWORD}
+    try:
+        parent.call("account/join", **account, code=None)
+    except Refused as refusal:
+        assert "You need an invitation to join." in str(refusal)
+        admin.call("people/invite", name=name, email=address, role="parent")
+        code = wait_for_log(log, r'/reset#(\w+)"')[1]
+        parent.call("reset/set_password", code=code, password=PASSWORD)
+        parent.call("account/sign_in", email=address, password=PASSWORD)
+    else:
+        code = wait_for_log(log, r"mail: +(\w{4}-\w{4}-\w{4})")[1]
+        parent.call("account/join", **account, code=code)
+
     details = {"name": name, "area": "", "contact": "555 0100", "wants_mail": False}
     parent.call("families/introduce", details=details)
     return parent
 
 
 # Every other family is a year behind, so each child matches half of the town in every size.
-def fill_town(log, size_ids):
+def fill_town(log, admin, size_ids):
     for number in range(FAMILIES):
-        parent = join(log, f"family{number}")
+        parent = join(log, admin, f"family{number}")
         start = 12 * (datetime.date.today().year + 1 + number % 2)
         steps = [{"size_id": size_ids[i], "from": start + 6 * i} for i in range(SIZES)]
         plan = {"steps": steps, "until": start + 6 * SIZES}
@@ -78,7 +92,7 @@ def check(log):
     admin = Client()
     admin.call("account/sign_in", email="admin@example.com", password=PASSWORD)
     admin.call("sizes/start_with", chart="by_age")
-    parent = fill_town(log, [size["id"] for size in admin.call("sizes/list")])
+    parent = fill_town(log, admin, [size["id"] for size in admin.call("sizes/list")])
 
     longest_wait = 0
     with ThreadPoolExecutor() as pool:
