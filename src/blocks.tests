@@ -29,7 +29,7 @@ fn blocked(parent: TestClient) -> List<Text> {
 fn matched(parent: TestClient) -> List<Text> { suggested(parent).map(it => it.name).sorted() }
 
 // What a family is told when it asks, or "" if the request is sent.
-fn asking(parent: TestClient, name: Str) -> Text {
+pub fn asking(parent: TestClient, name: Str) -> Text {
   parent.send(Server.partners.ask(id(name), "")) catch e { return e.message }
   ""
 }
@@ -39,8 +39,8 @@ fn ask_and_take_back(parent: TestClient, name: Str) {
   parent.send(Server.partners.take_back(seen_tie(parent, name)))
 }
 
-const no_match = "None of your children match theirs just now."
-const told_no = "They aren't looking to be partners with you just now."
+pub const no_match = "None of your children match theirs just now."
+pub const told_no = "They aren't looking to be partners with you just now."
 
 test "a stranger who is blocked doesn't match and can't ask, until it's lifted" with scenarios {
   lifts_at_once = each(false, true)

@@ -2,11 +2,13 @@ import calls { Seen }
 import test_tabs { css }
 import server/scenarios { TestClient, anonymous, checkpoint }
 import ./account { mailed_code, signed_in }
+import ./blocks { asking, no_match, told_no }
 import ./main { play }
 import ./matches { ash_family, suggested, younger_family }
-import ./partners { seen_tie, suggested_id }
+import ./partners { become_partners, seen_tie, suggested_id }
 import ./people
 import ./promises { offer_to, promise_to, three_partners }
+import ./reminders { play_among_strangers }
 import ./reset
 import ./roles { Role }
 import ./sizes { play_with_sizes }
@@ -98,5 +100,49 @@ test "a disabled family's partner is told, and can free the size" with scenarios
     expect tab.is_visible("This family's account has been closed.")
     expect ash.send(promising) fails e and e.message.contains("has been closed")
     promise_to(ash, "Cedar")
+  })
+}
+
+const closed = "That family's account has been closed."
+
+const no_sizes = "No sizes line up just now. New ones will show here as you both add sizes."
+
+test "to a stranger, or after a no, a disabled family only seems not to match"
+    with scenarios, test_tabs {
+  is_ours_to_refuse = each(true, false)
+  play_among_strangers((ash, birch, cedar) => {
+    if is_ours_to_refuse {
+      expect asking(cedar, "Ash") == ""
+      ash.send(Server.partners.answer(seen_tie(ash, "Cedar"), false))
+    } else {
+      expect asking(ash, "Cedar") == ""
+      cedar.send(Server.partners.answer(seen_tie(cedar, "Ash"), false))
+    }
+
+    disable("Cedar")
+    tab = ash.open_tab("/partners")
+    expect not tab.screen().contains("closed") and tab.is_visible(no_sizes) == is_ours_to_refuse
+    expect asking(ash, "Cedar") == if is_ours_to_refuse { no_match } else { told_no }
+    expect asking(birch, "Cedar") == no_match
+  })
+}
+
+test "a family is told of a closed account only while they're partners or a request is waiting"
+    with scenarios, test_tabs {
+  play_among_strangers((ash, birch, cedar) => {
+    become_partners(ash, birch)
+    expect asking(cedar, "Ash") == ""
+    for name in ["Birch", "Cedar"] { disable(name) }
+    tab = ash.open_tab("/partners")
+    expect tab.count(css(".family .alert", text: "This family's account has been closed.")) == 2
+    expect asking(ash, "Birch") == closed and asking(ash, "Cedar") == closed
+    expect ash.send(Server.partners.answer(seen_tie(ash, "Cedar"), true)) fails e
+      and e.message == closed
+
+    ash.send(Server.partners.end(seen_tie(ash, "Birch")))
+    ash.send(Server.partners.answer(seen_tie(ash, "Cedar"), false))
+    tab.reload()
+    expect not tab.screen().contains("closed") and tab.count(css(".family p", text: no_sizes)) == 2
+    expect asking(ash, "Birch") == no_match and asking(ash, "Cedar") == no_match
   })
 }
