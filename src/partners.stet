@@ -57,6 +57,17 @@ export query list(user: User, db: State, now: Now) -> List<Connection> {
     }
   }
 
+  // Only a partner, or a family with a request waiting, learns that an account is disabled.
+  claim if succeeds {
+    every shown in result {
+      shown.family.is_away
+        == (db.away.row(shown.family.id) is not none
+          and db.links.row(link_key(user.id, shown.family.id))?.stage is some(:partners)
+            | some(:asked)
+            | some(:asked_again))
+    }
+  }
+
   today = calendar.month_at(now)
   found = matches.by_family(db, user, today)
   links = access.own_links(db, user).sorted_by(((_, link)) => link.since).reversed()

@@ -114,7 +114,8 @@ pub data Bundle {
   since: Moment,
   note: Message = "",
   thanks: Message = "",
-  under_block: Moment? = none,  // If it arrived while the giver blocked them, when that block began.
+  // If it arrived while the giver blocked them, when that block began.
+  under_block: Moment? = none,
 }
 
 pub fn Bundle.involves(self, family_id: Str) -> Bool {

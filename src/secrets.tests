@@ -12,6 +12,7 @@ import ./main { play }
 import ./outsiders { Town, new_town }
 import ./partners { seen_tie }
 import ./people
+import ./reset
 
 test "only coordinators can tell what a parent's email address is" with scenarios {
   set_time_limit(10m)
@@ -336,6 +337,43 @@ fn write_everywhere(town: Town, words: Text) -> Reply {
 
   for id in [town.ash.id, town.birch.id] { _ = cedar.post_call(Server.partners.ask(id, words)) }
   cedar.post_call(Server.bundles.receive(seen_bundle(cedar), words))
+}
+
+// ## Disabled accounts
+
+// The Cedars passed the Birches a bundle and ended it, the Ashes were turned down by them, and the
+// Elms are strangers to them.
+test "a family with no partnership or request can't tell a disabled one from one with no children"
+    with scenarios {
+  set_time_limit(10m)
+  two_worlds.run(play, worlds => {
+    town = new_town()
+    town.cedar.team_up(town.birch)
+    town.cedar.promise(town.birch)
+    town.cedar.pass_on()
+    town.cedar.end(town.birch)
+    town.ash.ask(town.birch)
+    town.birch.answer(town.ash, false)
+    ben = town.birch.client.send(Server.children.mine())[0]
+    outsiders = [town.cedar.client, town.ash.client, town.elm.client]
+    _ = worlds.secretly_either(
+      owner: town.admin,
+      outsiders: outsiders,
+      () => town.admin.post_call(Server.people.set_disabled(town.birch.id, true)),
+      () => town.birch.client.post_call(Server.children.remove(Seen.of(ben))),
+    )
+    for outsider in outsiders {
+      _ = outsider.post_call(Server.partners.ask(town.birch.id, ""))
+      _ = outsider.post_call(Server.blocks.block(town.birch.id))
+      _ = outsider.post_call(Server.blocks.lift(town.birch.id))
+      _ = outsider.post_call(Server.account.sign_in("Birch@example.com", "a-wrong-one"))
+      _ = outsider.post_call(Server.reset.send_link("Birch@example.com"))
+    }
+
+    _ = town.cedar.client.post_call(Server.bundles.undo(seen_bundle(town.cedar.client)))
+    town.trade_requests(town.ash)
+    town.trade_bundles(town.ash)
+  })
 }
 
 // ## Mail and the log
