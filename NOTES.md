@@ -42,6 +42,7 @@
 - Only a family changes its own details and children.
 - A family that you match with sees your family name, your neighborhood, the sizes and months that match, and what you wrote about that child's taste. It sees nothing else of your plans, except that a partner sees the two months of an open promise even if they no longer line up.
 - A family that's neither a partner nor a match sees no more than your family name, and that only on a request, a closed link, a bundle or a piece of news between you, or in its list of blocked families.
+- Nobody learns that a family is disabled, except coordinators, its partners and those with a request waiting to or from it.
 - Only your partners see how to reach you. Only they and the coordinators see your children's names.
 - Only the two families see a request's message or a bundle's notes. A family sees only its own requests, partners and news, and no third family can remove a piece of that news.
 - Only a coordinator changes the size list, and sees which children have no partner or need clothes. The list of clothes needed never names a giver. A coordinator can have a family too, and has no say over anyone else's promises.
@@ -74,7 +75,7 @@
 - There's no undo while the two aren't partners, or once either child has been removed. The giver is told so in the same words whatever the cause, so they learn of no block or removed child. It's back if the two become partners again.
 - A child's plan picture, on Home and the plan form, shows its years and the whole name of each size that it draws, on any screen. If a name might not fit in its bar, each size gets a row of its own. A picture of over ten years names only some of them.
 - A child has a partner if they match a child in a partner family, to give or to get, or have an open promise with a family that isn't disabled.
-- A disabled family matches nobody and is left out of the coordinator's table. Its partners are told on their screens, and its promises stay until they call them off.
+- A disabled family matches nobody and is left out of the coordinator's table. Its partners, and families with a request waiting to or from it, are told on their screens and in refusals. To any other it looks like one whose children no longer match. Its promises stay until its partners call them off.
 - A family sees its 30 newest pieces of news from each other family, until it clears them.
 - News is mailed at once if the family has had no mail about that sender in the last 24 hours, whether or not they've cleared their news. Otherwise it's held. Within ten minutes of those 24 hours ending, one mail gives all that's held from that sender, oldest first, a line each, and starts a new 24 hours.
 - A mail leaves out news that has been cleared, or has dropped out of the 30. There's no mail if nothing is left, or if by then the family has turned mail off or been disabled, and no new 24 hours start. What counts is how things stand when the mail is due, so held news is mailed if mail was turned off and on again before then, or the family was disabled and enabled. Blocking the sender drops all that's held from them, even if the block is soon lifted.

@@ -4,7 +4,7 @@ import calls
 import server/backend { Staff, User }
 import server/private_rows
 import ./roles { Role }
-import ./rows { Bundle, BundleKey, BundleStage, Child, Contact, Family, Link, Name, News }
+import ./rows { Bundle, BundleKey, BundleStage, Child, Contact, Family, Link, Name, News, link_key }
 import ./state { State }
 
 pub fn own_family(db: State, user: User) -> Family {
@@ -81,6 +81,14 @@ pub fn thanks(db: State, viewer_id: Str, saved: Bundle) -> Text {
 
   // The times alone can tie, or go backward. But they're all that an earlier release saved.
   if saved.under_block == blocked_at or saved.since > blocked_at { "" } else { saved.thanks }
+}
+
+// Whether a family is disabled, as far as the viewer may know. That takes a partnership or a
+// request that's waiting, and to anyone else the family only matches nobody.
+pub fn is_away(db: State, viewer_id: Str, family_id: Str) -> Bool {
+  db.away.has(family_id)
+    and db.links.get(link_key(viewer_id, family_id)) is some(link)
+    and link.stage is not :closed
 }
 
 // How to reach a family, or none if that's not for this user to know.

@@ -158,7 +158,7 @@ pub fn other_family(
   matches = found.get(id)?.map(pair => shown_match(db, user, pair, today)) else []
   area: Text = if found.has(id) or db.are_partners(user.id, id) { family.area } else { "" }
   name = access.family_name(db, user.id, id)
-  OtherFamily { id, name, area, is_away: db.away.has(id), matches }
+  OtherFamily { id, name, area, is_away: access.is_away(db, user.id, id), matches }
 }
 
 fn shown_match(db: State, user: User, pair: Match, today: Month) -> ShownMatch {

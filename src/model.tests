@@ -234,9 +234,10 @@ pub fn Model.view(self, us: Who) -> List<Text> {
     if not @has_card(us, them) { continue }
     standing = @standing(us, them)
     message = @requests.get((us, them)) else @requests.get((them, us)) else ""
+    is_away = @away.has(them) and standing is "partners" | "we_asked" | "they_asked"
     open = @gifts.count(it => it.is_open_for(us) and it.has(them))
     lines.push(
-      "{@name(us, them)} {standing} away={@away.has(them)} '{message}' {@contact(us, them)} {open}"
+      "{@name(us, them)} {standing} away={is_away} '{message}' {@contact(us, them)} {open}"
     )
     for (giver, receiver) in [(us, them), (them, us)] {
       for size in @sizes_for(giver, receiver) {

@@ -77,8 +77,7 @@ test "a disabled family isn't matched or accepted until it's enabled again" with
     cedar_id = suggested_id(ash, "Cedar")
     for name in ["Birch", "Cedar"] { disable(name) }
     expect suggested(ash).is_empty()
-    expect ash.send(Server.partners.ask(cedar_id, "")) fails e
-      and e.message.contains("has been closed")
+    expect ash.send(Server.partners.ask(cedar_id, "")) fails e and e.message == no_match
     expect ash.send(Server.partners.answer(seen_tie(ash, "Birch"), true)) fails e
       and e.message.contains("has been closed")
     disable("Cedar", is_disabled: false)

@@ -69,7 +69,7 @@ fn check_promise(
     fail not_a_partner()
   }
 
-  partners.check_is_here(db, receiver.family_id)
+  partners.check_is_here(db, giver_id, receiver.family_id)
 
   given = giver.wear_of(size_id) else fail no_match()
   needed = receiver.wear_of(size_id) else fail no_match()

@@ -342,11 +342,12 @@ fn write_everywhere(town: Town, words: Text) -> Reply {
 // ## Disabled accounts
 
 // The Cedars passed the Birches a bundle and ended it, the Ashes were turned down by them, and the
-// Elms are strangers to them.
+// Elms are strangers to them. Left to itself, two_worlds would sign in with the Birches' own
+// password, so the scene tries that route with a wrong one.
 test "a family with no partnership or request can't tell a disabled one from one with no children"
     with scenarios {
   set_time_limit(10m)
-  two_worlds.run(play, worlds => {
+  two_worlds.run(play, except: ["POST /_calls/account/sign_in"], worlds => {
     town = new_town()
     town.cedar.team_up(town.birch)
     town.cedar.promise(town.birch)
@@ -367,12 +368,14 @@ test "a family with no partnership or request can't tell a disabled one from one
       _ = outsider.post_call(Server.blocks.block(town.birch.id))
       _ = outsider.post_call(Server.blocks.lift(town.birch.id))
       _ = outsider.post_call(Server.account.sign_in("Birch@example.com", "a-wrong-one"))
-      _ = outsider.post_call(Server.reset.send_link("Birch@example.com"))
     }
 
     _ = town.cedar.client.post_call(Server.bundles.undo(seen_bundle(town.cedar.client)))
     town.trade_requests(town.ash)
     town.trade_bundles(town.ash)
+
+    // This is last, since the mail that it sends in one world would shift the later steps' times.
+    _ = town.elm.client.post_call(Server.reset.send_link("Birch@example.com"))
   })
 }
 
