@@ -7,6 +7,7 @@ import ./families { family }
 import ./matches { younger_family }
 import ./partners { become_partners, seen_tie, suggested_id }
 import ./promises { offer_to, promise_to, three_partners }
+import ./reminders { play_among_strangers, replan }
 import ./sizes { play_with_sizes, size_named }
 
 pub fn newest_bundle(parent: TestClient) -> ShownBundle {
@@ -210,6 +211,33 @@ test "bundles are listed as they come ready, with a warning if that's too late"
     tab.click("Call off size 4 for Birch")
     tab.click("Call it off")
     expect tab.texts(css(".size-tag")) == ["5"] and birch.send(Server.bundles.list()).is_empty()
+  })
+}
+
+test "a promised size that's taken out of the giver's plan isn't ready, until it's put back"
+    with scenarios, test_tabs {
+  play_among_strangers((ash, birch, _) => {
+    replan("Ash", "2026-09 3 2027-09 4 2028-06")
+    replan("Birch", "2028-09 4 2029-09")
+    become_partners(ash, birch)
+    promise_to(ash, "Birch")
+    replan("Ash", "2026-09 3 2027-09")
+    (giver, receiver) = (ash.open_tab("/"), birch.open_tab("/"))
+    expect not giver.screen().contains("ready to pass on")
+    for tab in [giver, receiver] {
+      tab.visit("/bundles")
+      expect tab.texts(css(".when")) == ["Needed from Sep 2028"]
+      expect tab.has_text(css(".alert"), "This no longer lines up.")
+    }
+
+    giver.click("Pass on size 4 for Birch")
+    expect giver.is_visible("Size 4 is no longer in Ada's plan.")
+    giver.click("Cancel")
+    replan("Ash", "2026-09 3 2027-09 4 2028-06")
+    for tab in [giver, receiver] {
+      tab.reload()
+      expect tab.texts(css(".when")) == ["Ready in Jun 2028 · needed from Sep 2028"]
+    }
   })
 }
 
