@@ -54,6 +54,15 @@ export query list(user: User, db: State, now: Now) -> List<ShownBundle> {
     }
   }
 
+  // The page calls a promise ready by this month, so it's the one in the giver's plan, or none.
+  claim if succeeds {
+    every it in result {
+      if it.handover.stage is :promised {
+        it.outgrown == db.children.row(it.handover.child_id)?.wear_of(it.handover.size_id)?.until
+      }
+    }
+  }
+
   rows = access.own_bundles(db, user).sorted_by(((_, bundle)) => bundle.since).reversed()
   rows.map(((key, bundle)) => shown(db, user, key, bundle, calendar.month_at(now)))
 }

@@ -241,6 +241,52 @@ test "a promised size that's taken out of the giver's plan isn't ready, until it
   })
 }
 
+const not_in_plan = "Size 4 is no longer in Ada's plan."
+
+// Size 4 is outgrown before this month, in it and after it, and then is gone from either end of the
+// plan and from its middle. Each has what's said of its being ready, and any warning.
+const givers_plans: [(Str, Str?, Str?)] = [
+  ("2026-09 4 2027-02", "Ready now", none),
+  ("2026-09 4 2027-03", "Ready now", none),
+  (
+    "2026-09 4 2027-04",
+    "Ready in Apr 2027",
+    "By your plan, Ada doesn't outgrow it until Apr 2027.",
+  ),
+  ("2026-09 3 2027-09", none, not_in_plan),
+  ("2027-03 5 2027-12", none, not_in_plan),
+  ("2026-01 3 2027-02 5 2027-12", none, not_in_plan),
+]
+
+test "only the giver's plan makes a promise ready, wherever that's shown"
+    with scenarios, test_tabs {
+  set_time_limit(5m)
+  is_needed = each(true, false)
+  play_with_sizes(() => {
+    (ash, birch, _) = three_partners()
+    promise_to(ash, "Birch")
+    if not is_needed { replan("Birch", "2027-01 3 2027-09") }
+    (giver, receiver) = (ash.open_tab("/"), birch.open_tab("/"))
+    for (plan, readiness, warning) in givers_plans {
+      replan("Ash", plan)
+      for tab in [giver, receiver] { tab.visit("/") }
+      expect giver.screen().contains("ready") == (readiness == "Ready now")
+      expect not receiver.screen().contains("ready")
+      for tab in [giver, receiver] {
+        tab.visit("/bundles")
+        expect tab.screen().contains(readiness else "Ready") == (readiness is not none)
+        expect tab.screen().lower_ascii().contains("needed from sep 2027") == is_needed
+      }
+
+      expect (giver.count(css(".bundle button.primary")) == 1) == (readiness == "Ready now")
+      giver.click("Pass on size 4 for Birch")
+      expect giver.texts(css("dialog .alert")).first() == warning
+      giver.click("Yes, it's passed on")
+      ash.send(Server.bundles.undo(seen_bundle(ash)))
+    }
+  })
+}
+
 test "a promise is made once, whatever the network does" with scenarios, test_tabs {
   play_with_sizes(() => {
     (ash, _, _) = three_partners()

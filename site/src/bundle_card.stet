@@ -167,7 +167,12 @@ view NoteDialog(
 }
 
 // Whether the giver has outgrown it.
-pub fn is_ready(bundle: ShownBundle, today: Month) -> Bool { (bundle.outgrown else today) <= today }
+pub fn is_ready(bundle: ShownBundle, today: Month) -> Bool {
+  // It's ready just if the giver's plan has it outgrown in this month or an earlier one.
+  claim result == any month in 0..=today { bundle.outgrown == month }
+
+  (bundle.outgrown else today) <= today
+}
 
 fn headline(bundle: ShownBundle) -> Text {
   family = "the {bundle.other_family} family"
