@@ -24,6 +24,7 @@
 ### Bundles
 - Each child's outgrown size is promised to only one family at a time, and is never on its way to two.
 - Only the giver can promise it, only to a partner, and only where the two children match.
+- A promise is only ready once the giver's plan says that the size is outgrown.
 - Only the giver marks a bundle as passed on, and only the receiver says that it has arrived. Each writes only their own note.
 - Only the giver can undo passing a bundle on, which makes it an open promise again, for the same child. A bundle that has arrived never goes back.
 - Either family can call off an open promise. A bundle that's passed on or has arrived stays on record, and while it does, that size of that child's can't be promised again.
@@ -70,6 +71,7 @@
 - A block from a release that kept no such name keeps the one that the family had at the upgrade. It hides any thank-you written since the block, even one from before the upgrade.
 - The Partners screen lists the families that you've blocked by name alone, in place of their cards. Lifting a block sends no news and brings back no request, partnership or promise, and any no still stands.
 - A giver may pass a bundle on before their plan says that it's outgrown, and is warned first.
+- While a promised size isn't in the giver's plan, whether or not it was once worn, nothing says that it's ready or when it will be. Home doesn't count it, and it's last among the giver's bundles to pass on. The month that it's needed still shows. It can be passed on after the warning "Size 4 is no longer in Ada's plan."
 - A giver can undo "passed on", after confirming, at any time until the bundle is marked as arrived, even if an earlier release saved it. The note is dropped, and earlier news stays. The receiver is told "The Ash family hasn't passed on size 4 after all." If it's passed on again, the later date counts.
 - An undone bundle is the same promise as before, even if the plans have drifted apart or the receiver is disabled. It then shows as no longer lining up, with no news of that.
 - There's no undo while the two aren't partners, or once either child has been removed. The giver is told so in the same words whatever the cause, so they learn of no block or removed child. It's back if the two become partners again.

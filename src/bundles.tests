@@ -241,6 +241,19 @@ test "a promised size that's taken out of the giver's plan isn't ready, until it
   })
 }
 
+test "a promise that has no month to be ready in is listed after those that do"
+    with scenarios, test_tabs {
+  play_with_sizes(() => {
+    (ash, _, cedar) = three_partners()
+    promise_to(ash, "Birch")
+    _ = add_child(cedar, "Cleo", "2028-02 5 2028-09")
+    promise_to(ash, "Cedar")
+    replan("Ash", "2026-09 4 2027-06")
+    expect ash.open_tab("/bundles").texts(css(".when"))
+      == ["Ready in Jun 2027 · needed from Sep 2027", "Needed from Feb 2028"]
+  })
+}
+
 const not_in_plan = "Size 4 is no longer in Ada's plan."
 
 // Size 4 is outgrown before this month, in it and after it, and then is gone from either end of the

@@ -122,11 +122,7 @@ view Steps(bundle: ShownBundle, today: Month) {
       }
       on.close={@is_writing = false}
     >
-      if bundle.outgrown is some(month) and month > today {
-        <p class="alert warning">
-          "By your plan, {bundle.giver else "your child"} doesn't outgrow it until {calendar.name(month)}."
-        </p>
-      }
+      if not is_ready(bundle, today) { <p class="alert warning">{why_not_ready(bundle)}</p> }
       <p class="muted">"We'll tell the {bundle.other_family} family."</p>
     </NoteDialog>
   } else if @is_writing {
@@ -171,7 +167,7 @@ pub fn is_ready(bundle: ShownBundle, today: Month) -> Bool {
   // It's ready just if the giver's plan has it outgrown in this month or an earlier one.
   claim result == any month in 0..=today { bundle.outgrown == month }
 
-  (bundle.outgrown else today) <= today
+  bundle.outgrown is some(month) and month <= today
 }
 
 fn headline(bundle: ShownBundle) -> Text {
@@ -183,15 +179,26 @@ fn headline(bundle: ShownBundle) -> Text {
   }
 }
 
+fn why_not_ready(bundle: ShownBundle) -> Text {
+  child = bundle.giver else "your child"
+  month = bundle.outgrown else return "Size {bundle.size} is no longer in {child}'s plan."
+  "By your plan, {child} doesn't outgrow it until {calendar.name(month)}."
+}
+
+// Each half is left out if the size is no longer in that child's plan.
 fn timing(bundle: ShownBundle, today: Month) -> Text {
-  ready = if bundle.outgrown is some(month) and month > today {
-    "Ready in {calendar.name(month)}"
-  } else {
+  needed = bundle.needed.map(month => {
+    "{if month < today { "since" } else { "from" }} {calendar.name(month)}"
+  })
+
+  outgrown = bundle.outgrown else return needed.map(when => "Needed {when}") else ""
+  ready: Text = if is_ready(bundle, today) {
     "Ready now"
+  } else {
+    "Ready in {calendar.name(outgrown)}"
   }
 
-  needed = bundle.needed else return ready
-  "{ready} · needed {if needed < today { "since" } else { "from" }} {calendar.name(needed)}"
+  needed.map(when => "{ready} · needed {when}") else ready
 }
 
 table explain(trouble: Trouble) -> Str {

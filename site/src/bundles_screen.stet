@@ -9,8 +9,9 @@ view BundlesScreen() at "/bundles" in Shell {
   live all = await Server.bundles.list()
   live today = await Server.children.this_month()
   live open = @all.filter(bundle => not is_done(bundle))
-  live to_give =
-    @open.filter(bundle => bundle.is_ours_to_give).sorted_by(bundle => bundle.outgrown else 0)
+  live to_give = @open
+    .filter(bundle => bundle.is_ours_to_give)
+    .sorted_by(bundle => (bundle.outgrown is none, bundle.outgrown else 0))
   live coming =
     @open.filter(bundle => not bundle.is_ours_to_give).sorted_by(bundle => bundle.needed else 0)
   live done = @all.filter(is_done)
