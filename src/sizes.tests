@@ -92,3 +92,32 @@ test "a parent can't change the size list" with scenarios {
     expect labels(ann) == ["3", "4", "5", "6"]
   })
 }
+
+// ## Names that are the same
+
+const taken = "That size is already on the list."
+
+// These two return the refusal, or "" if there's none.
+fn adding(staff: TestClient, label: Str) -> Text {
+  staff.send(Server.sizes.add(SizeDetails { label })) catch e { return e.message }
+  ""
+}
+
+fn changing(staff: TestClient, from: Str, label: Str, hint: Str = "") -> Text {
+  size = size_named(staff, from)
+  change = Edit.of(size.details, SizeDetails { label, hint })
+  _ = staff.send(Server.sizes.update(size.id, change)) catch e { return e.message }
+  ""
+}
+
+test "another dash or a space doesn't make a new size" with scenarios, test_tabs {
+  play(() => {
+    admin = signed_in("admin")
+    admin.send(Server.sizes.start_with(:by_age))
+    for label in ["0-3M", "0 – 3m", "0—3M", "2 T"] { expect adding(admin, label) == taken }
+    expect changing(admin, "5", "3-6M") == taken
+    expect adding(admin, "03M") == "" and changing(admin, "0–3M", "0-3M") == ""
+    shown = admin.open_tab("/sizes").texts(css(".size-tag"))
+    expect shown.size == 16 and shown[0] == "0-3M" and shown[15] == "03M"
+  })
+}
