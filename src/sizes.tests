@@ -1,3 +1,4 @@
+import random
 import test_tabs { css }
 import server/scenarios { TestClient, anonymous }
 import ./account { joined, signed_in }
@@ -119,5 +120,50 @@ test "another dash or a space doesn't make a new size" with scenarios, test_tabs
     expect adding(admin, "03M") == "" and changing(admin, "0–3M", "0-3M") == ""
     shown = admin.open_tab("/sizes").texts(css(".size-tag"))
     expect shown.size == 16 and shown[0] == "0-3M" and shown[15] == "03M"
+  })
+}
+
+// Each row is the ways to type one sign.
+const signs: List<List<Text>> = [
+  ["3"],
+  ["m", "M"],
+  ["é", "É", "e\u{301}"],
+  ["-", "\u{2010}", "\u{2011}", "\u{2013}", "\u{2014}", "\u{2212}"],
+]
+
+const gaps: [Str] = ["", "", " ", "  ", "\t", "\u{a0}", "\u{2009}"]
+
+fn type_somehow(name: [Int], edit dice: random.Rng) -> Text {
+  var typed: Text = gaps[dice.below(gaps.size)]
+  for sign in name {
+    typed += signs[sign][dice.below(signs[sign].size)]
+    typed += gaps[dice.below(gaps.size)]
+  }
+
+  typed
+}
+
+// A name is drawn as its signs, and then typed, so the test knows which names are the same.
+test "a name is refused just if another size has it, however each was typed" (seed: u32)
+    with scenarios {
+  play(() => {
+    admin = signed_in("admin")
+    var dice = random.new(seed), listed = List<(List<Int>, Text)>()
+    for _ in 0..30 {
+      name: List<Int> = List.filled_by(1 + dice.below(2), _ => dice.below(signs.size))
+      typed = type_somehow(name, edit dice)
+      holder = listed.find_where(it => it.0 == name)
+      if listed.is_empty() or dice.below(2) == 0 {
+        expect adding(admin, typed) == if holder is none { "" } else { taken }
+        if holder is none { listed.push((name, typed)) }
+      } else {
+        at = dice.below(listed.size)
+        is_free = holder is none or holder == at
+        expect changing(admin, listed[at].1, typed) == if is_free { "" } else { taken }
+        if is_free { listed[at] = (name, typed) }
+      }
+
+      expect labels(admin) == listed.map(it => it.1)
+    }
   })
 }
