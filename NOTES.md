@@ -56,7 +56,8 @@
 - A plan has 1 to 12 sizes, in the order of the size list, and says when the last one is outgrown. Its months are within 18 years of today. A family has up to 12 children.
 - Removing a size from the middle of a plan gives its months to the size before it. Removing the first or the last leaves the others as they were.
 - If a coordinator reorders the sizes, saved plans stay as they are, but have to fit the new order when they're next edited.
-- Two sizes can't have the same name, whatever their capitals or outer spaces.
+- A size can't be added or renamed with another's name. Names are the same if they differ only in capitals, in spaces anywhere, or in the kind of dash: a hyphen, an en dash, an em dash or a minus sign. A name is saved as typed.
+- A list that an earlier release saved with one name twice keeps both. Either can be moved, given a new hint or renamed, though not to another spelling of the name that they share.
 - Matches list the families with the most matching sizes first, and then those whose clothes would wait least.
 - You can only ask a family that you match with. If two families ask each other, they're partners.
 - A size that has been promised shows as a match only for the child that it's going to. A child may get the same size from several families.

@@ -44,7 +44,9 @@ export mutation update(
 ) -> SizeDetails {
   saved = find(db, id)
   details = change.over(details_of(saved))
-  check_label_is_free(db, id, details.label)
+
+  // An earlier release may have saved this name twice, and each size can keep its own.
+  if details.label != saved.label { check_label_is_free(db, id, details.label) }
   db.sizes.put(id, ClothingSize { ..saved, label: details.label, hint: details.hint })
   details
 }
@@ -82,8 +84,19 @@ fn append(edit db: State, id: Str, details: SizeDetails) {
 
 // With two sizes of one name, children who wear the same size wouldn't match.
 fn check_label_is_free(db: State, id: Str, label: Str) {
-  wanted = unicode.name_key(label)
-  if in_order(db).any(size => size.id != id and unicode.name_key(size.details.label) == wanted) {
+  wanted = label_key(label)
+  if in_order(db).any(size => size.id != id and label_key(size.details.label) == wanted) {
     fail calls.invalid("That size is already on the list.", field: "label")
   }
+}
+
+// Two names are the same if they differ only in capitals, spaces or the kind of dash.
+fn label_key(label: Str) -> Text {
+  unspaced = unicode.words(label).join("")
+  unicode.name_key(unicode.split_where(unspaced, is_dash).join("-"))
+}
+
+// Three hyphens, an en dash, an em dash and a minus sign.
+fn is_dash(c: Char) -> Bool {
+  c is '-' | '\u{2010}' | '\u{2011}' | '\u{2013}' | '\u{2014}' | '\u{2212}'
 }

@@ -1,6 +1,9 @@
 import random
 import test_tabs { css }
-import server/scenarios { TestClient, anonymous }
+import server/rules
+import server/saved_state
+import server/scenarios { TestClient, anonymous, kill, start }
+import server/store
 import ./account { joined, signed_in }
 import ./main { play }
 import ./people { invited }
@@ -165,5 +168,47 @@ test "a name is refused just if another size has it, however each was typed" (se
 
       expect labels(admin) == listed.map(it => it.1)
     }
+  })
+}
+
+// This stands in for an earlier release, which let a list have both spellings.
+type EarlierState { sizes: store.Table<Text, ClothingSize> = store.Table() }
+
+EarlierState is store.Tables
+
+EarlierState is saved_state.Stored {
+  fn rules(_before: EarlierState, _after: EarlierState, edit _tx: saved_state.Tx) {}
+}
+
+fn upgrade_from_a_list_with_both() {
+  kill()
+  scenarios.main_host().run_function(() => {
+    earlier = saved_state.Database<EarlierState>.new()
+    with saved_state.Store = earlier.open_in("earlier") {
+      earlier.upkeep().run(() => {
+        earlier.change(rules.no_caller(), (db, _) => {
+          db.sizes.insert("a", ClothingSize { label: "0–3M", hint: "", position: 0 })
+          db.sizes.insert("b", ClothingSize { label: "0-3M", hint: "", position: 1 })
+        })
+      })
+    }
+  })
+
+  start(["DATA=earlier"])
+}
+
+test "a list that has one name twice keeps both, and either can be changed" with scenarios {
+  play(() => {
+    upgrade_from_a_list_with_both()
+    admin = signed_in("admin")
+    for label in ["0–3M", "0-3M"] {
+      expect changing(admin, label, label, hint: "Tiny") == ""
+      expect size_named(admin, label).details.hint == "Tiny"
+    }
+
+    admin.send(Server.sizes.move(size_named(admin, "0–3M").id, none))
+    expect labels(admin) == ["0-3M", "0–3M"]
+    expect changing(admin, "0-3M", "0–3M") == taken and adding(admin, "0—3M") == taken
+    expect changing(admin, "0-3M", "Newborn") == "" and labels(admin) == ["Newborn", "0–3M"]
   })
 }
