@@ -1,7 +1,7 @@
 # Notes
 
 ## Open questions
-- **Can a giver undo "passed on" once the partnership has ended, or either child has been removed?** We say no. The ticket makes no exception, but an undo reopens the promise, and no promise stays open in those cases. So that bundle stays passed on, and its size stays taken. The other choice is to have that undo call the promise off as well, which would free the size, but would let a blocked family take a bundle off the blocker's screen with no news.
+None.
 
 ## Rules that always hold
 
@@ -54,6 +54,7 @@
 - One account is one family, so two parents share one.
 - Seasons have their northern names, and the month changes at midnight UTC. Spring is March to May, and so on. One month is enough to count as a season of wear. The month that a child moves up counts toward the new size.
 - A plan has 1 to 12 sizes, in the order of the size list, and says when the last one is outgrown. Its months are within 18 years of today. A family has up to 12 children.
+- Home asks for a child's next size even if none can be added, as when they're in the list's largest or their plan has 12.
 - Removing a size from the middle of a plan gives its months to the size before it. Removing the first or the last leaves the others as they were.
 - If a coordinator reorders the sizes, saved plans stay as they are, but have to fit the new order when they're next edited.
 - A size can't be added or renamed with another's name. Names are the same if they differ only in capitals, in spaces anywhere, or in the kind of dash: a hyphen, an en dash, an em dash or a minus sign. A name is saved as typed.
@@ -75,7 +76,7 @@
 - While a promised size isn't in the giver's plan, whether or not it was once worn, nothing says that it's ready or when it will be. Home doesn't count it, and it's last among the giver's bundles to pass on. The month that it's needed still shows. It can be passed on after the warning "Size 4 is no longer in Ada's plan."
 - A giver can undo "passed on", after confirming, at any time until the bundle is marked as arrived, even if an earlier release saved it. The note is dropped, and earlier news stays. The receiver is told "The Ash family hasn't passed on size 4 after all." If it's passed on again, the later date counts.
 - An undone bundle is the same promise as before, even if the plans have drifted apart or the receiver is disabled. It then shows as no longer lining up, with no news of that.
-- There's no undo while the two aren't partners, or once either child has been removed. The giver is told so in the same words whatever the cause, so they learn of no block or removed child. It's back if the two become partners again.
+- There's no undo while the two aren't partners, or once either child has been removed, so the bundle stays passed on and its size stays taken. The giver is told so in the same words whatever the cause, so they learn of no block or removed child. It's back if the two become partners again.
 - A child's plan picture, on Home and the plan form, shows its years and the whole name of each size that it draws, on any screen. If a name might not fit in its bar, each size gets a row of its own. A picture of over ten years names only some of them.
 - A child has a partner if they match a child in a partner family, to give or to get, or have an open promise with a family that isn't disabled.
 - A disabled family matches nobody and is left out of the coordinator's table. Its partners, and families with a request waiting to or from it, are told on their screens and in refusals. To any other it looks like one whose children no longer match. Its promises stay until its partners call them off.

@@ -4,6 +4,8 @@ A web app that links families whose children are about a size apart, so that out
 
 It's meant for a town of up to about 2,000 children. Anyone may join, and accounts have no quota. If made-up accounts become a problem, set `anyone_may_join` to false in share/joining.stet and release again. Only people whom a coordinator invites, under Coordinate and then People, can then join. Accounts that are already there stay, so disable the made-up ones on that screen.
 
+It has two limits. It can't know what a child already owns, so "Nothing coming" stops after the month that a size is first needed. And a receiver can't mark a bundle as never having come.
+
 ## Starting it
 It's written in Stet, and its tests and `stet run` need Node 22.15 or later. The Python scripts in test/ and slow/ need Python 3.9, and the one in slow/ needs Linux.
 
