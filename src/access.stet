@@ -77,6 +77,10 @@ pub fn family_name(db: State, viewer_id: Str, family_id: Str) -> Text {
 
 // A bundle's thank-you, or "" if the viewer blocks its writer and it was written since.
 pub fn thanks(db: State, viewer_id: Str, saved: Bundle) -> Text {
+  // The bundles list and its claim both call this, so only this claim keeps it to their own words.
+  claim result == saved.thanks
+    or (result.is_empty() and db.blocks.row((viewer_id, saved.receiver_id)) is not none)
+
   blocked_at = db.blocks.get((viewer_id, saved.receiver_id)) else return saved.thanks
 
   // The times alone can tie, or go backward. But they're all that an earlier release saved.
