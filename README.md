@@ -7,7 +7,7 @@ It's meant for a town of up to about 2,000 children. Anyone may join, and accoun
 It has two limits. It can't know what a child already owns, so "Nothing coming" stops after the month that a size is first needed. And a receiver can't mark a bundle as never having come.
 
 ## Starting it
-It's written in Stet, and its tests and `stet run` need Node 22.15 or later. The Python scripts in test/ and slow/ need Python 3.9, and the one in slow/ needs Linux.
+It's written in Stet, and its tests and `stet run` need Node 22.15 or later. The Python scripts in test/ and slow/ need Python 3.9, and those in slow/ need Linux.
 
     ADMIN_EMAIL=you@example.com ADMIN_PASSWORD=… stet run --watch    # http://127.0.0.1:8081
     stet test     # checks the code and runs its tests, in a few minutes
@@ -28,19 +28,21 @@ For every change that the server can make:
 - Only a family changes its own details and children, and a family is never removed.
 - Only a coordinator changes the size list or takes a family out of matching. Who can make someone a coordinator is only tested.
 - Nobody sends news as another family, and no third family can change or remove it.
-- Only a family makes or lifts its own block. While it stands, there's no request or partnership between the two, and the blocked family sends the blocker no news. It can still write a thank-you on a bundle that was passed on to it.
+- Only a family makes or lifts its own block. While it stands, there's no request or partnership between the two, and the blocked family sends the blocker no news.
+- While a block stands, no change gives the blocker a new name for that family, or a new note or thank-you from it. It's only tested that the block starts from the name that they had then, that an earlier thank-you stays, and that with no block a family sees today's name.
 - The server records when a family may next be mailed about each sender. It marks no mail as being sent before then, and a mail that has gone starts a new 24 hours. That the mail follows this record, and has all the news, is only tested.
 - A month's reminder mail gives each family one turn, which queues at most one mail. No turn is skipped while the month lasts. That the mail is queued when it should be, and sent once and on time, is only tested.
 
 Those say who may make a change. That an allowed change is accepted, does what was asked and sends its news is only tested. For example, it's only tested that answering "no" to a request doesn't make two families partners.
 
 For what the server replies:
-- The partners list has only the user's own requests and partnerships, past or present, each with its own message.
-- The bundles list has only the bundles that the user gives or gets, each with its own notes.
+- The partners list has only the user's own requests and partnerships, past or present, each with its own message. It says that a disabled family is so just if they're partners or a request is waiting.
+- The bundles list has only the bundles that the user gives or gets, each with its own notes, apart from a thank-you that's kept back. An open promise has the month in which the giver's plan says that it's outgrown, or none if that plan lacks the size.
 - The news list has only the news that was sent to the user.
 - Each match on the Matches and Partners screens is a true one, by the saved plans, between a child of the user's and a child of that other family's. It has those two children's months and tastes. A family is only suggested if there's such a match.
 - Those two lists show a family's neighborhood only to its partners, or beside such a match. So a blocked family finds no neighborhood or plan of the blocker's in them, since neither shows a match across a block.
 - The list of blocked families has only those that the user blocks.
+- That list, the news and the bundles give another family's name and thank-you only as a block lets the user see them.
 - Each reminder is about the user's own family, and meets the condition in NOTES.md for its kind. "You have a match" needs a true match, with no block between the two. A reminder's words, the names beside it, and whether a screen shows that giver, are only tested.
 
 Those stop at the fields that they name. These are only tested:
@@ -51,6 +53,7 @@ Those stop at the fields that they name. These are only tested:
 For the functions that decide:
 - Two children's sizes match exactly when the giver moves on 1 to 12 months before the receiver needs the size, and wore it in a season that the receiver still has ahead. The seasons are three months each, from March. Saving a plan's months as they were entered, and reading this month off the clock, are only tested.
 - The search for a family's matches finds a promised size only for the child that it's going to.
+- The page takes a promise to be ready just if the bundles list has it outgrown in this month or an earlier one. What each screen then says is only tested.
 - A promise that meets the rules passes the check. That it's then saved is only tested.
 - A saved contact is only opened for its family and their partners, and a child's saved name only for those and coordinators. Where it's then shown is only tested.
 
@@ -60,10 +63,12 @@ The proofs take Stet's store and accounts on trust. They're about this release's
 Only a coordinator changes the name on someone else's account.
 
 ## What's only tested
-- **That what's allowed is accepted,** such as ending a partnership at any time. Three families take random steps, on the server and in a plain model, and have to get the same answers and lists. The coordinator's table has to list the same children. Their reminders, each month's mail and the clothes needed have to agree too, which is the check that none is missed. The steps include blocking and undoing, and so which families can be blocked and which bundles undone.
+- **That what's allowed is accepted,** such as ending a partnership at any time. Three families take random steps, on the server and in a plain model, and have to get the same answers and lists. The coordinator's table has to list the same children. Their reminders, each month's mail and the clothes needed have to agree too, which is the check that none is missed. The steps include blocking, undoing and changing a name, and so which families can be blocked, which bundles undone and which names shown.
 - **What news is mailed, and when.** On random walks with clearing, mail turned off, disabling, floods and restarts, each mail has to have a plain model's words, at its time. Other tests take the relay down, and draw odd names and sizes for every kind of news. A mail can still arrive twice, under one message id, if the server stops just as the relay takes it.
 - **That reminder mail goes once a month, and is true as it goes.** Tests stop the server, crash it during a round, and have the relay go down, refuse or dawdle. One mails 2,000 families. A mail is checked again just before the relay takes it, and broken off if it has changed, so the relay's log may show an unfinished one.
-- **That secrets are kept.** A scene is played twice with one secret changed, and outsiders have to be sent the same bytes both times, while they ask, answer, take back, promise and end. That's done for an email address, a child's name, a contact, a request's message and its answer, a bundle's two notes, and the sizes, months, tastes and families that don't match. A blocked family is sent the same as if the other had moved and removed their child, and a former partner's refused undo doesn't tell a block from a removed child. It doesn't compare how long a reply takes. Another test looks for private texts in the mail and the log.
+- **That secrets are kept.** A scene is played twice with one secret changed, and outsiders have to be sent the same bytes both times, while they ask, answer, take back, promise and end. That's done for an email address, a child's name, a contact, a request's message and its answer, a bundle's two notes, and the sizes, months, tastes and families that don't match. A blocked family is sent the same as if the other had moved and removed their child, and a former partner's refused undo doesn't tell a block from a removed child. A blocker is sent the same whatever the blocked family writes, and a family with no partnership or request the same whether another is disabled or has removed its child. It doesn't compare how long a reply takes. Another test looks for private texts in the mail and the log.
+- **That the steps for invited people only give a release.** slow/invited_release.py follows them in a copy, with every proof, test and script, and tries that release on earlier data. `stet test --scripts` doesn't run it.
+- That no size is added or renamed with another's name, however each was typed.
 - That a family can only ask one that it matches.
 - That no match is missed, how matches are ranked, the rest of the coordinator's two lists, the wording of news, the order of reminders, and everything on the page.
 
@@ -85,6 +90,6 @@ For a hosting service, run `stet release --verify --target x86_64-linux-gnu` and
 - HOST=0.0.0.0 serves other machines, and PORT is 8080 by default. HOSTS lists the names that people call it by, separated by commas, such as notes.example.com or a router's nas.lan or nas.fritz.box. The server refuses any other, apart from an address or a local name such as localhost.
 - STET_BEHIND_PROXY=https says that a proxy in front of it handles TLS. With no proxy, as on a local network, set it to `none`. Passwords and cookies then travel unencrypted.
 - DATA is the folder that it saves in, which has to be on a disk that lasts. After the first start, set DATA_THERE=1, so that it won't start empty if that disk is missing. Back it up with `out/backup --from FOLDER --to NEW_FOLDER`, and never with cp.
-- Back up before each upgrade too. A release that can't read what a later one has saved refuses to start, as one from before reminders does, or one from before "Undo" once that has been used. When upgrading from a release that had no blocks, do it while the mail relay is up, since news mail that's still waiting for it is dropped.
+- Back up before each upgrade too. A release that can't read what a later one has saved refuses to start, as one from before reminders does, or one from before "Undo" once that has been used. So does one that showed a blocked family's new words, once such a family has changed its name or marked the blocker's bundle as arrived. When upgrading from a release that had no blocks, do it while the mail relay is up, since news mail that's still waiting for it is dropped.
 - ADMIN_EMAIL and ADMIN_PASSWORD add an admin. Use an address that's yours, since its mail can reset the password. If no admin can sign in, a new address adds another.
 - SMTP is the mail relay's HOST:PORT, and SMTP_LOGIN is user:password@HOST if it needs a login. MAIL_FROM is the sender's address, and SITE_URL is where a mail's links lead.
