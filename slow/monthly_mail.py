@@ -13,7 +13,7 @@ import time
 from concurrent.futures import ThreadPoolExecutor
 
 from built_server import (
-    PASSWORD, Client, inboxes, join, settings_with_relay, wait_until, while_serving,
+    PASSWORD, Client, inboxes, invite, join, settings_with_relay, wait_until, while_serving,
 )
 
 CHILDREN = int(sys.argv[1]) if len(sys.argv) > 1 else 1
