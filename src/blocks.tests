@@ -2,19 +2,22 @@ import calls { Seen }
 import tasks
 import test_tabs { css }
 import server/scenarios { TestClient, becomes_true, checkpoint, kill, set_peer, start, wait }
-import ./account { signed_in }
-import ./bundles { newest_bundle, seen_bundle }
 import ./families { rename }
-import ./matches { ash_family, suggested, younger_family }
-import ./news { told }
-import ./news_mail { clear_news, mailed }
+import ./matches { ash_family, younger_family }
+import ./news_mail { clear_news }
 import ./overview
-import ./partners { become_partners, connection, seen_tie, suggested_id }
-import ./people { id_of }
-import ./promises { offer_to, promise_to }
+import ./partners { become_partners }
+import ./promises { promise_to }
 import ./reminders { play_among_strangers }
 import ./rows { Bundle }
+import ./scenes/accounts { id_of, signed_in }
+import ./scenes/inbox { mailed }
+import ./scenes/shown {
+  connection, newest_bundle, offer_to, seen_bundle, seen_tie, suggested, told,
+}
 import ./sizes { play_with_sizes }
+import ./bundles
+import ./news
 
 fn three_strangers() -> (TestClient, TestClient, TestClient) {
   (ash_family(), younger_family("Birch", "Ben"), younger_family("Cedar", "Cal"))

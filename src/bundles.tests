@@ -1,20 +1,15 @@
 import tasks
 import test_tabs { css }
-import server/scenarios { TestClient, becomes_true, wait }
-import ./account { signed_in }
+import server/scenarios { becomes_true, wait }
 import ./children { add_child, change_plan }
 import ./families { family }
 import ./matches { younger_family }
-import ./partners { become_partners, seen_tie, suggested_id }
-import ./promises { offer_to, promise_to, three_partners }
+import ./partners { become_partners }
+import ./promises { promise_to, three_partners }
 import ./reminders { play_among_strangers, replan }
-import ./sizes { play_with_sizes, size_named }
-
-pub fn newest_bundle(parent: TestClient) -> ShownBundle {
-  copy parent.send(Server.bundles.list())[0]
-}
-
-pub fn seen_bundle(parent: TestClient) -> Seen<Handover> { Seen.of(newest_bundle(parent).handover) }
+import ./scenes/accounts { signed_in }
+import ./scenes/shown { newest_bundle, offer_to, seen_bundle, seen_tie, size_named, suggested_id }
+import ./sizes { play_with_sizes }
 
 test "each step is for one family, and they go in order" with scenarios {
   play_with_sizes(() => {

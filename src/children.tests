@@ -1,11 +1,12 @@
-import test_tabs { BrowserTab, css, wait }
+import test_tabs { BrowserTab, css }
 import time
 import server/scenarios { TestClient }
 import ../share/plans { Step }
-import ./account { joined, signed_in }
 import ./families { family }
 import ./main { play }
-import ./sizes { SizeDetails, play_with_sizes, size_named }
+import ./scenes/accounts { joined, signed_in }
+import ./scenes/shown { size_named }
+import ./sizes { SizeDetails, play_with_sizes }
 
 // A plan is written as its months and sizes in turn. "2026-09 4 2027-03 5 2027-12" is size 4 from
 // September 2026, and size 5 from March 2027 until December.

@@ -1,7 +1,7 @@
 import test_tabs { open_tab }
 import server/scenarios { TestClient }
-import ./account { join_by_form, joined }
 import ./main { play }
+import ./scenes/accounts { join_by_form, joined }
 
 // Has someone join and introduce their family, which is named after them.
 pub fn family(name: Str) -> TestClient {

@@ -2,16 +2,17 @@
 // have to be sent just the mail that a plain model of NOTES.md is, at the times that it is.
 import random
 import server/scenarios { Checkpoint, TestClient, checkpoint, kill, start, wait }
-import ./account { signed_in }
-import ./bundles { seen_bundle }
 import ./children { add_child }
 import ./families { family }
 import ./matches { ash_family, younger_family }
-import ./news_mail { clear_news, mailed, set_mail }
-import ./partners { become_partners, seen_tie, suggested_id }
-import ./people { disable }
+import ./news_mail { clear_news, set_mail }
+import ./partners { become_partners }
 import ./promises { promise_to }
+import ./scenes/accounts { disable, signed_in }
+import ./scenes/inbox { mailed }
+import ./scenes/shown { seen_bundle, seen_tie, suggested_id }
 import ./sizes { play_with_sizes }
+import ./bundles
 
 // ## The model
 

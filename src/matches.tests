@@ -18,10 +18,6 @@ pub fn younger_family(name: Str, child: Str) -> TestClient {
   parent
 }
 
-pub fn suggested(parent: TestClient) -> List<OtherFamily> {
-  parent.send(Server.matches.suggestions(100)).families
-}
-
 fn with_child(name: Str, plan: Str) { _ = add_child(family(name), "Kim", plan) }
 
 test "a match shows both families the size, the months and the seasons" with scenarios, test_tabs {

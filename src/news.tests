@@ -1,16 +1,12 @@
 import test_tabs { css }
 import server/scenarios { TestClient }
-import ./bundles { seen_bundle }
 import ./children { change_plan }
 import ./matches { ash_family, younger_family }
-import ./partners { seen_tie, suggested_id }
-import ./promises { offer_to, promise_to, three_partners }
+import ./promises { promise_to, three_partners }
+import ./scenes/shown { offer_to, seen_bundle, seen_tie, suggested_id, told }
 import ./sizes { play_with_sizes }
-
-// Oldest first.
-pub fn told(parent: TestClient) -> List<Text> {
-  parent.send(Server.news.list()).reversed().map(it => it.text)
-}
+import ./bundles
+import ./partners
 
 test "each family hears of the other's part in a bundle, and nobody else does" with scenarios {
   play_with_sizes(() => {

@@ -3,33 +3,21 @@ import test_tabs
 import server/scenarios {
   Checkpoint, TestClient, checkpoint, kill, last_as_reply, set_peer, start, wait,
 }
-import ./account { signed_in }
-import ./bundles { seen_bundle }
 import ./children
-import ./promises { offer_to, promise_to }
-import ./people { disable }
 import ./families { FamilyDetails }
 import ./matches { ash_family, younger_family }
-import ./partners { become_partners, seen_tie, suggested_id }
-import ./sizes { SizeDetails, play_with_sizes, size_named }
-import ./news { pester, told }
+import ./news { pester }
+import ./partners { become_partners }
+import ./promises { promise_to }
+import ./scenes/accounts { disable, signed_in }
+import ./scenes/inbox { mailed }
+import ./scenes/shown { offer_to, seen_bundle, seen_tie, size_named, suggested_id, told }
+import ./sizes { SizeDetails, play_with_sizes }
+import ./bundles
 
 fn mail_count(name: Str, since: Checkpoint) -> Int {
   wait(1m)
   since.outgoing_calls("MAIL {name}@example.com").size
-}
-
-const footer =
-  "\n\nSee it at https://app.example\n\nYou can turn these emails off under your account.\n"
-
-// What each mail to this family has said, oldest first, without the footer that they all have.
-pub fn mailed(name: Str, since: Checkpoint) -> List<Text> {
-  wait(5s)
-  since.outgoing_calls("MAIL {name}@example.com").map(letter => {
-    Text(
-      letter.body.replace("\r\n", "\n").strip_suffix(footer) else panic("no footer: {letter.body}")
-    )
-  })
 }
 
 fn change_details(parent: TestClient, changed: fn(FamilyDetails) -> FamilyDetails) {

@@ -3,16 +3,18 @@
 import calls { Edit, Seen }
 import server/scenarios { TestClient }
 import ./blocks
-import ./bundles { seen_bundle }
 import ./children { OwnChild, add_child }
 import ./families { family }
+import ./matches
 import ./news
-import ./partners { connection, seen_tie, suggested_id }
-import ./people { id_of, invited }
 import ./promises { Offer }
 import ./reminders
+import ./scenes/accounts { id_of, invited }
+import ./scenes/shown { connection, seen_bundle, seen_tie, suggested_id }
 import ./sizes
-import ./matches
+import ./people
+import ./partners
+import ./bundles
 
 pub data Household { client: TestClient, name: Text, id: Text }
 

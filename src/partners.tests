@@ -1,33 +1,17 @@
 import tasks
 import test_tabs { css }
 import server/scenarios { TestClient, becomes_true, wait }
-import ./account { signed_in }
 import ./children
 import ./families { family }
-import ./matches { ash_family, suggested, younger_family }
+import ./matches { ash_family, younger_family }
+import ./scenes/accounts { signed_in }
+import ./scenes/shown { connection, family_name, seen_tie, suggested, suggested_id }
 import ./sizes { play_with_sizes }
-
-pub fn suggested_id(parent: TestClient, name: Str) -> Text {
-  suggested(parent).first_where(other => other.name == name)?.id else panic("not suggested")
-}
-
-pub fn connection(parent: TestClient, name: Str) -> Connection {
-  parent.send(Server.partners.list()).first_where(it => it.family.name == name)
-    else panic("not listed")
-}
-
-pub fn seen_tie(parent: TestClient, name: Str) -> Seen<Tie> {
-  Seen.of(connection(parent, name).tie)
-}
 
 pub fn become_partners(asker: TestClient, asked: TestClient) {
   (asker_name, asked_name) = (family_name(asker), family_name(asked))
   asker.send(Server.partners.ask(suggested_id(asker, asked_name), ""))
   asked.send(Server.partners.answer(seen_tie(asked, asker_name), true))
-}
-
-fn family_name(parent: TestClient) -> Text {
-  parent.send(Server.families.mine())?.name else panic("no family")
 }
 
 // What the Ashes can see of the Birches' private details.

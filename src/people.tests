@@ -1,30 +1,18 @@
 import calls { Seen }
 import test_tabs { css }
-import server/scenarios { TestClient, anonymous, checkpoint }
-import ./account { mailed_code, signed_in }
+import server/scenarios { anonymous, checkpoint }
 import ./blocks { asking, no_match, told_no }
 import ./main { play }
-import ./matches { ash_family, suggested, younger_family }
-import ./partners { become_partners, seen_tie, suggested_id }
+import ./matches { ash_family, younger_family }
+import ./partners { become_partners }
 import ./people
-import ./promises { offer_to, promise_to, three_partners }
+import ./promises { promise_to, three_partners }
 import ./reminders { play_among_strangers }
 import ./reset
-import ./roles { Role }
+import ./scenes/accounts { disable, id_of, invited, signed_in }
+import ./scenes/inbox { mailed_code }
+import ./scenes/shown { offer_to, seen_tie, suggested, suggested_id }
 import ./sizes { play_with_sizes }
-
-// Returns someone whom the admin has invited, and their account's id.
-pub fn invited(name: Str, role: Role = :parent) -> (TestClient, Text) {
-  (admin, since) = (signed_in("admin"), checkpoint())
-  admin.send(Server.people.invite(name, "{name}@example.com", role))
-  anonymous().send(Server.reset.set_password(mailed_code(name, since), "a-password"))
-  (signed_in(name), id_of(admin, name))
-}
-
-pub fn id_of(staff: TestClient, name: Str) -> Text {
-  everyone = staff.send(Server.people.list())
-  copy (everyone.first_where(it => it.email == "{name}@example.com") else panic("not listed")).id
-}
 
 test "an admin invites a coordinator, demotes them, and disables them" with scenarios, test_tabs {
   play(() => {
@@ -63,11 +51,6 @@ test "an admin can disable another, even the first, but not themselves" with sce
     expect first.send(Server.people.list()) fails e and e.kind is :signed_out
     expect ann.send(Server.people.set_disabled(ann_id, true)) fails e and e.kind is :forbidden
   })
-}
-
-pub fn disable(name: Str, is_disabled: Bool = true) {
-  admin = signed_in("admin")
-  admin.send(Server.people.set_disabled(id_of(admin, name), is_disabled))
 }
 
 test "a disabled family isn't matched or accepted until it's enabled again" with scenarios {

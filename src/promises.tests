@@ -1,10 +1,11 @@
 import tasks
 import server/scenarios { TestClient, kill, start, wait }
-import ./account { signed_in }
 import ./children { add_child, change_plan }
 import ./matches { ash_family, younger_family }
-import ./partners { become_partners, connection, seen_tie }
-import ./sizes { play_with_sizes, size_named }
+import ./partners { become_partners }
+import ./scenes/accounts { signed_in }
+import ./scenes/shown { connection, offer_to, seen_tie, size_named }
+import ./sizes { play_with_sizes }
 
 // The Ashes, and their partners the Birches and the Cedars, who both want Ada's size 4.
 pub fn three_partners() -> (TestClient, TestClient, TestClient) {
@@ -13,18 +14,6 @@ pub fn three_partners() -> (TestClient, TestClient, TestClient) {
   become_partners(birch, ash)
   become_partners(ash, cedar)
   (ash, birch, cedar)
-}
-
-// The first match with that family, as the page would send it.
-pub fn offer_to(parent: TestClient, name: Str) -> Offer {
-  pair = connection(parent, name).family.matches[0]
-  Offer {
-    child_id: pair.giver.id,
-    size_id: pair.size_id,
-    receiver_child_id: pair.receiver.id,
-    outgrown: pair.giver.until,
-    needed: pair.receiver.from,
-  }
 }
 
 pub fn promise_to(parent: TestClient, name: Str) { parent.send(promising(offer_to(parent, name))) }

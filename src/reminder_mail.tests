@@ -1,28 +1,18 @@
 import calls { Edit }
 import tasks
 import server/scenarios { Checkpoint, checkpoint, kill, set_peer, start, wait }
-import ./account { signed_in }
 import ./children { add_child }
 import ./families { family }
-import ./news_mail { mailed, set_mail }
-import ./people { disable }
+import ./news_mail { set_mail }
 import ./promises { promise_to }
 import ./reminders {
   block, could_use, has_it_arrived, needed_now, nothing_coming, out_of_line, pass_on, plan_ends,
   play_in_town, ready, receive, reminded, replan, wait_for_date, with_a_match,
 }
-import ./sizes { SizeDetails, size_named }
-
-// What each reminder mail to this family has said, oldest first.
-pub fn mailed_reminders(name: Str, since: Checkpoint) -> List<Text> {
-  (texts, letters) = (mailed(name, since), since.outgoing_calls("MAIL {name}@example.com"))
-  var found = List<Text>()
-  for i, text in texts {
-    if letters[i].header("subject") == "Your hand-me-downs this month" { found.push(text) }
-  }
-
-  found
-}
+import ./scenes/accounts { disable, signed_in }
+import ./scenes/inbox { mailed, mailed_reminders }
+import ./scenes/shown { size_named }
+import ./sizes { SizeDetails }
 
 // The reminder mail of the Ashes, the Birches and the Cedars, with "" for none.
 fn town_mail(since: Checkpoint) -> List<Text> {

@@ -2,16 +2,15 @@ import calls { Seen }
 import test_tabs { BrowserTab, css }
 import time
 import server/scenarios { TestClient, becomes_true, wait }
-import ./account { signed_in }
 import ./blocks
-import ./bundles { seen_bundle }
 import ./children { add_child, change_plan }
 import ./families { family }
 import ./main { play }
-import ./partners { become_partners, connection, seen_tie, suggested_id }
-import ./people { disable }
+import ./partners { become_partners }
 import ./promises { promise_to }
-import ./sizes { SizeDetails, size_named }
+import ./scenes/accounts { disable, signed_in }
+import ./scenes/shown { connection, seen_bundle, seen_tie, size_named, suggested_id }
+import ./sizes { SizeDetails }
 
 pub const out_of_line = "The promise of size 4 no longer lines up."
 pub const ready = "Size 4 is ready to pass on, and is needed from Sep 2027."

@@ -3,16 +3,18 @@
 import calls { Edit, Seen }
 import server/scenarios { Reply, anonymous, checkpoint, wait }
 import server/two_worlds
-import ./account { joined }
 import ./blocks
-import ./bundles { seen_bundle }
 import ./children { ChildDetails, add_child, details_for }
 import ./families { FamilyDetails }
 import ./main { play }
 import ./outsiders { Town, new_town }
-import ./partners { seen_tie }
 import ./people
 import ./reset
+import ./scenes/accounts { joined }
+import ./scenes/shown { seen_bundle, seen_tie }
+import ./partners
+import ./bundles
+import ./account
 
 test "only coordinators can tell what a parent's email address is" with scenarios {
   set_time_limit(10m)

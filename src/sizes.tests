@@ -4,9 +4,9 @@ import server/rules
 import server/saved_state
 import server/scenarios { TestClient, anonymous, kill, start }
 import server/store
-import ./account { joined, signed_in }
 import ./main { play }
-import ./people { invited }
+import ./scenes/accounts { invited, joined, signed_in }
+import ./scenes/shown { size_named }
 
 // Runs a scene on a server whose list has the sizes 3, 4, 5 and 6.
 pub fn play_with_sizes(scene: fn()) {
@@ -15,11 +15,6 @@ pub fn play_with_sizes(scene: fn()) {
     for label in ["3", "4", "5", "6"] { admin.send(Server.sizes.add(SizeDetails { label })) }
     scene()
   })
-}
-
-pub fn size_named(client: TestClient, label: Str) -> ListedSize {
-  client.send(Server.sizes.list()).first_where(size => size.details.label == label)
-    else panic("no such size")
 }
 
 fn labels(client: TestClient) -> List<Text> {

@@ -5,7 +5,6 @@ import random
 import server/scenarios { TestClient, checkpoint, kill, start, wait }
 import ../share/calendar
 import ../share/plans { Wear }
-import ./account { signed_in }
 import ./blocks
 import ./bundles { Handover, ShownBundle }
 import ./children { add_child, change_plan, month_in }
@@ -15,11 +14,13 @@ import ./model { Deed, Kid, Model, Parcel, Who }
 import ./news
 import ./overview
 import ./partners { Tie }
-import ./people { id_of }
 import ./promises { Offer }
-import ./reminder_mail { mailed_reminders }
 import ./reminders
-import ./sizes { play_with_sizes, size_named }
+import ./scenes/accounts { id_of, signed_in }
+import ./scenes/inbox { mailed_reminders }
+import ./scenes/shown { size_named }
+import ./sizes { play_with_sizes }
+import ./people
 
 // Each of the first three can give to those after it. The next ones just miss, or soon lapse, and
 // the last ends with the largest size.
