@@ -2,22 +2,21 @@ import calls { Seen }
 import tasks
 import test_tabs { css }
 import server/scenarios { TestClient, becomes_true, checkpoint, kill, set_peer, start, wait }
-import ./families { rename }
+import ./bundles
+import ./main { play_with_sizes }
 import ./matches { ash_family, younger_family }
-import ./news_mail { clear_news }
+import ./news
 import ./overview
-import ./partners { become_partners }
-import ./promises { promise_to }
 import ./reminders { play_among_strangers }
 import ./rows { Bundle }
 import ./scenes/accounts { id_of, signed_in }
+import ./scenes/deeds { asking, become_partners, clear_news, no_match, promise_to, rename, told_no }
 import ./scenes/inbox { mailed }
 import ./scenes/shown {
   connection, newest_bundle, offer_to, seen_bundle, seen_tie, suggested, told,
 }
-import ./sizes { play_with_sizes }
-import ./bundles
-import ./news
+import ./promises
+import ./families
 
 fn three_strangers() -> (TestClient, TestClient, TestClient) {
   (ash_family(), younger_family("Birch", "Ben"), younger_family("Cedar", "Cal"))
@@ -31,19 +30,10 @@ fn blocked(parent: TestClient) -> List<Text> {
 
 fn matched(parent: TestClient) -> List<Text> { suggested(parent).map(it => it.name).sorted() }
 
-// What a family is told when it asks, or "" if the request is sent.
-pub fn asking(parent: TestClient, name: Str) -> Text {
-  parent.send(Server.partners.ask(id(name), "")) catch e { return e.message }
-  ""
-}
-
 fn ask_and_take_back(parent: TestClient, name: Str) {
   expect asking(parent, name) == ""
   parent.send(Server.partners.take_back(seen_tie(parent, name)))
 }
-
-pub const no_match = "None of your children match theirs just now."
-pub const told_no = "They aren't looking to be partners with you just now."
 
 test "a stranger who is blocked doesn't match and can't ask, until it's lifted" with scenarios {
   lifts_at_once = each(false, true)

@@ -1,15 +1,16 @@
 import tasks
 import test_tabs { css }
 import server/scenarios { becomes_true, wait }
-import ./children { add_child, change_plan }
-import ./families { family }
+import ./main { play_with_sizes }
 import ./matches { younger_family }
-import ./partners { become_partners }
-import ./promises { promise_to, three_partners }
-import ./reminders { play_among_strangers, replan }
+import ./promises { three_partners }
+import ./reminders { play_among_strangers }
 import ./scenes/accounts { signed_in }
+import ./scenes/deeds { add_child, become_partners, change_plan, family, promise_to, replan }
 import ./scenes/shown { newest_bundle, offer_to, seen_bundle, seen_tie, size_named, suggested_id }
-import ./sizes { play_with_sizes }
+import ./partners
+import ./children
+import ./sizes
 
 test "each step is for one family, and they go in order" with scenarios {
   play_with_sizes(() => {

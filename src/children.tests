@@ -1,39 +1,10 @@
 import test_tabs { BrowserTab, css }
-import time
 import server/scenarios { TestClient }
-import ../share/plans { Step }
-import ./families { family }
-import ./main { play }
+import ./main { play, play_with_sizes }
 import ./scenes/accounts { joined, signed_in }
+import ./scenes/deeds { add_child, change_plan, details_for, family }
 import ./scenes/shown { size_named }
-import ./sizes { SizeDetails, play_with_sizes }
-
-// A plan is written as its months and sizes in turn. "2026-09 4 2027-03 5 2027-12" is size 4 from
-// September 2026, and size 5 from March 2027 until December.
-pub fn details_for(parent: TestClient, name: Str, written: Str) -> ChildDetails {
-  words = written.words().list()
-  steps = List.filled_by(words.size / 2, i => {
-    Step { size_id: size_named(parent, words[2 * i + 1]).id, from: month_in(words[2 * i]) }
-  })
-
-  ChildDetails { name, plan: Plan { steps, until: month_in(words[words.size - 1]) } }
-}
-
-pub fn month_in(word: Str) -> calendar.Month {
-  parsed = time.YearMonth.parse(word) else panic("not a month")
-  calendar.month(parsed.year, parsed.month)
-}
-
-pub fn add_child(parent: TestClient, name: Str, written: Str) -> Text {
-  parent.send(Server.children.add(details_for(parent, name, written)))
-}
-
-pub fn change_plan(parent: TestClient, id: Str, written: Str) {
-  saved = parent.send(Server.children.one(id)).details
-  _ = parent.send(
-    Server.children.update(id, Edit.of(saved, details_for(parent, saved.name, written)))
-  )
-}
+import ./sizes { SizeDetails }
 
 test "a parent adds a child, corrects the plan and removes them" with scenarios {
   play_with_sizes(() => {

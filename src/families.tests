@@ -1,24 +1,8 @@
 import test_tabs { open_tab }
-import server/scenarios { TestClient }
+import server/scenarios
 import ./main { play }
-import ./scenes/accounts { join_by_form, joined }
-
-// Has someone join and introduce their family, which is named after them.
-pub fn family(name: Str) -> TestClient {
-  parent = joined(name)
-  parent.send(Server.families.introduce(FamilyDetails {
-    name,
-    area: "Riverside",
-    contact: "Ring {name}'s bell",
-  }))
-
-  parent
-}
-
-pub fn rename(parent: TestClient, name: Str) {
-  saved = parent.send(Server.families.mine()) else panic("no family")
-  _ = parent.send(Server.families.update(Edit.of(saved, FamilyDetails { ..saved, name })))
-}
+import ./scenes/accounts { join_by_form }
+import ./scenes/deeds { family }
 
 test "a newcomer introduces their family, and corrects it later" with scenarios, test_tabs {
   play(() => {

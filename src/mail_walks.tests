@@ -2,17 +2,14 @@
 // have to be sent just the mail that a plain model of NOTES.md is, at the times that it is.
 import random
 import server/scenarios { Checkpoint, TestClient, checkpoint, kill, start, wait }
-import ./children { add_child }
-import ./families { family }
+import ./bundles
+import ./main { play_with_sizes }
 import ./matches { ash_family, younger_family }
-import ./news_mail { clear_news, set_mail }
-import ./partners { become_partners }
-import ./promises { promise_to }
 import ./scenes/accounts { disable, signed_in }
+import ./scenes/deeds { add_child, become_partners, clear_news, family, promise_to, set_mail }
 import ./scenes/inbox { mailed }
 import ./scenes/shown { seen_bundle, seen_tie, suggested_id }
-import ./sizes { play_with_sizes }
-import ./bundles
+import ./partners
 
 // ## The model
 

@@ -1,5 +1,7 @@
 // Scenes run the real main on a simulated network, disk and clock.
 import server/scenarios
+import ./scenes/accounts { signed_in }
+import ./sizes { SizeDetails }
 
 // Starts the server and runs a scene. Put any settings that the server needs here, as in "LIMIT=5".
 pub fn play(scene: fn()) {
@@ -12,4 +14,13 @@ pub fn play(scene: fn()) {
   ]
 
   scenarios.run(main, settings: settings, scene)
+}
+
+// Runs a scene on a server whose list has the sizes 3, 4, 5 and 6.
+pub fn play_with_sizes(scene: fn()) {
+  play(() => {
+    admin = signed_in("admin")
+    for label in ["3", "4", "5", "6"] { admin.send(Server.sizes.add(SizeDetails { label })) }
+    scene()
+  })
 }

@@ -1,8 +1,8 @@
 import test_tabs { css }
 import server/scenarios { TestClient }
-import ./children { ChildDetails, add_child, details_for }
-import ./families { family }
-import ./sizes { play_with_sizes }
+import ./children { ChildDetails }
+import ./main { play_with_sizes }
+import ./scenes/deeds { add_child, details_for, family }
 
 // Scenes begin in March 2027. Ada Ash has just outgrown size 4, after an autumn and a winter.
 pub fn ash_family() -> TestClient {

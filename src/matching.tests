@@ -1,4 +1,5 @@
 import ../share/calendar { month }
+import ./model { fits_plainly }
 
 type Small = Int where 0 <= it <= 2
 type Start = Int where 0 <= it <= 30
@@ -20,19 +21,6 @@ fn town_of(drawn: [Drawn]) -> State {
   }
 
   db
-}
-
-// The brief's rule, worked out a month at a time with none of the app's code.
-pub fn fits_plainly(given: Wear, needed: Wear, today: Int) -> Bool {
-  seasons = "WWPPPSSSAAAW"
-  var has_season = false
-  for worn in given.from..given.until {
-    for wanted in needed.from..needed.until {
-      if wanted >= today and seasons[worn % 12] == seasons[wanted % 12] { has_season = true }
-    }
-  }
-
-  given.size_id == needed.size_id and given.until < needed.from <= given.until + 12 and has_season
 }
 
 fn plain_matches(db: State, family_id: Str, today: Int) -> List<(Text, Text, Text)> {

@@ -1,7 +1,6 @@
 // A slow, plain model of three families, written from NOTES.md. It shares no code with the server,
 // and keeps requests, partners and refusals in lists of their own where the server has one link.
 import ../share/plans { Wear }
-import ./matching { fits_plainly }
 
 pub type Who = ash | birch | cedar
 
@@ -50,6 +49,19 @@ pub data Model {
   gifts: List<Gift> = [],
   news: List<(Who, Who)> = [],
   away: List<Who> = [],
+}
+
+// The brief's rule, worked out a month at a time with none of the app's code.
+pub fn fits_plainly(given: Wear, needed: Wear, today: Int) -> Bool {
+  seasons = "WWPPPSSSAAAW"
+  var has_season = false
+  for worn in given.from..given.until {
+    for wanted in needed.from..needed.until {
+      if wanted >= today and seasons[worn % 12] == seasons[wanted % 12] { has_season = true }
+    }
+  }
+
+  given.size_id == needed.size_id and given.until < needed.from <= given.until + 12 and has_season
 }
 
 pub fn Model.wear(self, who: Who, size: Str) -> Wear? {

@@ -1,12 +1,12 @@
 import test_tabs { css }
-import server/scenarios { TestClient }
-import ./children { change_plan }
-import ./matches { ash_family, younger_family }
-import ./promises { promise_to, three_partners }
-import ./scenes/shown { offer_to, seen_bundle, seen_tie, suggested_id, told }
-import ./sizes { play_with_sizes }
+import server/scenarios
 import ./bundles
+import ./main { play_with_sizes }
+import ./matches { ash_family, younger_family }
 import ./partners
+import ./promises { three_partners }
+import ./scenes/deeds { change_plan, pester, promise_to }
+import ./scenes/shown { offer_to, seen_bundle, seen_tie, suggested_id, told }
 
 test "each family hears of the other's part in a bundle, and nobody else does" with scenarios {
   play_with_sizes(() => {
@@ -57,15 +57,6 @@ test "only the newest 30 from a family are kept" with scenarios {
     expect heard.size == 30 and heard[0] == "The Ash family took back their request to be partners."
     expect heard[29] == "The Ash family can't be your partners just now."
   })
-}
-
-// This sends the other family 30 pieces of news.
-pub fn pester(pest: TestClient, name: Str) {
-  id = suggested_id(pest, name)
-  for _ in 0..15 {
-    pest.send(Server.partners.ask(id, ""))
-    pest.send(Server.partners.take_back(seen_tie(pest, name)))
-  }
 }
 
 test "a stranger can't push out the news that a promise was called off" with scenarios {

@@ -3,26 +3,22 @@ import test_tabs
 import server/scenarios {
   Checkpoint, TestClient, checkpoint, kill, last_as_reply, set_peer, start, wait,
 }
+import ./bundles
 import ./children
 import ./families { FamilyDetails }
+import ./main { play_with_sizes }
 import ./matches { ash_family, younger_family }
-import ./news { pester }
-import ./partners { become_partners }
-import ./promises { promise_to }
 import ./scenes/accounts { disable, signed_in }
+import ./scenes/deeds { become_partners, change_details, clear_news, pester, promise_to, set_mail }
 import ./scenes/inbox { mailed }
 import ./scenes/shown { offer_to, seen_bundle, seen_tie, size_named, suggested_id, told }
-import ./sizes { SizeDetails, play_with_sizes }
-import ./bundles
+import ./sizes { SizeDetails }
+import ./partners
+import ./promises
 
 fn mail_count(name: Str, since: Checkpoint) -> Int {
   wait(1m)
   since.outgoing_calls("MAIL {name}@example.com").size
-}
-
-fn change_details(parent: TestClient, changed: fn(FamilyDetails) -> FamilyDetails) {
-  saved = parent.send(Server.families.mine()) else panic("no family")
-  _ = parent.send(Server.families.update(Edit.of(saved, changed(saved))))
 }
 
 test "news is mailed, but not for each of a flurry of changes" with scenarios {
@@ -71,15 +67,6 @@ const promised = "The Ash family promised you size 4."
 const called_off = "The Ash family called off the promise of size 4."
 
 fn wait_until(time: Moment) { wait(time - Clock.now()) }
-
-pub fn clear_news(parent: TestClient) {
-  newest = parent.send(Server.news.list()).first() else return
-  parent.send(Server.news.clear(newest.id))
-}
-
-pub fn set_mail(parent: TestClient, wants_mail: Bool) {
-  change_details(parent, it => FamilyDetails { ..it, wants_mail })
-}
 
 // The Ashes say yes to the Birches at about 09:00 on Monday, and promise size 4 ten minutes later.
 // This also returns the time of the yes.

@@ -3,18 +3,18 @@
 import calls { Edit, Seen }
 import server/scenarios { TestClient }
 import ./blocks
-import ./children { OwnChild, add_child }
-import ./families { family }
+import ./bundles
+import ./children { OwnChild }
 import ./matches
 import ./news
+import ./partners
+import ./people
 import ./promises { Offer }
 import ./reminders
 import ./scenes/accounts { id_of, invited }
+import ./scenes/deeds { add_child, family }
 import ./scenes/shown { connection, seen_bundle, seen_tie, suggested_id }
 import ./sizes
-import ./people
-import ./partners
-import ./bundles
 
 pub data Household { client: TestClient, name: Text, id: Text }
 

@@ -1,17 +1,17 @@
 import test_tabs { BrowserTab, css }
 import server/scenarios { anonymous }
-import ./children { add_child, change_plan }
-import ./families { family }
-import ./main { play }
-import ./matches { ash_family, younger_family }
-import ./partners { become_partners }
-import ./promises { promise_to, three_partners }
-import ./reminders { block, pass_on, play_in_town, wait_for_date }
-import ./scenes/accounts { disable, id_of, invited, signed_in }
-import ./scenes/shown { offer_to, seen_bundle, seen_tie, suggested_id }
-import ./sizes { play_with_sizes }
 import ./bundles
+import ./main { play, play_with_sizes }
+import ./matches { ash_family, younger_family }
 import ./people
+import ./promises { three_partners }
+import ./reminders { play_in_town, wait_for_date }
+import ./scenes/accounts { disable, id_of, invited, signed_in }
+import ./scenes/deeds {
+  add_child, become_partners, block, change_plan, family, pass_on, promise_to,
+}
+import ./scenes/shown { offer_to, seen_bundle, seen_tie, suggested_id }
+import ./children
 
 fn unpartnered() -> List<(Text, Reason)> {
   signed_in("admin").send(Server.overview.children()).unpartnered.map(it => (it.name, it.reason))

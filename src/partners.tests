@@ -2,17 +2,11 @@ import tasks
 import test_tabs { css }
 import server/scenarios { TestClient, becomes_true, wait }
 import ./children
-import ./families { family }
+import ./main { play_with_sizes }
 import ./matches { ash_family, younger_family }
 import ./scenes/accounts { signed_in }
-import ./scenes/shown { connection, family_name, seen_tie, suggested, suggested_id }
-import ./sizes { play_with_sizes }
-
-pub fn become_partners(asker: TestClient, asked: TestClient) {
-  (asker_name, asked_name) = (family_name(asker), family_name(asked))
-  asker.send(Server.partners.ask(suggested_id(asker, asked_name), ""))
-  asked.send(Server.partners.answer(seen_tie(asked, asker_name), true))
-}
+import ./scenes/deeds { family }
+import ./scenes/shown { connection, seen_tie, suggested, suggested_id }
 
 // What the Ashes can see of the Birches' private details.
 fn details_seen(ash: TestClient) -> (Text?, Text?) {

@@ -1,18 +1,17 @@
 import calls { Seen }
 import test_tabs { css }
 import server/scenarios { anonymous, checkpoint }
-import ./blocks { asking, no_match, told_no }
-import ./main { play }
+import ./main { play, play_with_sizes }
 import ./matches { ash_family, younger_family }
-import ./partners { become_partners }
 import ./people
-import ./promises { promise_to, three_partners }
+import ./promises { three_partners }
 import ./reminders { play_among_strangers }
 import ./reset
 import ./scenes/accounts { disable, id_of, invited, signed_in }
+import ./scenes/deeds { asking, become_partners, no_match, promise_to, told_no }
 import ./scenes/inbox { mailed_code }
 import ./scenes/shown { offer_to, seen_tie, suggested, suggested_id }
-import ./sizes { play_with_sizes }
+import ./partners
 
 test "an admin invites a coordinator, demotes them, and disables them" with scenarios, test_tabs {
   play(() => {

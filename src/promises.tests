@@ -1,11 +1,11 @@
 import tasks
 import server/scenarios { TestClient, kill, start, wait }
-import ./children { add_child, change_plan }
+import ./main { play_with_sizes }
 import ./matches { ash_family, younger_family }
-import ./partners { become_partners }
 import ./scenes/accounts { signed_in }
+import ./scenes/deeds { add_child, become_partners, change_plan, promise_to }
 import ./scenes/shown { connection, offer_to, seen_tie, size_named }
-import ./sizes { play_with_sizes }
+import ./children
 
 // The Ashes, and their partners the Birches and the Cedars, who both want Ada's size 4.
 pub fn three_partners() -> (TestClient, TestClient, TestClient) {
@@ -15,8 +15,6 @@ pub fn three_partners() -> (TestClient, TestClient, TestClient) {
   become_partners(ash, cedar)
   (ash, birch, cedar)
 }
-
-pub fn promise_to(parent: TestClient, name: Str) { parent.send(promising(offer_to(parent, name))) }
 
 fn promising(offer: Offer) -> calls.ExportCall<()> { Server.promises.promise(Seen.of(offer)) }
 

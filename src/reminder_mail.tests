@@ -1,15 +1,12 @@
 import calls { Edit }
 import tasks
 import server/scenarios { Checkpoint, checkpoint, kill, set_peer, start, wait }
-import ./children { add_child }
-import ./families { family }
-import ./news_mail { set_mail }
-import ./promises { promise_to }
 import ./reminders {
-  block, could_use, has_it_arrived, needed_now, nothing_coming, out_of_line, pass_on, plan_ends,
-  play_in_town, ready, receive, reminded, replan, wait_for_date, with_a_match,
+  could_use, has_it_arrived, needed_now, nothing_coming, out_of_line, plan_ends, play_in_town,
+  ready, reminded, wait_for_date, with_a_match,
 }
 import ./scenes/accounts { disable, signed_in }
+import ./scenes/deeds { add_child, block, family, pass_on, promise_to, receive, replan, set_mail }
 import ./scenes/inbox { mailed, mailed_reminders }
 import ./scenes/shown { size_named }
 import ./sizes { SizeDetails }

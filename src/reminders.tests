@@ -1,15 +1,12 @@
-import calls { Seen }
 import test_tabs { BrowserTab, css }
 import time
 import server/scenarios { TestClient, becomes_true, wait }
-import ./blocks
-import ./children { add_child, change_plan }
-import ./families { family }
 import ./main { play }
-import ./partners { become_partners }
-import ./promises { promise_to }
 import ./scenes/accounts { disable, signed_in }
-import ./scenes/shown { connection, seen_bundle, seen_tie, size_named, suggested_id }
+import ./scenes/deeds {
+  add_child, become_partners, block, family, pass_on, promise_to, remove_first_child, replan,
+}
+import ./scenes/shown { seen_tie, size_named, suggested_id }
 import ./sizes { SizeDetails }
 
 pub const out_of_line = "The promise of size 4 no longer lines up."
@@ -56,31 +53,6 @@ pub fn wait_for_date(written: Str) {
 
 pub fn reminded(name: Str) -> List<Text> {
   signed_in(name).send(Server.reminders.list()).map(it => it.text)
-}
-
-// Changes the plan of the family's first child.
-pub fn replan(name: Str, plan: Str) {
-  parent = signed_in(name)
-  change_plan(parent, parent.send(Server.children.mine())[0].id, plan)
-}
-
-pub fn pass_on(name: Str) {
-  parent = signed_in(name)
-  parent.send(Server.bundles.pass_on(seen_bundle(parent), ""))
-}
-
-pub fn receive(name: Str) {
-  parent = signed_in(name)
-  parent.send(Server.bundles.receive(seen_bundle(parent), ""))
-}
-
-pub fn block(name: Str, other: Str) {
-  parent = signed_in(name)
-  parent.send(Server.blocks.block(connection(parent, other).family.id))
-}
-
-pub fn remove_first_child(parent: TestClient) {
-  parent.send(Server.children.remove(Seen.of(parent.send(Server.children.mine())[0])))
 }
 
 // ## Promises and bundles

@@ -3,18 +3,19 @@
 import calls { Edit, Seen }
 import server/scenarios { Reply, anonymous, checkpoint, wait }
 import server/two_worlds
+import ./account
 import ./blocks
-import ./children { ChildDetails, add_child, details_for }
+import ./bundles
+import ./children { ChildDetails }
 import ./families { FamilyDetails }
 import ./main { play }
 import ./outsiders { Town, new_town }
+import ./partners
 import ./people
 import ./reset
 import ./scenes/accounts { joined }
+import ./scenes/deeds { add_child, details_for }
 import ./scenes/shown { seen_bundle, seen_tie }
-import ./partners
-import ./bundles
-import ./account
 
 test "only coordinators can tell what a parent's email address is" with scenarios {
   set_time_limit(10m)

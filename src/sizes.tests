@@ -4,18 +4,9 @@ import server/rules
 import server/saved_state
 import server/scenarios { TestClient, anonymous, kill, start }
 import server/store
-import ./main { play }
+import ./main { play, play_with_sizes }
 import ./scenes/accounts { invited, joined, signed_in }
 import ./scenes/shown { size_named }
-
-// Runs a scene on a server whose list has the sizes 3, 4, 5 and 6.
-pub fn play_with_sizes(scene: fn()) {
-  play(() => {
-    admin = signed_in("admin")
-    for label in ["3", "4", "5", "6"] { admin.send(Server.sizes.add(SizeDetails { label })) }
-    scene()
-  })
-}
 
 fn labels(client: TestClient) -> List<Text> {
   client.send(Server.sizes.list()).map(size => size.details.label)

@@ -3,17 +3,17 @@ import calls { Seen }
 import tasks
 import test_tabs { css }
 import server/scenarios { becomes_true, checkpoint, kill, start, wait }
+import ./bundles
 import ./overview
-import ./partners { become_partners }
-import ./promises { Offer, promise_to }
+import ./promises { Offer }
 import ./reminders {
-  block, has_it_arrived, needed_now, out_of_line, play_in_town, ready, receive, reminded,
-  remove_first_child, replan, wait_for_date,
+  has_it_arrived, needed_now, out_of_line, play_in_town, ready, reminded, wait_for_date,
 }
 import ./scenes/accounts { disable, signed_in }
+import ./scenes/deeds { become_partners, block, promise_to, receive, remove_first_child, replan }
 import ./scenes/inbox { mailed, mailed_reminders }
 import ./scenes/shown { connection, newest_bundle, offer_to, seen_bundle, seen_tie, told }
-import ./bundles
+import ./partners
 
 const passed_on = "The Ash family passed on size 4 to you."
 const after_all = "The Ash family hasn't passed on size 4 after all."
