@@ -6,12 +6,12 @@ import ./blocks
 import ./bundles
 import ./families { FamilyDetails }
 import ./main { play_with_sizes }
+import ./partners
 import ./people
 import ./scenes/accounts { invited, joined, signed_in }
 import ./scenes/deeds { add_child, become_partners, family, promise_to }
 import ./scenes/shown { seen_bundle, seen_tie, size_named, suggested_id }
 import ./sizes { SizeDetails }
-import ./partners
 
 // This fails if a user can see or change what's another's, or use what's only for coordinators. It
 // finds each export by itself. What the app is meant to share is listed here.

@@ -3,23 +3,19 @@ import tasks
 import test_tabs { css }
 import server/scenarios { TestClient, becomes_true, checkpoint, kill, set_peer, start, wait }
 import ./bundles
+import ./families
 import ./main { play_with_sizes }
-import ./matches { ash_family, younger_family }
 import ./news
 import ./overview
-import ./reminders { play_among_strangers }
+import ./promises
 import ./rows { Bundle }
 import ./scenes/accounts { id_of, signed_in }
 import ./scenes/deeds { asking, become_partners, clear_news, no_match, promise_to, rename, told_no }
 import ./scenes/inbox { mailed }
+import ./scenes/june_town
+import ./scenes/march_town
 import ./scenes/shown {
   connection, newest_bundle, offer_to, seen_bundle, seen_tie, suggested, told,
-}
-import ./promises
-import ./families
-
-fn three_strangers() -> (TestClient, TestClient, TestClient) {
-  (ash_family(), younger_family("Birch", "Ben"), younger_family("Cedar", "Cal"))
 }
 
 fn id(name: Str) -> Text { id_of(signed_in("admin"), name) }
@@ -38,7 +34,7 @@ fn ask_and_take_back(parent: TestClient, name: Str) {
 test "a stranger who is blocked doesn't match and can't ask, until it's lifted" with scenarios {
   lifts_at_once = each(false, true)
   play_with_sizes(() => {
-    ((ash, birch, cedar), since) = (three_strangers(), checkpoint())
+    ((ash, birch, cedar), since) = (march_town.three_strangers(), checkpoint())
     ask_and_take_back(cedar, "Ash")
     ash.send(Server.blocks.block(id("Cedar")))
     for _ in 0..2 {
@@ -62,7 +58,7 @@ test "a stranger who is blocked doesn't match and can't ask, until it's lifted" 
 
 test "blocking a partner ends it in the usual way, and the no outlasts the block" with scenarios {
   play_with_sizes(() => {
-    (ash, birch, cedar) = three_strangers()
+    (ash, birch, cedar) = march_town.three_strangers()
     become_partners(ash, birch)
     promise_to(ash, "Birch")
     expect matched(cedar).is_empty()
@@ -83,7 +79,7 @@ test "blocking a partner ends it in the usual way, and the no outlasts the block
 
 test "blocking turns down their request, and takes back your own" with scenarios {
   play_with_sizes(() => {
-    (ash, birch, cedar) = three_strangers()
+    (ash, birch, cedar) = march_town.three_strangers()
     expect asking(birch, "Ash") == "" and asking(ash, "Cedar") == ""
     for name in ["Birch", "Cedar"] { ash.send(Server.blocks.block(id(name))) }
     expect blocked(ash) == ["Cedar", "Birch"]
@@ -96,7 +92,7 @@ test "blocking turns down their request, and takes back your own" with scenarios
 
 test "when two families block each other, each lifts only its own block" with scenarios {
   play_with_sizes(() => {
-    (ash, _, cedar) = three_strangers()
+    (ash, _, cedar) = march_town.three_strangers()
     ask_and_take_back(ash, "Cedar")
     ash.send(Server.blocks.block(id("Cedar")))
     cedar.send(Server.blocks.block(id("Ash")))
@@ -113,7 +109,7 @@ test "when two families block each other, each lifts only its own block" with sc
 
 test "a bundle that was passed on outlasts a block, and its arrival sends no news" with scenarios {
   play_with_sizes(() => {
-    (ash, birch, _) = three_strangers()
+    (ash, birch, _) = march_town.three_strangers()
     become_partners(ash, birch)
     promise_to(ash, "Birch")
     ash.send(Server.bundles.pass_on(seen_bundle(ash), ""))
@@ -133,7 +129,7 @@ test "a bundle that was passed on outlasts a block, and its arrival sends no new
 
 test "a family can't block one whose name it isn't shown" with scenarios {
   play_with_sizes(() => {
-    (ash, birch, _) = three_strangers()
+    (ash, birch, _) = march_town.three_strangers()
     expect asking(birch, "Ash") == ""
     ash.send(Server.partners.answer(seen_tie(ash, "Birch"), false))
     clear_news(birch)
@@ -147,7 +143,7 @@ test "a family can't block one whose name it isn't shown" with scenarios {
 
 test "a mail that's waiting for the relay isn't sent once its sender is blocked" with scenarios {
   play_with_sizes(() => {
-    ((ash, _, cedar), since) = (three_strangers(), checkpoint())
+    ((ash, _, cedar), since) = (march_town.three_strangers(), checkpoint())
     set_peer("smtp", :down)
     expect asking(cedar, "Ash") == ""
     wait(1h)
@@ -162,7 +158,7 @@ test "a mail that's waiting for the relay isn't sent once its sender is blocked"
 test "a request, a yes or a promise that races a block leaves nothing open" with scenarios {
   move = each("ask", "answer", "promise")
   play_with_sizes(() => {
-    both = [ash_family(), younger_family("Birch", "Ben")]
+    both = [march_town.ash_family(), march_town.younger_family("Birch", "Ben")]
     if move != "ask" { expect asking(both[1], "Ash") == "" }
     if move == "promise" { expect asking(both[0], "Birch") == "" }
     rival = match move {
@@ -191,7 +187,7 @@ fn names_seen(ash: TestClient) -> List<Text> {
 }
 
 test "the blocker sees a family's name as it was at the block, until it's lifted" with scenarios {
-  play_among_strangers((ash, birch, _) => {
+  june_town.play_among_strangers((ash, birch, _) => {
     expect asking(birch, "Ash") == ""
     ash.send(Server.blocks.block(id("Birch")))
     for name in ["Look out", "Still here"] { rename(birch, name) }
@@ -227,7 +223,7 @@ fn words_on_bundle(parent: TestClient) -> List<Text> {
 test "the blocker sees a thank-you only if it came before the block, until it's lifted"
     with scenarios {
   thanks_first = each(false, true)
-  play_among_strangers((ash, birch, _) => {
+  june_town.play_among_strangers((ash, birch, _) => {
     leave_on_porch(ash, birch)
     (blocking, thanking) =
       (Server.blocks.block(id("Birch")), Server.bundles.receive(seen_bundle(birch), "See you soon"))
@@ -248,7 +244,7 @@ test "the blocker sees a thank-you only if it came before the block, until it's 
 }
 
 test "a thank-you is kept from the blocker even if the clock was set back" with scenarios {
-  play_among_strangers((ash, birch, _) => {
+  june_town.play_among_strangers((ash, birch, _) => {
     leave_on_porch(ash, birch)
     ash.send(Server.blocks.block(id("Birch")))
     scenarios.move_clock(0s - each(30s, 1h))
@@ -275,7 +271,7 @@ test "a thank-you that an earlier release saved is kept back if it's later than 
 }
 
 test "a thank-you that races a block is shown just if its news got through" with scenarios {
-  play_among_strangers((ash, birch, _) => {
+  june_town.play_among_strangers((ash, birch, _) => {
     leave_on_porch(ash, birch)
     both = [ash, birch]
     steps = [Server.blocks.block(id("Birch")), Server.bundles.receive(seen_bundle(birch), "Lovely")]
@@ -293,7 +289,7 @@ test "a thank-you that races a block is shown just if its news got through" with
 
 test "a blocked family's new words show on its own screens, and not on the blocker's"
     with scenarios, test_tabs {
-  play_among_strangers((ash, birch, _) => {
+  june_town.play_among_strangers((ash, birch, _) => {
     leave_on_porch(ash, birch)
     ash.send(Server.blocks.block(id("Birch")))
     rename(birch, "Look out")
@@ -315,7 +311,7 @@ test "a blocked family's new words show on its own screens, and not on the block
 test "a family blocks from the news, after confirming, and lifts it under Partners"
     with scenarios, test_tabs {
   play_with_sizes(() => {
-    (ash, birch, cedar) = three_strangers()
+    (ash, birch, cedar) = march_town.three_strangers()
     ask_and_take_back(cedar, "Ash")
     expect asking(birch, "Ash") == ""
     (tab, beside_taking_back) = (ash.open_tab("/"), css(".news li:nth-child(2) button"))
@@ -340,7 +336,7 @@ test "a family blocks from the news, after confirming, and lifts it under Partne
 
 test "a family blocks from a match's card or a partner's" with scenarios, test_tabs {
   play_with_sizes(() => {
-    (ash, birch, _) = three_strangers()
+    (ash, birch, _) = march_town.three_strangers()
     become_partners(ash, birch)
     tab = ash.open_tab("/matches")
     for name in ["Cedar", "Birch"] {
@@ -358,7 +354,7 @@ test "a family blocks from a match's card or a partner's" with scenarios, test_t
 test "taking a request back doesn't fend off a block that's being confirmed"
     with scenarios, test_tabs {
   play_with_sizes(() => {
-    (ash, _, cedar) = three_strangers()
+    (ash, _, cedar) = march_town.three_strangers()
     expect asking(cedar, "Ash") == ""
     tab = ash.open_tab("/partners")
     tab.click("Block the Cedar family")

@@ -1,20 +1,19 @@
 import tasks
 import test_tabs { css }
 import server/scenarios { becomes_true, wait }
+import ./children
 import ./main { play_with_sizes }
-import ./matches { younger_family }
-import ./promises { three_partners }
-import ./reminders { play_among_strangers }
+import ./partners
 import ./scenes/accounts { signed_in }
 import ./scenes/deeds { add_child, become_partners, change_plan, family, promise_to, replan }
+import ./scenes/june_town
+import ./scenes/march_town
 import ./scenes/shown { newest_bundle, offer_to, seen_bundle, seen_tie, size_named, suggested_id }
-import ./partners
-import ./children
 import ./sizes
 
 test "each step is for one family, and they go in order" with scenarios {
   play_with_sizes(() => {
-    (ash, birch, _) = three_partners()
+    (ash, birch, _) = march_town.three_partners()
     promise_to(ash, "Birch")
     promised = seen_bundle(ash)
     expect birch.send(Server.bundles.pass_on(promised, "")) fails e
@@ -39,7 +38,7 @@ test "each step is for one family, and they go in order" with scenarios {
 
 test "nobody else sees a bundle or acts on it" with scenarios {
   play_with_sizes(() => {
-    (ash, _, cedar) = three_partners()
+    (ash, _, cedar) = march_town.three_partners()
     promise_to(ash, "Birch")
     seen = seen_bundle(ash)
     for other in [cedar, signed_in("admin")] {
@@ -53,7 +52,7 @@ test "nobody else sees a bundle or acts on it" with scenarios {
 
 test "a screen that's behind can't pass on a size that now goes to someone else" with scenarios {
   play_with_sizes(() => {
-    (ash, birch, _) = three_partners()
+    (ash, birch, _) = march_town.three_partners()
     promise_to(ash, "Birch")
     for_birch = seen_bundle(ash)
     birch.send(Server.bundles.call_off(for_birch))
@@ -66,7 +65,7 @@ test "a screen that's behind can't pass on a size that now goes to someone else"
 
 test "if one passes it on as the other calls it off, just one of them succeeds" with scenarios {
   play_with_sizes(() => {
-    (ash, birch, _) = three_partners()
+    (ash, birch, _) = march_town.three_partners()
     promise_to(ash, "Birch")
     seen = seen_bundle(ash)
     simulate(only: [], () => {
@@ -87,7 +86,7 @@ test "if one passes it on as the other calls it off, just one of them succeeds" 
 test "a bundle that was passed on outlasts the partnership, and its size stays taken"
     with scenarios {
   play_with_sizes(() => {
-    (ash, birch, _) = three_partners()
+    (ash, birch, _) = march_town.three_partners()
     to_cedar = offer_to(ash, "Cedar")
     promise_to(ash, "Birch")
     ash.send(Server.bundles.pass_on(seen_bundle(ash), ""))
@@ -104,7 +103,7 @@ test "a bundle that was passed on outlasts the partnership, and its size stays t
 
 test "a promise is kept when a plan changes, and both families see the trouble" with scenarios {
   play_with_sizes(() => {
-    (ash, birch, _) = three_partners()
+    (ash, birch, _) = march_town.three_partners()
     ada = offer_to(ash, "Birch").child_id
     promise_to(ash, "Birch")
     changes: [(Str, Trouble?)] = [
@@ -123,7 +122,7 @@ test "a promise is kept when a plan changes, and both families see the trouble" 
 
 test "a size stays on the list for a bundle, when no plan has it any more" with scenarios {
   play_with_sizes(() => {
-    ((ash, birch, cedar), admin) = (three_partners(), signed_in("admin"))
+    ((ash, birch, cedar), admin) = (march_town.three_partners(), signed_in("admin"))
     promise_to(ash, "Birch")
     ash.send(Server.bundles.pass_on(seen_bundle(ash), ""))
     for parent in [copy ash, birch, cedar] {
@@ -140,7 +139,7 @@ test "a size stays on the list for a bundle, when no plan has it any more" with 
 
 test "the bundles that are coming are listed as they're needed" with scenarios, test_tabs {
   play_with_sizes(() => {
-    (ash, birch, _) = three_partners()
+    (ash, birch, _) = march_town.three_partners()
     promise_to(ash, "Birch")
     elm = family("Elm")
     _ = add_child(elm, "Eve", "2026-01 3 2026-12")
@@ -156,7 +155,7 @@ test "the bundles that are coming are listed as they're needed" with scenarios, 
 
 test "a bundle goes from a promise to a thank-you" with scenarios, test_tabs {
   play_with_sizes(() => {
-    (ash, birch, _) = three_partners()
+    (ash, birch, _) = march_town.three_partners()
     (giver, receiver) = (ash.open_tab("/partners"), birch.open_tab("/partners"))
     expect receiver.is_visible("Theirs to promise") and not receiver.is_visible("Promise this size")
     receiver.click("Bundles")
@@ -189,7 +188,7 @@ test "a bundle goes from a promise to a thank-you" with scenarios, test_tabs {
 test "bundles are listed as they come ready, with a warning if that's too late"
     with scenarios, test_tabs {
   play_with_sizes(() => {
-    (ash, birch, cedar) = three_partners()
+    (ash, birch, cedar) = march_town.three_partners()
     ada = offer_to(ash, "Birch").child_id
     promise_to(ash, "Birch")
     _ = add_child(cedar, "Cleo", "2028-02 5 2028-09")
@@ -212,7 +211,7 @@ test "bundles are listed as they come ready, with a warning if that's too late"
 
 test "a promised size that's taken out of the giver's plan isn't ready, until it's put back"
     with scenarios, test_tabs {
-  play_among_strangers((ash, birch, _) => {
+  june_town.play_among_strangers((ash, birch, _) => {
     replan("Ash", "2026-09 3 2027-09 4 2028-06")
     replan("Birch", "2028-09 4 2029-09")
     become_partners(ash, birch)
@@ -240,7 +239,7 @@ test "a promised size that's taken out of the giver's plan isn't ready, until it
 test "a promise that has no month to be ready in is listed after those that do"
     with scenarios, test_tabs {
   play_with_sizes(() => {
-    (ash, _, cedar) = three_partners()
+    (ash, _, cedar) = march_town.three_partners()
     promise_to(ash, "Birch")
     _ = add_child(cedar, "Cleo", "2028-02 5 2028-09")
     promise_to(ash, "Cedar")
@@ -272,7 +271,7 @@ test "only the giver's plan makes a promise ready, wherever that's shown"
   set_time_limit(5m)
   is_needed = each(true, false)
   play_with_sizes(() => {
-    (ash, birch, _) = three_partners()
+    (ash, birch, _) = march_town.three_partners()
     promise_to(ash, "Birch")
     if not is_needed { replan("Birch", "2027-01 3 2027-09") }
     (giver, receiver) = (ash.open_tab("/"), birch.open_tab("/"))
@@ -298,7 +297,7 @@ test "only the giver's plan makes a promise ready, wherever that's shown"
 
 test "a promise is made once, whatever the network does" with scenarios, test_tabs {
   play_with_sizes(() => {
-    (ash, _, _) = three_partners()
+    (ash, _, _) = march_town.three_partners()
     tab = ash.open_tab("/partners")
     tab.set_network(each(:lost_request(1), :lost_reply(1), :repeat(5s)))
     tab.click("Promise Ada’s size 4 to Ben Birch")
@@ -310,7 +309,7 @@ test "a promise is made once, whatever the network does" with scenarios, test_ta
 
 test "a parent whose other device promised the size first is told so" with scenarios, test_tabs {
   play_with_sizes(() => {
-    (ash, _, _) = three_partners()
+    (ash, _, _) = march_town.three_partners()
     tab = ash.open_tab("/partners")
     tab.set_network(:late_request(2s))
     tab.click("Promise Ada’s size 4 to Cal Cedar")
@@ -322,9 +321,12 @@ test "a parent whose other device promised the size first is told so" with scena
 test "the home screen counts what's waiting, and says where each size goes"
     with scenarios, test_tabs {
   play_with_sizes(() => {
-    (ash, birch, _) = three_partners()
-    (elm, _, _) =
-      (younger_family("Elm", "Eve"), younger_family("Fir", "Fay"), younger_family("Gum", "Gil"))
+    (ash, birch, _) = march_town.three_partners()
+    (elm, _, _) = (
+      march_town.younger_family("Elm", "Eve"),
+      march_town.younger_family("Fir", "Fay"),
+      march_town.younger_family("Gum", "Gil"),
+    )
     elm.send(Server.partners.ask(suggested_id(elm, "Ash"), ""))
     tab = ash.open_tab("/")
     expect tab.texts(css(".next-step"))

@@ -4,12 +4,12 @@ import random
 import server/scenarios { Checkpoint, TestClient, checkpoint, kill, start, wait }
 import ./bundles
 import ./main { play_with_sizes }
-import ./matches { ash_family, younger_family }
+import ./partners
 import ./scenes/accounts { disable, signed_in }
 import ./scenes/deeds { add_child, become_partners, clear_news, family, promise_to, set_mail }
 import ./scenes/inbox { mailed }
+import ./scenes/march_town
 import ./scenes/shown { seen_bundle, seen_tie, suggested_id }
-import ./partners
 
 // ## The model
 
@@ -54,7 +54,8 @@ test "no news goes unmailed, and no two mails about a family come within 24 hour
     with scenarios {
   set_time_limit(10m)
   play_with_sizes(() => {
-    (ash, birch, elm) = (ash_family(), younger_family("Birch", "Ben"), family("Elm"))
+    (ash, birch, elm) =
+      (march_town.ash_family(), march_town.younger_family("Birch", "Ben"), family("Elm"))
     _ = add_child(elm, "Eve", "2026-09 4 2027-03")
     become_partners(birch, ash)
     clear_news(birch)

@@ -1,28 +1,15 @@
 import test_tabs { css }
-import server/scenarios { TestClient }
+import server/scenarios
 import ./children { ChildDetails }
 import ./main { play_with_sizes }
 import ./scenes/deeds { add_child, details_for, family }
-
-// Scenes begin in March 2027. Ada Ash has just outgrown size 4, after an autumn and a winter.
-pub fn ash_family() -> TestClient {
-  ash = family("Ash")
-  _ = add_child(ash, "Ada", "2026-09 4 2027-03 5 2027-12")
-  ash
-}
-
-// This family's child needs size 4 for the coming autumn and winter.
-pub fn younger_family(name: Str, child: Str) -> TestClient {
-  parent = family(name)
-  _ = add_child(parent, child, "2027-01 3 2027-09 4 2028-03")
-  parent
-}
+import ./scenes/march_town
 
 fn with_child(name: Str, plan: Str) { _ = add_child(family(name), "Kim", plan) }
 
 test "a match shows both families the size, the months and the seasons" with scenarios, test_tabs {
   play_with_sizes(() => {
-    (ash, birch) = (ash_family(), family("Birch"))
+    (ash, birch) = (march_town.ash_family(), family("Birch"))
     _ = add_child(birch, "Ben", "2027-12 4 2028-09")
     (giver, receiver) = (ash.open_tab("/matches"), birch.open_tab("/matches"))
     expect giver.texts(css(".family h2")) == ["The Birch family"]
@@ -43,7 +30,7 @@ test "a match shows both families the size, the months and the seasons" with sce
 
 test "only the families who fit are listed, with the best first" with scenarios, test_tabs {
   play_with_sizes(() => {
-    ash = ash_family()
+    ash = march_town.ash_family()
     _ = add_child(ash, "Sibling", "2027-09 4 2028-03")
     with_child("WrongSeason", "2027-04 4 2027-09")
     with_child("SameMonth", "2027-03 4 2028-03")
@@ -62,7 +49,7 @@ test "only the families who fit are listed, with the best first" with scenarios,
 
 test "a match shows what the other family's child likes" with scenarios, test_tabs {
   play_with_sizes(() => {
-    (ash, birch) = (ash_family(), family("Birch"))
+    (ash, birch) = (march_town.ash_family(), family("Birch"))
     ben = ChildDetails { ..details_for(birch, "Ben", "2027-09 4 2028-03"), taste: "Dinosaurs" }
     _ = birch.send(Server.children.add(ben))
     expect ash.open_tab("/matches").texts(css(".taste")) == ["Their child likes: Dinosaurs"]
@@ -72,7 +59,9 @@ test "a match shows what the other family's child likes" with scenarios, test_ta
 
 test "a family with no matches is told what to do" with scenarios, test_tabs {
   play_with_sizes(() => {
-    expect ash_family().open_tab("/matches").has_text(css(".empty"), "no new matches yet")
+    expect march_town.ash_family()
+      .open_tab("/matches")
+      .has_text(css(".empty"), "no new matches yet")
   })
 }
 

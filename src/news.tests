@@ -2,15 +2,14 @@ import test_tabs { css }
 import server/scenarios
 import ./bundles
 import ./main { play_with_sizes }
-import ./matches { ash_family, younger_family }
 import ./partners
-import ./promises { three_partners }
 import ./scenes/deeds { change_plan, pester, promise_to }
+import ./scenes/march_town
 import ./scenes/shown { offer_to, seen_bundle, seen_tie, suggested_id, told }
 
 test "each family hears of the other's part in a bundle, and nobody else does" with scenarios {
   play_with_sizes(() => {
-    (ash, birch, cedar) = three_partners()
+    (ash, birch, cedar) = march_town.three_partners()
     promise_to(ash, "Birch")
     birch.send(Server.bundles.call_off(seen_bundle(birch)))
     promise_to(ash, "Birch")
@@ -30,7 +29,7 @@ test "each family hears of the other's part in a bundle, and nobody else does" w
 
 test "a family hears once that a promise has slipped, and again when it goes" with scenarios {
   play_with_sizes(() => {
-    (ash, birch, _) = three_partners()
+    (ash, birch, _) = march_town.three_partners()
     ada = offer_to(ash, "Birch").child_id
     promise_to(ash, "Birch")
     for until in ["2027-04", "2027-10", "2027-11"] { change_plan(ash, ada, "2026-09 4 {until}") }
@@ -45,7 +44,7 @@ test "a family hears once that a promise has slipped, and again when it goes" wi
 
 test "only the newest 30 from a family are kept" with scenarios {
   play_with_sizes(() => {
-    (ash, birch) = (ash_family(), younger_family("Birch", "Ben"))
+    (ash, birch) = (march_town.ash_family(), march_town.younger_family("Birch", "Ben"))
     for _ in 0..15 {
       ash.send(Server.partners.ask(suggested_id(ash, "Birch"), ""))
       ash.send(Server.partners.take_back(seen_tie(ash, "Birch")))
@@ -61,12 +60,12 @@ test "only the newest 30 from a family are kept" with scenarios {
 
 test "a stranger can't push out the news that a promise was called off" with scenarios {
   play_with_sizes(() => {
-    (ash, birch, _) = three_partners()
+    (ash, birch, _) = march_town.three_partners()
     promise_to(ash, "Birch")
     birch.send(Server.bundles.call_off(seen_bundle(birch)))
     before = told(ash)
     expect before.last() == "The Birch family called off the promise of size 4."
-    elm = younger_family("Elm", "Eve")
+    elm = march_town.younger_family("Elm", "Eve")
     for _ in 0..2 { pester(elm, "Ash") }
     expect told(ash)[..before.size] == before and told(ash).size == before.size + 30
   })
@@ -74,7 +73,7 @@ test "a stranger can't push out the news that a promise was called off" with sce
 
 test "clearing the news leaves what came after it was shown" with scenarios, test_tabs {
   play_with_sizes(() => {
-    (ash, birch, _) = three_partners()
+    (ash, birch, _) = march_town.three_partners()
     tab = birch.open_tab("/")
     expect tab.texts(css(".news a")) == ["The Ash family said yes, and you're now partners."]
     tab.set_network(:late_request(2s))

@@ -7,14 +7,14 @@ import ./bundles
 import ./children
 import ./families { FamilyDetails }
 import ./main { play_with_sizes }
-import ./matches { ash_family, younger_family }
+import ./partners
+import ./promises
 import ./scenes/accounts { disable, signed_in }
 import ./scenes/deeds { become_partners, change_details, clear_news, pester, promise_to, set_mail }
 import ./scenes/inbox { mailed }
+import ./scenes/march_town
 import ./scenes/shown { offer_to, seen_bundle, seen_tie, size_named, suggested_id, told }
 import ./sizes { SizeDetails }
-import ./partners
-import ./promises
 
 fn mail_count(name: Str, since: Checkpoint) -> Int {
   wait(1m)
@@ -23,7 +23,7 @@ fn mail_count(name: Str, since: Checkpoint) -> Int {
 
 test "news is mailed, but not for each of a flurry of changes" with scenarios {
   play_with_sizes(() => {
-    (ash, _) = (ash_family(), younger_family("Birch", "Ben"))
+    (ash, _) = (march_town.ash_family(), march_town.younger_family("Birch", "Ben"))
     (birch_id, since) = (suggested_id(ash, "Birch"), checkpoint())
     ash.send(Server.partners.ask(birch_id, ""))
     ash.send(Server.partners.take_back(seen_tie(ash, "Birch")))
@@ -40,7 +40,10 @@ test "news is mailed, but not for each of a flurry of changes" with scenarios {
 
 test "two families that take turns can't fill another's inbox" with scenarios {
   play_with_sizes(() => {
-    (_, pests) = (ash_family(), [younger_family("Birch", "Ben"), younger_family("Cedar", "Cal")])
+    (_, pests) = (
+      march_town.ash_family(),
+      [march_town.younger_family("Birch", "Ben"), march_town.younger_family("Cedar", "Cal")],
+    )
     since = checkpoint()
     for turn in 0..4 { pester(pests[turn % 2], "Ash") }
     expect mail_count("Ash", since) == 2
@@ -49,7 +52,7 @@ test "two families that take turns can't fill another's inbox" with scenarios {
 
 test "a family can turn the mail off" with scenarios, test_tabs {
   play_with_sizes(() => {
-    (ash, birch) = (ash_family(), younger_family("Birch", "Ben"))
+    (ash, birch) = (march_town.ash_family(), march_town.younger_family("Birch", "Ben"))
     tab = birch.open_tab("/account")
     expect tab.is_checked("Email me news and monthly reminders")
     tab.click("Email me news and monthly reminders")
@@ -71,7 +74,7 @@ fn wait_until(time: Moment) { wait(time - Clock.now()) }
 // The Ashes say yes to the Birches at about 09:00 on Monday, and promise size 4 ten minutes later.
 // This also returns the time of the yes.
 fn yes_and_a_promise() -> (TestClient, TestClient, Checkpoint, Moment) {
-  (ash, birch) = (ash_family(), younger_family("Birch", "Ben"))
+  (ash, birch) = (march_town.ash_family(), march_town.younger_family("Birch", "Ben"))
   (since, nine) = (checkpoint(), Clock.now())
   become_partners(birch, ash)
   expect mailed("Birch", since) == [said_yes]
@@ -149,7 +152,7 @@ test "there's no later mail once the news is cleared, mail is off or the family 
 test "if the relay is down for days, no mail is lost, and they still come 24 hours apart"
     with scenarios {
   play_with_sizes(() => {
-    (ash, birch) = (ash_family(), younger_family("Birch", "Ben"))
+    (ash, birch) = (march_town.ash_family(), march_town.younger_family("Birch", "Ben"))
     set_peer("smtp", :down)
     become_partners(birch, ash)
     promise_to(ash, "Birch")
@@ -194,7 +197,7 @@ test "held news is mailed even if the server crashes as it's sent" with scenario
 
 test "news that came while mail was off isn't mailed later, and holds up no other" with scenarios {
   play_with_sizes(() => {
-    (ash, birch) = (ash_family(), younger_family("Birch", "Ben"))
+    (ash, birch) = (march_town.ash_family(), march_town.younger_family("Birch", "Ben"))
     since = checkpoint()
     set_mail(birch, false)
     become_partners(birch, ash)
@@ -226,8 +229,7 @@ test "a letter that an earlier release left in the queue is read, and has nothin
 
 test "mail about a request names nobody, though the news in the app does" with scenarios {
   play_with_sizes(() => {
-    (ash, birch, cedar) =
-      (ash_family(), younger_family("Birch", "Ben"), younger_family("Cedar", "Cal"))
+    (ash, birch, cedar) = march_town.three_strangers()
     since = checkpoint()
     birch.send(Server.partners.ask(suggested_id(birch, "Ash"), ""))
     expect mailed("Ash", since) == ["A family asked to be your partners."]
@@ -249,7 +251,7 @@ test "mail about a request names nobody, though the news in the app does" with s
 test "a line break in a family's name is mailed as a space" with scenarios {
   line_break = each("\n", "\r\n")
   play_with_sizes(() => {
-    (ash, birch) = (ash_family(), younger_family("Birch", "Ben"))
+    (ash, birch) = (march_town.ash_family(), march_town.younger_family("Birch", "Ben"))
     change_details(ash, it => FamilyDetails { ..it, name: "Ash{line_break}Lee" })
     since = checkpoint()
     become_partners(birch, ash)
@@ -283,7 +285,7 @@ test "whatever is typed in a name or a size, each piece of news is one line of o
 ) with scenarios {
   set_time_limit(5m)
   play_with_sizes(() => {
-    (ash, birch) = (ash_family(), younger_family("Birch", "Ben"))
+    (ash, birch) = (march_town.ash_family(), march_town.younger_family("Birch", "Ben"))
     (ash_id, birch_id) = (suggested_id(birch, "Ash"), suggested_id(ash, "Birch"))
     name: Text = "A{in_name[0].typed}s{in_name[1].typed}h"
     for parent in [copy ash, copy birch] {

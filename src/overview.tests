@@ -1,17 +1,17 @@
 import test_tabs { BrowserTab, css }
 import server/scenarios { anonymous }
 import ./bundles
+import ./children
 import ./main { play, play_with_sizes }
-import ./matches { ash_family, younger_family }
 import ./people
-import ./promises { three_partners }
-import ./reminders { play_in_town, wait_for_date }
 import ./scenes/accounts { disable, id_of, invited, signed_in }
 import ./scenes/deeds {
   add_child, become_partners, block, change_plan, family, pass_on, promise_to,
 }
+import ./scenes/june_town
+import ./scenes/june_town { wait_for_date }
+import ./scenes/march_town
 import ./scenes/shown { offer_to, seen_bundle, seen_tie, suggested_id }
-import ./children
 
 fn unpartnered() -> List<(Text, Reason)> {
   signed_in("admin").send(Server.overview.children()).unpartnered.map(it => (it.name, it.reason))
@@ -24,8 +24,7 @@ fn column(tab: BrowserTab, number: Int) -> List<Text> {
 test "a coordinator sees who has no partner and why, with the most urgent first"
     with scenarios, test_tabs {
   play_with_sizes(() => {
-    (ash, birch, cedar) =
-      (ash_family(), younger_family("Birch", "Ben"), younger_family("Cedar", "Cal"))
+    (ash, birch, cedar) = march_town.three_strangers()
     become_partners(ash, birch)
     cedar.send(Server.partners.ask(suggested_id(cedar, "Ash"), ""))
     _ = add_child(birch, "Bea", "2026-09 5 2027-05 6 2028-05")
@@ -47,7 +46,7 @@ test "a coordinator sees who has no partner and why, with the most urgent first"
 
 test "a child has no partner once the only size on offer has gone to another" with scenarios {
   play_with_sizes(() => {
-    (ash, _, _) = three_partners()
+    (ash, _, _) = march_town.three_partners()
     expect unpartnered().is_empty()
     ada = offer_to(ash, "Birch").child_id
     promise_to(ash, "Birch")
@@ -63,7 +62,7 @@ test "a child has no partner once the only size on offer has gone to another" wi
 
 test "only the bundles that have been passed on are counted" with scenarios {
   play_with_sizes(() => {
-    ((ash, _, _), admin) = (three_partners(), signed_in("admin"))
+    ((ash, _, _), admin) = (march_town.three_partners(), signed_in("admin"))
     promise_to(ash, "Birch")
     expect admin.send(Server.overview.children()).passed_on == 0
     ash.send(Server.bundles.pass_on(seen_bundle(ash), ""))
@@ -73,7 +72,7 @@ test "only the bundles that have been passed on are counted" with scenarios {
 
 test "a family that has said no isn't counted as a match" with scenarios {
   play_with_sizes(() => {
-    (ash, birch) = (ash_family(), younger_family("Birch", "Ben"))
+    (ash, birch) = (march_town.ash_family(), march_town.younger_family("Birch", "Ben"))
     become_partners(ash, birch)
     ash.send(Server.partners.end(seen_tie(ash, "Birch")))
     expect unpartnered() == [("Ada", :no_next_size), ("Ben", :no_match)]
@@ -104,7 +103,7 @@ fn needs() -> List<(Text, Lack)> {
 }
 
 test "a coordinator sees who needs clothes, and not who owes them" with scenarios, test_tabs {
-  play_in_town(() => {
+  june_town.play_among_partners(() => {
     cal: List<Text> = ["Cal", "Cedar", "4", "Sep 2027", "Nothing coming", "Cedar@example.com"]
     ben: List<Text> = ["Ben", "Birch", "4", "Sep 2027", "Not passed on", "Birch@example.com"]
     months: [(Str, List<Text>)] = [("2027-05", []), ("2027-06", cal), ("2027-09", ben + cal)]
@@ -131,7 +130,7 @@ test "a coordinator sees who needs clothes, and not who owes them" with scenario
 
 test "clothes needed go by month and then by name, with a row for each promise"
     with scenarios, test_tabs {
-  play_in_town(() => {
+  june_town.play_among_partners(() => {
     (elm, fir) = (family("Elm"), family("Fir"))
     _ = add_child(elm, "Eve", "2026-09 4 2027-07")
     become_partners(elm, signed_in("Birch"))
@@ -147,7 +146,7 @@ test "clothes needed go by month and then by name, with a row for each promise"
 }
 
 test "a block doesn't limit a coordinator's lists" with scenarios {
-  play_in_town(() => {
+  june_town.play_among_partners(() => {
     admin = signed_in("admin")
     admin.send(Server.people.set_role(id_of(admin, "Ash"), :coordinator))
     block("Birch", "Ash")

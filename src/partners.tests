@@ -3,9 +3,9 @@ import test_tabs { css }
 import server/scenarios { TestClient, becomes_true, wait }
 import ./children
 import ./main { play_with_sizes }
-import ./matches { ash_family, younger_family }
 import ./scenes/accounts { signed_in }
 import ./scenes/deeds { family }
+import ./scenes/march_town
 import ./scenes/shown { connection, seen_tie, suggested, suggested_id }
 
 // What the Ashes can see of the Birches' private details.
@@ -16,7 +16,7 @@ fn details_seen(ash: TestClient) -> (Text?, Text?) {
 
 test "names and contacts are shown only while two families are partners" with scenarios {
   play_with_sizes(() => {
-    (ash, birch) = (ash_family(), younger_family("Birch", "Ben"))
+    (ash, birch) = (march_town.ash_family(), march_town.younger_family("Birch", "Ben"))
     ash.send(Server.partners.ask(suggested_id(ash, "Birch"), "Hello!"))
     expect details_seen(ash) == (none, none)
     expect connection(birch, "Ash").message == "Hello!" and connection(birch, "Ash").contact is none
@@ -31,7 +31,7 @@ test "names and contacts are shown only while two families are partners" with sc
 
 test "a family that's neither a partner nor a match doesn't see the neighborhood" with scenarios {
   play_with_sizes(() => {
-    (ash, birch) = (ash_family(), younger_family("Birch", "Ben"))
+    (ash, birch) = (march_town.ash_family(), march_town.younger_family("Birch", "Ben"))
     ash.send(Server.partners.ask(suggested_id(ash, "Birch"), ""))
     expect connection(ash, "Birch").family.area == "Riverside"
     birch.send(Server.children.remove(Seen.of(birch.send(Server.children.mine())[0])))
@@ -45,7 +45,8 @@ test "a family that's neither a partner nor a match doesn't see the neighborhood
 
 test "only the family that was asked can answer" with scenarios {
   play_with_sizes(() => {
-    (ash, birch, cedar) = (ash_family(), younger_family("Birch", "Ben"), family("Cedar"))
+    (ash, birch, cedar) =
+      (march_town.ash_family(), march_town.younger_family("Birch", "Ben"), family("Cedar"))
     ash.send(Server.partners.ask(suggested_id(ash, "Birch"), ""))
     (ours, theirs) = (seen_tie(ash, "Birch"), seen_tie(birch, "Ash"))
     expect ash.send(Server.partners.answer(ours, true)) fails e and e.kind is :invalid
@@ -62,8 +63,7 @@ test "only the family that was asked can answer" with scenarios {
 
 test "a family can't ask itself, or one that it doesn't match" with scenarios {
   play_with_sizes(() => {
-    (ash, birch, cedar) =
-      (ash_family(), younger_family("Birch", "Ben"), younger_family("Cedar", "Cal"))
+    (ash, birch, cedar) = march_town.three_strangers()
     for id in [suggested_id(ash, "Cedar"), suggested_id(ash, "Birch"), "nobody"] {
       expect birch.send(Server.partners.ask(id, "")) fails e
         and e.message == "None of your children match theirs just now."
@@ -75,7 +75,7 @@ test "a family can't ask itself, or one that it doesn't match" with scenarios {
 
 test "a family that was turned down can't ask again, but the other one can" with scenarios {
   play_with_sizes(() => {
-    (ash, birch) = (ash_family(), younger_family("Birch", "Ben"))
+    (ash, birch) = (march_town.ash_family(), march_town.younger_family("Birch", "Ben"))
     (birch_id, ash_id) = (suggested_id(ash, "Birch"), suggested_id(birch, "Ash"))
     ash.send(Server.partners.ask(birch_id, ""))
     birch.send(Server.partners.answer(seen_tie(birch, "Ash"), false))
@@ -89,7 +89,7 @@ test "a family that was turned down can't ask again, but the other one can" with
 
 test "asking again and taking it back doesn't let the other family ask" with scenarios {
   play_with_sizes(() => {
-    (ash, birch) = (ash_family(), younger_family("Birch", "Ben"))
+    (ash, birch) = (march_town.ash_family(), march_town.younger_family("Birch", "Ben"))
     (birch_id, ash_id) = (suggested_id(ash, "Birch"), suggested_id(birch, "Ash"))
     were_partners = each(true, false)
     ash.send(Server.partners.ask(birch_id, ""))
@@ -115,7 +115,7 @@ test "asking again and taking it back doesn't let the other family ask" with sce
 
 test "an answer doesn't apply to a request that has been taken back or replaced" with scenarios {
   play_with_sizes(() => {
-    (ash, birch) = (ash_family(), younger_family("Birch", "Ben"))
+    (ash, birch) = (march_town.ash_family(), march_town.younger_family("Birch", "Ben"))
     ash.send(Server.partners.ask(suggested_id(ash, "Birch"), "First"))
     late_answer = Server.partners.answer(seen_tie(birch, "Ash"), true)
     ash.send(Server.partners.take_back(seen_tie(ash, "Birch")))
@@ -128,7 +128,7 @@ test "an answer doesn't apply to a request that has been taken back or replaced"
 
 test "two families who ask each other at once become partners" with scenarios {
   play_with_sizes(() => {
-    both = [ash_family(), younger_family("Birch", "Ben")]
+    both = [march_town.ash_family(), march_town.younger_family("Birch", "Ben")]
     ids = [suggested_id(both[0], "Birch"), suggested_id(both[1], "Ash")]
     simulate(only: [], () => {
       replies = tasks.map_index(2, i => both[i].post_call(Server.partners.ask(ids[i], "")))
@@ -142,7 +142,7 @@ test "two families who ask each other at once become partners" with scenarios {
 test "a family that was turned down can't slip a request in as the other takes theirs back"
     with scenarios {
   play_with_sizes(() => {
-    both = [ash_family(), younger_family("Birch", "Ben")]
+    both = [march_town.ash_family(), march_town.younger_family("Birch", "Ben")]
     (birch_id, ash_id) = (suggested_id(both[0], "Birch"), suggested_id(both[1], "Ash"))
     both[0].send(Server.partners.ask(birch_id, ""))
     both[1].send(Server.partners.answer(seen_tie(both[1], "Ash"), false))
@@ -161,8 +161,10 @@ test "a family that was turned down can't slip a request in as the other takes t
 
 test "one family asks, the other accepts, and the first ends it" with scenarios, test_tabs {
   play_with_sizes(() => {
-    (ash, birch) =
-      (ash_family().open_tab("/partners"), younger_family("Birch", "Ben").open_tab("/matches"))
+    (ash, birch) = (
+      march_town.ash_family().open_tab("/partners"),
+      march_town.younger_family("Birch", "Ben").open_tab("/matches"),
+    )
     expect ash.has_text(css(".empty"), "You have no partners yet.")
     birch.click("Ask the Ash family")
     birch.type("Say hello (optional)", "We live by the park.")
@@ -188,7 +190,7 @@ test "one family asks, the other accepts, and the first ends it" with scenarios,
 
 test "a request can be taken back, or turned down" with scenarios, test_tabs {
   play_with_sizes(() => {
-    (ash, birch, _) = (ash_family(), younger_family("Birch", "Ben"), younger_family("Cedar", "Cal"))
+    (ash, birch, _) = march_town.three_strangers()
     birch.send(Server.partners.ask(suggested_id(birch, "Ash"), ""))
     ash.send(Server.partners.ask(suggested_id(ash, "Cedar"), ""))
     tab = ash.open_tab("/partners")

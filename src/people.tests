@@ -2,16 +2,16 @@ import calls { Seen }
 import test_tabs { css }
 import server/scenarios { anonymous, checkpoint }
 import ./main { play, play_with_sizes }
-import ./matches { ash_family, younger_family }
+import ./partners
 import ./people
-import ./promises { three_partners }
-import ./reminders { play_among_strangers }
 import ./reset
 import ./scenes/accounts { disable, id_of, invited, signed_in }
 import ./scenes/deeds { asking, become_partners, no_match, promise_to, told_no }
 import ./scenes/inbox { mailed_code }
+import ./scenes/june_town
+import ./scenes/march_town
 import ./scenes/shown { offer_to, seen_tie, suggested, suggested_id }
-import ./partners
+import ./promises
 
 test "an admin invites a coordinator, demotes them, and disables them" with scenarios, test_tabs {
   play(() => {
@@ -54,7 +54,7 @@ test "an admin can disable another, even the first, but not themselves" with sce
 
 test "a disabled family isn't matched or accepted until it's enabled again" with scenarios {
   play_with_sizes(() => {
-    (ash, birch, _) = (ash_family(), younger_family("Birch", "Ben"), younger_family("Cedar", "Cal"))
+    (ash, birch, _) = march_town.three_strangers()
     birch.send(Server.partners.ask(suggested_id(birch, "Ash"), ""))
     cedar_id = suggested_id(ash, "Cedar")
     for name in ["Birch", "Cedar"] { disable(name) }
@@ -69,7 +69,7 @@ test "a disabled family isn't matched or accepted until it's enabled again" with
 
 test "a disabled family's partner is told, and can free the size" with scenarios, test_tabs {
   play_with_sizes(() => {
-    (ash, _, _) = three_partners()
+    (ash, _, _) = march_town.three_partners()
     promising = Server.promises.promise(Seen.of(offer_to(ash, "Birch")))
     ash.send(promising)
     disable("Birch")
@@ -91,7 +91,7 @@ const no_sizes = "No sizes line up just now. New ones will show here as you both
 test "to a stranger, or after a no, a disabled family only seems not to match"
     with scenarios, test_tabs {
   is_ours_to_refuse = each(true, false)
-  play_among_strangers((ash, birch, cedar) => {
+  june_town.play_among_strangers((ash, birch, cedar) => {
     if is_ours_to_refuse {
       expect asking(cedar, "Ash") == ""
       ash.send(Server.partners.answer(seen_tie(ash, "Cedar"), false))
@@ -110,7 +110,7 @@ test "to a stranger, or after a no, a disabled family only seems not to match"
 
 test "a family is told of a closed account only while they're partners or a request is waiting"
     with scenarios, test_tabs {
-  play_among_strangers((ash, birch, cedar) => {
+  june_town.play_among_strangers((ash, birch, cedar) => {
     become_partners(ash, birch)
     expect asking(cedar, "Ash") == ""
     for name in ["Birch", "Cedar"] { disable(name) }

@@ -1,20 +1,11 @@
 import tasks
 import server/scenarios { TestClient, kill, start, wait }
+import ./children
 import ./main { play_with_sizes }
-import ./matches { ash_family, younger_family }
 import ./scenes/accounts { signed_in }
 import ./scenes/deeds { add_child, become_partners, change_plan, promise_to }
+import ./scenes/march_town
 import ./scenes/shown { connection, offer_to, seen_tie, size_named }
-import ./children
-
-// The Ashes, and their partners the Birches and the Cedars, who both want Ada's size 4.
-pub fn three_partners() -> (TestClient, TestClient, TestClient) {
-  (ash, birch, cedar) =
-    (ash_family(), younger_family("Birch", "Ben"), younger_family("Cedar", "Cal"))
-  become_partners(birch, ash)
-  become_partners(ash, cedar)
-  (ash, birch, cedar)
-}
 
 fn promising(offer: Offer) -> calls.ExportCall<()> { Server.promises.promise(Seen.of(offer)) }
 
@@ -24,7 +15,7 @@ fn stages(parent: TestClient, name: Str) -> List<Text> {
 
 test "a size that's promised to one family is no longer on offer to another" with scenarios {
   play_with_sizes(() => {
-    (ash, birch, cedar) = three_partners()
+    (ash, birch, cedar) = march_town.three_partners()
     to_cedar = offer_to(ash, "Cedar")
     promise_to(ash, "Birch")
     expect stages(ash, "Birch") == ["promised"] and stages(birch, "Ash") == ["promised"]
@@ -35,7 +26,7 @@ test "a size that's promised to one family is no longer on offer to another" wit
 
 test "of two promises made at once, exactly one stands" with scenarios {
   play_with_sizes(() => {
-    (ash, _, _) = three_partners()
+    (ash, _, _) = march_town.three_partners()
     offers = [offer_to(ash, "Birch"), offer_to(ash, "Cedar")]
     simulate(only: [], () => {
       replies = tasks.map_index(2, i => ash.post_call(promising(offers[i])))
@@ -48,7 +39,7 @@ test "of two promises made at once, exactly one stands" with scenarios {
 
 test "if one promises as the other ends it, just one of them succeeds" with scenarios {
   play_with_sizes(() => {
-    both = [ash_family(), younger_family("Birch", "Ben")]
+    both = [march_town.ash_family(), march_town.younger_family("Birch", "Ben")]
     become_partners(both[0], both[1])
     steps = [promising(offer_to(both[0], "Birch")), Server.partners.end(seen_tie(both[1], "Ash"))]
     simulate(only: [], () => {
@@ -63,7 +54,7 @@ test "if one promises as the other ends it, just one of them succeeds" with scen
 
 test "only the giver promises: not the receiver, another partner or an admin" with scenarios {
   play_with_sizes(() => {
-    (ash, birch, cedar) = three_partners()
+    (ash, birch, cedar) = march_town.three_partners()
     for other in [birch, cedar, signed_in("admin")] {
       expect other.send(promising(offer_to(ash, "Birch"))) fails e and e.kind is :forbidden
     }
@@ -72,7 +63,7 @@ test "only the giver promises: not the receiver, another partner or an admin" wi
 
 test "a promise needs a partner, and a match as the plans now stand" with scenarios {
   play_with_sizes(() => {
-    (ash, birch, cedar) = three_partners()
+    (ash, birch, cedar) = march_town.three_partners()
     (to_birch, to_cedar) = (offer_to(ash, "Birch"), offer_to(ash, "Cedar"))
     cedar.send(Server.partners.end(seen_tie(cedar, "Ash")))
     sibling = Offer { ..to_birch, receiver_child_id: add_child(ash, "Al", "2027-09 4 2028-03") }
@@ -91,7 +82,7 @@ test "a promise needs a partner, and a match as the plans now stand" with scenar
 
 test "a size can't be promised once the receiver's time in it has passed" with scenarios {
   play_with_sizes(() => {
-    (ash, birch, _) = three_partners()
+    (ash, birch, _) = march_town.three_partners()
     change_plan(ash, offer_to(ash, "Birch").child_id, "2026-03 4 2026-09")
     change_plan(birch, birch.send(Server.children.mine())[0].id, "2026-10 4 2027-04")
     offer = offer_to(ash, "Birch")
@@ -103,7 +94,7 @@ test "a size can't be promised once the receiver's time in it has passed" with s
 
 test "ending a partnership or removing a child frees the size" with scenarios {
   play_with_sizes(() => {
-    (ash, birch, cedar) = three_partners()
+    (ash, birch, cedar) = march_town.three_partners()
     promise_to(ash, "Birch")
     if each(true, false) {
       birch.send(Server.partners.end(seen_tie(birch, "Ash")))
@@ -119,7 +110,7 @@ test "ending a partnership or removing a child frees the size" with scenarios {
 
 test "a partnership isn't ended by someone who hasn't seen a new promise" with scenarios {
   play_with_sizes(() => {
-    (ash, birch, _) = three_partners()
+    (ash, birch, _) = march_town.three_partners()
     ending = Server.partners.end(seen_tie(birch, "Ash"))
     promise_to(ash, "Birch")
     expect birch.send(ending) fails e and e.code == "changed_elsewhere"
@@ -128,7 +119,7 @@ test "a partnership isn't ended by someone who hasn't seen a new promise" with s
 
 test "a promise is saved once and lasts, even if the server crashes" with scenarios {
   play_with_sizes(() => {
-    (ash, _, _) = three_partners()
+    (ash, _, _) = march_town.three_partners()
     (to_birch, to_cedar) = (offer_to(ash, "Birch"), offer_to(ash, "Cedar"))
     same_call = ash.with_header("idempotency-key", "first-promise")
     _ = simulate(() => same_call.post_call(promising(to_birch)))

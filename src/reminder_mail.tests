@@ -1,13 +1,14 @@
 import calls { Edit }
 import tasks
 import server/scenarios { Checkpoint, checkpoint, kill, set_peer, start, wait }
-import ./reminders {
-  could_use, has_it_arrived, needed_now, nothing_coming, out_of_line, plan_ends, play_in_town,
-  ready, reminded, wait_for_date, with_a_match,
-}
 import ./scenes/accounts { disable, signed_in }
 import ./scenes/deeds { add_child, block, family, pass_on, promise_to, receive, replan, set_mail }
 import ./scenes/inbox { mailed, mailed_reminders }
+import ./scenes/june_town
+import ./scenes/june_town {
+  could_use, has_it_arrived, needed_now, nothing_coming, out_of_line, plan_ends, ready, reminded,
+  wait_for_date, with_a_match,
+}
 import ./scenes/shown { size_named }
 import ./sizes { SizeDetails }
 
@@ -27,7 +28,7 @@ fn mail_in(month: Str) -> List<Text> {
 }
 
 test "if nobody opens the app, each month's mail says how things stand" with scenarios {
-  play_in_town(() => {
+  june_town.play_among_partners(() => {
     for month in ["2027-04", "2027-05"] { expect mail_in(month) == ["", "", ""] }
     for month in ["2027-06", "2027-07", "2027-08"] {
       expect mail_in(month) == [ready, "", nothing_coming]
@@ -42,7 +43,7 @@ test "if nobody opens the app, each month's mail says how things stand" with sce
 }
 
 test "a size that isn't promised is mailed about for three months" with scenarios {
-  play_in_town(is_promised: false, () => {
+  june_town.play_among_partners(is_promised: false, () => {
     for month in ["2027-06", "2027-07", "2027-08"] {
       expect mail_in(month) == [could_use, with_a_match, with_a_match]
     }
@@ -52,7 +53,7 @@ test "a size that isn't promised is mailed about for three months" with scenario
 }
 
 test "reminder mail starts no 24 hours, and a change brings no second one" with scenarios {
-  play_in_town(is_promised: false, () => {
+  june_town.play_among_partners(is_promised: false, () => {
     expect mail_in("2027-06") == [could_use, with_a_match, with_a_match]
     wait_for_date("2027-06-01 12:00")
     since = checkpoint()
@@ -63,7 +64,7 @@ test "reminder mail starts no 24 hours, and a change brings no second one" with 
 }
 
 test "reminder mail doesn't wait for the 24 hours after news" with scenarios {
-  play_in_town(() => {
+  june_town.play_among_partners(() => {
     wait_for_date("2027-06-30 23:00")
     pass_on("Ash")
     expect mail_in("2027-07")[1] == has_it_arrived
@@ -72,7 +73,7 @@ test "reminder mail doesn't wait for the 24 hours after news" with scenarios {
 
 test "a bundle is asked about until it arrives or its receiver blocks the giver" with scenarios {
   deed = each("nothing", "arrives", "blocks", "is blocked")
-  play_in_town(() => {
+  june_town.play_among_partners(() => {
     wait_for_date("2027-06-20 12:00")
     pass_on("Ash")
     wait(1m)
@@ -89,7 +90,7 @@ test "a bundle is asked about until it arrives or its receiver blocks the giver"
 }
 
 test "a promise that has slipped counts as nothing coming" with scenarios {
-  play_in_town(() => {
+  june_town.play_among_partners(() => {
     wait_for_date("2027-04-10 12:00")
     replan("Birch", "2027-05 4 2028-09")
     both: Text = "{out_of_line}\nNothing is coming in size 4, needed from May 2027."
@@ -100,7 +101,7 @@ test "a promise that has slipped counts as nothing coming" with scenarios {
 
 test "there's no mail in the month that this first runs, even before 09:00 on the first"
     with scenarios {
-  play_in_town(() => {
+  june_town.play_among_partners(() => {
     (dale, since) = (family("Dale"), checkpoint())
     _ = add_child(dale, "Dee", "2027-01 2 2027-04")
     expect reminded("Dale").size == 1
@@ -117,7 +118,7 @@ test "there's no mail in the month that this first runs, even before 09:00 on th
 
 test "a family that has mail off or is disabled on the first gets none that month" with scenarios {
   is_disabled = each(false, true)
-  play_in_town(() => {
+  june_town.play_among_partners(() => {
     wait_for_date("2027-05-31 12:00")
     if is_disabled { disable("Ash") } else { set_mail(signed_in("Ash"), false) }
     expect mail_in("2027-06")[0] == ""
@@ -132,7 +133,7 @@ test "a family that has mail off or is disabled on the first gets none that mont
 }
 
 test "the mail names no family or child, and keeps a size on one line" with scenarios {
-  play_in_town(() => {
+  june_town.play_among_partners(() => {
     admin = signed_in("admin")
     size = size_named(admin, "4")
     relabeled = Edit.of(size.details, SizeDetails { label: "4\r\nT\u{2028}all" })
@@ -147,7 +148,7 @@ test "the mail names no family or child, and keeps a size on one line" with scen
 }
 
 test "a server that was off sends this month's mail once, and makes up no other" with scenarios {
-  play_in_town(() => {
+  june_town.play_among_partners(() => {
     wait_for_date("2027-05-31 12:00")
     since = checkpoint()
     kill()
@@ -183,7 +184,7 @@ fn with_relay_down(until: Str, meanwhile: fn()) -> List<Text> {
 }
 
 test "mail that has waited for the relay says what's true when it goes" with scenarios {
-  play_in_town(() => {
+  june_town.play_among_partners(() => {
     sent = with_relay_down("2027-06-03", () => {
       wait_for_date("2027-06-02 12:00")
       pass_on("Ash")
@@ -200,7 +201,7 @@ test "mail that has waited for the relay says what's true when it goes" with sce
 test "a family doesn't miss its mail by having nothing to be sent for part of an outage"
     with scenarios {
   reason = each("no reminders", "off", "disabled")
-  play_in_town(() => {
+  june_town.play_among_partners(() => {
     sent = with_relay_down(
       "2027-06-03",
       () => for is_over in [false, true] {
@@ -222,7 +223,7 @@ test "a family doesn't miss its mail by having nothing to be sent for part of an
 
 test "an outage brings no mail to a family that had it off, on the first or when it's over"
     with scenarios {
-  play_in_town(() => {
+  june_town.play_among_partners(() => {
     set_mail(signed_in("Ash"), false)
     sent = with_relay_down("2027-06-03", () => {
       set_mail(signed_in("Ash"), true)
@@ -237,13 +238,13 @@ test "an outage brings no mail to a family that had it off, on the first or when
 
 test "an outage of weeks loses no mail, and a month that has ended isn't made up" with scenarios {
   until = each("2027-06-30", "2027-07-02")
-  play_in_town(() => {
+  june_town.play_among_partners(() => {
     expect with_relay_down(until, () => {}) == [ready, "", nothing_coming]
   })
 }
 
 test "a mail that the relay refuses is tried again" with scenarios {
-  play_in_town(() => {
+  june_town.play_among_partners(() => {
     sent = with_relay_down("2027-06-10", () => set_peer("smtp", :status(550)))
     expect sent == [ready, "", nothing_coming]
   })
@@ -254,7 +255,7 @@ test "a mail that the relay refuses is tried again" with scenarios {
 test "a mail that stops being true while the relay dawdles is broken off and written again"
     with scenarios {
   stays_true = each(true, false)
-  play_in_town(is_promised: false, () => {
+  june_town.play_among_partners(is_promised: false, () => {
     for name in ["Birch", "Cedar"] { set_mail(signed_in(name), false) }
     wait_for_date("2027-06-01 08:59")
     scenarios.listen_at("relay", 2525)
@@ -277,7 +278,7 @@ test "a mail that stops being true while the relay dawdles is broken off and wri
 
 test "each family gets one mail, whatever fails as the round is made" with scenarios {
   set_time_limit(10m)
-  play_in_town(is_promised: false, () => {
+  june_town.play_among_partners(is_promised: false, () => {
     wait_for_date("2027-06-01 08:59")
     since = checkpoint()
     wait(59s)
@@ -294,7 +295,7 @@ test "each family gets one mail, whatever fails as the round is made" with scena
 }
 
 test "no two families or months share a message id" with scenarios {
-  play_in_town(() => {
+  june_town.play_among_partners(() => {
     wait_for_date("2027-05-01 12:00")  // The promise's own mail has gone by then.
     since = checkpoint()
     for month in ["2027-06", "2027-07"] { _ = mail_in(month) }
@@ -304,7 +305,7 @@ test "no two families or months share a message id" with scenarios {
 
 test "families that act as the round is made each get one mail, from before or after"
     with scenarios {
-  play_in_town(is_promised: false, () => {
+  june_town.play_among_partners(is_promised: false, () => {
     wait_for_date("2027-06-01 08:59")
     (ash, cedar, since) = (signed_in("Ash"), signed_in("Cedar"), checkpoint())
     wait_for_date("2027-06-01 09:00")
@@ -327,7 +328,7 @@ test "families that act as the round is made each get one mail, from before or a
 test "each of 2,000 families has its one mail within the hour" with scenarios {
   set_time_limit(10m)
   has_outage = each(false, true)
-  play_in_town(() => {
+  june_town.play_among_partners(() => {
     for number in 0..2000 {
       if number % 100 == 0 { wait(2h, jumps: 1) }  // Only so many may join at once.
       _ = add_child(family("f{number}"), "Kim", "2027-01 2 2027-07")

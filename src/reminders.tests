@@ -1,65 +1,22 @@
 import test_tabs { BrowserTab, css }
-import time
 import server/scenarios { TestClient, becomes_true, wait }
-import ./main { play }
 import ./scenes/accounts { disable, signed_in }
 import ./scenes/deeds {
   add_child, become_partners, block, family, pass_on, promise_to, remove_first_child, replan,
 }
+import ./scenes/june_town {
+  could_use, has_it_arrived, needed_now, nothing_coming, out_of_line, plan_ends, ready,
+  with_a_match,
+}
+import ./scenes/june_town { reminded, wait_for_date }
 import ./scenes/shown { seen_tie, size_named, suggested_id }
 import ./sizes { SizeDetails }
-
-pub const out_of_line = "The promise of size 4 no longer lines up."
-pub const ready = "Size 4 is ready to pass on, and is needed from Sep 2027."
-pub const needed_now = "Size 4 is needed now, and hasn't been passed on."
-pub const has_it_arrived = "Has size 4 arrived?"
-pub const could_use = "Size 4 is outgrown, and a partner could use it."
-pub const nothing_coming = "Nothing is coming in size 4, needed from Sep 2027."
-
-pub const with_a_match =
-  "Nothing is coming in size 4, needed from Sep 2027. You have a match for it."
-
-pub const plan_ends = "A plan ends with size 2 in Jul 2027. Add the next size."
-
-// Ada Ash outgrows size 4 in June, and Ben Birch and Cal Cedar need it from September. The scene
-// is given the three families, in that order.
-pub fn play_among_strangers(scene: fn(TestClient, TestClient, TestClient)) {
-  play(() => {
-    admin = signed_in("admin")
-    for label in ["2", "3", "4"] { admin.send(Server.sizes.add(SizeDetails { label })) }
-    (ash, birch, cedar) = (family("Ash"), family("Birch"), family("Cedar"))
-    _ = add_child(ash, "Ada", "2026-09 4 2027-06")
-    _ = add_child(birch, "Ben", "2027-09 4 2028-09")
-    _ = add_child(cedar, "Cal", "2027-09 4 2028-09")
-    scene(ash, birch, cedar)
-  })
-}
-
-// The same town, once the Ashes and the Birches are partners.
-pub fn play_in_town(is_promised: Bool = true, scene: fn()) {
-  play_among_strangers((ash, birch, _) => {
-    become_partners(birch, ash)
-    if is_promised { promise_to(ash, "Birch") }
-    scene()
-  })
-}
-
-// Takes a time in UTC, such as "2027-06-01 12:00". Sessions don't last for months, so the helpers
-// below sign in afresh.
-pub fn wait_for_date(written: Str) {
-  moment = time.parse("{written.replace(" ", "T")}:00Z") else panic("not a time")
-  wait(moment - Clock.now(), jumps: 4)
-}
-
-pub fn reminded(name: Str) -> List<Text> {
-  signed_in(name).send(Server.reminders.list()).map(it => it.text)
-}
 
 // ## Promises and bundles
 
 test "a promise reminds its giver once it's outgrown, and its receiver once it's needed"
     with scenarios {
-  play_in_town(() => {
+  june_town.play_among_partners(() => {
     months: [(Str, List<Text>, List<Text>)] = [
       ("2027-05-31 23:59", [], []),
       ("2027-06-01 00:00", [ready], []),
@@ -77,7 +34,7 @@ test "a promise reminds its giver once it's outgrown, and its receiver once it's
 }
 
 test "a promise to a disabled family no longer lines up, until they're back" with scenarios {
-  play_in_town(() => {
+  june_town.play_among_partners(() => {
     wait_for_date("2027-06-10 12:00")
     disable("Birch")
     expect reminded("Ash") == [out_of_line]
@@ -88,7 +45,7 @@ test "a promise to a disabled family no longer lines up, until they're back" wit
 
 test "the receiver is asked whether it has arrived, in the three months after it was passed on"
     with scenarios {
-  play_in_town(() => {
+  june_town.play_among_partners(() => {
     wait_for_date("2027-06-20 12:00")
     pass_on("Ash")
     months: [(Str, List<Text>)] = [
@@ -106,7 +63,7 @@ test "the receiver is asked whether it has arrived, in the three months after it
 }
 
 test "a bundle is still asked about once its child is removed, without their name" with scenarios {
-  play_in_town(() => {
+  june_town.play_among_partners(() => {
     pass_on("Ash")
     wait_for_date("2027-04-05 12:00")
     birch = signed_in("Birch")
@@ -120,7 +77,7 @@ test "a bundle is still asked about once its child is removed, without their nam
 
 test "an outgrown size that two partners could use has one reminder, for three months"
     with scenarios {
-  play_in_town(is_promised: false, () => {
+  june_town.play_among_partners(is_promised: false, () => {
     become_partners(signed_in("Cedar"), signed_in("Ash"))
     months: [(Str, List<Text>)] = [
       ("2027-05-31 23:59", []),
@@ -137,7 +94,7 @@ test "an outgrown size that two partners could use has one reminder, for three m
 }
 
 test "a size isn't on offer to a stranger, or to a partner who is disabled" with scenarios {
-  play_in_town(is_promised: false, () => {
+  june_town.play_among_partners(is_promised: false, () => {
     wait_for_date("2027-06-10 12:00")
     disable("Birch")
     expect reminded("Ash").is_empty()
@@ -145,7 +102,7 @@ test "a size isn't on offer to a stranger, or to a partner who is disabled" with
 }
 
 test "a family is told of a match just while one of its screens shows the giver" with scenarios {
-  play_in_town(is_promised: false, () => {
+  june_town.play_among_partners(is_promised: false, () => {
     wait_for_date("2027-06-10 12:00")
     (ash, birch, cedar) = (signed_in("Ash"), signed_in("Birch"), signed_in("Cedar"))
     expect places(cedar) == [(with_a_match, :matches)]
@@ -168,7 +125,7 @@ fn places(parent: TestClient) -> List<(Text, Screen)> {
 
 test "a bundle provides for its own child and size, and not for a sister or the next size"
     with scenarios {
-  play_in_town(() => {
+  june_town.play_among_partners(() => {
     replan("Birch", "2027-07 3 2027-09 4 2028-09")
     _ = add_child(signed_in("Birch"), "Bea", "2027-09 4 2028-09")
     wait_for_date("2027-06-10 12:00")
@@ -181,7 +138,7 @@ test "a bundle provides for its own child and size, and not for a sister or the 
 
 test "a plan that ends soon has a reminder, unless its last size is the list's largest"
     with scenarios {
-  play_in_town(() => {
+  june_town.play_among_partners(() => {
     _ = add_child(family("Dale"), "Dee", "2027-01 2 2027-07")
     months: [(Str, List<Text>)] = [
       ("2027-03-31 23:59", []),
@@ -207,7 +164,7 @@ test "a plan that ends soon has a reminder, unless its last size is the list's l
 // The children are added in another order, and size 10 comes first by the alphabet and by its
 // month.
 test "reminders go by their kind, then by the size list, then by the month" with scenarios {
-  play_in_town(() => {
+  june_town.play_among_partners(() => {
     signed_in("admin").send(Server.sizes.add(SizeDetails { label: "10" }))
     ash = signed_in("Ash")
     _ = add_child(ash, "Al", "2027-06 10 2028-06")
@@ -232,7 +189,7 @@ fn on_home(tab: BrowserTab) -> List<Text> { tab.texts(css(".reminders span, .rem
 
 test "Home follows a promise at once, with the child's name and the other family's"
     with scenarios, test_tabs {
-  play_in_town(is_promised: false, () => {
+  june_town.play_among_partners(is_promised: false, () => {
     wait_for_date("2027-06-01 12:00")
     ash = signed_in("Ash")
     (giver, birch, cedar) =
@@ -253,7 +210,7 @@ test "Home follows a promise at once, with the child's name and the other family
 
 test "a plan's reminder leads to that plan, and goes once the next size is added"
     with scenarios, test_tabs {
-  play_in_town(() => {
+  june_town.play_among_partners(() => {
     dee = add_child(family("Dale"), "Dee", "2027-01 2 2027-07")
     wait_for_date("2027-04-02 12:00")
     tab = signed_in("Dale").open_tab("/")
@@ -267,7 +224,7 @@ test "a plan's reminder leads to that plan, and goes once the next size is added
 }
 
 test "a Home that's left open loses a reminder when its month ends" with scenarios, test_tabs {
-  play_in_town(() => {
+  june_town.play_among_partners(() => {
     wait_for_date("2027-09-30 23:59")
     tab = signed_in("Cedar").open_tab("/")
     wait(50s)

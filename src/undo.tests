@@ -5,15 +5,16 @@ import test_tabs { css }
 import server/scenarios { becomes_true, checkpoint, kill, start, wait }
 import ./bundles
 import ./overview
+import ./partners
 import ./promises { Offer }
-import ./reminders {
-  has_it_arrived, needed_now, out_of_line, play_in_town, ready, reminded, wait_for_date,
-}
 import ./scenes/accounts { disable, signed_in }
 import ./scenes/deeds { become_partners, block, promise_to, receive, remove_first_child, replan }
 import ./scenes/inbox { mailed, mailed_reminders }
+import ./scenes/june_town
+import ./scenes/june_town {
+  has_it_arrived, needed_now, out_of_line, ready, reminded, wait_for_date,
+}
 import ./scenes/shown { connection, newest_bundle, offer_to, seen_bundle, seen_tie, told }
-import ./partners
 
 const passed_on = "The Ash family passed on size 4 to you."
 const after_all = "The Ash family hasn't passed on size 4 after all."
@@ -22,7 +23,7 @@ const too_late = "This can only be undone while you're partners and both childre
 // The Ashes are the Cedars' partners too, and pass size 4 on to the Birches at noon on 20 June. The
 // scene is given the offer that they could have made to the Cedars instead.
 fn play_passed_on(scene: fn(Offer)) {
-  play_in_town(is_promised: false, () => {
+  june_town.play_among_partners(is_promised: false, () => {
     ash = signed_in("Ash")
     become_partners(signed_in("Cedar"), ash)
     to_cedar = offer_to(ash, "Cedar")
@@ -191,7 +192,7 @@ test "news of a quick undo shows at once, and is mailed when the 24 hours end" w
 
 test "a call from before an undo can't pass it on again, or undo a later passing on"
     with scenarios {
-  play_in_town(() => {
+  june_town.play_among_partners(() => {
     ash = signed_in("Ash")
     passing = Server.bundles.pass_on(seen_bundle(ash), "On your porch")
     ash.send(passing)

@@ -7,6 +7,7 @@ import ../share/calendar
 import ../share/plans { Wear }
 import ./blocks
 import ./bundles { Handover, ShownBundle }
+import ./children
 import ./main { play_with_sizes }
 import ./matches { OtherFamily, ShownChild }
 import ./model { Deed, Kid, Model, Parcel, Who }
@@ -20,7 +21,6 @@ import ./scenes/accounts { id_of, signed_in }
 import ./scenes/deeds { add_child, change_plan, family, month_in, rename }
 import ./scenes/inbox { mailed_reminders }
 import ./scenes/shown { size_named }
-import ./children
 
 // Each of the first three can give to those after it. The next ones just miss, or soon lapse, and
 // the last ends with the largest size.
