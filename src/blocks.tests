@@ -10,15 +10,15 @@ import ./overview
 import ./promises
 import ./rows { Bundle }
 import ./scenes/accounts { id_of, signed_in }
-import ./scenes/deeds { asking, become_partners, clear_news, no_match, promise_to, rename, told_no }
+import ./scenes/deeds {
+  asking, become_partners, change_details, clear_news, no_match, promise_to, told_no,
+}
 import ./scenes/inbox { mailed }
 import ./scenes/june_town
 import ./scenes/march_town
 import ./scenes/shown {
   connection, newest_bundle, offer_to, seen_bundle, seen_tie, suggested, told,
 }
-
-fn id(name: Str) -> Text { id_of(signed_in("admin"), name) }
 
 fn blocked(parent: TestClient) -> List<Text> {
   parent.send(Server.blocks.list()).map(it => it.name)
@@ -36,7 +36,7 @@ test "a stranger who is blocked doesn't match and can't ask, until it's lifted" 
   play_with_sizes(() => {
     ((ash, birch, cedar), since) = (march_town.three_strangers(), checkpoint())
     ask_and_take_back(cedar, "Ash")
-    ash.send(Server.blocks.block(id("Cedar")))
+    ash.send(Server.blocks.block(id_of("Cedar")))
     for _ in 0..2 {
       expect matched(ash) == ["Birch"] and matched(birch) == ["Ash"] and matched(cedar).is_empty()
       expect asking(cedar, "Ash") == no_match and asking(ash, "Cedar") == no_match
@@ -48,7 +48,7 @@ test "a stranger who is blocked doesn't match and can't ask, until it's lifted" 
     }
 
     if not lifts_at_once { wait(25h) }
-    ash.send(Server.blocks.lift(id("Cedar")))
+    ash.send(Server.blocks.lift(id_of("Cedar")))
     wait(25h)
     expect mailed("Ash", since) == ["A family asked to be your partners."]
     expect matched(ash) == ["Birch", "Cedar"] and matched(cedar) == ["Ash"]
@@ -62,7 +62,7 @@ test "blocking a partner ends it in the usual way, and the no outlasts the block
     become_partners(ash, birch)
     promise_to(ash, "Birch")
     expect matched(cedar).is_empty()
-    birch.send(Server.blocks.block(id("Ash")))
+    birch.send(Server.blocks.block(id_of("Ash")))
     expect told(ash)[1..] == [
       "The Birch family called off the promise of size 4.",
       "The Birch family ended your partnership.",
@@ -70,7 +70,7 @@ test "blocking a partner ends it in the usual way, and the no outlasts the block
     expect matched(cedar) == ["Ash"] and birch.send(Server.partners.list()).is_empty()
     expect asking(ash, "Birch") == told_no and asking(birch, "Ash") == no_match
 
-    birch.send(Server.blocks.lift(id("Ash")))
+    birch.send(Server.blocks.lift(id_of("Ash")))
     expect connection(birch, "Ash").tie.standing is :we_closed and told(ash).size == 3
     expect birch.send(Server.bundles.list()).is_empty()
     expect asking(ash, "Birch") == told_no and asking(birch, "Ash") == ""
@@ -81,11 +81,11 @@ test "blocking turns down their request, and takes back your own" with scenarios
   play_with_sizes(() => {
     (ash, birch, cedar) = march_town.three_strangers()
     expect asking(birch, "Ash") == "" and asking(ash, "Cedar") == ""
-    for name in ["Birch", "Cedar"] { ash.send(Server.blocks.block(id(name))) }
+    for name in ["Birch", "Cedar"] { ash.send(Server.blocks.block(id_of(name))) }
     expect blocked(ash) == ["Cedar", "Birch"]
     expect told(birch) == ["The Ash family can't be your partners just now."]
     expect told(cedar)[1..] == ["The Ash family took back their request to be partners."]
-    for name in ["Birch", "Cedar"] { ash.send(Server.blocks.lift(id(name))) }
+    for name in ["Birch", "Cedar"] { ash.send(Server.blocks.lift(id_of(name))) }
     expect asking(birch, "Ash") == told_no and asking(cedar, "Ash") == ""
   })
 }
@@ -94,14 +94,14 @@ test "when two families block each other, each lifts only its own block" with sc
   play_with_sizes(() => {
     (ash, _, cedar) = march_town.three_strangers()
     ask_and_take_back(ash, "Cedar")
-    ash.send(Server.blocks.block(id("Cedar")))
-    cedar.send(Server.blocks.block(id("Ash")))
-    for _ in 0..2 { ash.send(Server.blocks.lift(id("Cedar"))) }
-    for name in ["Ash", "Cedar"] { signed_in("admin").send(Server.blocks.lift(id(name))) }
+    ash.send(Server.blocks.block(id_of("Cedar")))
+    cedar.send(Server.blocks.block(id_of("Ash")))
+    for _ in 0..2 { ash.send(Server.blocks.lift(id_of("Cedar"))) }
+    for name in ["Ash", "Cedar"] { signed_in("admin").send(Server.blocks.lift(id_of(name))) }
     expect matched(ash) == ["Birch"] and matched(cedar).is_empty()
     expect asking(ash, "Cedar") == no_match and asking(cedar, "Ash") == no_match
     expect blocked(ash).is_empty() and blocked(cedar) == ["Ash"]
-    cedar.send(Server.blocks.lift(id("Ash")))
+    cedar.send(Server.blocks.lift(id_of("Ash")))
     ask_and_take_back(ash, "Cedar")
     ask_and_take_back(cedar, "Ash")
   })
@@ -114,7 +114,7 @@ test "a bundle that was passed on outlasts a block, and its arrival sends no new
     promise_to(ash, "Birch")
     ash.send(Server.bundles.pass_on(seen_bundle(ash), ""))
     clear_news(ash)
-    ash.send(Server.blocks.block(id("Birch")))
+    ash.send(Server.blocks.block(id_of("Birch")))
     wait(25h)
     since = checkpoint()
     birch.send(Server.bundles.receive(seen_bundle(birch), ""))
@@ -133,7 +133,7 @@ test "a family can't block one whose name it isn't shown" with scenarios {
     expect asking(birch, "Ash") == ""
     ash.send(Server.partners.answer(seen_tie(ash, "Birch"), false))
     clear_news(birch)
-    for other in [id("Ash"), id("Birch"), id("Cedar"), id("admin"), "nobody"] {
+    for other in [id_of("Ash"), id_of("Birch"), id_of("Cedar"), id_of("admin"), "nobody"] {
       expect birch.send(Server.blocks.block(other)) fails e and e.kind is :not_found
     }
 
@@ -147,7 +147,7 @@ test "a mail that's waiting for the relay isn't sent once its sender is blocked"
     set_peer("smtp", :down)
     expect asking(cedar, "Ash") == ""
     wait(1h)
-    ash.send(Server.blocks.block(id("Cedar")))
+    ash.send(Server.blocks.block(id_of("Cedar")))
     set_peer("smtp", :ok)
     wait(25h)
     expect mailed("Cedar", since) == ["The Ash family can't be your partners just now."]
@@ -162,12 +162,12 @@ test "a request, a yes or a promise that races a block leaves nothing open" with
     if move != "ask" { expect asking(both[1], "Ash") == "" }
     if move == "promise" { expect asking(both[0], "Birch") == "" }
     rival = match move {
-      "ask" => Server.partners.ask(id("Birch"), "")
+      "ask" => Server.partners.ask(id_of("Birch"), "")
       "answer" => Server.partners.answer(seen_tie(both[0], "Birch"), true)
       else => Server.promises.promise(Seen.of(offer_to(both[0], "Birch")))
     }
 
-    steps = [rival, Server.blocks.block(id("Ash"))]
+    steps = [rival, Server.blocks.block(id_of("Ash"))]
     simulate(only: [], () => {
       expect tasks.map_index(2, i => both[i].post_call(steps[i]))[1].status() == 200
     })
@@ -189,8 +189,8 @@ fn names_seen(ash: TestClient) -> List<Text> {
 test "the blocker sees a family's name as it was at the block, until it's lifted" with scenarios {
   june_town.play_among_strangers((ash, birch, _) => {
     expect asking(birch, "Ash") == ""
-    ash.send(Server.blocks.block(id("Birch")))
-    for name in ["Look out", "Still here"] { rename(birch, name) }
+    ash.send(Server.blocks.block(id_of("Birch")))
+    for name in ["Look out", "Still here"] { _ = change_details(birch, name: name) }
     for _ in 0..2 {
       expect names_seen(ash) == ["Birch", "Birch"]
       expect birch.send(Server.families.mine())?.name == "Still here"
@@ -198,13 +198,13 @@ test "the blocker sees a family's name as it was at the block, until it's lifted
       expect table.first_where(it => it.name == "Ben")?.family == "Still here"
       kill()
       start([])
-      ash.send(Server.blocks.block(id("Birch")))  // Repeating a block doesn't make a new one.
+      ash.send(Server.blocks.block(id_of("Birch")))  // Repeating a block doesn't make a new one.
     }
 
-    ash.send(Server.blocks.lift(id("Birch")))
+    ash.send(Server.blocks.lift(id_of("Birch")))
     expect names_seen(ash) == ["Still here"]
-    ash.send(Server.blocks.block(id("Birch")))
-    rename(birch, "Birch")
+    ash.send(Server.blocks.block(id_of("Birch")))
+    _ = change_details(birch, name: "Birch")
     expect names_seen(ash) == ["Still here", "Still here"]
   })
 }
@@ -225,18 +225,20 @@ test "the blocker sees a thank-you only if it came before the block, until it's 
   thanks_first = each(false, true)
   june_town.play_among_strangers((ash, birch, _) => {
     leave_on_porch(ash, birch)
-    (blocking, thanking) =
-      (Server.blocks.block(id("Birch")), Server.bundles.receive(seen_bundle(birch), "See you soon"))
+    (blocking, thanking) = (
+      Server.blocks.block(id_of("Birch")),
+      Server.bundles.receive(seen_bundle(birch), "See you soon"),
+    )
     if thanks_first { birch.send(thanking) }
     ash.send(blocking)
     if not thanks_first { birch.send(thanking) }
-    rename(birch, "Look out")
+    _ = change_details(birch, name: "Look out")
     expect words_on_bundle(ash)
       == ["arrived", "Birch", "On your porch", if thanks_first { "See you soon" } else { "" }]
     expect words_on_bundle(birch) == ["arrived", "Ash", "On your porch", "See you soon"]
 
     // By the second block, it's an earlier note.
-    for step in [Server.blocks.lift(id("Birch")), blocking] {
+    for step in [Server.blocks.lift(id_of("Birch")), blocking] {
       ash.send(step)
       expect words_on_bundle(ash) == ["arrived", "Look out", "On your porch", "See you soon"]
     }
@@ -246,7 +248,7 @@ test "the blocker sees a thank-you only if it came before the block, until it's 
 test "a thank-you is kept from the blocker even if the clock was set back" with scenarios {
   june_town.play_among_strangers((ash, birch, _) => {
     leave_on_porch(ash, birch)
-    ash.send(Server.blocks.block(id("Birch")))
+    ash.send(Server.blocks.block(id_of("Birch")))
     scenarios.move_clock(0s - each(30s, 1h))
     birch.send(Server.bundles.receive(seen_bundle(birch), "See you soon"))
     expect words_on_bundle(ash) == ["arrived", "Birch", "On your porch", ""]
@@ -274,7 +276,10 @@ test "a thank-you that races a block is shown just if its news got through" with
   june_town.play_among_strangers((ash, birch, _) => {
     leave_on_porch(ash, birch)
     both = [ash, birch]
-    steps = [Server.blocks.block(id("Birch")), Server.bundles.receive(seen_bundle(birch), "Lovely")]
+    steps = [
+      Server.blocks.block(id_of("Birch")),
+      Server.bundles.receive(seen_bundle(birch), "Lovely"),
+    ]
     simulate(only: [], () => {
       replies = tasks.map_index(2, i => both[i].post_call(steps[i]))
       expect replies.all(reply => reply.status() == 200)
@@ -291,8 +296,8 @@ test "a blocked family's new words show on its own screens, and not on the block
     with scenarios, test_tabs {
   june_town.play_among_strangers((ash, birch, _) => {
     leave_on_porch(ash, birch)
-    ash.send(Server.blocks.block(id("Birch")))
-    rename(birch, "Look out")
+    ash.send(Server.blocks.block(id_of("Birch")))
+    _ = change_details(birch, name: "Look out")
     birch.send(Server.bundles.receive(seen_bundle(birch), "See you soon"))
     (blocker, writer) = (ash.open_tab("/"), birch.open_tab("/"))
     expect blocker.texts(css(".news a")) == ["The Birch family said yes, and you're now partners."]

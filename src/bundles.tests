@@ -1,11 +1,10 @@
 import tasks
 import test_tabs { css }
 import server/scenarios { becomes_true, wait }
-import ./children
 import ./main { play_with_sizes }
 import ./partners
 import ./scenes/accounts { signed_in }
-import ./scenes/deeds { add_child, become_partners, change_plan, family, promise_to, replan }
+import ./scenes/deeds { add_child, become_partners, family, promise_to, remove_first_child, replan }
 import ./scenes/june_town
 import ./scenes/march_town
 import ./scenes/shown { newest_bundle, offer_to, seen_bundle, seen_tie, size_named, suggested_id }
@@ -104,7 +103,6 @@ test "a bundle that was passed on outlasts the partnership, and its size stays t
 test "a promise is kept when a plan changes, and both families see the trouble" with scenarios {
   play_with_sizes(() => {
     (ash, birch, _) = march_town.three_partners()
-    ada = offer_to(ash, "Birch").child_id
     promise_to(ash, "Birch")
     changes: [(Str, Trouble?)] = [
       ("2026-09 4 2027-09", some(:misfit(:not_ready_in_time))),
@@ -114,7 +112,7 @@ test "a promise is kept when a plan changes, and both families see the trouble" 
     ]
 
     for (plan, trouble) in changes {
-      change_plan(ash, ada, plan)
+      replan(ash, plan)
       expect newest_bundle(ash).trouble == trouble and newest_bundle(birch).trouble == trouble
     }
   })
@@ -125,9 +123,7 @@ test "a size stays on the list for a bundle, when no plan has it any more" with 
     ((ash, birch, cedar), admin) = (march_town.three_partners(), signed_in("admin"))
     promise_to(ash, "Birch")
     ash.send(Server.bundles.pass_on(seen_bundle(ash), ""))
-    for parent in [copy ash, birch, cedar] {
-      parent.send(Server.children.remove(Seen.of(parent.send(Server.children.mine())[0])))
-    }
+    for parent in [copy ash, birch, cedar] { remove_first_child(parent) }
 
     removing = Server.sizes.remove(Seen.of(size_named(admin, "4")))
     expect admin.send(removing) fails e and e.message.contains("has to stay")
@@ -189,11 +185,10 @@ test "bundles are listed as they come ready, with a warning if that's too late"
     with scenarios, test_tabs {
   play_with_sizes(() => {
     (ash, birch, cedar) = march_town.three_partners()
-    ada = offer_to(ash, "Birch").child_id
     promise_to(ash, "Birch")
     _ = add_child(cedar, "Cleo", "2028-02 5 2028-09")
     promise_to(ash, "Cedar")
-    change_plan(ash, ada, "2026-09 4 2027-10 5 2028-01")
+    replan(ash, "2026-09 4 2027-10 5 2028-01")
     tab = ash.open_tab("/bundles")
     expect tab.texts(css(".when"))
       == ["Ready in Oct 2027 · needed from Sep 2027", "Ready in Jan 2028 · needed from Feb 2028"]
@@ -212,11 +207,11 @@ test "bundles are listed as they come ready, with a warning if that's too late"
 test "a promised size that's taken out of the giver's plan isn't ready, until it's put back"
     with scenarios, test_tabs {
   june_town.play_among_strangers((ash, birch, _) => {
-    replan("Ash", "2026-09 3 2027-09 4 2028-06")
-    replan("Birch", "2028-09 4 2029-09")
+    replan(ash, "2026-09 3 2027-09 4 2028-06")
+    replan(birch, "2028-09 4 2029-09")
     become_partners(ash, birch)
     promise_to(ash, "Birch")
-    replan("Ash", "2026-09 3 2027-09")
+    replan(ash, "2026-09 3 2027-09")
     (giver, receiver) = (ash.open_tab("/"), birch.open_tab("/"))
     expect not giver.screen().contains("ready to pass on")
     for tab in [giver, receiver] {
@@ -228,7 +223,7 @@ test "a promised size that's taken out of the giver's plan isn't ready, until it
     giver.click("Pass on size 4 for Birch")
     expect giver.is_visible("Size 4 is no longer in Ada's plan.")
     giver.click("Cancel")
-    replan("Ash", "2026-09 3 2027-09 4 2028-06")
+    replan(ash, "2026-09 3 2027-09 4 2028-06")
     for tab in [giver, receiver] {
       tab.reload()
       expect tab.texts(css(".when")) == ["Ready in Jun 2028 · needed from Sep 2028"]
@@ -243,7 +238,7 @@ test "a promise that has no month to be ready in is listed after those that do"
     promise_to(ash, "Birch")
     _ = add_child(cedar, "Cleo", "2028-02 5 2028-09")
     promise_to(ash, "Cedar")
-    replan("Ash", "2026-09 4 2027-06")
+    replan(ash, "2026-09 4 2027-06")
     expect ash.open_tab("/bundles").texts(css(".when"))
       == ["Ready in Jun 2027 · needed from Sep 2027", "Needed from Feb 2028"]
   })
@@ -273,10 +268,10 @@ test "only the giver's plan makes a promise ready, wherever that's shown"
   play_with_sizes(() => {
     (ash, birch, _) = march_town.three_partners()
     promise_to(ash, "Birch")
-    if not is_needed { replan("Birch", "2027-01 3 2027-09") }
+    if not is_needed { replan(birch, "2027-01 3 2027-09") }
     (giver, receiver) = (ash.open_tab("/"), birch.open_tab("/"))
     for (plan, readiness, warning) in givers_plans {
-      replan("Ash", plan)
+      replan(ash, plan)
       for tab in [giver, receiver] { tab.visit("/") }
       expect giver.screen().contains("ready") == (readiness == "Ready now")
       expect not receiver.screen().contains("ready")
@@ -336,7 +331,7 @@ test "the home screen counts what's waiting, and says where each size goes"
     tab.reload()
     expect tab.texts(css(".next-step")) == ["1 request to answer", "1 bundle ready to pass on"]
     expect tab.texts(css(".moves li")) == ["Size 4 is promised to the Birch family"]
-    change_plan(ash, newest_bundle(ash).handover.child_id, "2026-09 4 2027-10")
+    replan(ash, "2026-09 4 2027-10")
     tab.reload()
     expect tab.texts(css(".next-step")) == ["1 request to answer"]
     expect tab.texts(css(".moves li"))

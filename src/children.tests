@@ -2,7 +2,7 @@ import test_tabs { BrowserTab, css }
 import server/scenarios { TestClient }
 import ./main { play, play_with_sizes }
 import ./scenes/accounts { joined, signed_in }
-import ./scenes/deeds { add_child, change_plan, details_for, family }
+import ./scenes/deeds { add_child, details_for, family, replan }
 import ./scenes/shown { size_named }
 import ./sizes { SizeDetails }
 
@@ -10,7 +10,7 @@ test "a parent adds a child, corrects the plan and removes them" with scenarios 
   play_with_sizes(() => {
     ash = family("Ash")
     id = add_child(ash, "Ada", "2026-09 4 2027-03 5 2027-12")
-    change_plan(ash, id, "2026-09 4 2027-05 6 2028-01")
+    replan(ash, "2026-09 4 2027-05 6 2028-01")
     ada = OwnChild { id, details: details_for(ash, "Ada", "2026-09 4 2027-05 6 2028-01") }
     expect ash.send(Server.children.mine()) == [ada]
     ash.send(Server.children.remove(Seen.of(ada)))
@@ -267,7 +267,7 @@ test "a plan that was changed on another device isn't overwritten unseen"
     id = add_child(ash, "Ada", "2026-09 4 2027-06")
     tab = ash.open_tab("/children/{id}")
     tab.type("Last size outgrown in", "Jul 2027")
-    change_plan(ash, id, "2026-09 4 2027-08")
+    replan(ash, "2026-09 4 2027-08")
     tab.click("Save")
     expect tab.is_visible("Keep mine")
     expect ash.send(Server.children.one(id)).details.plan.until == calendar.month(2027, 8)

@@ -6,7 +6,7 @@ import ./bundles
 import ./main { play_with_sizes }
 import ./partners
 import ./scenes/accounts { disable, signed_in }
-import ./scenes/deeds { add_child, become_partners, clear_news, family, promise_to, set_mail }
+import ./scenes/deeds { add_child, become_partners, change_details, clear_news, family, promise_to }
 import ./scenes/inbox { mailed }
 import ./scenes/march_town
 import ./scenes/shown { seen_bundle, seen_tie, suggested_id }
@@ -136,7 +136,7 @@ fn Walk.ask_or_take_back(edit self) -> Text {
 }
 
 fn Walk.set_mail(edit self, wants_mail: Bool) {
-  set_mail(@birch, wants_mail)
+  _ = change_details(@birch, wants_mail: wants_mail)
   @wants_mail = wants_mail
 }
 

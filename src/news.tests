@@ -3,9 +3,9 @@ import server/scenarios
 import ./bundles
 import ./main { play_with_sizes }
 import ./partners
-import ./scenes/deeds { change_plan, pester, promise_to }
+import ./scenes/deeds { pester, promise_to, replan }
 import ./scenes/march_town
-import ./scenes/shown { offer_to, seen_bundle, seen_tie, suggested_id, told }
+import ./scenes/shown { seen_bundle, seen_tie, suggested_id, told }
 
 test "each family hears of the other's part in a bundle, and nobody else does" with scenarios {
   play_with_sizes(() => {
@@ -30,9 +30,8 @@ test "each family hears of the other's part in a bundle, and nobody else does" w
 test "a family hears once that a promise has slipped, and again when it goes" with scenarios {
   play_with_sizes(() => {
     (ash, birch, _) = march_town.three_partners()
-    ada = offer_to(ash, "Birch").child_id
     promise_to(ash, "Birch")
-    for until in ["2027-04", "2027-10", "2027-11"] { change_plan(ash, ada, "2026-09 4 {until}") }
+    for until in ["2027-04", "2027-10", "2027-11"] { replan(ash, "2026-09 4 {until}") }
     ash.send(Server.partners.end(seen_tie(ash, "Birch")))
     expect told(birch)[2..] == [
       "The Ash family changed a child's plan, and the promise of size 4 no longer lines up.",

@@ -5,12 +5,11 @@ import server/scenarios {
 }
 import ./bundles
 import ./children
-import ./families { FamilyDetails }
 import ./main { play_with_sizes }
 import ./partners
 import ./promises
 import ./scenes/accounts { disable, signed_in }
-import ./scenes/deeds { become_partners, change_details, clear_news, pester, promise_to, set_mail }
+import ./scenes/deeds { become_partners, change_details, clear_news, pester, promise_to }
 import ./scenes/inbox { mailed }
 import ./scenes/march_town
 import ./scenes/shown { offer_to, seen_bundle, seen_tie, size_named, suggested_id, told }
@@ -134,7 +133,7 @@ test "there's no later mail once the news is cleared, mail is off or the family 
     wait_until(nine + 2h)
     match reason {
       "cleared" => clear_news(birch)
-      "off" => set_mail(birch, false)
+      "off" => { _ = change_details(birch, wants_mail: false) }
       else => disable("Birch")
     }
 
@@ -142,7 +141,7 @@ test "there's no later mail once the news is cleared, mail is off or the family 
     expect mailed("Birch", since) == [said_yes]
 
     // Since there was no mail, the next news is mailed at once, and by itself.
-    if reason == "off" { set_mail(birch, true) }
+    if reason == "off" { _ = change_details(birch, wants_mail: true) }
     if reason == "disabled" { disable("Birch", false) }
     promise_to(ash, "Birch")
     expect mailed("Birch", since) == [said_yes, promised]
@@ -199,9 +198,9 @@ test "news that came while mail was off isn't mailed later, and holds up no othe
   play_with_sizes(() => {
     (ash, birch) = (march_town.ash_family(), march_town.younger_family("Birch", "Ben"))
     since = checkpoint()
-    set_mail(birch, false)
+    _ = change_details(birch, wants_mail: false)
     become_partners(birch, ash)
-    set_mail(birch, true)
+    _ = change_details(birch, wants_mail: true)
     promise_to(ash, "Birch")
     expect mailed("Birch", since) == [promised]
     wait(49h)
@@ -252,7 +251,7 @@ test "a line break in a family's name is mailed as a space" with scenarios {
   line_break = each("\n", "\r\n")
   play_with_sizes(() => {
     (ash, birch) = (march_town.ash_family(), march_town.younger_family("Birch", "Ben"))
-    change_details(ash, it => FamilyDetails { ..it, name: "Ash{line_break}Lee" })
+    _ = change_details(ash, name: "Ash{line_break}Lee")
     since = checkpoint()
     become_partners(birch, ash)
     expect mailed("Birch", since) == ["The Ash Lee family said yes, and you're now partners."]
@@ -288,9 +287,7 @@ test "whatever is typed in a name or a size, each piece of news is one line of o
     (ash, birch) = (march_town.ash_family(), march_town.younger_family("Birch", "Ben"))
     (ash_id, birch_id) = (suggested_id(birch, "Ash"), suggested_id(ash, "Birch"))
     name: Text = "A{in_name[0].typed}s{in_name[1].typed}h"
-    for parent in [copy ash, copy birch] {
-      change_details(parent, it => FamilyDetails { ..it, name })
-    }
+    for parent in [copy ash, copy birch] { _ = change_details(parent, name: name) }
 
     size = size_named(ash, "4")
     relabeled = Edit.of(size.details, SizeDetails { label: "4{in_size.typed}T" })

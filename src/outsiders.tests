@@ -34,7 +34,7 @@ pub fn new_town() -> Town {
   (admin, _) = invited("cora", :admin)
   admin.send(Server.sizes.start_with(:by_age))
   admin.send(Server.people.invite("dan", "dan@example.com", :parent))
-  admin.send(Server.people.withdraw(id_of(admin, "dan")))
+  admin.send(Server.people.withdraw(id_of("dan", staff: admin)))
 
   (ash, birch, cedar, elm) = (family("Ash"), family("Birch"), family("Cedar"), family("Elm"))
   ada_id = add_child(ash, "Ada", "2026-09 6 2027-03 7 2027-12")

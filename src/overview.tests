@@ -5,13 +5,11 @@ import ./children
 import ./main { play, play_with_sizes }
 import ./people
 import ./scenes/accounts { disable, id_of, invited, signed_in }
-import ./scenes/deeds {
-  add_child, become_partners, block, change_plan, family, pass_on, promise_to,
-}
+import ./scenes/deeds { add_child, become_partners, block, family, pass_on, promise_to, replan }
 import ./scenes/june_town
 import ./scenes/june_town { wait_for_date }
 import ./scenes/march_town
-import ./scenes/shown { offer_to, seen_bundle, seen_tie, suggested_id }
+import ./scenes/shown { seen_bundle, seen_tie, suggested_id }
 
 fn unpartnered() -> List<(Text, Reason)> {
   signed_in("admin").send(Server.overview.children()).unpartnered.map(it => (it.name, it.reason))
@@ -48,12 +46,11 @@ test "a child has no partner once the only size on offer has gone to another" wi
   play_with_sizes(() => {
     (ash, _, _) = march_town.three_partners()
     expect unpartnered().is_empty()
-    ada = offer_to(ash, "Birch").child_id
     promise_to(ash, "Birch")
     expect unpartnered() == [("Cal", :no_match)]
 
     // A promise still counts while it doesn't line up, but not if the other family has gone.
-    change_plan(ash, ada, "2026-09 4 2027-10 5 2028-06")
+    replan(ash, "2026-09 4 2027-10 5 2028-06")
     expect unpartnered() == [("Cal", :no_match)]
     disable("Birch")
     expect unpartnered() == [("Ada", :no_match), ("Cal", :no_match)]
@@ -148,7 +145,7 @@ test "clothes needed go by month and then by name, with a row for each promise"
 test "a block doesn't limit a coordinator's lists" with scenarios {
   june_town.play_among_partners(() => {
     admin = signed_in("admin")
-    admin.send(Server.people.set_role(id_of(admin, "Ash"), :coordinator))
+    admin.send(Server.people.set_role(id_of("Ash", staff: admin), :coordinator))
     block("Birch", "Ash")
     wait_for_date("2027-06-10 12:00")
     ash = signed_in("Ash")

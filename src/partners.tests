@@ -1,10 +1,9 @@
 import tasks
 import test_tabs { css }
 import server/scenarios { TestClient, becomes_true, wait }
-import ./children
 import ./main { play_with_sizes }
 import ./scenes/accounts { signed_in }
-import ./scenes/deeds { family }
+import ./scenes/deeds { family, remove_first_child }
 import ./scenes/march_town
 import ./scenes/shown { connection, seen_tie, suggested, suggested_id }
 
@@ -34,7 +33,7 @@ test "a family that's neither a partner nor a match doesn't see the neighborhood
     (ash, birch) = (march_town.ash_family(), march_town.younger_family("Birch", "Ben"))
     ash.send(Server.partners.ask(suggested_id(ash, "Birch"), ""))
     expect connection(ash, "Birch").family.area == "Riverside"
-    birch.send(Server.children.remove(Seen.of(birch.send(Server.children.mine())[0])))
+    remove_first_child(birch)
     expect connection(ash, "Birch").family.area == ""
     birch.send(Server.partners.answer(seen_tie(birch, "Ash"), true))
     expect connection(ash, "Birch").family.area == "Riverside"

@@ -4,6 +4,7 @@ import server/scenarios { anonymous, checkpoint }
 import ./main { play, play_with_sizes }
 import ./partners
 import ./people
+import ./promises
 import ./reset
 import ./scenes/accounts { disable, id_of, invited, signed_in }
 import ./scenes/deeds { asking, become_partners, no_match, promise_to, told_no }
@@ -11,7 +12,6 @@ import ./scenes/inbox { mailed_code }
 import ./scenes/june_town
 import ./scenes/march_town
 import ./scenes/shown { offer_to, seen_tie, suggested, suggested_id }
-import ./promises
 
 test "an admin invites a coordinator, demotes them, and disables them" with scenarios, test_tabs {
   play(() => {
@@ -46,7 +46,7 @@ test "a coordinator can't give a role, or change their equals or an admin" with 
 test "an admin can disable another, even the first, but not themselves" with scenarios {
   play(() => {
     ((ann, ann_id), first) = (invited("ann", :admin), signed_in("admin"))
-    ann.send(Server.people.set_disabled(id_of(ann, "admin"), true))
+    ann.send(Server.people.set_disabled(id_of("admin", staff: ann), true))
     expect first.send(Server.people.list()) fails e and e.kind is :signed_out
     expect ann.send(Server.people.set_disabled(ann_id, true)) fails e and e.kind is :forbidden
   })

@@ -1,9 +1,8 @@
 import tasks
 import server/scenarios { TestClient, kill, start, wait }
-import ./children
 import ./main { play_with_sizes }
 import ./scenes/accounts { signed_in }
-import ./scenes/deeds { add_child, become_partners, change_plan, promise_to }
+import ./scenes/deeds { add_child, become_partners, promise_to, remove_first_child, replan }
 import ./scenes/march_town
 import ./scenes/shown { connection, offer_to, seen_tie, size_named }
 
@@ -73,9 +72,9 @@ test "a promise needs a partner, and a match as the plans now stand" with scenar
 
     other_size = Offer { ..to_birch, size_id: size_named(ash, "5").id }
     expect ash.send(promising(other_size)) fails e and e.message.contains("no longer line up")
-    change_plan(birch, to_birch.receiver_child_id, "2027-02 4 2028-03")
+    replan(birch, "2027-02 4 2028-03")
     expect ash.send(promising(to_birch)) fails e and e.message.contains("no longer line up")
-    change_plan(birch, to_birch.receiver_child_id, "2027-11 4 2028-03")
+    replan(birch, "2027-11 4 2028-03")
     expect ash.send(promising(to_birch)) fails e and e.code == "changed_elsewhere"
   })
 }
@@ -83,8 +82,8 @@ test "a promise needs a partner, and a match as the plans now stand" with scenar
 test "a size can't be promised once the receiver's time in it has passed" with scenarios {
   play_with_sizes(() => {
     (ash, birch, _) = march_town.three_partners()
-    change_plan(ash, offer_to(ash, "Birch").child_id, "2026-03 4 2026-09")
-    change_plan(birch, birch.send(Server.children.mine())[0].id, "2026-10 4 2027-04")
+    replan(ash, "2026-03 4 2026-09")
+    replan(birch, "2026-10 4 2027-04")
     offer = offer_to(ash, "Birch")
     wait(24h * 31)
     expect signed_in("Ash").send(promising(offer)) fails e
@@ -99,11 +98,11 @@ test "ending a partnership or removing a child frees the size" with scenarios {
     if each(true, false) {
       birch.send(Server.partners.end(seen_tie(birch, "Ash")))
     } else {
-      birch.send(Server.children.remove(Seen.of(birch.send(Server.children.mine())[0])))
+      remove_first_child(birch)
     }
 
     promise_to(ash, "Cedar")
-    ash.send(Server.children.remove(Seen.of(ash.send(Server.children.mine())[0])))
+    remove_first_child(ash)
     expect connection(cedar, "Ash").tie.open_promises == 0
   })
 }

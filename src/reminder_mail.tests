@@ -2,7 +2,9 @@ import calls { Edit }
 import tasks
 import server/scenarios { Checkpoint, checkpoint, kill, set_peer, start, wait }
 import ./scenes/accounts { disable, signed_in }
-import ./scenes/deeds { add_child, block, family, pass_on, promise_to, receive, replan, set_mail }
+import ./scenes/deeds {
+  add_child, block, change_details, family, pass_on, promise_to, receive, replan,
+}
 import ./scenes/inbox { mailed, mailed_reminders }
 import ./scenes/june_town
 import ./scenes/june_town {
@@ -92,7 +94,7 @@ test "a bundle is asked about until it arrives or its receiver blocks the giver"
 test "a promise that has slipped counts as nothing coming" with scenarios {
   june_town.play_among_partners(() => {
     wait_for_date("2027-04-10 12:00")
-    replan("Birch", "2027-05 4 2028-09")
+    replan(signed_in("Birch"), "2027-05 4 2028-09")
     both: Text = "{out_of_line}\nNothing is coming in size 4, needed from May 2027."
     expect mail_in("2027-05") == [out_of_line, both, ""]
     expect mail_in("2027-06")[..2] == [out_of_line, out_of_line]
@@ -120,12 +122,22 @@ test "a family that has mail off or is disabled on the first gets none that mont
   is_disabled = each(false, true)
   june_town.play_among_partners(() => {
     wait_for_date("2027-05-31 12:00")
-    if is_disabled { disable("Ash") } else { set_mail(signed_in("Ash"), false) }
+    if is_disabled {
+      disable("Ash")
+    } else {
+      _ = change_details(signed_in("Ash"), wants_mail: false)
+    }
+
     expect mail_in("2027-06")[0] == ""
     if not is_disabled { expect reminded("Ash") == [ready] }
     since = checkpoint()
     wait_for_date("2027-06-02 12:00")
-    if is_disabled { disable("Ash", false) } else { set_mail(signed_in("Ash"), true) }
+    if is_disabled {
+      disable("Ash", false)
+    } else {
+      _ = change_details(signed_in("Ash"), wants_mail: true)
+    }
+
     expect reminded("Ash") == [ready]
     expect mail_in("2027-07")[0] == ready
     expect mailed_reminders("Ash", since).size == 1
@@ -206,9 +218,11 @@ test "a family doesn't miss its mail by having nothing to be sent for part of an
       "2027-06-03",
       () => for is_over in [false, true] {
         match reason {
-          "no reminders" =>
-            replan("Cedar", if is_over { "2027-08 4 2028-09" } else { "2028-09 4 2029-09" })
-          "off" => set_mail(signed_in("Cedar"), is_over)
+          "no reminders" => replan(
+            signed_in("Cedar"),
+            if is_over { "2027-08 4 2028-09" } else { "2028-09 4 2029-09" },
+          )
+          "off" => { _ = change_details(signed_in("Cedar"), wants_mail: is_over) }
           else => disable("Cedar", not is_over)
         }
 
@@ -224,14 +238,14 @@ test "a family doesn't miss its mail by having nothing to be sent for part of an
 test "an outage brings no mail to a family that had it off, on the first or when it's over"
     with scenarios {
   june_town.play_among_partners(() => {
-    set_mail(signed_in("Ash"), false)
+    _ = change_details(signed_in("Ash"), wants_mail: false)
     sent = with_relay_down("2027-06-03", () => {
-      set_mail(signed_in("Ash"), true)
-      set_mail(signed_in("Cedar"), false)
+      _ = change_details(signed_in("Ash"), wants_mail: true)
+      _ = change_details(signed_in("Cedar"), wants_mail: false)
     })
 
     expect sent == ["", "", ""]
-    set_mail(signed_in("Cedar"), true)
+    _ = change_details(signed_in("Cedar"), wants_mail: true)
     expect mail_in("2027-07") == [ready, "", nothing_coming]
   })
 }
@@ -256,7 +270,7 @@ test "a mail that stops being true while the relay dawdles is broken off and wri
     with scenarios {
   stays_true = each(true, false)
   june_town.play_among_partners(is_promised: false, () => {
-    for name in ["Birch", "Cedar"] { set_mail(signed_in(name), false) }
+    for name in ["Birch", "Cedar"] { _ = change_details(signed_in(name), wants_mail: false) }
     wait_for_date("2027-06-01 08:59")
     scenarios.listen_at("relay", 2525)
     start(["SMTP=127.0.0.1:2525"])
@@ -313,7 +327,7 @@ test "families that act as the round is made each get one mail, from before or a
       _ = tasks.map_index(2, i => if i == 0 {
         promise_to(ash, "Birch")
       } else {
-        set_mail(cedar, true)
+        _ = change_details(cedar, wants_mail: true)
       })
     })
 

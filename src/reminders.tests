@@ -4,11 +4,11 @@ import ./scenes/accounts { disable, signed_in }
 import ./scenes/deeds {
   add_child, become_partners, block, family, pass_on, promise_to, remove_first_child, replan,
 }
+import ./scenes/june_town
 import ./scenes/june_town {
-  could_use, has_it_arrived, needed_now, nothing_coming, out_of_line, plan_ends, ready,
-  with_a_match,
+  could_use, has_it_arrived, needed_now, nothing_coming, out_of_line, plan_ends, ready, reminded,
+  wait_for_date, with_a_match,
 }
-import ./scenes/june_town { reminded, wait_for_date }
 import ./scenes/shown { seen_tie, size_named, suggested_id }
 import ./sizes { SizeDetails }
 
@@ -126,7 +126,7 @@ fn places(parent: TestClient) -> List<(Text, Screen)> {
 test "a bundle provides for its own child and size, and not for a sister or the next size"
     with scenarios {
   june_town.play_among_partners(() => {
-    replan("Birch", "2027-07 3 2027-09 4 2028-09")
+    replan(signed_in("Birch"), "2027-07 3 2027-09 4 2028-09")
     _ = add_child(signed_in("Birch"), "Bea", "2027-09 4 2028-09")
     wait_for_date("2027-06-10 12:00")
     expect signed_in("Birch").send(Server.reminders.list()).map(it => (it.text, it.child)) == [
@@ -217,7 +217,7 @@ test "a plan's reminder leads to that plan, and goes once the next size is added
     expect on_home(tab) == [plan_ends, "Dee"]
     tab.click(css(".reminders a"))
     expect tab.address() == "/children/{dee}"
-    replan("Dale", "2027-01 2 2027-07 3 2028-07")
+    replan(signed_in("Dale"), "2027-01 2 2027-07 3 2028-07")
     tab.click("Home")
     expect on_home(tab) == ["Nothing is coming in size 3, needed from Jul 2027.", "Dee"]
   })

@@ -14,7 +14,7 @@ import ./partners
 import ./people
 import ./reset
 import ./scenes/accounts { joined }
-import ./scenes/deeds { add_child, details_for }
+import ./scenes/deeds { add_child, change_details, details_for }
 import ./scenes/shown { seen_bundle, seen_tie }
 
 test "only coordinators can tell what a parent's email address is" with scenarios {
@@ -78,18 +78,12 @@ test "only a family's partners can tell how to reach it, and not even an admin" 
     _ = worlds.secretly_either(
       owner: town.birch.client,
       outsiders: town.outsiders(),
-      () => change_contact(town, "555 0101"),
-      () => change_contact(town, "555 0202"),
+      () => change_details(town.ash.client, contact: "555 0101"),
+      () => change_details(town.ash.client, contact: "555 0202"),
     )
     town.pry(town.outsiders())
     stop_short_of_the_ashes(town)
   })
-}
-
-fn change_contact(town: Town, contact: Text) -> Reply {
-  saved = town.ash.client.send(Server.families.mine()) else never
-  changed = FamilyDetails { ..saved, contact }
-  town.ash.client.post_call(Server.families.update(Edit.of(saved, changed)))
 }
 
 // ## What only two families see
@@ -271,9 +265,7 @@ test "a blocked family can't tell it from the other having moved and removed the
 
 fn move_and_remove_ada(town: Town) -> Reply {
   town.ash.client.send(Server.children.remove(Seen.of(town.ada)))
-  saved = town.ash.client.send(Server.families.mine()) else never
-  moved = FamilyDetails { ..saved, area: "Hilltop" }
-  town.ash.client.post_call(Server.families.update(Edit.of(saved, moved)))
+  change_details(town.ash.client, area: "Hilltop")
 }
 
 // A refused undo mustn't say why. The Cedars are the givers here.
@@ -330,9 +322,7 @@ test "a family can't tell anything that another writes while it blocks them" wit
 // The Cedars put these words in each text that they can write.
 fn write_everywhere(town: Town, words: Text) -> Reply {
   cedar = town.cedar.client
-  saved = cedar.send(Server.families.mine()) else never
-  reworded = FamilyDetails { name: words, area: words, contact: words }
-  _ = cedar.send(Server.families.update(Edit.of(saved, reworded)))
+  _ = change_details(cedar, name: words, area: words, contact: words)
   for child in cedar.send(Server.children.mine()) {
     renamed = ChildDetails { ..child.details, name: words, taste: words }
     _ = cedar.send(Server.children.update(child.id, Edit.of(child.details, renamed)))
@@ -389,7 +379,7 @@ test "nothing private is logged or mailed" with scenarios {
   play(() => {
     (town, since) = (new_town(), checkpoint())
     (ash, birch) = (town.ash.client, town.birch.client)
-    _ = change_contact(town, "555 0101")
+    _ = change_details(town.ash.client, contact: "555 0101")
     _ = change_ada(town, ChildDetails { ..town.ada.details, name: "Adelaide", taste: "Dinosaurs" })
 
     // A day apart, so that each step is mailed.

@@ -209,7 +209,7 @@ test "an undo after the plans have drifted apart brings one piece of news, and a
   play_passed_on(_ => {
     (ash_news, birch_news) = (told(signed_in("Ash")), told(signed_in("Birch")))
     wait_for_date("2027-06-21 12:00")
-    replan("Birch", "2027-05 4 2028-09")
+    replan(signed_in("Birch"), "2027-05 4 2028-09")
     wait_for_date("2027-06-22 12:00")
     undo()
     for name in ["Ash", "Birch"] {
@@ -229,7 +229,7 @@ test "there's no time limit, and the receiver may be disabled or have dropped th
     match change {
       "years pass" => wait_for_date("2030-01-15 12:00")
       "disabled" => disable("Birch")
-      else => replan("Birch", "2027-09 3 2028-09")
+      else => replan(signed_in("Birch"), "2027-09 3 2028-09")
     }
 
     undo()
@@ -312,7 +312,7 @@ test "the giver undoes it after confirming, and passes it on again" with scenari
 
 test "both screens say so if an undone promise no longer lines up" with scenarios, test_tabs {
   play_passed_on(_ => {
-    replan("Birch", "2027-05 4 2028-09")
+    replan(signed_in("Birch"), "2027-05 4 2028-09")
     undo()
     for name in ["Ash", "Birch"] {
       expect signed_in(name).open_tab("/bundles").texts(css(".alert"))

@@ -18,7 +18,7 @@ import ./people
 import ./promises { Offer }
 import ./reminders
 import ./scenes/accounts { id_of, signed_in }
-import ./scenes/deeds { add_child, change_plan, family, month_in, rename }
+import ./scenes/deeds { add_child, change_details, family, month_in, replan }
 import ./scenes/inbox { mailed_reminders }
 import ./scenes/shown { size_named }
 
@@ -131,7 +131,7 @@ fn new_walk(seed: u32) -> Walk {
     model: Model { today: calendar.month_at(Clock.now()) },
     clients,
     admin,
-    ids: Map.of(Who.all, who => (who, id_of(admin, who.name))),
+    ids: Map.of(Who.all, who => (who, id_of(who.name, staff: admin))),
     dice: random.new(seed),
   }
 
@@ -243,7 +243,7 @@ fn Walk.present(self) -> List<Who> { Who.all.filter(who => not @model.away.has(w
 
 fn Walk.set_plan(edit self, us: Who, plan: Str) {
   id = @model.kids.get(us)?.id else add_child(@clients[us], "{us.name}-kid", plan)
-  change_plan(@clients[us], id, plan)
+  replan(@clients[us], plan)
   words = plan.words().list()
   wears = List.filled_by(words.size / 2, i => Wear {
     size_id: words[2 * i + 1],
@@ -257,7 +257,7 @@ fn Walk.set_plan(edit self, us: Who, plan: Str) {
 // There are few to choose from, so a name often comes back.
 fn Walk.change_name(edit self, us: Who) {
   name: Text = "{us.name}{["", "-hill", "-wood"][@dice.below(3)]}"
-  rename(@clients[us], name)
+  _ = change_details(@clients[us], name: name)
   @model.new_names[us] = name
 }
 

@@ -32,17 +32,18 @@ pub fn invited(name: Str, role: Role = :parent) -> (TestClient, Text) {
   (admin, since) = (signed_in("admin"), checkpoint())
   admin.send(Server.people.invite(name, "{name}@example.com", role))
   anonymous().send(Server.reset.set_password(mailed_code(name, since), "a-password"))
-  (signed_in(name), id_of(admin, name))
+  (signed_in(name), id_of(name, staff: admin))
 }
 
-pub fn id_of(staff: TestClient, name: Str) -> Text {
-  everyone = staff.send(Server.people.list())
+// An account's id, which is its family's too. The admin looks it up, unless `staff` is given.
+pub fn id_of(name: Str, staff: TestClient? = none) -> Text {
+  everyone = (staff else signed_in("admin")).send(Server.people.list())
   copy (everyone.first_where(it => it.email == "{name}@example.com") else panic("not listed")).id
 }
 
 pub fn disable(name: Str, is_disabled: Bool = true) {
   admin = signed_in("admin")
-  admin.send(Server.people.set_disabled(id_of(admin, name), is_disabled))
+  admin.send(Server.people.set_disabled(id_of(name, staff: admin), is_disabled))
 }
 
 // ## Through the page

@@ -1,7 +1,7 @@
 // What a parent does, as the page would send it.
 import calls { Edit, Seen }
 import time
-import server/scenarios { TestClient }
+import server/scenarios { Reply, TestClient }
 import ../../share/calendar
 import ../../share/plans { Plan, Step }
 import ../blocks
@@ -30,18 +30,25 @@ pub fn family(name: Str) -> TestClient {
   parent
 }
 
-pub fn rename(parent: TestClient, name: Str) {
+// Changes just the details that are given. It returns the reply, for `two_worlds`.
+pub fn change_details(
+  parent: TestClient,
+  name: Text? = none,
+  area: Text? = none,
+  contact: Text? = none,
+  wants_mail: Bool? = none,
+) -> Reply {
   saved = parent.send(Server.families.mine()) else panic("no family")
-  _ = parent.send(Server.families.update(Edit.of(saved, FamilyDetails { ..saved, name })))
-}
+  changed = FamilyDetails {
+    name: name else saved.name,
+    area: area else saved.area,
+    contact: contact else saved.contact,
+    wants_mail: wants_mail else saved.wants_mail,
+  }
 
-pub fn change_details(parent: TestClient, changed: fn(FamilyDetails) -> FamilyDetails) {
-  saved = parent.send(Server.families.mine()) else panic("no family")
-  _ = parent.send(Server.families.update(Edit.of(saved, changed(saved))))
-}
-
-pub fn set_mail(parent: TestClient, wants_mail: Bool) {
-  change_details(parent, it => FamilyDetails { ..it, wants_mail })
+  reply = parent.post_call(Server.families.update(Edit.of(saved, changed)))
+  expect reply.status() == 200
+  reply
 }
 
 // ## Their children
@@ -66,17 +73,11 @@ pub fn add_child(parent: TestClient, name: Str, written: Str) -> Text {
   parent.send(Server.children.add(details_for(parent, name, written)))
 }
 
-pub fn change_plan(parent: TestClient, id: Str, written: Str) {
-  saved = parent.send(Server.children.one(id)).details
-  _ = parent.send(
-    Server.children.update(id, Edit.of(saved, details_for(parent, saved.name, written)))
-  )
-}
-
 // Changes the plan of the family's first child.
-pub fn replan(name: Str, plan: Str) {
-  parent = signed_in(name)
-  change_plan(parent, parent.send(Server.children.mine())[0].id, plan)
+pub fn replan(parent: TestClient, written: Str) {
+  child = parent.send(Server.children.mine())[0]
+  changed = details_for(parent, child.details.name, written)
+  _ = parent.send(Server.children.update(child.id, Edit.of(child.details, changed)))
 }
 
 pub fn remove_first_child(parent: TestClient) {
@@ -87,7 +88,7 @@ pub fn remove_first_child(parent: TestClient) {
 
 // What a family is told when it asks, or "" if the request is sent.
 pub fn asking(parent: TestClient, name: Str) -> Text {
-  parent.send(Server.partners.ask(id_of(signed_in("admin"), name), "")) catch e { return e.message }
+  parent.send(Server.partners.ask(id_of(name), "")) catch e { return e.message }
   ""
 }
 
