@@ -3,14 +3,15 @@ import server/access_test { Customer }
 import server/scenarios { TestClient }
 import ./account
 import ./blocks
-import ./bundles
 import ./families { FamilyDetails }
 import ./main { play_with_sizes }
-import ./partners
 import ./people
 import ./scenes/accounts { invited, joined, signed_in }
-import ./scenes/deeds { add_child, become_partners, family, promise_to }
-import ./scenes/shown { seen_bundle, seen_tie, size_named, suggested_id }
+import ./scenes/deeds {
+  add_child, ask, become_partners, call_off, end_with, family, pass_on, promise_to, receive,
+  take_back, undo,
+}
+import ./scenes/shown { size_named, suggested_id }
 import ./sizes { SizeDetails }
 
 // This fails if a user can see or change what's another's, or use what's only for coordinators. It
@@ -76,26 +77,26 @@ fn circle_of_families(name: Str) -> List<TestClient> {
   _ = add_child(family("{name}-stranger"), "{name} minor", "{year + 1}-01 4 {year + 1}-06")
   asker = family("{name}-asker")
   _ = add_child(asker, "{name} minimus", "{year + 1}-06 5 {year + 1}-12")
-  asker.send(Server.partners.ask(suggested_id(asker, name), "May we, {name}?"))
+  ask(asker, name, message: "May we, {name}?")
   pest = family("{name}-pest")
   _ = add_child(pest, "{name} pestling", "{year + 1}-01 4 {year + 1}-06")
   pest_id = suggested_id(older, "{name}-pest")
   become_partners(pest, older)
-  older.send(Server.partners.end(seen_tie(older, "{name}-pest")))
+  end_with(older, "{name}-pest")
   older.send(Server.blocks.block(pest_id))
   older.send(Server.blocks.lift(pest_id))
   older.send(Server.blocks.block(pest_id))
 
-  older.send(Server.partners.ask(suggested_id(older, younger_name), "Hello from {name}"))
-  older.send(Server.partners.take_back(seen_tie(older, younger_name)))
+  ask(older, younger_name, message: "Hello from {name}")
+  take_back(older, younger_name)
   become_partners(younger, older)
   promise_to(older, younger_name)
-  younger.send(Server.bundles.call_off(seen_bundle(younger)))
+  call_off(younger)
   promise_to(older, younger_name)
-  older.send(Server.bundles.pass_on(seen_bundle(older), "Boots from {name}"))
-  older.send(Server.bundles.undo(seen_bundle(older)))
-  older.send(Server.bundles.pass_on(seen_bundle(older), "Coats from {name}"))
-  younger.send(Server.bundles.receive(seen_bundle(younger), "Thanks, {name}"))
+  pass_on(older, note: "Boots from {name}")
+  undo(older)
+  pass_on(older, note: "Coats from {name}")
+  receive(younger, thanks: "Thanks, {name}")
 
   // This child matches nobody, and gives the family reminders.
   _ = add_child(older, "{name} infant", "2027-04 3 2027-06")

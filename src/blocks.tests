@@ -11,7 +11,8 @@ import ./promises
 import ./rows { Bundle }
 import ./scenes/accounts { id_of, signed_in }
 import ./scenes/deeds {
-  asking, become_partners, change_details, clear_news, no_match, promise_to, told_no,
+  answer, asking, become_partners, change_details, clear_news, no_match, pass_on, promise_to,
+  receive, take_back, told_no,
 }
 import ./scenes/inbox { mailed }
 import ./scenes/june_town
@@ -28,7 +29,7 @@ fn matched(parent: TestClient) -> List<Text> { suggested(parent).map(it => it.na
 
 fn ask_and_take_back(parent: TestClient, name: Str) {
   expect asking(parent, name) == ""
-  parent.send(Server.partners.take_back(seen_tie(parent, name)))
+  take_back(parent, name)
 }
 
 test "a stranger who is blocked doesn't match and can't ask, until it's lifted" with scenarios {
@@ -112,12 +113,12 @@ test "a bundle that was passed on outlasts a block, and its arrival sends no new
     (ash, birch, _) = march_town.three_strangers()
     become_partners(ash, birch)
     promise_to(ash, "Birch")
-    ash.send(Server.bundles.pass_on(seen_bundle(ash), ""))
+    pass_on(ash)
     clear_news(ash)
     ash.send(Server.blocks.block(id_of("Birch")))
     wait(25h)
     since = checkpoint()
-    birch.send(Server.bundles.receive(seen_bundle(birch), ""))
+    receive(birch)
     (given, got) = (newest_bundle(ash), newest_bundle(birch))
     expect given.handover.stage is :arrived and got.handover.stage is :arrived
     expect (given.contact, given.giver, given.receiver) == (none, some("Ada"), none)
@@ -131,7 +132,7 @@ test "a family can't block one whose name it isn't shown" with scenarios {
   play_with_sizes(() => {
     (ash, birch, _) = march_town.three_strangers()
     expect asking(birch, "Ash") == ""
-    ash.send(Server.partners.answer(seen_tie(ash, "Birch"), false))
+    answer(ash, "Birch", false)
     clear_news(birch)
     for other in [id_of("Ash"), id_of("Birch"), id_of("Cedar"), id_of("admin"), "nobody"] {
       expect birch.send(Server.blocks.block(other)) fails e and e.kind is :not_found
@@ -212,7 +213,7 @@ test "the blocker sees a family's name as it was at the block, until it's lifted
 fn leave_on_porch(ash: TestClient, birch: TestClient) {
   become_partners(ash, birch)
   promise_to(ash, "Birch")
-  ash.send(Server.bundles.pass_on(seen_bundle(ash), "On your porch"))
+  pass_on(ash, note: "On your porch")
 }
 
 fn words_on_bundle(parent: TestClient) -> List<Text> {
@@ -250,7 +251,7 @@ test "a thank-you is kept from the blocker even if the clock was set back" with 
     leave_on_porch(ash, birch)
     ash.send(Server.blocks.block(id_of("Birch")))
     scenarios.move_clock(0s - each(30s, 1h))
-    birch.send(Server.bundles.receive(seen_bundle(birch), "See you soon"))
+    receive(birch, thanks: "See you soon")
     expect words_on_bundle(ash) == ["arrived", "Birch", "On your porch", ""]
   })
 }
@@ -298,7 +299,7 @@ test "a blocked family's new words show on its own screens, and not on the block
     leave_on_porch(ash, birch)
     ash.send(Server.blocks.block(id_of("Birch")))
     _ = change_details(birch, name: "Look out")
-    birch.send(Server.bundles.receive(seen_bundle(birch), "See you soon"))
+    receive(birch, thanks: "See you soon")
     (blocker, writer) = (ash.open_tab("/"), birch.open_tab("/"))
     expect blocker.texts(css(".news a")) == ["The Birch family said yes, and you're now partners."]
     expect blocker.texts(css(".moves li")) == ["Size 4 went to the Birch family"]
@@ -363,7 +364,7 @@ test "taking a request back doesn't fend off a block that's being confirmed"
     expect asking(cedar, "Ash") == ""
     tab = ash.open_tab("/partners")
     tab.click("Block the Cedar family")
-    cedar.send(Server.partners.take_back(seen_tie(cedar, "Ash")))
+    take_back(cedar, "Ash")
     expect becomes_true(15s, () => tab.count(css(".family")) == 0)
     tab.click("Block them")
     expect blocked(ash) == ["Cedar"]

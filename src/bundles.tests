@@ -2,12 +2,13 @@ import tasks
 import test_tabs { css }
 import server/scenarios { becomes_true, wait }
 import ./main { play_with_sizes }
-import ./partners
 import ./scenes/accounts { signed_in }
-import ./scenes/deeds { add_child, become_partners, family, promise_to, remove_first_child, replan }
+import ./scenes/deeds {
+  add_child, ask, become_partners, end_with, family, promise_to, remove_first_child, replan,
+}
 import ./scenes/june_town
 import ./scenes/march_town
-import ./scenes/shown { newest_bundle, offer_to, seen_bundle, seen_tie, size_named, suggested_id }
+import ./scenes/shown { newest_bundle, offer_to, seen_bundle, size_named }
 import ./sizes
 
 test "each step is for one family, and they go in order" with scenarios {
@@ -89,7 +90,7 @@ test "a bundle that was passed on outlasts the partnership, and its size stays t
     to_cedar = offer_to(ash, "Cedar")
     promise_to(ash, "Birch")
     ash.send(Server.bundles.pass_on(seen_bundle(ash), ""))
-    birch.send(Server.partners.end(seen_tie(birch, "Ash")))
+    end_with(birch, "Ash")
     kept = newest_bundle(ash)
     expect kept.other_family == "Birch"
       and kept.receiver is none
@@ -322,7 +323,7 @@ test "the home screen counts what's waiting, and says where each size goes"
       march_town.younger_family("Fir", "Fay"),
       march_town.younger_family("Gum", "Gil"),
     )
-    elm.send(Server.partners.ask(suggested_id(elm, "Ash"), ""))
+    ask(elm, "Ash")
     tab = ash.open_tab("/")
     expect tab.texts(css(".next-step"))
       == ["1 request to answer", "1 size you could promise", "2 families you could ask"]

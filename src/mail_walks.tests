@@ -2,14 +2,14 @@
 // have to be sent just the mail that a plain model of NOTES.md is, at the times that it is.
 import random
 import server/scenarios { Checkpoint, TestClient, checkpoint, kill, start, wait }
-import ./bundles
 import ./main { play_with_sizes }
-import ./partners
 import ./scenes/accounts { disable, signed_in }
-import ./scenes/deeds { add_child, become_partners, change_details, clear_news, family, promise_to }
+import ./scenes/deeds {
+  add_child, ask, become_partners, call_off, change_details, clear_news, family, promise_to,
+  take_back,
+}
 import ./scenes/inbox { mailed }
 import ./scenes/march_town
-import ./scenes/shown { seen_bundle, seen_tie, suggested_id }
 
 // ## The model
 
@@ -120,18 +120,18 @@ fn Walk.promise_or_call_off(edit self) -> Text {
     return "The Ash family promised you size 4."
   }
 
-  @ash.send(Server.bundles.call_off(seen_bundle(@ash)))
+  call_off(@ash)
   "The Ash family called off the promise of size 4."
 }
 
 fn Walk.ask_or_take_back(edit self) -> Text {
   @has_asked = not @has_asked
   if @has_asked {
-    @elm.send(Server.partners.ask(suggested_id(@elm, "Birch"), ""))
+    ask(@elm, "Birch")
     return "A family asked to be your partners."
   }
 
-  @elm.send(Server.partners.take_back(seen_tie(@elm, "Birch")))
+  take_back(@elm, "Birch")
   "A family took back their request to be partners."
 }
 

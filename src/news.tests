@@ -1,20 +1,20 @@
 import test_tabs { css }
 import server/scenarios
-import ./bundles
 import ./main { play_with_sizes }
-import ./partners
-import ./scenes/deeds { pester, promise_to, replan }
+import ./scenes/deeds {
+  answer, ask, call_off, end_with, pass_on, pester, promise_to, receive, replan, take_back,
+}
 import ./scenes/march_town
-import ./scenes/shown { seen_bundle, seen_tie, suggested_id, told }
+import ./scenes/shown { told }
 
 test "each family hears of the other's part in a bundle, and nobody else does" with scenarios {
   play_with_sizes(() => {
     (ash, birch, cedar) = march_town.three_partners()
     promise_to(ash, "Birch")
-    birch.send(Server.bundles.call_off(seen_bundle(birch)))
+    call_off(birch)
     promise_to(ash, "Birch")
-    ash.send(Server.bundles.pass_on(seen_bundle(ash), ""))
-    birch.send(Server.bundles.receive(seen_bundle(birch), ""))
+    pass_on(ash)
+    receive(birch)
     expect told(ash) == [
       "The Birch family asked to be your partners.",
       "The Cedar family said yes, and you're now partners.",
@@ -32,7 +32,7 @@ test "a family hears once that a promise has slipped, and again when it goes" wi
     (ash, birch, _) = march_town.three_partners()
     promise_to(ash, "Birch")
     for until in ["2027-04", "2027-10", "2027-11"] { replan(ash, "2026-09 4 {until}") }
-    ash.send(Server.partners.end(seen_tie(ash, "Birch")))
+    end_with(ash, "Birch")
     expect told(birch)[2..] == [
       "The Ash family changed a child's plan, and the promise of size 4 no longer lines up.",
       "The Ash family called off the promise of size 4.",
@@ -45,12 +45,12 @@ test "only the newest 30 from a family are kept" with scenarios {
   play_with_sizes(() => {
     (ash, birch) = (march_town.ash_family(), march_town.younger_family("Birch", "Ben"))
     for _ in 0..15 {
-      ash.send(Server.partners.ask(suggested_id(ash, "Birch"), ""))
-      ash.send(Server.partners.take_back(seen_tie(ash, "Birch")))
+      ask(ash, "Birch")
+      take_back(ash, "Birch")
     }
 
-    birch.send(Server.partners.ask(suggested_id(birch, "Ash"), ""))
-    ash.send(Server.partners.answer(seen_tie(ash, "Birch"), false))
+    ask(birch, "Ash")
+    answer(ash, "Birch", false)
     heard = told(birch)
     expect heard.size == 30 and heard[0] == "The Ash family took back their request to be partners."
     expect heard[29] == "The Ash family can't be your partners just now."
@@ -61,7 +61,7 @@ test "a stranger can't push out the news that a promise was called off" with sce
   play_with_sizes(() => {
     (ash, birch, _) = march_town.three_partners()
     promise_to(ash, "Birch")
-    birch.send(Server.bundles.call_off(seen_bundle(birch)))
+    call_off(birch)
     before = told(ash)
     expect before.last() == "The Birch family called off the promise of size 4."
     elm = march_town.younger_family("Elm", "Eve")

@@ -9,7 +9,9 @@ import ./main { play_with_sizes }
 import ./partners
 import ./promises
 import ./scenes/accounts { disable, signed_in }
-import ./scenes/deeds { become_partners, change_details, clear_news, pester, promise_to }
+import ./scenes/deeds {
+  ask, become_partners, call_off, change_details, clear_news, pester, promise_to, take_back,
+}
 import ./scenes/inbox { mailed }
 import ./scenes/march_town
 import ./scenes/shown { offer_to, seen_bundle, seen_tie, size_named, suggested_id, told }
@@ -25,14 +27,14 @@ test "news is mailed, but not for each of a flurry of changes" with scenarios {
     (ash, _) = (march_town.ash_family(), march_town.younger_family("Birch", "Ben"))
     (birch_id, since) = (suggested_id(ash, "Birch"), checkpoint())
     ash.send(Server.partners.ask(birch_id, ""))
-    ash.send(Server.partners.take_back(seen_tie(ash, "Birch")))
+    take_back(ash, "Birch")
     ash.send(Server.partners.ask(birch_id, ""))
     expect mail_count("Birch", since) == 1 and mail_count("Ash", since) == 0
     letter = last_as_reply(since.outgoing_calls("MAIL Birch@example.com"))
     expect letter.contains("A family asked to be your partners.")
 
     wait(24h)
-    ash.send(Server.partners.take_back(seen_tie(ash, "Birch")))
+    take_back(ash, "Birch")
     expect mail_count("Birch", since) == 2
   })
 }
@@ -57,7 +59,7 @@ test "a family can turn the mail off" with scenarios, test_tabs {
     tab.click("Email me news and monthly reminders")
     tab.click("Save")
     since = checkpoint()
-    ash.send(Server.partners.ask(suggested_id(ash, "Birch"), ""))
+    ask(ash, "Birch")
     expect mail_count("Birch", since) == 0 and birch.send(Server.news.list()).size == 1
   })
 }
@@ -87,7 +89,7 @@ test "news that's held back is mailed when the 24 hours end, even after a restar
   play_with_sizes(() => {
     (ash, _, since, nine) = yes_and_a_promise()
     wait_until(nine + 1h)
-    ash.send(Server.bundles.call_off(seen_bundle(ash)))
+    call_off(ash)
     wait_until(nine + 3h)
     if restarts {
       kill()
@@ -115,7 +117,7 @@ test "news that's cleared isn't mailed, and clearing it doesn't end the 24 hours
     wait_until(nine + 30m)
     clear_news(birch)
     wait_until(nine + 1h)
-    ash.send(Server.bundles.call_off(seen_bundle(ash)))
+    call_off(ash)
     wait_until(nine + 24h - 10s)
     expect mailed("Birch", since) == [said_yes]
     wait_until(nine + 24h + 9m)
@@ -129,7 +131,7 @@ test "there's no later mail once the news is cleared, mail is off or the family 
   play_with_sizes(() => {
     (ash, birch, since, nine) = yes_and_a_promise()
     wait_until(nine + 1h)
-    ash.send(Server.bundles.call_off(seen_bundle(ash)))
+    call_off(ash)
     wait_until(nine + 2h)
     match reason {
       "cleared" => clear_news(birch)
@@ -156,7 +158,7 @@ test "if the relay is down for days, no mail is lost, and they still come 24 hou
     become_partners(birch, ash)
     promise_to(ash, "Birch")
     wait(25h)
-    ash.send(Server.bundles.call_off(seen_bundle(ash)))
+    call_off(ash)
     wait(100h)
     set_peer("smtp", :ok)
     since = checkpoint()
@@ -174,7 +176,7 @@ test "news that comes just as the held news is mailed is neither lost nor mailed
     wait_until(nine + 24h - 1s)
     set_peer("smtp", :slow(3s))
     wait(each(0s, 2s))
-    ash.send(Server.bundles.call_off(seen_bundle(ash)))
+    call_off(ash)
     wait(49h)
     expect mailed("Birch", since).join("\n") == "{said_yes}\n{promised}\n{called_off}"
   })
@@ -230,10 +232,10 @@ test "mail about a request names nobody, though the news in the app does" with s
   play_with_sizes(() => {
     (ash, birch, cedar) = march_town.three_strangers()
     since = checkpoint()
-    birch.send(Server.partners.ask(suggested_id(birch, "Ash"), ""))
+    ask(birch, "Ash")
     expect mailed("Ash", since) == ["A family asked to be your partners."]
     wait(5m)
-    cedar.send(Server.partners.ask(suggested_id(cedar, "Ash"), ""))
+    ask(cedar, "Ash")
     expect mailed("Ash", since)[1..] == ["A family asked to be your partners."]
     expect told(ash) == [
       "The Birch family asked to be your partners.",
@@ -241,7 +243,7 @@ test "mail about a request names nobody, though the news in the app does" with s
     ]
 
     wait(25h)
-    cedar.send(Server.partners.take_back(seen_tie(cedar, "Ash")))
+    take_back(cedar, "Ash")
     expect mailed("Ash", since)[2..] == ["A family took back their request to be partners."]
     for name in ["Birch", "Cedar"] { expect since.places_reached(name).is_empty() }
   })

@@ -12,20 +12,25 @@ import ./people
 import ./promises { Offer }
 import ./reminders
 import ./scenes/accounts { id_of, invited }
-import ./scenes/deeds { add_child, family }
-import ./scenes/shown { connection, seen_bundle, seen_tie, suggested_id }
+import ./scenes/deeds {
+  add_child, answer, ask, become_partners, block, call_off, end_with, family, lift, pass_on,
+  promise_to, receive, take_back, undo,
+}
+import ./scenes/shown { family_name, suggested_id }
 import ./sizes
 
-pub data Household { client: TestClient, name: Text, id: Text }
-
 // The Ashes and the Birches have the secrets, and Ada Ash's size 6 suits Ben Birch. The Cedars and
-// the Elms match with both families. `ada` is as she was entered, for an outsider to guess with.
+// the Elms match with both families. Sizes go by age here, unlike those of the towns in scenes/.
+// `ada` is as she was entered, for an outsider to guess with.
 pub data Town {
-  ash: Household,
-  birch: Household,
-  cedar: Household,
-  elm: Household,
+  ash: TestClient,
+  birch: TestClient,
+  cedar: TestClient,
+  elm: TestClient,
   admin: TestClient,
+  ash_id: Text,
+  birch_id: Text,
+  cedar_id: Text,
   ada: OwnChild,
 }
 
@@ -45,57 +50,20 @@ pub fn new_town() -> Town {
   }
 
   Town {
-    ash: Household { client: ash, name: "Ash", id: suggested_id(birch, "Ash") },
-    birch: Household { client: birch, name: "Birch", id: suggested_id(ash, "Birch") },
-    cedar: Household { client: cedar, name: "Cedar", id: suggested_id(ash, "Cedar") },
-    elm: Household { client: elm, name: "Elm", id: suggested_id(ash, "Elm") },
+    ash,
+    birch,
+    cedar,
+    elm,
     admin,
+    ash_id: suggested_id(birch, "Ash"),
+    birch_id: suggested_id(ash, "Birch"),
+    cedar_id: suggested_id(ash, "Cedar"),
     ada: ash.send(Server.children.one(ada_id)),
   }
 }
 
 // Everyone who is signed in, apart from the Ashes and the Birches.
-pub fn Town.outsiders(self) -> List<TestClient> { [@cedar.client, @elm.client, @admin] }
-
-pub fn Household.ask(self, other: Household) { @client.send(Server.partners.ask(other.id, "")) }
-
-pub fn Household.take_back(self, other: Household) {
-  @client.send(Server.partners.take_back(seen_tie(@client, other.name)))
-}
-
-pub fn Household.answer(self, other: Household, is_yes: Bool) {
-  @client.send(Server.partners.answer(seen_tie(@client, other.name), is_yes))
-}
-
-pub fn Household.end(self, other: Household) {
-  @client.send(Server.partners.end(seen_tie(@client, other.name)))
-}
-
-pub fn Household.block(self, other: Household) { @client.send(Server.blocks.block(other.id)) }
-
-pub fn Household.lift(self, other: Household) { @client.send(Server.blocks.lift(other.id)) }
-
-pub fn Household.team_up(self, other: Household) {
-  @ask(other)
-  other.answer(self, true)
-}
-
-// Promises the first size that's still free.
-pub fn Household.promise(self, other: Household) {
-  pair = connection(@client, other.name).family.matches.first_where(it => it.stage is none)
-    else panic("nothing to promise")
-  @client.send(Server.promises.promise(Seen.of(Offer {
-    child_id: pair.giver.id,
-    size_id: pair.size_id,
-    receiver_child_id: pair.receiver.id,
-    outgrown: pair.giver.until,
-    needed: pair.receiver.from,
-  })))
-}
-
-pub fn Household.pass_on(self) {
-  @client.send(Server.bundles.pass_on(seen_bundle(@client), ""))
-}
+pub fn Town.outsiders(self) -> List<TestClient> { [@cedar, @elm, @admin] }
 
 // two_worlds only calls the queries when the scene ends, which would miss the stages on the way.
 fn look_around(outsider: TestClient) {
@@ -110,42 +78,44 @@ fn look_around(outsider: TestClient) {
 
 // The Cedars go through a block and each kind of request with this family, and are left waiting for
 // an answer. They write no messages, so that there's room for somebody else's.
-pub fn Town.trade_requests(self, insider: Household) {
-  look_around(@cedar.client)
-  @cedar.ask(insider)
-  look_around(@cedar.client)
-  @cedar.take_back(insider)
-  @cedar.block(insider)
-  look_around(@cedar.client)
-  @cedar.lift(insider)
-  insider.ask(@cedar)
-  look_around(@cedar.client)
-  @cedar.answer(insider, false)
-  look_around(@cedar.client)
-  @cedar.ask(insider)
-  look_around(@cedar.client)
+pub fn Town.trade_requests(self, insider: TestClient) {
+  name = family_name(insider)
+  look_around(@cedar)
+  ask(@cedar, name)
+  look_around(@cedar)
+  take_back(@cedar, name)
+  block(@cedar, name)
+  look_around(@cedar)
+  lift(@cedar, name)
+  ask(insider, "Cedar")
+  look_around(@cedar)
+  answer(@cedar, name, false)
+  look_around(@cedar)
+  ask(@cedar, name)
+  look_around(@cedar)
 }
 
 // The family says yes, a bundle goes through each stage, and the Cedars end it and start again.
-pub fn Town.trade_bundles(self, insider: Household) {
-  (giver, receiver) = if insider.name == "Ash" { (insider, @cedar) } else { (@cedar, insider) }
-  insider.answer(@cedar, true)
-  look_around(@cedar.client)
-  giver.promise(receiver)
-  look_around(@cedar.client)
-  @cedar.client.send(Server.bundles.call_off(seen_bundle(@cedar.client)))
-  giver.promise(receiver)
-  giver.pass_on()
-  look_around(@cedar.client)
-  giver.client.send(Server.bundles.undo(seen_bundle(giver.client)))
-  look_around(@cedar.client)
-  giver.pass_on()
-  receiver.client.send(Server.bundles.receive(seen_bundle(receiver.client), ""))
-  @cedar.end(insider)
-  look_around(@cedar.client)
-  @cedar.ask(insider)
-  @cedar.take_back(insider)
-  @cedar.team_up(insider)
+pub fn Town.trade_bundles(self, insider: TestClient) {
+  name = family_name(insider)
+  (giver, receiver) = if name == "Ash" { (insider, @cedar) } else { (@cedar, insider) }
+  answer(insider, "Cedar", true)
+  look_around(@cedar)
+  promise_to(giver, family_name(receiver))
+  look_around(@cedar)
+  call_off(@cedar)
+  promise_to(giver, family_name(receiver))
+  pass_on(giver)
+  look_around(@cedar)
+  undo(giver)
+  look_around(@cedar)
+  pass_on(giver)
+  receive(receiver)
+  end_with(@cedar, name)
+  look_around(@cedar)
+  ask(@cedar, name)
+  take_back(@cedar, name)
+  become_partners(@cedar, insider)
 }
 
 // The Cedars deal with both families in every way, and end up as the partners of both.
@@ -166,9 +136,9 @@ pub fn Town.pry(self, outsiders: [TestClient]) {
 }
 
 fn Town.pry_at_link(self, outsider: TestClient) {
-  for (ours, theirs) in [(copy @ash, copy @birch), (copy @birch, copy @ash)] {
-    for link in ours.client.send(Server.partners.list()) {
-      if link.family.id != theirs.id { continue }
+  for (ours, their_id) in [(copy @ash, copy @birch_id), (copy @birch, copy @ash_id)] {
+    for link in ours.send(Server.partners.list()) {
+      if link.family.id != their_id { continue }
       _ = outsider.post_call(Server.partners.take_back(Seen.of(link.tie)))
       _ = outsider.post_call(Server.partners.answer(Seen.of(link.tie), true))
       _ = outsider.post_call(Server.partners.end(Seen.of(link.tie)))
@@ -177,7 +147,7 @@ fn Town.pry_at_link(self, outsider: TestClient) {
 }
 
 fn Town.pry_at_bundles(self, outsider: TestClient) {
-  for bundle in @ash.client.send(Server.bundles.list()) {
+  for bundle in @ash.send(Server.bundles.list()) {
     if bundle.other_family != "Birch" { continue }
     _ = outsider.post_call(Server.bundles.pass_on(Seen.of(bundle.handover), ""))
     _ = outsider.post_call(Server.bundles.undo(Seen.of(bundle.handover)))

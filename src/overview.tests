@@ -1,15 +1,15 @@
 import test_tabs { BrowserTab, css }
 import server/scenarios { anonymous }
-import ./bundles
 import ./children
 import ./main { play, play_with_sizes }
 import ./people
 import ./scenes/accounts { disable, id_of, invited, signed_in }
-import ./scenes/deeds { add_child, become_partners, block, family, pass_on, promise_to, replan }
+import ./scenes/deeds {
+  add_child, ask, become_partners, block, end_with, family, pass_on, promise_to, replan,
+}
 import ./scenes/june_town
 import ./scenes/june_town { wait_for_date }
 import ./scenes/march_town
-import ./scenes/shown { seen_bundle, seen_tie, suggested_id }
 
 fn unpartnered() -> List<(Text, Reason)> {
   signed_in("admin").send(Server.overview.children()).unpartnered.map(it => (it.name, it.reason))
@@ -24,7 +24,7 @@ test "a coordinator sees who has no partner and why, with the most urgent first"
   play_with_sizes(() => {
     (ash, birch, cedar) = march_town.three_strangers()
     become_partners(ash, birch)
-    cedar.send(Server.partners.ask(suggested_id(cedar, "Ash"), ""))
+    ask(cedar, "Ash")
     _ = add_child(birch, "Bea", "2026-09 5 2027-05 6 2028-05")
     _ = add_child(family("Elm"), "Eve", "2027-12 4 2028-06")
     _ = add_child(family("Fir"), "Fay", "2024-01 3 2024-09")
@@ -62,7 +62,7 @@ test "only the bundles that have been passed on are counted" with scenarios {
     ((ash, _, _), admin) = (march_town.three_partners(), signed_in("admin"))
     promise_to(ash, "Birch")
     expect admin.send(Server.overview.children()).passed_on == 0
-    ash.send(Server.bundles.pass_on(seen_bundle(ash), ""))
+    pass_on(ash)
     expect admin.send(Server.overview.children()).passed_on == 1
   })
 }
@@ -71,7 +71,7 @@ test "a family that has said no isn't counted as a match" with scenarios {
   play_with_sizes(() => {
     (ash, birch) = (march_town.ash_family(), march_town.younger_family("Birch", "Ben"))
     become_partners(ash, birch)
-    ash.send(Server.partners.end(seen_tie(ash, "Birch")))
+    end_with(ash, "Birch")
     expect unpartnered() == [("Ada", :no_next_size), ("Ben", :no_match)]
   })
 }
@@ -116,7 +116,7 @@ test "a coordinator sees who needs clothes, and not who owes them" with scenario
     ada = signed_in("Ash").send(Server.children.mine())[0].id
     expect not ["Ash", "Ada", ada].any(secret => reply.body.contains(secret))
 
-    pass_on("Ash")
+    pass_on(signed_in("Ash"))
     expect needs() == [("Cal", :nothing_coming)]
     disable("Cedar")
     expect needs().is_empty()
@@ -146,7 +146,7 @@ test "a block doesn't limit a coordinator's lists" with scenarios {
   june_town.play_among_partners(() => {
     admin = signed_in("admin")
     admin.send(Server.people.set_role(id_of("Ash", staff: admin), :coordinator))
-    block("Birch", "Ash")
+    block(signed_in("Birch"), "Ash")
     wait_for_date("2027-06-10 12:00")
     ash = signed_in("Ash")
     expect ash.send(Server.overview.clothes_needed()).map(it => it.name) == ["Ben", "Cal"]

@@ -7,11 +7,13 @@ import ./people
 import ./promises
 import ./reset
 import ./scenes/accounts { disable, id_of, invited, signed_in }
-import ./scenes/deeds { asking, become_partners, no_match, promise_to, told_no }
+import ./scenes/deeds {
+  answer, ask, asking, become_partners, end_with, no_match, promise_to, told_no,
+}
 import ./scenes/inbox { mailed_code }
 import ./scenes/june_town
 import ./scenes/march_town
-import ./scenes/shown { offer_to, seen_tie, suggested, suggested_id }
+import ./scenes/shown { offer_to, suggested, suggested_id }
 
 test "an admin invites a coordinator, demotes them, and disables them" with scenarios, test_tabs {
   play(() => {
@@ -55,13 +57,12 @@ test "an admin can disable another, even the first, but not themselves" with sce
 test "a disabled family isn't matched or accepted until it's enabled again" with scenarios {
   play_with_sizes(() => {
     (ash, birch, _) = march_town.three_strangers()
-    birch.send(Server.partners.ask(suggested_id(birch, "Ash"), ""))
+    ask(birch, "Ash")
     cedar_id = suggested_id(ash, "Cedar")
     for name in ["Birch", "Cedar"] { disable(name) }
     expect suggested(ash).is_empty()
     expect ash.send(Server.partners.ask(cedar_id, "")) fails e and e.message == no_match
-    expect ash.send(Server.partners.answer(seen_tie(ash, "Birch"), true)) fails e
-      and e.message.contains("has been closed")
+    expect answer(ash, "Birch", true) fails e and e.message.contains("has been closed")
     disable("Cedar", is_disabled: false)
     expect suggested(ash).map(other => other.name) == ["Cedar"]
   })
@@ -94,10 +95,10 @@ test "to a stranger, or after a no, a disabled family only seems not to match"
   june_town.play_among_strangers((ash, birch, cedar) => {
     if is_ours_to_refuse {
       expect asking(cedar, "Ash") == ""
-      ash.send(Server.partners.answer(seen_tie(ash, "Cedar"), false))
+      answer(ash, "Cedar", false)
     } else {
       expect asking(ash, "Cedar") == ""
-      cedar.send(Server.partners.answer(seen_tie(cedar, "Ash"), false))
+      answer(cedar, "Ash", false)
     }
 
     disable("Cedar")
@@ -117,11 +118,10 @@ test "a family is told of a closed account only while they're partners or a requ
     tab = ash.open_tab("/partners")
     expect tab.count(css(".family .alert", text: "This family's account has been closed.")) == 2
     expect asking(ash, "Birch") == closed and asking(ash, "Cedar") == closed
-    expect ash.send(Server.partners.answer(seen_tie(ash, "Cedar"), true)) fails e
-      and e.message == closed
+    expect answer(ash, "Cedar", true) fails e and e.message == closed
 
-    ash.send(Server.partners.end(seen_tie(ash, "Birch")))
-    ash.send(Server.partners.answer(seen_tie(ash, "Cedar"), false))
+    end_with(ash, "Birch")
+    answer(ash, "Cedar", false)
     tab.reload()
     expect not tab.screen().contains("closed") and tab.count(css(".family p", text: no_sizes)) == 2
     expect asking(ash, "Birch") == no_match and asking(ash, "Cedar") == no_match

@@ -2,7 +2,9 @@ import tasks
 import server/scenarios { TestClient, kill, start, wait }
 import ./main { play_with_sizes }
 import ./scenes/accounts { signed_in }
-import ./scenes/deeds { add_child, become_partners, promise_to, remove_first_child, replan }
+import ./scenes/deeds {
+  add_child, become_partners, end_with, promise_to, remove_first_child, replan,
+}
 import ./scenes/march_town
 import ./scenes/shown { connection, offer_to, seen_tie, size_named }
 
@@ -64,7 +66,7 @@ test "a promise needs a partner, and a match as the plans now stand" with scenar
   play_with_sizes(() => {
     (ash, birch, cedar) = march_town.three_partners()
     (to_birch, to_cedar) = (offer_to(ash, "Birch"), offer_to(ash, "Cedar"))
-    cedar.send(Server.partners.end(seen_tie(cedar, "Ash")))
+    end_with(cedar, "Ash")
     sibling = Offer { ..to_birch, receiver_child_id: add_child(ash, "Al", "2027-09 4 2028-03") }
     for offer in [to_cedar, sibling] {
       expect ash.send(promising(offer)) fails e and e.message.contains("to a partner's child")
@@ -95,11 +97,7 @@ test "ending a partnership or removing a child frees the size" with scenarios {
   play_with_sizes(() => {
     (ash, birch, cedar) = march_town.three_partners()
     promise_to(ash, "Birch")
-    if each(true, false) {
-      birch.send(Server.partners.end(seen_tie(birch, "Ash")))
-    } else {
-      remove_first_child(birch)
-    }
+    if each(true, false) { end_with(birch, "Ash") } else { remove_first_child(birch) }
 
     promise_to(ash, "Cedar")
     remove_first_child(ash)

@@ -68,7 +68,7 @@ test "reminder mail starts no 24 hours, and a change brings no second one" with 
 test "reminder mail doesn't wait for the 24 hours after news" with scenarios {
   june_town.play_among_partners(() => {
     wait_for_date("2027-06-30 23:00")
-    pass_on("Ash")
+    pass_on(signed_in("Ash"))
     expect mail_in("2027-07")[1] == has_it_arrived
   })
 }
@@ -77,13 +77,13 @@ test "a bundle is asked about until it arrives or its receiver blocks the giver"
   deed = each("nothing", "arrives", "blocks", "is blocked")
   june_town.play_among_partners(() => {
     wait_for_date("2027-06-20 12:00")
-    pass_on("Ash")
+    pass_on(signed_in("Ash"))
     wait(1m)
     expect mail_in("2027-07")[..2] == ["", has_it_arrived]
     wait_for_date("2027-07-05 12:00")
-    if deed == "arrives" { receive("Birch") }
-    if deed == "blocks" { block("Birch", "Ash") }
-    if deed == "is blocked" { block("Ash", "Birch") }
+    if deed == "arrives" { receive(signed_in("Birch")) }
+    if deed == "blocks" { block(signed_in("Birch"), "Ash") }
+    if deed == "is blocked" { block(signed_in("Ash"), "Birch") }
     line = if deed is "arrives" | "blocks" { "" } else { has_it_arrived }
     expect reminded("Birch").join("\n") == line
     for month in ["2027-08", "2027-09"] { expect mail_in(month)[..2] == ["", line] }
@@ -199,7 +199,7 @@ test "mail that has waited for the relay says what's true when it goes" with sce
   june_town.play_among_partners(() => {
     sent = with_relay_down("2027-06-03", () => {
       wait_for_date("2027-06-02 12:00")
-      pass_on("Ash")
+      pass_on(signed_in("Ash"))
     })
 
     expect sent == ["", "", nothing_coming]

@@ -2,14 +2,15 @@ import test_tabs { BrowserTab, css }
 import server/scenarios { TestClient, becomes_true, wait }
 import ./scenes/accounts { disable, signed_in }
 import ./scenes/deeds {
-  add_child, become_partners, block, family, pass_on, promise_to, remove_first_child, replan,
+  add_child, answer, ask, become_partners, block, end_with, family, pass_on, promise_to,
+  remove_first_child, replan,
 }
 import ./scenes/june_town
 import ./scenes/june_town {
   could_use, has_it_arrived, needed_now, nothing_coming, out_of_line, plan_ends, ready, reminded,
   wait_for_date, with_a_match,
 }
-import ./scenes/shown { seen_tie, size_named, suggested_id }
+import ./scenes/shown { size_named }
 import ./sizes { SizeDetails }
 
 // ## Promises and bundles
@@ -47,7 +48,7 @@ test "the receiver is asked whether it has arrived, in the three months after it
     with scenarios {
   june_town.play_among_partners(() => {
     wait_for_date("2027-06-20 12:00")
-    pass_on("Ash")
+    pass_on(signed_in("Ash"))
     months: [(Str, List<Text>)] = [
       ("2027-06-30 23:59", []),
       ("2027-07-01 00:00", [has_it_arrived]),
@@ -64,7 +65,7 @@ test "the receiver is asked whether it has arrived, in the three months after it
 
 test "a bundle is still asked about once its child is removed, without their name" with scenarios {
   june_town.play_among_partners(() => {
-    pass_on("Ash")
+    pass_on(signed_in("Ash"))
     wait_for_date("2027-04-05 12:00")
     birch = signed_in("Birch")
     remove_first_child(birch)
@@ -106,15 +107,15 @@ test "a family is told of a match just while one of its screens shows the giver"
     wait_for_date("2027-06-10 12:00")
     (ash, birch, cedar) = (signed_in("Ash"), signed_in("Birch"), signed_in("Cedar"))
     expect places(cedar) == [(with_a_match, :matches)]
-    cedar.send(Server.partners.ask(suggested_id(cedar, "Ash"), ""))
+    ask(cedar, "Ash")
     expect places(cedar) == [(with_a_match, :partners)]
-    ash.send(Server.partners.answer(seen_tie(ash, "Cedar"), false))
+    answer(ash, "Cedar", false)
     expect places(cedar) == [(nothing_coming, :matches)]
 
     // The family that ends it can still ask again.
-    birch.send(Server.partners.end(seen_tie(birch, "Ash")))
+    end_with(birch, "Ash")
     expect places(birch) == [(with_a_match, :partners)]
-    block("Birch", "Ash")
+    block(signed_in("Birch"), "Ash")
     expect places(birch) == [(nothing_coming, :matches)]
   })
 }

@@ -14,8 +14,11 @@ import ./partners
 import ./people
 import ./reset
 import ./scenes/accounts { joined }
-import ./scenes/deeds { add_child, change_details, details_for }
-import ./scenes/shown { seen_bundle, seen_tie }
+import ./scenes/deeds {
+  add_child, answer, ask, become_partners, block, change_details, details_for, end_with, pass_on,
+  promise_to, receive, take_back,
+}
+import ./scenes/shown { family_name, seen_bundle, seen_tie }
 
 test "only coordinators can tell what a parent's email address is" with scenarios {
   set_time_limit(10m)
@@ -23,7 +26,7 @@ test "only coordinators can tell what a parent's email address is" with scenario
     town = new_town()
     _ = worlds.secretly_either(
       owner: town.admin,
-      outsiders: [town.cedar.client, anonymous()],
+      outsiders: [town.cedar, anonymous()],
       () => town.admin.post_call(Server.people.invite("Ann", "ann@example.com", :parent)),
       () => town.admin.post_call(Server.people.invite("Ann", "amy@example.com", :parent)),
     )
@@ -37,11 +40,11 @@ test "only coordinators can tell what a parent's email address is" with scenario
 // The Elms used to be the Ashes' partners, and still have a bundle from them. The Birches are now.
 fn town_with_former_partner() -> Town {
   town = new_town()
-  town.ash.team_up(town.birch)
-  town.ash.team_up(town.elm)
-  town.ash.promise(town.elm)
-  town.ash.pass_on()
-  town.ash.end(town.elm)
+  become_partners(town.ash, town.birch)
+  become_partners(town.ash, town.elm)
+  promise_to(town.ash, "Elm")
+  pass_on(town.ash)
+  end_with(town.ash, "Elm")
   town
 }
 
@@ -53,7 +56,7 @@ fn stop_short_of_the_ashes(town: Town) {
 }
 
 fn change_ada(town: Town, details: ChildDetails) -> Reply {
-  town.ash.client.post_call(Server.children.update(town.ada.id, Edit.of(town.ada.details, details)))
+  town.ash.post_call(Server.children.update(town.ada.id, Edit.of(town.ada.details, details)))
 }
 
 test "a family that matches, has asked or was a partner can't tell a child's name" with scenarios {
@@ -61,12 +64,12 @@ test "a family that matches, has asked or was a partner can't tell a child's nam
   two_worlds.run(play, worlds => {
     town = town_with_former_partner()
     _ = worlds.secretly_either(
-      owner: town.ash.client,
-      outsiders: [town.cedar.client, town.elm.client, anonymous()],
+      owner: town.ash,
+      outsiders: [town.cedar, town.elm, anonymous()],
       () => change_ada(town, town.ada.details),
       () => change_ada(town, ChildDetails { ..town.ada.details, name: "Amy" }),
     )
-    town.pry([town.cedar.client, town.elm.client])
+    town.pry([town.cedar, town.elm])
     stop_short_of_the_ashes(town)
   })
 }
@@ -76,10 +79,10 @@ test "only a family's partners can tell how to reach it, and not even an admin" 
   two_worlds.run(play, worlds => {
     town = town_with_former_partner()
     _ = worlds.secretly_either(
-      owner: town.birch.client,
+      owner: town.birch,
       outsiders: town.outsiders(),
-      () => change_details(town.ash.client, contact: "555 0101"),
-      () => change_details(town.ash.client, contact: "555 0202"),
+      () => change_details(town.ash, contact: "555 0101"),
+      () => change_details(town.ash, contact: "555 0202"),
     )
     town.pry(town.outsiders())
     stop_short_of_the_ashes(town)
@@ -95,15 +98,15 @@ test "only the two families can tell what a request's message says" with scenari
   two_worlds.run(play, worlds => {
     town = new_town()
     if is_second_try {
-      town.birch.ask(town.ash)
-      town.ash.answer(town.birch, false)
+      ask(town.birch, "Ash")
+      answer(town.ash, "Birch", false)
     }
 
     _ = worlds.secretly_either(
-      owner: town.birch.client,
+      owner: town.birch,
       outsiders: town.outsiders(),
-      () => town.ash.client.post_call(Server.partners.ask(town.birch.id, "We live by the park")),
-      () => town.ash.client.post_call(Server.partners.ask(town.birch.id, "")),
+      () => town.ash.post_call(Server.partners.ask(town.birch_id, "We live by the park")),
+      () => town.ash.post_call(Server.partners.ask(town.birch_id, "")),
     )
     town.pry(town.outsiders())
     town.trade_with_both()
@@ -115,13 +118,13 @@ test "no third family can tell whether a request was accepted or turned down" wi
   set_time_limit(10m)
   two_worlds.run(play, worlds => {
     town = new_town()
-    town.ash.ask(town.birch)
-    seen = seen_tie(town.birch.client, "Ash")
+    ask(town.ash, "Birch")
+    seen = seen_tie(town.birch, "Ash")
     _ = worlds.secretly_either(
-      owner: town.ash.client,
-      outsiders: [town.cedar.client, town.elm.client],
-      () => town.birch.client.post_call(Server.partners.answer(seen, true)),
-      () => town.birch.client.post_call(Server.partners.answer(seen, false)),
+      owner: town.ash,
+      outsiders: [town.cedar, town.elm],
+      () => town.birch.post_call(Server.partners.answer(seen, true)),
+      () => town.birch.post_call(Server.partners.answer(seen, false)),
     )
     town.trade_with_both()
   })
@@ -131,14 +134,14 @@ test "neither another partner nor an admin can tell what a bundle's note says" w
   set_time_limit(10m)
   two_worlds.run(play, worlds => {
     town = new_town()
-    town.ash.team_up(town.birch)
-    town.ash.promise(town.birch)
-    seen = seen_bundle(town.ash.client)
+    become_partners(town.ash, town.birch)
+    promise_to(town.ash, "Birch")
+    seen = seen_bundle(town.ash)
     _ = worlds.secretly_either(
-      owner: town.birch.client,
+      owner: town.birch,
       outsiders: town.outsiders(),
-      () => town.ash.client.post_call(Server.bundles.pass_on(seen, "Coats")),
-      () => town.ash.client.post_call(Server.bundles.pass_on(seen, "Boots")),
+      () => town.ash.post_call(Server.bundles.pass_on(seen, "Coats")),
+      () => town.ash.post_call(Server.bundles.pass_on(seen, "Boots")),
     )
     town.pry(town.outsiders())
     town.trade_with_both()
@@ -149,15 +152,15 @@ test "neither another partner nor an admin can tell what a thank-you says" with 
   set_time_limit(10m)
   two_worlds.run(play, worlds => {
     town = new_town()
-    town.ash.team_up(town.birch)
-    town.ash.promise(town.birch)
-    town.ash.pass_on()
-    seen = seen_bundle(town.birch.client)
+    become_partners(town.ash, town.birch)
+    promise_to(town.ash, "Birch")
+    pass_on(town.ash)
+    seen = seen_bundle(town.birch)
     _ = worlds.secretly_either(
-      owner: town.ash.client,
+      owner: town.ash,
       outsiders: town.outsiders(),
-      () => town.birch.client.post_call(Server.bundles.receive(seen, "He loves them")),
-      () => town.birch.client.post_call(Server.bundles.receive(seen, "")),
+      () => town.birch.post_call(Server.bundles.receive(seen, "He loves them")),
+      () => town.birch.post_call(Server.bundles.receive(seen, "")),
     )
     town.pry(town.outsiders())
     town.trade_with_both()
@@ -175,15 +178,15 @@ test "not even a partner can tell the sizes and months of a plan that don't matc
   two_worlds.run(play, worlds => {
     town = new_town()
     longer = "2025-01 4T 2026-09 6 2027-03 7 2027-12 8 2028-10 10 2029-05"
-    with_more_sizes = details_for(town.ash.client, "Ada", longer)
+    with_more_sizes = details_for(town.ash, "Ada", longer)
     _ = worlds.secretly_either(
-      owner: town.ash.client,
-      outsiders: [town.cedar.client, town.elm.client],
+      owner: town.ash,
+      outsiders: [town.cedar, town.elm],
       () => change_ada(town, town.ada.details),
       () => change_ada(town, with_more_sizes),
     )
     town.trade_with_both()
-    town.pry([town.cedar.client, town.elm.client])
+    town.pry([town.cedar, town.elm])
   })
 }
 
@@ -191,16 +194,13 @@ test "not even a partner can tell the taste or sizes of a child who doesn't matc
   set_time_limit(10m)
   two_worlds.run(play, worlds => {
     town = new_town()
-    too_early = details_for(town.ash.client, "Al", "2021-01 7 2021-09")
-    too_late = details_for(town.ash.client, "Al", "2031-01 5 2031-09 6 2032-06")
+    too_early = details_for(town.ash, "Al", "2021-01 7 2021-09")
+    too_late = details_for(town.ash, "Al", "2031-01 5 2031-09 6 2032-06")
     _ = worlds.secretly_either(
-      owner: town.ash.client,
-      outsiders: [town.cedar.client, town.elm.client],
-      () => town.ash.client.post_call(Server.children.add(too_early)),
-      () => town.ash.client.post_call(Server.children.add(ChildDetails {
-        ..too_late,
-        taste: "Trains",
-      })),
+      owner: town.ash,
+      outsiders: [town.cedar, town.elm],
+      () => town.ash.post_call(Server.children.add(too_early)),
+      () => town.ash.post_call(Server.children.add(ChildDetails { ..too_late, taste: "Trains" })),
     )
     town.trade_with_both()
   })
@@ -213,7 +213,7 @@ test "a family that doesn't match can't tell another's name or neighborhood" wit
     details = FamilyDetails { name: "Fir", area: "Hilltop", contact: "555 0100" }
     _ = worlds.secretly_either(
       owner: fir,
-      outsiders: [town.cedar.client, town.elm.client],
+      outsiders: [town.cedar, town.elm],
       () => fir.post_call(Server.families.introduce(details)),
       () => fir.post_call(Server.families.introduce(FamilyDetails {
         ..details,
@@ -238,34 +238,34 @@ test "a blocked family can't tell it from the other having moved and removed the
     town = new_town()
 
     // Mo needs Ada's size 6 so soon that the Cedars have a reminder of it.
-    _ = add_child(town.cedar.client, "Mo", "2027-05 6 2027-12")
-    town.ash.ask(town.cedar)
+    _ = add_child(town.cedar, "Mo", "2027-05 6 2027-12")
+    ask(town.ash, "Cedar")
     if were_partners {
-      town.cedar.answer(town.ash, true)
-      town.ash.promise(town.cedar)
-      town.ash.pass_on()
-      town.ash.end(town.cedar)
+      answer(town.cedar, "Ash", true)
+      promise_to(town.ash, "Cedar")
+      pass_on(town.ash)
+      end_with(town.ash, "Cedar")
     } else {
-      town.ash.take_back(town.cedar)
+      take_back(town.ash, "Cedar")
     }
 
     _ = worlds.secretly_either(
-      owner: town.ash.client,
-      outsiders: [town.cedar.client],
-      () => town.ash.client.post_call(Server.blocks.block(town.cedar.id)),
+      owner: town.ash,
+      outsiders: [town.cedar],
+      () => town.ash.post_call(Server.blocks.block(town.cedar_id)),
       () => move_and_remove_ada(town),
     )
-    _ = town.cedar.client.post_call(Server.partners.ask(town.ash.id, ""))
-    town.cedar.lift(town.ash)
-    town.pry([town.cedar.client])
+    _ = town.cedar.post_call(Server.partners.ask(town.ash_id, ""))
+    town.cedar.send(Server.blocks.lift(town.ash_id))
+    town.pry([town.cedar])
     town.trade_requests(town.birch)
     town.trade_bundles(town.birch)
   })
 }
 
 fn move_and_remove_ada(town: Town) -> Reply {
-  town.ash.client.send(Server.children.remove(Seen.of(town.ada)))
-  change_details(town.ash.client, area: "Hilltop")
+  town.ash.send(Server.children.remove(Seen.of(town.ada)))
+  change_details(town.ash, area: "Hilltop")
 }
 
 // A refused undo mustn't say why. The Cedars are the givers here.
@@ -274,16 +274,16 @@ test "a former partner who tries an undo can't tell a block from the child's rem
   set_time_limit(10m)
   two_worlds.run(play, worlds => {
     town = new_town()
-    (birch, cedar) = (town.birch.client, town.cedar.client)
-    town.cedar.team_up(town.birch)
-    town.cedar.promise(town.birch)
-    town.cedar.pass_on()
-    town.birch.end(town.cedar)
+    (birch, cedar) = (town.birch, town.cedar)
+    become_partners(town.cedar, town.birch)
+    promise_to(town.cedar, "Birch")
+    pass_on(town.cedar)
+    end_with(town.birch, "Cedar")
     ben = birch.send(Server.children.mine())[0]
     _ = worlds.secretly_either(
       owner: birch,
       outsiders: [cedar],
-      () => birch.post_call(Server.blocks.block(town.cedar.id)),
+      () => birch.post_call(Server.blocks.block(town.cedar_id)),
       () => birch.post_call(Server.children.remove(Seen.of(ben))),
     )
     _ = cedar.post_call(Server.bundles.undo(seen_bundle(cedar)))
@@ -300,35 +300,35 @@ test "a family can't tell anything that another writes while it blocks them" wit
   two_worlds.run(play, except: ["POST /_calls/blocks/lift"], worlds => {
     town = new_town()
     for (giver, receiver) in [(town.cedar, town.birch), (town.ash, town.cedar)] {
-      giver.team_up(receiver)
-      giver.promise(receiver)
-      giver.pass_on()
+      become_partners(giver, receiver)
+      promise_to(giver, family_name(receiver))
+      pass_on(giver)
     }
 
-    for blocker in [town.ash, town.birch] { blocker.block(town.cedar) }
+    for blocker in [town.ash, town.birch] { block(blocker, "Cedar") }
     _ = worlds.secretly_either(
-      owner: town.cedar.client,
-      outsiders: [town.ash.client, town.birch.client],
+      owner: town.cedar,
+      outsiders: [town.ash, town.birch],
       () => write_everywhere(town, "Look out"),
       () => write_everywhere(town, "Still here"),
     )
-    town.ash.ask(town.elm)
-    town.ash.take_back(town.elm)
-    town.birch.team_up(town.elm)
-    town.birch.end(town.elm)
+    ask(town.ash, "Elm")
+    take_back(town.ash, "Elm")
+    become_partners(town.birch, town.elm)
+    end_with(town.birch, "Elm")
   })
 }
 
 // The Cedars put these words in each text that they can write.
 fn write_everywhere(town: Town, words: Text) -> Reply {
-  cedar = town.cedar.client
+  cedar = town.cedar
   _ = change_details(cedar, name: words, area: words, contact: words)
   for child in cedar.send(Server.children.mine()) {
     renamed = ChildDetails { ..child.details, name: words, taste: words }
     _ = cedar.send(Server.children.update(child.id, Edit.of(child.details, renamed)))
   }
 
-  for id in [town.ash.id, town.birch.id] { _ = cedar.post_call(Server.partners.ask(id, words)) }
+  for id in [town.ash_id, town.birch_id] { _ = cedar.post_call(Server.partners.ask(id, words)) }
   cedar.post_call(Server.bundles.receive(seen_bundle(cedar), words))
 }
 
@@ -342,33 +342,33 @@ test "a family with no partnership or request can't tell a disabled one from one
   set_time_limit(10m)
   two_worlds.run(play, except: ["POST /_calls/account/sign_in"], worlds => {
     town = new_town()
-    town.cedar.team_up(town.birch)
-    town.cedar.promise(town.birch)
-    town.cedar.pass_on()
-    town.cedar.end(town.birch)
-    town.ash.ask(town.birch)
-    town.birch.answer(town.ash, false)
-    ben = town.birch.client.send(Server.children.mine())[0]
-    outsiders = [town.cedar.client, town.ash.client, town.elm.client]
+    become_partners(town.cedar, town.birch)
+    promise_to(town.cedar, "Birch")
+    pass_on(town.cedar)
+    end_with(town.cedar, "Birch")
+    ask(town.ash, "Birch")
+    answer(town.birch, "Ash", false)
+    ben = town.birch.send(Server.children.mine())[0]
+    outsiders = [town.cedar, town.ash, town.elm]
     _ = worlds.secretly_either(
       owner: town.admin,
       outsiders: outsiders,
-      () => town.admin.post_call(Server.people.set_disabled(town.birch.id, true)),
-      () => town.birch.client.post_call(Server.children.remove(Seen.of(ben))),
+      () => town.admin.post_call(Server.people.set_disabled(town.birch_id, true)),
+      () => town.birch.post_call(Server.children.remove(Seen.of(ben))),
     )
     for outsider in outsiders {
-      _ = outsider.post_call(Server.partners.ask(town.birch.id, ""))
-      _ = outsider.post_call(Server.blocks.block(town.birch.id))
-      _ = outsider.post_call(Server.blocks.lift(town.birch.id))
+      _ = outsider.post_call(Server.partners.ask(town.birch_id, ""))
+      _ = outsider.post_call(Server.blocks.block(town.birch_id))
+      _ = outsider.post_call(Server.blocks.lift(town.birch_id))
       _ = outsider.post_call(Server.account.sign_in("Birch@example.com", "a-wrong-one"))
     }
 
-    _ = town.cedar.client.post_call(Server.bundles.undo(seen_bundle(town.cedar.client)))
+    _ = town.cedar.post_call(Server.bundles.undo(seen_bundle(town.cedar)))
     town.trade_requests(town.ash)
     town.trade_bundles(town.ash)
 
     // This is last, since the mail that it sends in one world would shift the later steps' times.
-    _ = town.elm.client.post_call(Server.reset.send_link("Birch@example.com"))
+    _ = town.elm.post_call(Server.reset.send_link("Birch@example.com"))
   })
 }
 
@@ -378,18 +378,18 @@ test "a family with no partnership or request can't tell a disabled one from one
 test "nothing private is logged or mailed" with scenarios {
   play(() => {
     (town, since) = (new_town(), checkpoint())
-    (ash, birch) = (town.ash.client, town.birch.client)
-    _ = change_details(town.ash.client, contact: "555 0101")
+    (ash, birch) = (town.ash, town.birch)
+    _ = change_details(town.ash, contact: "555 0101")
     _ = change_ada(town, ChildDetails { ..town.ada.details, name: "Adelaide", taste: "Dinosaurs" })
 
     // A day apart, so that each step is mailed.
-    ash.send(Server.partners.ask(town.birch.id, "We live by the park"))
-    town.birch.answer(town.ash, true)
+    ask(ash, "Birch", message: "We live by the park")
+    answer(town.birch, "Ash", true)
     wait(25h)
-    town.ash.promise(town.birch)
+    promise_to(town.ash, "Birch")
     wait(25h)
-    ash.send(Server.bundles.pass_on(seen_bundle(ash), "Two coats"))
-    birch.send(Server.bundles.receive(seen_bundle(birch), "He loves them"))
+    pass_on(ash, note: "Two coats")
+    receive(birch, thanks: "He loves them")
     wait(1m)
     expect since.outgoing_calls("MAIL ").size == 5
 

@@ -8,7 +8,10 @@ import ./overview
 import ./partners
 import ./promises { Offer }
 import ./scenes/accounts { disable, signed_in }
-import ./scenes/deeds { become_partners, block, promise_to, receive, remove_first_child, replan }
+import ./scenes/deeds {
+  become_partners, block, call_off, end_with, pass_on, promise_to, receive, remove_first_child,
+  replan, undo,
+}
 import ./scenes/inbox { mailed, mailed_reminders }
 import ./scenes/june_town
 import ./scenes/june_town {
@@ -29,20 +32,10 @@ fn play_passed_on(scene: fn(Offer)) {
     to_cedar = offer_to(ash, "Cedar")
     promise_to(ash, "Birch")
     wait_for_date("2027-06-20 12:00")
-    pass_on_with("On your porch")
+    pass_on(signed_in("Ash"), note: "On your porch")
     wait(5s)
     scene(to_cedar)
   })
-}
-
-fn pass_on_with(note: Text) {
-  ash = signed_in("Ash")
-  ash.send(Server.bundles.pass_on(seen_bundle(ash), note))
-}
-
-fn undo() {
-  ash = signed_in("Ash")
-  ash.send(Server.bundles.undo(seen_bundle(ash)))
 }
 
 fn stage_and_note(name: Str) -> Text {
@@ -60,7 +53,7 @@ test "an undo reopens the promise and tells the receiver, and lasts through a re
     wait_for_date("2027-06-22 12:00")
     expect count_passed_on() == 1 and reminded("Ash").is_empty()
     since = checkpoint()
-    undo()
+    undo(signed_in("Ash"))
     expect mailed("Birch", since) == [after_all]
     for _ in 0..2 {
       for name in ["Ash", "Birch"] { expect stage_and_note(name) == "promised ''" }
@@ -89,7 +82,7 @@ test "after an undo, the receiver and the coordinator hear that it hasn't been p
     with scenarios {
   play_passed_on(_ => {
     wait_for_date("2027-06-22 12:00")
-    undo()
+    undo(signed_in("Ash"))
     expect birch_mail(["07", "08", "09"]) == ["", "", needed_now]
     needs = signed_in("admin").send(Server.overview.clothes_needed())
     expect needs.map(it => "{it.name} {it.lack.name}")
@@ -100,10 +93,10 @@ test "after an undo, the receiver and the coordinator hear that it hasn't been p
 test "if it's passed on again, the later note and date are the ones that count" with scenarios {
   play_passed_on(_ => {
     wait_for_date("2027-06-22 12:00")
-    undo()
+    undo(signed_in("Ash"))
     expect birch_mail(["07", "08"]) == ["", ""]
     wait_for_date("2027-08-05 12:00")
-    pass_on_with("Really this time")
+    pass_on(signed_in("Ash"), note: "Really this time")
     expect stage_and_note("Birch") == "passed_on 'Really this time'"
     expect reminded("Birch").is_empty() and count_passed_on() == 1
     expect birch_mail(["09", "10", "11", "12"])
@@ -114,13 +107,14 @@ test "if it's passed on again, the later note and date are the ones that count" 
 test "an undone size stays taken until either family calls it off" with scenarios {
   caller = each("Ash", "Birch")
   play_passed_on(to_cedar => {
-    undo()
+    undo(signed_in("Ash"))
     (ash, birch, parent) = (signed_in("Ash"), signed_in("Birch"), signed_in(caller))
     promising = Server.promises.promise(Seen.of(to_cedar))
     expect ash.send(promising) fails e and e.message.contains("only one family")
-    expect receive("Birch") fails e and e.message == "It hasn't been marked as passed on yet."
-    expect undo() fails e and e.message == "It isn't marked as passed on."
-    parent.send(Server.bundles.call_off(seen_bundle(parent)))
+    expect receive(signed_in("Birch")) fails e
+      and e.message == "It hasn't been marked as passed on yet."
+    expect undo(signed_in("Ash")) fails e and e.message == "It isn't marked as passed on."
+    call_off(parent)
     ash.send(promising)
     expect newest_bundle(ash).receiver == "Cal" and birch.send(Server.bundles.list()).is_empty()
   })
@@ -136,9 +130,9 @@ test "only the giver can undo it, and not once it has arrived" with scenarios {
     }
 
     wait_for_date("2027-06-21 12:00")
-    receive("Birch")
+    receive(signed_in("Birch"))
     expect signed_in("Ash").send(undoing) fails e and e.message == "It has already arrived."
-    expect undo() fails e and e.message == "It has already arrived."
+    expect undo(signed_in("Ash")) fails e and e.message == "It has already arrived."
     expect stage_and_note("Ash") == "arrived 'On your porch'"
   })
 }
@@ -180,7 +174,7 @@ test "news of a quick undo shows at once, and is mailed when the 24 hours end" w
   play_passed_on(_ => {
     wait_for_date("2027-06-20 12:10")
     since = checkpoint()
-    undo()
+    undo(signed_in("Ash"))
     expect told(signed_in("Birch")).last() == after_all
     wait_for_date("2027-06-21 11:59")
     wait(50s)
@@ -199,7 +193,7 @@ test "a call from before an undo can't pass it on again, or undo a later passing
     undoing = Server.bundles.undo(seen_bundle(ash))
     ash.send(undoing)
     expect ash.send(passing) fails e and e.code == "changed_elsewhere"
-    ash.send(Server.bundles.pass_on(seen_bundle(ash), "Really this time"))
+    pass_on(ash, note: "Really this time")
     expect ash.send(undoing) fails e and e.code == "changed_elsewhere"
   })
 }
@@ -211,7 +205,7 @@ test "an undo after the plans have drifted apart brings one piece of news, and a
     wait_for_date("2027-06-21 12:00")
     replan(signed_in("Birch"), "2027-05 4 2028-09")
     wait_for_date("2027-06-22 12:00")
-    undo()
+    undo(signed_in("Ash"))
     for name in ["Ash", "Birch"] {
       expect newest_bundle(signed_in(name)).trouble == :misfit(:not_ready_in_time)
       expect reminded(name) == [out_of_line]
@@ -232,7 +226,7 @@ test "there's no time limit, and the receiver may be disabled or have dropped th
       else => replan(signed_in("Birch"), "2027-09 3 2028-09")
     }
 
-    undo()
+    undo(signed_in("Ash"))
     expect stage_and_note("Ash") == "promised ''" and reminded("Ash") == [out_of_line]
   })
 }
@@ -244,17 +238,16 @@ test "there's no undo without the partnership and both children, and the refusal
   play_passed_on(_ => {
     parent = signed_in(name)
     match deed {
-      "ends it" => parent.send(Server.partners.end(seen_tie(parent, other)))
-      "blocks" => block(name, other)
+      "ends it" => end_with(parent, other)
+      "blocks" => block(parent, other)
       else => remove_first_child(parent)
     }
 
-    expect undo() fails e and e.kind is :invalid and e.message == too_late
+    expect undo(signed_in("Ash")) fails e and e.kind is :invalid and e.message == too_late
     expect stage_and_note("Birch") == "passed_on 'On your porch'"
     if deed != "ends it" { return }
-    parent.send(Server.partners.ask(connection(parent, other).family.id, ""))
-    signed_in(other).send(Server.partners.answer(seen_tie(signed_in(other), name), true))
-    undo()
+    become_partners(parent, signed_in(other))
+    undo(signed_in("Ash"))
     expect stage_and_note("Birch") == "promised ''"
   })
 }
@@ -313,7 +306,7 @@ test "the giver undoes it after confirming, and passes it on again" with scenari
 test "both screens say so if an undone promise no longer lines up" with scenarios, test_tabs {
   play_passed_on(_ => {
     replan(signed_in("Birch"), "2027-05 4 2028-09")
-    undo()
+    undo(signed_in("Ash"))
     for name in ["Ash", "Birch"] {
       expect signed_in(name).open_tab("/bundles").texts(css(".alert"))
         == ["This no longer lines up. It won't be outgrown before it's needed."]
@@ -328,7 +321,7 @@ test "a screen from before it arrived can't undo it, and then has no Undo"
     tab.click(undo_button)
     tab.set_network(:late_request(2s))
     tab.click("Yes, undo it")
-    receive("Birch")
+    receive(signed_in("Birch"))
     expect becomes_true(15s, () => tab.texts(css(".done .badge")) == ["Arrived"])
     wait(10s)
     expect tab.count(css(".bundle button")) == 0 and not tab.is_visible(too_late)
@@ -343,8 +336,8 @@ test "another device can't undo a later passing on unseen" with scenarios, test_
     wait_for_date("2027-06-22 12:00")
     tab = signed_in("Ash").open_tab("/bundles")
     tab.set_network(:offline)
-    undo()
-    pass_on_with("Really this time")
+    undo(signed_in("Ash"))
+    pass_on(signed_in("Ash"), note: "Really this time")
     expect tab.texts(css(".when")) == ["Passed on Jun 20, 2027"]
     tab.click(undo_button)
     tab.set_network(:ok)
@@ -374,7 +367,7 @@ test "an undo is made once, whatever the network does" with scenarios, test_tabs
 
 test "a giver who can't undo it is told why, in place of the button" with scenarios, test_tabs {
   play_passed_on(_ => {
-    block("Birch", "Ash")
+    block(signed_in("Birch"), "Ash")
     tab = signed_in("Ash").open_tab("/bundles")
     expect tab.is_visible(too_late) and tab.count(css(".bundle button")) == 0
     expect not signed_in("Birch").open_tab("/bundles").is_visible(too_late)

@@ -1,4 +1,5 @@
-// What a parent does, as the page would send it.
+// What a parent does, as the page would send it. Each deed takes the client of the parent who acts,
+// and any other family by its name. It fails if the server refuses.
 import calls { Edit, Seen }
 import time
 import server/scenarios { Reply, TestClient }
@@ -11,10 +12,8 @@ import ../families { FamilyDetails }
 import ../news
 import ../partners
 import ../promises
-import ./accounts { id_of, joined, signed_in }
-import ./shown {
-  connection, family_name, offer_to, seen_bundle, seen_tie, size_named, suggested_id,
-}
+import ./accounts { id_of, joined }
+import ./shown { family_name, offer_to, seen_bundle, seen_tie, shown_id, size_named }
 
 // ## Their family
 
@@ -86,26 +85,43 @@ pub fn remove_first_child(parent: TestClient) {
 
 // ## Partners and blocks
 
-// What a family is told when it asks, or "" if the request is sent.
+pub fn ask(parent: TestClient, name: Str, message: Str = "") {
+  parent.send(Server.partners.ask(shown_id(parent, name), message))
+}
+
+pub fn take_back(parent: TestClient, name: Str) {
+  parent.send(Server.partners.take_back(seen_tie(parent, name)))
+}
+
+pub fn answer(parent: TestClient, name: Str, is_yes: Bool) {
+  parent.send(Server.partners.answer(seen_tie(parent, name), is_yes))
+}
+
+pub fn become_partners(asker: TestClient, asked: TestClient) {
+  ask(asker, family_name(asked))
+  answer(asked, family_name(asker), true)
+}
+
+pub fn end_with(parent: TestClient, name: Str) {
+  parent.send(Server.partners.end(seen_tie(parent, name)))
+}
+
+pub fn block(parent: TestClient, name: Str) {
+  parent.send(Server.blocks.block(shown_id(parent, name)))
+}
+
+pub fn lift(parent: TestClient, name: Str) {
+  parent.send(Server.blocks.lift(shown_id(parent, name)))
+}
+
+// Sends a request even if no screen offers that family. Returns the refusal, or "" if there's none.
 pub fn asking(parent: TestClient, name: Str) -> Text {
   parent.send(Server.partners.ask(id_of(name), "")) catch e { return e.message }
   ""
 }
 
 pub const no_match = "None of your children match theirs just now."
-
 pub const told_no = "They aren't looking to be partners with you just now."
-
-pub fn become_partners(asker: TestClient, asked: TestClient) {
-  (asker_name, asked_name) = (family_name(asker), family_name(asked))
-  asker.send(Server.partners.ask(suggested_id(asker, asked_name), ""))
-  asked.send(Server.partners.answer(seen_tie(asked, asker_name), true))
-}
-
-pub fn block(name: Str, other: Str) {
-  parent = signed_in(name)
-  parent.send(Server.blocks.block(connection(parent, other).family.id))
-}
 
 // ## Bundles
 
@@ -113,14 +129,17 @@ pub fn promise_to(parent: TestClient, name: Str) {
   parent.send(Server.promises.promise(Seen.of(offer_to(parent, name))))
 }
 
-pub fn pass_on(name: Str) {
-  parent = signed_in(name)
-  parent.send(Server.bundles.pass_on(seen_bundle(parent), ""))
+// This and the next three act on the parent's newest bundle.
+pub fn call_off(parent: TestClient) { parent.send(Server.bundles.call_off(seen_bundle(parent))) }
+
+pub fn pass_on(parent: TestClient, note: Str = "") {
+  parent.send(Server.bundles.pass_on(seen_bundle(parent), note))
 }
 
-pub fn receive(name: Str) {
-  parent = signed_in(name)
-  parent.send(Server.bundles.receive(seen_bundle(parent), ""))
+pub fn undo(parent: TestClient) { parent.send(Server.bundles.undo(seen_bundle(parent))) }
+
+pub fn receive(parent: TestClient, thanks: Str = "") {
+  parent.send(Server.bundles.receive(seen_bundle(parent), thanks))
 }
 
 // ## News
@@ -132,9 +151,8 @@ pub fn clear_news(parent: TestClient) {
 
 // This sends the other family 30 pieces of news.
 pub fn pester(pest: TestClient, name: Str) {
-  id = suggested_id(pest, name)
   for _ in 0..15 {
-    pest.send(Server.partners.ask(id, ""))
-    pest.send(Server.partners.take_back(seen_tie(pest, name)))
+    ask(pest, name)
+    take_back(pest, name)
   }
 }

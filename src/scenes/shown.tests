@@ -1,6 +1,7 @@
 // What a parent is shown, as the page would get it. Other families go by their names.
 import calls { Seen }
 import server/scenarios { TestClient }
+import ../blocks
 import ../bundles { Handover, ShownBundle }
 import ../families
 import ../matches { OtherFamily }
@@ -26,6 +27,14 @@ pub fn suggested_id(parent: TestClient, name: Str) -> Text {
   suggested(parent).first_where(other => other.name == name)?.id else panic("not suggested")
 }
 
+// The id of a family that's on the parent's Matches or Partners screen.
+pub fn shown_id(parent: TestClient, name: Str) -> Text {
+  suggested(parent).first_where(it => it.name == name)?.id
+    else parent.send(Server.partners.list()).first_where(it => it.family.name == name)?.family.id
+    else parent.send(Server.blocks.list()).first_where(it => it.name == name)?.id
+    else panic("not shown")
+}
+
 pub fn connection(parent: TestClient, name: Str) -> Connection {
   parent.send(Server.partners.list()).first_where(it => it.family.name == name)
     else panic("not listed")
@@ -35,9 +44,10 @@ pub fn seen_tie(parent: TestClient, name: Str) -> Seen<Tie> {
   Seen.of(connection(parent, name).tie)
 }
 
-// The first match with that family, as the page would send it.
+// The first match with that family that isn't promised yet.
 pub fn offer_to(parent: TestClient, name: Str) -> Offer {
-  pair = connection(parent, name).family.matches[0]
+  pair = connection(parent, name).family.matches.first_where(it => it.stage is none)
+    else panic("nothing to promise")
   Offer {
     child_id: pair.giver.id,
     size_id: pair.size_id,
