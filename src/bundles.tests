@@ -7,8 +7,9 @@ import ./scenes/deeds {
   add_child, ask, become_partners, end_with, family, promise_to, remove_first_child, replan,
 }
 import ./scenes/june_town
+import ./scenes/june_town { wait_for_date }
 import ./scenes/march_town
-import ./scenes/shown { newest_bundle, offer_to, seen_bundle, size_named }
+import ./scenes/shown { bundle_warnings, newest_bundle, offer_to, seen_bundle, size_named, told }
 import ./sizes
 
 test "each step is for one family, and they go in order" with scenarios {
@@ -202,6 +203,60 @@ test "bundles are listed as they come ready, with a warning if that's too late"
     tab.click("Call off size 4 for Birch")
     tab.click("Call it off")
     expect tab.texts(css(".size-tag")) == ["5"] and birch.send(Server.bundles.list()).is_empty()
+  })
+}
+
+test "a promise that's left too long gets a warning, and neither family gets news of it"
+    with scenarios, test_tabs {
+  june_town.play_among_partners(() => {
+    news = ["Ash", "Birch"].map(name => told(signed_in(name)))
+    days: [(Str, List<Text>)] = [
+      ("2028-05-31 23:50", []),
+      ("2028-06-01 00:00", ["The clothes would be for the wrong seasons."]),
+      ("2028-09-01 00:00", ["The child that it's for has already outgrown this size."]),
+    ]
+
+    for (date, reasons) in days {
+      wait_for_date(date)
+      for i, name in ["Ash", "Birch"] {
+        parent = signed_in(name)
+        expect bundle_warnings(parent) == reasons.map(it => "This no longer lines up. {it}")
+        expect told(parent) == news[i]
+      }
+    }
+  })
+}
+
+test "a promise may wait a year, but not a month more" with scenarios, test_tabs {
+  june_town.play_among_partners(() => {
+    (ash, birch) = (signed_in("Ash"), signed_in("Birch"))
+    earlier = told(ash)
+    replan(birch, "2028-06 4 2029-07")
+    expect bundle_warnings(ash).is_empty() and told(ash) == earlier
+
+    replan(birch, "2028-07 4 2029-07")
+    expect told(ash)
+      == earlier
+        + ["The Birch family changed a child's plan, and the promise of size 4 no longer lines up."]
+    expect bundle_warnings(ash)
+      == ["This no longer lines up. It won't be needed until more than a year after it's outgrown."]
+  })
+}
+
+test "a child who's removed and added again can promise a size that has gone, and both bundles stay"
+    with scenarios, test_tabs {
+  june_town.play_among_partners(() => {
+    (ash, birch) = (signed_in("Ash"), signed_in("Birch"))
+    ash.send(Server.bundles.pass_on(seen_bundle(ash), ""))
+    birch.send(Server.bundles.receive(seen_bundle(birch), ""))
+    expect birch.open_tab("/").texts(css(".moves li")) == ["Size 4 came from the Ash family"]
+
+    remove_first_child(ash)
+    _ = add_child(ash, "Ada", "2026-09 4 2027-06")
+    become_partners(ash, signed_in("Cedar"))
+    promise_to(ash, "Cedar")
+    expect ash.open_tab("/bundles").texts(css(".bundle h3"))
+      == ["From Ada to Cal, in the Cedar family", "From you to Ben, in the Birch family"]
   })
 }
 

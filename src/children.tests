@@ -3,6 +3,7 @@ import server/scenarios { TestClient }
 import ./main { play, play_with_sizes }
 import ./scenes/accounts { joined, signed_in }
 import ./scenes/deeds { add_child, details_for, family, replan }
+import ./scenes/june_town
 import ./scenes/shown { size_named }
 import ./sizes { SizeDetails }
 
@@ -70,6 +71,29 @@ test "a size that's in a plan stays, and one that has gone can't be chosen" with
     admin.send(Server.sizes.remove(Seen.of(size_named(admin, "5"))))
     expect ash.send(Server.children.add(ben)) fails e
       and e.message.contains("no longer on the list")
+  })
+}
+
+test "a plan outlasts a new order of sizes, but has to fit it when it's next saved" with scenarios {
+  june_town.play_among_partners(() => {
+    (admin, cedar) = (signed_in("admin"), signed_in("Cedar"))
+    cleo = details_for(cedar, "Cleo", "2027-01 2 2027-07 3 2028-01")
+    id = cedar.send(Server.children.add(cleo))
+    admin.send(Server.sizes.move(size_named(admin, "2").id, none))
+    expect cedar.send(Server.children.one(id)).details == cleo
+    renaming = Server.children.update(id, Edit.of(cleo, ChildDetails { ..cleo, name: "Clio" }))
+    expect cedar.send(renaming) fails e and e.message == "Choose a larger size than the one before."
+  })
+}
+
+test "a plan may reach 18 years each way, and not a month further" with scenarios {
+  june_town.play_among_partners(() => {
+    ash = signed_in("Ash")
+    _ = add_child(ash, "Al", "2009-03 4 2045-03")
+    for plan in ["2009-02 4 2045-03", "2009-03 4 2045-04"] {
+      expect add_child(ash, "Al", plan) fails e
+        and e.message == "Keep the months within 18 years of today."
+    }
   })
 }
 

@@ -1,11 +1,14 @@
 import test_tabs { css }
 import server/scenarios
 import ./main { play_with_sizes }
+import ./scenes/accounts { signed_in }
 import ./scenes/deeds {
-  answer, ask, call_off, end_with, pass_on, pester, promise_to, receive, replan, take_back,
+  answer, ask, call_off, end_with, pass_on, pester, promise_to, receive, rename_size, replan,
+  take_back,
 }
+import ./scenes/june_town
 import ./scenes/march_town
-import ./scenes/shown { told }
+import ./scenes/shown { newest_bundle, told }
 
 test "each family hears of the other's part in a bundle, and nobody else does" with scenarios {
   play_with_sizes(() => {
@@ -38,6 +41,17 @@ test "a family hears once that a promise has slipped, and again when it goes" wi
       "The Ash family called off the promise of size 4.",
       "The Ash family ended your partnership.",
     ]
+  })
+}
+
+test "news keeps the name that a size had then, and its bundle has the new one" with scenarios {
+  june_town.play_among_partners(() => {
+    rename_size("4", "4T")
+    pass_on(signed_in("Ash"))
+    birch = signed_in("Birch")
+    expect newest_bundle(birch).size == "4T"
+    expect told(birch)[1..]
+      == ["The Ash family promised you size 4.", "The Ash family passed on size 4T to you."]
   })
 }
 

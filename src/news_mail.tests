@@ -10,12 +10,13 @@ import ./partners
 import ./promises
 import ./scenes/accounts { disable, signed_in }
 import ./scenes/deeds {
-  ask, become_partners, call_off, change_details, clear_news, pester, promise_to, take_back,
+  ask, become_partners, call_off, change_details, clear_news, end_with, pester, promise_to,
+  rename_size, take_back,
 }
 import ./scenes/inbox { mailed }
+import ./scenes/june_town
 import ./scenes/march_town
-import ./scenes/shown { offer_to, seen_bundle, seen_tie, size_named, suggested_id, told }
-import ./sizes { SizeDetails }
+import ./scenes/shown { offer_to, seen_bundle, seen_tie, suggested_id, told }
 
 fn mail_count(name: Str, since: Checkpoint) -> Int {
   wait(1m)
@@ -108,6 +109,19 @@ test "news that's held back is mailed when the 24 hours end, even after a restar
     expect mailed("Birch", since).size == 2
     wait_until(nine + 48h + 9m)
     expect mailed("Birch", since)[2..] == [promised]
+  })
+}
+
+test "one step's second piece of news waits for the next mail" with scenarios {
+  june_town.play_among_partners(() => {
+    wait(72h)
+    (since, ended_at) = (checkpoint(), Clock.now())
+    end_with(signed_in("Ash"), "Birch")
+    expect mailed("Birch", since) == [called_off]
+    wait_until(ended_at + 24h - 10s)
+    expect mailed("Birch", since) == [called_off]
+    wait_until(ended_at + 24h + 9m)
+    expect mailed("Birch", since) == [called_off, "The Ash family ended your partnership."]
   })
 }
 
@@ -291,9 +305,7 @@ test "whatever is typed in a name or a size, each piece of news is one line of o
     name: Text = "A{in_name[0].typed}s{in_name[1].typed}h"
     for parent in [copy ash, copy birch] { _ = change_details(parent, name: name) }
 
-    size = size_named(ash, "4")
-    relabeled = Edit.of(size.details, SizeDetails { label: "4{in_size.typed}T" })
-    _ = signed_in("admin").send(Server.sizes.update(size.id, relabeled))
+    rename_size("4", "4{in_size.typed}T")
 
     since = checkpoint()
     a_day_later(ash, Server.partners.ask(birch_id, ""))

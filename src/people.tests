@@ -8,12 +8,12 @@ import ./promises
 import ./reset
 import ./scenes/accounts { disable, id_of, invited, signed_in }
 import ./scenes/deeds {
-  answer, ask, asking, become_partners, end_with, no_match, promise_to, told_no,
+  answer, ask, asking, become_partners, end_with, no_match, promise_to, replan, told_no,
 }
 import ./scenes/inbox { mailed_code }
 import ./scenes/june_town
 import ./scenes/march_town
-import ./scenes/shown { offer_to, suggested, suggested_id }
+import ./scenes/shown { bundle_warnings, offer_to, suggested, suggested_id, told }
 
 test "an admin invites a coordinator, demotes them, and disables them" with scenarios, test_tabs {
   play(() => {
@@ -82,6 +82,28 @@ test "a disabled family's partner is told, and can free the size" with scenarios
     expect tab.is_visible("This family's account has been closed.")
     expect ash.send(promising) fails e and e.message.contains("has been closed")
     promise_to(ash, "Cedar")
+  })
+}
+
+test "a plan that slips while the other family is disabled is news to them once they're back"
+    with scenarios, test_tabs {
+  june_town.play_among_partners(() => {
+    ash = signed_in("Ash")
+    disable("Birch")
+    for _ in 0..2 {
+      expect bundle_warnings(ash)
+        == ["This no longer lines up. The other family's account has been closed."]
+      replan(ash, "2026-09 4 2027-10")
+    }
+
+    disable("Birch", is_disabled: false)
+    birch = signed_in("Birch")
+    expect told(birch).last()
+      == "The Ash family changed a child's plan, and the promise of size 4 no longer lines up."
+    for parent in [ash, birch] {
+      expect bundle_warnings(parent)
+        == ["This no longer lines up. It won't be outgrown before it's needed."]
+    }
   })
 }
 

@@ -1,9 +1,8 @@
-import calls { Edit }
 import tasks
 import server/scenarios { Checkpoint, checkpoint, kill, set_peer, start, wait }
 import ./scenes/accounts { disable, signed_in }
 import ./scenes/deeds {
-  add_child, block, change_details, family, pass_on, promise_to, receive, replan,
+  add_child, block, change_details, family, pass_on, promise_to, receive, rename_size, replan,
 }
 import ./scenes/inbox { mailed, mailed_reminders }
 import ./scenes/june_town
@@ -11,8 +10,6 @@ import ./scenes/june_town {
   could_use, has_it_arrived, needed_now, nothing_coming, out_of_line, plan_ends, ready, reminded,
   wait_for_date, with_a_match,
 }
-import ./scenes/shown { size_named }
-import ./sizes { SizeDetails }
 
 // The reminder mail of the Ashes, the Birches and the Cedars, with "" for none.
 fn town_mail(since: Checkpoint) -> List<Text> {
@@ -146,10 +143,7 @@ test "a family that has mail off or is disabled on the first gets none that mont
 
 test "the mail names no family or child, and keeps a size on one line" with scenarios {
   june_town.play_among_partners(() => {
-    admin = signed_in("admin")
-    size = size_named(admin, "4")
-    relabeled = Edit.of(size.details, SizeDetails { label: "4\r\nT\u{2028}all" })
-    _ = admin.send(Server.sizes.update(size.id, relabeled))
+    rename_size("4", "4\r\nT\u{2028}all")
     wait_for_date("2027-08-02 12:00")
     since = checkpoint()
     expect mail_in("2027-09")[1] == "Size 4 T all is needed now, and hasn't been passed on."

@@ -12,7 +12,8 @@ import ../families { FamilyDetails }
 import ../news
 import ../partners
 import ../promises
-import ./accounts { id_of, joined }
+import ../sizes { SizeDetails }
+import ./accounts { id_of, joined, signed_in }
 import ./shown { family_name, offer_to, seen_bundle, seen_tie, shown_id, size_named }
 
 // ## Their family
@@ -155,4 +156,13 @@ pub fn pester(pest: TestClient, name: Str) {
     ask(pest, name)
     take_back(pest, name)
   }
+}
+
+// ## The size list
+
+// The admin does this one.
+pub fn rename_size(from: Str, label: Str) {
+  admin = signed_in("admin")
+  size = size_named(admin, from)
+  _ = admin.send(Server.sizes.update(size.id, Edit.of(size.details, SizeDetails { label })))
 }

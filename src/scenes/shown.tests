@@ -1,5 +1,6 @@
 // What a parent is shown, as the page would get it. Other families go by their names.
 import calls { Seen }
+import test_tabs { css }
 import server/scenarios { TestClient }
 import ../blocks
 import ../bundles { Handover, ShownBundle }
@@ -62,6 +63,14 @@ pub fn newest_bundle(parent: TestClient) -> ShownBundle {
 }
 
 pub fn seen_bundle(parent: TestClient) -> Seen<Handover> { Seen.of(newest_bundle(parent).handover) }
+
+// The warnings on the parent's Bundles screen. It takes a test `with test_tabs`.
+pub fn bundle_warnings(parent: TestClient) -> List<Text> {
+  tab = parent.open_tab("/bundles")
+  warnings = tab.texts(css(".bundle .alert"))
+  tab.close()
+  warnings
+}
 
 // Oldest first.
 pub fn told(parent: TestClient) -> List<Text> {
