@@ -89,10 +89,16 @@ pub fn thanks(db: State, viewer_id: Str, saved: Bundle) -> Text {
 
 // Whether a family is disabled, as far as the viewer may know. That takes a partnership or a
 // request that's waiting, and to anyone else the family only matches nobody.
-pub fn is_away(db: State, viewer_id: Str, family_id: Str) -> Bool {
-  db.away.has(family_id)
+pub fn is_known_disabled(db: State, viewer_id: Str, family_id: Str) -> Bool {
+  db.is_disabled(family_id)
     and db.links.get(link_key(viewer_id, family_id)) is some(link)
     and link.stage is not :closed
+}
+
+pub fn refuse_if_known_disabled(db: State, viewer_id: Str, family_id: Str) {
+  if is_known_disabled(db, viewer_id, family_id) {
+    fail calls.invalid("That family's account has been closed.")
+  }
 }
 
 // How to reach a family, or none if that's not for this user to know.

@@ -1,5 +1,6 @@
 // What happens to a bundle after it's promised.
 import calls { Seen }
+import json { Json }
 import server/backend { Now, Tx, User }
 import ../share/calendar
 import ../share/calendar { Month }
@@ -22,7 +23,10 @@ pub data Handover {
 }
 
 // Why a promise no longer lines up, now that a plan has changed or time has passed.
-pub type Trouble = account_closed | not_in_plan | misfit(match_rule.Misfit)
+pub type Trouble = other_disabled | not_in_plan | misfit(match_rule.Misfit)
+
+// A page that's still open from before an upgrade reads it by this name.
+pub Trouble is Json { other_disabled as "account_closed" }
 
 // A child's name is none if they've been removed, or their family is no longer a partner.
 pub data ShownBundle {
@@ -153,15 +157,24 @@ fn shown(db: State, user: User, key: BundleKey, bundle: Bundle, today: Month) ->
     receiver: access.child_name(db, user, bundle.receiver_child_id),
     outgrown: given?.until,
     needed: needed?.from,
-    trouble: if is_open { trouble_with(given, needed, db.away.has(other_id), today) } else { none },
+    trouble: if is_open {
+      trouble_with(given, needed, db.is_disabled(other_id), today)
+    } else {
+      none
+    },
     can_undo: access.allows(user, bundle, :undo) and can_reopen(db, key, bundle),
     note: bundle.note,
     thanks: access.thanks(db, user.id, bundle),
   }
 }
 
-pub fn trouble_with(given: Wear?, needed: Wear?, is_away: Bool, today: Month) -> Trouble? {
-  if is_away { return :account_closed }
+pub fn trouble_with(
+  given: Wear?,
+  needed: Wear?,
+  is_other_disabled: Bool,
+  today: Month,
+) -> Trouble? {
+  if is_other_disabled { return :other_disabled }
   (some(worn), some(wanted)) = (given, needed) else return :not_in_plan
   :misfit(try match_rule.misfit(worn, wanted, today))
 }

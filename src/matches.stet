@@ -1,4 +1,5 @@
 // The families that a user's children match with, as that user may see them.
+import json { Json }
 import server/backend { Now, User }
 import ../share/calendar
 import ../share/calendar { Month, Season }
@@ -28,9 +29,12 @@ pub data OtherFamily {
   key id: Text,
   name: Text,
   area: Text,
-  is_away: Bool,
+  is_known_disabled: Bool,
   matches: List<ShownMatch>,
 }
+
+// A page that's still open from before an upgrade reads it by this name.
+pub OtherFamily is Json { is_known_disabled as "is_away" }
 
 // `total` counts the families beyond the limit too.
 pub data Suggestions { families: List<OtherFamily>, total: Int }
@@ -158,7 +162,8 @@ pub fn other_family(
   matches = found.get(id)?.map(pair => shown_match(db, user, pair, today)) else []
   area: Text = if found.has(id) or db.are_partners(user.id, id) { family.area } else { "" }
   name = access.family_name(db, user.id, id)
-  OtherFamily { id, name, area, is_away: access.is_away(db, user.id, id), matches }
+  is_known_disabled = access.is_known_disabled(db, user.id, id)
+  OtherFamily { id, name, area, is_known_disabled, matches }
 }
 
 fn shown_match(db: State, user: User, pair: Match, today: Month) -> ShownMatch {

@@ -83,7 +83,7 @@ pub fn wearers_of(db: State, size_id: Str) -> List<Wearer> {
   claim every wearer in result { is_saved(db, wearer) }
 
   db.children.all_with_key(it => it.size, size_id).to_list().filter_map(((child_id, child)) => {
-    if db.away.has(child.family_id) { return none }
+    if db.is_disabled(child.family_id) { return none }
     Wearer { child_id, family_id: child.family_id, wear: try child.wear_of(size_id) }
   })
 }

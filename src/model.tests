@@ -48,7 +48,7 @@ pub data Model {
   names_at_block: Map<(Who, Who), Text> = Map(),
   gifts: List<Gift> = [],
   news: List<(Who, Who)> = [],
-  away: List<Who> = [],
+  disabled: List<Who> = [],
 }
 
 // The brief's rule, worked out a month at a time with none of the app's code.
@@ -79,7 +79,7 @@ fn Model.lines_up(self, giver: Who, receiver: Who, size: Str) -> Bool {
 // The sizes in which one family's child is a match for another's.
 fn Model.sizes_for(self, giver: Who, receiver: Who) -> List<Text> {
   (some(older), some(younger)) = (@kids.get(giver), @kids.get(receiver)) else return []
-  if giver == receiver or @away.has(giver) or @away.has(receiver) { return [] }
+  if giver == receiver or @disabled.has(giver) or @disabled.has(receiver) { return [] }
   if @blocks.has((giver, receiver)) or @blocks.has((receiver, giver)) { return [] }
   older.wears.map(wear => wear.size_id).filter(size => {
     @lines_up(giver, receiver, size)
@@ -95,10 +95,10 @@ fn Model.matches(self, us: Who, them: Who) -> Bool {
 
 pub fn Model.allows(self, us: Who, deed: Deed) -> Bool {
   match deed {
-    :ask(them, _) if @requests.has((them, us)) => not @away.has(them)
+    :ask(them, _) if @requests.has((them, us)) => not @disabled.has(them)
     :ask(them, _) => @matches(us, them) and @standing(us, them) is "strangers" | "we_closed"
     :take_back(them) => @requests.has((us, them))
-    :answer(them, is_yes) => @requests.has((them, us)) and not (is_yes and @away.has(them))
+    :answer(them, is_yes) => @requests.has((them, us)) and not (is_yes and @disabled.has(them))
     :end(them) => @partners.has((us, them))
     :block(them) => @has_card(us, them)
       or @blocks.has((us, them))
@@ -246,10 +246,10 @@ pub fn Model.view(self, us: Who) -> List<Text> {
     if not @has_card(us, them) { continue }
     standing = @standing(us, them)
     message = @requests.get((us, them)) else @requests.get((them, us)) else ""
-    is_away = @away.has(them) and standing is "partners" | "we_asked" | "they_asked"
+    is_known_disabled = @disabled.has(them) and standing is "partners" | "we_asked" | "they_asked"
     open = @gifts.count(it => it.is_open_for(us) and it.has(them))
     lines.push(
-      "{@name(us, them)} {standing} away={is_away} '{message}' {@contact(us, them)} {open}"
+      "{@name(us, them)} {standing} disabled={is_known_disabled} '{message}' {@contact(us, them)} {open}"
     )
     for (giver, receiver) in [(us, them), (them, us)] {
       for size in @sizes_for(giver, receiver) {
@@ -281,7 +281,7 @@ fn Model.gift_line(self, us: Who, gift: Gift) -> Text {
   outgrown = if is_open { @wear(gift.giver, size)?.until else 0 } else { 0 }
   needed = if is_open { @wear(gift.receiver, size)?.from else 0 } else { 0 }
   thanks: Text = if gift.is_thanks_held and gift.giver == us { "" } else { gift.thanks }
-  has_trouble = is_open and (@away.has(them) or not @is_sound(gift))
+  has_trouble = is_open and (@disabled.has(them) or not @is_sound(gift))
   names = "{@kid_name(us, gift.giver, kid)} {@kid_name(us, gift.receiver, gift.receiver_kid)}"
   "{@name(us, them)} bundle {size} ours={gift.giver == us} {gift.stage} {names} {@contact(us, them)} {outgrown} {needed} trouble={has_trouble} undo={@allows(us, :undo(gift.parcel))} '{gift.note}' '{thanks}'"
 }
@@ -303,9 +303,9 @@ fn Model.contact(self, us: Who, them: Who) -> Text {
 // The children in the coordinator's table.
 pub fn Model.unpartnered(self) -> List<Text> {
   alone = @kids.keys().filter(us => {
-    not @away.has(us)
+    not @disabled.has(us)
       and not Who.all.any(them => @partners.has((us, them)) and @matches(us, them))
-      and not @gifts.any(it => it.is_open_for(us) and not @away.has(it.other(us)))
+      and not @gifts.any(it => it.is_open_for(us) and not @disabled.has(it.other(us)))
   })
 
   alone.map(us => "{us.name}-kid")
@@ -340,7 +340,7 @@ pub fn Model.reminders(self, us: Who) -> List<Nudge> {
 }
 
 fn Model.looks_sound(self, us: Who, gift: Gift) -> Bool {
-  @is_sound(gift) and not @away.has(gift.other(us))
+  @is_sound(gift) and not @disabled.has(gift.other(us))
 }
 
 fn Model.gift_nudge(self, number: Int, us: Who, gift: Gift) -> Nudge? {
@@ -413,11 +413,13 @@ fn in_words(month: Int) -> Text {
 
 // The rows of the coordinator's second list.
 pub fn Model.clothes_needed(self) -> List<Text> {
-  Who.all.filter(us => not @away.has(us)).flat_map(us => @reminders(us).filter_map(it => it.need))
+  Who.all
+    .filter(us => not @disabled.has(us))
+    .flat_map(us => @reminders(us).filter_map(it => it.need))
 }
 
 // What a family is mailed on the first of the month.
 pub fn Model.monthly_mail(self, us: Who) -> List<Text> {
   lines = @reminders(us).map(it => it.text)
-  if lines.is_empty() or @away.has(us) { [] } else { [lines.join("\n")] }
+  if lines.is_empty() or @disabled.has(us) { [] } else { [lines.join("\n")] }
 }

@@ -44,13 +44,13 @@ export query children(staff: Staff, request: Request, now: Now) -> Overview {
 
 fn survey(db: State, accounts: Members, staff: Staff, today: Month) -> Overview {
   wearers = Map.of(db.sizes.all().keys(), id => (id, matching.wearers_of(db, id)))
-  listed = db.children.all().to_list().filter(((_, child)) => not db.away.has(child.family_id))
+  listed = db.children.all().to_list().filter(((_, child)) => not db.is_disabled(child.family_id))
   unpartnered = listed.filter_map(((id, child)) => {
     standings = matched_families(db, id, child, wearers, today)
     has_promise = db.bundles
       .all_with_key(it => it.open_child, id)
       .values()
-      .any(bundle => { not db.away.has(bundle.other_family(child.family_id)) })
+      .any(bundle => { not db.is_disabled(bundle.other_family(child.family_id)) })
 
     if has_promise or standings.has(:partners) { return none }
     describe(db, accounts, staff, id, child, standings, today)
@@ -141,7 +141,7 @@ export query clothes_needed(staff: Staff, request: Request, now: Now) -> List<Ne
 }
 
 fn all_needs(db: State, accounts: Members, staff: Staff, today: Month) -> List<Need> {
-  family_ids = db.families.all().keys().filter(id => not db.away.has(id))
+  family_ids = db.families.all().keys().filter(id => not db.is_disabled(id))
   var needs = family_ids.flat_map(id => {
     reminders.shortages(db, id, today).map(it => need_for(db, accounts, staff, id, it))
   })

@@ -60,7 +60,7 @@ export query list(user: User, db: State, now: Now) -> List<Connection> {
   // Only a partner, or a family with a request waiting, learns that an account is disabled.
   claim if succeeds {
     every shown in result {
-      shown.family.is_away
+      shown.family.is_known_disabled
         == (db.away.row(shown.family.id) is not none
           and db.links.row(link_key(user.id, shown.family.id))?.stage is some(:partners)
             | some(:asked)
@@ -85,7 +85,7 @@ export query request_count(user: User, db: State) -> Int {
 }
 
 export mutation ask(user: User, edit db: State, edit tx: Tx, family_id: Text, message: Message) {
-  check_is_here(db, user.id, family_id)
+  access.refuse_if_known_disabled(db, user.id, family_id)
   current = standing(db, user.id, family_id)
   match current {
     :we_asked => fail calls.invalid("You've already asked them.")
@@ -116,7 +116,7 @@ export mutation answer(user: User, edit db: State, edit tx: Tx, seen: Seen<Tie>,
     return set_stage(edit db, edit tx, seen.value.family_id, :closed, :declined)
   }
 
-  check_is_here(db, user.id, seen.value.family_id)
+  access.refuse_if_known_disabled(db, user.id, seen.value.family_id)
   set_stage(edit db, edit tx, seen.value.family_id, :partners, :accepted)
 }
 
@@ -159,12 +159,6 @@ fn end_partnership(edit db: State, edit tx: Tx, family_id: Str) {
   }
 
   set_stage(edit db, edit tx, family_id, :closed, :ended)
-}
-
-pub fn check_is_here(db: State, user_id: Str, family_id: Str) {
-  if access.is_away(db, user_id, family_id) {
-    fail calls.invalid("That family's account has been closed.")
-  }
 }
 
 fn check_standing(db: State, user: User, seen: Seen<Tie>, needed: Standing, refusal: Str) {

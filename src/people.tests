@@ -14,6 +14,7 @@ import ./scenes/inbox { mailed_code }
 import ./scenes/june_town
 import ./scenes/march_town
 import ./scenes/shown { bundle_warnings, offer_to, suggested, suggested_id, told }
+import ./bundles
 
 test "an admin invites a coordinator, demotes them, and disables them" with scenarios, test_tabs {
   play(() => {
@@ -107,7 +108,17 @@ test "a plan that slips while the other family is disabled is news to them once 
   })
 }
 
-const closed = "That family's account has been closed."
+test "a page from before an upgrade is told of a disabled account under the names that it knows"
+    with scenarios {
+  june_town.play_among_partners(() => {
+    disable("Birch")
+    ash = signed_in("Ash")
+    expect ash.post_call(Server.partners.list()).contains(`"is_away":true`)
+    expect ash.post_call(Server.bundles.list()).contains(`"trouble":"account_closed"`)
+  })
+}
+
+const told_disabled = "That family's account has been closed."
 
 const no_sizes = "No sizes line up just now. New ones will show here as you both add sizes."
 
@@ -131,7 +142,7 @@ test "to a stranger, or after a no, a disabled family only seems not to match"
   })
 }
 
-test "a family is told of a closed account only while they're partners or a request is waiting"
+test "a family is told of a disabled account only while they're partners or a request is waiting"
     with scenarios, test_tabs {
   june_town.play_among_strangers((ash, birch, cedar) => {
     become_partners(ash, birch)
@@ -139,8 +150,8 @@ test "a family is told of a closed account only while they're partners or a requ
     for name in ["Birch", "Cedar"] { disable(name) }
     tab = ash.open_tab("/partners")
     expect tab.count(css(".family .alert", text: "This family's account has been closed.")) == 2
-    expect asking(ash, "Birch") == closed and asking(ash, "Cedar") == closed
-    expect answer(ash, "Cedar", true) fails e and e.message == closed
+    expect asking(ash, "Birch") == told_disabled and asking(ash, "Cedar") == told_disabled
+    expect answer(ash, "Cedar", true) fails e and e.message == told_disabled
 
     end_with(ash, "Birch")
     answer(ash, "Cedar", false)

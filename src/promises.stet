@@ -3,9 +3,9 @@ import calls { Seen }
 import server/backend { Tx, User }
 import ../share/calendar
 import ../share/calendar { Month }
+import ./access
 import ./match_rule { is_match }
 import ./news
-import ./partners
 import ./rows { Bundle, BundleKey }
 import ./state { State }
 
@@ -69,7 +69,7 @@ fn check_promise(
     fail not_a_partner()
   }
 
-  partners.check_is_here(db, giver_id, receiver.family_id)
+  access.refuse_if_known_disabled(db, giver_id, receiver.family_id)
 
   given = giver.wear_of(size_id) else fail no_match()
   needed = receiver.wear_of(size_id) else fail no_match()

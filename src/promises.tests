@@ -7,6 +7,7 @@ import ./scenes/deeds {
 }
 import ./scenes/march_town
 import ./scenes/shown { connection, offer_to, seen_tie, size_named }
+import ./partners
 
 fn promising(offer: Offer) -> calls.ExportCall<()> { Server.promises.promise(Seen.of(offer)) }
 

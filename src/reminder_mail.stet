@@ -72,7 +72,7 @@ fn take_next_family(edit db: State, edit tx: Tx, month: Month) {
 fn queue(edit tx: Tx, letter: Letter) { Letters {}.add(edit tx, letter.family_id, letter) }
 
 fn is_wanted(db: State, family_id: Str) -> Bool {
-  db.family(family_id).wants_mail and not db.away.has(family_id)
+  db.family(family_id).wants_mail and not db.is_disabled(family_id)
 }
 
 // ## Sending

@@ -104,8 +104,8 @@ fn lined_up(
 ) -> (Wear, Wear)? {
   given = db.children.get(key.0)?.wear_of(key.1)
   needed = db.children.get(bundle.receiver_child_id)?.wear_of(key.1)
-  is_away = db.away.has(bundle.other_family(family_id))
-  if bundles.trouble_with(given, needed, is_away, today) is not none { return none }
+  is_other_disabled = db.is_disabled(bundle.other_family(family_id))
+  if bundles.trouble_with(given, needed, is_other_disabled, today) is not none { return none }
   (try given, try needed)
 }
 

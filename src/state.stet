@@ -31,7 +31,8 @@ pub type State {
   pub blocks: store.Table<(Text, Text), Moment, store.InMemory, BlockIndexes> = store.Table(),
   // The name that a family had when it was blocked, if it has changed it since, by the block's key.
   pub blocked_names: store.Table<(Text, Text), Name> = store.Table(),
-  // When each disabled account was disabled. Matching reads this, since it can't see the members.
+  // When each disabled account was disabled, for code that can't see the members. Only its saved
+  // name is "away", so read it through `is_disabled`.
   pub away: store.Table<Text, Moment> = store.Table(),
 }
 
@@ -253,6 +254,9 @@ pub fn State.either_blocks(self, a: Str, b: Str) -> Bool {
 
   @blocks.has((a, b)) or @blocks.has((b, a))
 }
+
+// This is a secret from most families, so what one is told goes by `access.is_known_disabled`.
+pub fn State.is_disabled(self, family_id: Str) -> Bool { @away.has(family_id) }
 
 pub fn State.family(self, id: Str) -> Family {
   @families.get(id) else panic("a family is never removed")

@@ -75,7 +75,7 @@ test "it agrees on which bundles can be undone, whatever has happened since" (se
     walk.pair_up()
     for round in 0..6 {
       for gift in copy walk.model.gifts {
-        if not walk.model.away.has(gift.giver) {
+        if not walk.model.disabled.has(gift.giver) {
           walk.attempt(gift.giver, :pass_on(gift.parcel, "note {round}"))
         }
       }
@@ -141,11 +141,11 @@ fn new_walk(seed: u32) -> Walk {
 
 fn Walk.take_a_step(edit self, text: Text) {
   us = Who.all[@dice.below(3)]
-  if @model.away.has(us) { return @set_away(us, false) }
+  if @model.disabled.has(us) { return @set_disabled(us, false) }
   match @dice.below(49) {
     0 | 1 | 2 => @set_plan(us, timetables[@dice.below(timetables.size)])
     3 => @remove_kid(us)
-    4 | 5 => @set_away(us, true)
+    4 | 5 => @set_disabled(us, true)
     6 => @skip_a_month()
     7 => {
       kill()
@@ -239,7 +239,7 @@ fn Walk.handover(self, parcel: Parcel) -> Seen<Handover> {
   })
 }
 
-fn Walk.present(self) -> List<Who> { Who.all.filter(who => not @model.away.has(who)) }
+fn Walk.present(self) -> List<Who> { Who.all.filter(who => not @model.disabled.has(who)) }
 
 fn Walk.set_plan(edit self, us: Who, plan: Str) {
   id = @model.kids.get(us)?.id else add_child(@clients[us], "{us.name}-kid", plan)
@@ -269,10 +269,10 @@ fn Walk.remove_kid(edit self, us: Who) {
   @model.remove_kid(us)
 }
 
-fn Walk.set_away(edit self, us: Who, is_away: Bool) {
-  @admin.send(Server.people.set_disabled(@ids[us], is_away))
-  @model.away.retain(who => who != us)
-  if is_away { @model.away.push(us) } else { @clients[us] = signed_in(us.name) }
+fn Walk.set_disabled(edit self, us: Who, is_disabled: Bool) {
+  @admin.send(Server.people.set_disabled(@ids[us], is_disabled))
+  @model.disabled.retain(who => who != us)
+  if is_disabled { @model.disabled.push(us) } else { @clients[us] = signed_in(us.name) }
 }
 
 // Sessions don't last that long.
@@ -316,13 +316,13 @@ fn view_of(client: TestClient) -> List<Text> {
   suggestions = client.send(Server.matches.suggestions(100))
   expect suggestions.total == suggestions.families.size
   for other in suggestions.families {
-    lines.push("{other.name} strangers away={other.is_away} '' hidden 0")
+    lines.push("{other.name} strangers disabled={other.is_known_disabled} '' hidden 0")
     lines.append(match_lines(other))
   }
 
   for it in client.send(Server.partners.list()) {
     lines.push(
-      "{it.family.name} {it.tie.standing.name} away={it.family.is_away} '{it.message}' {it.contact else "hidden"} {it.tie.open_promises}"
+      "{it.family.name} {it.tie.standing.name} disabled={it.family.is_known_disabled} '{it.message}' {it.contact else "hidden"} {it.tie.open_promises}"
     )
     lines.append(match_lines(it.family))
   }

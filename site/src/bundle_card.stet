@@ -202,7 +202,7 @@ fn timing(bundle: ShownBundle, today: Month) -> Text {
 }
 
 table explain(trouble: Trouble) -> Str {
-  :account_closed                      => "The other family's account has been closed."
+  :other_disabled                      => "The other family's account has been closed."
   :not_in_plan or :misfit(:other_size) => "One of the children no longer has this size in their plan."
   :misfit(:already_outgrown)           => "The child that it's for has already outgrown this size."
   :misfit(:not_ready_in_time)          => "It won't be outgrown before it's needed."

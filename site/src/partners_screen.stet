@@ -57,7 +57,7 @@ view ConnectionCard(connection: Connection, today: Month) {
     if connection.contact is some(contact) {
       <p class="contact"><Icon name={icons.phone}/>{contact}</p>
     }
-    if @family.is_away {
+    if @family.is_known_disabled {
       <p class="alert warning">"This family's account has been closed."</p>
     } else if @family.matches.is_empty() {
       <p class="muted">
