@@ -1,12 +1,11 @@
 // What happens to a bundle after it's promised.
 import calls { Seen }
-import json { Json }
 import server/backend { Now, Tx, User }
 import ../share/calendar
 import ../share/calendar { Month }
-import ../share/plans { Wear }
 import ./access
-import ./match_rule
+import ./line_up
+import ./line_up { Plans, Trouble }
 import ./news
 import ./promises
 import ./rows { Bundle, BundleKey, BundleStage, Message }
@@ -21,12 +20,6 @@ pub data Handover {
   stage: BundleStage,
   since: Moment,
 }
-
-// Why a promise no longer lines up, now that a plan has changed or time has passed.
-pub type Trouble = other_disabled | not_in_plan | misfit(match_rule.Misfit)
-
-// A page that's still open from before an upgrade reads it by this name.
-pub Trouble is Json { other_disabled as "account_closed" }
 
 // A child's name is none if they've been removed, or their family is no longer a partner.
 pub data ShownBundle {
@@ -145,8 +138,7 @@ fn shown(db: State, user: User, key: BundleKey, bundle: Bundle, today: Month) ->
 
   // The plans are left out once they don't matter, since the families may no longer be partners.
   is_open = bundle.stage is :promised
-  given = if is_open { db.children.get(child_id)?.wear_of(size_id) } else { none }
-  needed = if is_open { db.children.get(bundle.receiver_child_id)?.wear_of(size_id) } else { none }
+  plans = if is_open { line_up.plans_of(db, key, bundle) } else { Plans {} }
   ShownBundle {
     handover: handover_of(key, bundle),
     size: db.size_label(size_id),
@@ -155,26 +147,11 @@ fn shown(db: State, user: User, key: BundleKey, bundle: Bundle, today: Month) ->
     contact: access.contact(db, user, other_id),
     giver: access.child_name(db, user, child_id),
     receiver: access.child_name(db, user, bundle.receiver_child_id),
-    outgrown: given?.until,
-    needed: needed?.from,
-    trouble: if is_open {
-      trouble_with(given, needed, db.is_disabled(other_id), today)
-    } else {
-      none
-    },
+    outgrown: plans.given?.until,
+    needed: plans.needed?.from,
+    trouble: if is_open { line_up.trouble(db, plans, other_id, today) } else { none },
     can_undo: access.allows(user, bundle, :undo) and can_reopen(db, key, bundle),
     note: bundle.note,
     thanks: access.thanks(db, user.id, bundle),
   }
-}
-
-pub fn trouble_with(
-  given: Wear?,
-  needed: Wear?,
-  is_other_disabled: Bool,
-  today: Month,
-) -> Trouble? {
-  if is_other_disabled { return :other_disabled }
-  (some(worn), some(wanted)) = (given, needed) else return :not_in_plan
-  :misfit(try match_rule.misfit(worn, wanted, today))
 }

@@ -47,10 +47,10 @@ export mutation update(
   details = change.over(own(db, user, id).details)
   today = calendar.month_at(tx.now)
   wears = plan_checks.checked(db, details.plan, today)
-  were_lined_up = promises.lined_up(db, id, today)
+  were_matching = promises.with_matching_plans(db, id, today)
   db.children.put(id, Child { family_id: user.id, taste: details.taste, wears })
   db.child_names.put(id, Private(user.id, details.name))
-  promises.report_slips(edit db, edit tx, id, were_lined_up)
+  promises.report_slips(edit db, edit tx, id, were_matching)
   details
 }
 

@@ -4,6 +4,7 @@ import server/backend { Tx, User }
 import ../share/calendar
 import ../share/calendar { Month }
 import ./access
+import ./line_up
 import ./match_rule { is_match }
 import ./news
 import ./rows { Bundle, BundleKey }
@@ -120,13 +121,12 @@ spec fn is_open_for(db: State, family_id: Str, key: BundleKey) -> Bool {
   db.bundles.row(key) is some(bundle) and bundle.stage is :promised and bundle.involves(family_id)
 }
 
-// The open promises from or for this child whose two plans still match.
-pub fn lined_up(db: State, child_id: Str, today: Month) -> List<(BundleKey, Bundle)> {
-  db.bundles.all_with_key(it => it.open_child, child_id).to_list().filter(((key, bundle)) => {
-    db.children.get(key.0)?.wear_of(key.1) is some(given)
-      and db.children.get(bundle.receiver_child_id)?.wear_of(key.1) is some(needed)
-      and is_match(given, needed, today)
-  })
+// The open promises from or for this child whose two plans still match. Those with a disabled
+// family count too, though they don't line up, so that it finds the news of a slip when it's
+// enabled again.
+pub fn with_matching_plans(db: State, child_id: Str, today: Month) -> List<(BundleKey, Bundle)> {
+  open = db.bundles.all_with_key(it => it.open_child, child_id).to_list()
+  open.filter(((key, bundle)) => line_up.plans_of(db, key, bundle).still_match(today))
 }
 
 // Tells the other family about each of these promises that a change of plan has spoiled.
@@ -134,14 +134,14 @@ pub fn report_slips(
   edit db: State,
   edit tx: Tx,
   child_id: Str,
-  were_lined_up: [(BundleKey, Bundle)],
+  were_matching: [(BundleKey, Bundle)],
 ) {
-  still_lined_up = lined_up(db, child_id, calendar.month_at(tx.now)).map(row => row.0)
+  still_matching = with_matching_plans(db, child_id, calendar.month_at(tx.now)).map(row => row.0)
   spec start = db
-  for (key, bundle) in were_lined_up {
+  for (key, bundle) in were_matching {
     invariant news.spares_other_senders(start, db, tx.user_id)
 
-    if still_lined_up.has(key) { continue }
+    if still_matching.has(key) { continue }
     other_id = Text(bundle.other_family(tx.user_id))
     news.tell(edit db, edit tx, other_id, :slipped(db.size_label(key.1)))
   }

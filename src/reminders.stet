@@ -2,9 +2,8 @@
 import server/backend { Now, User }
 import ../share/calendar
 import ../share/calendar { Month }
-import ../share/plans { Wear }
 import ./access
-import ./bundles
+import ./line_up
 import ./matching { Match, Wearer }
 import ./partners
 import ./reminder_rule { has_a_larger, has_a_taker, is_true, is_unprovided }
@@ -79,7 +78,10 @@ fn point_about(db: State, family_id: Str, key: BundleKey, bundle: Bundle, today:
   is_giver = bundle.giver_id == family_id
   match bundle.stage {
     :promised => {
-      (given, needed) = lined_up(db, family_id, key, bundle, today) else return :out_of_line
+      plans = line_up.plans_of(db, key, bundle)
+      (some(given), some(needed)) = (plans.given, plans.needed) else return :out_of_line
+      other_id = bundle.other_family(family_id)
+      if line_up.trouble(db, plans, other_id, today) is not none { return :out_of_line }
       if is_giver and given.until <= today { return :ready(needed.from) }
       if not is_giver and needed.from <= today { return :not_passed_on(needed.from) }
     }
@@ -91,22 +93,6 @@ fn point_about(db: State, family_id: Str, key: BundleKey, bundle: Bundle, today:
   }
 
   none
-}
-
-// When the giver and the receiver wear a promised size, unless this family's Bundles screen says
-// that it no longer lines up.
-fn lined_up(
-  db: State,
-  family_id: Str,
-  key: BundleKey,
-  bundle: Bundle,
-  today: Month,
-) -> (Wear, Wear)? {
-  given = db.children.get(key.0)?.wear_of(key.1)
-  needed = db.children.get(bundle.receiver_child_id)?.wear_of(key.1)
-  is_other_disabled = db.is_disabled(bundle.other_family(family_id))
-  if bundles.trouble_with(given, needed, is_other_disabled, today) is not none { return none }
-  (try given, try needed)
 }
 
 fn about_outgrown(db: State, family_id: Str, today: Month) -> List<Reminder> {
@@ -140,10 +126,10 @@ fn is_provided_for(db: State, one: Wearer, today: Month) -> Bool {
   claim result or is_unprovided(db, one.family_id, one.child_id, one.wear.size_id, today)
 
   db.bundles_of(one.family_id).any(((key, bundle)) => {
-    bundle.receiver_child_id == one.child_id
-      and key.1 == one.wear.size_id
-      and (bundle.stage is not :promised
-        or lined_up(db, one.family_id, key, bundle, today) is not none)
+    if bundle.receiver_child_id != one.child_id or key.1 != one.wear.size_id { return false }
+    if bundle.stage is not :promised { return true }
+    plans = line_up.plans_of(db, key, bundle)
+    line_up.trouble(db, plans, bundle.other_family(one.family_id), today) is none
   })
 }
 

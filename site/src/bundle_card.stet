@@ -4,7 +4,8 @@ import locale
 import widgets/dialog
 import ../../share/calendar
 import ../../share/calendar { Month }
-import ../../src/bundles { ShownBundle, Trouble }
+import ../../src/bundles { ShownBundle }
+import ../../src/line_up { Trouble }
 import ../../src/rows { BundleStage, Message }
 
 pub view StageBadge(stage: BundleStage) {
