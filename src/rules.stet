@@ -1,9 +1,60 @@
-// What every change to the saved data has to obey. state.stet enforces these.
+// What every change to the saved data has to obey. state.stet enforces these, under the same
+// headings. Each spec function that begins with `all_` is true of all the rows, and follows the
+// guard that tests it. Those read no index, since the code and the guards would share a mistake in
+// one.
 import ../share/calendar { Month }
 import ./access
 import ./match_rule { is_match }
+import ./roles { Role }
 import ./rows { Bundle, BundleKey, Link, LinkStage, link_key }
 import ./state { State }
+
+// ## Accounts
+
+pub fn only_own_name(before: State, after: State, user_id: Str, role: Int) -> Bool {
+  after.names.all_changes(before.names, (id, _, _) => id == user_id) or is_coordinator(role)
+}
+
+pub fn only_coordinator_disables(before: State, after: State, role: Int) -> Bool {
+  after.away.all_changes(before.away, (_, _, _) => false) or is_coordinator(role)
+}
+
+fn is_coordinator(role: Int) -> Bool { role >= Role.coordinator.rank() }
+
+// ## Sizes
+
+pub fn only_coordinator_changes_sizes(before: State, after: State, role: Int) -> Bool {
+  after.sizes.all_changes(before.sizes, (_, _, _) => false) or is_coordinator(role)
+}
+
+pub fn sizes_exist(before: State, after: State) -> Bool {
+  after.sizes.all_changes(
+    before.sizes,
+    (id, _, size) => size is not none or not after.is_size_used(id),
+  )
+    and after.children.all_new_values(
+      before.children,
+      child => child.wears,
+      wears => wears.all(wear => after.sizes.has(wear.size_id)),
+    )
+    and after.bundles.all_changes(
+      before.bundles,
+      (key, old_bundle, _) => old_bundle is not none or after.sizes.has(key.1),
+    )
+}
+
+pub spec fn all_sizes_exist(db: State) -> Bool {
+  (every id: Text {
+    if db.children.row(id) is some(child) {
+      every wear in child.wears { db.sizes.row(wear.size_id) is not none }
+    }
+  })
+    and (every key: BundleKey {
+      if db.bundles.row(key) is not none { db.sizes.row(key.1) is not none }
+    })
+}
+
+// ## Families
 
 pub fn only_own_family(before: State, after: State, user_id: Str) -> Bool {
   after.families.all_changes(
@@ -29,21 +80,7 @@ pub fn only_own_children(before: State, after: State, user_id: Str) -> Bool {
     })
 }
 
-pub fn sizes_exist(before: State, after: State) -> Bool {
-  after.sizes.all_changes(
-    before.sizes,
-    (id, _, size) => size is not none or not after.is_size_used(id),
-  )
-    and after.children.all_new_values(
-      before.children,
-      child => child.wears,
-      wears => wears.all(wear => after.sizes.has(wear.size_id)),
-    )
-    and after.bundles.all_changes(
-      before.bundles,
-      (key, old_bundle, _) => old_bundle is not none or after.sizes.has(key.1),
-    )
-}
+// ## Partners
 
 // A key has its two families in order, or they could have a second link beside a closed one.
 pub fn links_need_consent(before: State, after: State, user_id: Str) -> Bool {
@@ -86,6 +123,8 @@ pub proof fn a_no_lasts(closer: Str, other: Str, history: [Link?], next: Link?) 
 
   if history.size > 1 { a_no_lasts(closer, other, history[..history.size - 1], next) }
 }
+
+// ## Bundles
 
 pub fn only_giver_promises(before: State, after: State, user_id: Str) -> Bool {
   after.bundles.all_changes(before.bundles, (key, old_bundle, new_bundle) => {
@@ -147,31 +186,35 @@ pub fn arrivals_are_final(before: State, after: State) -> Bool {
   after.bundles.all_old_rows(before.bundles, bundle => bundle.stage is not :arrived)
 }
 
-pub fn news_is_kept(before: State, after: State, user_id: Str) -> Bool {
-  after.news.all_changes(before.news, (key, old_news, new_news) => {
-    earlier = old_news else return true
-    earlier.from_id == user_id or (key.0 == user_id and new_news is none)
+pub fn open_promises_stand(before: State, after: State) -> Bool {
+  after.bundles.all_changes(before.bundles, (key, _, new_bundle) => {
+    bundle = new_bundle else return true
+    bundle.stage is not :promised
+      or (after.are_partners(bundle.giver_id, bundle.receiver_id)
+        and after.children.get(key.0)?.family_id == bundle.giver_id
+        and after.children.get(bundle.receiver_child_id)?.family_id == bundle.receiver_id)
   })
+    and after.links.all_changes(before.links, (key, _, link) => {
+      link?.stage == :partners or after.bundles.count_by(it => it.open_link, key) == 0
+    })
+    and after.children.all_changes(before.children, (id, old_child, child) => {
+      old_child is none
+        or child?.family_id == old_child?.family_id
+        or after.bundles.count_by(it => it.open_child, id) == 0
+    })
 }
 
-// A letter is only queued once the 24 hours are over, and they can only be started afresh.
-pub fn letters_wait_a_day(before: State, after: State, now: Moment) -> Bool {
-  after.mailings.all_changes(before.mailings, (_, old_mailing, new_mailing) => {
-    later = new_mailing else return false
-    earlier = old_mailing else return true
-    is_queued = later.is_sending and not earlier.is_sending
-    (not is_queued or now >= earlier.quiet_until)
-      and (later.quiet_until == earlier.quiet_until or later.quiet_until == now + 24h)
-  })
+pub spec fn all_open_promises_stand(db: State) -> Bool {
+  every key: BundleKey {
+    if db.bundles.row(key) is some(bundle) and bundle.stage is :promised {
+      db.are_partners(bundle.giver_id, bundle.receiver_id)
+        and db.children.row(key.0)?.family_id == bundle.giver_id
+        and db.children.row(bundle.receiver_child_id)?.family_id == bundle.receiver_id
+    }
+  }
 }
 
-pub fn rounds_go_forward(before: State, after: State) -> Bool {
-  after.rounds.all_changes(before.rounds, (_, old_round, new_round) => {
-    earlier = old_round else return true
-    later = new_round else return false
-    earlier.due is not none and later.last_id >= earlier.last_id
-  })
-}
+// ## Blocks
 
 pub fn only_own_blocks(before: State, after: State, user_id: Str) -> Bool {
   after.blocks.all_changes(before.blocks, (key, _, _) => key.0 == user_id)
@@ -223,48 +266,6 @@ pub fn blocks_stand(before: State, after: State) -> Bool {
 
 fn is_open(link: Link?) -> Bool { link is some(it) and it.stage is not :closed }
 
-pub fn open_promises_stand(before: State, after: State) -> Bool {
-  after.bundles.all_changes(before.bundles, (key, _, new_bundle) => {
-    bundle = new_bundle else return true
-    bundle.stage is not :promised
-      or (after.are_partners(bundle.giver_id, bundle.receiver_id)
-        and after.children.get(key.0)?.family_id == bundle.giver_id
-        and after.children.get(bundle.receiver_child_id)?.family_id == bundle.receiver_id)
-  })
-    and after.links.all_changes(before.links, (key, _, link) => {
-      link?.stage == :partners or after.bundles.count_by(it => it.open_link, key) == 0
-    })
-    and after.children.all_changes(before.children, (id, old_child, child) => {
-      old_child is none
-        or child?.family_id == old_child?.family_id
-        or after.bundles.count_by(it => it.open_child, id) == 0
-    })
-}
-
-// ## What's true of all the rows
-// These read no index, since the code and the guards would share a mistake in one.
-
-pub spec fn all_sizes_exist(db: State) -> Bool {
-  (every id: Text {
-    if db.children.row(id) is some(child) {
-      every wear in child.wears { db.sizes.row(wear.size_id) is not none }
-    }
-  })
-    and (every key: BundleKey {
-      if db.bundles.row(key) is not none { db.sizes.row(key.1) is not none }
-    })
-}
-
-pub spec fn all_open_promises_stand(db: State) -> Bool {
-  every key: BundleKey {
-    if db.bundles.row(key) is some(bundle) and bundle.stage is :promised {
-      db.are_partners(bundle.giver_id, bundle.receiver_id)
-        and db.children.row(key.0)?.family_id == bundle.giver_id
-        and db.children.row(bundle.receiver_child_id)?.family_id == bundle.receiver_id
-    }
-  }
-}
-
 // A family has no request or partnership with one that it blocks, in either direction.
 pub spec fn all_blocks_stand(db: State) -> Bool {
   every key: (Text, Text) {
@@ -273,6 +274,40 @@ pub spec fn all_blocks_stand(db: State) -> Bool {
     }
   }
 }
+
+// ## News and mail
+
+pub fn only_own_news(before: State, after: State, user_id: Str) -> Bool {
+  after.news.all_new_values(before.news, news => news.from_id, id => id == user_id)
+}
+
+pub fn news_is_kept(before: State, after: State, user_id: Str) -> Bool {
+  after.news.all_changes(before.news, (key, old_news, new_news) => {
+    earlier = old_news else return true
+    earlier.from_id == user_id or (key.0 == user_id and new_news is none)
+  })
+}
+
+// A letter is only queued once the 24 hours are over, and they can only be started afresh.
+pub fn letters_wait_a_day(before: State, after: State, now: Moment) -> Bool {
+  after.mailings.all_changes(before.mailings, (_, old_mailing, new_mailing) => {
+    later = new_mailing else return false
+    earlier = old_mailing else return true
+    is_queued = later.is_sending and not earlier.is_sending
+    (not is_queued or now >= earlier.quiet_until)
+      and (later.quiet_until == earlier.quiet_until or later.quiet_until == now + 24h)
+  })
+}
+
+pub fn rounds_go_forward(before: State, after: State) -> Bool {
+  after.rounds.all_changes(before.rounds, (_, old_round, new_round) => {
+    earlier = old_round else return true
+    later = new_round else return false
+    earlier.due is not none and later.last_id >= earlier.last_id
+  })
+}
+
+// ## A new server
 
 pub proof fn a_new_server_starts_well() {
   claim all_blocks_stand(State {})

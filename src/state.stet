@@ -57,164 +57,196 @@ pub State is saved_state.Stored {
   staff_role = Role.coordinator.rank()  // The lowest rank for an export that takes `Staff`.
 
   // This runs after every change, whichever mutation, job or sign-up made it. If a rule is broken,
-  // nothing is saved. Each `proved require` has `stet prove` show that no change can break its
-  // rule.
+  // nothing is saved. Each is written out in rules.stet, under the same heading.
+  //
+  // A `proved require` never runs, and has `stet prove` show that no change can make it false.
+  // `skips_proof` is only true in the tests that break a rule on purpose, since package.stet lets
+  // no code skip a proof. `keeps_rule` allows for those tests by itself, and other lines need the
+  // `if`.
   fn rules(before: State, after: State, edit tx: saved_state.Tx) {
-    // A new table won't compile until it's listed here. Those with `_` are tested in rules.stet.
+    // A new table won't compile until it's listed here, so that its rules aren't forgotten.
     State {
-      names,
-      sizes,
+      names: _,
+      sizes: _,
       families: _,
       contacts: _,
       children: _,
       child_names: _,
       links: _,
       bundles: _,
-      news,
+      news: _,
       mailings: _,
       rounds: _,
       blocks: _,
       blocked_names: _,
-      away,
+      away: _,
     } = after
 
-    is_coordinator = tx.role >= Role.coordinator.rank()
+    // ## Accounts
 
-    only_own_name = names.all_changes(before.names, (member_id, _, _) => member_id == tx.user_id)
-    tx.guard_rule("only a coordinator sets someone else's name", only_own_name or is_coordinator)
-
-    same_away = away.all_changes(before.away, (_, _, _) => false)
-    kept_away = tx.keeps_rule(
-      "only a coordinator takes a family out of matching",
-      same_away or is_coordinator,
+    tx.guard_rule(
+      "only a coordinator sets someone else's name",
+      rules.only_own_name(before, after, tx.user_id, tx.role),
     )
-    proved require kept_away
 
-    same_sizes = sizes.all_changes(before.sizes, (_, _, _) => false)
-    kept_sizes =
-      tx.keeps_rule("only a coordinator changes the size list", same_sizes or is_coordinator)
-    proved require kept_sizes
+    only_coordinator_disables = tx.keeps_rule(
+      "only a coordinator takes a family out of matching",
+      rules.only_coordinator_disables(before, after, tx.role),
+    )
+    proved require only_coordinator_disables
 
-    kept_families = tx.keeps_rule(
+    // ## Sizes
+
+    only_coordinator_changes_sizes = tx.keeps_rule(
+      "only a coordinator changes the size list",
+      rules.only_coordinator_changes_sizes(before, after, tx.role),
+    )
+    proved require only_coordinator_changes_sizes
+
+    if not tx.skips_proof {
+      // No change trips the invariant that a size that's in use is on the list.
+      proved require if rules.all_sizes_exist(before) { rules.all_sizes_exist(after) }
+    }
+
+    // ## Families
+
+    only_own_family = tx.keeps_rule(
       "only a family changes its details",
       rules.only_own_family(before, after, tx.user_id),
     )
-    proved require kept_families
+    proved require only_own_family
 
-    kept_children = tx.keeps_rule(
+    only_own_children = tx.keeps_rule(
       "only a family changes its children",
       rules.only_own_children(before, after, tx.user_id),
     )
-    proved require kept_children
+    proved require only_own_children
 
-    kept_consent = tx.keeps_rule(
+    // ## Partners
+
+    links_need_consent = tx.keeps_rule(
       "families are partners only if both agree",
       rules.links_need_consent(before, after, tx.user_id),
     )
-    proved require kept_consent
+    proved require links_need_consent
 
-    kept_givers = tx.keeps_rule(
+    // ## Bundles
+
+    only_giver_promises = tx.keeps_rule(
       "only the giver promises a size",
       rules.only_giver_promises(before, after, tx.user_id),
     )
-    proved require kept_givers
+    proved require only_giver_promises
 
-    kept_matches = tx.keeps_rule(
+    promises_match = tx.keeps_rule(
       "a promise is between partners whose children match",
       rules.promises_match(before, after, calendar.month_at(tx.now)),
     )
-    proved require kept_matches
+    proved require promises_match
 
-    kept_one_family = tx.keeps_rule(
+    promises_are_kept = tx.keeps_rule(
       "a promised size doesn't go to a second family",
       rules.promises_are_kept(before, after, tx.user_id),
     )
-    proved require kept_one_family
+    proved require promises_are_kept
 
-    kept_steps = tx.keeps_rule(
+    bundles_move_in_order = tx.keeps_rule(
       "the giver passes a bundle on or undoes that, and the receiver says that it arrived",
       rules.bundles_move_in_order(before, after, tx.user_id),
     )
-    proved require kept_steps
+    proved require bundles_move_in_order
 
-    kept_arrivals = tx.keeps_rule(
+    arrivals_are_final = tx.keeps_rule(
       "a bundle that has arrived never changes",
       rules.arrivals_are_final(before, after),
     )
-    proved require kept_arrivals
+    proved require arrivals_are_final
 
-    is_own_news = news.all_new_values(before.news, it => it.from_id, id => id == tx.user_id)
-    kept_news = tx.keeps_rule("nobody sends news in another family's name", is_own_news)
-    proved require kept_news
-
-    kept_history = tx.keeps_rule(
-      "only its sender changes a piece of news, and only its two families remove it",
-      rules.news_is_kept(before, after, tx.user_id),
-    )
-    proved require kept_history
-
-    kept_pace = tx.keeps_rule(
-      "a letter waits until 24 hours after the last mail about its sender",
-      rules.letters_wait_a_day(before, after, tx.now),
-    )
-    proved require kept_pace
-
-    kept_rounds = tx.keeps_rule(
-      "a month's round of reminders never goes back to a family",
-      rules.rounds_go_forward(before, after),
-    )
-    proved require kept_rounds
-
-    kept_blocks = tx.keeps_rule(
-      "only a family makes or lifts its own block",
-      rules.only_own_blocks(before, after, tx.user_id),
-    )
-    proved require kept_blocks
-
-    kept_peace = tx.keeps_rule(
-      "a family gets no news from one that it blocks",
-      rules.no_news_from_the_blocked(before, after),
-    )
-    proved require kept_peace
-
-    // These two are about what a family is shown, and have no guard.
     if not tx.skips_proof {
-      proved require rules.no_new_name_from_the_blocked(before, after)
-      proved require if rules.all_blocks_stand(before) and rules.all_open_promises_stand(before) {
-        rules.no_new_note_from_the_blocked(before, after)
-      }
-    }
-
-    // No change trips the guards in `invariants`, since each keeps these true by itself.
-    if not tx.skips_proof {
-      proved require if rules.all_sizes_exist(before) { rules.all_sizes_exist(after) }
-      proved require if rules.all_blocks_stand(before) { rules.all_blocks_stand(after) }
+      // No change trips the invariant that an open promise has its partners and children.
       proved require if rules.all_open_promises_stand(before) {
         rules.all_open_promises_stand(after)
       }
     }
+
+    // ## Blocks
+
+    only_own_blocks = tx.keeps_rule(
+      "only a family makes or lifts its own block",
+      rules.only_own_blocks(before, after, tx.user_id),
+    )
+    proved require only_own_blocks
+
+    no_news_from_the_blocked = tx.keeps_rule(
+      "a family gets no news from one that it blocks",
+      rules.no_news_from_the_blocked(before, after),
+    )
+    proved require no_news_from_the_blocked
+
+    if not tx.skips_proof {
+      // These two are about what a family is shown, and have no guard.
+      proved require rules.no_new_name_from_the_blocked(before, after)
+      proved require if rules.all_blocks_stand(before) and rules.all_open_promises_stand(before) {
+        rules.no_new_note_from_the_blocked(before, after)
+      }
+
+      // No change trips the invariant that a block leaves no request or partnership.
+      proved require if rules.all_blocks_stand(before) { rules.all_blocks_stand(after) }
+    }
+
+    // ## News and mail
+
+    only_own_news = tx.keeps_rule(
+      "nobody sends news in another family's name",
+      rules.only_own_news(before, after, tx.user_id),
+    )
+    proved require only_own_news
+
+    news_is_kept = tx.keeps_rule(
+      "only its sender changes a piece of news, and only its two families remove it",
+      rules.news_is_kept(before, after, tx.user_id),
+    )
+    proved require news_is_kept
+
+    letters_wait_a_day = tx.keeps_rule(
+      "a letter waits until 24 hours after the last mail about its sender",
+      rules.letters_wait_a_day(before, after, tx.now),
+    )
+    proved require letters_wait_a_day
+
+    rounds_go_forward = tx.keeps_rule(
+      "a month's round of reminders never goes back to a family",
+      rules.rounds_go_forward(before, after),
+    )
+    proved require rounds_go_forward
   }
 
   // These are true of all the rows. A new release tests them on the rows that it starts with too.
+  // Each guard only looks at the rows that changed, and at indexes, so the line after it says that
+  // that's enough.
   fn invariants(before: State, after: State, edit checks: saved_state.Checks) {
-    checks.guard_rule("a size that's in use is on the list", rules.sizes_exist(before, after))
-    checks.guard_rule(
-      "an open promise has its partners and children",
-      rules.open_promises_stand(before, after),
-    )
-    checks.guard_rule("a block leaves no request or partnership", rules.blocks_stand(before, after))
+    // ## Sizes
 
-    // The guards only look at the rows that changed, and at indexes. These say that that's enough.
+    checks.guard_rule("a size that's in use is on the list", rules.sizes_exist(before, after))
     proved require if rules.all_sizes_exist(before) and checks.have_passed() {
       rules.all_sizes_exist(after)
     }
 
-    proved require if rules.all_blocks_stand(before) and checks.have_passed() {
-      rules.all_blocks_stand(after)
-    }
+    // ## Bundles
 
+    checks.guard_rule(
+      "an open promise has its partners and children",
+      rules.open_promises_stand(before, after),
+    )
     proved require if rules.all_open_promises_stand(before) and checks.have_passed() {
       rules.all_open_promises_stand(after)
+    }
+
+    // ## Blocks
+
+    checks.guard_rule("a block leaves no request or partnership", rules.blocks_stand(before, after))
+    proved require if rules.all_blocks_stand(before) and checks.have_passed() {
+      rules.all_blocks_stand(after)
     }
   }
 }
