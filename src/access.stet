@@ -3,6 +3,7 @@
 import calls
 import server/backend { Staff, User }
 import server/private_rows
+import ./old_data
 import ./roles { Role }
 import ./rows { Bundle, BundleKey, BundleStage, Child, Contact, Family, Link, Name, News, link_key }
 import ./state { State }
@@ -75,7 +76,7 @@ pub fn family_name(db: State, viewer_id: Str, family_id: Str) -> Text {
   db.blocked_names.get((viewer_id, family_id)) else db.family(family_id).name
 }
 
-// A bundle's thank-you, or "" if the viewer blocks its writer and it was written since.
+// A bundle's thank-you, or "" if the viewer blocks its writer and it was written during that block.
 pub fn thanks(db: State, viewer_id: Str, saved: Bundle) -> Text {
   // The bundles list and its claim both call this, so only this claim keeps it to their own words.
   claim result == saved.thanks
@@ -83,8 +84,11 @@ pub fn thanks(db: State, viewer_id: Str, saved: Bundle) -> Text {
 
   blocked_at = db.blocks.get((viewer_id, saved.receiver_id)) else return saved.thanks
 
-  // The times alone can tie, or go backward. But they're all that an earlier release saved.
-  if saved.under_block == blocked_at or saved.since > blocked_at { "" } else { saved.thanks }
+  // A thank-you is saved with the block that it was written under, whatever the clock says.
+  if saved.under_block == blocked_at { return "" }
+
+  // Old data: an earlier release didn't save that, so the times have to tell.
+  if old_data.is_thanked_after(saved, blocked_at) { "" } else { saved.thanks }
 }
 
 // Whether a family is disabled, as far as the viewer may know. That takes a partnership or a

@@ -2,7 +2,8 @@
 import server/backend { Tx, User }
 import ./access
 import ./news_mail
-import ./rows { Event, News }
+import ./old_data
+import ./rows { Event, Mailing, News }
 import ./state { State }
 
 pub type Topic = partners | bundles
@@ -52,13 +53,22 @@ export mutation clear(user: User, edit db: State, newest_id: Text) {
 
 // Tells a family of something that the user has done in this change, unless they block the user.
 pub fn tell(edit db: State, edit tx: Tx, family_id: Str, event: Event) {
-  if db.blocks.has((family_id, tx.user_id)) { return }
-  news = News { from_id: tx.user_id, event, at: tx.now }
-  earlier = db.news.all().under(family_id).to_list().filter(((_, it)) => it.from_id == news.from_id)
-  news_mail.start_mailing(edit db, (family_id, news.from_id), earlier.map(((_, it)) => it.at))
-  if earlier.size >= most_kept { db.news.remove(earlier[0].0) }
+  key: (Text, Text) = (family_id, tx.user_id)
+  if db.blocks.has(key) { return }
+  kept = db.news.all().under(family_id).to_list().filter(((_, it)) => it.from_id == key.1)
+
+  // A sender's first news starts a mailing, even if mail is off.
+  if not db.mailings.has(key) {
+    var mailing = Mailing { quiet_until: Moment.epoch() }
+
+    // Old data: only an earlier release can have left news with no mailing.
+    if not kept.is_empty() { mailing = old_data.mailing_after(kept.map(((_, it)) => it)) }
+    db.mailings.insert(key, mailing)
+  }
+
+  if kept.size >= most_kept { db.news.remove(kept[0].0) }
   id = tx.new_id()
-  db.news.insert((family_id, id), news)
+  db.news.insert((family_id, id), News { from_id: tx.user_id, event, at: tx.now })
   if db.family(family_id).wants_mail { news_mail.add(edit db, edit tx, family_id, id) }
 }
 

@@ -10,9 +10,11 @@ import ./news
 import ./rows { Mailing, News }
 import ./state { State, database }
 
-// One that was saved with a `text` has no news, so it isn't sent.
+// A mail that's in the queue. Its words are worked out as it's sent.
 data Letter { family_id: Text, sender_id: Text = "", news_ids: List<Text> = [] }
 
+// Old data: a release that didn't hold news queued each letter as a `family_id` and the finished
+// `text`. Reading one drops that text, and the defaults above leave it no news, so it isn't sent.
 Letter is Json {
   is_saved = true
   removed = ["text"]
@@ -27,20 +29,10 @@ Letters is jobs.Queue {
 
 // ## When to mail
 
-// Adds the row for a sender's first news. So any that they sent before is from a release that kept
-// no such rows, and mailed a piece unless there was another in the 24 hours before it.
-pub fn start_mailing(edit db: State, key: (Text, Text), earlier: [Moment]) {
-  if db.mailings.has(key) { return }
-  mailed_at = earlier.last_where(at => not earlier.any(other => at - 24h < other < at))
-  db.mailings.insert(key, Mailing {
-    quiet_until: mailed_at.map(at => at + 24h) else Moment.epoch(),
-  })
-}
-
 // Mails a piece of the user's news, at once or when the 24 hours end.
 pub fn add(edit db: State, edit tx: Tx, family_id: Str, news_id: Str) {
   key: (Text, Text) = (family_id, tx.user_id)
-  var mailing = db.mailings.get(key) else panic("it has been started")
+  var mailing = db.mailings.get(key) else panic("`news.tell` has started it")
   mailing.unmailed.retain(id => db.news.has((family_id, id)))
   mailing.unmailed.push(news_id)
   db.mailings.put(key, mailing)
@@ -76,6 +68,7 @@ fn finish(edit db: State, edit tx: Tx, letter: Letter, was_sent: Bool) {
       and every id in earlier.unmailed { later.unmailed.has(id) != letter.news_ids.has(id) }
   }
 
+  // Old data: a letter with no sender has no mailing to update.
   _ = db.mailings.update((letter.family_id, letter.sender_id), mailing => {
     mailing.unmailed.retain(id => not letter.news_ids.has(id))
     mailing.is_sending = false
@@ -88,6 +81,8 @@ fn finish(edit db: State, edit tx: Tx, letter: Letter, was_sent: Bool) {
 // This leaves out the news that has been removed or dropped since the letter was queued.
 fn lines_of(db: State, letter: Letter) -> List<Text> {
   if not db.family(letter.family_id).wants_mail { return [] }
+
+  // Old data: a letter with no sender has no mailing.
   mailing = db.mailings.get((letter.family_id, letter.sender_id)) else return []
   ids = letter.news_ids.filter(id => mailing.unmailed.has(id))
   ids.filter_map(id => line_for(db, letter.family_id, try db.news.get((letter.family_id, id))))

@@ -1,5 +1,6 @@
 import calls { Edit, Seen }
 import test_tabs
+import server/saved_state
 import server/scenarios {
   Checkpoint, TestClient, checkpoint, kill, last_as_reply, set_peer, start, wait,
 }
@@ -8,6 +9,7 @@ import ./children
 import ./main { play_with_sizes }
 import ./partners
 import ./promises
+import ./rows { Family }
 import ./scenes/accounts { disable, signed_in }
 import ./scenes/deeds {
   ask, become_partners, call_off, change_details, clear_news, end_with, pester, promise_to,
@@ -229,7 +231,17 @@ test "an upgrade doesn't cut short the 24 hours since an earlier release's mail"
   cases: [(List<Int>, Int)] = [([], 0), ([9], 33), ([9, 10, 33], 33), ([9, 10, 34, 35], 58)]
   for (hours, quiet_hour) in cases {
     var db = State {}
-    start_mailing(edit db, ("bo", "ann"), hours.map(hour => Moment.epoch() + 1h * hour))
+    db.families.put("bo", Family { name: "Birch", area: "", wants_mail: false })
+    for i, hour in hours {
+      db.news.put(("bo", "{i}"), News {
+        from_id: "ann",
+        event: :asked,
+        at: Moment.epoch() + 1h * hour,
+      })
+    }
+
+    var tx = saved_state.fake_tx("ann", Moment.epoch() + 40h, 0)
+    news.tell(edit db, edit tx, "bo", :took_back)
     expect db.mailings.get(("bo", "ann"))
       == Mailing { quiet_until: Moment.epoch() + 1h * quiet_hour }
   }

@@ -45,7 +45,7 @@ export mutation update(
   saved = find(db, id)
   details = change.over(details_of(saved))
 
-  // An earlier release may have saved this name twice, and each size can keep its own.
+  // Old data: a list may have this name twice, and each size can keep its own.
   if details.label != saved.label { check_label_is_free(db, id, details.label) }
   db.sizes.put(id, ClothingSize { ..saved, label: details.label, hint: details.hint })
   details
