@@ -101,7 +101,7 @@ fn line_for(db: State, family_id: Str, piece: News) -> Text {
 
 // Runs until the server stops. `account_mail.send_links` logs what's wrong with the settings.
 pub fn send_queued() {
-  (mailer, site_url) = (mail_settings.mailer(), mail_settings.site_url()) catch _ { return }
+  (mailer, site_url) = mail_settings.mailer_and_site_url() catch _ { return }
 
   // Giving a letter up would lose its news, and hold up all that's behind it.
   options = jobs.Options { give_up: :not_ever }

@@ -79,7 +79,7 @@ fn is_wanted(db: State, family_id: Str) -> Bool {
 
 // Runs until the server stops. `account_mail.send_links` logs what's wrong with the settings.
 pub fn send_queued() {
-  (mailer, site_url) = (mail_settings.mailer(), mail_settings.site_url()) catch _ { return }
+  (mailer, site_url) = mail_settings.mailer_and_site_url() catch _ { return }
 
   // A letter is tried until it goes or its month ends.
   options = jobs.Options { give_up: :not_ever }
