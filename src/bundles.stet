@@ -3,6 +3,7 @@ import calls { Seen }
 import server/backend { Now, Tx, User }
 import ../share/calendar
 import ../share/calendar { Month }
+import ../share/refusals
 import ./access
 import ./line_up
 import ./line_up { Plans, Trouble }
@@ -79,11 +80,7 @@ export mutation pass_on(
 // Makes a bundle that's passed on an open promise again, whether or not the plans still line up.
 export mutation undo(user: User, edit db: State, edit tx: Tx, seen: Seen<Handover>) {
   (key, bundle) = decide_on(db, user, seen, :undo)
-  if not can_reopen(db, key, bundle) {
-    fail calls.invalid(
-      "This can only be undone while you're partners and both children are listed."
-    )
-  }
+  if not can_reopen(db, key, bundle) { fail calls.invalid(refusals.cannot_undo) }
 
   db.bundles.put(key, Bundle { ..bundle, stage: :promised, since: tx.now, note: "" })
   news.tell(edit db, edit tx, bundle.receiver_id, :not_passed_on(db.size_label(key.1)))

@@ -3,7 +3,7 @@ import icons { Icon }
 import ../../share/calendar { Month }
 import ../../src/bundles { ShownBundle }
 import ../../src/partners { Connection }
-import ./bundle_card { is_ready }
+import ./bundle_timing { is_ready }
 
 pub view NextSteps(
   connections: [Connection],
