@@ -1,4 +1,5 @@
-# What the scripts here share: a built server, its clients, and a relay that keeps its mail.
+# What the scripts here and in test/ share: a built server, its clients, and a relay that keeps its
+# mail.
 import email
 import http.client
 import json
@@ -42,17 +43,21 @@ def free_port():
         return listener.getsockname()[1]
 
 
-PORT = free_port()
+# `stet test --scripts` gives each script a port of its own.
+PORT = int(os.environ.get("PORT") or free_port())
 
 
 class Refused(Exception):
     pass
 
 
-# Each has an address of its own, since the server limits how many may join from one.
+# The server limits how many may join from one address. A number gives a client an address of its
+# own, which needs Linux.
 class Client:
-    def __init__(self, number):
-        self.cookie, self.address = "", f"127.1.{number // 250}.{number % 250 + 1}"
+    def __init__(self, number=None):
+        self.cookie, self.address = "", "127.0.0.1"
+        if number is not None:
+            self.address = f"127.1.{number // 250}.{number % 250 + 1}"
 
     def call(self, name, /, **arguments):
         connection = http.client.HTTPConnection("127.0.0.1", PORT, 60, (self.address, 0))
@@ -110,6 +115,21 @@ def invite(coordinator, parent, name, role="parent"):
     code = first_word_mailed(address, "You're invited").split("#")[1]
     parent.call("reset/set_password", code=code, password=PASSWORD)
     parent.call("account/sign_in", email=address, password=PASSWORD)
+
+
+def signed_in(name):
+    client = Client()
+    client.call("account/sign_in", email=f"{name}@example.com", password=PASSWORD)
+    return client
+
+
+# The parent joins, or is invited if it takes that, and introduces their family.
+def start_family(admin, parent, name, wants_mail):
+    if not join(parent, name):
+        invite(admin, parent, name)
+
+    details = {"name": name, "area": "", "contact": "555 0100", "wants_mail": wants_mail}
+    parent.call("families/introduce", details=details)
 
 
 def is_listening():

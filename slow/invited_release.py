@@ -8,19 +8,13 @@ import shutil
 import subprocess
 import tempfile
 
-from built_server import PASSWORD, Client, invite, join, settings_with_relay, while_serving
+from built_server import Client, invite, join, settings_with_relay, signed_in, while_serving
 
 
 def set_anyone_may_join(value):
     file = pathlib.Path("share/joining.stet")
     start, _ = file.read_text().split("anyone_may_join = ")
     file.write_text(f"{start}anyone_may_join = {value}\n")
-
-
-def signed_in(name):
-    client = Client(0)
-    client.call("account/sign_in", email=f"{name}@example.com", password=PASSWORD)
-    return client
 
 
 def add_the_ashes():

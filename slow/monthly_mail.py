@@ -13,7 +13,7 @@ import time
 from concurrent.futures import ThreadPoolExecutor
 
 from built_server import (
-    PASSWORD, Client, inboxes, invite, join, settings_with_relay, wait_until, while_serving,
+    Client, inboxes, settings_with_relay, signed_in, start_family, wait_until, while_serving,
 )
 
 CHILDREN = int(sys.argv[1]) if len(sys.argv) > 1 else 1
@@ -25,11 +25,7 @@ SUBJECT = "Your hand-me-downs this month"
 # Every other family is two months ahead, so a child matches half of the town in some of those.
 def add_family(admin, number, size_ids):
     parent = Client(number)
-    if not join(parent, f"family{number}"):
-        invite(admin, parent, f"family{number}")
-
-    details = {"name": f"family{number}", "area": "", "contact": "555 0100", "wants_mail": True}
-    parent.call("families/introduce", details=details)
+    start_family(admin, parent, f"family{number}", wants_mail=True)
 
     today = datetime.datetime.now(datetime.timezone.utc)
     start = 12 * today.year + today.month - 1 - 6 - 2 * (number % 2)
@@ -41,8 +37,7 @@ def add_family(admin, number, size_ids):
 
 
 def fill_town():
-    admin = Client(FAMILIES)
-    admin.call("account/sign_in", email="admin@example.com", password=PASSWORD)
+    admin = signed_in("admin")
     admin.call("sizes/start_with", chart="by_age")
     size_ids = [size["id"] for size in admin.call("sizes/list")]
     with ThreadPoolExecutor(2) as pool:
