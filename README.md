@@ -26,7 +26,7 @@ Press Ctrl-C to stop the server, and delete data/ to start afresh.
 ## What's proved, and what's only tested
 These are proved of every change that the server can make:
 - Only a child's own family promises that child's size, only to a partner, and only if the two children match at that moment.
-- A child's size has at most one bundle, which never moves to another family. Only the giver passes it on or undoes that, and only the receiver says that it arrived, after which it never changes.
+- A child's size has at most one bundle, which never moves to another family. Only the giver passes it on or undoes that, and only the receiver says that it arrived, after which it never changes. A child who's entered twice counts as two.
 - No promise stays open once its partnership ends or either child is removed, and a size that's in use stays on the list.
 - Only the family that was asked can make a request a partnership. A family that has been told no can't ask while that no stands.
 - Only a family changes its own details, children and blocks, and nobody sends news as another family. Only a coordinator changes the size list or takes a family out of matching.
@@ -37,13 +37,13 @@ These are proved of what it works out and shows:
 - Two children's sizes match exactly when the giver moves on 1 to 12 months before the receiver needs the size, and wore it in a season that the receiver still has ahead.
 - Each match that's shown is a true one by the saved plans, and each reminder meets its condition in NOTES.md.
 - The lists of partners, bundles, news and blocks have only the user's own.
-- A saved contact is only opened for its family and their partners, and a child's name only for those and coordinators.
+- A saved contact is only opened for its family and their partners, and a child's saved name only for those and coordinators.
 
 The proofs take Stet's store and accounts on trust, and don't cover data that an earlier release saved. That only a coordinator changes the name on someone else's account isn't proved, but is checked on every change.
 
-The rest is only tested:
+These are only tested:
 - An allowed step is accepted, does what was asked and sends its news, and the lists leave nothing out. Random steps on the server are compared with a plain model.
-- No secret gets out by another field, an order, a count or a refusal. Scenes are played twice with one secret changed, and outsiders have to be sent the same bytes. How long a reply takes isn't compared.
+- No secret gets out by another field, an order, a count, a refusal or another route. Scenes are played twice with one secret changed, and outsiders have to be sent the same bytes. How long a reply takes isn't compared.
 - Mail goes when it should, with the right words, through crashes and outages. A mail can still arrive twice, under one message id, if the server stops just as the relay takes it.
 - A family can only ask one that it matches, and no match is with a disabled family or for a size that's promised to another child.
 - Tests also cover who can make a coordinator, which name a block starts from, saving a plan as it was entered, reading the month off the clock, the wording of news and reminders, and what the screens show.
